@@ -1,0 +1,18 @@
+# Notes
+## Open questions about the spec
+- **What does a link cost?** The spec doesn't say. Here it's the link's length times the price of its cable, so a tree can be made cheaper by keeping loads small enough for a thinner cable.
+- **Does the limit on links cover the hub?** Here each node has its own limit, and the hub is a node like the others, so the caller decides. A node's link toward the hub takes one of its sockets.
+- **What does the lower bound mean when nodes are left out?** Here it covers only the nodes that were connected. A bound over all of them could be higher than the tree's own cost.
+- **Which comes first, more nodes or a lower cost?** Here it's more nodes. A node is never left out to save money.
+
+## Rules that must always hold
+1. Every connected node has exactly one path to the hub, over links that I offered.
+2. No branch is overloaded, no node is too deep, and no node has more links than sockets.
+3. Each link's cable can carry the total load behind it, and no cheaper cable could.
+4. No node goes missing: each is either connected or listed as unattached.
+5. The cost that I'm quoted is the cost of the links and cables that I'm given.
+6. No tree over the same nodes costs less than the lower bound.
+
+## Other rules
+- Of the adequate cables with the lowest price, a link gets the first in the list.
+- A link from a node to itself is accepted, and never used. Two nodes may have several links between them.
