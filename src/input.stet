@@ -1,0 +1,25 @@
+// Refuses the problems that the rest of the package can't work on.
+
+import ../branchtree { BadProblem, Problem }
+
+// Once this has passed, every position is in range, and no tree's load or cost overflows.
+pub fn validate(problem: Problem) fails BadProblem {
+  node_count = problem.nodes.size
+  if problem.hub >= node_count { fail :unknown_hub }
+  if problem.links.find_where(link => max(link.a, link.b) >= node_count) is some(link) {
+    fail :unknown_node(link)
+  }
+
+  highest_price = problem.cables.map(cable => cable.price).max() else fail :no_cables
+
+  var total_load = 0
+  for position, node in problem.nodes {
+    if position == problem.hub { continue }
+    total_load = total_load.checked_add(node.load) else fail :loads_too_large
+  }
+
+  for link in problem.links {
+    dearest = link.length.checked_mul(highest_price) else fail :costs_too_large
+    if dearest.checked_mul(node_count - 1) is none { fail :costs_too_large }
+  }
+}
