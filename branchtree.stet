@@ -27,6 +27,29 @@ pub data Problem {
   max_depth: Size? = none,
 }
 
+// How a node is connected: by a link to its parent, which is one step nearer to the hub.
+pub data Uplink {
+  parent: Size,
+  // A position in the problem's links.
+  link: Size,
+  // The number of links between the node and the hub, counting this one.
+  depth: Size,
+  // The node's own load, and that of every node behind it.
+  load: Amount,
+  // A position in the problem's cables.
+  cable: Size,
+  // The link's length times the cable's price.
+  cost: Amount,
+}
+
+pub data Tree {
+  // One for each of the problem's nodes. It's none for the hub and for the unattached nodes.
+  uplinks: List<Uplink?>,
+  // The nodes that no place was found for, in order. Another tree may have room for them.
+  unattached: List<Size>,
+  cost: Amount,
+}
+
 // Why a problem was refused. `unknown_node` holds the position of the link that names one.
 pub type BadProblem =
   | unknown_hub

@@ -1,0 +1,151 @@
+// Tests a finished tree against the rules. It trusts nothing that the search worked out, so the
+// search can change freely and needs no proofs of its own.
+
+import ../branchtree { Problem, Tree }
+import ./cables
+import ./rules
+
+pub fn passes(problem: Problem, tree: Tree) -> Bool {
+  claim if result { rules.keeps_every_rule(problem, tree) }
+
+  has_sound_paths(problem, tree)
+    and has_true_loads(problem, tree)
+    and fits_sockets(problem, tree)
+    and fits_limits(problem, tree)
+    and has_right_cables(problem, tree)
+    and has_true_costs(problem, tree)
+    and has_true_unattached(problem, tree)
+}
+
+fn has_sound_paths(problem: Problem, tree: Tree) -> Bool {
+  claim result == rules.hangs_from_hub(problem, tree)
+
+  if tree.uplinks.size != problem.nodes.size or problem.hub >= tree.uplinks.size { return false }
+  if tree.uplinks[problem.hub] is not none { return false }
+
+  for node, slot in tree.uplinks {
+    uplink = slot else continue
+    link = problem.links.get(uplink.link) else return false
+    ends = (node, uplink.parent)
+    if ends != (link.a, link.b) and ends != (link.b, link.a) { return false }
+
+    if uplink.parent == problem.hub {
+      if uplink.depth != 1 { return false }
+    } else {
+      if uplink.parent >= tree.uplinks.size { return false }
+      above = tree.uplinks[uplink.parent] else return false
+      if uplink.depth != above.depth + 1 { return false }
+    }
+  }
+
+  true
+}
+
+// Walks each node's load to the hub, and adds it to every link on the way.
+fn has_true_loads(problem: Problem, tree: Tree) -> Bool {
+  proved require rules.hangs_from_hub(problem, tree)
+  claim result == rules.loads_add_up(problem, tree)
+
+  var loads = List.filled(problem.nodes.size, 0)
+  for source, node in problem.nodes {
+    invariant loads.size == problem.nodes.size
+    invariant every other, load in loads { load == rules.load_behind(problem, tree, other, source) }
+
+    add_along_path(problem, tree, source, node.load, edit loads)
+  }
+
+  for node, slot in tree.uplinks {
+    if slot is some(uplink) and uplink.load != loads[node] { return false }
+  }
+
+  true
+}
+
+fn add_along_path(problem: Problem, tree: Tree, source: Size, load: Int, edit loads: [Int]) {
+  proved require rules.hangs_from_hub(problem, tree) and loads.size == tree.uplinks.size
+  claim every node in 0..loads.size {
+    loads[node] == (old loads)[node] + if rules.is_behind(tree, source, node) { load } else { 0 }
+  }
+
+  var at = source
+  while tree.uplinks[at] is some(uplink) {
+    invariant every node in 0..loads.size {
+      loads[node] + (if rules.is_behind(tree, at, node) { load } else { 0 })
+        == (old loads)[node] + if rules.is_behind(tree, source, node) { load } else { 0 }
+    }
+
+    decreases rules.depth_of(tree, at)
+
+    loads[at] += load
+    at = uplink.parent
+  }
+}
+
+fn fits_sockets(problem: Problem, tree: Tree) -> Bool {
+  proved require rules.hangs_from_hub(problem, tree)
+  claim result == rules.has_enough_sockets(problem, tree)
+
+  var children = List.filled(problem.nodes.size, 0)
+  for done, slot in tree.uplinks {
+    invariant children.size == problem.nodes.size
+    invariant every node, count in children {
+      count == rules.child_count(tree.uplinks[..done], node)
+    }
+
+    if slot is some(uplink) { children[uplink.parent] += 1 }
+  }
+
+  for position, node in problem.nodes {
+    used = children[position] + Int(tree.uplinks[position] is not none)
+    if node.max_links is some(limit) and used > limit { return false }
+  }
+
+  true
+}
+
+fn fits_limits(problem: Problem, tree: Tree) -> Bool {
+  claim result == rules.links_are_within_limits(problem, tree)
+
+  for slot in tree.uplinks {
+    uplink = slot else continue
+    if problem.max_branch_load is some(limit) and uplink.load > limit { return false }
+    if problem.max_depth is some(limit) and uplink.depth > limit { return false }
+  }
+
+  true
+}
+
+fn has_right_cables(problem: Problem, tree: Tree) -> Bool {
+  claim if result { rules.cables_are_cheapest_adequate(problem, tree) }
+
+  for slot in tree.uplinks {
+    uplink = slot else continue
+    if cables.cheapest_for(problem.cables, uplink.load) != uplink.cable { return false }
+  }
+
+  true
+}
+
+fn has_true_costs(problem: Problem, tree: Tree) -> Bool {
+  claim result == rules.costs_add_up(problem, tree)
+
+  for slot in tree.uplinks {
+    uplink = slot else continue
+    link = problem.links.get(uplink.link) else return false
+    cable = problem.cables.get(uplink.cable) else return false
+    if uplink.cost != link.length * cable.price { return false }
+  }
+
+  tree.cost == tree.uplinks.sum(slot => slot?.cost else 0)
+}
+
+fn has_true_unattached(problem: Problem, tree: Tree) -> Bool {
+  claim result == rules.lists_the_unattached(problem, tree)
+
+  var missing = List<Size>()
+  for node, slot in tree.uplinks {
+    if node != problem.hub and slot is none { missing.push(node) }
+  }
+
+  tree.unattached == missing
+}

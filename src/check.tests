@@ -1,0 +1,72 @@
+import ../branchtree { Cable, Link, Node, Uplink }
+
+// The chain 0 - 1 - 2 meets each limit exactly, and node 3 is left out.
+fn problem() -> Problem {
+  Problem {
+    nodes: [
+      Node { max_links: 1 },
+      Node { load: 2, max_links: 2 },
+      Node { load: 3, max_links: 1 },
+      Node { load: 1 },
+    ],
+    links: [
+      Link { a: 0, b: 1, length: 10 },
+      Link { a: 2, b: 1, length: 7 },
+      Link { a: 2, b: 3, length: 7 },
+    ],
+    cables: [Cable { capacity: 3, price: 1 }, Cable { capacity: 9, price: 2 }],
+    max_branch_load: 5,
+    max_depth: 2,
+  }
+}
+
+const inner = Uplink { parent: 0, link: 0, depth: 1, load: 5, cable: 1, cost: 20 }
+const outer = Uplink { parent: 1, link: 1, depth: 2, load: 3, cable: 0, cost: 7 }
+
+fn tree(first: Uplink? = inner, second: Uplink? = outer) -> Tree {
+  cost = (first?.cost else 0) + (second?.cost else 0)
+  Tree { uplinks: [none, first, second, none], unattached: [3], cost }
+}
+
+expect passes(problem(), tree())
+
+test "a cycle, a stranded subtree, a wrong depth and a link that wasn't offered are caught" {
+  expect not has_sound_paths(
+    problem(),
+    each(
+      tree(first: Uplink { ..inner, parent: 2, link: 1, depth: 3 }),
+      tree(first: none),
+      tree(second: Uplink { ..outer, depth: 1 }),
+      tree(second: Uplink { ..outer, link: 2 }),
+      tree(second: Uplink { ..outer, link: 3 }),
+    ),
+  )
+}
+
+test "each limit is caught when it's one too low" {
+  expect not passes(Problem { ..problem(), max_branch_load: 4 }, tree())
+  expect not passes(Problem { ..problem(), max_depth: 1 }, tree())
+
+  var tighter = problem()
+  (node, sockets) = each((0, 0), (1, 1), (2, 0))
+  tighter.nodes[node].max_links = sockets
+  expect not passes(tighter, tree())
+}
+
+test "a load that leaves out the nodes behind it is caught" {
+  expect not passes(problem(), tree(first: Uplink { ..inner, load: 2, cable: 0, cost: 10 }))
+}
+
+test "a cable that's too thin, or dearer than it has to be, is caught" {
+  expect not passes(problem(), tree(first: Uplink { ..inner, cable: 0, cost: 10 }))
+  expect not passes(problem(), tree(second: Uplink { ..outer, cable: 1, cost: 14 }))
+}
+
+test "a wrong cost is caught" {
+  expect not passes(problem(), tree(second: Uplink { ..outer, cost: 6 }))
+  expect not passes(problem(), Tree { ..tree(), cost: 26 })
+}
+
+test "a wrong list of unattached nodes is caught" {
+  expect not passes(problem(), Tree { ..tree(), unattached: each([], [0, 3], [2, 3], [3, 3]) })
+}

@@ -1,0 +1,110 @@
+// What a tree promises, in terms that only proofs use. check.stet is the code that tests for it.
+
+import ../branchtree { Link, Problem, Tree, Uplink }
+import ./cables { is_cheapest_adequate }
+
+pub spec fn keeps_every_rule(problem: Problem, tree: Tree) -> Bool {
+  hangs_from_hub(problem, tree)
+    and loads_add_up(problem, tree)
+    and has_enough_sockets(problem, tree)
+    and links_are_within_limits(problem, tree)
+    and cables_are_cheapest_adequate(problem, tree)
+    and costs_add_up(problem, tree)
+    and lists_the_unattached(problem, tree)
+}
+
+// Each uplink is one of the problem's links, and leads to the hub or to a connected node that's
+// one step nearer to it.
+pub spec fn hangs_from_hub(problem: Problem, tree: Tree) -> Bool {
+  tree.uplinks.size == problem.nodes.size
+    and problem.hub < tree.uplinks.size
+    and tree.uplinks[problem.hub] is none
+    and every node, slot in tree.uplinks {
+      if slot is some(uplink) {
+        uplink.link < problem.links.size
+          and joins(problem.links[uplink.link], node, uplink.parent)
+          and (uplink.parent == problem.hub or uplink_of(tree, uplink.parent) is not none)
+          and uplink.depth == depth_of(tree, uplink.parent) + 1
+      }
+    }
+}
+
+pub spec fn loads_add_up(problem: Problem, tree: Tree) -> Bool {
+  every node, slot in tree.uplinks {
+    if slot is some(uplink) {
+      uplink.load == load_behind(problem, tree, node, problem.nodes.size)
+    }
+  }
+}
+
+pub spec fn has_enough_sockets(problem: Problem, tree: Tree) -> Bool {
+  every position, node in problem.nodes {
+    if node.max_links is some(limit) {
+      child_count(tree.uplinks, position) + Int(uplink_of(tree, position) is not none) <= limit
+    }
+  }
+}
+
+pub spec fn links_are_within_limits(problem: Problem, tree: Tree) -> Bool {
+  every slot in tree.uplinks {
+    if slot is some(uplink) {
+      (if problem.max_branch_load is some(limit) { uplink.load <= limit })
+        and (if problem.max_depth is some(limit) { uplink.depth <= limit })
+    }
+  }
+}
+
+pub spec fn cables_are_cheapest_adequate(problem: Problem, tree: Tree) -> Bool {
+  every slot in tree.uplinks {
+    if slot is some(uplink) {
+      is_cheapest_adequate(problem.cables, uplink.load, uplink.cable)
+    }
+  }
+}
+
+pub spec fn costs_add_up(problem: Problem, tree: Tree) -> Bool {
+  tree.cost == tree.uplinks.sum(slot => slot?.cost else 0) and every slot in tree.uplinks {
+    if slot is some(uplink) {
+      uplink.link < problem.links.size
+        and uplink.cable < problem.cables.size
+        and uplink.cost == problem.links[uplink.link].length * problem.cables[uplink.cable].price
+    }
+  }
+}
+
+pub spec fn lists_the_unattached(problem: Problem, tree: Tree) -> Bool {
+  tree.unattached == range_list(0, tree.uplinks.size)
+    .filter(node => node != problem.hub and uplink_of(tree, node) is none)
+}
+
+pub spec fn joins(link: Link, a: Int, b: Int) -> Bool {
+  (link.a == a and link.b == b) or (link.a == b and link.b == a)
+}
+
+pub spec fn uplink_of(tree: Tree, node: Int) -> Uplink? {
+  if 0 <= node < tree.uplinks.size { tree.uplinks[node] } else { none }
+}
+
+pub spec fn depth_of(tree: Tree, node: Int) -> Int { uplink_of(tree, node)?.depth else 0 }
+
+pub spec fn child_count(uplinks: [Uplink?], node: Int) -> Int {
+  uplinks.count(slot => slot is some(uplink) and uplink.parent == node)
+}
+
+// The total load of those of the first `count` nodes that depend on this node's uplink.
+pub spec fn load_behind(problem: Problem, tree: Tree, node: Int, count: Int) -> Int {
+  if not 0 < count <= problem.nodes.size { return 0 }
+  last = count - 1
+  load_behind(problem, tree, node, last)
+    + if is_behind(tree, last, node) { problem.nodes[last].load } else { 0 }
+}
+
+// Whether the way from `source` to the hub takes this node's uplink.
+pub spec fn is_behind(tree: Tree, source: Int, node: Int) -> Bool {
+  decreases depth_of(tree, source)
+  claim if result { depth_of(tree, node) <= depth_of(tree, source) }
+
+  uplink = uplink_of(tree, source) else return false
+  source == node
+    or (depth_of(tree, uplink.parent) < uplink.depth and is_behind(tree, uplink.parent, node))
+}
