@@ -1,0 +1,98 @@
+// This file is only here for its proofs. They show that the rules in src/rules.stet, which mostly
+// speak of one link at a time, give what a user expects of the whole tree.
+
+import ./branchtree { Problem, Tree }
+import ./src/rules { depth_of, hangs_from_hub, is_behind, keeps_every_rule, load_behind, uplink_of }
+
+// Every connected node has a path to the hub, and its depth is that path's number of links.
+pub proof fn a_path_exists(problem: Problem, tree: Tree, node: Int) {
+  require hangs_from_hub(problem, tree)
+  require node == problem.hub or uplink_of(tree, node) is not none
+  claim is_path(tree, way_up(tree, node), node, problem.hub)
+  claim way_up(tree, node).size == depth_of(tree, node) + 1
+  decreases depth_of(tree, node)
+
+  if uplink_of(tree, node) is some(uplink) { a_path_exists(problem, tree, uplink.parent) }
+}
+
+// There is no other path, even one that takes some links away from the hub.
+pub proof fn no_other_path_exists(problem: Problem, tree: Tree, node: Int, path: [Int]) {
+  require hangs_from_hub(problem, tree), is_path(tree, path, node, problem.hub)
+  claim path == way_up(tree, node)
+  decreases path.size
+
+  if path.size > 1 { no_other_path_exists(problem, tree, path[1], path[1..]) }
+}
+
+// No cable burns out, and no branch is overloaded, when every node is at its full load.
+pub proof fn nothing_is_overloaded(problem: Problem, tree: Tree, node: Int) {
+  require keeps_every_rule(problem, tree)
+  claim if uplink_of(tree, node) is some(uplink) {
+    flow_through(problem, tree, node) <= problem.cables[uplink.cable].capacity
+      and if problem.max_branch_load is some(limit) { flow_through(problem, tree, node) <= limit }
+  }
+
+  if uplink_of(tree, node) is not none {
+    flow_is_load_behind(problem, tree, node, problem.nodes.size)
+  }
+}
+
+// A walk from one node to another over the tree's links, in either direction, that visits no node
+// twice.
+pub spec fn is_path(tree: Tree, path: [Int], from: Int, to: Int) -> Bool {
+  path.size > 0
+    and path[0] == from
+    and path[path.size - 1] == to
+    and (every i in 1..path.size { are_linked(tree, path[i - 1], path[i]) })
+    and every j in 0..path.size {
+      every i in 0..j { path[i] != path[j] }
+    }
+}
+
+spec fn are_linked(tree: Tree, a: Int, b: Int) -> Bool {
+  (uplink_of(tree, a) is some(uplink) and uplink.parent == b)
+    or (uplink_of(tree, b) is some(uplink) and uplink.parent == a)
+}
+
+// A node, its parent, that node's parent, and so on.
+pub spec fn way_up(tree: Tree, node: Int) -> [Int] {
+  decreases depth_of(tree, node)
+  claim result.size > 0 and result[0] == node
+  claim every other in result { depth_of(tree, other) <= depth_of(tree, node) }
+
+  uplink = uplink_of(tree, node) else return [node]
+  if depth_of(tree, uplink.parent) >= uplink.depth { return [node] }
+  [node] + way_up(tree, uplink.parent)
+}
+
+// The total load of the nodes that have this one on their path to the hub.
+pub spec fn flow_through(problem: Problem, tree: Tree, node: Int) -> Int {
+  flow_from_first(problem, tree, node, problem.nodes.size)
+}
+
+spec fn flow_from_first(problem: Problem, tree: Tree, node: Int, count: Int) -> Int {
+  range_list(0, count).sum(source => {
+    if way_up(tree, source).has(node) { problem.nodes.get(source)?.load else 0 } else { 0 }
+  })
+}
+
+proof fn flow_is_load_behind(problem: Problem, tree: Tree, node: Int, count: Int) {
+  require uplink_of(tree, node) is not none, 0 <= count <= problem.nodes.size
+  claim flow_from_first(problem, tree, node, count) == load_behind(problem, tree, node, count)
+  decreases count
+
+  if count > 0 {
+    flow_is_load_behind(problem, tree, node, count - 1)
+    behind_means_on_the_way(tree, count - 1, node)
+  }
+}
+
+proof fn behind_means_on_the_way(tree: Tree, source: Int, node: Int) {
+  require uplink_of(tree, node) is not none
+  claim is_behind(tree, source, node) == way_up(tree, source).has(node)
+  decreases depth_of(tree, source)
+
+  if uplink_of(tree, source) is some(uplink) and depth_of(tree, uplink.parent) < uplink.depth {
+    behind_means_on_the_way(tree, uplink.parent, node)
+  }
+}
