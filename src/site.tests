@@ -1,0 +1,32 @@
+import ../branchtree { Link, Node }
+
+fn with_cables(catalog: [Cable], limit: Size? = none) -> Site {
+  Site(Problem { nodes: [Node {}], links: [], cables: catalog, max_branch_load: limit })
+}
+
+test "a price is that of the cheapest adequate cable" (first: (u8, u8), rest: List<(u8, u8)>) {
+  catalog = (rest + [first]).map(((capacity, price)) => Cable { capacity, price })
+  site = with_cables(catalog)
+  for load in 0..=site.capacity {
+    expect catalog.filter(cable => cable.capacity >= load).map(cable => Int(cable.price)).min()
+      == site.price(load)
+  }
+}
+
+test "a branch is limited by the largest cable, and by its own limit" {
+  catalog = [Cable { capacity: 8, price: 2 }, Cable { capacity: 3, price: 1 }]
+  expect with_cables(catalog).capacity == 8
+  expect with_cables(catalog, 9).capacity == 8
+  expect with_cables(catalog, 7).capacity == 7
+}
+
+test "a node's links come shortest first, without those to itself" {
+  site = Site(Problem {
+    nodes: [Node {}, Node {}],
+    links: [(0, 1, 9), (1, 1, 1), (1, 0, 4)].map(((a, b, length)) => Link { a, b, length }),
+    cables: [Cable { capacity: 1, price: 1 }],
+  })
+
+  expect site.neighbors[1]
+    == [Neighbor { node: 0, link: 2, length: 4 }, Neighbor { node: 0, link: 0, length: 9 }]
+}
