@@ -1,0 +1,34 @@
+// Small problems for tests. Their numbers are small, so that limits bind and costs tie.
+
+import random
+import ../branchtree { Cable, Link, Node, Problem }
+
+// A problem with up to `most_nodes` nodes. Each kind of limit is there about half of the time, and
+// the links run from a few, which leave nodes cut off, to several between the same two nodes.
+pub fn small_problem(seed: u64, most_nodes: Size) -> Problem {
+  var rng = random.new(seed)
+  count = 1 + rng.below(most_nodes)
+  has_sockets = rng.below(2) == 0
+  var nodes = List<Node>(), links = List<Link>(), cables = List<Cable>()
+  for _ in 0..count {
+    sockets = [0, 1, 2, 2, 2, 2, 3, 3, 3, 4][rng.below(10)]
+    nodes.push(Node { load: rng.below(4), max_links: if has_sockets { sockets } else { none } })
+  }
+
+  for _ in 0..count + rng.below(3 * count) {
+    links.push(Link { a: rng.below(count), b: rng.below(count), length: rng.below(20) })
+  }
+
+  for _ in 0..=rng.below(3) {
+    cables.push(Cable { capacity: 1 + rng.below(2 * count), price: rng.below(6) })
+  }
+
+  Problem {
+    nodes,
+    links,
+    cables,
+    hub: rng.below(count),
+    max_branch_load: if rng.below(2) == 0 { rng.below(2 * count) } else { none },
+    max_depth: if rng.below(2) == 0 { rng.below(5) } else { none },
+  }
+}
