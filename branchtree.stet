@@ -3,6 +3,11 @@
 
 pub module
 
+import ./src/check
+import ./src/input
+import ./src/rules
+import ./src/search
+
 // A load, a length or a price, in whole units of the caller's choice.
 pub type Amount = Int where it >= 0
 
@@ -48,6 +53,8 @@ pub data Tree {
   // The nodes that no place was found for, in order. Another tree may have room for them.
   unattached: List<Size>,
   cost: Amount,
+  // No tree over the same connected nodes costs less than this, whatever the limits.
+  lower_bound: Amount,
 }
 
 // Why a problem was refused. `unknown_node` holds the position of the link that names one.
@@ -68,4 +75,15 @@ BadProblem is Shown {
       :costs_too_large => "a tree's cost might not fit in 63 bits, so use larger units"
     }
   }
+}
+
+// Connects as many nodes to the hub as it finds room for, as cheaply as it can find. It's a
+// heuristic, so a cheaper or a fuller tree may exist. The same problem always gives the same tree.
+pub fn connect(problem: Problem) -> Tree fails BadProblem {
+  claim if succeeds { rules.keeps_every_rule(problem, result) }
+
+  input.validate(problem)
+  tree = search.find_tree(problem)
+  if not check.passes(problem, tree) { panic("branchtree has a bug: its tree breaks a rule") }
+  tree
 }

@@ -25,7 +25,7 @@ const outer = Uplink { parent: 1, link: 1, depth: 2, load: 3, cable: 0, cost: 7 
 
 fn tree(first: Uplink? = inner, second: Uplink? = outer) -> Tree {
   cost = (first?.cost else 0) + (second?.cost else 0)
-  Tree { uplinks: [none, first, second, none], unattached: [3], cost }
+  Tree { uplinks: [none, first, second, none], unattached: [3], cost, lower_bound: 17 }
 }
 
 expect passes(problem(), tree())

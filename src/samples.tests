@@ -2,6 +2,7 @@
 
 import random
 import ../branchtree { Cable, Link, Node, Problem }
+import ./forest { Forest }
 
 // A problem with up to `most_nodes` nodes. Each kind of limit is there about half of the time, and
 // the links run from a few, which leave nodes cut off, to several between the same two nodes.
@@ -31,4 +32,19 @@ pub fn small_problem(seed: u64, most_nodes: Size) -> Problem {
     max_branch_load: if rng.below(2) == 0 { rng.below(2 * count) } else { none },
     max_depth: if rng.below(2) == 0 { rng.below(5) } else { none },
   }
+}
+
+// A hub at position 0, and nodes with a load of 1. Each link is (a, b, length). The only cable can
+// carry everything, at a price of 1.
+pub fn unit_problem(node_count: Size, links: [(Int, Int, Int)]) -> Problem {
+  Problem {
+    nodes: List.filled(node_count, Node { load: 1 }),
+    links: links.map(((a, b, length)) => Link { a, b, length }),
+    cables: [Cable { capacity: node_count, price: 1 }],
+  }
+}
+
+// Each node's parent, or -1 if it has none.
+pub fn parents(forest: Forest) -> List<Int> {
+  forest.members.map(member => member.up?.node else -1)
 }

@@ -1,0 +1,43 @@
+// Runs the stages of the search in order, and reads the tree off the forest that they leave.
+
+import ../branchtree { Problem, Tree, Uplink }
+import ./bound
+import ./cables
+import ./forest { Forest, Member }
+import ./savings
+import ./site { Site }
+
+// The problem has to have passed input.validate.
+pub fn find_tree(problem: Problem) -> Tree {
+  var forest = Forest(Site(problem))
+  savings.build_star(edit forest)
+  savings.merge_branches(edit forest)
+  tree_of(problem, forest)
+}
+
+fn tree_of(problem: Problem, forest: Forest) -> Tree {
+  var unattached = List<Size>()
+  for node, member in forest.members {
+    if not member.is_attached { unattached.push(node) }
+  }
+
+  Tree {
+    uplinks: forest.members.map(member => uplink_of(problem, member)),
+    unattached,
+    cost: forest.cost,
+    lower_bound: bound.lower_bound(problem, forest.members.map(member => member.is_attached)),
+  }
+}
+
+fn uplink_of(problem: Problem, member: Member) -> Uplink? {
+  up = try member.up
+  cable = cables.cheapest_for(problem.cables, member.load) else panic("no branch is overloaded")
+  Uplink {
+    parent: up.node,
+    link: up.link,
+    depth: member.depth,
+    load: member.load,
+    cable,
+    cost: up.length * problem.cables[cable].price,
+  }
+}
