@@ -95,6 +95,14 @@ pub fn cheapest_place(forest: Forest, piece: Piece, budget: Int) -> Place? {
   best
 }
 
+// Hangs a piece in its cheapest place, unless there's none that keeps the forest's cost within the
+// ceiling. Returns whether it did.
+pub fn hang_cheapest(edit forest: Forest, piece: Piece, ceiling: Int) -> Bool {
+  place = cheapest_place(forest, piece, ceiling - forest.cost) else return false
+  forest.hang(place.node, place.up)
+  true
+}
+
 // Whether a piece can hang from this parent with every limit kept.
 pub fn fits(forest: Forest, piece: Piece, handle: Handle, parent: Size) -> Bool {
   is_near_enough(forest, handle, parent)

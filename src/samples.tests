@@ -3,6 +3,7 @@
 import random
 import ../branchtree { Cable, Link, Node, Problem }
 import ./forest { Forest }
+import ./site { Site }
 
 // A problem with up to `most_nodes` nodes. Each kind of limit is there about half of the time, and
 // the links run from a few, which leave nodes cut off, to several between the same two nodes.
@@ -47,4 +48,19 @@ pub fn unit_problem(node_count: Size, links: [(Int, Int, Int)]) -> Problem {
 // Each node's parent, or -1 if it has none.
 pub fn parents(forest: Forest) -> List<Int> {
   forest.members.map(member => member.up?.node else -1)
+}
+
+// A forest in which each node has the given parent, or is loose if that's -1. Each parent has to
+// come before its children.
+pub fn forest_of(problem: Problem, parent_of: [Int]) -> Forest {
+  var forest = Forest(Site(problem))
+  for node, parent in parent_of {
+    if forest.site.neighbors[node].first_where(up => up.node == parent) is some(up) {
+      forest.hang(node, up)
+    }
+  }
+
+  forest.commit()
+  expect parents(forest) == parent_of
+  forest
 }

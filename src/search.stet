@@ -4,6 +4,7 @@ import ../branchtree { Problem, Tree, Uplink }
 import ./bound
 import ./cables
 import ./forest { Forest, Member }
+import ./improve
 import ./savings
 import ./site { Site }
 
@@ -12,6 +13,7 @@ pub fn find_tree(problem: Problem) -> Tree {
   var forest = Forest(Site(problem))
   savings.build_star(edit forest)
   savings.merge_branches(edit forest)
+  improve.improve(edit forest)
   tree_of(problem, forest)
 }
 

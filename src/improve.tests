@@ -1,0 +1,28 @@
+import ../branchtree { Cable, Problem }
+import ./samples { forest_of, parents, unit_problem }
+
+fn improved(problem: Problem, parent_of: [Int]) -> List<Int> {
+  var forest = forest_of(problem, parent_of)
+  improve(edit forest)
+  parents(forest)
+}
+
+test "a subtree moves to a cheaper parent, if that has room" {
+  problem = unit_problem(4, [(0, 1, 5), (0, 2, 9), (2, 3, 1), (1, 2, 6)])
+  expect improved(problem, [-1, 0, 0, 2]) == [-1, 0, 1, 2]
+  expect improved(Problem { ..problem, max_depth: 2 }, [-1, 0, 0, 2]) == [-1, 0, 0, 2]
+}
+
+test "a subtree is turned around if another of its nodes has the cheaper link" {
+  problem = unit_problem(4, [(0, 1, 9), (1, 2, 1), (2, 3, 1), (3, 0, 8)])
+  expect improved(problem, [-1, 0, 1, 2]) == [-1, 2, 3, 0]
+}
+
+test "a longer link is taken if it lets a thinner cable do" {
+  problem = Problem {
+    ..unit_problem(3, [(0, 1, 10), (1, 2, 1), (0, 2, 11)]),
+    cables: [Cable { capacity: 1, price: 1 }, Cable { capacity: 2, price: 3 }],
+  }
+
+  expect improved(problem, [-1, 0, 1]) == [-1, 0, 0]
+}
