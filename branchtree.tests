@@ -30,3 +30,43 @@ test "small problems get a tree that keeps the rules" (seed: u64) {
   tree = connect(small_problem(seed, 30))
   expect tree.lower_bound <= tree.cost
 }
+
+// The fewest links from each node to the hub, or none if it can't get there.
+fn hops_to_hub(problem: Problem) -> List<Int?> {
+  var hops = List<Int?>.filled(problem.nodes.size, none)
+  hops[problem.hub] = 0
+  for round in 0..problem.nodes.size {
+    for link in problem.links {
+      if hops[link.a] == round and hops[link.b] is none { hops[link.b] = round + 1 }
+      if hops[link.b] == round and hops[link.a] is none { hops[link.a] = round + 1 }
+    }
+  }
+
+  hops
+}
+
+fn without_limits(problem: Problem) -> Problem {
+  Problem {
+    ..problem,
+    nodes: problem.nodes.map(node => Node { load: node.load }),
+    cables: [Cable { capacity: Int.max_value(), price: 3 }],
+    max_branch_load: none,
+    max_depth: none,
+  }
+}
+
+test "with no limits and one cable, every node in reach is joined at the lower bound" (seed: u64) {
+  problem = without_limits(small_problem(seed, 30))
+  tree = connect(problem)
+  expect tree.cost == tree.lower_bound
+  for node, hops in hops_to_hub(problem) { expect tree.unattached.has(node) == (hops is none) }
+}
+
+test "with only a depth limit, every node that's near enough is connected" (seed: u64) {
+  limit = each(0..4)
+  problem = Problem { ..without_limits(small_problem(seed, 30)), max_depth: limit }
+  tree = connect(problem)
+  for node, hops in hops_to_hub(problem) {
+    expect tree.unattached.has(node) == not (hops is some(count) and count <= limit)
+  }
+}

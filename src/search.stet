@@ -4,6 +4,7 @@ import ../branchtree { Problem, Tree, Uplink }
 import ./bound
 import ./cables
 import ./forest { Forest, Member }
+import ./growth
 import ./improve
 import ./savings
 import ./site { Site }
@@ -12,7 +13,13 @@ import ./site { Site }
 pub fn find_tree(problem: Problem) -> Tree {
   var forest = Forest(Site(problem))
   savings.build_star(edit forest)
+
+  // A node with no link to the hub has the most to save, so it's placed before any merge.
+  growth.grow(edit forest)
   savings.merge_branches(edit forest)
+
+  // This places the nodes of any branch that the hub had no socket for.
+  growth.grow(edit forest)
   improve.improve(edit forest)
   tree_of(problem, forest)
 }
