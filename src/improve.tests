@@ -26,3 +26,27 @@ test "a longer link is taken if it lets a thinner cable do" {
 
   expect improved(problem, [-1, 0, 1]) == [-1, 0, 0]
 }
+
+test "two full branches swap subtrees, though neither could move alone" {
+  problem = Problem {
+    ..unit_problem(5, [(0, 1, 1), (0, 2, 1), (1, 3, 9), (2, 4, 2), (2, 3, 1), (1, 4, 9)]),
+    max_branch_load: 2,
+  }
+
+  expect improved(problem, [-1, 0, 0, 1, 2]) == [-1, 0, 0, 2, 1]
+}
+
+test "a swap that only breaks even isn't made" {
+  problem = Problem {
+    ..unit_problem(5, [(0, 1, 1), (0, 2, 1), (1, 3, 9), (2, 4, 2), (2, 3, 1), (1, 4, 10)]),
+    max_branch_load: 2,
+  }
+
+  expect improved(problem, [-1, 0, 0, 1, 2]) == [-1, 0, 0, 1, 2]
+}
+
+test "a node is spliced into a chain that has no free socket" {
+  var problem = unit_problem(4, [(0, 1, 1), (1, 2, 5), (0, 3, 9), (1, 3, 3), (3, 2, 10)])
+  problem.nodes[1].max_links = 2
+  expect improved(problem, [-1, 0, 1, 0]) == [-1, 0, 3, 1]
+}
