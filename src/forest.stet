@@ -90,6 +90,17 @@ pub fn Forest.subtree(self, top: Size) -> List<Size> {
   nodes
 }
 
+// The nodes whose links lead from this one up to the hub, or to the top of its loose piece.
+pub fn Forest.way_up(self, node: Size) -> List<Size> {
+  var path = List<Size>(), at = node
+  while @members[at].up is some(up) {
+    path.push(at)
+    at = up.node
+  }
+
+  path
+}
+
 // This is negative if the node has too many links.
 pub fn Forest.free_sockets(self, node: Size) -> Int {
   member = @members[node]
@@ -132,14 +143,8 @@ fn Forest.add_load(edit self, node: Size, extra: Int) {
 
 // Makes a node the top of its loose piece, by reversing the links above it.
 fn Forest.make_top(edit self, node: Size) {
-  var path = List<Size>(), at = node
-  while @members[at].up is some(up) {
-    path.push(at)
-    at = up.node
-  }
-
   // Going down from the old top, each node's parent is the top by the time it's reached.
-  for child in reverse path {
+  for child in reverse @way_up(node) {
     up = @unlink(child)
     @link(up.node, Neighbor { ..up, node: child })
   }

@@ -30,19 +30,19 @@ fn Forest.take_step(edit self, step: Step) {
 }
 
 // A node and those above it, found from the links to parents alone.
-fn Forest.way_up(self, node: Size) -> List<Size> {
+fn Forest.ancestry(self, node: Size) -> List<Size> {
   up = @members[node].up else return [node]
-  [node] + @way_up(up.node)
+  [node] + @ancestry(up.node)
 }
 
 fn Forest.expect_consistent(self) {
   var cost = 0
   for node in 1..6 {
     member = @members[node]
-    way = @way_up(node)
+    way = @ancestry(node)
     var load = 0, children = List<Size>()
     for other in 1..6 {
-      if @way_up(other).has(node) { load += other + 1 }
+      if @ancestry(other).has(node) { load += other + 1 }
       if @members[other].up?.node == node { children.push(other) }
     }
 
@@ -81,7 +81,7 @@ test "a chain that's hung by its far end is turned around" {
   forest.take_step(:hang(2, 1))
   forest.take_step(:hang(3, 2))
   forest.take_step(:hang(3, 0))
-  expect forest.way_up(1) == [1, 2, 3, 0]
+  expect forest.ancestry(1) == [1, 2, 3, 0]
   expect forest.branches() == [3] and forest.subtree(3) == [3, 2, 1]
   forest.expect_consistent()
 }

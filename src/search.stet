@@ -6,6 +6,7 @@ import ./cables
 import ./forest { Forest, Member }
 import ./growth
 import ./improve
+import ./room
 import ./savings
 import ./site { Site }
 
@@ -17,9 +18,7 @@ pub fn find_tree(problem: Problem) -> Tree {
   // A node with no link to the hub has the most to save, so it's placed before any merge.
   growth.grow(edit forest)
   savings.merge_branches(edit forest)
-
-  // This places the nodes of any branch that the hub had no socket for.
-  growth.grow(edit forest)
+  room.attach_the_rest(edit forest)
   improve.improve(edit forest)
   tree_of(problem, forest)
 }
