@@ -1,0 +1,107 @@
+// Compares the package with a search of every possible tree. The model is written from the spec,
+// and calls nothing of the package's.
+
+import branchtree { Problem, Tree }
+import ../src/samples { small_problem }
+
+// For each node, the position of its link toward the hub, or none.
+type Choice = List<Size?>
+
+// Every way to give each node but the hub one of its links, or none.
+fn every_choice(problem: Problem) -> List<Choice> {
+  var choices: List<Choice> = [[]]
+  for node in 0..problem.nodes.size {
+    var options: Choice = [none]
+    for position, link in problem.links {
+      if node != problem.hub and (link.a == node) != (link.b == node) { options.push(position) }
+    }
+
+    choices = choices.flat_map(choice => options.map(option => choice + [option]))
+  }
+
+  choices
+}
+
+// The cost of a choice, or none if it isn't a tree that keeps the limits.
+fn cost_of(problem: Problem, choice: Choice) -> Int? {
+  var loads = List.filled(problem.links.size, 0)
+  for source, node in problem.nodes {
+    if choice[source] is none { continue }
+    var at = source, steps = 0
+    while at != problem.hub {
+      position = try choice[at]
+      loads[position] += node.load
+      at = problem.links[position].a + problem.links[position].b - at
+      steps += 1
+      if steps > (problem.max_depth else problem.nodes.size) { return none }
+    }
+  }
+
+  used = choice.filter_map(position => position)
+  for at, node in problem.nodes {
+    links =
+      used.count(position => problem.links[position].a == at or problem.links[position].b == at)
+    if node.max_links is some(limit) and links > limit { return none }
+  }
+
+  var cost = 0
+  for position in used {
+    if problem.max_branch_load is some(limit) and loads[position] > limit { return none }
+    adequate = problem.cables.filter(cable => cable.capacity >= loads[position])
+    cost += problem.links[position].length * try adequate.map(cable => cable.price).min()
+  }
+
+  cost
+}
+
+fn choice_of(tree: Tree) -> Choice { tree.uplinks.map(uplink => uplink?.link) }
+
+fn connected_by(choice: Choice) -> List<Bool> { choice.map(position => position is not none) }
+
+// The most nodes that any tree connects, and the lowest cost of one with the same nodes as this
+// one.
+data Best { most_nodes: Int, lowest_cost: Int }
+
+fn best_against(problem: Problem, tree: Tree) -> Best {
+  var best = Best { most_nodes: 0, lowest_cost: Int.max_value() }
+  connected = connected_by(choice_of(tree))
+  for choice in every_choice(problem) {
+    cost = cost_of(problem, choice) else continue
+    best.most_nodes = max(best.most_nodes, choice.count(position => position is not none))
+    if connected_by(choice) == connected { best.lowest_cost = min(best.lowest_cost, cost) }
+  }
+
+  best
+}
+
+test "the model accepts every tree, at the same cost" (seed: u64) {
+  problem = small_problem(seed, 40)
+  tree = branchtree.connect(problem)
+  expect cost_of(problem, choice_of(tree)) == tree.cost
+}
+
+test "no tree over the same nodes beats the lower bound" (seed: u64) {
+  problem = small_problem(seed, 5)
+  tree = branchtree.connect(problem)
+  expect tree.lower_bound <= best_against(problem, tree).lowest_cost
+}
+
+// The spec doesn't promise the best tree, so this only shows when the search gets better or worse.
+// Each miss needs a kind of change that the search doesn't try. For example, seed 410 needs one
+// node to be given up for two others.
+test "nearly all small problems get the best tree that there is" {
+  set_time_limit(120s)
+  var with_fewer_nodes = List<Int>(), dearer = List<Int>()
+  for seed in 0..1000 {
+    problem = small_problem(u64(seed), 7)
+    tree = branchtree.connect(problem)
+    best = best_against(problem, tree)
+    if tree.cost > best.lowest_cost { dearer.push(seed) }
+    if tree.uplinks.count(uplink => uplink is not none) < best.most_nodes {
+      with_fewer_nodes.push(seed)
+    }
+  }
+
+  expect with_fewer_nodes == [410, 863]
+  expect dearer == [61, 534, 661, 711, 988]
+}
