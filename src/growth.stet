@@ -5,9 +5,10 @@ import ./places
 import ./site { Neighbor }
 
 // Spreads outward from the tree a layer at a time, and attaches each loose node that fits. Every
-// loose piece has to be a single node.
-pub fn grow(edit forest: Forest) {
+// loose piece has to be a single node. Returns whether it attached any.
+pub fn grow(edit forest: Forest) -> ignorable Bool {
   var queue = forest.subtree(forest.site.hub), next = 0
+  already_attached = queue.size
   while next < queue.size {
     for position in 0..forest.site.neighbors[queue[next]].size {
       node = forest.site.neighbors[queue[next]][position].node
@@ -21,6 +22,7 @@ pub fn grow(edit forest: Forest) {
   }
 
   forest.commit()
+  queue.size > already_attached
 }
 
 // The shallowest place for a node, and of those the one on the lightest branch. Cost only breaks a

@@ -19,7 +19,13 @@ pub fn find_tree(problem: Problem) -> Tree {
   growth.grow(edit forest)
   savings.merge_branches(edit forest)
   room.attach_the_rest(edit forest)
-  improve.improve(edit forest)
+
+  // A cheaper tree may have room where the last one had none.
+  loop {
+    improve.improve(edit forest)
+    if not growth.grow(edit forest) { break }
+  }
+
   tree_of(problem, forest)
 }
 

@@ -86,6 +86,28 @@ test "no tree over the same nodes beats the lower bound" (seed: u64) {
   expect tree.lower_bound <= best_against(problem, tree).lowest_cost
 }
 
+fn expect_no_better_link(problem: Problem) {
+  tree = branchtree.connect(problem)
+  for position, link in problem.links {
+    for node in [link.a, link.b] {
+      if node == problem.hub { continue }
+      var choice = choice_of(tree)
+      choice[node] = position
+      cost = cost_of(problem, choice) else continue
+      expect tree.uplinks[node] is not none and cost >= tree.cost
+    }
+  }
+}
+
+test "no other link would attach a node that's left out, or lower the cost" (seed: u64) {
+  expect_no_better_link(small_problem(seed, 40))
+}
+
+// Lowering the cost of this one frees a place for a node that had been left out.
+test "a place that opens up late is still used" {
+  expect_no_better_link(small_problem(3848623384854784221, 40))
+}
+
 // The spec doesn't promise the best tree, so this only shows when the search gets better or worse.
 // Each miss needs a kind of change that the search doesn't try. For example, seed 410 needs one
 // node to be given up for two others.
