@@ -50,3 +50,12 @@ test "a node is spliced into a chain that has no free socket" {
   problem.nodes[1].max_links = 2
   expect improved(problem, [-1, 0, 1, 0]) == [-1, 0, 3, 1]
 }
+
+test "a node takes a dearer link, so that another can hang from it without being too deep" {
+  problem = Problem {
+    ..unit_problem(4, [(0, 1, 1), (1, 2, 1), (0, 2, 3), (0, 3, 9), (2, 3, 4)]),
+    max_depth: 2,
+  }
+
+  expect improved(problem, [-1, 0, 1, 0]) == [-1, 0, 0, 2]
+}

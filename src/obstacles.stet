@@ -1,37 +1,47 @@
-// Finds the subtrees that stand between a loose piece and the places that it would like.
+// Finds what stands between a loose piece and the places that it would like.
 
 import ./forest { Forest }
-import ./places { Piece }
+import ./places { Handle, Piece }
+import ./site { Neighbor }
 
-// The nodes whose subtrees hold a socket or a share of a branch that the piece needs, for a place
-// that might be within the budget. The lightest come first, as they're the easiest to put
-// elsewhere.
-pub fn in_the_way_of(forest: Forest, piece: Piece, budget: Int) -> List<Size> {
-  if piece.load > forest.site.capacity { return [] }
+// A link from a piece to the tree that a limit rules out.
+pub data Blocked { handle: Handle, up: Neighbor }
+
+// The blocked links that might be within the budget. Some cable has to be able to carry the piece.
+pub fn blocked_links(forest: Forest, piece: Piece, budget: Int) -> List<Blocked> {
   price = forest.site.price(piece.load)
-  var full_parents = Set<Size>(), full_branches = Set<Size>()
+  var blocked = List<Blocked>()
   for handle in piece.handles {
     for up in forest.site.neighbors[handle.node] {
       if handle.turning_cost + up.length * price > budget { break }
-      if not places.is_near_enough(forest, handle, up.node) { continue }
-
-      if forest.free_sockets(up.node) <= 0 {
-        full_parents.add(up.node)
-      } else if piece.load > places.spare_load(forest, up.node) {
-        full_branches.add(forest.members[up.node].top)
+      if forest.members[up.node].is_attached and not places.fits(forest, piece, handle, up.node) {
+        blocked.push(Blocked { handle, up })
       }
+    }
+  }
+
+  blocked
+}
+
+// The nodes whose subtrees hold a socket or a share of a branch that one of the links needs. The
+// lightest come first, as they're the easiest to put elsewhere.
+pub fn in_the_way_of(forest: Forest, piece: Piece, links: [Blocked]) -> List<Size> {
+  var full_parents = Set<Size>(), full_branches = Set<Size>()
+  for link in links {
+    parent = link.up.node
+    if not places.is_near_enough(forest, link.handle, parent) { continue }
+    if forest.free_sockets(parent) <= 0 {
+      full_parents.add(parent)
+    } else {
+      full_branches.add(forest.members[parent].top)
     }
   }
 
   var found = List<Size>()
   for parent in full_parents { found.extend(forest.members[parent].children) }
   for top in full_branches { found.extend(forest.subtree(top)[1..]) }
-  found.retain(node => frees_enough_load(forest, node, piece.load))
+  found.retain(node => forest.members[node].load >= piece.load - places.spare_load(forest, node))
   found.sort_by(node => (forest.members[node].load, node))
   found.dedup()
   found
-}
-
-fn frees_enough_load(forest: Forest, node: Size, wanted: Int) -> Bool {
-  forest.members[node].load >= wanted - places.spare_load(forest, node)
 }

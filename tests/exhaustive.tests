@@ -125,5 +125,5 @@ test "nearly all small problems get the best tree that there is" {
   }
 
   expect with_fewer_nodes == [410, 863]
-  expect dearer == [61, 534, 661, 711, 988]
+  expect dearer == [534, 661, 988]
 }
