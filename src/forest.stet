@@ -8,6 +8,8 @@ pub data Member {
   // The link to its parent. It's none for the hub, and for the top of a loose piece.
   up: Neighbor? = none,
   children: List<Size> = [],
+  // Where it is in its parent's children, so that a cut needn't search the hub's long list.
+  position: Size = 0,
   // Its own load and that of everything below it. This is 0 for the hub.
   load: Int,
   // The top node of its branch or loose piece.
@@ -115,6 +117,7 @@ pub fn Forest.recabling_cost(self, link: Neighbor, old_load: Int, new_load: Int)
 fn Forest.link(edit self, node: Size, up: Neighbor) {
   load = @members[node].load
   @members[node].up = up
+  @members[node].position = @members[up.node].children.size
   @members[up.node].children.push(node)
   @cost += up.length * @site.price(load)
   @add_load(up.node, load)
@@ -123,7 +126,9 @@ fn Forest.link(edit self, node: Size, up: Neighbor) {
 fn Forest.unlink(edit self, node: Size) -> Neighbor {
   load = @members[node].load
   up = @members[node].up.take() else panic("only a node that has a parent is cut")
-  @members[up.node].children.retain(child => child != node)
+  position = @members[node].position
+  _ = @members[up.node].children.swap_remove(position)
+  if @members[up.node].children.get(position) is some(moved) { @members[moved].position = position }
   @cost -= up.length * @site.price(load)
   @add_load(up.node, -load)
   up

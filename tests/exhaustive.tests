@@ -124,6 +124,6 @@ test "nearly all small problems get the best tree that there is" {
     }
   }
 
-  expect with_fewer_nodes == [410, 863]
+  expect with_fewer_nodes == [410]
   expect dearer == [534, 661, 988]
 }
