@@ -25,7 +25,8 @@ pub fn build_star(edit forest: Forest) {
 }
 
 // Merges while that saves something, and then at a loss while the hub has too many links. If it
-// still has, the smallest branches are taken apart, and their nodes are left loose.
+// still has, the branches with the fewest nodes are taken apart, the longest first, and their nodes
+// are left loose.
 pub fn merge_branches(edit forest: Forest) {
   var queue = Heap<Turn>(), versions = List.filled(forest.members.size, 0)
   for top in copy forest.branches() {
@@ -76,11 +77,15 @@ fn best_merge(edit forest: Forest, top: Size) -> Merge? {
 fn drop_extra_branches(edit forest: Forest) {
   if not is_hub_crowded(forest) { return }
   var branches = forest.branches().map(top => forest.subtree(top))
-  branches.sort_by_int(nodes => nodes.size)
+  branches.sort_by(nodes => (nodes.size, -length_of(forest, nodes)))
   for nodes in branches {
     if not is_hub_crowded(forest) { break }
     for node in reverse nodes { forest.cut(node) }
   }
 
   forest.commit()
+}
+
+fn length_of(forest: Forest, nodes: [Size]) -> i128 {
+  nodes.sum(node => i128(forest.members[node].up?.length else 0))
 }

@@ -44,6 +44,12 @@ test "if the hub is still short of sockets, it keeps the largest branches" {
   expect parents(merged(problem)) == [-1, -1, 0, 2]
 }
 
+test "of branches that are equally large, the hub keeps the shortest" {
+  var problem = unit_problem(4, [(0, 1, 5), (0, 2, 3), (0, 3, 4)])
+  problem.nodes[0].max_links = 1
+  expect parents(merged(problem)) == [-1, -1, 0, -1]
+}
+
 // The method as textbooks give it, for unit loads and one cable, with nothing kept between rounds.
 fn textbook_cost(lengths: [List<Int>], capacity: Int) -> Int {
   count = lengths.size
