@@ -59,3 +59,15 @@ test "a node takes a dearer link, so that another can hang from it without being
 
   expect improved(problem, [-1, 0, 1, 0]) == [-1, 0, 0, 2]
 }
+
+// With 4 cut away, the socket that it frees for 3 calls for a thicker cable, and 3's old place
+// doesn't. The swap can't start from 4's side, as only the price keeps 4 from moving.
+test "a swap is found even if its first half costs more than going back" {
+  var problem = Problem {
+    ..unit_problem(5, [(0, 1, 10), (0, 2, 1), (2, 3, 9), (1, 4, 1), (1, 3, 5), (2, 4, 1)]),
+    cables: [(1, 1), (2, 2), (3, 99)].map(((capacity, price)) => Cable { capacity, price }),
+  }
+
+  problem.nodes[1].max_links = 2
+  expect improved(problem, [-1, 0, 0, 2, 1]) == [-1, 0, 0, 1, 2]
+}

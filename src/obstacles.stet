@@ -1,7 +1,7 @@
 // Finds what stands between a loose piece and the places that it would like.
 
 import ./forest { Forest }
-import ./places { Handle, Piece }
+import ./places { Handle, Piece, Place }
 import ./site { Neighbor }
 
 // A link from a piece to the tree that a limit rules out.
@@ -44,4 +44,17 @@ pub fn in_the_way_of(forest: Forest, piece: Piece, links: [Blocked]) -> List<Siz
   found.sort_by(node => (forest.members[node].load, node))
   found.dedup()
   found
+}
+
+// The cheapest place by one of the links that is no longer blocked.
+pub fn cheapest_freed(forest: Forest, piece: Piece, links: [Blocked]) -> Place? {
+  var best: Place? = none
+  for link in links {
+    if not places.fits(forest, piece, link.handle, link.up.node) { continue }
+    place = places.place_by(forest, piece, link.handle, link.up)
+    if best is some(other) and other.cost <= place.cost { continue }
+    best = place
+  }
+
+  best
 }

@@ -80,14 +80,13 @@ pub fn cheapest_place(forest: Forest, piece: Piece, budget: Int) -> Place? {
   for handle in piece.handles {
     for up in forest.site.neighbors[handle.node] {
       // The later links are no shorter, and more load never makes the way to the hub cheaper.
-      own_cost = handle.turning_cost + up.length * price
-      if own_cost > most { break }
+      if handle.turning_cost + up.length * price > most { break }
       if not fits(forest, piece, handle, up.node) { continue }
 
-      cost = own_cost + upstream_cost(forest, up.node, piece.load)
-      if cost <= most {
-        best = Place { node: handle.node, up, cost }
-        most = cost - 1
+      place = place_by(forest, piece, handle, up)
+      if place.cost <= most {
+        best = place
+        most = place.cost - 1
       }
     }
   }
@@ -95,12 +94,10 @@ pub fn cheapest_place(forest: Forest, piece: Piece, budget: Int) -> Place? {
   best
 }
 
-// Hangs a piece in its cheapest place, unless there's none that keeps the forest's cost within the
-// ceiling. Returns whether it did.
-pub fn hang_cheapest(edit forest: Forest, piece: Piece, ceiling: Int) -> Bool {
-  place = cheapest_place(forest, piece, ceiling - forest.cost) else return false
-  forest.hang(place.node, place.up)
-  true
+// The place that a link offers, which has to be one that fits.
+pub fn place_by(forest: Forest, piece: Piece, handle: Handle, up: Neighbor) -> Place {
+  own_cost = handle.turning_cost + up.length * forest.site.price(piece.load)
+  Place { node: handle.node, up, cost: own_cost + upstream_cost(forest, up.node, piece.load) }
 }
 
 // Whether a piece can hang from this parent with every limit kept.

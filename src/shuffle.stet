@@ -18,9 +18,14 @@ pub fn Shuffle.new(ceiling: Int) -> Shuffle { Shuffle { ceiling } }
 // can't, it returns false and leaves the forest as it was.
 pub fn Shuffle.settle(edit self, edit forest: Forest, top: Size, moves: Int) -> Bool {
   piece = places.piece_at(forest, top)
-  if places.hang_cheapest(edit forest, piece, @ceiling) { return true }
+  budget = @ceiling - forest.cost
+  if places.cheapest_place(forest, piece, budget) is some(place) {
+    forest.hang(place.node, place.up)
+    return true
+  }
+
   if moves <= 0 or piece.load > forest.site.capacity { return false }
-  links = obstacles.blocked_links(forest, piece, @ceiling - forest.cost)
+  links = obstacles.blocked_links(forest, piece, budget)
 
   // allow(may-not-terminate): each level has one move fewer, and callers start with only a few.
   @displace(edit forest, piece, links, moves) or @ride_along(edit forest, piece, links, moves)
@@ -38,7 +43,10 @@ fn Shuffle.displace(
   for obstacle in obstacles.in_the_way_of(forest, piece, links) {
     if @has_tried(obstacle, moves) { continue }
     forest.cut(obstacle)
-    if places.hang_cheapest(edit forest, piece, @ceiling) {
+
+    // Any other place might be cheaper for now, but the piece could have had that without the cut.
+    if obstacles.cheapest_freed(forest, piece, links) is some(place) {
+      forest.hang(place.node, place.up)
       @tried[obstacle] = moves
       if @settle(edit forest, obstacle, moves - 1) { return true }
     }
