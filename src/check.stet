@@ -48,7 +48,6 @@ fn has_true_loads(problem: Problem, tree: Tree) -> Bool {
 
   var loads = List.filled(problem.nodes.size, 0)
   for source, node in problem.nodes {
-    invariant loads.size == problem.nodes.size
     invariant every other, load in loads { load == rules.load_behind(problem, tree, other, source) }
 
     add_along_path(problem, tree, source, node.load, edit loads)
@@ -87,7 +86,6 @@ fn fits_sockets(problem: Problem, tree: Tree) -> Bool {
 
   var children = List.filled(problem.nodes.size, 0)
   for done, slot in tree.uplinks {
-    invariant children.size == problem.nodes.size
     invariant every node, count in children {
       count == rules.child_count(tree.uplinks[..done], node)
     }
