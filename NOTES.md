@@ -16,3 +16,5 @@
 ## Other rules
 - Of the adequate cables with the lowest price, a link gets the first in the list.
 - A link from a node to itself is accepted, and never used. Two nodes may have several links between them.
+- If the hub has too few sockets for everyone, it keeps the branches with the most nodes, and of those the shortest. After that, no connected node is given up, even if that would let two others in.
+- A problem is refused as too costly if its longest link, times its highest price, times its number of nodes other than the hub, doesn't fit in an Int. So leave out a link that can't be built, and don't give it a huge length.

@@ -1,2 +1,81 @@
 # branchtree
-Connects nodes to a hub cheaply when each branch has a load limit, each node has few sockets and no chain may run too deep.
+A Stet package that connects nodes to a hub cheaply when each branch has a load limit, each node has few sockets and no chain may run too deep, as with turbines around a substation or sensors around a gateway.
+
+You give it candidate links, loads, cable sizes and limits. It returns a tree, the cheapest adequate cable for each link, the nodes that it couldn't attach, and a lower bound on the cost.
+
+## Using it
+Add it to your project with `stet add DIR local/branchtree`, where DIR is this folder.
+
+```stet
+import local/branchtree { Cable, Link, Node, Problem }
+
+fn main() {
+  sensor = Node { load: 4, max_links: 2 }
+  tree = branchtree.connect(Problem {
+    nodes: [Node {}, sensor, sensor, sensor],  // Node 0 is the hub.
+    links: [
+      Link { a: 0, b: 1, length: 10 },
+      Link { a: 0, b: 2, length: 20 },
+      Link { a: 1, b: 2, length: 12 },
+      Link { a: 2, b: 3, length: 5 },
+    ],
+    cables: [Cable { capacity: 5, price: 2 }, Cable { capacity: 20, price: 3 }],
+    max_branch_load: 10,
+    max_depth: 3,
+  })
+
+  for node, slot in tree.uplinks {
+    uplink = slot else continue
+    Console.print("{node} to {uplink.parent}: load {uplink.load} on cable {uplink.cable}")
+  }
+
+  Console.print("cost {tree.cost}, lower bound {tree.lower_bound}, unattached {tree.unattached}")
+}
+```
+```text
+1 to 0: load 4 on cable 0
+2 to 0: load 8 on cable 1
+3 to 2: load 4 on cable 0
+cost 90, lower bound 54, unattached []
+```
+
+demo/main.stet cables a wind farm from its turbines' positions, and branchtree.stet describes every field.
+
+- Nodes, links and cables are named by their positions in your lists. Loads, lengths and prices are whole numbers from 0 up, in any units. A link costs its length times its cable's price.
+- Every limit is optional. `max_branch_load` limits each link into the hub, `max_depth` the links between a node and the hub, and a node's `max_links` all of its links, including the one toward the hub. The hub can have a `max_links` too.
+- `unattached` lists the nodes that the search found no place for. Another tree may have room for them.
+- `lower_bound` is the shortest spanning tree of the connected nodes, with no limits, at the lowest cable price. With tight limits, even the best tree can cost several times as much.
+- `connect` fails with a `BadProblem` if the hub or a link's end isn't a node, if there are no cables, or if the total load or a tree's cost could overflow an Int.
+
+## How it searches
+It's a heuristic, so a cheaper or a fuller tree may exist. The same problem always gives the same tree.
+
+1. Each node with a link to the hub starts as its own branch, and the others join where there's the most room.
+2. Branches are merged by the Esau-Williams savings method, counting the thicker cables that a merge calls for.
+3. Subtrees are moved aside to make room for any nodes that are left.
+4. Subtrees are moved and links are swapped while the cost falls.
+
+The time grows with the size of the branches, and with how tight the limits are. These are from bench/main.stet, on one core, with about 15 candidate links at each node:
+
+| Field | 1,000 nodes | 10,000 nodes |
+|-|-:|-:|
+| Branches of 10 | 0.02 s | under 1 s |
+| Branches of 100 | 0.1 s | 2.5 s |
+| Few nodes can reach the hub, and the limits are tight | 0.1 to 0.4 s | 10 to 80 s |
+
+## What's proved, checked and tested
+**Checked on every call.** `connect` checks its tree before it returns it, and panics if the check fails, which would be a bug. It's proved that in any tree that it returns:
+- Every connected node has exactly one path to the hub, over links that you offered.
+- The limits on branch load, depth and links per node all hold.
+- Each link's load is the total of the nodes behind it. Its cable can carry that, and no cheaper cable can.
+- The costs are those of the links and cables that were chosen.
+- `unattached` is exactly the nodes, other than the hub, that aren't connected.
+
+The rules are in src/rules.stet, and proved.stet shows that they give one path and overload nothing.
+
+**Only tested.**
+- That the search ends, never overflows and always passes the check, and that only bad problems are refused.
+- That no tree over the same nodes beats the lower bound, by trying every tree of small problems.
+- That the merges cost the same as the textbook method's, with one cable and only a load limit.
+- That no change to a single link would lower the cost or attach another node.
+- How good the trees are. Of 1,000 random problems with up to 7 nodes, 999 got as many nodes as any tree could, and 997 got the cheapest tree over their nodes. Larger problems will miss more often.
