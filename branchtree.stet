@@ -80,6 +80,8 @@ BadProblem is Shown {
 // Connects as many nodes to the hub as it finds room for, as cheaply as it can find. It's a
 // heuristic, so a cheaper or a fuller tree may exist. The same problem always gives the same tree.
 pub fn connect(problem: Problem) -> Tree fails BadProblem {
+  claim succeeds == rules.is_acceptable(problem)
+  claim if fails reason { rules.is_wrong_with(problem, reason) }
   claim if succeeds { rules.keeps_every_rule(problem, result) }
 
   input.validate(problem)

@@ -1,9 +1,13 @@
 // Refuses the problems that the rest of the package can't work on.
 
 import ../branchtree { BadProblem, Problem }
+import ./rules
 
 // Once this has passed, every position is in range, and no tree's load or cost overflows.
 pub fn validate(problem: Problem) fails BadProblem {
+  claim succeeds == rules.is_acceptable(problem)
+  claim if fails reason { rules.is_wrong_with(problem, reason) }
+
   node_count = problem.nodes.size
   if problem.hub >= node_count { fail :unknown_hub }
   if problem.links.find_where(link => max(link.a, link.b) >= node_count) is some(link) {
@@ -14,10 +18,14 @@ pub fn validate(problem: Problem) fails BadProblem {
 
   var total_load = 0
   for position, node in problem.nodes {
+    invariant total_load == rules.load_of_first(problem, position)
+
     if position == problem.hub { continue }
     total_load = total_load.checked_add(node.load) else fail :loads_too_large
   }
 
+  // A hub alone uses no link, so it costs nothing however long they are.
+  if node_count == 1 { return }
   for link in problem.links {
     dearest = link.length.checked_mul(highest_price) else fail :costs_too_large
     if dearest.checked_mul(node_count - 1) is none { fail :costs_too_large }

@@ -39,4 +39,10 @@ test "a tree of the longest links and the dearest cable has to fit in an Int" {
   expect validate(problem) fails :costs_too_large
 }
 
-expect "{BadProblem.unknown_node(4)}" == "link 4 ends at a node that doesn't exist"
+test "each refusal says what's wrong" {
+  expect "{BadProblem.unknown_hub}" == "the hub isn't one of the nodes"
+  expect "{BadProblem.unknown_node(4)}" == "link 4 ends at a node that doesn't exist"
+  expect "{BadProblem.no_cables}" == "there are no cables to choose from"
+  expect "{BadProblem.loads_too_large}".starts_with("the total load doesn't fit")
+  expect "{BadProblem.costs_too_large}".starts_with("a tree's cost might not fit")
+}

@@ -1,7 +1,50 @@
-// What a tree promises, in terms that only proofs use. check.stet is the code that tests for it.
+// Which problems are refused, and what a tree promises, in terms that only proofs use. input.stet
+// and check.stet are the code that tests for them.
 
-import ../branchtree { Link, Problem, Tree, Uplink }
+import ../branchtree { BadProblem, Link, Problem, Tree, Uplink }
 import ./cables { is_cheapest_adequate }
+
+pub spec fn is_acceptable(problem: Problem) -> Bool {
+  problem.hub < problem.nodes.size
+    and (every link in problem.links { not has_unknown_end(problem, link) })
+    and problem.cables.size > 0
+    and not has_too_much_load(problem)
+    and not is_too_costly(problem)
+}
+
+// Whether a reason for refusing the problem is true of it.
+pub spec fn is_wrong_with(problem: Problem, reason: BadProblem) -> Bool {
+  match reason {
+    :unknown_hub => problem.hub >= problem.nodes.size
+    :unknown_node(at) => at < problem.links.size and has_unknown_end(problem, problem.links[at])
+    :no_cables => problem.cables.size == 0
+    :loads_too_large => has_too_much_load(problem)
+    :costs_too_large => is_too_costly(problem)
+  }
+}
+
+spec fn has_unknown_end(problem: Problem, link: Link) -> Bool {
+  link.a >= problem.nodes.size or link.b >= problem.nodes.size
+}
+
+spec fn has_too_much_load(problem: Problem) -> Bool {
+  load_of_first(problem, problem.nodes.size) > Int.max_value()
+}
+
+spec fn is_too_costly(problem: Problem) -> Bool {
+  any link in problem.links {
+    any cable in problem.cables {
+      link.length * cable.price * (problem.nodes.size - 1) > Int.max_value()
+    }
+  }
+}
+
+// The total load of the first `count` nodes, without the hub's.
+pub spec fn load_of_first(problem: Problem, count: Int) -> Int {
+  range_list(0, count).sum(node => {
+    if node == problem.hub { 0 } else { problem.nodes.get(node)?.load else 0 }
+  })
+}
 
 pub spec fn keeps_every_rule(problem: Problem, tree: Tree) -> Bool {
   hangs_from_hub(problem, tree)

@@ -1,12 +1,79 @@
 // Problems at the edges: numbers near the top of their range, and limits that leave no slack.
 
-import branchtree { Cable, Link, Node, Problem }
+import branchtree { BadProblem, Cable, Link, Node, Problem }
 import random
 import ../src/samples { small_problem, unit_problem }
 
-test "any problem is either refused or solved, without a panic" (problem: Problem) {
-  tree = branchtree.connect(problem) catch _ { return }
-  expect tree.lower_bound <= tree.cost
+// Everything that README.md and NOTES.md say is wrong with a problem.
+fn faults_of(problem: Problem) -> List<BadProblem> {
+  (count, most) = (problem.nodes.size, i128(Int.max_value()))
+  var faults = List<BadProblem>(), load: i128 = 0
+  if problem.hub >= count { faults.push(:unknown_hub) }
+  for position, link in problem.links {
+    if link.a >= count or link.b >= count { faults.push(:unknown_node(position)) }
+  }
+
+  if problem.cables.is_empty() { faults.push(:no_cables) }
+  for position, node in problem.nodes {
+    if position != problem.hub { load += node.load }
+  }
+
+  if load > most { faults.push(:loads_too_large) }
+  longest = problem.links.map(link => Int(link.length)).max() else 0
+  highest = problem.cables.map(cable => Int(cable.price)).max() else 0
+  if count > 1 and i128(longest) * highest > most / (count - 1) { faults.push(:costs_too_large) }
+  faults
+}
+
+fn expect_solved_or_rightly_refused(problem: Problem) {
+  tree = branchtree.connect(problem) catch reason {
+    expect faults_of(problem).has(reason)
+    return
+  }
+
+  expect faults_of(problem) == [] and tree.lower_bound <= tree.cost
+}
+
+test "any problem is solved, unless it's refused for a fault that it has" (problem: Problem) {
+  expect_solved_or_rightly_refused(problem)
+}
+
+// Few arbitrary problems name only nodes that exist, so this one gives a sound problem numbers from
+// either side of what fits.
+test "huge numbers are solved or rightly refused" (seed: u64) {
+  var problem = small_problem(seed, 8), rng = random.new(seed)
+  price = [1, 2, 7, 1 << 31, Int.max_value()][rng.below(5)]
+  longest = Int.max_value() / price / max(problem.nodes.size - 1, 1)
+  heaviest = Int.max_value() / max(problem.nodes.size - 1, 1)
+  for edit link in problem.links { link.length = near(edit rng, longest) }
+  for edit node in problem.nodes { node.load = near(edit rng, heaviest) }
+  for edit cable in problem.cables {
+    cable.price = near(edit rng, price)
+    cable.capacity = near(edit rng, Int.max_value())
+  }
+
+  problem.max_branch_load = problem.max_branch_load.map(_ => near(edit rng, Int.max_value()))
+  expect_solved_or_rightly_refused(problem)
+}
+
+// Mostly the limit or something below it, and now and then one more.
+fn near(edit rng: random.Rng, limit: Int) -> Int {
+  match rng.below(30) {
+    0 => limit.saturating_add(1)
+    1..=5 => 0
+    6..=12 => limit / 2
+    else => limit
+  }
+}
+
+test "a hub alone costs nothing, however long its link to itself" {
+  tree = branchtree.connect(Problem {
+    nodes: [Node {}],
+    links: [Link { a: 0, b: 0, length: Int.max_value() }],
+    cables: [Cable { capacity: 1, price: 2 }],
+  })
+
+  expect tree.cost == 0 and tree.lower_bound == 0 and tree.unattached == []
 }
 
 test "the largest units that fit give the same tree" (seed: u64) {
