@@ -120,6 +120,28 @@ pub spec fn lists_the_unattached(problem: Problem, tree: Tree) -> Bool {
     .filter(node => node != problem.hub and uplink_of(tree, node) is none)
 }
 
+pub spec fn bound_is_unbeaten(problem: Problem, tree: Tree) -> Bool {
+  every rival: Tree {
+    if is_tree_over(problem, rival, connected_in(problem, tree)) { tree.lower_bound <= rival.cost }
+  }
+}
+
+// Whether this is a tree over just the included nodes, with its true cost. It may break any limit,
+// and have any cable on any link.
+pub spec fn is_tree_over(problem: Problem, tree: Tree, is_included: [Bool]) -> Bool {
+  hangs_from_hub(problem, tree)
+    and costs_add_up(problem, tree)
+    and connected_in(problem, tree) == is_included
+}
+
+pub spec fn connected_in(problem: Problem, tree: Tree) -> [Bool] {
+  range_list(0, tree.uplinks.size).map(node => is_connected(problem, tree, node))
+}
+
+pub spec fn is_connected(problem: Problem, tree: Tree, node: Int) -> Bool {
+  node == problem.hub or uplink_of(tree, node) is not none
+}
+
 pub spec fn joins(link: Link, a: Int, b: Int) -> Bool {
   (link.a == a and link.b == b) or (link.a == b and link.b == a)
 }

@@ -7,11 +7,14 @@ import ./forest { Forest, Member }
 import ./growth
 import ./improve
 import ./room
+import ./rules
 import ./savings
 import ./site { Site }
 
 // The problem has to have passed input.validate.
 pub fn find_tree(problem: Problem) -> Tree {
+  claim rules.bound_is_unbeaten(problem, result)
+
   var forest = Forest(Site(problem))
   savings.build_star(edit forest)
 
@@ -30,17 +33,25 @@ pub fn find_tree(problem: Problem) -> Tree {
 }
 
 fn tree_of(problem: Problem, forest: Forest) -> Tree {
+  claim rules.bound_is_unbeaten(problem, result)
+
   var unattached = List<Size>()
   for node, member in forest.members {
     if not member.is_attached { unattached.push(node) }
   }
 
-  Tree {
-    uplinks: forest.members.map(member => uplink_of(problem, member)),
+  uplinks = forest.members.map(member => uplink_of(problem, member))
+  is_connected =
+    List.filled_by(uplinks.size, node => node == problem.hub or uplinks[node] is not none)
+  tree = Tree {
+    uplinks,
     unattached,
     cost: forest.cost,
-    lower_bound: bound.lower_bound(problem, forest.members.map(member => member.is_attached)),
+    lower_bound: bound.lower_bound(problem, is_connected),
   }
+
+  prove rules.connected_in(problem, tree) == is_connected
+  tree
 }
 
 fn uplink_of(problem: Problem, member: Member) -> Uplink? {

@@ -86,6 +86,29 @@ test "no tree over the same nodes beats the lower bound" (seed: u64) {
   expect tree.lower_bound <= best_against(problem, tree).lowest_cost
 }
 
+// The shortest tree over the connected nodes, by Prim's method, at the lowest price.
+fn plain_bound(problem: Problem, tree: Tree) -> Int {
+  var reached: List<Size> = [problem.hub], length = 0
+  usable = problem.links.filter(
+    link => not tree.unattached.has(link.a) and not tree.unattached.has(link.b)
+  )
+  loop {
+    leaving = usable.filter(link => reached.has(link.a) != reached.has(link.b))
+    shortest = leaving.min_by(link => link.length) else break
+    reached.push(if reached.has(shortest.a) { shortest.b } else { shortest.a })
+    length += shortest.length
+  }
+
+  length * (problem.cables.map(cable => cable.price).min() else panic("there is a cable"))
+}
+
+// A bound of 0 would never be beaten either.
+test "the lower bound is as high as the shortest spanning tree" (seed: u64) {
+  problem = small_problem(seed, 60)
+  tree = branchtree.connect(problem)
+  expect tree.lower_bound == plain_bound(problem, tree)
+}
+
 fn expect_no_better_link(problem: Problem) {
   tree = branchtree.connect(problem)
   for position, link in problem.links {
