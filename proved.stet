@@ -2,7 +2,10 @@
 // speak of one link at a time, give what a user expects of the whole tree.
 
 import ./branchtree { Problem, Tree }
-import ./src/rules { depth_of, hangs_from_hub, is_behind, keeps_every_rule, load_behind, uplink_of }
+import ./src/rules {
+  branch_load, depth_of, hangs_from_hub, is_acceptable, is_behind, is_connected, keeps_every_rule,
+  load_behind, load_of_first, uplink_of,
+}
 
 // Every connected node has a path to the hub, and its depth is that path's number of links.
 pub proof fn a_path_exists(problem: Problem, tree: Tree, node: Int) {
@@ -34,6 +37,24 @@ pub proof fn nothing_is_overloaded(problem: Problem, tree: Tree, node: Int) {
 
   if uplink_of(tree, node) is not none {
     flow_is_load_behind(problem, tree, node, problem.nodes.size)
+  }
+}
+
+// With no limits, and a cable that can carry everything, no link leads from the tree to a node
+// that's left out. So the limits are the only excuse for leaving out a node that can be reached.
+pub proof fn only_limits_leave_nodes_out(problem: Problem, tree: Tree) {
+  require is_acceptable(problem), keeps_every_rule(problem, tree)
+  require problem.max_depth is none, problem.max_branch_load is none
+  require every node in problem.nodes { node.max_links is none }
+  require any cable in problem.cables {
+    cable.capacity >= load_of_first(problem, problem.nodes.size)
+  }
+
+  claim every link in problem.links {
+    is_connected(problem, tree, link.a) == is_connected(problem, tree, link.b)
+  } by {
+    branch_leaves_room(problem, tree, link.a, link.b)
+    branch_leaves_room(problem, tree, link.b, link.a)
   }
 }
 
@@ -95,4 +116,32 @@ proof fn behind_means_on_the_way(tree: Tree, source: Int, node: Int) {
   if uplink_of(tree, source) is some(uplink) and depth_of(tree, uplink.parent) < uplink.depth {
     behind_means_on_the_way(tree, uplink.parent, node)
   }
+}
+
+proof fn branch_leaves_room(problem: Problem, tree: Tree, node: Int, outsider: Int) {
+  require keeps_every_rule(problem, tree), 0 <= outsider < problem.nodes.size
+  claim if not is_connected(problem, tree, outsider) {
+    branch_load(tree, node) + problem.nodes[outsider].load
+      <= load_of_first(problem, problem.nodes.size)
+  }
+
+  decreases depth_of(tree, node)
+
+  if is_connected(problem, tree, outsider) { return }
+  load_leaves_room(problem, tree, node, outsider, problem.nodes.size)
+  if uplink_of(tree, node) is some(uplink) {
+    branch_leaves_room(problem, tree, uplink.parent, outsider)
+  }
+}
+
+proof fn load_leaves_room(problem: Problem, tree: Tree, node: Int, outsider: Int, count: Int) {
+  require hangs_from_hub(problem, tree), 0 <= count <= problem.nodes.size
+  require 0 <= outsider < problem.nodes.size, not is_connected(problem, tree, outsider)
+  claim load_behind(problem, tree, node, count) >= 0
+  claim load_behind(problem, tree, node, count)
+      + (if outsider < count { problem.nodes[outsider].load } else { 0 })
+    <= load_of_first(problem, count)
+  decreases count
+
+  if count > 0 { load_leaves_room(problem, tree, node, outsider, count - 1) }
 }

@@ -20,5 +20,8 @@ pub fn cheapest_for(cables: [Cable], load: Int) -> Size? {
 pub spec fn is_cheapest_adequate(cables: [Cable], load: Int, chosen: Int) -> Bool {
   0 <= chosen < cables.size
     and cables[chosen].capacity >= load
-    and every other in cables { other.capacity < load or other.price >= cables[chosen].price }
+    and (every other in cables { other.capacity < load or other.price >= cables[chosen].price })
+    and every earlier in cables[..chosen] {
+      earlier.capacity < load or earlier.price > cables[chosen].price
+    }
 }

@@ -6,7 +6,7 @@ import ./cables
 import ./rules
 
 pub fn passes(problem: Problem, tree: Tree) -> Bool {
-  claim if result { rules.keeps_every_rule(problem, tree) }
+  claim result == rules.keeps_every_rule(problem, tree)
 
   has_sound_paths(problem, tree)
     and has_true_loads(problem, tree)
@@ -15,6 +15,7 @@ pub fn passes(problem: Problem, tree: Tree) -> Bool {
     and has_right_cables(problem, tree)
     and has_true_costs(problem, tree)
     and has_true_unattached(problem, tree)
+    and has_no_room_left(problem, tree)
 }
 
 fn has_sound_paths(problem: Problem, tree: Tree) -> Bool {
@@ -84,21 +85,29 @@ fn fits_sockets(problem: Problem, tree: Tree) -> Bool {
   proved require rules.hangs_from_hub(problem, tree)
   claim result == rules.has_enough_sockets(problem, tree)
 
-  var children = List.filled(problem.nodes.size, 0)
-  for done, slot in tree.uplinks {
-    invariant every node, count in children {
-      count == rules.child_count(tree.uplinks[..done], node)
-    }
-
-    if slot is some(uplink) { children[uplink.parent] += 1 }
-  }
-
+  used = link_counts(problem, tree)
   for position, node in problem.nodes {
-    used = children[position] + Int(tree.uplinks[position] is not none)
-    if node.max_links is some(limit) and used > limit { return false }
+    if node.max_links is some(limit) and used[position] > limit { return false }
   }
 
   true
+}
+
+fn link_counts(problem: Problem, tree: Tree) -> List<Int> {
+  proved require rules.hangs_from_hub(problem, tree)
+  claim result.size == problem.nodes.size
+  claim every node, count in result { count == rules.link_count(tree, node) }
+
+  var counts = tree.uplinks.map(slot => Int(slot is not none))
+  for done, slot in tree.uplinks {
+    invariant every node, count in counts {
+      count == rules.child_count(tree.uplinks[..done], node) + Int(tree.uplinks[node] is not none)
+    }
+
+    if slot is some(uplink) { counts[uplink.parent] += 1 }
+  }
+
+  counts
 }
 
 fn fits_limits(problem: Problem, tree: Tree) -> Bool {
@@ -114,7 +123,7 @@ fn fits_limits(problem: Problem, tree: Tree) -> Bool {
 }
 
 fn has_right_cables(problem: Problem, tree: Tree) -> Bool {
-  claim if result { rules.cables_are_cheapest_adequate(problem, tree) }
+  claim result == rules.cables_are_cheapest_adequate(problem, tree)
 
   for slot in tree.uplinks {
     uplink = slot else continue
@@ -146,4 +155,53 @@ fn has_true_unattached(problem: Problem, tree: Tree) -> Bool {
   }
 
   tree.unattached == missing
+}
+
+fn has_no_room_left(problem: Problem, tree: Tree) -> Bool {
+  proved require rules.hangs_from_hub(problem, tree)
+  claim result == rules.leaves_out_none_that_fits(problem, tree)
+
+  used = link_counts(problem, tree)
+  for link in problem.links {
+    if could_attach(problem, tree, used, link.a, link.b)
+        or could_attach(problem, tree, used, link.b, link.a) {
+      return false
+    }
+  }
+
+  true
+}
+
+fn could_attach(problem: Problem, tree: Tree, used: [Int], node: Size, parent: Size) -> Bool {
+  proved require rules.hangs_from_hub(problem, tree) and used.size == problem.nodes.size
+  proved require every other, count in used { count == rules.link_count(tree, other) }
+  claim result == rules.could_attach(problem, tree, node, parent)
+
+  if node == problem.hub or tree.uplinks[node] is not none { return false }
+  if parent != problem.hub and tree.uplinks[parent] is none { return false }
+  if problem.nodes[node].max_links is some(limit) and used[node] >= limit { return false }
+  if problem.nodes[parent].max_links is some(limit) and used[parent] >= limit { return false }
+  if problem.max_depth is some(limit) and (tree.uplinks[parent]?.depth else 0) >= limit {
+    return false
+  }
+
+  load = i128(branch_load(problem, tree, parent)) + problem.nodes[node].load
+  if problem.max_branch_load is some(limit) and load > limit { return false }
+  problem.cables.any(cable => load <= cable.capacity)
+}
+
+fn branch_load(problem: Problem, tree: Tree, node: Size) -> Int {
+  proved require rules.hangs_from_hub(problem, tree)
+  claim result == rules.branch_load(tree, node)
+
+  var at = node
+  while tree.uplinks[at] is some(uplink) {
+    invariant rules.branch_load(tree, at) == rules.branch_load(tree, node)
+    decreases rules.depth_of(tree, at)
+
+    if uplink.parent == problem.hub { return uplink.load }
+    at = uplink.parent
+  }
+
+  0
 }

@@ -70,3 +70,35 @@ test "a wrong cost is caught" {
 test "a wrong list of unattached nodes is caught" {
   expect not passes(problem(), Tree { ..tree(), unattached: each([], [0, 3], [2, 3], [3, 3]) })
 }
+
+// The same tree, with just enough of everything for node 3 to hang from node 2.
+fn roomy_problem() -> Problem {
+  var roomy = Problem { ..problem(), max_branch_load: 6, max_depth: 3 }
+  roomy.nodes[2].max_links = 2
+  roomy.nodes[3].max_links = 1
+  roomy.cables[1].capacity = 6
+  roomy
+}
+
+test "a node that's left out though it fits is caught" {
+  expect not passes(roomy_problem(), tree())
+  expect not passes(problem(), Tree {
+    uplinks: [none, none, none, none],
+    unattached: [1, 2, 3],
+    cost: 0,
+    lower_bound: 0,
+  })
+}
+
+test "any one limit is reason enough to leave a node out" {
+  var tighter = roomy_problem()
+  match each(0..5) {
+    0 => tighter.max_branch_load = 5
+    1 => tighter.max_depth = 2
+    2 => tighter.nodes[2].max_links = 1
+    3 => tighter.nodes[3].max_links = 0
+    else => tighter.cables[1].capacity = 5
+  }
+
+  expect passes(tighter, tree())
+}

@@ -54,6 +54,7 @@ pub spec fn keeps_every_rule(problem: Problem, tree: Tree) -> Bool {
     and cables_are_cheapest_adequate(problem, tree)
     and costs_add_up(problem, tree)
     and lists_the_unattached(problem, tree)
+    and leaves_out_none_that_fits(problem, tree)
 }
 
 // Each uplink is one of the problem's links, and leads to the hub or to a connected node that's
@@ -82,9 +83,7 @@ pub spec fn loads_add_up(problem: Problem, tree: Tree) -> Bool {
 
 pub spec fn has_enough_sockets(problem: Problem, tree: Tree) -> Bool {
   every position, node in problem.nodes {
-    if node.max_links is some(limit) {
-      child_count(tree.uplinks, position) + Int(uplink_of(tree, position) is not none) <= limit
-    }
+    if node.max_links is some(limit) { link_count(tree, position) <= limit }
   }
 }
 
@@ -120,6 +119,26 @@ pub spec fn lists_the_unattached(problem: Problem, tree: Tree) -> Bool {
     .filter(node => node != problem.hub and uplink_of(tree, node) is none)
 }
 
+// No link would attach another node to the tree as it stands.
+pub spec fn leaves_out_none_that_fits(problem: Problem, tree: Tree) -> Bool {
+  every link in problem.links {
+    not could_attach(problem, tree, link.a, link.b)
+      and not could_attach(problem, tree, link.b, link.a)
+  }
+}
+
+pub spec fn could_attach(problem: Problem, tree: Tree, node: Int, parent: Int) -> Bool {
+  if not (0 <= node < problem.nodes.size and 0 <= parent < problem.nodes.size) { return false }
+  load = branch_load(tree, parent) + problem.nodes[node].load
+  not is_connected(problem, tree, node)
+    and is_connected(problem, tree, parent)
+    and (if problem.nodes[node].max_links is some(limit) { link_count(tree, node) < limit })
+    and (if problem.nodes[parent].max_links is some(limit) { link_count(tree, parent) < limit })
+    and (if problem.max_depth is some(limit) { depth_of(tree, parent) < limit })
+    and (if problem.max_branch_load is some(limit) { load <= limit })
+    and any cable in problem.cables { load <= cable.capacity }
+}
+
 pub spec fn bound_is_unbeaten(problem: Problem, tree: Tree) -> Bool {
   every rival: Tree {
     if is_tree_over(problem, rival, connected_in(problem, tree)) { tree.lower_bound <= rival.cost }
@@ -151,6 +170,22 @@ pub spec fn uplink_of(tree: Tree, node: Int) -> Uplink? {
 }
 
 pub spec fn depth_of(tree: Tree, node: Int) -> Int { uplink_of(tree, node)?.depth else 0 }
+
+// The load on the link by which a node's branch enters the hub. It's 0 for the hub itself.
+pub spec fn branch_load(tree: Tree, node: Int) -> Int {
+  decreases depth_of(tree, node)
+
+  uplink = uplink_of(tree, node) else return 0
+  if 0 < depth_of(tree, uplink.parent) < uplink.depth {
+    branch_load(tree, uplink.parent)
+  } else {
+    uplink.load
+  }
+}
+
+pub spec fn link_count(tree: Tree, node: Int) -> Int {
+  child_count(tree.uplinks, node) + Int(uplink_of(tree, node) is not none)
+}
 
 pub spec fn child_count(uplinks: [Uplink?], node: Int) -> Int {
   uplinks.count(slot => slot is some(uplink) and uplink.parent == node)
