@@ -44,6 +44,7 @@ demo/main.stet cables a wind farm from its turbines' positions, and branchtree.s
 - Nodes, links and cables are named by their positions in your lists. Loads, lengths and prices are whole numbers from 0 up, in any units. A link costs its length times its cable's price.
 - Every limit is optional. `max_branch_load` limits each link into the hub, `max_depth` the links between a node and the hub, and a node's `max_links` all of its links, including the one toward the hub. The hub can have a `max_links` too.
 - `unattached` lists the nodes that the search found no place for. Another tree may have room for them.
+- When not every node fits, the choice of which to leave out isn't the cheapest. If a branch has room for one more node, and one could join by a link of 1 and another by a link of 100, either may get the place. To choose, leave the other's links out of the problem.
 - `lower_bound` is the shortest spanning tree of the connected nodes, with no limits, at the lowest cable price. With tight limits, even the best tree can cost several times as much.
 - `connect` fails with a `BadProblem` if the hub or a link's end isn't a node, if there are no cables, or if the total load or a tree's cost could overflow an Int.
 
@@ -77,5 +78,5 @@ The rules are in src/rules.stet, and proved.stet shows that they give one path a
 - That the search ends, never overflows and always passes the check, and that only bad problems are refused.
 - That no tree over the same nodes beats the lower bound, by trying every tree of small problems.
 - That the merges cost the same as the textbook method's, with one cable and only a load limit.
-- That no change to a single link would lower the cost or attach another node.
+- That replacing one link by another gives no cheaper tree over the same nodes.
 - How good the trees are. Of 1,000 random problems with up to 7 nodes, 999 got as many nodes as any tree could, and 997 got the cheapest tree over their nodes. Larger problems will miss more often.

@@ -1,8 +1,8 @@
 // Compares the package with a search of every possible tree. The model is written from the spec,
 // and calls nothing of the package's.
 
-import branchtree { Problem, Tree }
-import ../src/samples { small_problem }
+import branchtree { Cable, Problem, Tree }
+import ../src/samples { small_problem, unit_problem }
 
 // For each node, the position of its link toward the hub, or none.
 type Choice = List<Size?>
@@ -122,8 +122,51 @@ fn expect_no_better_link(problem: Problem) {
   }
 }
 
-test "no other link would attach a node that's left out, or lower the cost" (seed: u64) {
+test "no other uplink would attach a node that's left out, or lower the cost" (seed: u64) {
   expect_no_better_link(small_problem(seed, 40))
+}
+
+// Points each of the links toward the hub. It's none if they aren't a tree that has the hub.
+fn choice_using(problem: Problem, positions: [Size]) -> Choice? {
+  var choice = Choice.filled(problem.nodes.size, none), reached: List<Size> = [problem.hub]
+  for _ in positions {
+    position = try positions.first_where(
+      at => reached.has(problem.links[at].a) != reached.has(problem.links[at].b)
+    )
+    link = problem.links[position]
+    node = if reached.has(link.a) { link.b } else { link.a }
+    choice[node] = position
+    reached.push(node)
+  }
+
+  choice
+}
+
+// This includes the changes that turn a subtree around, to hang it by another of its nodes.
+test "replacing any one link by any other gives no cheaper tree over the same nodes" (seed: u64) {
+  problem = small_problem(seed, 20)
+  tree = branchtree.connect(problem)
+  used = choice_of(tree).filter_map(position => position)
+  for removed in used {
+    for added in 0..problem.links.size {
+      choice =
+        choice_using(problem, used.filter(position => position != removed) + [added]) else continue
+      if connected_by(choice) != connected_by(choice_of(tree)) { continue }
+      if cost_of(problem, choice) is some(cost) { expect cost >= tree.cost }
+    }
+  }
+}
+
+// This is the limit of the test above, and README.md gives it as an example.
+test "a connected node isn't traded for one that would be cheaper" {
+  problem = Problem {
+    ..unit_problem(5, [(0, 1, 1), (1, 2, 1), (2, 3, 1), (1, 4, 100)]),
+    cables: [Cable { capacity: 3, price: 1 }],
+  }
+
+  tree = branchtree.connect(problem)
+  expect tree.unattached == [3] and tree.cost == 102 and tree.lower_bound == 102
+  expect cost_of(problem, [none, 0, 1, 2, none]) == 3
 }
 
 // Lowering the cost of this one frees a place for a node that had been left out.
