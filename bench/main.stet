@@ -95,7 +95,7 @@ fn main() -> u8 {
     tree = branchtree.connect(problem)
     elapsed = Clock.monotonic() - start
     ratio = (F64(tree.cost) / F64(tree.lower_bound)).to_fixed(3)
-    outcome = "{ratio} times the bound, {tree.unattached.size} unattached"
+    outcome = "cost {tree.cost}, {ratio} times the bound, {tree.unattached.size} unattached"
     Console.print("{name.pad_end(24)} {outcome}, {elapsed.ms()} ms")
   }
 
