@@ -11,8 +11,8 @@ import ./rules
 import ./savings
 import ./site { Site }
 
-// The problem has to have passed input.validate.
 pub fn find_tree(problem: Problem) -> Tree {
+  proved require rules.is_acceptable(problem)
   claim rules.bound_is_unbeaten(problem, result)
 
   var forest = Forest(Site(problem))

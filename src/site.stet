@@ -1,7 +1,10 @@
 // A problem in the form that the search reads it. Nothing here changes during a search.
 
+part proofs/site_facts
+
 import ../branchtree { Cable, Problem }
 import ./cables
+import ./rules
 
 // A candidate link, as seen from one of its ends.
 pub data Neighbor { node: Size, link: Size, length: Int }
@@ -17,10 +20,25 @@ pub type Site {
   pub readonly deepest: Int,
   // The cables that are the cheapest for some load, smallest first.
   useful_cables: List<Cable>,
+  pub readonly problem: ProofOnly<Problem>,
 }
+  claim @hub < @loads.size and @sockets.size == @loads.size and @neighbors.size == @loads.size
+  claim @capacity >= 0 and @deepest >= 0
+  claim every node in 0..@loads.size { @loads[node] >= 0 and @sockets[node] >= 0 }
+  claim every node, row in @neighbors {
+    every up in row { offers(@problem, node, up.node, up.link, up.length) }
+  }
+  claim @problem.nodes.size == @loads.size and @problem.hub == @hub
+  claim stands_for(@problem, @loads, @sockets, @capacity, @deepest)
+  claim has_every_link(@problem, @neighbors)
+  claim are_the_useful(@problem.cables, @useful_cables)
 
-// The problem has to have passed input.validate.
 pub fn Site.new(problem: Problem) -> Site {
+  proved require rules.is_acceptable(problem)
+  claim never panics
+  claim terminates
+  claim identical(result.problem, problem)
+
   unlimited = Int.max_value()
   largest = problem.cables.map(cable => cable.capacity).max() else panic("there is a cable")
   Site {
@@ -31,6 +49,7 @@ pub fn Site.new(problem: Problem) -> Site {
     capacity: min(largest, problem.max_branch_load else unlimited),
     deepest: problem.max_depth else unlimited,
     useful_cables: useful_among(problem.cables),
+    problem: proof_only(problem),
   }
 }
 
@@ -38,6 +57,14 @@ pub fn Site.node_count(self) -> Size { @loads.size }
 
 // The price of the cheapest cable for a load. It never falls as the load grows.
 pub fn Site.price(self, load: Int) -> Int {
+  claim result == cables.price_for(@problem.cables, load)
+
+  spec chosen = cables.choice_for(@problem.cables, load)
+  prove if chosen >= 0 {
+    cables.is_cheapest_adequate(@problem.cables, @problem.cables[chosen].capacity, chosen)
+  }
+
+  prove if chosen >= 0 { @useful_cables.has(@problem.cables[chosen]) }
   for cable in @useful_cables {
     if cable.capacity >= load { return cable.price }
   }
@@ -46,8 +73,22 @@ pub fn Site.price(self, load: Int) -> Int {
 }
 
 fn neighbors_of_each(problem: Problem) -> List<List<Neighbor>> {
+  proved require rules.is_acceptable(problem)
+  claim result.size == problem.nodes.size and has_every_link(problem, result)
+  claim every node, row in result {
+    every up in row { offers(problem, node, up.node, up.link, up.length) }
+  }
+
   var neighbors = List.filled(problem.nodes.size, List<Neighbor>())
   for position, link in problem.links {
+    invariant every node, row in neighbors {
+      every up in row { offers(problem, node, up.node, up.link, up.length) }
+    }
+
+    invariant every done in problem.links[..position] {
+      has_link(neighbors, done.a, done.b) and has_link(neighbors, done.b, done.a)
+    }
+
     if link.a == link.b { continue }
     neighbors[link.a].push(Neighbor { node: link.b, link: position, length: link.length })
     neighbors[link.b].push(Neighbor { node: link.a, link: position, length: link.length })
@@ -58,8 +99,17 @@ fn neighbors_of_each(problem: Problem) -> List<List<Neighbor>> {
 }
 
 fn useful_among(catalog: [Cable]) -> List<Cable> {
+  claim are_the_useful(catalog, result)
+
   var useful = List<Cable>()
   for position, cable in catalog {
+    invariant every kept in useful { is_useful(catalog, kept) }
+    invariant every done in 0..position {
+      if cables.is_cheapest_adequate(catalog, catalog[done].capacity, done) {
+        useful.has(catalog[done])
+      }
+    }
+
     if cables.cheapest_for(catalog, cable.capacity) == position { useful.push(cable) }
   }
 

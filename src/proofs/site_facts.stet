@@ -1,0 +1,65 @@
+// How a Site stands for its problem.
+
+part of site
+
+// Whether the problem has a link at this position, of this length, between two different nodes.
+pub spec fn offers(problem: Problem, a: Int, b: Int, link: Int, length: Int) -> Bool {
+  0 <= a < problem.nodes.size
+    and 0 <= b < problem.nodes.size
+    and a != b
+    and 0 <= link < problem.links.size
+    and rules.joins(problem.links[link], a, b)
+    and problem.links[link].length == length
+}
+
+pub spec fn stands_for(
+  problem: Problem,
+  loads: [Int],
+  sockets: [Int],
+  capacity: Int,
+  deepest: Int,
+) -> Bool {
+  opaque
+
+  rules.is_acceptable(problem)
+    and loads.size == problem.nodes.size
+    and sockets.size == problem.nodes.size
+    and (every position, node in problem.nodes {
+      loads[position] == node.load and sockets[position] == (node.max_links else Int.max_value())
+    })
+    and deepest == (problem.max_depth else Int.max_value())
+    and (any cable in problem.cables { capacity <= cable.capacity })
+    and (if problem.max_branch_load is some(limit) { capacity <= limit })
+    and ((problem.max_branch_load is some(limit) and capacity == limit)
+      or every cable in problem.cables { cable.capacity <= capacity })
+}
+
+pub spec fn has_every_link(problem: Problem, neighbors: [List<Neighbor>]) -> Bool {
+  opaque
+
+  every link in problem.links {
+    has_link(neighbors, link.a, link.b) and has_link(neighbors, link.b, link.a)
+  }
+}
+
+pub spec fn has_link(neighbors: [List<Neighbor>], a: Int, b: Int) -> Bool {
+  a == b or (0 <= a < neighbors.size and any up in neighbors[a] { up.node == b })
+}
+
+spec fn are_the_useful(catalog: [Cable], useful: [Cable]) -> Bool {
+  opaque
+
+  (every cable in useful { is_useful(catalog, cable) })
+    and (every at, cable in catalog {
+      if cables.is_cheapest_adequate(catalog, cable.capacity, at) { useful.has(cable) }
+    })
+    and every j in 0..useful.size {
+      every i in 0..j { useful[i].capacity <= useful[j].capacity }
+    }
+}
+
+spec fn is_useful(catalog: [Cable], cable: Cable) -> Bool {
+  catalog.has(cable) and every other in catalog {
+    other.capacity < cable.capacity or other.price >= cable.price
+  }
+}
