@@ -1,0 +1,194 @@
+// What a forest is, in terms that only proofs use: each node's link to its parent, and nothing
+// else. Loads, costs and the rest are defined from those, and Forest is proved to agree with them.
+
+part proofs/ancestry, proofs/amounts
+
+import ./cables
+import ./rules
+import ./site { Site, offers }
+
+// A node's link to its parent, and the number of links between it and its root.
+pub spec data Spot { parent: Int = -1, link: Int = 0, length: Int = 0, level: Int = 0 }
+
+// The hub is a root, and so is the top of each loose piece. The levels rule out a cycle.
+pub spec type Shape { pub readonly site: Site, spots: List<Spot> }
+  claim is_forest(@site, @spots)
+
+spec fn is_forest(site: Site, spots: [Spot]) -> Bool {
+  spots.size == site.loads.size and spots[site.hub].parent < 0 and every node, spot in spots {
+    if spot.parent < 0 {
+      spot == Spot {}
+    } else {
+      offers(site.problem, node, spot.parent, spot.link, spot.length)
+        and spot.level > 0
+        and spot.level == spots[spot.parent].level + 1
+    }
+  }
+}
+
+pub spec fn unlinked(site: Site) -> Shape {
+  claim identical(result.site, site)
+  claim every node in 0..result.size() { result.is_root(node) }
+
+  Shape { site, spots: range_list(0, site.loads.size).map(_ => Spot {}) }
+}
+
+pub spec fn Shape.size(self) -> Int { @site.loads.size }
+pub spec fn Shape.has(self, node: Int) -> Bool { 0 <= node < @size() }
+
+pub spec fn Shape.at(self, node: Int) -> Spot {
+  if @has(node) { @spots[node] } else { Spot {} }
+}
+
+pub spec fn Shape.parent(self, node: Int) -> Int { @at(node).parent }
+pub spec fn Shape.level(self, node: Int) -> Int { @at(node).level }
+pub spec fn Shape.is_root(self, node: Int) -> Bool { @parent(node) < 0 }
+pub spec fn Shape.is_attached(self, node: Int) -> Bool { @root(node) == @site.hub }
+
+// Whether this is the top node of a loose piece.
+pub spec fn Shape.is_loose(self, node: Int) -> Bool {
+  @has(node) and @is_root(node) and node != @site.hub
+}
+
+pub spec fn Shape.root(self, node: Int) -> Int {
+  decreases @level(node)
+  claim @is_root(result) and @is_under(node, result) and @has(result) == @has(node)
+
+  if @is_root(node) { node } else { @root(@parent(node)) }
+}
+
+// Whether `above` is the node itself, or is on its way to its root.
+pub spec fn Shape.is_under(self, node: Int, above: Int) -> Bool {
+  decreases @level(node)
+  claim if result and node != above { @level(above) < @level(node) and @has(above) and @has(node) }
+
+  node == above or (not @is_root(node) and @is_under(@parent(node), above))
+}
+
+// The shape without a node's link to its parent.
+pub spec fn Shape.cut(self, node: Int) -> Shape {
+  opaque
+
+  claim identical(result.site, @site)
+  claim every other in 0..@size() { result.at(other) == @spot_after_cut(node, other) }
+
+  Shape { site: @site, spots: range_list(0, @size()).map(other => @spot_after_cut(node, other)) }
+}
+
+pub spec fn Shape.spot_after_cut(self, node: Int, other: Int) -> Spot {
+  spot = @at(other)
+  if other == node { return Spot {} }
+  if @is_under(other, node) { Spot { ..spot, level: spot.level - @level(node) } } else { spot }
+}
+
+pub spec fn Shape.can_link(self, node: Int, parent: Int, link: Int, length: Int) -> Bool {
+  @is_loose(node)
+    and offers(@site.problem, node, parent, link, length)
+    and not @is_under(parent, node)
+}
+
+// The shape with the top of a loose piece linked to a parent.
+pub spec fn Shape.link(self, node: Int, parent: Int, link: Int, length: Int) -> Shape {
+  opaque
+
+  claim identical(result.site, @site)
+  claim if @can_link(node, parent, link, length) {
+    every other in 0..@size() {
+      result.at(other) == @spot_after_link(node, parent, link, length, other)
+    }
+  }
+
+  if not @can_link(node, parent, link, length) { return self }
+  Shape {
+    site: @site,
+    spots: range_list(0, @size()).map(other => @spot_after_link(node, parent, link, length, other)),
+  }
+}
+
+pub spec fn Shape.spot_after_link(
+  self,
+  node: Int,
+  parent: Int,
+  link: Int,
+  length: Int,
+  other: Int,
+) -> Spot {
+  (spot, level) = (@at(other), @level(parent) + 1)
+  if other == node { return Spot { parent, link, length, level } }
+  if @is_under(other, node) { Spot { ..spot, level: spot.level + level } } else { spot }
+}
+
+// The load of a node and of everything under it. The hub's own counts for nothing.
+pub spec fn Shape.load(self, node: Int) -> Int {
+  opaque
+
+  claim result >= 0
+
+  range_list(0, @size()).sum(source => @load_from(source, node))
+}
+
+pub spec fn Shape.load_from(self, source: Int, node: Int) -> Int {
+  if @has(source) and source != @site.hub and @is_under(source, node) {
+    @site.loads[source]
+  } else {
+    0
+  }
+}
+
+pub spec fn Shape.child_count(self, node: Int) -> Int {
+  opaque
+
+  claim 0 <= result <= @size()
+
+  range_list(0, @size()).count(child => @parent(child) == node)
+}
+
+pub spec fn Shape.free_sockets(self, node: Int) -> Int {
+  if not @has(node) { return 0 }
+  @site.sockets[node] - @child_count(node) - Int(not @is_root(node))
+}
+
+pub spec fn link_cost(site: Site, length: Int, load: Int) -> Int {
+  opaque
+
+  claim if length == 0 { result == 0 }
+
+  length * cables.price_for(site.problem.cables, load)
+}
+
+pub spec fn Shape.cost(self) -> Int {
+  opaque
+
+  range_list(0, @size()).sum(node => link_cost(@site, @at(node).length, @load(node)))
+}
+
+// What it costs to give a node's link another load.
+pub spec fn Shape.recabling_cost(self, node: Int, load: Int) -> Int {
+  link_cost(@site, @at(node).length, load) - link_cost(@site, @at(node).length, @load(node))
+}
+
+// What it costs to carry more load from a node to its root.
+pub spec fn Shape.upstream_cost(self, node: Int, extra: Int) -> Int {
+  decreases @level(node)
+
+  if @is_root(node) { return 0 }
+  @recabling_cost(node, @load(node) + extra) + @upstream_cost(@parent(node), extra)
+}
+
+// No branch, and no loose piece that has a link in it, is too heavy.
+pub spec fn Shape.is_within_capacity(self) -> Bool {
+  opaque
+
+  every node in 0..@size() {
+    @is_root(node)
+      or (@load(node) <= @site.capacity
+        and (@parent(node) == @site.hub or @load(@parent(node)) <= @site.capacity))
+  }
+}
+
+// Whether everything from a node up to the hub, or to the top of its piece, can take more load.
+pub spec fn Shape.has_room(self, node: Int, extra: Int) -> Bool {
+  extra <= @site.capacity and every above in 0..@size() {
+    if @is_under(node, above) and above != @site.hub { @load(above) + extra <= @site.capacity }
+  }
+}
