@@ -1,7 +1,7 @@
 // What a forest is, in terms that only proofs use: each node's link to its parent, and nothing
 // else. Loads, costs and the rest are defined from those, and Forest is proved to agree with them.
 
-part proofs/ancestry, proofs/amounts
+part proofs/ancestry, proofs/amounts, proofs/turning
 
 import ./cables
 import ./rules
@@ -118,6 +118,49 @@ pub spec fn Shape.spot_after_link(
   if @is_under(other, node) { Spot { ..spot, level: spot.level + level } } else { spot }
 }
 
+// The shape with this node as the top of its loose piece, and the links above it reversed.
+pub spec fn Shape.turned(self, node: Int) -> Shape {
+  opaque
+
+  decreases @level(node)
+  claim identical(result.site, @site)
+
+  if @is_root(node) { self } else { @turned(@parent(node)).flipped(node) }
+}
+
+// The shape with one link reversed, where the node's parent is the top of a loose piece.
+pub spec fn Shape.flipped(self, node: Int) -> Shape {
+  opaque
+
+  claim identical(result.site, @site)
+
+  spot = @at(node)
+  @cut(node).link(spot.parent, node, spot.link, spot.length)
+}
+
+pub spec fn Shape.can_hang(self, node: Int, parent: Int, link: Int, length: Int) -> Bool {
+  offers(@site.problem, node, parent, link, length)
+    and not @is_attached(node)
+    and @root(parent) != @root(node)
+}
+
+// The shape with the loose piece that a node is in hung by that node.
+pub spec fn Shape.hung(self, node: Int, parent: Int, link: Int, length: Int) -> Shape {
+  opaque
+
+  claim identical(result.site, @site)
+
+  @turned(node).link(node, parent, link, length)
+}
+
+// The number of links between two nodes of one piece.
+pub spec fn Shape.distance(self, node: Int, other: Int) -> Int {
+  decreases @level(node)
+
+  if @is_under(other, node) or @is_root(node) { return @level(other) - @level(node) }
+  @distance(@parent(node), other) + 1
+}
+
 // The load of a node and of everything under it. The hub's own counts for nothing.
 pub spec fn Shape.load(self, node: Int) -> Int {
   opaque
@@ -173,6 +216,14 @@ pub spec fn Shape.upstream_cost(self, node: Int, extra: Int) -> Int {
 
   if @is_root(node) { return 0 }
   @recabling_cost(node, @load(node) + extra) + @upstream_cost(@parent(node), extra)
+}
+
+// What it costs to recable a loose piece so that its load flows to this node.
+pub spec fn Shape.turning_cost(self, node: Int) -> Int {
+  decreases @level(node)
+
+  if @is_root(node) { return 0 }
+  @turning_cost(@parent(node)) + @recabling_cost(node, @load(@root(node)) - @load(node))
 }
 
 // No branch, and no loose piece that has a link in it, is too heavy.
