@@ -2,6 +2,9 @@
 // that hang from nothing. It keeps loads, depths and the cost up to date, and can undo its edits.
 // It enforces no limits. That's the job of places.stet.
 
+part proofs/forest_facts
+
+import ./shape as shapes { Shape, link_cost }
 import ./site { Neighbor, Site }
 
 pub data Member {
@@ -28,74 +31,195 @@ pub type Forest {
   // The cost of every link in use, including those inside loose pieces.
   pub readonly cost: Int = 0,
   edits: List<Edit> = [],
+  pub readonly shape: ProofOnly<Shape>,
+  // The shape at each checkpoint, up to the present one.
+  pub readonly history: ProofOnly<List<Shape>>,
 }
 
 // Every node but the hub starts as a loose piece of its own.
 pub fn Forest.new(take site: Site) -> Forest {
+  claim never panics
+  claim result.is_sound() and identical(result.site, site) and result.history.size == 1
+  claim every node in 0..result.shape.size() { result.shape.is_root(node) }
+
+  spec start = shapes.unlinked(site)
   var members =
     List.filled_by(site.node_count(), node => { Member { load: site.loads[node], top: node } })
 
   members[site.hub] = Member { load: 0, top: site.hub, is_attached: true }
-  Forest { site, members }
+  prove every node in 0..start.size() {
+    node == site.hub or start.load(node) == site.loads[node]
+  } by {
+    shapes.load_when_alone(start, node)
+  }
+
+  prove every node in 0..start.size() { start.child_count(node) == 0 }
+  prove has_children(start, members) and has_labels(start, members) and start.is_within_capacity()
+  prove start.cost() == 0
+  Forest { site, members, shape: proof_only(start), history: proof_only([start]) }
 }
 
 // Removes a node's link to its parent, which makes it the top of a loose piece.
 pub fn Forest.cut(edit self, node: Size) {
+  proved require @is_sound() and not @shape.is_root(node)
+  claim never panics
+  claim terminates
+  claim @is_sound() and identical(@shape, old @shape.cut(node))
+  claim identical(@history, old @history + [@shape])
+
+  spec before = self
+  proof {
+    unfold before.is_sound()
+    unfold has_labels(@shape, @members)
+  }
+
   up = @unlink(node)
   @relabel(node)
+  proof shapes.link_undoes_cut(before.shape, node)
+  prove undoes(:cut(node, up), @shape, before.shape)
   @edits.push(:cut(node, up))
+  @history = proof_only(@history + [@shape])
 }
 
 // Hangs the loose piece that a node is in from one of that node's neighbors.
 pub fn Forest.hang(edit self, node: Size, up: Neighbor) {
-  require not @members[node].is_attached, @members[up.node].top != @members[node].top
+  proved require @is_sound() and @shape.can_hang(node, up.node, up.link, up.length)
+  proved require @shape.has_room(up.node, @shape.load(@shape.root(node)))
+  claim never panics
+  claim terminates
+  claim @is_sound() and identical(@shape, old @shape.hung(node, up.node, up.link, up.length))
+  claim identical(@history, old @history + [@shape])
 
-  @edits.push(:hung(Hanging { node, former_top: @members[node].top }))
+  spec before = self
+  proof {
+    loose_top_is_root(self, node)
+    sound_is_wired(self)
+    shapes.last_step_of_hanging(@shape, node, up.node, up.link, up.length)
+    shapes.turning_back_undoes_a_turn(@shape, node)
+    shapes.cut_undoes_link(@shape.turned(node), node, up.node, up.link, up.length)
+  }
+
+  hanging = Hanging { node, former_top: @members[node].top }
   @make_top(node)
   @link(node, up)
+  prove every other in 0..@members.size {
+    @shape.is_under(other, node) or is_labeled(@shape, @members, other)
+  } by {
+    shapes.node_after_hanging(before.shape, node, up.node, up.link, up.length, other)
+    shapes.node_after_turn(before.shape, node, other)
+    prove is_labeled(before.shape, before.members, other)
+    prove before.shape.root(other) != before.shape.root(node)
+    prove @shape.at(other) == before.shape.at(other)
+  }
+
   @relabel(node)
+  prove undoes(:hung(hanging), @shape, before.shape)
+  @edits.push(:hung(hanging))
+  @history = proof_only(@history + [@shape])
 }
 
 // Returns a point that undo_to can go back to, until the next commit.
-pub fn Forest.checkpoint(self) -> Size { @edits.size }
+pub fn Forest.checkpoint(self) -> Size {
+  claim result == @checkpoint_now()
+
+  @edits.size
+}
 
 pub fn Forest.undo_to(edit self, checkpoint: Size) {
+  proved require @is_sound() and checkpoint < @history.size
+  claim never panics
+  claim terminates
+  claim @is_sound()
+    and identical(@history, (old @history)[..=checkpoint])
+    and identical(@shape, (old @history)[checkpoint])
+
   while @edits.size > checkpoint and @edits.pop() is some(last) {
+    invariant @is_wired()
+      and has_labels(@shape, @members)
+      and is_history(@history, @edits)
+      and identical(@history[@edits.size], @shape)
+    invariant checkpoint <= @edits.size <= old @edits.size
+      and identical(@history, (old @history)[..=@edits.size])
+    decreases @edits.size
+
+    @history = proof_only(@history[..=@edits.size])
     match last {
-      :cut(node, up) => {
-        @link(node, up)
-        @relabel(node)
-      }
-      :hung(hanging) => {
-        _ = @unlink(hanging.node)
-        @make_top(hanging.former_top)
-        @relabel(hanging.former_top)
-      }
+      :cut(node, up) => @undo_cut(node, up)
+      :hung(hanging) => @undo_hang(hanging)
     }
   }
 }
 
 // Makes the edits so far permanent.
-pub fn Forest.commit(edit self) { @edits.clear() }
+pub fn Forest.commit(edit self) {
+  proved require @is_sound()
+  claim @is_sound() and identical(@shape, old @shape)
+
+  @edits.clear()
+  @history = proof_only([@shape])
+}
 
 // The top node of each branch.
 pub fn Forest.branches(self) -> [Size] { @members[@site.hub].children }
 
 // A node and everything below it, with each parent before its children.
 pub fn Forest.subtree(self, top: Size) -> List<Size> {
+  proved require @is_wired() and @shape.has(top)
+  claim never panics
+  claim terminates
+  claim @shape.lists_subtree(top, result)
+
   var nodes: List<Size> = [top], next = 0
   while next < nodes.size {
+    invariant @shape.has_walked(top, nodes, next)
+    invariant 0 <= next <= nodes.size
+    decreases @members.size - next
+
+    proof {
+      shapes.walk_is_short(@shape, top, nodes, next)
+      children_are_listed(self, nodes[next])
+      shapes.walk_goes_on(@shape, top, nodes, next, @members[nodes[next]].children)
+    }
+
     nodes.extend(@members[nodes[next]].children)
     next += 1
   }
 
+  proof shapes.walk_is_complete(@shape, top, nodes)
   nodes
 }
 
 // The nodes whose links lead from this one up to the hub, or to the top of its loose piece.
 pub fn Forest.way_up(self, node: Size) -> List<Size> {
+  proved require has_uplinks(@shape, @members) and @shape.has(node)
+  claim never panics
+  claim terminates
+  claim result.size == @shape.level(node) and (result.size == 0 or result[0] == node)
+  claim every i, above in result {
+    @shape.is_under(node, above) and @shape.level(above) == result.size - i
+  }
+
+  claim every i in 1..result.size { result[i] == @shape.parent(result[i - 1]) }
+
   var path = List<Size>(), at = node
   while @members[at].up is some(up) {
+    invariant @shape.has(at)
+      and @shape.is_under(node, at)
+      and path.size + @shape.level(at) == @shape.level(node)
+    invariant if path.size == 0 {
+      at == node
+    } else {
+      path[0] == node and at == @shape.parent(path[path.size - 1])
+    }
+
+    invariant every i, above in path {
+      @shape.is_under(node, above) and @shape.level(above) == @shape.level(node) - i
+    }
+
+    invariant every i in 1..path.size { path[i] == @shape.parent(path[i - 1]) }
+    decreases @shape.level(at)
+
+    proof shapes.parent_is_above(@shape, node, at)
     path.push(at)
     at = up.node
   }
@@ -105,30 +229,129 @@ pub fn Forest.way_up(self, node: Size) -> List<Size> {
 
 // This is negative if the node has too many links.
 pub fn Forest.free_sockets(self, node: Size) -> Int {
+  proved require @is_sound() and @shape.has(node)
+  claim never panics
+  claim result == @shape.free_sockets(node)
+
+  proof {
+    sound_is_wired(self)
+    children_are_listed(self, node)
+  }
+
   member = @members[node]
   @site.sockets[node] - member.children.size - Int(member.up is not none)
 }
 
 // What it costs to change the load on a link, by the change of cable that it calls for.
 pub fn Forest.recabling_cost(self, link: Neighbor, old_load: Int, new_load: Int) -> Int {
+  spec before = link_cost(@site, link.length, old_load)
+  spec after = link_cost(@site, link.length, new_load)
+  proved require old_load <= @site.capacity and new_load <= @site.capacity
+  proved require 0 <= before <= Int.max_value() and 0 <= after <= Int.max_value()
+  claim never panics
+  claim result == after - before
+
   link.length * (@site.price(new_load) - @site.price(old_load))
 }
 
+fn Forest.undo_cut(edit self, node: Size, up: Neighbor) {
+  proved require @is_wired() and has_labels(@shape, @members) and @history.size > 0
+  proved require undoes(:cut(node, up), @shape, @history[@history.size - 1])
+  claim @is_wired()
+    and has_labels(@shape, @members)
+    and identical(@shape, (old @history)[old @history.size - 1])
+
+  proof {
+    unfold undoes(:cut(node, up), @shape, @history[@history.size - 1])
+    unfold has_labels(@shape, @members)
+    shapes.link_is_within_capacity(@shape, node, up.node, up.link, up.length)
+  }
+
+  @link(node, up)
+  @relabel(node)
+}
+
+fn Forest.undo_hang(edit self, hanging: Hanging) {
+  proved require @is_wired() and has_labels(@shape, @members) and @history.size > 0
+  proved require undoes(:hung(hanging), @shape, @history[@history.size - 1])
+  claim @is_wired()
+    and has_labels(@shape, @members)
+    and identical(@shape, (old @history)[old @history.size - 1])
+
+  spec before = self
+  proof unfold undoes(:hung(hanging), @shape, @history[@history.size - 1])
+  _ = @unlink(hanging.node)
+  spec apart = @shape
+  prove apart.is_loose(hanging.node) and apart.has(hanging.former_top)
+  @make_top(hanging.former_top)
+  prove every other in 0..@members.size {
+    @shape.is_under(other, hanging.former_top) or is_labeled(@shape, @members, other)
+  } by {
+    shapes.node_after_turn(apart, hanging.former_top, other)
+    shapes.uplink_after_turn(apart, hanging.former_top, other)
+    prove is_labeled(before.shape, before.members, other)
+    prove not before.shape.is_under(other, hanging.node)
+    prove @shape.at(other) == before.shape.at(other)
+  }
+
+  @relabel(hanging.former_top)
+}
+
 fn Forest.link(edit self, node: Size, up: Neighbor) {
+  proved require @is_wired() and @shape.can_link(node, up.node, up.link, up.length)
+  proved require @shape.has_room(up.node, @shape.load(node))
+  claim never panics
+  claim terminates
+  claim @is_wired() and identical(@shape, old @shape.link(node, up.node, up.link, up.length))
+  claim same_labels(old @members, @members)
+
+  spec before = self
+  proof {
+    cost_of_fits(@shape, @members)
+    shapes.link_is_within_capacity(@shape, node, up.node, up.link, up.length)
+  }
+
+  @shape = proof_only(@shape.link(node, up.node, up.link, up.length))
   load = @members[node].load
   @members[node].up = up
   @members[node].position = @members[up.node].children.size
   @members[up.node].children.push(node)
+  prove has_children(@shape, @members) by {
+    unfold has_children(before.shape, before.members)
+    unfold has_children(@shape, @members)
+  }
+
+  proof cost_of_fits(@shape, @members)
+  prove cost_of(@site, @members) == @cost + link_cost(@site, up.length, load)
+  proof unfold link_cost(@site, up.length, load)
   @cost += up.length * @site.price(load)
   @add_load(up.node, load)
 }
 
 fn Forest.unlink(edit self, node: Size) -> Neighbor {
+  proved require @is_wired() and not @shape.is_root(node)
+  claim never panics
+  claim terminates
+  claim @is_wired() and identical(@shape, old @shape.cut(node))
+  claim same_labels(old @members, @members) and (old @members)[node].up == result
+
+  spec before = self
+  proof {
+    cost_of_fits(@shape, @members)
+    shapes.cut_is_within_capacity(@shape, node)
+    unfold has_children(@shape, @members)
+  }
+
+  @shape = proof_only(@shape.cut(node))
   load = @members[node].load
   up = @members[node].up.take() else panic("only a node that has a parent is cut")
   position = @members[node].position
   _ = @members[up.node].children.swap_remove(position)
   if @members[up.node].children.get(position) is some(moved) { @members[moved].position = position }
+  prove has_children(@shape, @members) by { unfold has_children(@shape, @members) }
+  proof cost_of_fits(@shape, @members)
+  prove cost_of(@site, @members) == @cost - link_cost(@site, up.length, load)
+  proof unfold link_cost(@site, up.length, load)
   @cost -= up.length * @site.price(load)
   @add_load(up.node, -load)
   up
@@ -136,20 +359,62 @@ fn Forest.unlink(edit self, node: Size) -> Neighbor {
 
 // Adds to the load of a node and of those above it.
 fn Forest.add_load(edit self, node: Size, extra: Int) {
+  proved require identical(@shape.site, @site) and @shape.has(node) and @shape.is_within_capacity()
+  proved require has_uplinks(@shape, @members) and has_children(@shape, @members)
+  proved require lacks_load(@shape, @members, node, extra) and @cost == cost_of(@site, @members)
+  claim never panics
+  claim terminates
+  claim @is_wired() and same_labels(old @members, @members) and identical(@shape, old @shape)
+
   var at = node
   while at != @site.hub {
+    invariant @shape.has(at) and has_uplinks(@shape, @members)
+    invariant same_labels(old @members, @members) and same_children(old @members, @members)
+    invariant lacks_load(@shape, @members, at, extra) and @cost == cost_of(@site, @members)
+    decreases @shape.level(at)
+
+    proof shapes.load_fits(@shape, at)
     load = @members[at].load
     @members[at].load = load + extra
-    up = @members[at].up else return
+    up = @members[at].up else break
+    proof cost_of_fits(@shape, @members)
     @cost += @recabling_cost(up, load, load + extra)
     at = up.node
+  }
+
+  proof {
+    cost_of_fits(@shape, @members)
+    children_stay(@shape, old @members, @members)
   }
 }
 
 // Makes a node the top of its loose piece, by reversing the links above it.
 fn Forest.make_top(edit self, node: Size) {
+  proved require @is_wired() and @shape.is_loose(@shape.root(node))
+  claim never panics
+  claim terminates
+  claim @is_wired()
+    and identical(@shape, old @shape.turned(node))
+    and same_labels(old @members, @members)
+
+  spec start = @shape
+  spec var top = start.root(node)
+  proof unfold start.turned(top)
+
   // Going down from the old top, each node's parent is the top by the time it's reached.
-  for child in reverse @way_up(node) {
+  path = @way_up(node)
+  for at, child in reverse path {
+    invariant @is_wired()
+      and identical(@shape, start.turned(top))
+      and same_labels(old @members, @members)
+    invariant top == if at == 0 { node } else { start.parent(path[at - 1]) }
+
+    proof {
+      shapes.last_step_of_turn(start, child)
+      shapes.a_flip_has_room(@shape, child)
+    }
+
+    spec top = child
     up = @unlink(child)
     @link(up.node, Neighbor { ..up, node: child })
   }
@@ -157,7 +422,28 @@ fn Forest.make_top(edit self, node: Size) {
 
 // Works out top, is_attached and depth again, for a node and everything below it.
 fn Forest.relabel(edit self, first: Size) {
-  for node in @subtree(first) {
+  proved require @is_wired() and @shape.has(first) and first != @site.hub
+  proved require every node in 0..@members.size {
+    @shape.is_under(node, first) or is_labeled(@shape, @members, node)
+  }
+
+  claim never panics
+  claim terminates
+  claim @is_wired() and has_labels(@shape, @members) and identical(@shape, old @shape)
+
+  nodes = @subtree(first)
+  for done, node in nodes {
+    invariant same_wiring(old @members, @members)
+    invariant every other in 0..@members.size {
+      nodes[done..].has(other) or is_labeled(@shape, @members, other)
+    }
+
+    proof shapes.level_is_small(@shape, node)
+    prove @shape.is_root(node) or is_labeled(@shape, @members, @shape.parent(node))
+    prove every other in 0..@members.size {
+      if @shape.parent(other) == node { nodes[done + 1..].has(other) }
+    }
+
     (top, is_attached, depth) = match @members[node].up {
       none => (node, false, 0)
       some(up) => {
@@ -171,4 +457,6 @@ fn Forest.relabel(edit self, first: Size) {
     member.is_attached = is_attached
     member.depth = depth
   }
+
+  proof children_stay(@shape, old @members, @members)
 }

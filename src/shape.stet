@@ -1,7 +1,7 @@
 // What a forest is, in terms that only proofs use: each node's link to its parent, and nothing
 // else. Loads, costs and the rest are defined from those, and Forest is proved to agree with them.
 
-part proofs/ancestry, proofs/amounts, proofs/turning
+part proofs/ancestry, proofs/amounts, proofs/turning, proofs/listing
 
 import ./cables
 import ./rules

@@ -57,6 +57,8 @@ pub fn Site.node_count(self) -> Size { @loads.size }
 
 // The price of the cheapest cable for a load. It never falls as the load grows.
 pub fn Site.price(self, load: Int) -> Int {
+  proved require load <= @capacity
+  claim never panics
   claim result == cables.price_for(@problem.cables, load)
 
   spec chosen = cables.choice_for(@problem.cables, load)

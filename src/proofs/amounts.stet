@@ -21,6 +21,12 @@ pub proof fn load_grows_upward(shape: Shape, node: Int, above: Int) {
   }
 }
 
+pub proof fn load_fits(shape: Shape, node: Int) {
+  claim shape.load(node) <= Int.max_value()
+
+  separate_loads_fit(shape, node, if node == -1 { -2 } else { -1 })
+}
+
 pub proof fn separate_loads_fit(shape: Shape, a: Int, b: Int) {
   require not shape.is_under(a, b), not shape.is_under(b, a)
   claim shape.load(a) + shape.load(b) <= Int.max_value()

@@ -11,6 +11,13 @@ pub proof fn under_is_transitive(shape: Shape, a: Int, b: Int, c: Int) {
   if not shape.is_root(a) { under_is_transitive(shape, shape.parent(a), b, c) }
 }
 
+pub proof fn parent_is_above(shape: Shape, node: Int, above: Int) {
+  require shape.is_under(node, above), not shape.is_root(above)
+  claim shape.is_under(node, shape.parent(above))
+
+  under_is_transitive(shape, node, above, shape.parent(above))
+}
+
 pub proof fn one_way_up(shape: Shape, a: Int, b: Int, c: Int) {
   about shape.is_under(a, b), shape.is_under(a, c)
   claim if shape.is_under(a, b) and shape.is_under(a, c) {

@@ -83,8 +83,7 @@ proof fn node_after_flip(shape: Shape, node: Int, other: Int) {
 
   (spot, apart) = (shape.at(node), shape.cut(node))
   prove shape.root(node) == top and shape.level(node) == 1
-  prove apart.can_link(top, node, spot.link, spot.length)
-  prove identical(after, apart.link(top, node, spot.link, spot.length))
+  a_flip_has_room(shape, node)
   root_after_cut(shape, node, other)
   root_after_link(apart, top, node, spot.link, spot.length, other)
   prove apart.is_under(other, top) == (apart.root(other) == top)
@@ -105,8 +104,7 @@ proof fn load_after_flip(shape: Shape, node: Int, other: Int) {
     }
 
   (spot, apart) = (shape.at(node), shape.cut(node))
-  prove apart.can_link(top, node, spot.link, spot.length)
-  prove identical(shape.flipped(node), apart.link(top, node, spot.link, spot.length))
+  a_flip_has_room(shape, node)
 }
 
 proof fn under_after_flip(shape: Shape, node: Int, other: Int, above: Int) {
@@ -117,10 +115,22 @@ proof fn under_after_flip(shape: Shape, node: Int, other: Int, above: Int) {
   claim shape.flipped(node).is_under(other, above) == shape.is_under(other, above)
 
   (spot, apart) = (shape.at(node), shape.cut(node))
-  prove apart.can_link(top, node, spot.link, spot.length)
-  prove identical(shape.flipped(node), apart.link(top, node, spot.link, spot.length))
+  a_flip_has_room(shape, node)
   prove not shape.is_under(node, above)
   prove apart.is_under(other, above) == shape.is_under(other, above)
+}
+
+pub proof fn a_flip_has_room(shape: Shape, node: Int) {
+  spec spot = shape.at(node)
+  spec apart = shape.cut(node)
+
+  require shape.is_loose(spot.parent)
+
+  claim apart.can_link(spot.parent, node, spot.link, spot.length)
+  claim identical(shape.flipped(node), apart.link(spot.parent, node, spot.link, spot.length))
+  claim if shape.is_within_capacity() { apart.has_room(node, apart.load(spot.parent)) }
+
+  prove if shape.is_within_capacity() { shape.load(spot.parent) <= shape.site.capacity }
 }
 
 proof fn totals_after_flip(shape: Shape, node: Int) {
@@ -134,15 +144,12 @@ proof fn totals_after_flip(shape: Shape, node: Int) {
   claim if shape.is_within_capacity() { after.is_within_capacity() }
 
   (spot, apart) = (shape.at(node), shape.cut(node))
-  prove apart.can_link(top, node, spot.link, spot.length)
-  prove identical(after, apart.link(top, node, spot.link, spot.length))
+  a_flip_has_room(shape, node)
   link_undoes_cut(shape, node)
   cost_after_link(apart, node, top, spot.link, spot.length)
   cost_after_link(apart, top, node, spot.link, spot.length)
   if shape.is_within_capacity() {
     cut_is_within_capacity(shape, node)
-    prove shape.load(top) <= shape.site.capacity
-    prove apart.has_room(node, apart.load(top))
     link_is_within_capacity(apart, top, node, spot.link, spot.length)
   }
 }
