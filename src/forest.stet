@@ -93,7 +93,7 @@ pub fn Forest.hang(edit self, node: Size, up: Neighbor) {
   spec before = self
   proof {
     loose_top_is_root(self, node)
-    sound_is_wired(self)
+    unfold before.is_sound()
     shapes.last_step_of_hanging(@shape, node, up.node, up.link, up.length)
     shapes.turning_back_undoes_a_turn(@shape, node)
     shapes.cut_undoes_link(@shape.turned(node), node, up.node, up.link, up.length)
@@ -233,10 +233,7 @@ pub fn Forest.free_sockets(self, node: Size) -> Int {
   claim never panics
   claim result == @shape.free_sockets(node)
 
-  proof {
-    sound_is_wired(self)
-    children_are_listed(self, node)
-  }
+  proof children_are_listed(self, node)
 
   member = @members[node]
   @site.sockets[node] - member.children.size - Int(member.up is not none)

@@ -1,7 +1,11 @@
 // Finds where a loose piece can hang without breaking a limit, and what that would cost.
 
-import ./forest { Forest }
-import ./site { Neighbor }
+part proofs/place_facts
+
+import ./cables
+import ./forest as forests { Forest }
+import ./shape as shapes { Shape, link_cost }
+import ./site { Neighbor, offers }
 
 // A summary of a loose piece, which stays true until that piece is edited.
 pub data Piece { top: Size, load: Int, handles: List<Handle> }
@@ -30,34 +34,116 @@ data Visit {
 }
 
 pub fn piece_at(forest: Forest, top: Size) -> Piece {
-  load = forest.members[top].load
-  var visits: List<Visit> = [Visit { node: top, parent: 0, turning_cost: 0 }], next = 0
-  while next < visits.size {
-    Visit { node, turning_cost, .. } = visits[next]
-    for child in forest.members[node].children {
-      below = forest.members[child]
-      up = below.up else panic("a child has a parent")
-      turn = forest.recabling_cost(up, below.load, load - below.load)
-      visits.push(Visit { node: child, parent: next, turning_cost: turning_cost + turn })
-    }
+  spec shape = forest.shape
+  proved require forest.is_sound() and shape.is_loose(top)
+  claim never panics
+  claim terminates
+  claim result.top == top and is_piece(shape, result)
+  claim if shape.is_alone(top) and shape.free_sockets(top) > 0 {
+    result.handles.size > 0 and result.handles[0].height == 0
+  }
 
-    next += 1
+  var visits = visits_below(forest, top)
+  spec nodes: [Int] = visits.map(visit => visit.node)
+  proof shapes.walk_is_short(shape, top, nodes, nodes.size)
+  proof shapes.walk_is_complete(shape, top, nodes)
+  prove if shape.is_alone(top) { visits.size == 1 } by {
+    if nodes.size > 1 { prove shape.root(nodes[1]) == top }
   }
 
   measure_heights(edit visits)
+  prove are_measured(shape, top, nodes, visits)
   var handles = List<Handle>()
-  for visit in visits {
+  for at, visit in visits {
+    invariant every handle in handles { is_handle(shape, top, handle) }
+    invariant if visits.size == 1 and shape.free_sockets(top) > 0 {
+      handles.size == at and every handle in handles { handle.height == 0 }
+    }
+
+    prove shape.is_under(nodes[at], top) and visit.node == nodes[at]
     if forest.free_sockets(visit.node) <= 0 { continue }
     height = max(visit.longest_down, visit.longest_up)
-    handles.push(Handle { node: visit.node, height, turning_cost: visit.turning_cost })
+    prove every other in 0..shape.size() {
+      if shape.root(other) == top { shape.distance(visit.node, other) <= height }
+    } by {
+      height_is_enough(shape, top, nodes, visits, at, other)
+    }
+
+    handle = Handle { node: visit.node, height, turning_cost: visit.turning_cost }
+    prove is_handle(shape, top, handle)
+    handles.push(handle)
   }
 
-  Piece { top, load, handles }
+  Piece { top, load: forest.members[top].load, handles }
 }
 
-// Each parent has to come before its children.
+// The nodes of a loose piece, with each parent before its children.
+fn visits_below(forest: Forest, top: Size) -> List<Visit> {
+  spec shape = forest.shape
+  proved require forest.is_sound() and shape.is_loose(top)
+  claim never panics
+  claim terminates
+  claim shape.has_walked(top, result.map(visit => visit.node), result.size)
+  claim are_visits(shape, result.map(visit => visit.node), result)
+    and every visit in result { is_unmeasured(visit) }
+
+  load = forest.members[top].load
+  var visits: List<Visit> = [Visit { node: top, parent: 0, turning_cost: 0 }], next = 0
+  spec var nodes: [Int] = [top]
+  while next < visits.size {
+    invariant shape.has_walked(top, nodes, next) and 0 <= next <= nodes.size
+    invariant are_visits(shape, nodes, visits) and every visit in visits { is_unmeasured(visit) }
+    decreases shape.size() - next
+
+    Visit { node, turning_cost, .. } = visits[next]
+    proof {
+      shapes.walk_is_short(shape, top, nodes, next)
+      forests.children_are_listed(forest, node)
+      shapes.walk_goes_on(shape, top, nodes, next, forest.members[node].children)
+    }
+
+    prove shape.root(node) == top
+    for done, child in forest.members[node].children {
+      invariant are_visits(shape, nodes + forest.members[node].children[..done], visits)
+        and every visit in visits { is_unmeasured(visit) }
+
+      prove shape.parent(child) == node and shape.root(child) == top
+      proof {
+        shapes.everything_above_is_within_capacity(shape, child, child)
+        shapes.everything_above_is_within_capacity(shape, child, top)
+        shapes.recabling_fits(shape, child, load - shape.load(child))
+        shapes.turning_cost_fits(shape, child)
+      }
+
+      below = forest.members[child]
+      up = below.up else panic("a child has a parent")
+      turn = forest.recabling_cost(up, below.load, load - below.load)
+      prove turning_cost + turn == shape.turning_cost(child)
+      visits.push(Visit { node: child, parent: next, turning_cost: turning_cost + turn })
+    }
+
+    spec nodes = nodes + forest.members[node].children
+    next += 1
+  }
+
+  prove nodes == visits.map(visit => visit.node)
+  visits
+}
+
 fn measure_heights(edit visits: [Visit]) {
+  proved require every at, visit in visits {
+    is_unmeasured(visit) and (at == 0 or visit.parent < at)
+  }
+
+  claim never panics
+  claim same_visits(old visits, visits)
+    and has_ways_down(visits, 1)
+    and has_ways_up(visits, visits.size)
+
   for position in reverse 1..visits.size {
+    invariant same_visits(old visits, visits) and has_ways_down(visits, position)
+    invariant every visit in visits { visit.longest_up == 0 }
+
     way = visits[position].longest_down + 1
     edit parent = visits[visits[position].parent]
     parent.second_down = max(parent.second_down, min(parent.longest_down, way))
@@ -65,6 +151,10 @@ fn measure_heights(edit visits: [Visit]) {
   }
 
   for position in 1..visits.size {
+    invariant same_visits(old visits, visits)
+      and has_ways_down(visits, 1)
+      and has_ways_up(visits, position)
+
     parent = visits[visits[position].parent]
     is_on_longest = visits[position].longest_down + 1 == parent.longest_down
     beside = if is_on_longest { parent.second_down } else { parent.longest_down }
@@ -74,11 +164,30 @@ fn measure_heights(edit visits: [Visit]) {
 
 // The cheapest place for a piece that keeps every limit and costs no more than the budget.
 pub fn cheapest_place(forest: Forest, piece: Piece, budget: Int) -> Place? {
+  proved require forest.is_sound() and is_piece(forest.shape, piece)
+  claim never panics
+  claim terminates
+  claim if result is some(place) {
+    is_place(forest.shape, piece.top, place) and place.cost <= budget
+  }
+
   if piece.load > forest.site.capacity { return none }
   price = forest.site.price(piece.load)
   var best: Place? = none, most = budget
   for handle in piece.handles {
+    invariant most <= budget
+      and if best is some(found) {
+        is_place(forest.shape, piece.top, found) and found.cost <= budget
+      }
+
     for up in forest.site.neighbors[handle.node] {
+      invariant most <= budget
+        and if best is some(found) {
+          is_place(forest.shape, piece.top, found) and found.cost <= budget
+        }
+
+      proof own_cost_fits(forest.shape, piece, handle, up)
+
       // The later links are no shorter, and more load never makes the way to the hub cheaper.
       if handle.turning_cost + up.length * price > most { break }
       if not fits(forest, piece, handle, up.node) { continue }
@@ -96,12 +205,36 @@ pub fn cheapest_place(forest: Forest, piece: Piece, budget: Int) -> Place? {
 
 // The place that a link offers, which has to be one that fits.
 pub fn place_by(forest: Forest, piece: Piece, handle: Handle, up: Neighbor) -> Place {
+  spec shape = forest.shape
+  proved require forest.is_sound()
+    and is_piece(shape, piece)
+    and is_handle(shape, piece.top, handle)
+  proved require is_link(shape, handle.node, up)
+    and shape.has_place(up.node, piece.load, handle.height)
+  claim never panics
+  claim terminates
+  claim is_place(shape, piece.top, result) and result.cost > Int.min_value()
+
+  proof {
+    own_cost_fits(shape, piece, handle, up)
+    shapes.totals_after_hanging(shape, handle.node, up.node, up.link, up.length)
+    shapes.cost_fits(shape, 0, 0)
+    shapes.cost_fits(shape.hung(handle.node, up.node, up.link, up.length), 0, 0)
+    if shape.is_within_limits() { hanging_keeps_limits(shape, piece.top, handle, up) }
+  }
+
   own_cost = handle.turning_cost + up.length * forest.site.price(piece.load)
   Place { node: handle.node, up, cost: own_cost + upstream_cost(forest, up.node, piece.load) }
 }
 
 // Whether a piece can hang from this parent with every limit kept.
 pub fn fits(forest: Forest, piece: Piece, handle: Handle, parent: Size) -> Bool {
+  proved require forest.is_sound()
+    and forest.shape.has(parent)
+    and is_handle(forest.shape, piece.top, handle)
+  claim never panics
+  claim result == forest.shape.has_place(parent, piece.load, handle.height)
+
   is_near_enough(forest, handle, parent)
     and forest.free_sockets(parent) > 0
     and piece.load <= spare_load(forest, parent)
@@ -109,19 +242,67 @@ pub fn fits(forest: Forest, piece: Piece, handle: Handle, parent: Size) -> Bool 
 
 // Whether the parent is attached, at a depth that leaves room for the whole piece.
 pub fn is_near_enough(forest: Forest, handle: Handle, parent: Size) -> Bool {
+  spec shape = forest.shape
+  proved require forest.is_sound() and shape.has(parent) and 0 <= handle.height <= 2 * shape.size()
+  claim never panics
+  claim result
+    == (shape.is_attached(parent)
+      and shape.level(parent) + 1 + handle.height <= forest.site.deepest)
+
+  proof shapes.level_is_small(shape, parent)
   member = forest.members[parent]
   member.is_attached and member.depth + 1 + handle.height <= forest.site.deepest
 }
 
 // How much more load an attached node's branch can take. At the hub, that's a whole new branch.
 pub fn spare_load(forest: Forest, node: Size) -> Int {
+  spec shape = forest.shape
+  proved require forest.is_sound() and shape.has(node) and shape.is_attached(node)
+  claim never panics
+  claim result >= 0 and every extra: Int { shape.has_room(node, extra) == (extra <= result) }
+
+  spec top = forest.members[node].top
+  proof {
+    forests.top_is_true(forest, node)
+    if top != shape.site.hub { shapes.everything_above_is_within_capacity(shape, top, top) }
+  }
+
+  prove every extra: Int {
+    if top != shape.site.hub {
+      shape.has_room(node, extra) == (shape.load(top) + extra <= shape.site.capacity)
+    }
+  } by {
+    shapes.room_is_decided_at_the_top(shape, node, top, extra)
+  }
+
   forest.site.capacity - forest.members[forest.members[node].top].load
 }
 
 // What it costs to carry more load from a node to the hub.
 fn upstream_cost(forest: Forest, node: Size, extra: Int) -> Int {
+  spec shape = forest.shape
+  proved require forest.is_sound()
+    and shape.has(node)
+    and extra >= 0
+    and shape.has_room(node, extra)
+  claim never panics
+  claim terminates
+  claim result == shape.upstream_cost(node, extra)
+
   var cost = 0, at = node
   while forest.members[at].up is some(up) {
+    invariant shape.has(at) and shape.is_under(node, at)
+    invariant cost + shape.upstream_cost(at, extra) == shape.upstream_cost(node, extra)
+    decreases shape.level(at)
+
+    prove shape.load(at) + extra <= forest.site.capacity
+    proof {
+      shapes.parent_is_above(shape, node, at)
+      shapes.recabling_fits(shape, at, shape.load(at) + extra)
+      shapes.cost_fits(shape, node, extra)
+      shapes.cost_fits(shape, up.node, extra)
+    }
+
     load = forest.members[at].load
     cost += forest.recabling_cost(up, load, load + extra)
     at = up.node

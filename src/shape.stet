@@ -239,7 +239,34 @@ pub spec fn Shape.is_within_capacity(self) -> Bool {
 
 // Whether everything from a node up to the hub, or to the top of its piece, can take more load.
 pub spec fn Shape.has_room(self, node: Int, extra: Int) -> Bool {
+  opaque
+
+  claim if result { extra <= @site.capacity }
+
   extra <= @site.capacity and every above in 0..@size() {
     if @is_under(node, above) and above != @site.hub { @load(above) + extra <= @site.capacity }
   }
+}
+
+// No attached node is too deep, and no node has too many links. The hub may, while branches merge.
+pub spec fn Shape.is_within_limits(self) -> Bool {
+  opaque
+
+  every node in 0..@size() {
+    (if @is_attached(node) { @level(node) <= @site.deepest })
+      and (node == @site.hub or @free_sockets(node) >= 0)
+  }
+}
+
+// Whether a loose piece with this load, which reaches this far below its new link, can hang here.
+pub spec fn Shape.has_place(self, parent: Int, load: Int, height: Int) -> Bool {
+  @is_attached(parent)
+    and @level(parent) + 1 + height <= @site.deepest
+    and @free_sockets(parent) > 0
+    and @has_room(parent, load)
+}
+
+// Whether a node is the only one in its piece.
+pub spec fn Shape.is_alone(self, node: Int) -> Bool {
+  @is_loose(node) and every other in 0..@size() { other == node or @root(other) != node }
 }

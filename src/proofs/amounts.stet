@@ -288,3 +288,26 @@ pub proof fn cost_after_link(shape: Shape, node: Int, parent: Int, link: Int, le
     == shape.costs_with(parent, shape.load(node))
       .with_item_at(node, link_cost(shape.site, length, shape.load(node)))
 }
+
+pub proof fn recabling_fits(shape: Shape, node: Int, load: Int) {
+  claim 0 <= link_cost(shape.site, shape.at(node).length, load) <= Int.max_value()
+  claim 0 <= link_cost(shape.site, shape.at(node).length, shape.load(node)) <= Int.max_value()
+}
+
+// The last node on a way up, other than the hub, carries the most.
+pub proof fn room_is_decided_at_the_top(shape: Shape, node: Int, top: Int, extra: Int) {
+  require shape.has(top), shape.is_under(node, top), top != shape.site.hub
+  require shape.is_root(top) or shape.parent(top) == shape.site.hub
+  claim shape.has_room(node, extra) == (shape.load(top) + extra <= shape.site.capacity)
+
+  prove every above in 0..shape.size() {
+    if shape.is_under(node, above) and above != shape.site.hub {
+      shape.load(above) <= shape.load(top)
+    }
+  } by {
+    one_way_up(shape, node, top, above)
+    load_grows_upward(shape, above, top)
+  }
+
+  unfold shape.has_room(node, extra)
+}

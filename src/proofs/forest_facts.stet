@@ -172,7 +172,7 @@ proof fn children_stay(shape: Shape, before: [Member], after: [Member]) {
 }
 
 pub proof fn children_are_listed(forest: Forest, node: Int) {
-  require forest.is_wired(), forest.shape.has(node)
+  require forest.is_sound() or forest.is_wired(), forest.shape.has(node)
   claim forest.shape.lists_children(node, forest.members[node].children)
   claim every child in forest.members[node].children {
     forest.shape.has(child) and forest.shape.parent(child) == node
@@ -181,11 +181,6 @@ pub proof fn children_are_listed(forest: Forest, node: Int) {
   claim forest.members[node].children.size == forest.shape.child_count(node)
 
   unfold has_children(forest.shape, forest.members)
-}
-
-pub proof fn sound_is_wired(forest: Forest) {
-  require forest.is_sound()
-  claim forest.is_wired()
 }
 
 // What a member's fields hold.

@@ -399,3 +399,14 @@ pub proof fn piece_after_cut(shape: Shape, cut: Int, node: Int, other: Int) {
 
   if not shape.is_root(node) { piece_after_cut(shape, cut, shape.parent(node), other) }
 }
+
+pub proof fn turning_cost_fits(shape: Shape, node: Int) {
+  require shape.is_loose(shape.root(node))
+  claim -Int.max_value() <= shape.turning_cost(node) <= Int.max_value() - dearest(shape.site)
+
+  totals_after_turn(shape, node)
+  uplink_after_turn(shape, node, node)
+  cost_fits(shape, node, 0)
+  cost_fits(shape.turned(node), node, 0)
+  has_money_for_a_link(shape.turned(node), node)
+}
