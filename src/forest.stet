@@ -164,7 +164,7 @@ pub fn Forest.branches(self) -> [Size] { @members[@site.hub].children }
 
 // A node and everything below it, with each parent before its children.
 pub fn Forest.subtree(self, top: Size) -> List<Size> {
-  proved require @is_wired() and @shape.has(top)
+  proved require (@is_sound() or @is_wired()) and @shape.has(top)
   claim never panics
   claim terminates
   claim @shape.lists_subtree(top, result)
@@ -191,7 +191,7 @@ pub fn Forest.subtree(self, top: Size) -> List<Size> {
 
 // The nodes whose links lead from this one up to the hub, or to the top of its loose piece.
 pub fn Forest.way_up(self, node: Size) -> List<Size> {
-  proved require has_uplinks(@shape, @members) and @shape.has(node)
+  proved require (@is_sound() or @is_wired()) and @shape.has(node)
   claim never panics
   claim terminates
   claim result.size == @shape.level(node) and (result.size == 0 or result[0] == node)

@@ -1,6 +1,7 @@
 // Lowers the cost of a tree by small changes that keep every limit and every attached node.
 
 import ./forest { Forest }
+import ./shape as shapes
 import ./shuffle { Shuffle }
 
 // A move replaces one link, and hangs its subtree by any of its nodes. A swap replaces a second
@@ -13,14 +14,46 @@ table Change | other_links: Int {
 // Changes the tree until no change lowers its cost. Swaps take longer to find, so they wait until
 // there are no moves left.
 pub fn improve(edit forest: Forest) {
-  while sweep(edit forest, :move) or sweep(edit forest, :swap) {}
+  proved require forest.is_sound() and forest.shape.is_settled()
+  claim never panics except ["deep recursion"]
+  claim terminates
+  claim is_no_worse(old forest, forest)
+
+  loop {
+    invariant is_no_worse(old forest, forest)
+    decreases forest.cost
+
+    proof shapes.cost_fits(forest.shape, 0, 0)
+    if not sweep(edit forest, :move) and not sweep(edit forest, :swap) { return }
+  }
+}
+
+// Whether the later forest is a tree over the same nodes, within the limits, that costs no more.
+pub spec fn is_no_worse(before: Forest, after: Forest) -> Bool {
+  after.is_sound()
+    and after.shape.is_settled()
+    and before.shape.gains(before.site.hub, after.shape)
+    and after.cost <= before.cost
 }
 
 // Tries a change at each link of the tree, and returns whether any was made.
 fn sweep(edit forest: Forest, change: Change) -> Bool {
+  proved require forest.is_sound() and forest.shape.is_settled()
+  claim never panics except ["deep recursion"]
+  claim terminates
+  claim is_no_worse(old forest, forest) and result == (forest.cost < old forest.cost)
+
   before = forest.cost
   for node in 0..forest.members.size {
+    invariant is_no_worse(old forest, forest)
+
     if forest.members[node].up is none { continue }
+    prove forest.shape.root(node) != node and forest.shape.is_attached(node)
+    proof {
+      shapes.cost_fits(forest.shape, 0, 0)
+      shapes.cut_keeps_limits(forest.shape, node)
+    }
+
     var shuffle = Shuffle(forest.cost - 1)
     checkpoint = forest.checkpoint()
     forest.cut(node)

@@ -1,18 +1,29 @@
 // Finds what stands between a loose piece and the places that it would like.
 
-import ./forest { Forest }
-import ./places { Handle, Piece, Place }
+import ./forest as forests { Forest }
+import ./places { Handle, Piece, Place, is_piece }
+import ./shape as shapes { Shape }
 import ./site { Neighbor }
 
 // A link from a piece to the tree that a limit rules out.
 pub data Blocked { handle: Handle, up: Neighbor }
 
-// The blocked links that might be within the budget. Some cable has to be able to carry the piece.
+// The blocked links that might be within the budget.
 pub fn blocked_links(forest: Forest, piece: Piece, budget: Int) -> List<Blocked> {
+  spec shape = forest.shape
+  proved require forest.is_sound() and is_piece(shape, piece) and piece.load <= forest.site.capacity
+  claim never panics
+  claim lead_to_tree(shape, piece, result)
+
   price = forest.site.price(piece.load)
   var blocked = List<Blocked>()
   for handle in piece.handles {
+    invariant lead_to_tree(shape, piece, blocked)
+
     for up in forest.site.neighbors[handle.node] {
+      invariant lead_to_tree(shape, piece, blocked)
+
+      proof places.own_cost_fits(shape, piece, handle, up)
       if handle.turning_cost + up.length * price > budget { break }
       if forest.members[up.node].is_attached and not places.fits(forest, piece, handle, up.node) {
         blocked.push(Blocked { handle, up })
@@ -26,9 +37,19 @@ pub fn blocked_links(forest: Forest, piece: Piece, budget: Int) -> List<Blocked>
 // The nodes whose subtrees hold a socket or a share of a branch that one of the links needs. The
 // lightest come first, as they're the easiest to put elsewhere.
 pub fn in_the_way_of(forest: Forest, piece: Piece, links: [Blocked]) -> List<Size> {
+  spec shape = forest.shape
+  proved require forest.is_sound() and is_piece(shape, piece) and lead_from(shape, piece, links)
+  claim never panics
+  claim terminates
+  claim every node in result { is_in_tree(shape, node) }
+
   var full_parents = Set<Size>(), full_branches = Set<Size>()
   for link in links {
+    invariant every node in full_parents { shape.has(node) and shape.is_attached(node) }
+    invariant every node in full_branches { shape.has(node) and shape.is_attached(node) }
+
     parent = link.up.node
+    proof forests.top_is_true(forest, parent)
     if not places.is_near_enough(forest, link.handle, parent) { continue }
     if forest.free_sockets(parent) <= 0 {
       full_parents.add(parent)
@@ -38,18 +59,42 @@ pub fn in_the_way_of(forest: Forest, piece: Piece, links: [Blocked]) -> List<Siz
   }
 
   var found = List<Size>()
-  for parent in full_parents { found.extend(forest.members[parent].children) }
-  for top in full_branches { found.extend(forest.subtree(top)[1..]) }
-  found.retain(node => forest.members[node].load >= piece.load - places.spare_load(forest, node))
-  found.sort_by(node => (forest.members[node].load, node))
-  found.dedup()
-  found
+  for parent in full_parents {
+    invariant every node in found { is_in_tree(shape, node) }
+
+    proof forests.children_are_listed(forest, parent)
+    found.extend(forest.members[parent].children)
+  }
+
+  for top in full_branches {
+    invariant every node in found { is_in_tree(shape, node) }
+
+    found.extend(forest.subtree(top)[1..])
+  }
+
+  proof shapes.load_fits(shape, piece.top)
+  var heavy_enough =
+    found.filter(node => forest.members[node].load >= piece.load - places.spare_load(forest, node))
+  prove every node in heavy_enough { is_in_tree(shape, node) }
+  heavy_enough.sort_by(node => (forest.members[node].load, node))
+  prove every node in heavy_enough { is_in_tree(shape, node) }
+  heavy_enough.dedup()
+  heavy_enough
 }
 
 // The cheapest place by one of the links that is no longer blocked.
 pub fn cheapest_freed(forest: Forest, piece: Piece, links: [Blocked]) -> Place? {
+  proved require forest.is_sound()
+    and is_piece(forest.shape, piece)
+    and lead_from(forest.shape, piece, links)
+  claim never panics
+  claim terminates
+  claim if result is some(place) { places.is_place(forest.shape, piece.top, place) }
+
   var best: Place? = none
   for link in links {
+    invariant if best is some(found) { places.is_place(forest.shape, piece.top, found) }
+
     if not places.fits(forest, piece, link.handle, link.up.node) { continue }
     place = places.place_by(forest, piece, link.handle, link.up)
     if best is some(other) and other.cost <= place.cost { continue }
@@ -57,4 +102,19 @@ pub fn cheapest_freed(forest: Forest, piece: Piece, links: [Blocked]) -> Place? 
   }
 
   best
+}
+
+pub spec fn lead_from(shape: Shape, piece: Piece, links: [Blocked]) -> Bool {
+  every link in links {
+    places.is_handle(shape, piece.top, link.handle)
+      and places.is_link(shape, link.handle.node, link.up)
+  }
+}
+
+pub spec fn lead_to_tree(shape: Shape, piece: Piece, links: [Blocked]) -> Bool {
+  lead_from(shape, piece, links) and every link in links { shape.is_attached(link.up.node) }
+}
+
+pub spec fn is_in_tree(shape: Shape, node: Int) -> Bool {
+  not shape.is_root(node) and shape.is_attached(node)
 }

@@ -1,7 +1,7 @@
 // What a forest is, in terms that only proofs use: each node's link to its parent, and nothing
 // else. Loads, costs and the rest are defined from those, and Forest is proved to agree with them.
 
-part proofs/ancestry, proofs/amounts, proofs/turning, proofs/listing
+part proofs/ancestry, proofs/amounts, proofs/turning, proofs/listing, proofs/progress
 
 import ./cables
 import ./rules
@@ -269,4 +269,35 @@ pub spec fn Shape.has_place(self, parent: Int, load: Int, height: Int) -> Bool {
 // Whether a node is the only one in its piece.
 pub spec fn Shape.is_alone(self, node: Int) -> Bool {
   @is_loose(node) and every other in 0..@size() { other == node or @root(other) != node }
+}
+
+// Whether every loose piece, other than the one with this top, is a single node.
+pub spec fn Shape.is_tidy_but_for(self, top: Int) -> Bool {
+  every node in 0..@size() {
+    @root(node) == node or @root(node) == top or @is_attached(node)
+  }
+}
+
+pub spec fn Shape.is_tidy(self) -> Bool { @is_tidy_but_for(@site.hub) }
+
+pub spec fn Shape.is_crowded(self) -> Bool { @free_sockets(@site.hub) < 0 }
+
+// Whether this is a tree that keeps every limit, and the nodes that it leaves out.
+pub spec fn Shape.is_settled(self) -> Bool {
+  @is_tidy() and @is_within_limits() and not @is_crowded()
+}
+
+// Whether the later shape has attached the piece with this top, and has given up no node.
+pub spec fn Shape.gains(self, top: Int, later: Shape) -> Bool {
+  identical(later.site, @site) and every node in 0..@size() {
+    later.is_attached(node) == (@is_attached(node) or @root(node) == top)
+  }
+}
+
+pub spec fn Shape.loose_count(self) -> Int {
+  opaque
+
+  claim 0 <= result <= @size()
+
+  range_list(0, @size()).count(node => not @is_attached(node))
 }

@@ -1,12 +1,18 @@
 // Hangs a loose piece by moving other subtrees aside, each of which may move another in turn.
 
+part proofs/shuffle_facts
+
 import ./forest { Forest }
 import ./obstacles { Blocked }
 import ./places { Piece }
+import ./shape as shapes { Shape }
+
+// How many subtrees one call may move. Each takes two frames of the stack, which this limits.
+pub type Moves = Int where 0 <= it <= 16
 
 pub type Shuffle {
   // The most that the forest may cost once everything is hung again.
-  ceiling: Int,
+  pub readonly ceiling: Int,
   // The most moves that were left when each subtree was moved, even if that was undone. It's only
   // moved again with more, which keeps the search from growing exponentially.
   tried: Map<Size, Int> = Map(),
@@ -16,18 +22,24 @@ pub fn Shuffle.new(ceiling: Int) -> Shuffle { Shuffle { ceiling } }
 
 // Hangs a loose piece with every limit kept, moving up to `moves` other subtrees to do so. If it
 // can't, it returns false and leaves the forest as it was.
-pub fn Shuffle.settle(edit self, edit forest: Forest, top: Size, moves: Int) -> Bool {
+pub fn Shuffle.settle(edit self, edit forest: Forest, top: Size, moves: Moves) -> Bool {
+  proved require is_ready(forest, top) and @ceiling >= -1
+  claim never panics except ["deep recursion"]
+  claim terminates
+  claim has_ended_well(old forest, forest, top, old @ceiling, result) and @ceiling == old @ceiling
+  decreases 2 * moves + 1
+
+  proof shapes.cost_fits(forest.shape, 0, 0)
   piece = places.piece_at(forest, top)
   budget = @ceiling - forest.cost
   if places.cheapest_place(forest, piece, budget) is some(place) {
+    proof places.what_attaching_does(forest.shape, place.node, place.up)
     forest.hang(place.node, place.up)
     return true
   }
 
   if moves <= 0 or piece.load > forest.site.capacity { return false }
   links = obstacles.blocked_links(forest, piece, budget)
-
-  // allow(may-not-terminate): each level has one move fewer, and callers start with only a few.
   @displace(edit forest, piece, links, moves) or @ride_along(edit forest, piece, links, moves)
 }
 
@@ -37,15 +49,28 @@ fn Shuffle.displace(
   edit forest: Forest,
   piece: Piece,
   links: [Blocked],
-  moves: Int,
+  moves: Moves,
 ) -> Bool {
+  spec start = old forest.shape
+  proved require is_ready(forest, piece.top) and @ceiling >= -1 and moves > 0
+  proved require places.is_piece(start, piece) and obstacles.lead_to_tree(start, piece, links)
+  claim never panics except ["deep recursion"]
+  claim terminates
+  claim has_ended_well(old forest, forest, piece.top, old @ceiling, result)
+    and @ceiling == old @ceiling
+  decreases 2 * moves
+
   checkpoint = forest.checkpoint()
   for obstacle in obstacles.in_the_way_of(forest, piece, links) {
+    invariant is_unchanged(old forest, forest) and @ceiling == old @ceiling
+
     if @has_tried(obstacle, moves) { continue }
+    proof piece_outlasts_cut(start, piece, links, obstacle)
     forest.cut(obstacle)
 
     // Any other place might be cheaper for now, but the piece could have had that without the cut.
     if obstacles.cheapest_freed(forest, piece, links) is some(place) {
+      proof displacing_leaves_one_piece(start, piece.top, obstacle, place)
       forest.hang(place.node, place.up)
       @tried[obstacle] = moves
       if @settle(edit forest, obstacle, moves - 1) { return true }
@@ -64,16 +89,32 @@ fn Shuffle.ride_along(
   edit forest: Forest,
   piece: Piece,
   links: [Blocked],
-  moves: Int,
+  moves: Moves,
 ) -> Bool {
+  spec start = old forest.shape
+  proved require is_ready(forest, piece.top) and @ceiling >= -1 and moves > 0
+  proved require places.is_piece(start, piece) and obstacles.lead_to_tree(start, piece, links)
+  claim never panics except ["deep recursion"]
+  claim terminates
+  claim has_ended_well(old forest, forest, piece.top, old @ceiling, result)
+    and @ceiling == old @ceiling
+  decreases 2 * moves
+
   checkpoint = forest.checkpoint()
   for link in links {
+    invariant is_unchanged(old forest, forest) and @ceiling == old @ceiling
+
     for carrier in forest.way_up(link.up.node) {
+      invariant is_unchanged(old forest, forest) and @ceiling == old @ceiling
+
+      prove start.is_under(link.up.node, carrier) and obstacles.is_in_tree(start, carrier)
+      proof shapes.separate_loads_fit(start, carrier, piece.top)
       if forest.members[carrier].load + piece.load > forest.site.capacity { break }
       if @has_tried(carrier, moves) { continue }
       forest.cut(carrier)
       if forest.free_sockets(link.up.node) > 0 {
         @tried[carrier] = moves
+        proof riding_leaves_one_piece(start, piece.top, carrier, link)
         forest.hang(link.handle.node, link.up)
         if @settle(edit forest, carrier, moves - 1) { return true }
       }
@@ -85,6 +126,6 @@ fn Shuffle.ride_along(
   false
 }
 
-fn Shuffle.has_tried(self, top: Size, moves: Int) -> Bool {
+fn Shuffle.has_tried(self, top: Size, moves: Moves) -> Bool {
   @tried.get(top) is some(moves_then) and moves_then >= moves
 }

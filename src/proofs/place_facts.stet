@@ -40,26 +40,71 @@ pub spec fn placed(shape: Shape, place: Place) -> Shape {
   shape.hung(place.node, place.up.node, place.up.link, place.up.length)
 }
 
-// Hanging the piece there attaches it, keeps every limit, and costs just what the place says.
+// Hanging the piece there costs just what the place says.
 pub spec fn is_place(shape: Shape, top: Int, place: Place) -> Bool {
-  (up, after) = (place.up, placed(shape, place))
-  shape.can_hang(place.node, up.node, up.link, up.length)
-    and shape.root(place.node) == top
+  is_way_in(shape, top, place.node, place.up)
+    and place.cost == placed(shape, place).cost() - shape.cost()
+}
+
+// Hanging the piece by this link attaches it, and keeps every limit.
+pub spec fn is_way_in(shape: Shape, top: Int, node: Int, up: Neighbor) -> Bool {
+  shape.can_hang(node, up.node, up.link, up.length)
+    and shape.root(node) == top
     and shape.is_attached(up.node)
     and shape.free_sockets(up.node) > 0
     and shape.has_room(up.node, shape.load(top))
-    and (if shape.is_within_limits() { after.is_within_limits() })
-    and place.cost == after.cost() - shape.cost()
+    and if shape.is_within_limits() {
+      shape.hung(node, up.node, up.link, up.length).is_within_limits()
+    }
 }
 
-proof fn hanging_keeps_limits(shape: Shape, top: Int, handle: Handle, up: Neighbor) {
+pub proof fn what_attaching_does(shape: Shape, node: Int, up: Neighbor) {
+  spec after = shape.hung(node, up.node, up.link, up.length)
+  spec hub = shape.site.hub
+
+  require shape.can_hang(node, up.node, up.link, up.length)
+
+  claim after.free_sockets(hub) == shape.free_sockets(hub) - Int(up.node == hub)
+  claim every other in 0..shape.size() {
+    after.root(other)
+      == shape.root(if shape.root(other) == shape.root(node) { up.node } else { other })
+  } by {
+    shapes.node_after_hanging(shape, node, up.node, up.link, up.length, other)
+  }
+
+  shapes.node_after_hanging(shape, node, up.node, up.link, up.length, hub)
+}
+
+// A piece's summary stays true when a subtree is cut from the tree.
+pub proof fn handle_after_cut(shape: Shape, cut: Int, top: Int, handle: Handle) {
+  require shape.is_loose(top),
+    is_handle(shape, top, handle),
+    not shape.is_root(cut),
+    shape.is_attached(cut)
+  claim is_handle(shape.cut(cut), top, handle)
+
+  unfold is_handle(shape, top, handle)
+  shapes.piece_after_cut(shape, cut, handle.node, top)
+  prove every other in 0..shape.size() {
+    if shape.cut(cut).root(other) == top {
+      shape.cut(cut).distance(handle.node, other) <= handle.height
+    }
+  } by {
+    shapes.piece_after_cut(shape, cut, handle.node, other)
+  }
+}
+
+pub proof fn hanging_keeps_limits(shape: Shape, top: Int, handle: Handle, up: Neighbor) {
   spec after = shape.hung(handle.node, up.node, up.link, up.length)
 
   require shape.is_within_limits(),
     shape.is_loose(top),
     is_handle(shape, top, handle),
     is_link(shape, handle.node, up)
-  require shape.has_place(up.node, shape.load(top), handle.height)
+  require shape.free_sockets(up.node) > 0, shape.root(up.node) != top
+  require if shape.is_attached(up.node) {
+    shape.level(up.node) + 1 + handle.height <= shape.site.deepest
+  }
 
   claim after.is_within_limits()
 
