@@ -40,7 +40,8 @@ pub type Forest {
 pub fn Forest.new(take site: Site) -> Forest {
   claim never panics
   claim result.is_sound() and identical(result.site, site) and result.history.size == 1
-  claim every node in 0..result.shape.size() { result.shape.is_root(node) }
+  claim result.shape.is_within_limits()
+    and every node in 0..result.shape.size() { result.shape.is_root(node) }
 
   spec start = shapes.unlinked(site)
   var members =

@@ -2,23 +2,70 @@
 
 import ./forest { Forest }
 import ./places
+import ./shape as shapes { Shape }
 import ./site { Neighbor }
 
-// Spreads outward from the tree a layer at a time, and attaches each loose node that fits. Every
-// loose piece has to be a single node. Returns whether it attached any.
+// Spreads outward from the tree a layer at a time, and attaches each loose node that fits. Returns
+// whether it attached any.
 pub fn grow(edit forest: Forest) -> ignorable Bool {
+  spec start = old forest.shape
+  proved require forest.is_sound() and forest.shape.is_tidy() and forest.shape.is_within_limits()
+  claim never panics
+  claim terminates
+  claim has_grown(start, forest) and result == (forest.shape.loose_count() < start.loose_count())
+  claim result or is_full(forest.shape)
+
   var queue = forest.subtree(forest.site.hub), next = 0
   already_attached = queue.size
+  spec first = queue
   while next < queue.size {
+    invariant has_grown(start, forest)
+      and 0 <= next <= queue.size
+      and every node in queue { start.has(node) }
+    invariant queue.size - already_attached == start.loose_count() - forest.shape.loose_count()
+    invariant if queue.size == already_attached {
+      identical(forest.shape, start)
+        and queue == first
+        and every i in 0..next { are_stuck(start, start.site.neighbors[first[i]]) }
+    }
+
+    decreases already_attached + start.loose_count() - next
+
+    spec seen = queue
     for position in 0..forest.site.neighbors[queue[next]].size {
+      invariant has_grown(start, forest)
+        and 0 <= next < queue.size
+        and every node in queue { start.has(node) }
+      invariant queue.size - already_attached == start.loose_count() - forest.shape.loose_count()
+      invariant queue.size >= seen.size and queue[next] == seen[next]
+      invariant if queue.size == already_attached {
+        identical(forest.shape, start)
+          and queue == first
+          and are_stuck(start, start.site.neighbors[seen[next]][..position])
+      }
+
       node = forest.site.neighbors[queue[next]][position].node
       if forest.members[node].is_attached { continue }
+      proof shapes.loose_node_is_alone(forest.shape, node)
       up = roomiest_link(forest, node) else continue
+      proof {
+        places.what_attaching_does(forest.shape, node, up)
+        shapes.one_node_fewer_is_loose(
+          forest.shape,
+          node,
+          forest.shape.hung(node, up.node, up.link, up.length),
+        )
+      }
+
       forest.hang(node, up)
       queue.push(node)
     }
 
     next += 1
+  }
+
+  prove every node in 0..start.size() {
+    if start.is_attached(node) { first.has(node) }
   }
 
   forest.commit()
@@ -29,9 +76,63 @@ pub fn grow(edit forest: Forest) -> ignorable Bool {
 // tie, since it can be lowered later, while a branch that wanders or fills up shuts other nodes
 // out.
 fn roomiest_link(forest: Forest, node: Size) -> Neighbor? {
+  spec shape = forest.shape
+  proved require forest.is_sound() and shape.is_alone(node)
+  claim never panics
+  claim terminates
+  claim if result is some(up) {
+    places.is_way_in(shape, node, node, up)
+  } else {
+    is_stuck(shape, node)
+  }
+
   piece = places.piece_at(forest, node)
   handle = try piece.handles.first()
-  forest.site.neighbors[node]
-    .filter(up => places.fits(forest, piece, handle, up.node))
-    .min_by(up => (forest.members[up.node].depth, -places.spare_load(forest, up.node)))
+  prove places.is_handle(shape, node, handle) and handle.node == node and handle.height == 0
+  fitting = forest.site.neighbors[node].filter(up => places.fits(forest, piece, handle, up.node))
+  prove every up in fitting {
+    places.is_link(shape, node, up) and shape.has_place(up.node, piece.load, 0)
+  }
+
+  prove every up in forest.site.neighbors[node] {
+    if shape.has_place(up.node, piece.load, 0) { fitting.has(up) }
+  }
+
+  roomiest =
+    try fitting.min_by(up => (forest.members[up.node].depth, -places.spare_load(forest, up.node)))
+  prove fitting.has(roomiest)
+  proof if shape.is_within_limits() { places.hanging_keeps_limits(shape, node, handle, roomiest) }
+  roomiest
+}
+
+// Whether the forest still keeps the limits that it started with, and has no more loose nodes.
+pub spec fn has_grown(start: Shape, forest: Forest) -> Bool {
+  shape = forest.shape
+  forest.is_sound()
+    and identical(shape.site, start.site)
+    and shape.is_tidy()
+    and shape.is_within_limits()
+    and (start.is_crowded() or not shape.is_crowded())
+    and shape.loose_count() <= start.loose_count()
+}
+
+// Whether no loose neighbor of the tree has a place in it.
+pub spec fn is_full(shape: Shape) -> Bool {
+  every node, row in shape.site.neighbors {
+    if shape.is_attached(node) { are_stuck(shape, row) }
+  }
+}
+
+pub spec fn are_stuck(shape: Shape, neighbors: [Neighbor]) -> Bool {
+  every neighbor in neighbors {
+    shape.is_attached(neighbor.node) or is_stuck(shape, neighbor.node)
+  }
+}
+
+pub spec fn is_stuck(shape: Shape, node: Int) -> Bool {
+  opaque
+
+  not shape.has(node)
+    or shape.free_sockets(node) <= 0
+    or every up in shape.site.neighbors[node] { not shape.has_place(up.node, shape.load(node), 0) }
 }
