@@ -80,13 +80,19 @@ BadProblem is Shown {
 // Connects as many nodes to the hub as it finds room for, as cheaply as it can find. It's a
 // heuristic, so a cheaper or a fuller tree may exist. The same problem always gives the same tree.
 pub fn connect(problem: Problem) -> Tree fails BadProblem {
+  claim terminates
+  claim never panics except [too_many_nodes, "deep recursion"]
   claim succeeds == rules.is_acceptable(problem)
   claim if fails reason { rules.is_wrong_with(problem, reason) }
   claim if succeeds { rules.keeps_every_rule(problem, result) }
   claim if succeeds { rules.bound_is_unbeaten(problem, result) }
 
   input.validate(problem)
+  if problem.nodes.size >= rules.node_limit { too_many_nodes() }
   tree = search.find_tree(problem)
   if not check.passes(problem, tree) { panic("branchtree has a bug: its tree breaks a rule") }
   tree
 }
+
+// So many would take more than 500 GB of memory to search.
+fn too_many_nodes() -> never { panic("branchtree can't connect 2^32 nodes or more") }

@@ -1,11 +1,14 @@
-// Tests a finished tree against the rules. It trusts nothing that the search worked out, so the
-// search can change freely and needs no proofs of its own.
+// Tests a finished tree against the rules. It trusts nothing that the search worked out. The search
+// is proved to pass it, so it's there for a build whose search has changed and isn't proved yet.
 
 import ../branchtree { Problem, Tree }
 import ./cables
 import ./rules
 
 pub fn passes(problem: Problem, tree: Tree) -> Bool {
+  proved require rules.is_acceptable(problem)
+  claim never panics
+  claim terminates
   claim result == rules.keeps_every_rule(problem, tree)
 
   has_sound_paths(problem, tree)
@@ -44,13 +47,16 @@ fn has_sound_paths(problem: Problem, tree: Tree) -> Bool {
 
 // Walks each node's load to the hub, and adds it to every link on the way.
 fn has_true_loads(problem: Problem, tree: Tree) -> Bool {
-  proved require rules.hangs_from_hub(problem, tree)
+  proved require rules.is_acceptable(problem) and rules.hangs_from_hub(problem, tree)
   claim result == rules.loads_add_up(problem, tree)
 
   var loads = List.filled(problem.nodes.size, 0)
   for source, node in problem.nodes {
     invariant every other, load in loads { load == rules.load_behind(problem, tree, other, source) }
+    invariant every load in loads { 0 <= load <= rules.load_of_first(problem, source) }
 
+    prove rules.load_of_first(problem, source + 1)
+      <= rules.load_of_first(problem, problem.nodes.size)
     add_along_path(problem, tree, source, node.load, edit loads)
   }
 
@@ -63,6 +69,8 @@ fn has_true_loads(problem: Problem, tree: Tree) -> Bool {
 
 fn add_along_path(problem: Problem, tree: Tree, source: Size, load: Int, edit loads: [Int]) {
   proved require rules.hangs_from_hub(problem, tree) and loads.size == tree.uplinks.size
+  proved require source < loads.size and load >= 0
+  proved require source == problem.hub or every before in loads { before + load <= Int.max_value() }
   claim every node in 0..loads.size {
     loads[node] == (old loads)[node] + if rules.is_behind(tree, source, node) { load } else { 0 }
   }
@@ -140,10 +148,10 @@ fn has_true_costs(problem: Problem, tree: Tree) -> Bool {
     uplink = slot else continue
     link = problem.links.get(uplink.link) else return false
     cable = problem.cables.get(uplink.cable) else return false
-    if uplink.cost != link.length * cable.price { return false }
+    if i128(uplink.cost) != i128(link.length) * cable.price { return false }
   }
 
-  tree.cost == tree.uplinks.sum(slot => slot?.cost else 0)
+  i128(tree.cost) == tree.uplinks.sum(slot => i128(slot?.cost else 0))
 }
 
 fn has_true_unattached(problem: Problem, tree: Tree) -> Bool {
@@ -158,7 +166,7 @@ fn has_true_unattached(problem: Problem, tree: Tree) -> Bool {
 }
 
 fn has_no_room_left(problem: Problem, tree: Tree) -> Bool {
-  proved require rules.hangs_from_hub(problem, tree)
+  proved require rules.is_acceptable(problem) and rules.hangs_from_hub(problem, tree)
   claim result == rules.leaves_out_none_that_fits(problem, tree)
 
   used = link_counts(problem, tree)
@@ -174,6 +182,7 @@ fn has_no_room_left(problem: Problem, tree: Tree) -> Bool {
 
 fn could_attach(problem: Problem, tree: Tree, used: [Int], node: Size, parent: Size) -> Bool {
   proved require rules.hangs_from_hub(problem, tree) and used.size == problem.nodes.size
+  proved require node < used.size and parent < used.size
   proved require every other, count in used { count == rules.link_count(tree, other) }
   claim result == rules.could_attach(problem, tree, node, parent)
 

@@ -5,6 +5,8 @@ import ./rules
 
 // Once this has passed, every position is in range, and no tree's load or cost overflows.
 pub fn validate(problem: Problem) fails BadProblem {
+  claim never panics
+  claim terminates
   claim succeeds == rules.is_acceptable(problem)
   claim if fails reason { rules.is_wrong_with(problem, reason) }
 

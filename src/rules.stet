@@ -4,6 +4,9 @@
 import ../branchtree { BadProblem, Link, Problem, Tree, Uplink }
 import ./cables { is_cheapest_adequate }
 
+// A problem has to have fewer nodes than this, which is the most that graph's UnionFind can hold.
+pub const node_limit = 1 << 32
+
 pub spec fn is_acceptable(problem: Problem) -> Bool {
   problem.hub < problem.nodes.size
     and (every link in problem.links { not has_unknown_end(problem, link) })

@@ -1,19 +1,24 @@
 // Runs the stages of the search in order, and reads the tree off the forest that they leave.
 
+part proofs/tree_facts
+
 import ../branchtree { Problem, Tree, Uplink }
 import ./bound
 import ./cables
-import ./forest { Forest, Member }
+import ./forest as forests { Forest }
 import ./growth
 import ./improve
 import ./room
 import ./rules
 import ./savings
-import ./site { Site }
+import ./shape as shapes { Shape, link_cost }
+import ./site { Site, has_every_link, has_link, stands_for }
 
 pub fn find_tree(problem: Problem) -> Tree {
-  proved require rules.is_acceptable(problem)
-  claim rules.bound_is_unbeaten(problem, result)
+  proved require rules.is_acceptable(problem) and problem.nodes.size < rules.node_limit
+  claim never panics except ["deep recursion"]
+  claim terminates
+  claim rules.keeps_every_rule(problem, result) and rules.bound_is_unbeaten(problem, result)
 
   var forest = Forest(Site(problem))
   savings.build_star(edit forest)
@@ -25,7 +30,14 @@ pub fn find_tree(problem: Problem) -> Tree {
 
   // A cheaper tree may have room where the last one had none.
   loop {
+    invariant forest.is_sound()
+      and forest.shape.is_settled()
+      and identical(forest.site.problem, problem)
+    decreases forest.shape.loose_count()
+
+    spec before = forest.shape
     improve.improve(edit forest)
+    proof shapes.same_nodes_same_count(before, forest.shape)
     if not growth.grow(edit forest) { break }
   }
 
@@ -33,29 +45,53 @@ pub fn find_tree(problem: Problem) -> Tree {
 }
 
 fn tree_of(problem: Problem, forest: Forest) -> Tree {
-  claim rules.bound_is_unbeaten(problem, result)
+  spec shape = forest.shape
+  proved require forest.is_sound() and shape.is_settled() and growth.is_full(shape)
+  proved require identical(forest.site.problem, problem) and problem.nodes.size < rules.node_limit
+  claim never panics
+  claim terminates
+  claim rules.keeps_every_rule(problem, result) and rules.bound_is_unbeaten(problem, result)
 
-  var unattached = List<Size>()
+  var uplinks = List<Uplink?>(), unattached = List<Size>()
   for node, member in forest.members {
+    invariant uplinks.size == node
+      and every done, slot in uplinks { is_uplink_of(shape, done, slot) }
+    invariant unattached == range_list(0, node).filter(done => not shape.is_attached(done))
+
+    uplinks.push(uplink_of(problem, forest, node))
     if not member.is_attached { unattached.push(node) }
   }
 
-  uplinks = forest.members.map(member => uplink_of(problem, member))
-  is_connected =
-    List.filled_by(uplinks.size, node => node == problem.hub or uplinks[node] is not none)
-  tree = Tree {
-    uplinks,
-    unattached,
-    cost: forest.cost,
-    lower_bound: bound.lower_bound(problem, is_connected),
-  }
+  is_connected = forest.members.map(member => member.is_attached)
+  proof shapes.cost_fits(shape, 0, 0)
+  spec unbounded = Tree { uplinks, unattached, cost: forest.cost, lower_bound: 0 }
+  proof tree_keeps_every_rule(shape, unbounded)
+  prove rules.is_tree_over(problem, unbounded, is_connected)
+  prove rules.is_acceptable(problem)
 
+  lower_bound = bound.lower_bound(problem, is_connected)
+  tree = Tree { uplinks, unattached, cost: forest.cost, lower_bound }
+  proof tree_keeps_every_rule(shape, tree)
   prove rules.connected_in(problem, tree) == is_connected
   tree
 }
 
-fn uplink_of(problem: Problem, member: Member) -> Uplink? {
+fn uplink_of(problem: Problem, forest: Forest, node: Size) -> Uplink? {
+  spec shape = forest.shape
+  proved require forest.is_sound() and shape.has(node) and identical(forest.site.problem, problem)
+  claim never panics
+  claim is_uplink_of(shape, node, result)
+
+  member = forest.members[node]
   up = try member.up
+  proof {
+    shapes.everything_above_is_within_capacity(shape, node, node)
+    shapes.level_is_small(shape, node)
+    shapes.recabling_fits(shape, node, member.load)
+    unfold link_cost(forest.site, up.length, member.load)
+  }
+
+  prove any cable in problem.cables { forest.site.capacity <= cable.capacity }
   cable = cables.cheapest_for(problem.cables, member.load) else panic("no branch is overloaded")
   Uplink {
     parent: up.node,

@@ -54,6 +54,11 @@ spec fn cost_if_leader(rival: Tree, links: [Link], done: Int, node: Int) -> Int 
   rules.uplink_of(rival, node)?.cost else 0
 }
 
+proof fn length_only_grows(links: [Link], fewer: Int, more: Int) {
+  require 0 <= fewer <= more <= links.size
+  claim length_taken(links, fewer) <= length_taken(links, more)
+}
+
 proof fn done_links_are_joined(links: [Link], done: Int) {
   require 0 <= done <= links.size
   claim every link in links[..done] { is_joined(links, done, link) }
