@@ -3,6 +3,10 @@
 
 pub module
 
+// `stet add` takes these lines, and not connect's claims, as showing that no guard can fail.
+must only panic explicitly
+must terminate
+
 import ./src/check
 import ./src/input
 import ./src/rules
@@ -81,18 +85,14 @@ BadProblem is Shown {
 // heuristic, so a cheaper or a fuller tree may exist. The same problem always gives the same tree.
 pub fn connect(problem: Problem) -> Tree fails BadProblem {
   claim terminates
-  claim never panics except [too_many_nodes, "deep recursion"]
+  claim never panics except [input.too_many_nodes, "deep recursion"]
   claim succeeds == rules.is_acceptable(problem)
   claim if fails reason { rules.is_wrong_with(problem, reason) }
   claim if succeeds { rules.keeps_every_rule(problem, result) }
   claim if succeeds { rules.bound_is_unbeaten(problem, result) }
 
-  input.validate(problem)
-  if problem.nodes.size >= rules.node_limit { too_many_nodes() }
-  tree = search.find_tree(problem)
-  if not check.passes(problem, tree) { panic("branchtree has a bug: its tree breaks a rule") }
+  accepted = input.accept(problem)
+  tree = search.find_tree(accepted)
+  check.confirm(accepted, tree)
   tree
 }
-
-// So many would take more than 500 GB of memory to search.
-fn too_many_nodes() -> never { panic("branchtree can't connect 2^32 nodes or more") }

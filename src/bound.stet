@@ -8,7 +8,7 @@ import ./rules
 
 // The cost of the shortest tree over the given nodes, with no limits and the cheapest cable on
 // every link. Links to other nodes are left out, since no tree over these could use them.
-pub fn lower_bound(problem: Problem, is_included: [Bool]) -> Int {
+internal fn lower_bound(problem: Problem, is_included: [Bool]) -> Int {
   proved require rules.is_acceptable(problem) and problem.nodes.size < rules.node_limit
   proved require is_included.size == problem.nodes.size
   proved require any tree: Tree { rules.is_tree_over(problem, tree, is_included) }

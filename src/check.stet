@@ -3,9 +3,14 @@
 
 import ../branchtree { Problem, Tree }
 import ./cables
+import ./input { Accepted }
 import ./rules
 
-pub fn passes(problem: Problem, tree: Tree) -> Bool {
+pub fn confirm(accepted: Accepted, tree: Tree) {
+  if not passes(accepted.problem, tree) { panic("branchtree has a bug: its tree breaks a rule") }
+}
+
+fn passes(problem: Problem, tree: Tree) -> Bool {
   proved require rules.is_acceptable(problem)
   claim never panics
   claim terminates

@@ -61,7 +61,7 @@ pub fn Forest.new(take site: Site) -> Forest {
 }
 
 // Removes a node's link to its parent, which makes it the top of a loose piece.
-pub fn Forest.cut(edit self, node: Size) {
+internal fn Forest.cut(edit self, node: Size) {
   proved require @is_sound() and not @shape.is_root(node)
   claim never panics
   claim terminates
@@ -83,7 +83,7 @@ pub fn Forest.cut(edit self, node: Size) {
 }
 
 // Hangs the loose piece that a node is in from one of that node's neighbors.
-pub fn Forest.hang(edit self, node: Size, up: Neighbor) {
+internal fn Forest.hang(edit self, node: Size, up: Neighbor) {
   proved require @is_sound() and @shape.can_hang(node, up.node, up.link, up.length)
   proved require @shape.has_room(up.node, @shape.load(@shape.root(node)))
   claim never panics
@@ -126,7 +126,7 @@ pub fn Forest.checkpoint(self) -> Size {
   @edits.size
 }
 
-pub fn Forest.undo_to(edit self, checkpoint: Size) {
+internal fn Forest.undo_to(edit self, checkpoint: Size) {
   proved require @is_sound() and checkpoint < @history.size
   claim never panics
   claim terminates
@@ -152,7 +152,7 @@ pub fn Forest.undo_to(edit self, checkpoint: Size) {
 }
 
 // Makes the edits so far permanent.
-pub fn Forest.commit(edit self) {
+internal fn Forest.commit(edit self) {
   proved require @is_sound()
   claim @is_sound() and identical(@shape, old @shape)
 
@@ -161,10 +161,14 @@ pub fn Forest.commit(edit self) {
 }
 
 // The top node of each branch.
-pub fn Forest.branches(self) -> [Size] { @members[@site.hub].children }
+internal fn Forest.branches(self) -> [Size] {
+  proved require @is_sound()
+
+  @members[@site.hub].children
+}
 
 // A node and everything below it, with each parent before its children.
-pub fn Forest.subtree(self, top: Size) -> List<Size> {
+internal fn Forest.subtree(self, top: Size) -> List<Size> {
   proved require (@is_sound() or @is_wired()) and @shape.has(top)
   claim never panics
   claim terminates
@@ -191,7 +195,7 @@ pub fn Forest.subtree(self, top: Size) -> List<Size> {
 }
 
 // The nodes whose links lead from this one up to the hub, or to the top of its loose piece.
-pub fn Forest.way_up(self, node: Size) -> List<Size> {
+internal fn Forest.way_up(self, node: Size) -> List<Size> {
   proved require (@is_sound() or @is_wired()) and @shape.has(node)
   claim never panics
   claim terminates
@@ -229,7 +233,7 @@ pub fn Forest.way_up(self, node: Size) -> List<Size> {
 }
 
 // This is negative if the node has too many links.
-pub fn Forest.free_sockets(self, node: Size) -> Int {
+internal fn Forest.free_sockets(self, node: Size) -> Int {
   proved require @is_sound() and @shape.has(node)
   claim never panics
   claim result == @shape.free_sockets(node)
@@ -241,7 +245,7 @@ pub fn Forest.free_sockets(self, node: Size) -> Int {
 }
 
 // What it costs to change the load on a link, by the change of cable that it calls for.
-pub fn Forest.recabling_cost(self, link: Neighbor, old_load: Int, new_load: Int) -> Int {
+internal fn Forest.recabling_cost(self, link: Neighbor, old_load: Int, new_load: Int) -> Int {
   spec before = link_cost(@site, link.length, old_load)
   spec after = link_cost(@site, link.length, new_load)
   proved require old_load <= @site.capacity and new_load <= @site.capacity

@@ -7,7 +7,7 @@ import ./site { Neighbor }
 
 // Spreads outward from the tree a layer at a time, and attaches each loose node that fits. Returns
 // whether it attached any.
-pub fn grow(edit forest: Forest) -> ignorable Bool {
+internal fn grow(edit forest: Forest) -> ignorable Bool {
   spec start = old forest.shape
   proved require forest.is_sound() and forest.shape.is_tidy() and forest.shape.is_within_limits()
   claim never panics

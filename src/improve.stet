@@ -13,7 +13,7 @@ table Change | other_links: Int {
 
 // Changes the tree until no change lowers its cost. Swaps take longer to find, so they wait until
 // there are no moves left.
-pub fn improve(edit forest: Forest) {
+internal fn improve(edit forest: Forest) {
   proved require forest.is_sound() and forest.shape.is_settled()
   claim never panics except ["deep recursion"]
   claim terminates

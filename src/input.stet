@@ -3,8 +3,22 @@
 import ../branchtree { BadProblem, Problem }
 import ./rules
 
-// Once this has passed, every position is in range, and no tree's load or cost overflows.
-pub fn validate(problem: Problem) fails BadProblem {
+// A problem in which every position is in range, and no tree's load or cost overflows.
+pub type Accepted { pub readonly problem: read Problem }
+  claim rules.is_acceptable(@problem) and @problem.nodes.size < rules.node_limit
+
+pub fn accept(problem: Problem) -> Accepted fails BadProblem {
+  claim if succeeds { identical(result.problem, problem) }
+
+  validate(problem)
+  if problem.nodes.size >= rules.node_limit { too_many_nodes() }
+  Accepted { problem }
+}
+
+// So many would take more than 500 GB of memory to search.
+pub fn too_many_nodes() -> never { panic("branchtree can't connect 2^32 nodes or more") }
+
+fn validate(problem: Problem) fails BadProblem {
   claim never panics
   claim terminates
   claim succeeds == rules.is_acceptable(problem)

@@ -9,7 +9,7 @@ import ./site { Neighbor }
 pub data Blocked { handle: Handle, up: Neighbor }
 
 // The blocked links that might be within the budget.
-pub fn blocked_links(forest: Forest, piece: Piece, budget: Int) -> List<Blocked> {
+internal fn blocked_links(forest: Forest, piece: Piece, budget: Int) -> List<Blocked> {
   spec shape = forest.shape
   proved require forest.is_sound() and is_piece(shape, piece) and piece.load <= forest.site.capacity
   claim never panics
@@ -36,7 +36,7 @@ pub fn blocked_links(forest: Forest, piece: Piece, budget: Int) -> List<Blocked>
 
 // The nodes whose subtrees hold a socket or a share of a branch that one of the links needs. The
 // lightest come first, as they're the easiest to put elsewhere.
-pub fn in_the_way_of(forest: Forest, piece: Piece, links: [Blocked]) -> List<Size> {
+internal fn in_the_way_of(forest: Forest, piece: Piece, links: [Blocked]) -> List<Size> {
   spec shape = forest.shape
   proved require forest.is_sound() and is_piece(shape, piece) and lead_from(shape, piece, links)
   claim never panics
@@ -83,7 +83,7 @@ pub fn in_the_way_of(forest: Forest, piece: Piece, links: [Blocked]) -> List<Siz
 }
 
 // The cheapest place by one of the links that is no longer blocked.
-pub fn cheapest_freed(forest: Forest, piece: Piece, links: [Blocked]) -> Place? {
+internal fn cheapest_freed(forest: Forest, piece: Piece, links: [Blocked]) -> Place? {
   proved require forest.is_sound()
     and is_piece(forest.shape, piece)
     and lead_from(forest.shape, piece, links)

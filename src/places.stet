@@ -33,7 +33,7 @@ data Visit {
   longest_up: Int = 0,
 }
 
-pub fn piece_at(forest: Forest, top: Size) -> Piece {
+internal fn piece_at(forest: Forest, top: Size) -> Piece {
   spec shape = forest.shape
   proved require forest.is_sound() and shape.is_loose(top)
   claim never panics
@@ -163,7 +163,7 @@ fn measure_heights(edit visits: [Visit]) {
 }
 
 // The cheapest place for a piece that keeps every limit and costs no more than the budget.
-pub fn cheapest_place(forest: Forest, piece: Piece, budget: Int) -> Place? {
+internal fn cheapest_place(forest: Forest, piece: Piece, budget: Int) -> Place? {
   proved require forest.is_sound() and is_piece(forest.shape, piece)
   claim never panics
   claim terminates
@@ -204,7 +204,7 @@ pub fn cheapest_place(forest: Forest, piece: Piece, budget: Int) -> Place? {
 }
 
 // The place that a link offers, which has to be one that fits.
-pub fn place_by(forest: Forest, piece: Piece, handle: Handle, up: Neighbor) -> Place {
+internal fn place_by(forest: Forest, piece: Piece, handle: Handle, up: Neighbor) -> Place {
   spec shape = forest.shape
   proved require forest.is_sound()
     and is_piece(shape, piece)
@@ -228,7 +228,7 @@ pub fn place_by(forest: Forest, piece: Piece, handle: Handle, up: Neighbor) -> P
 }
 
 // Whether a piece can hang from this parent with every limit kept.
-pub fn fits(forest: Forest, piece: Piece, handle: Handle, parent: Size) -> Bool {
+internal fn fits(forest: Forest, piece: Piece, handle: Handle, parent: Size) -> Bool {
   proved require forest.is_sound()
     and forest.shape.has(parent)
     and is_handle(forest.shape, piece.top, handle)
@@ -241,7 +241,7 @@ pub fn fits(forest: Forest, piece: Piece, handle: Handle, parent: Size) -> Bool 
 }
 
 // Whether the parent is attached, at a depth that leaves room for the whole piece.
-pub fn is_near_enough(forest: Forest, handle: Handle, parent: Size) -> Bool {
+internal fn is_near_enough(forest: Forest, handle: Handle, parent: Size) -> Bool {
   spec shape = forest.shape
   proved require forest.is_sound() and shape.has(parent) and 0 <= handle.height <= 2 * shape.size()
   claim never panics
@@ -255,7 +255,7 @@ pub fn is_near_enough(forest: Forest, handle: Handle, parent: Size) -> Bool {
 }
 
 // How much more load an attached node's branch can take. At the hub, that's a whole new branch.
-pub fn spare_load(forest: Forest, node: Size) -> Int {
+internal fn spare_load(forest: Forest, node: Size) -> Int {
   spec shape = forest.shape
   proved require forest.is_sound() and shape.has(node) and shape.is_attached(node)
   claim never panics

@@ -11,7 +11,7 @@ import ./shuffle { Moves, Shuffle }
 const chain_lengths: [Moves; 5] = [1, 2, 4, 8, 16]
 
 // Attaches what it can, whatever that costs, and never detaches a node.
-pub fn attach_the_rest(edit forest: Forest) {
+internal fn attach_the_rest(edit forest: Forest) {
   proved require forest.is_sound() and forest.shape.is_settled()
   claim never panics except ["deep recursion"]
   claim terminates

@@ -16,7 +16,7 @@ data Turn { top: Size, saving: Int, version: Int }
 
 // Links every node straight to the hub, if it has such a link and can use it. That ignores the
 // hub's own sockets, which merge_branches makes up for.
-pub fn build_star(edit forest: Forest) {
+internal fn build_star(edit forest: Forest) {
   proved require forest.is_sound() and forest.shape.is_within_limits()
   proved require every node in 0..forest.shape.size() { forest.shape.is_root(node) }
   claim never panics
@@ -42,7 +42,7 @@ pub fn build_star(edit forest: Forest) {
 // Merges while that saves something, and then at a loss while the hub has too many links. If it
 // still has, the branches with the fewest nodes are taken apart, the longest first, and their nodes
 // are left loose.
-pub fn merge_branches(edit forest: Forest) {
+internal fn merge_branches(edit forest: Forest) {
   proved require is_mergeable(forest.site, forest)
   claim never panics
   claim terminates

@@ -1,4 +1,7 @@
 // Runs the stages of the search in order, and reads the tree off the forest that they leave.
+//
+// A function that has a `proved require` is `internal` throughout this folder. If it were `pub`,
+// every program that uses the package would have to prove the whole search again to be released.
 
 part proofs/tree_facts
 
@@ -8,18 +11,20 @@ import ./cables
 import ./forest as forests { Forest }
 import ./growth
 import ./improve
+import ./input { Accepted }
 import ./room
 import ./rules
 import ./savings
 import ./shape as shapes { Shape, link_cost }
 import ./site { Site, has_every_link, has_link, stands_for }
 
-pub fn find_tree(problem: Problem) -> Tree {
-  proved require rules.is_acceptable(problem) and problem.nodes.size < rules.node_limit
+pub fn find_tree(accepted: Accepted) -> Tree {
   claim never panics except ["deep recursion"]
   claim terminates
-  claim rules.keeps_every_rule(problem, result) and rules.bound_is_unbeaten(problem, result)
+  claim rules.keeps_every_rule(accepted.problem, result)
+    and rules.bound_is_unbeaten(accepted.problem, result)
 
+  problem = accepted.problem
   var forest = Forest(Site(problem))
   savings.build_star(edit forest)
 

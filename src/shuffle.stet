@@ -22,7 +22,7 @@ pub fn Shuffle.new(ceiling: Int) -> Shuffle { Shuffle { ceiling } }
 
 // Hangs a loose piece with every limit kept, moving up to `moves` other subtrees to do so. If it
 // can't, it returns false and leaves the forest as it was.
-pub fn Shuffle.settle(edit self, edit forest: Forest, top: Size, moves: Moves) -> Bool {
+internal fn Shuffle.settle(edit self, edit forest: Forest, top: Size, moves: Moves) -> Bool {
   proved require is_ready(forest, top) and @ceiling >= -1
   claim never panics except ["deep recursion"]
   claim terminates

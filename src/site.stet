@@ -33,7 +33,7 @@ pub type Site {
   claim has_every_link(@problem, @neighbors)
   claim are_the_useful(@problem.cables, @useful_cables)
 
-pub fn Site.new(problem: Problem) -> Site {
+internal fn Site.new(problem: Problem) -> Site {
   proved require rules.is_acceptable(problem)
   claim never panics
   claim terminates
@@ -56,7 +56,7 @@ pub fn Site.new(problem: Problem) -> Site {
 pub fn Site.node_count(self) -> Size { @loads.size }
 
 // The price of the cheapest cable for a load. It never falls as the load grows.
-pub fn Site.price(self, load: Int) -> Int {
+internal fn Site.price(self, load: Int) -> Int {
   proved require load <= @capacity
   claim never panics
   claim result == cables.price_for(@problem.cables, load)

@@ -87,6 +87,9 @@ proof fn node_after_flip(shape: Shape, node: Int, other: Int) {
   root_after_cut(shape, node, other)
   root_after_link(apart, top, node, spot.link, spot.length, other)
   prove apart.is_under(other, top) == (apart.root(other) == top)
+  prove apart.level(node) == 0
+    and apart.level(other) == shape.level(other) - Int(shape.is_under(other, node))
+  prove after.level(other) == apart.level(other) + Int(apart.is_under(other, top))
 }
 
 proof fn load_after_flip(shape: Shape, node: Int, other: Int) {
