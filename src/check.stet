@@ -60,8 +60,6 @@ fn has_true_loads(problem: Problem, tree: Tree) -> Bool {
     invariant every other, load in loads { load == rules.load_behind(problem, tree, other, source) }
     invariant every load in loads { 0 <= load <= rules.load_of_first(problem, source) }
 
-    prove rules.load_of_first(problem, source + 1)
-      <= rules.load_of_first(problem, problem.nodes.size)
     add_along_path(problem, tree, source, node.load, edit loads)
   }
 
@@ -210,7 +208,6 @@ fn branch_load(problem: Problem, tree: Tree, node: Size) -> Int {
 
   var at = node
   while tree.uplinks[at] is some(uplink) {
-    invariant rules.branch_load(tree, at) == rules.branch_load(tree, node)
     decreases rules.depth_of(tree, at)
 
     if uplink.parent == problem.hub { return uplink.load }

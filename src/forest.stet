@@ -94,7 +94,6 @@ internal fn Forest.hang(edit self, node: Size, up: Neighbor) {
   spec before = self
   proof {
     loose_top_is_root(self, node)
-    unfold before.is_sound()
     shapes.last_step_of_hanging(@shape, node, up.node, up.link, up.length)
     shapes.turning_back_undoes_a_turn(@shape, node)
     shapes.cut_undoes_link(@shape.turned(node), node, up.node, up.link, up.length)
@@ -139,8 +138,6 @@ internal fn Forest.undo_to(edit self, checkpoint: Size) {
       and has_labels(@shape, @members)
       and is_history(@history, @edits)
       and identical(@history[@edits.size], @shape)
-    invariant checkpoint <= @edits.size <= old @edits.size
-      and identical(@history, (old @history)[..=@edits.size])
     decreases @edits.size
 
     @history = proof_only(@history[..=@edits.size])
@@ -177,7 +174,6 @@ internal fn Forest.subtree(self, top: Size) -> List<Size> {
   var nodes: List<Size> = [top], next = 0
   while next < nodes.size {
     invariant @shape.has_walked(top, nodes, next)
-    invariant 0 <= next <= nodes.size
     decreases @members.size - next
 
     proof {
@@ -238,8 +234,6 @@ internal fn Forest.free_sockets(self, node: Size) -> Int {
   claim never panics
   claim result == @shape.free_sockets(node)
 
-  proof children_are_listed(self, node)
-
   member = @members[node]
   @site.sockets[node] - member.children.size - Int(member.up is not none)
 }
@@ -263,12 +257,7 @@ fn Forest.undo_cut(edit self, node: Size, up: Neighbor) {
     and has_labels(@shape, @members)
     and identical(@shape, (old @history)[old @history.size - 1])
 
-  proof {
-    unfold undoes(:cut(node, up), @shape, @history[@history.size - 1])
-    unfold has_labels(@shape, @members)
-    shapes.link_is_within_capacity(@shape, node, up.node, up.link, up.length)
-  }
-
+  proof shapes.link_is_within_capacity(@shape, node, up.node, up.link, up.length)
   @link(node, up)
   @relabel(node)
 }

@@ -22,7 +22,6 @@ internal fn grow(edit forest: Forest) -> ignorable Bool {
     invariant has_grown(start, forest)
       and 0 <= next <= queue.size
       and every node in queue { start.has(node) }
-    invariant queue.size - already_attached == start.loose_count() - forest.shape.loose_count()
     invariant if queue.size == already_attached {
       identical(forest.shape, start)
         and queue == first
@@ -64,10 +63,6 @@ internal fn grow(edit forest: Forest) -> ignorable Bool {
     next += 1
   }
 
-  prove every node in 0..start.size() {
-    if start.is_attached(node) { first.has(node) }
-  }
-
   forest.commit()
   queue.size > already_attached
 }
@@ -100,7 +95,6 @@ fn roomiest_link(forest: Forest, node: Size) -> Neighbor? {
 
   roomiest =
     try fitting.min_by(up => (forest.members[up.node].depth, -places.spare_load(forest, up.node)))
-  prove fitting.has(roomiest)
   proof if shape.is_within_limits() { places.hanging_keeps_limits(shape, node, handle, roomiest) }
   roomiest
 }

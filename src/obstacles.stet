@@ -21,8 +21,6 @@ internal fn blocked_links(forest: Forest, piece: Piece, budget: Int) -> List<Blo
     invariant lead_to_tree(shape, piece, blocked)
 
     for up in forest.site.neighbors[handle.node] {
-      invariant lead_to_tree(shape, piece, blocked)
-
       proof places.own_cost_fits(shape, piece, handle, up)
       if handle.turning_cost + up.length * price > budget { break }
       if forest.members[up.node].is_attached and not places.fits(forest, piece, handle, up.node) {
@@ -93,8 +91,6 @@ internal fn cheapest_freed(forest: Forest, piece: Piece, links: [Blocked]) -> Pl
 
   var best: Place? = none
   for link in links {
-    invariant if best is some(found) { places.is_place(forest.shape, piece.top, found) }
-
     if not places.fits(forest, piece, link.handle, link.up.node) { continue }
     place = places.place_by(forest, piece, link.handle, link.up)
     if best is some(other) and other.cost <= place.cost { continue }

@@ -47,20 +47,13 @@ internal fn piece_at(forest: Forest, top: Size) -> Piece {
   spec nodes: [Int] = visits.map(visit => visit.node)
   proof shapes.walk_is_short(shape, top, nodes, nodes.size)
   proof shapes.walk_is_complete(shape, top, nodes)
-  prove if shape.is_alone(top) { visits.size == 1 } by {
-    if nodes.size > 1 { prove shape.root(nodes[1]) == top }
-  }
+  prove if shape.is_alone(top) { visits.size == 1 }
 
   measure_heights(edit visits)
-  prove are_measured(shape, top, nodes, visits)
   var handles = List<Handle>()
   for at, visit in visits {
     invariant every handle in handles { is_handle(shape, top, handle) }
-    invariant if visits.size == 1 and shape.free_sockets(top) > 0 {
-      handles.size == at and every handle in handles { handle.height == 0 }
-    }
 
-    prove shape.is_under(nodes[at], top) and visit.node == nodes[at]
     if forest.free_sockets(visit.node) <= 0 { continue }
     height = max(visit.longest_down, visit.longest_up)
     prove every other in 0..shape.size() {
@@ -70,7 +63,6 @@ internal fn piece_at(forest: Forest, top: Size) -> Piece {
     }
 
     handle = Handle { node: visit.node, height, turning_cost: visit.turning_cost }
-    prove is_handle(shape, top, handle)
     handles.push(handle)
   }
 
@@ -142,7 +134,6 @@ fn measure_heights(edit visits: [Visit]) {
 
   for position in reverse 1..visits.size {
     invariant same_visits(old visits, visits) and has_ways_down(visits, position)
-    invariant every visit in visits { visit.longest_up == 0 }
 
     way = visits[position].longest_down + 1
     edit parent = visits[visits[position].parent]
@@ -181,11 +172,6 @@ internal fn cheapest_place(forest: Forest, piece: Piece, budget: Int) -> Place? 
       }
 
     for up in forest.site.neighbors[handle.node] {
-      invariant most <= budget
-        and if best is some(found) {
-          is_place(forest.shape, piece.top, found) and found.cost <= budget
-        }
-
       proof own_cost_fits(forest.shape, piece, handle, up)
 
       // The later links are no shorter, and more load never makes the way to the hub cheaper.
@@ -261,19 +247,7 @@ internal fn spare_load(forest: Forest, node: Size) -> Int {
   claim never panics
   claim result >= 0 and every extra: Int { shape.has_room(node, extra) == (extra <= result) }
 
-  spec top = forest.members[node].top
-  proof {
-    forests.top_is_true(forest, node)
-    if top != shape.site.hub { shapes.everything_above_is_within_capacity(shape, top, top) }
-  }
-
-  prove every extra: Int {
-    if top != shape.site.hub {
-      shape.has_room(node, extra) == (shape.load(top) + extra <= shape.site.capacity)
-    }
-  } by {
-    shapes.room_is_decided_at_the_top(shape, node, top, extra)
-  }
+  proof { forests.top_is_true(forest, node) }
 
   forest.site.capacity - forest.members[forest.members[node].top].load
 }

@@ -19,8 +19,6 @@ internal fn attach_the_rest(edit forest: Forest) {
 
   growth.grow(edit forest)
   for length in chain_lengths {
-    invariant growth.has_grown(old forest.shape, forest)
-
     while sweep(edit forest, length) {
       invariant growth.has_grown(old forest.shape, forest)
       decreases forest.shape.loose_count()
@@ -43,7 +41,6 @@ fn sweep(edit forest: Forest, chain_length: Moves) -> Bool {
   var shuffle = Shuffle(Int.max_value()), has_attached = false
   for node in 0..forest.members.size {
     invariant growth.has_grown(start, forest) and shuffle.ceiling >= 0
-    invariant has_attached == (forest.shape.loose_count() < start.loose_count())
 
     if forest.members[node].is_attached { continue }
     spec before = forest.shape

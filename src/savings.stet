@@ -156,7 +156,6 @@ fn drop_extra_branches(edit forest: Forest) {
   if not is_hub_crowded(forest) { return }
   branches = weakest_first(forest)
   for done, nodes in branches {
-    invariant is_mergeable(start.site, forest)
     invariant every node in 0..start.size() {
       forest.shape.parent(node)
         == if branches[..done].any(branch => branch.has(node)) { -1 } else { start.parent(node) }

@@ -35,9 +35,6 @@ pub fn find_tree(accepted: Accepted) -> Tree {
 
   // A cheaper tree may have room where the last one had none.
   loop {
-    invariant forest.is_sound()
-      and forest.shape.is_settled()
-      and identical(forest.site.problem, problem)
     decreases forest.shape.loose_count()
 
     spec before = forest.shape
@@ -61,7 +58,6 @@ fn tree_of(problem: Problem, forest: Forest) -> Tree {
   for node, member in forest.members {
     invariant uplinks.size == node
       and every done, slot in uplinks { is_uplink_of(shape, done, slot) }
-    invariant unattached == range_list(0, node).filter(done => not shape.is_attached(done))
 
     uplinks.push(uplink_of(problem, forest, node))
     if not member.is_attached { unattached.push(node) }
@@ -72,12 +68,10 @@ fn tree_of(problem: Problem, forest: Forest) -> Tree {
   spec unbounded = Tree { uplinks, unattached, cost: forest.cost, lower_bound: 0 }
   proof tree_keeps_every_rule(shape, unbounded)
   prove rules.is_tree_over(problem, unbounded, is_connected)
-  prove rules.is_acceptable(problem)
 
   lower_bound = bound.lower_bound(problem, is_connected)
   tree = Tree { uplinks, unattached, cost: forest.cost, lower_bound }
   proof tree_keeps_every_rule(shape, tree)
-  prove rules.connected_in(problem, tree) == is_connected
   tree
 }
 
@@ -90,10 +84,8 @@ fn uplink_of(problem: Problem, forest: Forest, node: Size) -> Uplink? {
   member = forest.members[node]
   up = try member.up
   proof {
-    shapes.everything_above_is_within_capacity(shape, node, node)
     shapes.level_is_small(shape, node)
     shapes.recabling_fits(shape, node, member.load)
-    unfold link_cost(forest.site, up.length, member.load)
   }
 
   prove any cable in problem.cables { forest.site.capacity <= cable.capacity }

@@ -105,8 +105,6 @@ fn Shuffle.ride_along(
     invariant is_unchanged(old forest, forest) and @ceiling == old @ceiling
 
     for carrier in forest.way_up(link.up.node) {
-      invariant is_unchanged(old forest, forest) and @ceiling == old @ceiling
-
       prove start.is_under(link.up.node, carrier) and obstacles.is_in_tree(start, carrier)
       proof shapes.separate_loads_fit(start, carrier, piece.top)
       if forest.members[carrier].load + piece.load > forest.site.capacity { break }

@@ -66,7 +66,6 @@ internal fn Site.price(self, load: Int) -> Int {
     cables.is_cheapest_adequate(@problem.cables, @problem.cables[chosen].capacity, chosen)
   }
 
-  prove if chosen >= 0 { @useful_cables.has(@problem.cables[chosen]) }
   for cable in @useful_cables {
     if cable.capacity >= load { return cable.price }
   }
@@ -83,10 +82,6 @@ fn neighbors_of_each(problem: Problem) -> List<List<Neighbor>> {
 
   var neighbors = List.filled(problem.nodes.size, List<Neighbor>())
   for position, link in problem.links {
-    invariant every node, row in neighbors {
-      every up in row { offers(problem, node, up.node, up.link, up.length) }
-    }
-
     invariant every done in problem.links[..position] {
       has_link(neighbors, done.a, done.b) and has_link(neighbors, done.b, done.a)
     }

@@ -217,9 +217,6 @@ pub proof fn link_cost_is_small(site: Site, a: Int, b: Int, link: Int, length: I
   }
 
   prove rules.is_acceptable(site.problem)
-  if offers(site.problem, a, b, link, length) {
-    prove link_cost(site, length, load) * (site.loads.size - 1) <= Int.max_value()
-  }
 }
 
 // A cost for each node's link, with none for the hub.
@@ -228,7 +225,6 @@ pub proof fn costs_fit(site: Site, costs: [Int]) {
   require every cost in costs { 0 <= cost <= dearest(site) }
   claim 0 <= costs.sum() <= Int.max_value()
 
-  sum_without(costs, site.hub, cost => cost)
   sum_bounds(costs.without(site.hub), cost => cost, 0, dearest(site))
 }
 
@@ -270,7 +266,6 @@ pub proof fn has_money_for_a_link(shape: Shape, top: Int) {
   require shape.is_loose(top)
   claim shape.cost() + dearest(shape.site) <= Int.max_value()
 
-  upstream_is_the_difference(shape, top, 0)
   costs_fit(shape.site, shape.costs_with(top, 0).with_item_at(top, dearest(shape.site)))
 }
 
@@ -299,15 +294,4 @@ pub proof fn room_is_decided_at_the_top(shape: Shape, node: Int, top: Int, extra
   require shape.has(top), shape.is_under(node, top), top != shape.site.hub
   require shape.is_root(top) or shape.parent(top) == shape.site.hub
   claim shape.has_room(node, extra) == (shape.load(top) + extra <= shape.site.capacity)
-
-  prove every above in 0..shape.size() {
-    if shape.is_under(node, above) and above != shape.site.hub {
-      shape.load(above) <= shape.load(top)
-    }
-  } by {
-    one_way_up(shape, node, top, above)
-    load_grows_upward(shape, above, top)
-  }
-
-  unfold shape.has_room(node, extra)
 }

@@ -14,8 +14,6 @@ pub proof fn under_is_transitive(shape: Shape, a: Int, b: Int, c: Int) {
 pub proof fn parent_is_above(shape: Shape, node: Int, above: Int) {
   require shape.is_under(node, above), not shape.is_root(above)
   claim shape.is_under(node, shape.parent(above))
-
-  under_is_transitive(shape, node, above, shape.parent(above))
 }
 
 pub proof fn one_way_up(shape: Shape, a: Int, b: Int, c: Int) {

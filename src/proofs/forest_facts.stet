@@ -157,18 +157,11 @@ proof fn cost_of_fits(shape: Shape, members: [Member]) {
 
   costs = members.map(member => link_cost(shape.site, member.up?.length else 0, member.load))
   shapes.costs_fit(shape.site, costs)
-  if has_loads(shape, members) {
-    prove costs == range_list(0, shape.size())
-      .map(node => link_cost(shape.site, shape.at(node).length, shape.load(node)))
-  }
 }
 
 proof fn children_stay(shape: Shape, before: [Member], after: [Member]) {
   require has_children(shape, before), same_children(before, after)
   claim has_children(shape, after)
-
-  unfold has_children(shape, before)
-  unfold has_children(shape, after)
 }
 
 pub proof fn children_are_listed(forest: Forest, node: Int) {
@@ -179,8 +172,6 @@ pub proof fn children_are_listed(forest: Forest, node: Int) {
   }
 
   claim forest.members[node].children.size == forest.shape.child_count(node)
-
-  unfold has_children(forest.shape, forest.members)
 }
 
 // What a member's fields hold.
@@ -193,9 +184,6 @@ pub proof fn member_is_true(forest: Forest, node: Int) {
       and member.is_attached == forest.shape.is_attached(node)
       and member.depth == forest.shape.level(node)
   }
-
-  unfold forest.is_sound()
-  unfold has_labels(forest.shape, forest.members)
 }
 
 // A member's top is the last node on its way up, other than the hub.

@@ -141,9 +141,10 @@ proof fn taken_links_are_paid_for(
 
   loser = if is_nearer(rival, a, b) { b } else { a }
   prove loser != problem.hub
-  prove rules.uplink_of(rival, loser) is not none
   if rules.uplink_of(rival, loser) is some(uplink) {
     own = problem.links[uplink.link]
+
+    // No node of the loser's group is nearer to the hub, so its parent is in another.
     prove is_nearer(rival, uplink.parent, loser)
     prove not is_joined(links, done - 1, own)
     done_links_are_joined(links, done - 1)

@@ -47,22 +47,10 @@ pub proof fn walk_goes_on(shape: Shape, top: Int, nodes: [Int], done: Int, child
   require shape.lists_children(nodes[done], children)
   claim shape.has_walked(top, nodes + children, done + 1)
 
-  unfold shape.has_walked(top, nodes, done)
-  unfold shape.lists_children(nodes[done], children)
-  longer = nodes + children
-  prove not nodes[..done].has(nodes[done])
   prove every child in children { child != top and shape.is_under(child, top) }
-  prove every child in children { not nodes.has(child) }
-  prove every child in children {
-    every i in 0..nodes.size { shape.parent(nodes[i]) != child }
-  }
 
-  prove shape.starts_subtree(top, longer)
-  prove longer[..done + 1] == nodes[..done] + [nodes[done]]
-  prove every i in 1..longer.size { longer[..done + 1].has(shape.parent(longer[i])) }
-  prove every node in 0..shape.size() {
-    if longer[..done + 1].has(shape.parent(node)) { longer.has(node) }
-  }
+  // A node is only listed by its parent, which hadn't been walked yet.
+  prove every child in children { not nodes.has(child) }
 }
 
 pub proof fn walk_is_short(shape: Shape, top: Int, nodes: [Int], done: Int) {
@@ -70,7 +58,6 @@ pub proof fn walk_is_short(shape: Shape, top: Int, nodes: [Int], done: Int) {
   claim 0 <= done <= nodes.size <= shape.size()
   claim every node in nodes { shape.has(node) and shape.is_under(node, top) }
 
-  unfold shape.has_walked(top, nodes, done)
   pigeonhole_in_range(nodes, node => node, 0, shape.size())
 }
 
@@ -78,7 +65,6 @@ pub proof fn walk_is_complete(shape: Shape, top: Int, nodes: [Int]) {
   require shape.has_walked(top, nodes, nodes.size)
   claim shape.lists_subtree(top, nodes)
 
-  unfold shape.has_walked(top, nodes, nodes.size)
   prove every node in 0..shape.size() {
     if shape.is_under(node, top) { nodes.has(node) }
   } by {

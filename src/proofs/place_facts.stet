@@ -83,7 +83,6 @@ pub proof fn handle_after_cut(shape: Shape, cut: Int, top: Int, handle: Handle) 
     shape.is_attached(cut)
   claim is_handle(shape.cut(cut), top, handle)
 
-  unfold is_handle(shape, top, handle)
   shapes.piece_after_cut(shape, cut, handle.node, top)
   prove every other in 0..shape.size() {
     if shape.cut(cut).root(other) == top {
@@ -221,8 +220,6 @@ proof fn step_up(shape: Shape, top: Int, nodes: [Int], visits: [Visit], at: Int,
   }
 
   claim if are_siblings(visits, other, at) { visits[other].longest_up >= visit.longest_down + 2 }
-
-  unfold are_measured(shape, top, nodes, visits)
 }
 
 proof fn way_down_is_covered(
@@ -302,7 +299,6 @@ proof fn every_way_is_covered(
 
   decreases from
 
-  step_up(shape, top, nodes, visits, to, from)
   step_up(shape, top, nodes, visits, from, to)
   if shape.is_under(nodes[to], nodes[from]) {
     way_down_is_covered(shape, top, nodes, visits, from, to)
@@ -310,7 +306,6 @@ proof fn every_way_is_covered(
   }
 
   fork = visits[from].parent
-  step_up(shape, top, nodes, visits, fork, to)
   every_way_is_covered(shape, top, nodes, visits, fork, to)
   if to != fork and shape.is_under(nodes[to], nodes[fork]) {
     way_across_is_covered(shape, top, nodes, visits, from, to)
@@ -328,8 +323,6 @@ proof fn height_is_enough(
   require shape.is_root(top), are_measured(shape, top, nodes, visits), 0 <= at < visits.size
   require shape.has(other), shape.root(other) == top
   claim shape.distance(nodes[at], other) <= max(visits[at].longest_down, visits[at].longest_up)
-
-  prove nodes.has(other)
 
   if nodes.find_where(node => node == other) is some(to) {
     every_way_is_covered(shape, top, nodes, visits, at, to)

@@ -21,12 +21,6 @@ pub proof fn cut_keeps_limits(shape: Shape, node: Int) {
 pub proof fn same_nodes_same_count(shape: Shape, later: Shape) {
   require shape.gains(shape.site.hub, later)
   claim later.loose_count() == shape.loose_count()
-
-  count_same(
-    range_list(0, shape.size()),
-    node => not shape.is_attached(node),
-    node => not later.is_attached(node),
-  )
 }
 
 pub proof fn one_node_fewer_is_loose(shape: Shape, node: Int, later: Shape) {
@@ -44,8 +38,6 @@ pub proof fn one_node_fewer_is_loose(shape: Shape, node: Int, later: Shape) {
 pub proof fn loose_node_is_alone(shape: Shape, node: Int) {
   require shape.is_tidy(), shape.has(node), not shape.is_attached(node)
   claim shape.is_alone(node) and shape.load(node) == shape.site.loads[node]
-
-  prove shape.root(node) == node
 
   load_when_alone(shape, node)
 }

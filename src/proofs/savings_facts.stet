@@ -20,8 +20,6 @@ spec fn hopes_of(turns: [Turn]) -> Int {
 proof fn one_more_turn(others: [Turn], turn: Turn, all: [Turn]) {
   require is_permutation(others + [turn], all)
   claim hopes_of(all) == hopes_of(others) + turn.saving - Int.min_value() + 1
-
-  permutation_sum(others + [turn], all, each => each.saving - Int.min_value() + 1)
 }
 
 proof fn spoke_keeps_limits(shape: Shape, node: Int, up: Neighbor) {
@@ -78,8 +76,6 @@ proof fn cutting_a_leaf_is_tidy(shape: Shape, leaf: Int) {
   require every child in 0..shape.size() { shape.parent(child) != leaf }
   claim shape.cut(leaf).is_tidy() and shape.cut(leaf).is_within_limits()
 
-  prove shape.root(leaf) != leaf and shape.is_attached(leaf)
-
   shapes.cut_keeps_limits(shape, leaf)
   prove every node in 0..shape.size() {
     node == leaf or shape.cut(leaf).root(node) == shape.root(node)
@@ -126,10 +122,6 @@ spec fn is_whole(shape: Shape, nodes: [Size]) -> Bool {
 proof fn branches_are_apart(shape: Shape, a: [Size], b: [Size], node: Size) {
   require is_branch(shape, a), is_branch(shape, b), a.has(node), b.has(node)
   claim a.first() == b.first()
-
-  prove shape.is_under(node, a[0]) and shape.is_under(node, b[0])
-
-  shapes.one_way_up(shape, node, a[0], b[0])
 }
 
 // Taking other branches apart leaves this one as it was.

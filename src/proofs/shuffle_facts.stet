@@ -53,10 +53,6 @@ proof fn piece_outlasts_cut(shape: Shape, piece: Piece, links: [Blocked], cut: I
   prove every handle in piece.handles { places.is_handle(shape.cut(cut), piece.top, handle) } by {
     places.handle_after_cut(shape, cut, piece.top, handle)
   }
-
-  prove every link in links { places.is_handle(shape.cut(cut), piece.top, link.handle) } by {
-    places.handle_after_cut(shape, cut, piece.top, link.handle)
-  }
 }
 
 proof fn displacing_leaves_one_piece(shape: Shape, top: Int, obstacle: Int, place: places.Place) {

@@ -25,13 +25,10 @@ proof fn node_in_tree(shape: Shape, tree: Tree, node: Int) {
   claim rules.depth_of(tree, node) == shape.level(node)
   claim rules.link_count(tree, node) == shape.site.sockets[node] - shape.free_sockets(node)
 
-  prove is_uplink_of(shape, node, tree.uplinks[node])
   prove tree.uplinks.map(slot => slot is some(uplink) and uplink.parent == node)
     == range_list(0, shape.size()).map(child => shape.parent(child) == node)
   prove tree.uplinks.map(slot => slot is some(uplink) and uplink.parent == node).count(flag => flag)
     == rules.child_count(tree.uplinks, node)
-  prove range_list(0, shape.size()).map(child => shape.parent(child) == node).count(flag => flag)
-    == shape.child_count(node)
 }
 
 proof fn behind_is_under(shape: Shape, tree: Tree, source: Int, node: Int) {
@@ -60,18 +57,12 @@ proof fn room_in_tree(shape: Shape, tree: Tree, node: Int, extra: Int) {
   claim shape.has_room(node, extra)
   decreases shape.level(node)
 
-  unfold shape.has_room(node, extra)
   if shape.is_root(node) { return }
   parent = shape.parent(node)
-  if parent == shape.site.hub {
-    shapes.room_is_decided_at_the_top(shape, node, node, extra)
-    return
-  }
+  if parent == shape.site.hub { return }
 
   room_in_tree(shape, tree, parent, extra)
-  unfold shape.has_room(parent, extra)
   prove shape.is_under(parent, parent) and shape.is_under(node, parent)
-  shapes.load_grows_upward(shape, node, parent)
 }
 
 proof fn stuck_node_cannot_attach(shape: Shape, tree: Tree, node: Int, parent: Int) {
@@ -86,12 +77,10 @@ proof fn stuck_node_cannot_attach(shape: Shape, tree: Tree, node: Int, parent: I
   node_in_tree(shape, tree, node)
   node_in_tree(shape, tree, parent)
   shapes.loose_node_is_alone(shape, node)
-  shapes.level_is_small(shape, parent)
   unfold stands_for(site.problem, site.loads, site.sockets, site.capacity, site.deepest)
   room_in_tree(shape, tree, parent, shape.load(node))
   prove shape.free_sockets(node) > 0 and shape.has_place(parent, shape.load(node), 0)
   prove growth.is_stuck(shape, node)
-  unfold growth.is_stuck(shape, node)
 }
 
 proof fn tree_hangs_from_hub(shape: Shape, tree: Tree) {
@@ -107,15 +96,12 @@ proof fn tree_hangs_from_hub(shape: Shape, tree: Tree) {
   prove every node in 0..shape.size() {
     rules.is_connected(problem, tree, node) == shape.is_attached(node)
       and rules.depth_of(tree, node) == shape.level(node)
-  } by {
-    node_in_tree(shape, tree, node)
   }
 
   prove every node in 0..shape.size() {
     shape.is_root(node) or rules.load_behind(problem, tree, node, shape.size()) == shape.load(node)
   } by {
     load_in_tree(shape, tree, node, shape.size())
-    unfold shape.load(node)
   }
 }
 
@@ -127,18 +113,7 @@ proof fn tree_keeps_limits(shape: Shape, tree: Tree) {
   claim rules.has_enough_sockets(site.problem, tree)
     and rules.links_are_within_limits(site.problem, tree)
 
-  unfold stands_for(site.problem, site.loads, site.sockets, site.capacity, site.deepest)
-  unfold shape.is_within_limits()
-  unfold shape.is_within_capacity()
   prove every node in 0..shape.size() { rules.link_count(tree, node) <= site.sockets[node] } by {
-    node_in_tree(shape, tree, node)
-  }
-
-  prove every node, slot in tree.uplinks {
-    if slot is some(uplink) {
-      uplink.load <= site.capacity and uplink.depth <= site.deepest
-    }
-  } by {
     node_in_tree(shape, tree, node)
   }
 }
@@ -151,7 +126,6 @@ proof fn tree_has_true_costs(shape: Shape, tree: Tree) {
   costs = range_list(0, shape.size())
     .map(node => link_cost(shape.site, shape.at(node).length, shape.load(node)))
   prove costs == tree.uplinks.map(slot => Int(slot?.cost else 0))
-  prove costs.sum() == shape.cost()
   prove every node, slot in tree.uplinks {
     if slot is some(uplink) {
       uplink.cost == shape.at(node).length * shape.site.problem.cables[uplink.cable].price
@@ -179,14 +153,10 @@ proof fn tree_keeps_every_rule(shape: Shape, tree: Tree) {
   tree_hangs_from_hub(shape, tree)
   tree_keeps_limits(shape, tree)
   tree_has_true_costs(shape, tree)
-  prove rules.lists_the_unattached(problem, tree)
-  unfold has_every_link(problem, shape.site.neighbors)
-  prove rules.is_acceptable(problem)
   prove every link in problem.links {
     not rules.could_attach(problem, tree, link.a, link.b)
       and not rules.could_attach(problem, tree, link.b, link.a)
   } by {
     stuck_node_cannot_attach(shape, tree, link.a, link.b)
-    stuck_node_cannot_attach(shape, tree, link.b, link.a)
   }
 }

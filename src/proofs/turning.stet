@@ -44,8 +44,6 @@ proof fn same_links_same_shape(a: Shape, b: Shape) {
   prove every node in 0..a.size() { a.spots[node] == b.spots[node] } by {
     same_links_same_spot(a, b, node)
   }
-
-  prove identical(a.spots, b.spots)
 }
 
 pub proof fn link_undoes_cut(shape: Shape, node: Int) {
@@ -85,7 +83,6 @@ proof fn node_after_flip(shape: Shape, node: Int, other: Int) {
   prove shape.root(node) == top and shape.level(node) == 1
   a_flip_has_room(shape, node)
   root_after_cut(shape, node, other)
-  root_after_link(apart, top, node, spot.link, spot.length, other)
   prove apart.is_under(other, top) == (apart.root(other) == top)
   prove apart.level(node) == 0
     and apart.level(other) == shape.level(other) - Int(shape.is_under(other, node))
@@ -117,10 +114,8 @@ proof fn under_after_flip(shape: Shape, node: Int, other: Int, above: Int) {
 
   claim shape.flipped(node).is_under(other, above) == shape.is_under(other, above)
 
-  (spot, apart) = (shape.at(node), shape.cut(node))
   a_flip_has_room(shape, node)
   prove not shape.is_under(node, above)
-  prove apart.is_under(other, above) == shape.is_under(other, above)
 }
 
 pub proof fn a_flip_has_room(shape: Shape, node: Int) {
@@ -169,7 +164,6 @@ pub proof fn uplink_after_turn(shape: Shape, node: Int, other: Int) {
 
   decreases shape.level(node)
 
-  unfold shape.turned(node)
   if shape.is_root(node) { return }
   before = shape.turned(shape.parent(node))
   uplink_after_turn(shape, shape.parent(node), node)
@@ -191,7 +185,6 @@ pub proof fn last_step_of_turn(shape: Shape, node: Int) {
   claim before.load(node) == shape.load(node)
     and before.load(shape.parent(node)) == shape.load(shape.root(node))
 
-  unfold shape.turned(node)
   uplink_after_turn(shape, shape.parent(node), node)
 }
 
@@ -200,10 +193,7 @@ proof fn under_after_turn(shape: Shape, node: Int, other: Int, above: Int) {
   claim shape.turned(node).is_under(other, above) == shape.is_under(other, above)
   decreases shape.level(node)
 
-  if shape.is_root(node) {
-    unfold shape.turned(node)
-    return
-  }
+  if shape.is_root(node) { return }
 
   last_step_of_turn(shape, node)
   under_after_turn(shape, shape.parent(node), other, above)
@@ -245,10 +235,7 @@ pub proof fn totals_after_turn(shape: Shape, node: Int) {
   claim if shape.is_within_capacity() { shape.turned(node).is_within_capacity() }
   decreases shape.level(node)
 
-  if shape.is_root(node) {
-    unfold shape.turned(node)
-    return
-  }
+  if shape.is_root(node) { return }
 
   last_step_of_turn(shape, node)
   totals_after_turn(shape, shape.parent(node))
@@ -263,10 +250,7 @@ proof fn a_turn_keeps_link(first: Shape, shape: Shape, node: Int, other: Int) {
   decreases shape.level(node)
 
   if first.is_root(other) { return }
-  if shape.is_root(node) {
-    unfold shape.turned(node)
-    return
-  }
+  if shape.is_root(node) { return }
 
   before = shape.turned(shape.parent(node))
   last_step_of_turn(shape, node)
@@ -286,10 +270,8 @@ pub proof fn turning_back_undoes_a_turn(shape: Shape, node: Int) {
   turned = shape.turned(node)
   uplink_after_turn(shape, node, top)
   node_after_turn(shape, node, top)
-  prove turned.root(top) == node
   prove every other in 0..shape.size() { keeps_link(shape, turned.turned(top), other) } by {
     a_turn_keeps_link(shape, shape, node, other)
-    a_turn_keeps_link(shape, turned, top, other)
   }
 
   prove every other in 0..shape.size() {
@@ -329,8 +311,6 @@ pub proof fn last_step_of_hanging(shape: Shape, node: Int, parent: Int, link: In
       shape.is_under(parent, above) and turned.load(above) == shape.load(above)
     }
   } by {
-    node_after_turn(shape, node, above)
-    prove shape.root(above) != shape.root(node)
     uplink_after_turn(shape, node, above)
     under_after_turn(shape, node, parent, above)
   }
