@@ -94,9 +94,15 @@ internal fn Forest.hang(edit self, node: Size, up: Neighbor) {
   spec before = self
   proof {
     loose_top_is_root(self, node)
+    top_is_true(self, up.node)
     shapes.last_step_of_hanging(@shape, node, up.node, up.link, up.length)
     shapes.turning_back_undoes_a_turn(@shape, node)
     shapes.cut_undoes_link(@shape.turned(node), node, up.node, up.link, up.length)
+  }
+
+  // Tests run before anything is proved, and this makes a cycle a panic in them and not a hang.
+  if @members[node].is_attached or @members[up.node].top == @members[node].top {
+    panic("only a loose piece is hung, and never from itself")
   }
 
   hanging = Hanging { node, former_top: @members[node].top }
