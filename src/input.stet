@@ -11,12 +11,17 @@ pub fn accept(problem: Problem) -> Accepted fails BadProblem {
   claim if succeeds { identical(result.problem, problem) }
 
   validate(problem)
-  if problem.nodes.size >= rules.node_limit { too_many_nodes() }
+  if problem.nodes.size >= rules.node_limit { too_many_nodes(problem) }
   Accepted { problem }
 }
 
-// So many would take more than 500 GB of memory to search.
-pub fn too_many_nodes() -> never { panic("branchtree can't connect 2^32 nodes or more") }
+// This is the one panic that connect's claims allow. So many nodes would take hundreds of gigabytes
+// to search.
+fn too_many_nodes(problem: Problem) -> never {
+  proved require problem.nodes.size >= 1 << 32
+
+  panic("branchtree can't connect {problem.nodes.size} nodes, as that's 2^32 or more")
+}
 
 fn validate(problem: Problem) fails BadProblem {
   claim never panics
