@@ -4,6 +4,7 @@
 - **Does the limit on links cover the hub?** Here each node has its own limit, and the hub is a node like the others, so the caller decides. A node's link toward the hub takes one of its sockets.
 - **What does the lower bound mean when nodes are left out?** Here it covers only the nodes that were connected. A bound over all of them could be higher than the tree's own cost.
 - **Which comes first, more nodes or a lower cost?** Here it's more nodes. A node is never left out to save money.
+- **When only some nodes fit, should they be the cheapest ones?** Here they needn't be. A connected node is never traded for one that's left out, even if that would connect as many for far less. tests/exhaustive.tests has a tree of 102 where 3 would do.
 
 ## Rules that must always hold
 1. Every connected node has exactly one path to the hub, over links that I offered.
@@ -12,6 +13,8 @@
 4. No node goes missing: each is either connected or listed as unattached.
 5. The cost that I'm quoted is the cost of the links and cables that I'm given.
 6. No tree over the same nodes costs less than the lower bound.
+7. No node is left out if one of its links could attach it to the tree as it stands.
+8. I get a tree or a true reason for a refusal, and never a panic or a hang, for any problem of fewer than 2^32 nodes.
 
 ## Other rules
 - Of the adequate cables with the lowest price, a link gets the first in the list.

@@ -64,19 +64,37 @@ The time grows with the size of the branches, and with how tight the limits are.
 | Branches of 100 | 0.1 s | 2.5 s |
 | Few nodes can reach the hub, and the limits are tight | 0.1 to 0.4 s | 10 to 80 s |
 
-## What's proved, checked and tested
-**Checked on every call.** `connect` checks its tree before it returns it, and panics if the check fails, which would be a bug. It's proved that in any tree that it returns:
+## What's proved and tested
+**Proved, for every problem.** The claims are on `connect` in branchtree.stet, their terms are in src/rules.stet, and proved.stet shows that those give one path and overload nothing.
+- `connect` comes to an end, and doesn't panic: no index is out of range and no sum overflows.
+- It refuses a problem exactly when one of the reasons above holds, and the reason that it gives is true.
 - Every connected node has exactly one path to the hub, over links that you offered.
 - The limits on branch load, depth and links per node all hold.
 - Each link's load is the total of the nodes behind it. Its cable can carry that, and no cheaper cable can.
 - The costs are those of the links and cables that were chosen.
 - `unattached` is exactly the nodes, other than the hub, that aren't connected.
+- No link could attach one of them to the tree as it stands, without breaking a limit. So with no limits, and a cable that can carry the whole load, every node in reach is connected.
+- No tree over the same nodes costs less than `lower_bound`, whatever limits it breaks.
 
-The rules are in src/rules.stet, and proved.stet shows that they give one path and overload nothing.
+**Where the proofs stop.**
+- They don't say how long a call takes, or that there's enough memory. The search recurses about 35 calls deep at most, and they assume that the stack has room for that.
+- A problem of 2^32 nodes or more panics.
+- They assume the claims of Stet's own libraries, such as those of its sorts.
+- They don't say that the tree is cheap, or that rearranging it couldn't make room for more nodes.
+
+`stet add` proves the package's guards again, which takes about a minute the first time. It still counts the package's calls of `panic` and its loops, since it doesn't read the claims that rule those out.
+
+**Also checked on every call.** `connect` tests its tree against the rules above, apart from the lower bound. That's proved never to fail, and is there in case a changed search is built without its proofs.
 
 **Only tested.**
-- That the search ends, never overflows and always passes the check, and that only bad problems are refused.
-- That no tree over the same nodes beats the lower bound, by trying every tree of small problems.
+- That the lower bound is as high as the shortest spanning tree, against Prim's method.
 - That the merges cost the same as the textbook method's, with one cable and only a load limit.
 - That replacing one link by another gives no cheaper tree over the same nodes.
-- How good the trees are. Of 1,000 random problems with up to 7 nodes, 999 got as many nodes as any tree could, and 997 got the cheapest tree over their nodes. Larger problems will miss more often.
+- Which branches are kept when the hub has too few sockets.
+- How good small trees are. Of 1,000 random problems with up to 7 nodes, 999 got as many nodes as any tree could, and 997 got the cheapest tree over their nodes. Larger problems will miss more often.
+- That large trees get no worse. Ten kinds of field, with 400 and 1,000 nodes, may not cost more or leave out more nodes than they do today. How far those are from the best isn't known.
+
+## Changing the search
+The search's proofs are about a `Shape` (src/shape.stet), which is just each node's link to its parent. A `Forest` is proved to agree with its shape, and each stage says what it does to that. The lemmas are in src/proofs/.
+
+Two scripts are too slow for `stet test`, so run them by hand. slow/largest_fields.sh holds the fields of 10,000 nodes to their records, and slow/new_user.sh checks that a new project can add the package and release the example above.
