@@ -77,14 +77,14 @@ The time grows with the size of the branches, and with how tight the limits are.
 - No tree over the same nodes costs less than `lower_bound`, whatever limits it breaks.
 
 **Where the proofs stop.**
-- They don't say how long a call takes, or that there's enough memory. The search recurses about 35 calls deep at most, and they assume that the stack has room for that.
+- They don't say how long a call takes, or that there's enough memory. The search's one recursion is at most 33 calls deep, and they assume that the stack has room for that.
 - A problem of 2^32 nodes or more panics.
 - They assume the claims of Stet's own libraries, such as those of its sorts.
 - They don't say that the tree is cheap, or that rearranging it couldn't make room for more nodes.
 
 `stet add` proves the package's guards again, which takes about a minute the first time. It still counts the package's calls of `panic` and its loops, since it doesn't read the claims that rule those out.
 
-**Also checked on every call.** `connect` tests its tree against the rules above, apart from the lower bound. That's proved never to fail, and is there in case a changed search is built without its proofs.
+**Also checked on every call.** `connect` tests its tree against what's said of trees above, apart from the lower bound. That's proved never to fail, and is there in case a changed search is built without its proofs.
 
 **Only tested.**
 - That the lower bound is as high as the shortest spanning tree, against Prim's method.
