@@ -17,6 +17,16 @@ pub fn scatter(count: Size) -> List<Point> {
   points
 }
 
+// Nodes about 500 apart on a strip that's 1,000 wide, with the hub at one end.
+pub fn along_a_road(count: Size) -> List<Point> {
+  var rng = random.new(1), points: List<Point> = [Point { x: 0, y: 0 }]
+  for position in 1..=count {
+    points.push(Point { x: 500 * position + rng.below(500), y: rng.below(1000) })
+  }
+
+  points
+}
+
 fn link_between(points: [Point], a: Size, b: Size) -> Link {
   (dx, dy) = (points[a].x - points[b].x, points[a].y - points[b].y)
   Link { a, b, length: (dx * dx + dy * dy).isqrt() }
