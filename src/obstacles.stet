@@ -8,6 +8,9 @@ import ./site { Neighbor }
 // A link from a piece to the tree that a limit rules out.
 pub data Blocked { handle: Handle, up: Neighbor }
 
+// A blocked link, and a node at or above its far end, whose subtree could take the piece along.
+pub data Ride { link: Blocked, carrier: Size }
+
 // The blocked links that might be within the budget.
 internal fn blocked_links(forest: Forest, piece: Piece, budget: Int) -> List<Blocked> {
   spec shape = forest.shape
@@ -80,6 +83,45 @@ internal fn in_the_way_of(forest: Forest, piece: Piece, links: [Blocked]) -> Lis
   heavy_enough
 }
 
+// The subtrees that could carry the piece if they were cut from the tree. Each link's nearest come
+// first, and a later link doesn't climb past those of an earlier one.
+internal fn rides_for(forest: Forest, piece: Piece, links: [Blocked]) -> List<Ride> {
+  spec shape = forest.shape
+  proved require forest.is_sound() and is_piece(shape, piece) and lead_to_tree(shape, piece, links)
+  claim never panics
+  claim terminates
+  claim are_rides(shape, piece.top, result)
+
+  var rides = List<Ride>(), climbed = Set<Size>()
+  for link in links {
+    invariant are_rides(shape, piece.top, rides)
+
+    var carrier = link.up.node
+    while not climbed.has(carrier) and forest.members[carrier].up is some(up) {
+      invariant are_rides(shape, piece.top, rides)
+      invariant shape.has(carrier) and shape.is_under(link.up.node, carrier)
+      invariant carrier == link.up.node or shape.free_sockets(link.up.node) > 0
+      decreases shape.level(carrier)
+
+      proof {
+        shapes.shares_its_root(shape, link.up.node, carrier)
+        shapes.parent_is_above(shape, link.up.node, carrier)
+        shapes.separate_loads_fit(shape, carrier, piece.top)
+      }
+
+      if forest.members[carrier].load + piece.load > forest.site.capacity { break }
+      rides.push(Ride { link, carrier })
+
+      // Cutting a node frees one of its own sockets, but none of those below it.
+      if forest.free_sockets(link.up.node) <= 0 { break }
+      climbed.add(carrier)
+      carrier = up.node
+    }
+  }
+
+  rides
+}
+
 // The cheapest place by one of the links that is no longer blocked.
 internal fn cheapest_freed(forest: Forest, piece: Piece, links: [Blocked]) -> Place? {
   proved require forest.is_sound()
@@ -109,6 +151,19 @@ pub spec fn lead_from(shape: Shape, piece: Piece, links: [Blocked]) -> Bool {
 
 pub spec fn lead_to_tree(shape: Shape, piece: Piece, links: [Blocked]) -> Bool {
   lead_from(shape, piece, links) and every link in links { shape.is_attached(link.up.node) }
+}
+
+pub spec fn are_rides(shape: Shape, top: Int, rides: [Ride]) -> Bool {
+  every ride in rides { can_ride(shape, top, ride.link, ride.carrier) }
+}
+
+pub spec fn can_ride(shape: Shape, top: Int, link: Blocked, carrier: Int) -> Bool {
+  places.is_handle(shape, top, link.handle)
+    and places.is_link(shape, link.handle.node, link.up)
+    and is_in_tree(shape, carrier)
+    and shape.is_under(link.up.node, carrier)
+    and shape.load(carrier) + shape.load(top) <= shape.site.capacity
+    and (carrier == link.up.node or shape.free_sockets(link.up.node) > 0)
 }
 
 pub spec fn is_in_tree(shape: Shape, node: Int) -> Bool {

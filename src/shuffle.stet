@@ -101,24 +101,16 @@ fn Shuffle.ride_along(
   decreases 2 * moves
 
   checkpoint = forest.checkpoint()
-  for link in links {
+  for ride in obstacles.rides_for(forest, piece, links) {
     invariant is_unchanged(old forest, forest) and @ceiling == old @ceiling
 
-    for carrier in forest.way_up(link.up.node) {
-      prove start.is_under(link.up.node, carrier) and obstacles.is_in_tree(start, carrier)
-      proof shapes.separate_loads_fit(start, carrier, piece.top)
-      if forest.members[carrier].load + piece.load > forest.site.capacity { break }
-      if @has_tried(carrier, moves) { continue }
-      forest.cut(carrier)
-      if forest.free_sockets(link.up.node) > 0 {
-        @tried[carrier] = moves
-        proof riding_leaves_one_piece(start, piece.top, carrier, link)
-        forest.hang(link.handle.node, link.up)
-        if @settle(edit forest, carrier, moves - 1) { return true }
-      }
-
-      forest.undo_to(checkpoint)
-    }
+    if @has_tried(ride.carrier, moves) { continue }
+    @tried[ride.carrier] = moves
+    proof riding_leaves_one_piece(start, piece.top, ride.carrier, ride.link)
+    forest.cut(ride.carrier)
+    forest.hang(ride.link.handle.node, ride.link.up)
+    if @settle(edit forest, ride.carrier, moves - 1) { return true }
+    forest.undo_to(checkpoint)
   }
 
   false

@@ -71,17 +71,15 @@ proof fn riding_leaves_one_piece(shape: Shape, top: Int, carrier: Int, link: Blo
   spec node = link.handle.node
   spec up = link.up
 
-  require has_one_piece(shape, top),
-    obstacles.is_in_tree(shape, carrier),
-    shape.is_under(up.node, carrier)
-  require places.is_handle(shape, top, link.handle), places.is_link(shape, node, up)
-  require shape.load(carrier) + shape.load(top) <= shape.site.capacity,
-    apart.free_sockets(up.node) > 0
+  require has_one_piece(shape, top), obstacles.can_ride(shape, top, link, carrier)
 
   claim apart.can_hang(node, up.node, up.link, up.length)
     and apart.has_room(up.node, apart.load(apart.root(node)))
   claim passes_on(shape, top, apart.hung(node, up.node, up.link, up.length), carrier)
 
+  unfold shape.is_within_limits()
+  shapes.children_after_cut(shape, carrier, up.node)
+  prove apart.free_sockets(up.node) > 0
   shapes.cut_keeps_limits(shape, carrier)
   places.handle_after_cut(shape, carrier, top, link.handle)
   prove apart.root(up.node) == carrier and apart.load(top) == shape.load(top)
