@@ -44,10 +44,13 @@ internal fn in_the_way_of(forest: Forest, piece: Piece, links: [Blocked]) -> Lis
   claim terminates
   claim every node in result { is_in_tree(shape, node) }
 
-  var full_parents = Set<Size>(), full_branches = Set<Size>()
+  // For each branch that's too heavy, the nodes in it that the piece could otherwise hang from.
+  var full_branches = Map<Size, List<Size>>(), full_parents = Set<Size>()
   for link in links {
     invariant every node in full_parents { shape.has(node) and shape.is_attached(node) }
-    invariant every node in full_branches { shape.has(node) and shape.is_attached(node) }
+    invariant every top, parents in full_branches {
+      shape.has(top) and shape.is_attached(top) and every node in parents { shape.has(node) }
+    }
 
     parent = link.up.node
     proof forests.top_is_true(forest, parent)
@@ -55,7 +58,7 @@ internal fn in_the_way_of(forest: Forest, piece: Piece, links: [Blocked]) -> Lis
     if forest.free_sockets(parent) <= 0 {
       full_parents.add(parent)
     } else {
-      full_branches.add(forest.members[parent].top)
+      full_branches.get_or_insert(forest.members[parent].top, []).push(parent)
     }
   }
 
@@ -67,10 +70,12 @@ internal fn in_the_way_of(forest: Forest, piece: Piece, links: [Blocked]) -> Lis
     found.extend(forest.members[parent].children)
   }
 
-  for top in full_branches {
+  for top, parents in full_branches {
     invariant every node in found { is_in_tree(shape, node) }
 
-    found.extend(forest.subtree(top)[1..])
+    // A subtree that has all of those nodes would take them with it.
+    useless = above_all(forest, parents)
+    found.extend(forest.subtree(top)[1..].filter(node => not useless.has(node)))
   }
 
   proof shapes.load_fits(shape, piece.top)
@@ -81,6 +86,32 @@ internal fn in_the_way_of(forest: Forest, piece: Piece, links: [Blocked]) -> Lis
   prove every node in heavy_enough { is_in_tree(shape, node) }
   heavy_enough.dedup()
   heavy_enough
+}
+
+// The links that all of these nodes share on their way to the hub, each named by its lower end.
+fn above_all(forest: Forest, nodes: [Size]) -> Set<Size> {
+  spec shape = forest.shape
+  proved require forest.is_sound() and every node in nodes { shape.has(node) }
+  claim never panics
+  claim terminates
+
+  var fork = nodes.first() else return Set()
+  var climbed = Set.of(forest.way_up(fork))
+  for node in nodes {
+    invariant shape.has(fork)
+
+    var at = node
+    while climbed.add(at) and forest.members[at].up is some(up) {
+      invariant shape.has(at)
+      decreases shape.level(at)
+
+      at = up.node
+    }
+
+    if forest.members[at].depth < forest.members[fork].depth { fork = at }
+  }
+
+  Set.of(forest.way_up(fork))
 }
 
 // The subtrees that could carry the piece if they were cut from the tree. Each link's nearest come
