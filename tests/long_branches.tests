@@ -17,7 +17,7 @@ fn field_of(layout: Layout) -> Problem {
   anywhere = Int.max_value()
   (points, reach, hub_reach) = match layout {
     :square => (scatter(800), 2200, anywhere)
-    :road => (along_a_road(800), 3000, 3000)
+    :road => (along_a_road(1200), 3000, 3000)
     :square_with_every_link => (scatter(400), anywhere, anywhere)
   }
 
@@ -39,14 +39,14 @@ fn with_limit(take problem: Problem, limit: Limit) -> Problem {
   problem
 }
 
-// Each of these takes a few seconds at most. A search that walks a whole branch for each pair of
-// its nodes takes minutes on some of them.
+// Each of these takes about ten seconds at most. A search that walks a whole branch for each pair
+// of its nodes takes minutes on some of them.
 test "long branches take seconds, whatever the layout, the limit and the cables" {
-  set_time_limit(30s)
+  set_time_limit(60s)
   var problem = with_limit(field_of(each(Layout.all)), each(Limit.all))
   if each(false, true) {
     problem.cables =
-      [(50, 2), (200, 3), (800, 4)].map(((capacity, price)) => Cable { capacity, price })
+      [(50, 2), (200, 3), (1200, 4)].map(((capacity, price)) => Cable { capacity, price })
   }
 
   tree = branchtree.connect(problem)
