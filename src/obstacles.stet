@@ -162,10 +162,12 @@ internal fn cheapest_freed(forest: Forest, piece: Piece, links: [Blocked]) -> Pl
   claim terminates
   claim if result is some(place) { places.is_place(forest.shape, piece.top, place) }
 
-  var best: Place? = none
+  var best: Place? = none, known = places.UpstreamCosts()
   for link in links {
+    invariant places.are_true(forest.shape, piece.load, known)
+
     if not places.fits(forest, piece, link.handle, link.up.node) { continue }
-    place = places.place_by(forest, piece, link.handle, link.up)
+    place = places.place_by(forest, piece, link.handle, link.up, edit known)
     if best is some(other) and other.cost <= place.cost { continue }
     best = place
   }

@@ -22,6 +22,10 @@ pub data Handle {
 // A way to hang a piece, and how much it adds to the forest's cost.
 pub data Place { node: Size, up: Neighbor, cost: Int }
 
+// For some nodes, what it costs to carry one piece's load from there to the hub. It stays true
+// until the forest is edited, and saves each of the piece's links from walking the same way again.
+pub type UpstreamCosts = Map<Size, Int>
+
 // A node of a piece. `parent` is a position in the list of visits.
 data Visit {
   node: Size,
@@ -164,8 +168,9 @@ internal fn cheapest_place(forest: Forest, piece: Piece, budget: Int) -> Place? 
 
   if piece.load > forest.site.capacity { return none }
   price = forest.site.price(piece.load)
-  var best: Place? = none, most = budget
+  var best: Place? = none, most = budget, known = UpstreamCosts()
   for handle in piece.handles {
+    invariant are_true(forest.shape, piece.load, known)
     invariant most <= budget
       and if best is some(found) {
         is_place(forest.shape, piece.top, found) and found.cost <= budget
@@ -178,7 +183,7 @@ internal fn cheapest_place(forest: Forest, piece: Piece, budget: Int) -> Place? 
       if handle.turning_cost + up.length * price > most { break }
       if not fits(forest, piece, handle, up.node) { continue }
 
-      place = place_by(forest, piece, handle, up)
+      place = place_by(forest, piece, handle, up, edit known)
       if place.cost <= most {
         best = place
         most = place.cost - 1
@@ -190,16 +195,24 @@ internal fn cheapest_place(forest: Forest, piece: Piece, budget: Int) -> Place? 
 }
 
 // The place that a link offers, which has to be one that fits.
-internal fn place_by(forest: Forest, piece: Piece, handle: Handle, up: Neighbor) -> Place {
+internal fn place_by(
+  forest: Forest,
+  piece: Piece,
+  handle: Handle,
+  up: Neighbor,
+  edit known: UpstreamCosts,
+) -> Place {
   spec shape = forest.shape
   proved require forest.is_sound()
     and is_piece(shape, piece)
     and is_handle(shape, piece.top, handle)
   proved require is_link(shape, handle.node, up)
     and shape.has_place(up.node, piece.load, handle.height)
+  proved require are_true(shape, piece.load, known)
   claim never panics
   claim terminates
   claim is_place(shape, piece.top, result) and result.cost > Int.min_value()
+  claim are_true(shape, piece.load, known)
 
   proof {
     own_cost_fits(shape, piece, handle, up)
@@ -210,7 +223,8 @@ internal fn place_by(forest: Forest, piece: Piece, handle: Handle, up: Neighbor)
   }
 
   own_cost = handle.turning_cost + up.length * forest.site.price(piece.load)
-  Place { node: handle.node, up, cost: own_cost + upstream_cost(forest, up.node, piece.load) }
+  cost = own_cost + upstream_cost(forest, up.node, piece.load, edit known)
+  Place { node: handle.node, up, cost }
 }
 
 // Whether a piece can hang from this parent with every limit kept.
@@ -253,20 +267,27 @@ internal fn spare_load(forest: Forest, node: Size) -> Int {
 }
 
 // What it costs to carry more load from a node to the hub.
-fn upstream_cost(forest: Forest, node: Size, extra: Int) -> Int {
+fn upstream_cost(forest: Forest, node: Size, extra: Int, edit known: UpstreamCosts) -> Int {
   spec shape = forest.shape
   proved require forest.is_sound()
     and shape.has(node)
     and extra >= 0
     and shape.has_room(node, extra)
+    and are_true(shape, extra, known)
   claim never panics
   claim terminates
-  claim result == shape.upstream_cost(node, extra)
+  claim result == shape.upstream_cost(node, extra) and are_true(shape, extra, known)
 
-  var cost = 0, at = node
-  while forest.members[at].up is some(up) {
+  // Each node that's passed is listed with the cost of getting to it.
+  var cost = 0, at = node, passed = List<(Size, Int)>()
+  while not known.has(at) and forest.members[at].up is some(up) {
     invariant shape.has(at) and shape.is_under(node, at)
     invariant cost + shape.upstream_cost(at, extra) == shape.upstream_cost(node, extra)
+    invariant every (above, so_far) in passed {
+      so_far + shape.upstream_cost(above, extra) == shape.upstream_cost(node, extra)
+        and -Int.max_value() <= shape.upstream_cost(above, extra) <= Int.max_value()
+    }
+
     decreases shape.level(at)
 
     prove shape.load(at) + extra <= forest.site.capacity
@@ -274,12 +295,22 @@ fn upstream_cost(forest: Forest, node: Size, extra: Int) -> Int {
       shapes.parent_is_above(shape, node, at)
       shapes.recabling_fits(shape, at, shape.load(at) + extra)
       shapes.cost_fits(shape, node, extra)
+      shapes.cost_fits(shape, at, extra)
       shapes.cost_fits(shape, up.node, extra)
     }
 
+    passed.push((at, cost))
     load = forest.members[at].load
     cost += forest.recabling_cost(up, load, load + extra)
     at = up.node
+  }
+
+  proof shapes.cost_fits(shape, node, extra)
+  cost += known.get(at) else 0
+  for (above, so_far) in passed {
+    invariant are_true(shape, extra, known)
+
+    known[above] = cost - so_far
   }
 
   cost

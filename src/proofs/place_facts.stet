@@ -36,6 +36,10 @@ pub spec fn is_link(shape: Shape, node: Int, up: Neighbor) -> Bool {
   offers(shape.site.problem, node, up.node, up.link, up.length)
 }
 
+pub spec fn are_true(shape: Shape, extra: Int, known: UpstreamCosts) -> Bool {
+  every node, cost in known { cost == shape.upstream_cost(node, extra) }
+}
+
 pub spec fn placed(shape: Shape, place: Place) -> Shape {
   shape.hung(place.node, place.up.node, place.up.link, place.up.length)
 }
