@@ -18,10 +18,14 @@ internal fn grow(edit forest: Forest) -> ignorable Bool {
   var queue = forest.subtree(forest.site.hub), next = 0
   already_attached = queue.size
   spec first = queue
+
+  // A node that has no place isn't tried again until the tree has grown.
+  var stuck = Set<Size>()
   while next < queue.size {
     invariant has_grown(start, forest)
       and 0 <= next <= queue.size
       and every node in queue { start.has(node) }
+    invariant every node in stuck { is_stuck(forest.shape, node) }
     invariant if queue.size == already_attached {
       identical(forest.shape, start)
         and queue == first
@@ -36,6 +40,7 @@ internal fn grow(edit forest: Forest) -> ignorable Bool {
         and 0 <= next < queue.size
         and every node in queue { start.has(node) }
       invariant queue.size - already_attached == start.loose_count() - forest.shape.loose_count()
+      invariant every node in stuck { is_stuck(forest.shape, node) }
       invariant queue.size >= seen.size and queue[next] == seen[next]
       invariant if queue.size == already_attached {
         identical(forest.shape, start)
@@ -44,9 +49,13 @@ internal fn grow(edit forest: Forest) -> ignorable Bool {
       }
 
       node = forest.site.neighbors[queue[next]][position].node
-      if forest.members[node].is_attached { continue }
+      if forest.members[node].is_attached or stuck.has(node) { continue }
       proof shapes.loose_node_is_alone(forest.shape, node)
-      up = roomiest_link(forest, node) else continue
+      up = roomiest_link(forest, node) else {
+        stuck.add(node)
+        continue
+      }
+
       proof {
         places.what_attaching_does(forest.shape, node, up)
         shapes.one_node_fewer_is_loose(
@@ -58,6 +67,7 @@ internal fn grow(edit forest: Forest) -> ignorable Bool {
 
       forest.hang(node, up)
       queue.push(node)
+      stuck.clear()
     }
 
     next += 1
