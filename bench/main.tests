@@ -15,7 +15,7 @@ table record(count: Int, scenario: Str) -> (Int, Int) {
   // with 31 nodes each. A better search might find room.
   400  | "mesh with 10% spare"     => (26, 297_118)
   1000 | "branches of 10"          => (0, 1_618_924)
-  1000 | "branches of 100"         => (0, 670_840)
+  1000 | "branches of 100"         => (0, 670_776)
   1000 | "no load limit"           => (0, 639_422)
   1000 | "depth of 5"              => (0, 1_351_361)
   1000 | "mixed loads and cables"  => (0, 1_665_710)

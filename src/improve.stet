@@ -11,6 +11,10 @@ table Change | other_links: Int {
   swap       | 1
 }
 
+// How many subtrees a swap tries in each way, starting with the lightest or the nearest. A try
+// walks a branch, so trying them all at every node would take the cube of the branch's size.
+const swap_breadth = 64
+
 // Changes the tree until no change lowers its cost. Swaps take longer to find, so they wait until
 // there are no moves left.
 internal fn improve(edit forest: Forest) {
@@ -54,7 +58,7 @@ fn sweep(edit forest: Forest, change: Change) -> Bool {
       shapes.cut_keeps_limits(forest.shape, node)
     }
 
-    var shuffle = Shuffle(forest.cost - 1)
+    var shuffle = Shuffle(forest.cost - 1, swap_breadth)
     checkpoint = forest.checkpoint()
     forest.cut(node)
     if shuffle.settle(edit forest, node, change.other_links) {

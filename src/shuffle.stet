@@ -13,12 +13,14 @@ pub type Moves = Int where 0 <= it <= 16
 pub type Shuffle {
   // The most that the forest may cost once everything is hung again.
   pub readonly ceiling: Int,
+  // How many subtrees a piece may try to displace, and how many it may try to ride with.
+  breadth: Size,
   // The most moves that were left when each subtree was moved, even if that was undone. It's only
   // moved again with more, which keeps the search from growing exponentially.
   tried: Map<Size, Int> = Map(),
 }
 
-pub fn Shuffle.new(ceiling: Int) -> Shuffle { Shuffle { ceiling } }
+pub fn Shuffle.new(ceiling: Int, breadth: Size) -> Shuffle { Shuffle { ceiling, breadth } }
 
 // Hangs a loose piece with every limit kept, moving up to `moves` other subtrees to do so. If it
 // can't, it returns false and leaves the forest as it was.
@@ -61,7 +63,7 @@ fn Shuffle.displace(
   decreases 2 * moves
 
   checkpoint = forest.checkpoint()
-  for obstacle in obstacles.in_the_way_of(forest, piece, links) {
+  for obstacle in obstacles.in_the_way_of(forest, piece, links).first_items(@breadth) {
     invariant is_unchanged(old forest, forest) and @ceiling == old @ceiling
 
     if @has_tried(obstacle, moves) { continue }
@@ -101,7 +103,7 @@ fn Shuffle.ride_along(
   decreases 2 * moves
 
   checkpoint = forest.checkpoint()
-  for ride in obstacles.rides_for(forest, piece, links) {
+  for ride in obstacles.rides_for(forest, piece, links).first_items(@breadth) {
     invariant is_unchanged(old forest, forest) and @ceiling == old @ceiling
 
     if @has_tried(ride.carrier, moves) { continue }
