@@ -115,6 +115,16 @@ test "a node that's too heavy is left out, and the others go around it" {
   expect tree.unattached == [1] and tree.cost == 10 and tree.lower_bound == 10
 }
 
+test "a sensor with one socket doesn't cut off a line of 1,000 relays" {
+  // The sensor is nearer to the first relay than the second relay is.
+  line = List.filled_by(1000, node => (node, node + 1, 10))
+  var problem = unit_problem(1002, line + [(1, 1001, 9)])
+  for edit node in problem.nodes { node.max_links = 2 }
+  problem.nodes[1001].max_links = 1
+  unattached = branchtree.connect(problem).unattached
+  expect unattached.size == 1 and unattached[0] == 1001
+}
+
 test "the hub's own load counts toward nothing" {
   var problem = unit_problem(2, [(0, 1, 1)])
   problem.nodes[0].load = Int.max_value()
