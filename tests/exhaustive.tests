@@ -1,7 +1,7 @@
 // Compares the package with a search of every possible tree. The model is written from the spec,
 // and calls nothing of the package's.
 
-import branchtree { Cable, Problem, Tree }
+import branchtree { Cable, Link, Problem, Tree }
 import ../src/samples { small_problem, unit_problem }
 
 // For each node, the position of its link toward the hub, or none.
@@ -124,6 +124,51 @@ fn expect_no_better_link(problem: Problem) {
 
 test "no other uplink would attach a node that's left out, or lower the cost" (seed: u64) {
   expect_no_better_link(small_problem(seed, 40))
+}
+
+// The node that a link leads to from this one, if it's one of the link's ends.
+fn across(link: Link, node: Size) -> Size? {
+  if link.a == node { link.b } else if link.b == node { link.a } else { none }
+}
+
+// The ways to add two nodes that are left out, with the second hanging from the first.
+fn with_two_more(problem: Problem, choice: Choice, left_out: [Size]) -> List<Choice> {
+  var choices = List<Choice>()
+  for first in left_out {
+    for onward, link in problem.links {
+      second = across(link, first) else continue
+      if second == first or not left_out.has(second) { continue }
+      for inward, other in problem.links {
+        if across(other, first) is none { continue }
+        var fuller = copy choice
+        fuller[first] = inward
+        fuller[second] = onward
+        choices.push(fuller)
+      }
+    }
+  }
+
+  choices
+}
+
+fn expect_no_dead_end_in_the_way(problem: Problem) {
+  tree = branchtree.connect(problem)
+  for node, uplink in tree.uplinks {
+    if uplink is none or tree.uplinks.any(other => other?.parent == node) { continue }
+    var choice = choice_of(tree)
+    choice[node] = none
+    for fuller in with_two_more(problem, choice, tree.unattached) {
+      expect cost_of(problem, fuller) is none
+    }
+  }
+}
+
+// Few problems come near to breaking this, so each run tries many. A larger one could have more
+// nodes in the way than a trade tries.
+test "no node at the end of a branch keeps out a chain of two" (seed: u64) {
+  for offset in 0..20 {
+    expect_no_dead_end_in_the_way(small_problem(seed +% u64(offset), 17))
+  }
 }
 
 // Points each of the links toward the hub. It's none if they aren't a tree that has the hub.
