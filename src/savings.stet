@@ -5,6 +5,7 @@ part proofs/savings_facts
 
 import ./forest as forests { Forest }
 import ./places { Place }
+import ./pruning
 import ./shape as shapes { Shape }
 import ./site { Neighbor, Site }
 
@@ -163,7 +164,7 @@ fn drop_extra_branches(edit forest: Forest) {
 
     if not is_hub_crowded(forest) { break }
     proof branch_is_whole(start, forest.shape, branches, done)
-    take_apart(edit forest, nodes)
+    pruning.take_apart(edit forest, nodes)
   }
 
   prove if every node in 0..start.size() { forest.shape.parent(node) != start.site.hub } {
@@ -195,29 +196,6 @@ fn weakest_first(forest: Forest) -> List<List<Size>> {
   prove are_the_branches(shape, branches)
   branches.sort_by(nodes => (nodes.size, -length_of(forest, nodes)))
   branches
-}
-
-// Cuts every link of a branch, from the leaves inward.
-fn take_apart(edit forest: Forest, nodes: [Size]) {
-  spec start = old forest.shape
-  proved require is_mergeable(forest.site, forest) and is_whole(forest.shape, nodes)
-  claim never panics
-  claim terminates
-  claim is_mergeable(start.site, forest)
-  claim every other in 0..start.size() {
-    forest.shape.parent(other) == if nodes.has(other) { -1 } else { start.parent(other) }
-  }
-
-  for at, node in reverse nodes {
-    invariant is_mergeable(start.site, forest)
-    invariant every other in 0..start.size() {
-      forest.shape.parent(other) == if nodes[at..].has(other) { -1 } else { start.parent(other) }
-    }
-
-    prove not nodes[at + 1..].has(node)
-    proof cutting_a_leaf_is_tidy(forest.shape, node)
-    forest.cut(node)
-  }
 }
 
 fn length_of(forest: Forest, nodes: [Size]) -> i128 {

@@ -25,6 +25,12 @@ pub spec fn Forest.is_sound(self) -> Bool {
 
 pub spec fn Forest.checkpoint_now(self) -> Int { @edits.size }
 
+// Whether nothing has been committed since the earlier forest, so that undo_to can go back to it.
+pub spec fn Forest.follows(self, earlier: Forest) -> Bool {
+  @history.size >= earlier.history.size
+    and identical(@history[..earlier.history.size], earlier.history[..])
+}
+
 // All but the labels and the history, which are brought up to date last.
 pub spec fn Forest.is_wired(self) -> Bool {
   identical(@shape.site, @site)

@@ -71,19 +71,6 @@ proof fn what_a_merge_does(shape: Shape, top: Int, place: Place) {
   shapes.cost_fits(after, 0, 0)
 }
 
-proof fn cutting_a_leaf_is_tidy(shape: Shape, leaf: Int) {
-  require shape.is_tidy(), shape.is_within_limits(), not shape.is_root(leaf)
-  require every child in 0..shape.size() { shape.parent(child) != leaf }
-  claim shape.cut(leaf).is_tidy() and shape.cut(leaf).is_within_limits()
-
-  shapes.cut_keeps_limits(shape, leaf)
-  prove every node in 0..shape.size() {
-    node == leaf or shape.cut(leaf).root(node) == shape.root(node)
-  } by {
-    shapes.nothing_is_under_a_leaf(shape, leaf, node)
-  }
-}
-
 spec fn is_branch(shape: Shape, nodes: [Size]) -> Bool {
   opaque
 
@@ -108,17 +95,6 @@ spec fn are_the_branches(shape: Shape, branches: [List<Size>]) -> Bool {
     }
 }
 
-// Whether these are linked nodes, each followed somewhere by all of its children.
-spec fn is_whole(shape: Shape, nodes: [Size]) -> Bool {
-  (every node in nodes { not shape.is_root(node) })
-    and (every j in 0..nodes.size {
-      every i in 0..j { nodes[i] != nodes[j] and shape.parent(nodes[i]) != nodes[j] }
-    })
-    and every child in 0..shape.size() {
-      if any node in nodes { shape.parent(child) == node } { nodes.has(child) }
-    }
-}
-
 proof fn branches_are_apart(shape: Shape, a: [Size], b: [Size], node: Size) {
   require is_branch(shape, a), is_branch(shape, b), a.has(node), b.has(node)
   claim a.first() == b.first()
@@ -134,7 +110,7 @@ proof fn branch_is_whole(start: Shape, shape: Shape, branches: [List<Size>], don
       == if branches[..done].any(branch => branch.has(node)) { -1 } else { start.parent(node) }
   }
 
-  claim is_whole(shape, branches[done])
+  claim pruning.is_whole(shape, branches[done])
 
   nodes = branches[done]
   prove every node in nodes, i in 0..done { not branches[i].has(node) } by {
