@@ -80,7 +80,7 @@ internal fn grow(edit forest: Forest) -> ignorable Bool {
 // The shallowest place for a node, and of those the one on the lightest branch. Cost only breaks a
 // tie, since it can be lowered later, while a branch that wanders or fills up shuts other nodes
 // out.
-fn roomiest_link(forest: Forest, node: Size) -> Neighbor? {
+internal fn roomiest_link(forest: Forest, node: Size) -> Neighbor? {
   spec shape = forest.shape
   proved require forest.is_sound() and shape.is_alone(node)
   claim never panics

@@ -240,6 +240,21 @@ internal fn fits(forest: Forest, piece: Piece, handle: Handle, parent: Size) -> 
     and piece.load <= spare_load(forest, parent)
 }
 
+// Whether a node is loose and can hang from this parent. It needs no Piece, so it's quick.
+internal fn fits_alone(forest: Forest, node: Size, parent: Size) -> Bool {
+  spec shape = forest.shape
+  proved require forest.is_sound() and shape.is_tidy() and shape.has(node) and shape.has(parent)
+  claim never panics
+  claim result == has_place_alone(shape, node, parent)
+
+  if forest.members[node].is_attached or forest.free_sockets(node) <= 0 { return false }
+  handle = Handle { node, height: 0, turning_cost: 0 }
+  proof shapes.loose_node_is_alone(shape, node)
+  is_near_enough(forest, handle, parent)
+    and forest.free_sockets(parent) > 0
+    and forest.members[node].load <= spare_load(forest, parent)
+}
+
 // Whether the parent is attached, at a depth that leaves room for the whole piece.
 internal fn is_near_enough(forest: Forest, handle: Handle, parent: Size) -> Bool {
   spec shape = forest.shape

@@ -17,6 +17,7 @@ import ./rules
 import ./savings
 import ./shape as shapes { Shape, link_cost }
 import ./site { Site, has_every_link, has_link, stands_for }
+import ./trade
 
 pub fn find_tree(accepted: Accepted) -> Tree {
   claim never panics except ["deep recursion"]
@@ -31,7 +32,15 @@ pub fn find_tree(accepted: Accepted) -> Tree {
   // A node with no link to the hub has the most to save, so it's placed before any merge.
   growth.grow(edit forest)
   savings.merge_branches(edit forest)
-  room.attach_the_rest(edit forest)
+
+  // Making room gives up no node, so it comes first. A trade may open up more for it to do.
+  loop {
+    invariant forest.is_sound() and forest.shape.is_settled()
+    decreases forest.shape.loose_count()
+
+    room.attach_the_rest(edit forest)
+    if not trade.trade(edit forest) { break }
+  }
 
   // A cheaper tree may have room where the last one had none.
   loop {
@@ -40,7 +49,7 @@ pub fn find_tree(accepted: Accepted) -> Tree {
     spec before = forest.shape
     improve.improve(edit forest)
     proof shapes.same_nodes_same_count(before, forest.shape)
-    if not growth.grow(edit forest) { break }
+    if not growth.grow(edit forest) and not trade.trade(edit forest) { break }
   }
 
   tree_of(problem, forest)

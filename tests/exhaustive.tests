@@ -220,8 +220,7 @@ test "a place that opens up late is still used" {
 }
 
 // The spec doesn't promise the best tree, so this only shows when the search gets better or worse.
-// Each miss needs a kind of change that the search doesn't try. For example, seed 410 needs one
-// node to be given up for two others.
+// Each miss needs a kind of change that the search doesn't try.
 test "nearly all small problems get the best tree that there is" {
   set_time_limit(120s)
   var with_fewer_nodes = List<Int>(), dearer = List<Int>()
@@ -235,6 +234,6 @@ test "nearly all small problems get the best tree that there is" {
     }
   }
 
-  expect with_fewer_nodes == [410]
+  expect with_fewer_nodes == []
   expect dearer == [534, 661, 988]
 }

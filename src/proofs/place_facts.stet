@@ -121,6 +121,22 @@ pub proof fn hanging_keeps_limits(shape: Shape, top: Int, handle: Handle, up: Ne
   }
 }
 
+pub spec fn has_place_alone(shape: Shape, node: Int, parent: Int) -> Bool {
+  not shape.is_attached(node)
+    and shape.free_sockets(node) > 0
+    and shape.has_place(parent, shape.load(node), 0)
+}
+
+pub proof fn alone_has_a_way_in(shape: Shape, node: Size, up: Neighbor) {
+  require shape.is_settled(), is_link(shape, node, up), has_place_alone(shape, node, up.node)
+  claim shape.is_alone(node) and is_way_in(shape, node, node, up)
+
+  shapes.loose_node_is_alone(shape, node)
+  handle = Handle { node, height: 0, turning_cost: 0 }
+  unfold is_handle(shape, node, handle)
+  hanging_keeps_limits(shape, node, handle, up)
+}
+
 // The cost of a handle's turn and of one more link fits in an Int.
 pub proof fn own_cost_fits(shape: Shape, piece: Piece, handle: Handle, up: Neighbor) {
   spec cost = up.length * cables.price_for(shape.site.problem.cables, piece.load)

@@ -1,0 +1,171 @@
+// Gives up a few nodes where that lets in more, as when a dead end has taken the one socket that
+// leads to the rest of a field.
+
+import ./forest as forests { Forest }
+import ./growth
+import ./obstacles
+import ./places
+import ./pruning
+import ./shape as shapes { Shape }
+import ./site { Neighbor }
+
+// Each loose node tries this many of the lightest subtrees in its way, and none that has more than
+// most_given_up nodes. So a trade that fails is quick, however long the branches are.
+const breadth = 16
+const most_given_up = 64
+
+// Trades until none would gain a node, and returns whether any did.
+internal fn trade(edit forest: Forest) -> Bool {
+  spec start = old forest.shape
+  proved require forest.is_sound() and start.is_settled()
+  claim never panics
+  claim terminates
+  claim has_traded(start, forest, result)
+
+  var has_gained = false
+  while sweep(edit forest) {
+    invariant has_traded(start, forest, has_gained)
+    decreases forest.shape.loose_count()
+
+    growth.grow(edit forest)
+    has_gained = true
+  }
+
+  has_gained
+}
+
+// The tree keeps every limit, and either has more nodes or is just as it was.
+pub spec fn has_traded(start: Shape, forest: Forest, has_gained: Bool) -> Bool {
+  growth.has_grown(start, forest)
+    and if has_gained {
+      forest.shape.loose_count() < start.loose_count()
+    } else {
+      identical(forest.shape, start)
+    }
+}
+
+// Tries each loose node, and returns whether any was let in.
+fn sweep(edit forest: Forest) -> Bool {
+  spec start = old forest.shape
+  proved require forest.is_sound() and start.is_settled()
+  claim never panics
+  claim terminates
+  claim has_traded(start, forest, result)
+
+  var has_gained = false
+  for node in 0..forest.members.size {
+    invariant has_traded(start, forest, has_gained)
+
+    if not forest.members[node].is_attached and let_in(edit forest, node) { has_gained = true }
+  }
+
+  has_gained
+}
+
+// Makes the first trade for this node that gains, and returns whether there was one.
+fn let_in(edit forest: Forest, node: Size) -> Bool {
+  spec start = old forest.shape
+  proved require forest.is_sound() and start.is_settled()
+  proved require start.has(node) and not start.is_attached(node)
+  claim never panics
+  claim terminates
+  claim has_traded(start, forest, result)
+
+  proof shapes.loose_node_is_alone(start, node)
+  piece = places.piece_at(forest, node)
+  if piece.load > forest.site.capacity { return false }
+  links = obstacles.blocked_links(forest, piece, Int.max_value())
+  checkpoint = forest.checkpoint()
+  for obstacle in obstacles.in_the_way_of(forest, piece, links).first_items(breadth) {
+    invariant forest.is_sound()
+      and identical(forest.shape, start)
+      and identical(forest.history, old forest.history)
+
+    given_up = forest.subtree(obstacle)
+    if given_up.size > most_given_up { continue }
+    pruning.take_apart(edit forest, given_up)
+    if spread_from(edit forest, node) > given_up.size {
+      forest.commit()
+      return true
+    }
+
+    forest.undo_to(checkpoint)
+  }
+
+  false
+}
+
+// Attaches a loose node if it fits, and then all that fit behind it. Returns how many that is.
+fn spread_from(edit forest: Forest, first: Size) -> Size {
+  spec start = old forest.shape
+  proved require forest.is_sound() and start.is_settled()
+  proved require start.has(first) and not start.is_attached(first)
+  claim never panics
+  claim terminates
+  claim has_attached(old forest, forest, result)
+
+  proof shapes.loose_node_is_alone(start, first)
+  up = growth.roomiest_link(forest, first) else return 0
+  attach(edit forest, first, up)
+
+  var queue: List<Size> = [first], next = 0
+  while next < queue.size {
+    invariant has_attached(old forest, forest, queue.size)
+      and 0 <= next <= queue.size
+      and every node in queue { start.has(node) }
+    decreases start.loose_count() - next
+
+    parent = queue[next]
+    for down in ways_on(forest, parent) {
+      invariant has_attached(old forest, forest, queue.size)
+        and 0 <= next < queue.size
+        and every node in queue { start.has(node) }
+
+      if not places.fits_alone(forest, down.node, parent) { continue }
+      back = Neighbor { ..down, node: parent }
+      proof places.alone_has_a_way_in(forest.shape, down.node, back)
+      attach(edit forest, down.node, back)
+      queue.push(down.node)
+    }
+
+    next += 1
+  }
+
+  queue.size
+}
+
+// The links from a node to loose nodes that fit there. Those to dead ends come last, so that they
+// only get the sockets that are left over.
+fn ways_on(forest: Forest, parent: Size) -> List<Neighbor> {
+  proved require forest.is_sound() and forest.shape.is_tidy() and forest.shape.has(parent)
+  claim never panics
+  claim every down in result { places.is_link(forest.shape, parent, down) }
+
+  site = forest.site
+  site.neighbors[parent]
+    .filter(down => places.fits_alone(forest, down.node, parent))
+    .sorted_by(down => site.sockets[down.node] < 2 or site.neighbors[down.node].size < 2)
+}
+
+fn attach(edit forest: Forest, node: Size, up: Neighbor) {
+  spec start = old forest.shape
+  proved require forest.is_sound() and start.is_settled() and start.is_alone(node)
+  proved require places.is_way_in(start, node, node, up)
+  claim never panics
+  claim terminates
+  claim has_attached(old forest, forest, 1)
+
+  proof {
+    places.what_attaching_does(start, node, up)
+    shapes.one_node_fewer_is_loose(start, node, start.hung(node, up.node, up.link, up.length))
+  }
+
+  forest.hang(node, up)
+}
+
+// Whether the later tree has this many more nodes, keeps every limit, and can be undone.
+spec fn has_attached(before: Forest, after: Forest, count: Int) -> Bool {
+  growth.has_grown(before.shape, after)
+    and after.follows(before)
+    and after.shape.loose_count() == before.shape.loose_count() - count
+}
