@@ -13,6 +13,12 @@ fn scenarios(count: Size) -> List<(Text, Problem)> {
   for edit node in mixed.nodes { node.load = 1 + rng.below(5) }
   mixed.cables += [Cable { capacity: 60, price: 2 }, Cable { capacity: 100, price: 3 }]
 
+  // Most nodes can pass a cable on to just one other, and the rest can't at all.
+  var strings = with_hub_sockets(open_field(points, 100), count / 50)
+  for edit node in strings.nodes[1..] {
+    node.max_links = if rng.below(10) < 3 { 1 } else { 2 }
+  }
+
   // In a mesh, the hub has no more candidate links than any other node.
   mesh = Problem { ..open_field(points, count), links: links_within(points, 2200, 2200) }
   fair_share = count.ceil_div(mesh.links.count(link => link.b == 0))
@@ -25,6 +31,7 @@ fn scenarios(count: Size) -> List<(Text, Problem)> {
     ("mixed loads and cables", mixed),
     ("5% spare at the hub", with_hub_sockets(open_field(points, 20), count.ceil_div(19))),
     ("room for half", with_hub_sockets(open_field(points, 20), count / 40)),
+    ("strings with dead ends", strings),
     (
       "hub links only nearby",
       Problem { ..open_field(points, 50), links: links_within(points, 2200, side / 4) },
