@@ -43,7 +43,7 @@ demo/main.stet cables a wind farm from its turbines' positions, and branchtree.s
 
 - Nodes, links and cables are named by their positions in your lists. Loads, lengths and prices are whole numbers from 0 up, in any units. A link costs its length times its cable's price.
 - Every limit is optional. `max_branch_load` limits each link into the hub, `max_depth` the links between a node and the hub, and a node's `max_links` all of its links, including the one toward the hub. The hub can have a `max_links` too.
-- `unattached` lists the nodes that the search found no place for. Another tree may have room for them.
+- `unattached` lists the nodes that the search found no place for. Another tree may have room for them, and even for many of them. That's likeliest when most nodes have just two sockets, or when the loads differ and not all can fit.
 - When not every node fits, the choice of which to leave out isn't the cheapest. If a branch has room for one more node, and one could join by a link of 1 and another by a link of 100, either may get the place. To choose, leave the other's links out of the problem.
 - `lower_bound` is the shortest spanning tree of the connected nodes, with no limits, at the lowest cable price. With tight limits, even the best tree can cost several times as much.
 - `connect` fails with a `BadProblem` if the hub or a link's end isn't a node, if there are no cables, or if the total load or a tree's cost could overflow an Int.
@@ -54,15 +54,17 @@ It's a heuristic, so a cheaper or a fuller tree may exist. The same problem alwa
 1. Each node with a link to the hub starts as its own branch, and the others join where there's the most room.
 2. Branches are merged by the Esau-Williams savings method, counting the thicker cables that a merge calls for.
 3. Subtrees are moved aside to make room for any nodes that are left.
-4. Subtrees are moved and links are swapped while the cost falls.
+4. A small subtree is given up wherever that's found to let in more nodes.
+5. Subtrees are moved and links are swapped while the cost falls.
 
-The time grows with the size of the branches, and with how tight the limits are. These are from bench/main.stet, on one core, with about 15 candidate links at each node:
+The time grows with the number of nodes times the size of the branches, and with how tight the limits are. These are from bench/main.stet and tests/long_branches.tests, on one core, with 10 to 15 candidate links at each node:
 
 | Field | 1,000 nodes | 10,000 nodes |
 |-|-:|-:|
 | Branches of 10 | 0.02 s | under 1 s |
 | Branches of 100 | 0.1 s | 2.5 s |
-| Few nodes can reach the hub, and the limits are tight | 0.1 to 0.4 s | 10 to 80 s |
+| Few nodes can reach the hub, and the limits are tight | 0.1 to 0.4 s | 7 to 50 s |
+| Chains that are hundreds of links deep | up to 10 s | many minutes |
 
 ## What's proved and tested
 **Proved, for every problem.** The claims are on `connect` in branchtree.stet, their terms are in src/rules.stet, and proved.stet shows that those give one path and overload nothing.
@@ -80,7 +82,7 @@ The time grows with the size of the branches, and with how tight the limits are.
 - They don't say how long a call takes, or that there's enough memory. The search's one recursion is at most 33 calls deep, and they assume that the stack has room for that.
 - A problem of 2^32 nodes or more panics.
 - They assume the claims of Stet's own libraries, such as those of its sorts.
-- They don't say that the tree is cheap, or that rearranging it couldn't make room for more nodes.
+- They don't say that the tree is cheap, or that it has nearly as many nodes as it could. A tree of one node meets them, if that node takes the hub's only socket and has no other.
 
 `stet add` proves the package's guards again, which takes about a minute the first time. It still counts the package's calls of `panic` and its loops, since it doesn't read the claims that rule those out.
 
@@ -90,9 +92,11 @@ The time grows with the size of the branches, and with how tight the limits are.
 - That the lower bound is as high as the shortest spanning tree, against Prim's method.
 - That the merges cost the same as the textbook method's, with one cable and only a load limit.
 - That replacing one link by another gives no cheaper tree over the same nodes.
-- Which branches are kept when the hub has too few sockets.
-- How good small trees are. Of 1,000 random problems with up to 7 nodes, 999 got as many nodes as any tree could, and 997 got the cheapest tree over their nodes. Larger problems will miss more often.
-- That large trees get no worse. Ten kinds of field, with 400 and 1,000 nodes, may not cost more or leave out more nodes than they do today. How far those are from the best isn't known.
+- Which branches the merges keep when the hub has too few sockets.
+- That in a small problem, no node at the end of a branch keeps out a chain of two others.
+- That fields with long branches, of up to 1,200 nodes, take seconds and not minutes.
+- How good small trees are. Of 1,000 random problems with up to 7 nodes, all got as many nodes as any tree could, and 997 got the cheapest tree over their nodes. Larger problems will miss more often.
+- That large trees get no worse. Eleven kinds of field, with 400 and 1,000 nodes, may not cost more or leave out more nodes than they do today. How far those are from the best isn't known.
 
 ## Changing the search
 The search's proofs are about a `Shape` (src/shape.stet), which is just each node's link to its parent. A `Forest` is proved to agree with its shape, and each stage says what it does to that. The lemmas are in src/proofs/.
