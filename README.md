@@ -64,7 +64,7 @@ The time grows with the number of nodes times the size of the branches, and with
 | Branches of 10 | 0.02 s | under 1 s |
 | Branches of 100 | 0.1 s | 2.5 s |
 | Few nodes can reach the hub, and the limits are tight | 0.1 to 0.4 s | 7 to 50 s |
-| Chains that are hundreds of links deep | up to 10 s | many minutes |
+| Chains that are hundreds of links deep | up to 10 s | about 10 minutes, by estimate |
 
 ## What's proved and tested
 **Proved, for every problem.** The claims are on `connect` in branchtree.stet, their terms are in src/rules.stet, and proved.stet shows that those give one path and overload nothing.
