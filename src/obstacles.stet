@@ -125,8 +125,6 @@ internal fn rides_for(forest: Forest, piece: Piece, links: [Blocked]) -> List<Ri
 
   var rides = List<Ride>(), climbed = Set<Size>()
   for link in links {
-    invariant are_rides(shape, piece.top, rides)
-
     var carrier = link.up.node
     while not climbed.has(carrier) and forest.members[carrier].up is some(up) {
       invariant are_rides(shape, piece.top, rides)
@@ -164,8 +162,6 @@ internal fn cheapest_freed(forest: Forest, piece: Piece, links: [Blocked]) -> Pl
 
   var best: Place? = none, known = places.UpstreamCosts()
   for link in links {
-    invariant places.are_true(forest.shape, piece.load, known)
-
     if not places.fits(forest, piece, link.handle, link.up.node) { continue }
     place = places.place_by(forest, piece, link.handle, link.up, edit known)
     if best is some(other) and other.cost <= place.cost { continue }

@@ -248,9 +248,7 @@ internal fn fits_alone(forest: Forest, node: Size, parent: Size) -> Bool {
   claim result == has_place_alone(shape, node, parent)
 
   if forest.members[node].is_attached or forest.free_sockets(node) <= 0 { return false }
-  handle = Handle { node, height: 0, turning_cost: 0 }
-  proof shapes.loose_node_is_alone(shape, node)
-  is_near_enough(forest, handle, parent)
+  is_near_enough(forest, Handle { node, height: 0, turning_cost: 0 }, parent)
     and forest.free_sockets(parent) > 0
     and forest.members[node].load <= spare_load(forest, parent)
 }

@@ -35,7 +35,6 @@ pub fn find_tree(accepted: Accepted) -> Tree {
 
   // Making room gives up no node, so it comes first. A trade may open up more for it to do.
   loop {
-    invariant forest.is_sound() and forest.shape.is_settled()
     decreases forest.shape.loose_count()
 
     room.attach_the_rest(edit forest)

@@ -24,7 +24,6 @@ internal fn trade(edit forest: Forest) -> Bool {
 
   var has_gained = false
   while sweep(edit forest) {
-    invariant has_traded(start, forest, has_gained)
     decreases forest.shape.loose_count()
 
     growth.grow(edit forest)
@@ -54,8 +53,6 @@ fn sweep(edit forest: Forest) -> Bool {
 
   var has_gained = false
   for node in 0..forest.members.size {
-    invariant has_traded(start, forest, has_gained)
-
     if not forest.members[node].is_attached and let_in(edit forest, node) { has_gained = true }
   }
 

@@ -131,9 +131,7 @@ pub proof fn alone_has_a_way_in(shape: Shape, node: Size, up: Neighbor) {
   require shape.is_settled(), is_link(shape, node, up), has_place_alone(shape, node, up.node)
   claim shape.is_alone(node) and is_way_in(shape, node, node, up)
 
-  shapes.loose_node_is_alone(shape, node)
   handle = Handle { node, height: 0, turning_cost: 0 }
-  unfold is_handle(shape, node, handle)
   hanging_keeps_limits(shape, node, handle, up)
 }
 
