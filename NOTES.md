@@ -1,10 +1,5 @@
 # Notes
 ## Open questions about the spec
-- **What does a link cost?** The spec doesn't say. Here it's the link's length times the price of its cable, so a tree can be made cheaper by keeping loads small enough for a thinner cable.
-- **Does the limit on links cover the hub?** Here each node has its own limit, and the hub is a node like the others, so the caller decides. A node's link toward the hub takes one of its sockets.
-- **What does the lower bound mean when nodes are left out?** Here it covers only the nodes that were connected. A bound over all of them could be higher than the tree's own cost.
-- **Which comes first, more nodes or a lower cost?** Here it's more nodes. A node is never left out to save money.
-- **Is it the number of nodes that matters, or their load?** Here it's the number, so a heavy node may be given up for two light ones. But the search doesn't look for the lightest: of 1,000 nodes with loads of 1 to 5 and room for a load of 500, it connected 210, where about 350 would fit.
 - **How hard should it try before it leaves nodes out?** Here it only looks one trade ahead. tests/exhaustive.tests has a line with two spurs, where it connects 4 nodes and 50 would fit. A search that backtracks would find more, and take longer.
 - **When only some nodes fit, should they be the cheapest ones?** Here they needn't be. A connected node is never traded for just one that's left out, even if that would connect as many for far less. tests/exhaustive.tests has a tree of 102 where 3 would do.
 
@@ -19,6 +14,10 @@
 8. I get a tree or a true reason for a refusal, and never a panic or a hang, for any problem of fewer than 2^32 nodes.
 
 ## Other rules
+- A link costs its length times its cable's price.
+- The hub has its own limit on links, like any node. A node's link toward the hub takes one of its sockets.
+- The lower bound covers only the connected nodes.
+- More nodes come before a lower cost, and it's their number that counts, not their load. The search needn't find the lightest nodes, so long as README.md gives that limit.
 - Of the adequate cables with the lowest price, a link gets the first in the list.
 - A link from a node to itself is accepted, and never used. Two nodes may have several links between them.
 - If the hub has too few sockets for everyone, it starts from the branches with the most nodes, and of those the shortest. After that, nodes are only given up for a larger number of others, and at most 64 at a time.

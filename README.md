@@ -43,7 +43,8 @@ demo/main.stet cables a wind farm from its turbines' positions, and branchtree.s
 
 - Nodes, links and cables are named by their positions in your lists. Loads, lengths and prices are whole numbers from 0 up, in any units. A link costs its length times its cable's price.
 - Every limit is optional. `max_branch_load` limits each link into the hub, `max_depth` the links between a node and the hub, and a node's `max_links` all of its links, including the one toward the hub. The hub can have a `max_links` too.
-- `unattached` lists the nodes that the search found no place for. Another tree may have room for them, and even for many of them. That's likeliest when most nodes have just two sockets, or when the loads differ and not all can fit.
+- `unattached` lists the nodes that the search found no place for. Another tree may have room for them, and even for many of them. That's likeliest when most nodes have just two sockets.
+- More nodes come before a lower cost, and it's their number that counts, not their load. So a heavy node may be given up for two light ones. But the search doesn't look for the lightest nodes, and where the loads differ and not all can fit, it may connect far fewer than would.
 - When not every node fits, the choice of which to leave out isn't the cheapest. If a branch has room for one more node, and one could join by a link of 1 and another by a link of 100, either may get the place. To choose, leave the other's links out of the problem.
 - `lower_bound` is the shortest spanning tree of the connected nodes, with no limits, at the lowest cable price. With tight limits, even the best tree can cost several times as much.
 - `connect` fails with a `BadProblem` if the hub or a link's end isn't a node, if there are no cables, or if the total load or a tree's cost could overflow an Int.

@@ -125,6 +125,15 @@ test "a sensor with one socket doesn't cut off a line of 1,000 relays" {
   expect unattached.size == 1 and unattached[0] == 1001
 }
 
+test "two light nodes come before one heavy one, whatever they cost" {
+  var problem = unit_problem(4, [(0, 1, 1), (0, 2, 100), (2, 3, 100)])
+  problem.cables = [Cable { capacity: 3, price: 1 }]
+  problem.nodes[0].max_links = 1
+  problem.nodes[1].load = 3
+  tree = branchtree.connect(problem)
+  expect tree.unattached == [1] and tree.cost == 200
+}
+
 test "the hub's own load counts toward nothing" {
   var problem = unit_problem(2, [(0, 1, 1)])
   problem.nodes[0].load = Int.max_value()
