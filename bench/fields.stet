@@ -64,3 +64,29 @@ pub fn with_hub_sockets(take problem: Problem, sockets: Size) -> Problem {
   problem.nodes[problem.hub].max_links = sockets
   problem
 }
+
+// The hub, and then rows of eight turbines.
+pub fn in_rows(rows: Size, hub: Point) -> List<Point> {
+  [hub] + List.filled_by(8 * rows, at => Point { x: 1000 * (at % 8), y: 1400 * (at / 8) })
+}
+
+// A farm whose feeders each carry eight turbines. The hub could be linked to any turbine, and two
+// turbines to each other if they're less than `reach` apart.
+pub fn wind_farm(points: [Point], feeders: Size, sockets: Size, reach: Int = 3200) -> Problem {
+  var links = List<Link>()
+  for a in 0..points.size {
+    for b in a + 1..points.size {
+      (dx, dy) = (points[a].x - points[b].x, points[a].y - points[b].y)
+      distance = F64(dx * dx + dy * dy).sqrt()
+      length = distance.round().to_int() else panic("a distance is finite")
+      if a == 0 or distance < F64(reach) { links.push(Link { a, b, length }) }
+    }
+  }
+
+  turbines = List.filled(points.size - 1, Node { load: 1, max_links: sockets })
+  Problem {
+    nodes: [Node { max_links: feeders }] + turbines,
+    links,
+    cables: [(3, 200), (5, 280), (8, 400)].map(((capacity, price)) => Cable { capacity, price }),
+  }
+}
