@@ -70,6 +70,18 @@ pub fn in_rows(rows: Size, hub: Point) -> List<Point> {
   [hub] + List.filled_by(8 * rows, at => Point { x: 1000 * (at % 8), y: 1400 * (at / 8) })
 }
 
+// The hub and the turbines are each anywhere in a square, which gives a turbine as much ground as
+// it has in a row.
+pub fn in_a_square(edit rng: random.Rng, turbines: Size) -> List<Point> {
+  side = (turbines * 1000 * 1400).isqrt()
+  var points = List<Point>()
+  for _ in 0..=turbines {
+    points.push(Point { x: rng.below(side), y: rng.below(side) })
+  }
+
+  points
+}
+
 // A farm whose feeders each carry eight turbines. The hub could be linked to any turbine, and two
 // turbines to each other if they're less than `reach` apart.
 pub fn wind_farm(points: [Point], feeders: Size, sockets: Size, reach: Int = 3200) -> Problem {
