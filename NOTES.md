@@ -18,6 +18,7 @@
 - The hub has its own limit on links, like any node. A node's link toward the hub takes one of its sockets.
 - The lower bound covers only the connected nodes.
 - More nodes come before a lower cost, and it's their number that counts, not their load. The search needn't find the lightest nodes, so long as README.md gives that limit.
+- A farm that just fits, of any shape, should be connected in full. A full tree needn't always be found, so long as README.md says how often it is.
 - Of the adequate cables with the lowest price, a link gets the first in the list.
 - A link from a node to itself is accepted, and never used. Two nodes may have several links between them.
 - If the hub has too few sockets for everyone, it starts from the branches with the most nodes, and of those the shortest. After that, nodes are only given up for a larger number of others, and at most 64 at a time.

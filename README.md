@@ -49,6 +49,20 @@ demo/main.stet cables a wind farm from its turbines' positions, and branchtree.s
 - `lower_bound` is the shortest spanning tree of the connected nodes, with no limits, at the lowest cable price. With tight limits, even the best tree can cost several times as much.
 - `connect` fails with a `BadProblem` if the hub or a link's end isn't a node, if there are no cables, or if the total load or a tree's cost could overflow an Int.
 
+## Farms that just fit
+A farm whose feeders all have to be full is nearly always connected in full, but that isn't promised. tests/tight_farms.tests draws 100 farms of each kind below. Each has 80 turbines with two sockets, and ten feeders that carry eight. The hub can be linked to any turbine, and two turbines to each other if they're less than 3,200 apart.
+
+| Farm | Connected in full |
+|-|-:|
+| Rows of turbines 1,000 apart, with each up to 300 out of place in both directions | 100 |
+| The same, with strings limited by depth and not by load | 100 |
+| Scattered at random, with as much ground for each turbine | 100 |
+| Scattered, with three sockets | 100 |
+| Scattered, with loads of 1 and 2, and feeders that carry 12 | 99 |
+| Scattered, with links only between turbines less than 2,400 apart | 92 |
+
+A scattered farm may have no full tree at all, so some of the misses may not be the search's.
+
 ## How it searches
 It's a heuristic, so a cheaper or a fuller tree may exist. The same problem always gives the same tree.
 
@@ -56,7 +70,8 @@ It's a heuristic, so a cheaper or a fuller tree may exist. The same problem alwa
 2. Branches are merged by the Esau-Williams savings method, counting the thicker cables that a merge calls for.
 3. Subtrees are moved aside to make room for any nodes that are left.
 4. A small subtree is given up wherever that's found to let in more nodes.
-5. Subtrees are moved and links are swapped while the cost falls.
+5. A node that's still left out bumps another from a full branch, and that one bumps a third, and so on toward a branch with room.
+6. Subtrees are moved and links are swapped while the cost falls.
 
 The time grows with the number of nodes times the size of the branches, and with how tight the limits are. These are from bench/main.stet and tests/long_branches.tests, on one core, with 10 to 15 candidate links at each node:
 
@@ -96,6 +111,7 @@ The time grows with the number of nodes times the size of the branches, and with
 - Which branches the merges keep when the hub has too few sockets.
 - That in a small problem, no node at the end of a branch keeps out a chain of two others.
 - That fields with long branches, of up to 1,200 nodes, take seconds and not minutes.
+- How often a farm that just fits is connected in full.
 - How good small trees are. Of 1,000 random problems with up to 7 nodes, all got as many nodes as any tree could, and 997 got the cheapest tree over their nodes. Larger problems will miss more often.
 - That large trees get no worse. Eleven kinds of field, with 400 and 1,000 nodes, may not cost more or leave out more nodes than they do today. How far those are from the best isn't known.
 

@@ -9,12 +9,10 @@ table record(count: Int, scenario: Str) -> (Int, Int) {
   400  | "mixed loads and cables"  => (0, 484_879)
   400  | "5% spare at the hub"     => (0, 346_589)
   400  | "room for half"           => (200, 162_031)
-  400  | "strings with dead ends"  => (116, 290_877)
+  400  | "strings with dead ends"  => (100, 314_839)
   400  | "hub links only nearby"   => (0, 280_210)
   400  | "mesh with a depth limit" => (0, 323_487)
-  // Two of the 14 branches are hemmed in by the others and never grow, so the other 12 fill up
-  // with 31 nodes each. A better search might find room.
-  400  | "mesh with 10% spare"     => (26, 297_118)
+  400  | "mesh with 10% spare"     => (0, 319_040)
   1000 | "branches of 10"          => (0, 1_618_924)
   1000 | "branches of 100"         => (0, 670_776)
   1000 | "no load limit"           => (0, 639_422)
@@ -22,7 +20,7 @@ table record(count: Int, scenario: Str) -> (Int, Int) {
   1000 | "mixed loads and cables"  => (0, 1_665_710)
   1000 | "5% spare at the hub"     => (0, 1_083_841)
   1000 | "room for half"           => (500, 479_855)
-  1000 | "strings with dead ends"  => (287, 761_302)
+  1000 | "strings with dead ends"  => (282, 772_669)
   1000 | "hub links only nearby"   => (0, 735_410)
   1000 | "mesh with a depth limit" => (0, 745_966)
   1000 | "mesh with 10% spare"     => (0, 689_856)

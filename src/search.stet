@@ -7,6 +7,7 @@ part proofs/tree_facts
 
 import ../branchtree { Problem, Tree, Uplink }
 import ./bound
+import ./bumping
 import ./cables
 import ./forest as forests { Forest }
 import ./growth
@@ -40,6 +41,9 @@ pub fn find_tree(accepted: Accepted) -> Tree {
     room.attach_the_rest(edit forest)
     if not trade.trade(edit forest) { break }
   }
+
+  // Bumping disturbs the tree the most, so it's only for the nodes that nothing else could place.
+  bumping.bump_in_the_rest(edit forest)
 
   // A cheaper tree may have room where the last one had none.
   loop {

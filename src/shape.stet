@@ -294,6 +294,13 @@ pub spec fn Shape.gains(self, top: Int, later: Shape) -> Bool {
   }
 }
 
+// Whether the later shape has given up this node, and has just the same others attached.
+pub spec fn Shape.loses(self, lost: Int, later: Shape) -> Bool {
+  identical(later.site, @site) and every node in 0..@size() {
+    later.is_attached(node) == (@is_attached(node) and node != lost)
+  }
+}
+
 pub spec fn Shape.loose_count(self) -> Int {
   opaque
 

@@ -35,6 +35,18 @@ pub proof fn one_node_fewer_is_loose(shape: Shape, node: Int, later: Shape) {
   )
 }
 
+pub proof fn one_node_more_is_loose(shape: Shape, node: Int, later: Shape) {
+  require shape.has(node), shape.is_attached(node), shape.loses(node, later)
+  claim later.loose_count() == shape.loose_count() + 1
+
+  count_differs_at(
+    range_list(0, shape.size()),
+    node,
+    other => not shape.is_attached(other),
+    other => not later.is_attached(other),
+  )
+}
+
 pub proof fn loose_node_is_alone(shape: Shape, node: Int) {
   require shape.is_tidy(), shape.has(node), not shape.is_attached(node)
   claim shape.is_alone(node) and shape.load(node) == shape.site.loads[node]
@@ -48,4 +60,30 @@ pub proof fn nothing_is_under_a_leaf(shape: Shape, leaf: Int, node: Int) {
   decreases shape.level(node)
 
   if not shape.is_root(node) { nothing_is_under_a_leaf(shape, leaf, shape.parent(node)) }
+}
+
+pub proof fn cutting_a_leaf(shape: Shape, leaf: Int) {
+  spec after = shape.cut(leaf)
+
+  require shape.is_within_limits(), not shape.is_root(leaf), shape.is_attached(leaf)
+  require shape.child_count(leaf) == 0
+
+  claim after.is_within_limits() and (shape.is_crowded() or not after.is_crowded())
+  claim every node in 0..shape.size() {
+    after.root(node) == if node == leaf { leaf } else { shape.root(node) }
+  } by {
+    nothing_is_under_a_leaf(shape, leaf, node)
+  }
+
+  cut_keeps_limits(shape, leaf)
+  prove every child in 0..shape.size() { shape.parent(child) != leaf } by {
+    children_after_cut(shape, child, leaf)
+  }
+}
+
+pub proof fn dropping_an_end(shape: Shape, end: Int) {
+  require shape.is_settled(), not shape.is_root(end), shape.child_count(end) == 0
+  claim shape.is_attached(end) and shape.cut(end).is_settled() and shape.loses(end, shape.cut(end))
+
+  cutting_a_leaf(shape, end)
 }

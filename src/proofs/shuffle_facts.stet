@@ -23,6 +23,7 @@ pub spec fn has_ended_well(
 ) -> Bool {
   if not is_hung { return is_unchanged(before, after) }
   after.is_sound()
+    and after.follows(before)
     and after.shape.is_settled()
     and before.shape.gains(top, after.shape)
     and after.cost <= ceiling
