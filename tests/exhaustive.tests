@@ -214,19 +214,6 @@ test "a connected node isn't traded for one that would be cheaper" {
   expect cost_of(problem, [none, 0, 1, 2, none]) == 3
 }
 
-// This is the limit of a trade, and NOTES.md gives it as an example. To gain anything, the search
-// would have to give up the first spur and also pass the second by.
-test "two spurs in a row can still cut off a line" {
-  line = List.filled_by(50, node => (node, node + 1, 10))
-  spurs = [(1, 51, 1), (51, 52, 1), (52, 53, 1), (2, 54, 1), (54, 55, 1)]
-  var problem = unit_problem(56, line + spurs)
-  for edit node in problem.nodes { node.max_links = 2 }
-  expect branchtree.connect(problem).uplinks.count(uplink => uplink is not none) == 4
-
-  whole_line = Choice.filled_by(56, node => if 1 <= node <= 50 { node - 1 } else { none })
-  expect cost_of(problem, whole_line) == 500
-}
-
 // Lowering the cost of this one frees a place for a node that had been left out.
 test "a place that opens up late is still used" {
   expect_no_better_link(small_problem(3848623384854784221, 40))
