@@ -1,6 +1,5 @@
 # Notes
 ## Open questions about the spec
-- **How hard should it try before it leaves nodes out?** Here it only looks one trade ahead. tests/exhaustive.tests has a line with two spurs, where it connects 4 nodes and 50 would fit. A search that backtracks would find more, and take longer.
 - **When only some nodes fit, should they be the cheapest ones?** Here they needn't be. A connected node is never traded for just one that's left out, even if that would connect as many for far less. tests/exhaustive.tests has a tree of 102 where 3 would do.
 
 ## Rules that must always hold
@@ -19,7 +18,8 @@
 - The lower bound covers only the connected nodes.
 - More nodes come before a lower cost, and it's their number that counts, not their load. The search needn't find the lightest nodes, so long as README.md gives that limit.
 - A farm that just fits, of any shape, should be connected in full. A full tree needn't always be found, so long as README.md says how often it is.
+- Where the offered links are one line from the hub with spurs off it, and only sockets limit the tree, a spur never cuts off a rest of the line that could connect more nodes than the spur does, however many spurs there are. It needn't search every tree.
 - Of the adequate cables with the lowest price, a link gets the first in the list.
 - A link from a node to itself is accepted, and never used. Two nodes may have several links between them.
-- If the hub has too few sockets for everyone, it starts from the branches with the most nodes, and of those the shortest. After that, nodes are only given up for a larger number of others, and at most 64 at a time.
+- If the hub has too few sockets for everyone, it starts from the branches with the most nodes, and of those the shortest. After that, nodes are only given up for a larger number of others. More than 64 at a time are only given up for the sake of a socket.
 - A problem is refused as too costly if its longest link, times its highest price, times its number of nodes other than the hub, doesn't fit in an Int. So leave out a link that can't be built, and don't give it a huge length.

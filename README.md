@@ -43,7 +43,7 @@ demo/main.stet cables a wind farm from its turbines' positions, and branchtree.s
 
 - Nodes, links and cables are named by their positions in your lists. Loads, lengths and prices are whole numbers from 0 up, in any units. A link costs its length times its cable's price.
 - Every limit is optional. `max_branch_load` limits each link into the hub, `max_depth` the links between a node and the hub, and a node's `max_links` all of its links, including the one toward the hub. The hub can have a `max_links` too.
-- `unattached` lists the nodes that the search found no place for. Another tree may have room for them, and even for many of them. That's likeliest when most nodes have just two sockets.
+- `unattached` lists the nodes that the search found no place for. Another tree may have room for them, and even for many of them. That's likeliest when most nodes have just two sockets. It doesn't happen where the links are a line with spurs off it, and only sockets limit the tree.
 - More nodes come before a lower cost, and it's their number that counts, not their load. So a heavy node may be given up for two light ones. But the search doesn't look for the lightest nodes, and where the loads differ and not all can fit, it may connect far fewer than would.
 - When not every node fits, the choice of which to leave out isn't the cheapest. If a branch has room for one more node, and one could join by a link of 1 and another by a link of 100, either may get the place. To choose, leave the other's links out of the problem.
 - `lower_bound` is the shortest spanning tree of the connected nodes, with no limits, at the lowest cable price. With tight limits, even the best tree can cost several times as much.
@@ -69,7 +69,7 @@ It's a heuristic, so a cheaper or a fuller tree may exist. The same problem alwa
 1. Each node with a link to the hub starts as its own branch, and the others join where there's the most room.
 2. Branches are merged by the Esau-Williams savings method, counting the thicker cables that a merge calls for.
 3. Subtrees are moved aside to make room for any nodes that are left.
-4. A small subtree is given up wherever that's found to let in more nodes.
+4. A small subtree is given up wherever that's found to let in more nodes. So is one of any size, if its socket could lead to more.
 5. A node that's still left out bumps another from a full branch, and that one bumps a third, and so on toward a branch with room.
 6. Subtrees are moved and links are swapped while the cost falls.
 
@@ -108,6 +108,7 @@ The time grows with the number of nodes times the size of the branches, and with
 - That the lower bound is as high as the shortest spanning tree, against Prim's method.
 - That the merges cost the same as the textbook method's, with one cable and only a load limit.
 - That replacing one link by another gives no cheaper tree over the same nodes.
+- That where the links have no cycle, as in a line with spurs, and only sockets and depth limit the tree, it has as many nodes as any tree could.
 - Which branches the merges keep when the hub has too few sockets.
 - That in a small problem, no node at the end of a branch keeps out a chain of two others.
 - That fields with long branches, of up to 1,200 nodes, take seconds and not minutes.

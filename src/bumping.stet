@@ -7,7 +7,7 @@ import ./obstacles
 import ./places
 import ./shape as shapes { Shape }
 import ./shuffle as shuffles { Shuffle }
-import ./trade { has_traded }
+import ./trade { has_attached, has_traded }
 
 // A chain is given up after this many bumps, and a sweep after this many chains have failed. So
 // little time is lost on a field that can't take more.
@@ -261,13 +261,7 @@ spec fn is_in_a_string(shape: Shape, node: Int) -> Bool {
 
 // Whether the later tree has as many nodes but not this one, keeps every limit, and can be undone.
 spec fn has_bumped(before: Forest, after: Forest, node: Int) -> Bool {
-  after.is_sound()
-    and after.shape.is_settled()
-    and identical(after.site, before.site)
-    and after.follows(before)
-    and after.shape.loose_count() == before.shape.loose_count()
-    and after.shape.has(node)
-    and not after.shape.is_attached(node)
+  has_attached(before, after, 0) and after.shape.has(node) and not after.shape.is_attached(node)
 }
 
 proof fn taking_out_leaves_one_piece(shape: Shape, node: Int, child: Int) {

@@ -13,6 +13,7 @@ import ./forest as forests { Forest }
 import ./growth
 import ./improve
 import ./input { Accepted }
+import ./lookahead
 import ./room
 import ./rules
 import ./savings
@@ -34,12 +35,12 @@ pub fn find_tree(accepted: Accepted) -> Tree {
   growth.grow(edit forest)
   savings.merge_branches(edit forest)
 
-  // Making room gives up no node, so it comes first. A trade may open up more for it to do.
+  // Making room gives up no node, so it comes first. Either of the others may open up more for it.
   loop {
     decreases forest.shape.loose_count()
 
     room.attach_the_rest(edit forest)
-    if not trade.trade(edit forest) { break }
+    if not trade.trade(edit forest) and not lookahead.look_ahead(edit forest) { break }
   }
 
   // Bumping disturbs the tree the most, so it's only for the nodes that nothing else could place.

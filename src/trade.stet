@@ -144,7 +144,7 @@ fn ways_on(forest: Forest, parent: Size) -> List<Neighbor> {
     .sorted_by(down => site.sockets[down.node] < 2 or site.neighbors[down.node].size < 2)
 }
 
-fn attach(edit forest: Forest, node: Size, up: Neighbor) {
+internal fn attach(edit forest: Forest, node: Size, up: Neighbor) {
   spec start = old forest.shape
   proved require forest.is_sound() and start.is_settled() and start.is_alone(node)
   proved require places.is_way_in(start, node, node, up)
@@ -160,9 +160,12 @@ fn attach(edit forest: Forest, node: Size, up: Neighbor) {
   forest.hang(node, up)
 }
 
-// Whether the later tree has this many more nodes, keeps every limit, and can be undone.
-spec fn has_attached(before: Forest, after: Forest, count: Int) -> Bool {
-  growth.has_grown(before.shape, after)
+// Whether the later tree has this many more nodes, keeps every limit, and can be undone. The
+// count is negative if it has fewer.
+pub spec fn has_attached(before: Forest, after: Forest, count: Int) -> Bool {
+  after.is_sound()
+    and identical(after.site, before.site)
+    and after.shape.is_settled()
     and after.follows(before)
     and after.shape.loose_count() == before.shape.loose_count() - count
 }
