@@ -202,16 +202,22 @@ test "replacing any one link by any other gives no cheaper tree over the same no
   }
 }
 
-// This is the limit of the test above, and README.md gives it as an example.
-test "a connected node isn't traded for one that would be cheaper" {
-  problem = Problem {
+// There's room for three nodes, and the last place could go to 3 or to 4.
+fn cheap_or_dear() -> Problem {
+  Problem {
     ..unit_problem(5, [(0, 1, 1), (1, 2, 1), (2, 3, 1), (1, 4, 100)]),
     cables: [Cable { capacity: 3, price: 1 }],
   }
+}
 
-  tree = branchtree.connect(problem)
-  expect tree.unattached == [3] and tree.cost == 102 and tree.lower_bound == 102
-  expect cost_of(problem, [none, 0, 1, 2, none]) == 3
+test "a dear node isn't kept in place of a cheap one" {
+  tree = branchtree.connect(cheap_or_dear())
+  expect tree.unattached == [4] and tree.cost == 3 and tree.lower_bound == 3
+}
+
+test "a dear node is kept if the cheap one would be too deep" {
+  tree = branchtree.connect(Problem { ..cheap_or_dear(), max_depth: 2 })
+  expect tree.unattached == [3] and tree.cost == 102
 }
 
 // Lowering the cost of this one frees a place for a node that had been left out.
