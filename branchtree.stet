@@ -89,6 +89,7 @@ pub fn connect(problem: Problem) -> Tree fails BadProblem {
   claim succeeds == rules.is_acceptable(problem)
   claim if fails reason { rules.is_wrong_with(problem, reason) }
   claim if succeeds { rules.keeps_every_rule(problem, result) }
+  claim if succeeds { rules.no_exchange_is_cheaper(problem, result) }
   claim if succeeds { rules.bound_is_unbeaten(problem, result) }
 
   accepted = input.accept(problem)

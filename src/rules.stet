@@ -50,14 +50,19 @@ pub spec fn load_of_first(problem: Problem, count: Int) -> Int {
 }
 
 pub spec fn keeps_every_rule(problem: Problem, tree: Tree) -> Bool {
+  could_be_built(problem, tree)
+    and lists_the_unattached(problem, tree)
+    and leaves_out_none_that_fits(problem, tree)
+}
+
+// Whether this is a tree that keeps every limit, with its true loads, cables and cost.
+pub spec fn could_be_built(problem: Problem, tree: Tree) -> Bool {
   hangs_from_hub(problem, tree)
     and loads_add_up(problem, tree)
     and has_enough_sockets(problem, tree)
     and links_are_within_limits(problem, tree)
     and cables_are_cheapest_adequate(problem, tree)
     and costs_add_up(problem, tree)
-    and lists_the_unattached(problem, tree)
-    and leaves_out_none_that_fits(problem, tree)
 }
 
 // Each uplink is one of the problem's links, and leads to the hub or to a connected node that's
@@ -140,6 +145,27 @@ pub spec fn could_attach(problem: Problem, tree: Tree, node: Int, parent: Int) -
     and (if problem.max_depth is some(limit) { depth_of(tree, parent) < limit })
     and (if problem.max_branch_load is some(limit) { load <= limit })
     and any cable in problem.cables { load <= cable.capacity }
+}
+
+pub spec fn no_exchange_is_cheaper(problem: Problem, tree: Tree) -> Bool {
+  every rival: Tree, dropped: Int, added: Int {
+    if could_be_built(problem, rival) and is_exchange(tree, rival, dropped, added) {
+      tree.cost <= rival.cost
+    }
+  }
+}
+
+// Whether the rival drops an end node, adds an unattached one, and leaves every other node on the
+// link that it had. Any load or cable may differ.
+pub spec fn is_exchange(tree: Tree, rival: Tree, dropped: Int, added: Int) -> Bool {
+  uplink_of(tree, dropped) is not none
+    and child_count(tree.uplinks, dropped) == 0
+    and uplink_of(rival, dropped) is none
+    and uplink_of(tree, added) is none
+    and uplink_of(rival, added) is not none
+    and every node in 0..tree.uplinks.size {
+      node == dropped or node == added or uplink_of(rival, node)?.link == uplink_of(tree, node)?.link
+    }
 }
 
 pub spec fn bound_is_unbeaten(problem: Problem, tree: Tree) -> Bool {

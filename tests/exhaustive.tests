@@ -2,6 +2,8 @@
 // and calls nothing of the package's.
 
 import branchtree { Cable, Link, Problem, Tree }
+import random
+import ../bench/fields { in_a_square, wind_farm }
 import ../src/samples { small_problem, unit_problem }
 
 // For each node, the position of its link toward the hub, or none.
@@ -218,6 +220,33 @@ test "a dear node isn't kept in place of a cheap one" {
 test "a dear node is kept if the cheap one would be too deep" {
   tree = branchtree.connect(Problem { ..cheap_or_dear(), max_depth: 2 })
   expect tree.unattached == [3] and tree.cost == 102
+}
+
+fn expect_no_cheaper_exchange(problem: Problem) {
+  tree = branchtree.connect(problem)
+  for end, uplink in tree.uplinks {
+    if uplink is none or tree.uplinks.any(other => other?.parent == end) { continue }
+    for node in tree.unattached {
+      for position, link in problem.links {
+        if across(link, node) is none { continue }
+        var choice = choice_of(tree)
+        choice[end] = none
+        choice[node] = position
+        if cost_of(problem, choice) is some(cost) { expect cost >= tree.cost }
+      }
+    }
+  }
+}
+
+test "no exchange of an end node for one that's left out gives a cheaper tree" (seed: u64) {
+  for offset in 0..5 {
+    expect_no_cheaper_exchange(small_problem(seed +% u64(offset), 30))
+  }
+}
+
+test "no such exchange saves anything on a farm of 50 turbines with room for 48" {
+  var rng = random.new(u64(each(0..100)))
+  expect_no_cheaper_exchange(wind_farm(in_a_square(edit rng, 50), feeders: 6, sockets: 3))
 }
 
 // Lowering the cost of this one frees a place for a node that had been left out.
