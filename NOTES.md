@@ -1,6 +1,6 @@
 # Notes
 ## Open questions about the spec
-- **When only some nodes fit, should they be the cheapest ones?** Here they needn't be. A connected node is never traded for just one that's left out, even if that would connect as many for far less. tests/exhaustive.tests has a tree of 102 where 3 would do.
+None.
 
 ## Rules that must always hold
 1. Every connected node has exactly one path to the hub, over links that I offered.
@@ -11,6 +11,7 @@
 6. No tree over the same nodes costs less than the lower bound.
 7. No node is left out if one of its links could attach it to the tree as it stands.
 8. I get a tree or a true reason for a refusal, and never a panic or a hang, for any problem of fewer than 2^32 nodes.
+9. No exchange of one end node for one unattached node gives a cheaper tree within the limits, counting every cable that changes size. An end node is a connected node with nothing behind it.
 
 ## Other rules
 - A link costs its length times its cable's price.
@@ -19,7 +20,8 @@
 - More nodes come before a lower cost, and it's their number that counts, not their load. The search needn't find the lightest nodes, so long as README.md gives that limit.
 - A farm that just fits, of any shape, should be connected in full. A full tree needn't always be found, so long as README.md says how often it is.
 - Where the offered links are one line from the hub with spurs off it, and only sockets limit the tree, a spur never cuts off a rest of the line that could connect more nodes than the spur does, however many spurs there are. It needn't search every tree.
+- If an exchange would leave the cost as it is, either node may have the place. A cheaper choice that takes several exchanges at once may be missed, so long as README.md says so.
 - Of the adequate cables with the lowest price, a link gets the first in the list.
 - A link from a node to itself is accepted, and never used. Two nodes may have several links between them.
-- If the hub has too few sockets for everyone, it starts from the branches with the most nodes, and of those the shortest. After that, nodes are only given up for a larger number of others. More than 64 at a time are only given up for the sake of a socket.
+- If the hub has too few sockets for everyone, it starts from the branches with the most nodes, and of those the shortest. After that, nodes are only given up for a larger number of others, or one for one to lower the cost. More than 64 at a time are only given up for the sake of a socket.
 - A problem is refused as too costly if its longest link, times its highest price, times its number of nodes other than the hub, doesn't fit in an Int. So leave out a link that can't be built, and don't give it a huge length.

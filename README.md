@@ -45,7 +45,7 @@ demo/main.stet cables a wind farm from its turbines' positions, and branchtree.s
 - Every limit is optional. `max_branch_load` limits each link into the hub, `max_depth` the links between a node and the hub, and a node's `max_links` all of its links, including the one toward the hub. The hub can have a `max_links` too.
 - `unattached` lists the nodes that the search found no place for. Another tree may have room for them, and even for many of them. That's likeliest when most nodes have just two sockets. It doesn't happen where the links are a line with spurs off it, and only sockets limit the tree.
 - More nodes come before a lower cost, and it's their number that counts, not their load. So a heavy node may be given up for two light ones. But the search doesn't look for the lightest nodes, and where the loads differ and not all can fit, it may connect far fewer than would.
-- When not every node fits, the choice of which to leave out isn't the cheapest. If a branch has room for one more node, and one could join by a link of 1 and another by a link of 100, either may get the place. To choose, leave the other's links out of the problem.
+- When not every node fits, there's no way to save by dropping one end node, which is a connected node with nothing behind it, and attaching one unattached node to what remains. A cheaper choice that takes several exchanges at once may still be missed.
 - `lower_bound` is the shortest spanning tree of the connected nodes, with no limits, at the lowest cable price. With tight limits, even the best tree can cost several times as much.
 - `connect` fails with a `BadProblem` if the hub or a link's end isn't a node, if there are no cables, or if the total load or a tree's cost could overflow an Int.
 
@@ -71,7 +71,7 @@ It's a heuristic, so a cheaper or a fuller tree may exist. The same problem alwa
 3. Subtrees are moved aside to make room for any nodes that are left.
 4. A small subtree is given up wherever that's found to let in more nodes. So is one of any size, if its socket could lead to more.
 5. A node that's still left out bumps another from a full branch, and that one bumps a third, and so on toward a branch with room.
-6. Subtrees are moved and links are swapped while the cost falls.
+6. Subtrees are moved, end nodes are exchanged for nodes that were left out, and links are swapped, while the cost falls.
 
 The time grows with the number of nodes times the size of the branches, and with how tight the limits are. These are from bench/main.stet and tests/long_branches.tests, on one core, with 10 to 15 candidate links at each node:
 

@@ -8,8 +8,8 @@ table record(count: Int, scenario: Str) -> (Int, Int) {
   400  | "depth of 5"              => (0, 448_318)
   400  | "mixed loads and cables"  => (0, 484_879)
   400  | "5% spare at the hub"     => (0, 346_589)
-  400  | "room for half"           => (200, 162_031)
-  400  | "strings with dead ends"  => (100, 314_839)
+  400  | "room for half"           => (200, 151_868)
+  400  | "strings with dead ends"  => (97, 310_611)
   400  | "hub links only nearby"   => (0, 280_210)
   400  | "mesh with a depth limit" => (0, 323_487)
   400  | "mesh with 10% spare"     => (0, 319_040)
@@ -19,8 +19,8 @@ table record(count: Int, scenario: Str) -> (Int, Int) {
   1000 | "depth of 5"              => (0, 1_351_361)
   1000 | "mixed loads and cables"  => (0, 1_665_710)
   1000 | "5% spare at the hub"     => (0, 1_083_841)
-  1000 | "room for half"           => (500, 479_855)
-  1000 | "strings with dead ends"  => (282, 772_669)
+  1000 | "room for half"           => (500, 453_823)
+  1000 | "strings with dead ends"  => (282, 771_489)
   1000 | "hub links only nearby"   => (0, 735_410)
   1000 | "mesh with a depth limit" => (0, 745_966)
   1000 | "mesh with 10% spare"     => (0, 689_856)

@@ -24,9 +24,9 @@ no load limit|0|6499117
 depth of 5|0|30960963
 mixed loads and cables|0|43659754
 5% spare at the hub|0|24080456
-room for half|5000|9210841
-strings with dead ends|2831|12662474
-hub links only nearby|312|13186100
+room for half|5000|9166419
+strings with dead ends|2817|12713597
+hub links only nearby|312|12986558
 mesh with a depth limit|0|6928241
 mesh with 10% spare|0|6582793
 RECORDS

@@ -1,5 +1,6 @@
-// Lowers the cost of a tree by small changes that keep every limit and every attached node.
+// Lowers the cost of a tree by small changes that keep every limit and the number of nodes.
 
+import ./exchange { has_saved }
 import ./forest { Forest }
 import ./shape as shapes
 import ./shuffle { Shuffle }
@@ -16,28 +17,21 @@ table Change | other_links: Int {
 const swap_breadth = 64
 
 // Changes the tree until no change lowers its cost. Swaps take longer to find, so they wait until
-// there are no moves left.
+// there are no moves or exchanges left.
 internal fn improve(edit forest: Forest) {
   proved require forest.is_sound() and forest.shape.is_settled()
   claim never panics except ["deep recursion"]
   claim terminates
-  claim is_no_worse(old forest, forest)
+  claim has_saved(old forest, forest, forest.cost < old forest.cost)
 
   loop {
-    invariant is_no_worse(old forest, forest)
+    invariant has_saved(old forest, forest, forest.cost < old forest.cost)
     decreases forest.cost
 
     proof shapes.cost_fits(forest.shape, 0, 0)
-    if not sweep(edit forest, :move) and not sweep(edit forest, :swap) { return }
+    if sweep(edit forest, :move) or exchange.exchange(edit forest) { continue }
+    if not sweep(edit forest, :swap) { return }
   }
-}
-
-// Whether the later forest is a tree over the same nodes, within the limits, that costs no more.
-pub spec fn is_no_worse(before: Forest, after: Forest) -> Bool {
-  after.is_sound()
-    and after.shape.is_settled()
-    and before.shape.gains(before.site.hub, after.shape)
-    and after.cost <= before.cost
 }
 
 // Tries a change at each link of the tree, and returns whether any was made.
@@ -45,11 +39,11 @@ fn sweep(edit forest: Forest, change: Change) -> Bool {
   proved require forest.is_sound() and forest.shape.is_settled()
   claim never panics except ["deep recursion"]
   claim terminates
-  claim is_no_worse(old forest, forest) and result == (forest.cost < old forest.cost)
+  claim has_saved(old forest, forest, result)
 
   before = forest.cost
   for node in 0..forest.members.size {
-    invariant is_no_worse(old forest, forest)
+    invariant has_saved(old forest, forest, forest.cost < before)
 
     if forest.members[node].up is none { continue }
     prove forest.shape.root(node) != node and forest.shape.is_attached(node)
@@ -60,8 +54,10 @@ fn sweep(edit forest: Forest, change: Change) -> Bool {
 
     var shuffle = Shuffle(forest.cost - 1, swap_breadth)
     checkpoint = forest.checkpoint()
+    spec whole = forest.shape
     forest.cut(node)
     if shuffle.settle(edit forest, node, change.other_links) {
+      proof shapes.same_nodes_same_count(whole, forest.shape)
       forest.commit()
     } else {
       forest.undo_to(checkpoint)

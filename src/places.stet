@@ -227,6 +227,22 @@ internal fn place_by(
   Place { node: handle.node, up, cost }
 }
 
+// The place that a link offers to a single loose node, which has to fit there.
+internal fn place_alone(forest: Forest, node: Size, up: Neighbor) -> Place {
+  spec shape = forest.shape
+  proved require forest.is_sound() and shape.is_settled() and is_link(shape, node, up)
+  proved require has_place_alone(shape, node, up.node)
+  claim never panics
+  claim terminates
+  claim shape.is_alone(node) and is_place(shape, node, result)
+  claim result.node == node and result.up == up
+
+  proof alone_has_a_way_in(shape, node, up)
+  piece = Piece { top: node, load: forest.members[node].load, handles: [] }
+  var known = UpstreamCosts()
+  place_by(forest, piece, Handle { node, height: 0, turning_cost: 0 }, up, edit known)
+}
+
 // Whether a piece can hang from this parent with every limit kept.
 internal fn fits(forest: Forest, piece: Piece, handle: Handle, parent: Size) -> Bool {
   proved require forest.is_sound()

@@ -164,7 +164,9 @@ pub spec fn is_exchange(tree: Tree, rival: Tree, dropped: Int, added: Int) -> Bo
     and uplink_of(tree, added) is none
     and uplink_of(rival, added) is not none
     and every node in 0..tree.uplinks.size {
-      node == dropped or node == added or uplink_of(rival, node)?.link == uplink_of(tree, node)?.link
+      node == dropped
+        or node == added
+        or uplink_of(rival, node)?.link == uplink_of(tree, node)?.link
     }
 }
 

@@ -50,9 +50,7 @@ pub fn find_tree(accepted: Accepted) -> Tree {
   loop {
     decreases forest.shape.loose_count()
 
-    spec before = forest.shape
     improve.improve(edit forest)
-    proof shapes.same_nodes_same_count(before, forest.shape)
     if not growth.grow(edit forest) and not trade.trade(edit forest) { break }
   }
 

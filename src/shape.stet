@@ -266,6 +266,11 @@ pub spec fn Shape.has_place(self, parent: Int, load: Int, height: Int) -> Bool {
     and @has_room(parent, load)
 }
 
+// Whether a node has a parent, and nothing behind it.
+pub spec fn Shape.is_end(self, node: Int) -> Bool {
+  @has(node) and not @is_root(node) and @child_count(node) == 0
+}
+
 // Whether a node is the only one in its piece.
 pub spec fn Shape.is_alone(self, node: Int) -> Bool {
   @is_loose(node) and every other in 0..@size() { other == node or @root(other) != node }

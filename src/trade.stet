@@ -151,6 +151,7 @@ internal fn attach(edit forest: Forest, node: Size, up: Neighbor) {
   claim never panics
   claim terminates
   claim has_attached(old forest, forest, 1)
+  claim identical(forest.shape, start.hung(node, up.node, up.link, up.length))
 
   proof {
     places.what_attaching_does(start, node, up)

@@ -65,8 +65,7 @@ pub proof fn nothing_is_under_a_leaf(shape: Shape, leaf: Int, node: Int) {
 pub proof fn cutting_a_leaf(shape: Shape, leaf: Int) {
   spec after = shape.cut(leaf)
 
-  require shape.is_within_limits(), not shape.is_root(leaf), shape.is_attached(leaf)
-  require shape.child_count(leaf) == 0
+  require shape.is_within_limits(), shape.is_end(leaf), shape.is_attached(leaf)
 
   claim after.is_within_limits() and (shape.is_crowded() or not after.is_crowded())
   claim every node in 0..shape.size() {
@@ -82,7 +81,7 @@ pub proof fn cutting_a_leaf(shape: Shape, leaf: Int) {
 }
 
 pub proof fn dropping_an_end(shape: Shape, end: Int) {
-  require shape.is_settled(), not shape.is_root(end), shape.child_count(end) == 0
+  require shape.is_settled(), shape.is_end(end)
   claim shape.is_attached(end) and shape.cut(end).is_settled() and shape.loses(end, shape.cut(end))
 
   cutting_a_leaf(shape, end)
