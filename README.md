@@ -92,6 +92,7 @@ The time grows with the number of nodes times the size of the branches, and with
 - The costs are those of the links and cables that were chosen.
 - `unattached` is exactly the nodes, other than the hub, that aren't connected.
 - No link could attach one of them to the tree as it stands, without breaking a limit. So with no limits, and a cable that can carry the whole load, every node in reach is connected.
+- No tree that keeps the limits, and differs only by dropping one end node and attaching one unattached node, costs less. That counts every cable that changes size.
 - No tree over the same nodes costs less than `lower_bound`, whatever limits it breaks.
 
 **Where the proofs stop.**
@@ -102,7 +103,7 @@ The time grows with the number of nodes times the size of the branches, and with
 
 `stet add` proves the package's guards again, which takes about a minute the first time. It still counts the package's calls of `panic` and its loops, since it doesn't read the claims that rule those out.
 
-**Also checked on every call.** `connect` tests its tree against what's said of trees above, apart from the lower bound. That's proved never to fail, and is there in case a changed search is built without its proofs.
+**Also checked on every call.** `connect` tests its tree against what's said of trees above, apart from the exchanges and the lower bound. That's proved never to fail, and is there in case a changed search is built without its proofs.
 
 **Only tested.**
 - That the lower bound is as high as the shortest spanning tree, against Prim's method.

@@ -1,5 +1,7 @@
 // Gives the place of an end node to a loose node, wherever that makes the tree cheaper.
 
+part proofs/exchange_facts
+
 import ./forest as forests { Forest }
 import ./places { Place }
 import ./shape as shapes { Shape, link_cost }
@@ -14,7 +16,7 @@ internal fn exchange(edit forest: Forest) -> Bool {
   proved require forest.is_sound() and forest.shape.is_settled()
   claim never panics
   claim terminates
-  claim has_saved(old forest, forest, result)
+  claim has_saved(old forest, forest, result) and has_none_left(forest.shape)
 
   before = forest.cost
   while sweep(edit forest) {
@@ -43,14 +45,25 @@ fn sweep(edit forest: Forest) -> Bool {
   proved require forest.is_sound() and start.is_settled()
   claim never panics
   claim terminates
-  claim has_saved(old forest, forest, result)
+  claim has_saved(old forest, forest, result) and (result or has_none_left(start))
 
   offers = offers_to(forest)
-  if offers.is_empty() { return false }
+  if offers.is_empty() {
+    prove every end in 0..start.size() {
+      if start.is_end(end) { is_worth_its_place(start, end) }
+    } by {
+      no_offer_no_saving(start, end, offers)
+    }
+
+    return false
+  }
 
   var is_cheaper = false
   for node in 0..forest.members.size {
     invariant has_saved(old forest, forest, is_cheaper)
+    invariant is_cheaper or every end in 0..node {
+      if start.is_end(end) { is_worth_its_place(start, end) }
+    }
 
     proof forests.children_are_listed(forest, node)
     if forest.members[node].up is none or forest.members[node].children.size > 0 { continue }
@@ -68,6 +81,7 @@ fn replace_end(edit forest: Forest, end: Size, offers: [Offer]) -> Bool {
   claim never panics
   claim terminates
   claim has_saved(old forest, forest, result)
+  claim if not result and has_every_offer(start, offers) { is_worth_its_place(start, end) }
 
   proof {
     shapes.dropping_an_end(start, end)
@@ -79,6 +93,7 @@ fn replace_end(edit forest: Forest, end: Size, offers: [Offer]) -> Bool {
   (cost, checkpoint) = (forest.cost, forest.checkpoint())
   forest.cut(end)
   place = cheapest_below(forest, offers, cost - forest.cost) else {
+    proof if has_every_offer(start, offers) { no_offer_no_saving(start, end, offers) }
     forest.undo_to(checkpoint)
     return false
   }
@@ -94,11 +109,23 @@ fn cheapest_below(forest: Forest, offers: [Offer], saving: Int) -> Place? {
   proved require forest.is_sound() and shape.is_settled() and are_offers(shape, offers)
   claim never panics
   claim terminates
-  claim if result is some(place) { is_below(shape, place, saving) }
+  claim if result is some(place) {
+    is_below(shape, place, saving)
+  } else {
+    every offer in offers { not is_good(shape, offer, saving) }
+  }
+
+  prove every offer in offers { offer.own_cost < saving or not is_good(shape, offer, saving) } by {
+    own_cost_is_the_least(shape, offer, saving)
+  }
 
   var best: Place? = none, lowest = saving
-  for offer in offers {
-    invariant lowest <= saving and if best is some(place) { is_below(shape, place, saving) }
+  for at, offer in offers {
+    invariant if best is some(place) {
+      is_below(shape, place, saving) and lowest <= saving
+    } else {
+      lowest == saving and every earlier in offers[..at] { not is_good(shape, earlier, saving) }
+    }
 
     // The later offers are no cheaper, and more load never makes the way to the hub cheaper.
     if offer.own_cost >= lowest { break }
@@ -119,14 +146,21 @@ fn offers_to(forest: Forest) -> List<Offer> {
   proved require forest.is_sound()
   claim never panics
   claim terminates
-  claim are_offers(shape, result)
+  claim are_offers(shape, result) and has_every_offer(shape, result)
 
   site = forest.site
   var offers = List<Offer>()
   for node, load in site.loads {
+    invariant every offer in offers { is_offer(shape, offer) }
+    invariant every done in 0..node { has_offers(shape, offers, done, site.neighbors[done]) }
+
     if forest.members[node].is_attached or load > site.capacity { continue }
     price = site.price(load)
-    for up in site.neighbors[node] {
+    for at, up in site.neighbors[node] {
+      invariant every offer in offers { is_offer(shape, offer) }
+      invariant every done in 0..node { has_offers(shape, offers, done, site.neighbors[done]) }
+      invariant has_offers(shape, offers, node, site.neighbors[node][..at])
+
       if not forest.members[up.node].is_attached { continue }
       proof unfold link_cost(site, up.length, load)
       offers.push(Offer { node, up, own_cost: up.length * price })
@@ -135,12 +169,4 @@ fn offers_to(forest: Forest) -> List<Offer> {
 
   offers.sort_by_int(offer => offer.own_cost)
   offers
-}
-
-spec fn are_offers(shape: Shape, offers: [Offer]) -> Bool {
-  every offer in offers { places.is_link(shape, offer.node, offer.up) }
-}
-
-spec fn is_below(shape: Shape, place: Place, saving: Int) -> Bool {
-  shape.is_alone(place.node) and places.is_place(shape, place.node, place) and place.cost < saving
 }

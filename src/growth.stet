@@ -13,7 +13,7 @@ internal fn grow(edit forest: Forest) -> ignorable Bool {
   claim never panics
   claim terminates
   claim has_grown(start, forest) and result == (forest.shape.loose_count() < start.loose_count())
-  claim result or is_full(forest.shape)
+  claim result or (is_full(forest.shape) and identical(forest.shape, start))
 
   var queue = forest.subtree(forest.site.hub), next = 0
   already_attached = queue.size

@@ -23,6 +23,7 @@ internal fn improve(edit forest: Forest) {
   claim never panics except ["deep recursion"]
   claim terminates
   claim has_saved(old forest, forest, forest.cost < old forest.cost)
+  claim exchange.has_none_left(forest.shape)
 
   loop {
     invariant has_saved(old forest, forest, forest.cost < old forest.cost)

@@ -3,22 +3,24 @@
 // A function that has a `proved require` is `internal` throughout this folder. If it were `pub`,
 // every program that uses the package would have to prove the whole search again to be released.
 
-part proofs/tree_facts
+part proofs/tree_facts, proofs/rival_facts
 
 import ../branchtree { Problem, Tree, Uplink }
 import ./bound
 import ./bumping
 import ./cables
+import ./exchange
 import ./forest as forests { Forest }
 import ./growth
 import ./improve
 import ./input { Accepted }
 import ./lookahead
+import ./places
 import ./room
 import ./rules
 import ./savings
 import ./shape as shapes { Shape, link_cost }
-import ./site { Site, has_every_link, has_link, stands_for }
+import ./site { Neighbor, Site, has_every_link, has_link, stands_for }
 import ./trade
 
 pub fn find_tree(accepted: Accepted) -> Tree {
@@ -26,6 +28,7 @@ pub fn find_tree(accepted: Accepted) -> Tree {
   claim terminates
   claim rules.keeps_every_rule(accepted.problem, result)
     and rules.bound_is_unbeaten(accepted.problem, result)
+  claim rules.no_exchange_is_cheaper(accepted.problem, result)
 
   problem = accepted.problem
   var forest = Forest(Site(problem))
@@ -60,10 +63,12 @@ pub fn find_tree(accepted: Accepted) -> Tree {
 fn tree_of(problem: Problem, forest: Forest) -> Tree {
   spec shape = forest.shape
   proved require forest.is_sound() and shape.is_settled() and growth.is_full(shape)
+  proved require exchange.has_none_left(shape)
   proved require identical(forest.site.problem, problem) and problem.nodes.size < rules.node_limit
   claim never panics
   claim terminates
   claim rules.keeps_every_rule(problem, result) and rules.bound_is_unbeaten(problem, result)
+  claim rules.no_exchange_is_cheaper(problem, result)
 
   var uplinks = List<Uplink?>(), unattached = List<Size>()
   for node, member in forest.members {
@@ -82,7 +87,11 @@ fn tree_of(problem: Problem, forest: Forest) -> Tree {
 
   lower_bound = bound.lower_bound(problem, is_connected)
   tree = Tree { uplinks, unattached, cost: forest.cost, lower_bound }
-  proof tree_keeps_every_rule(shape, tree)
+  proof {
+    tree_keeps_every_rule(shape, tree)
+    tree_has_no_cheaper_exchange(shape, tree)
+  }
+
   tree
 }
 

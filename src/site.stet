@@ -82,8 +82,8 @@ fn neighbors_of_each(problem: Problem) -> List<List<Neighbor>> {
 
   var neighbors = List.filled(problem.nodes.size, List<Neighbor>())
   for position, link in problem.links {
-    invariant every done in problem.links[..position] {
-      has_link(neighbors, done.a, done.b) and has_link(neighbors, done.b, done.a)
+    invariant every at, done in problem.links[..position] {
+      has_link(neighbors, done.a, done.b, at) and has_link(neighbors, done.b, done.a, at)
     }
 
     if link.a == link.b { continue }

@@ -262,6 +262,26 @@ pub proof fn cost_fits(shape: Shape, node: Int, extra: Int) {
   costs_fit(shape.site, shape.costs_with(shape.site.hub, 0))
 }
 
+pub proof fn more_load_costs_no_less(shape: Shape, node: Int, extra: Int) {
+  require shape.has(node), extra >= 0, shape.has_room(node, extra)
+  claim shape.upstream_cost(node, extra) >= 0
+  decreases shape.level(node)
+
+  if shape.is_root(node) { return }
+  (site, load, length) = (shape.site, shape.load(node), shape.at(node).length)
+  catalog = site.problem.cables
+  unfold shape.has_room(node, extra)
+  prove load + extra <= site.capacity
+  prove any cable in catalog { site.capacity <= cable.capacity }
+  prove cables.choice_for(catalog, load) >= 0 and cables.choice_for(catalog, load + extra) >= 0
+  prove cables.price_for(catalog, load) <= cables.price_for(catalog, load + extra)
+  unfold link_cost(site, length, load)
+  unfold link_cost(site, length, load + extra)
+  prove shape.recabling_cost(node, load + extra) >= 0
+  prove shape.has_room(shape.parent(node), extra)
+  more_load_costs_no_less(shape, shape.parent(node), extra)
+}
+
 pub proof fn has_money_for_a_link(shape: Shape, top: Int) {
   require shape.is_loose(top)
   claim shape.cost() + dearest(shape.site) <= Int.max_value()

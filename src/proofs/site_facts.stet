@@ -37,13 +37,14 @@ pub spec fn stands_for(
 pub spec fn has_every_link(problem: Problem, neighbors: [List<Neighbor>]) -> Bool {
   opaque
 
-  every link in problem.links {
-    has_link(neighbors, link.a, link.b) and has_link(neighbors, link.b, link.a)
+  every at, link in problem.links {
+    has_link(neighbors, link.a, link.b, at) and has_link(neighbors, link.b, link.a, at)
   }
 }
 
-pub spec fn has_link(neighbors: [List<Neighbor>], a: Int, b: Int) -> Bool {
-  a == b or (0 <= a < neighbors.size and any up in neighbors[a] { up.node == b })
+pub spec fn has_link(neighbors: [List<Neighbor>], a: Int, b: Int, link: Int) -> Bool {
+  a == b
+    or (0 <= a < neighbors.size and any up in neighbors[a] { up.node == b and up.link == link })
 }
 
 spec fn are_the_useful(catalog: [Cable], useful: [Cable]) -> Bool {

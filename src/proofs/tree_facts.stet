@@ -19,6 +19,23 @@ spec fn is_read_off(shape: Shape, tree: Tree) -> Bool {
     and every node, slot in tree.uplinks { is_uplink_of(shape, node, slot) }
 }
 
+// Whether each node has the same parent and link in both, or is a root in both.
+spec fn has_parents_of(shape: Shape, tree: Tree) -> Bool {
+  tree.uplinks.size == shape.size() and every node, slot in tree.uplinks {
+    if slot is some(uplink) {
+      uplink.parent == shape.parent(node) and uplink.link == shape.at(node).link
+    } else {
+      shape.is_root(node)
+    }
+  }
+}
+
+// Whether the tree has the shape's links and depths, whatever loads and cables it gives them.
+spec fn has_links_of(shape: Shape, tree: Tree) -> Bool {
+  has_parents_of(shape, tree)
+    and every node in 0..shape.size() { rules.depth_of(tree, node) == shape.level(node) }
+}
+
 proof fn node_in_tree(shape: Shape, tree: Tree, node: Int) {
   require is_read_off(shape, tree), shape.has(node)
   claim rules.is_connected(shape.site.problem, tree, node) == shape.is_attached(node)
@@ -32,7 +49,7 @@ proof fn node_in_tree(shape: Shape, tree: Tree, node: Int) {
 }
 
 proof fn behind_is_under(shape: Shape, tree: Tree, source: Int, node: Int) {
-  require is_read_off(shape, tree), shape.has(source), not shape.is_root(node)
+  require has_links_of(shape, tree), shape.has(source), not shape.is_root(node)
   claim rules.is_behind(tree, source, node) == shape.is_under(source, node)
   decreases shape.level(source)
 
@@ -40,7 +57,7 @@ proof fn behind_is_under(shape: Shape, tree: Tree, source: Int, node: Int) {
 }
 
 proof fn load_in_tree(shape: Shape, tree: Tree, node: Int, count: Int) {
-  require is_read_off(shape, tree), not shape.is_root(node), 0 <= count <= shape.size()
+  require has_links_of(shape, tree), not shape.is_root(node), 0 <= count <= shape.size()
   claim rules.load_behind(shape.site.problem, tree, node, count)
     == range_list(0, count).sum(source => shape.load_from(source, node))
   decreases count
@@ -65,11 +82,11 @@ proof fn room_in_tree(shape: Shape, tree: Tree, node: Int, extra: Int) {
   prove shape.is_under(parent, parent) and shape.is_under(node, parent)
 }
 
-proof fn stuck_node_cannot_attach(shape: Shape, tree: Tree, node: Int, parent: Int) {
+proof fn stuck_node_cannot_attach(shape: Shape, tree: Tree, node: Int, parent: Int, link: Int) {
   spec site = shape.site
 
   require is_read_off(shape, tree), growth.is_full(shape), shape.has(node), shape.has(parent)
-  require has_link(site.neighbors, node, parent), has_link(site.neighbors, parent, node)
+  require has_link(site.neighbors, node, parent, link), has_link(site.neighbors, parent, node, link)
 
   claim not rules.could_attach(site.problem, tree, node, parent)
 
@@ -153,10 +170,11 @@ proof fn tree_keeps_every_rule(shape: Shape, tree: Tree) {
   tree_hangs_from_hub(shape, tree)
   tree_keeps_limits(shape, tree)
   tree_has_true_costs(shape, tree)
-  prove every link in problem.links {
+  prove every at, link in problem.links {
     not rules.could_attach(problem, tree, link.a, link.b)
       and not rules.could_attach(problem, tree, link.b, link.a)
   } by {
-    stuck_node_cannot_attach(shape, tree, link.a, link.b)
+    stuck_node_cannot_attach(shape, tree, link.a, link.b, at)
+    stuck_node_cannot_attach(shape, tree, link.b, link.a, at)
   }
 }
