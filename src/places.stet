@@ -176,6 +176,8 @@ internal fn cheapest_place(forest: Forest, piece: Piece, budget: Int) -> Place? 
         is_place(forest.shape, piece.top, found) and found.cost <= budget
       }
 
+    // The piece would be too deep this way up, even if it hung from the hub.
+    if handle.height >= forest.site.deepest { continue }
     for up in forest.site.neighbors[handle.node] {
       proof own_cost_fits(forest.shape, piece, handle, up)
 
