@@ -27,7 +27,7 @@ mixed loads and cables|0|43659754
 room for half|5000|9166419
 strings with dead ends|2817|12713597
 hub links only nearby|312|12986558
-mesh with a depth limit|0|6928241
+mesh with a depth limit|0|6923160
 mesh with 10% spare|0|6582793
 RECORDS
 exit $status

@@ -16,6 +16,11 @@ table Change | other_links: Int {
 // walks a branch, so trying them all at every node would take the cube of the branch's size.
 const swap_breadth = 64
 
+// Under a depth limit, one link may have as many subtrees to ride with as the limit allows, and
+// those would crowd out the other links'. If the limit is no more than this, a swap tries twice as
+// many. Longer chains make each try too slow for that.
+const shallow_depth = 64
+
 // Changes the tree until no change lowers its cost. Swaps take longer to find, so they wait until
 // there are no moves or exchanges left.
 internal fn improve(edit forest: Forest) {
@@ -43,6 +48,7 @@ fn sweep(edit forest: Forest, change: Change) -> Bool {
   claim has_saved(old forest, forest, result)
 
   before = forest.cost
+  breadth = if forest.site.deepest <= shallow_depth { 2 * swap_breadth } else { swap_breadth }
   for node in 0..forest.members.size {
     invariant has_saved(old forest, forest, forest.cost < before)
 
@@ -53,7 +59,7 @@ fn sweep(edit forest: Forest, change: Change) -> Bool {
       shapes.cut_keeps_limits(forest.shape, node)
     }
 
-    var shuffle = Shuffle(forest.cost - 1, swap_breadth)
+    var shuffle = Shuffle(forest.cost - 1, breadth)
     checkpoint = forest.checkpoint()
     spec whole = forest.shape
     forest.cut(node)
