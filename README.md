@@ -70,7 +70,7 @@ It's a heuristic, so a cheaper or a fuller tree may exist. The same problem alwa
 2. Branches are merged by the Esau-Williams savings method, counting the thicker cables that a merge calls for.
 3. Subtrees are moved aside to make room for any nodes that are left.
 4. A small subtree is given up wherever that's found to let in more nodes. So is one of any size, if its socket could lead to more.
-5. A node that's still left out bumps another from a full branch, and that one bumps a third, and so on toward a branch with room.
+5. A node that's still left out bumps another from a full branch, and that one bumps a third, and so on toward a branch with room. A chain is given up after 64 bumps, and the step is given up if the 16 likeliest nodes all fail.
 6. Subtrees are moved, end nodes are exchanged for nodes that were left out, and links are swapped, while the cost falls.
 
 The time grows with the number of nodes times the size of the branches, and with how tight the limits are. These are from bench/main.stet and tests/long_branches.tests, on one core, with 10 to 15 candidate links at each node:
@@ -99,7 +99,7 @@ The time grows with the number of nodes times the size of the branches, and with
 - They don't say how long a call takes, or that there's enough memory. The search's one recursion is at most 33 calls deep, and they assume that the stack has room for that.
 - A problem of 2^32 nodes or more panics.
 - They assume the claims of Stet's own libraries, such as those of its sorts.
-- They don't say that the tree is cheap, or that it has nearly as many nodes as it could. A tree of one node meets them, if that node takes the hub's only socket and has no other.
+- Apart from those single exchanges, they don't say that the tree is cheap, or that it has nearly as many nodes as it could. A tree of one node meets them, if that node takes the hub's only socket and has no other.
 
 `stet add` proves the package's guards again, which takes about a minute the first time. It still counts the package's calls of `panic` and its loops, since it doesn't read the claims that rule those out.
 
