@@ -25,7 +25,6 @@ internal fn bump_in_the_rest(edit forest: Forest) {
   claim growth.has_grown(old forest.shape, forest)
 
   while sweep(edit forest) {
-    invariant growth.has_grown(old forest.shape, forest)
     decreases forest.shape.loose_count()
 
     growth.grow(edit forest)
@@ -42,8 +41,6 @@ fn sweep(edit forest: Forest) -> Bool {
 
   var has_gained = false, failures = 0
   for node in hopefuls(forest) {
-    invariant has_traded(start, forest, has_gained) and 0 <= failures < most_failures
-
     if forest.members[node].is_attached { continue }
     if let_in(edit forest, node) { has_gained = true } else { failures += 1 }
     if failures == most_failures { break }
@@ -158,8 +155,6 @@ fn rivals_of(forest: Forest, node: Size, distances: [Int]) -> List<Size> {
     proof forests.top_is_true(forest, up.node)
     shortfall = site.loads[node] - places.spare_load(forest, up.node)
     for other in forest.subtree(member.top) {
-      invariant every rival in rivals { is_in_a_string(shape, rival) }
-
       proof forests.children_are_listed(forest, other)
       if forest.members[other].children.size <= 1 and site.loads[other] >= shortfall {
         rivals.push(other)
@@ -184,7 +179,6 @@ fn take_out(edit forest: Forest, node: Size) -> Bool {
     forest.shape.is_settled() and start.loses(node, forest.shape)
   }
 
-  proof forests.children_are_listed(forest, node)
   child = forest.members[node].children.first() else {
     proof shapes.dropping_an_end(start, node)
     forest.cut(node)
@@ -208,7 +202,6 @@ fn put_in(edit forest: Forest, node: Size) -> Bool {
   claim shuffles.has_ended_well(old forest, forest, node, Int.max_value(), result)
   claim if result { forest.shape.loose_count() == start.loose_count() - 1 }
 
-  proof shapes.loose_node_is_alone(start, node)
   var shuffle = Shuffle(Int.max_value(), breadth)
   is_in = shuffle.settle(edit forest, node, 1)
   proof if is_in { shapes.one_node_fewer_is_loose(start, node, forest.shape) }
@@ -239,11 +232,7 @@ fn distances_to_room(forest: Forest) -> List<Int> {
 
     if layer.is_empty() { break }
     for node in replace(edit layer, []) {
-      invariant every next in layer { next < far }
-
       for up in forest.site.neighbors[node] {
-        invariant every next in layer { next < far }
-
         if up.node == hub or distances[up.node] < far { continue }
         distances[up.node] = distance
         layer.push(up.node)

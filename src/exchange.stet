@@ -20,7 +20,6 @@ internal fn exchange(edit forest: Forest) -> Bool {
 
   before = forest.cost
   while sweep(edit forest) {
-    invariant has_saved(old forest, forest, forest.cost < before)
     decreases forest.cost
 
     proof shapes.cost_fits(forest.shape, 0, 0)
@@ -151,9 +150,6 @@ fn offers_to(forest: Forest) -> List<Offer> {
   site = forest.site
   var offers = List<Offer>()
   for node, load in site.loads {
-    invariant every offer in offers { is_offer(shape, offer) }
-    invariant every done in 0..node { has_offers(shape, offers, done, site.neighbors[done]) }
-
     if forest.members[node].is_attached or load > site.capacity { continue }
     price = site.price(load)
     for at, up in site.neighbors[node] {

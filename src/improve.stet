@@ -31,7 +31,6 @@ internal fn improve(edit forest: Forest) {
   claim exchange.has_none_left(forest.shape)
 
   loop {
-    invariant has_saved(old forest, forest, forest.cost < old forest.cost)
     decreases forest.cost
 
     proof shapes.cost_fits(forest.shape, 0, 0)

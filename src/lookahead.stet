@@ -50,8 +50,6 @@ fn outline(forest: Forest) -> List<Fork> {
     invariant is_plan(forest.shape, plan) and every node in layer { forest.shape.has(node) }
 
     for node in replace(edit layer, []) {
-      invariant is_plan(forest.shape, plan) and every next in layer { forest.shape.has(next) }
-
       is_open = depth < site.deepest and sockets_onward(forest, node) > 0
       onward = if is_open { ways_on(forest, node, edit is_listed) } else { [] }
       layer.extend(onward.map(down => down.node))
@@ -95,7 +93,6 @@ fn keep_the_fullest(forest: Forest, edit plan: [Fork]) {
   // How many nodes each one would bring, with itself. Its parent takes them over when it's reached.
   var counts = List.filled(forest.members.size, 0)
   for at in reverse 0..plan.size {
-    invariant is_plan(forest.shape, plan) and counts.size == forest.members.size
     invariant counts.sum() <= plan.size - at and every count in counts { count >= 0 }
 
     node = plan[at].node
@@ -142,8 +139,6 @@ fn give_up_the_rest(edit forest: Forest, plan: [Fork]) -> Size {
     nodes = forest.subtree(node)
     prove pruning.is_whole(forest.shape, nodes)
     pruning.take_apart(edit forest, nodes)
-    prove forest.follows(old forest)
-    prove forest.shape.loose_count() == (old forest).shape.loose_count() + count + nodes.size
     count += nodes.size
   }
 

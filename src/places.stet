@@ -239,7 +239,6 @@ internal fn place_alone(forest: Forest, node: Size, up: Neighbor) -> Place {
   claim shape.is_alone(node) and is_place(shape, node, result)
   claim result.node == node and result.up == up
 
-  proof alone_has_a_way_in(shape, node, up)
   piece = Piece { top: node, load: forest.members[node].load, handles: [] }
   var known = UpstreamCosts()
   place_by(forest, piece, Handle { node, height: 0, turning_cost: 0 }, up, edit known)

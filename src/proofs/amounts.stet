@@ -268,17 +268,11 @@ pub proof fn more_load_costs_no_less(shape: Shape, node: Int, extra: Int) {
   decreases shape.level(node)
 
   if shape.is_root(node) { return }
-  (site, load, length) = (shape.site, shape.load(node), shape.at(node).length)
-  catalog = site.problem.cables
-  unfold shape.has_room(node, extra)
-  prove load + extra <= site.capacity
-  prove any cable in catalog { site.capacity <= cable.capacity }
+  (catalog, load) = (shape.site.problem.cables, shape.load(node))
+
+  // There's a cable for both loads, and one that can carry the larger can carry the smaller.
   prove cables.choice_for(catalog, load) >= 0 and cables.choice_for(catalog, load + extra) >= 0
   prove cables.price_for(catalog, load) <= cables.price_for(catalog, load + extra)
-  unfold link_cost(site, length, load)
-  unfold link_cost(site, length, load + extra)
-  prove shape.recabling_cost(node, load + extra) >= 0
-  prove shape.has_room(shape.parent(node), extra)
   more_load_costs_no_less(shape, shape.parent(node), extra)
 }
 

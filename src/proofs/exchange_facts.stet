@@ -85,6 +85,4 @@ proof fn no_offer_no_saving(shape: Shape, end: Int, offers: [Offer]) {
   } by {
     shapes.loose_node_is_alone(apart, node)
   }
-
-  unfold is_worth_its_place(shape, end)
 }

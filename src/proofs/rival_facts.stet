@@ -28,13 +28,8 @@ proof fn rival_is_read_off(shape: Shape, rival: Tree) {
     depth_is_level(shape, rival, node)
   }
 
-  prove has_links_of(shape, rival)
   prove every node, slot in rival.uplinks { is_uplink_of(shape, node, slot) } by {
-    if not shape.is_root(node) {
-      load_in_tree(shape, rival, node, shape.size())
-      unfold shape.load(node)
-      unfold link_cost(shape.site, shape.at(node).length, shape.load(node))
-    }
+    if not shape.is_root(node) { load_in_tree(shape, rival, node, shape.size()) }
   }
 
   costs = range_list(0, shape.size())
@@ -52,10 +47,7 @@ proof fn rival_keeps_limits(shape: Shape, rival: Tree, node: Int) {
     shape.level(node) <= site.deepest and shape.load(node) <= site.capacity
   }
 
-  unfold stands_for(site.problem, site.loads, site.sockets, site.capacity, site.deepest)
   node_in_tree(shape, rival, node)
-  shapes.level_is_small(shape, node)
-  prove is_uplink_of(shape, node, rival.uplinks[node])
 }
 
 // If a tree with one more node keeps the limits, that node had a place.
@@ -70,8 +62,6 @@ proof fn added_node_had_a_place(shape: Shape, rival: Tree, node: Int, up: Neighb
 
   rival_keeps_limits(after, rival, node)
   rival_keeps_limits(after, rival, up.node)
-  prove shape.free_sockets(node) > 0 and shape.free_sockets(up.node) > 0
-  prove after.level(node) == shape.level(up.node) + 1
   prove every above in 0..shape.size() {
     if shape.is_under(up.node, above) and above != shape.site.hub {
       shape.load(above) + shape.load(node) <= shape.site.capacity
@@ -79,16 +69,12 @@ proof fn added_node_had_a_place(shape: Shape, rival: Tree, node: Int, up: Neighb
   } by {
     rival_keeps_limits(after, rival, above)
   }
-
-  prove shape.has_room(up.node, shape.load(node))
 }
 
 // The link by which a rival adds its node is one of that node's neighbors.
 proof fn link_is_listed(site: Site, node: Int, parent: Int, link: Int) {
   require 0 <= link < site.problem.links.size, rules.joins(site.problem.links[link], node, parent)
   claim has_link(site.neighbors, node, parent, link)
-
-  unfold has_every_link(site.problem, site.neighbors)
 }
 
 proof fn rival_has_parents(
@@ -135,6 +121,7 @@ proof fn rival_costs_no_less(shape: Shape, tree: Tree, rival: Tree, dropped: Int
   prove up.node != dropped and shape.is_attached(up.node)
   prove apart.is_attached(up.node) and apart.can_link(added, up.node, up.link, up.length)
 
+  // The rival is the shape with this one link added, which the search tried and found no cheaper.
   after = apart.link(added, up.node, up.link, up.length)
   rival_has_parents(shape, tree, rival, dropped, added, up)
   rival_is_read_off(after, rival)

@@ -175,6 +175,5 @@ proof fn tree_keeps_every_rule(shape: Shape, tree: Tree) {
       and not rules.could_attach(problem, tree, link.b, link.a)
   } by {
     stuck_node_cannot_attach(shape, tree, link.a, link.b, at)
-    stuck_node_cannot_attach(shape, tree, link.b, link.a, at)
   }
 }
