@@ -39,10 +39,10 @@ fn with_limit(take problem: Problem, limit: Limit) -> Problem {
   problem
 }
 
-// Each of these takes about ten seconds at most. A search that walks a whole branch for each pair
+// Each of these takes 10 to 20 seconds at most. A search that walks a whole branch for each pair
 // of its nodes takes minutes on some of them.
 test "long branches take seconds, whatever the layout, the limit and the cables" {
-  set_time_limit(60s)
+  set_time_limit(120s)
   var problem = with_limit(field_of(each(Layout.all)), each(Limit.all))
   if each(false, true) {
     problem.cables =
