@@ -152,22 +152,22 @@ fn follow(edit forest: Forest, plan: [Fork]) -> Size {
   claim terminates
   claim has_attached(old forest, forest, result)
 
-  var count = 0
+  var attached = List<Size>()
   for fork in plan {
-    invariant has_attached(old forest, forest, count) and count >= 0
+    invariant has_attached(old forest, forest, attached.size)
 
     for down in fork.onward {
-      invariant has_attached(old forest, forest, count) and count >= 0
+      invariant has_attached(old forest, forest, attached.size)
 
       if not places.fits_alone(forest, down.node, fork.node) { continue }
       back = Neighbor { ..down, node: fork.node }
       proof places.alone_has_a_way_in(forest.shape, down.node, back)
       trade.attach(edit forest, down.node, back)
-      count += 1
+      attached.push(down.node)
     }
   }
 
-  count
+  attached.size
 }
 
 spec fn is_plan(shape: Shape, plan: [Fork]) -> Bool {
