@@ -79,8 +79,8 @@ The time grows with the number of nodes times the size of the branches, and with
 |-|-:|-:|
 | Branches of 10 | 0.02 s | under 1 s |
 | Branches of 100 | 0.1 s | 2.5 s |
-| Few nodes can reach the hub, and the limits are tight | 0.1 to 0.4 s | 7 to 50 s |
-| Chains that are hundreds of links deep | up to 10 s | about 10 minutes, by estimate |
+| Few nodes can reach the hub, and the limits are tight | 0.1 to 0.4 s | 10 to 70 s |
+| Chains that are hundreds of links deep | up to 15 s | about 10 minutes, by estimate |
 
 ## What's proved and tested
 **Proved, for every problem.** The claims are on `connect` in branchtree.stet, their terms are in src/rules.stet, and proved.stet shows that those give one path and overload nothing.
@@ -99,7 +99,7 @@ The time grows with the number of nodes times the size of the branches, and with
 - They don't say how long a call takes, or that there's enough memory. The search's one recursion is at most 33 calls deep, and they assume that the stack has room for that.
 - A problem of 2^32 nodes or more panics.
 - They assume the claims of Stet's own libraries, such as those of its sorts.
-- Apart from those single exchanges, they don't say that the tree is cheap, or that it has nearly as many nodes as it could. A tree of one node meets them, if that node takes the hub's only socket and has no other.
+- Apart from those single exchanges, they don't say that the tree is cheap, or that it has nearly as many nodes as it could. A tree of one node meets them, if that node is the cheapest to take the hub's only socket, and has no other.
 
 `stet add` proves the package's guards again, which takes about a minute the first time. It still counts the package's calls of `panic` and its loops, since it doesn't read the claims that rule those out.
 
