@@ -9,19 +9,27 @@ None.
 4. No node goes missing: each is either connected or listed as unattached.
 5. The cost that I'm quoted is the cost of the links and cables that I'm given.
 6. No tree over the same nodes costs less than the lower bound.
-7. No node is left out if one of its links could attach it to the tree as it stands.
+7. No node is left out if one of its links could attach it to the tree as it stands, within the limits and without a clash.
 8. I get a tree or a true reason for a refusal, and never a panic or a hang, for any problem of fewer than 2^32 nodes.
-9. No exchange of one end node for one unattached node gives a cheaper tree within the limits, counting every cable that changes size. An end node is a connected node with nothing behind it.
+9. No exchange of one end node for one unattached node gives a cheaper tree within the limits and without a clash, counting every cable that changes size. An end node is a connected node with nothing behind it. Its link is gone, so a clash with that doesn't count.
+10. No tree uses both links of a clash.
+11. If the tree that I get without listing my clashes has none of them, listing them doesn't give me fewer nodes, or as many at a higher cost.
+12. Two links are listed as crossing exactly when they share a point that isn't an end of both. A link from a node to itself is in no pair.
 
 ## Other rules
 - A link costs its length times its cable's price.
 - The hub has its own limit on links, like any node. A node's link toward the hub takes one of its sockets.
-- The lower bound covers only the connected nodes.
+- The lower bound covers only the connected nodes. It ignores clashes, as it does every limit.
 - More nodes come before a lower cost, and it's their number that counts, not their load. The search needn't find the lightest nodes, so long as README.md gives that limit.
-- A farm that just fits, of any shape, should be connected in full. A full tree needn't always be found, so long as README.md says how often it is.
+- A farm that just fits, of any shape, should be connected in full. A full tree needn't always be found, so long as README.md says how often it is. That goes for a farm with crossings forbidden too, which should cost about as much as one without.
 - Where the offered links are one line from the hub with spurs off it, and only sockets limit the tree, a spur never cuts off a rest of the line that could connect more nodes than the spur does, however many spurs there are. It needn't search every tree.
 - If an exchange would leave the cost as it is, either node may have the place. A cheaper choice that takes several exchanges at once may be missed, so long as README.md says so.
 - Of the adequate cables with the lowest price, a link gets the first in the list.
 - A link from a node to itself is accepted, and never used. Two nodes may have several links between them.
 - If the hub has too few sockets for everyone, it starts from the branches with the most nodes, and of those the shortest. After that, nodes are only given up for a larger number of others, or one for one to lower the cost. More than 64 at a time are only given up for the sake of a socket.
 - A problem is refused as too costly if its longest link, times its highest price, times its number of nodes other than the hub, doesn't fit in an Int. So leave out a link that can't be built, and don't give it a huge length.
+- A clash may name its links in either order, and may be listed more than once. It's refused if it names a link that doesn't exist, or the same link twice, and the reason gives its position.
+- An end of a link is a point, whichever node stands there. So links that only meet where two nodes share a position don't cross, and a link between two such nodes is a single point.
+- A coordinate beyond 1,000,000,000 either way is refused even if its node has no link, and a link from a node to itself is refused if that node has no position.
+- A farm of 200 turbines takes a few seconds at most, including finding its crossings.
+- Programs that use the package build unchanged, even if they match on every reason for a refusal. A problem with no clashes gets the same tree as it did before there were clashes, about as fast.
