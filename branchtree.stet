@@ -8,6 +8,7 @@ must only panic explicitly
 must terminate
 
 import ./src/check
+import ./src/geometry
 import ./src/input
 import ./src/rules
 import ./src/search
@@ -35,6 +36,12 @@ pub data Problem {
   // The most links that may lie between a node and the hub.
   max_depth: Size? = none,
 }
+
+// Two links that can't both be built. They're positions in the list of links, in either order.
+pub data Clash { first: Size, second: Size }
+
+// Where a node stands, in whole units. Each coordinate is from -1,000,000,000 to 1,000,000,000.
+pub data Position { x: Int, y: Int }
 
 // How a node is connected: by a link to its parent, which is one step nearer to the hub.
 pub data Uplink {
@@ -81,6 +88,18 @@ BadProblem is Shown {
   }
 }
 
+// Why no crossings were looked for. `out_of_range` names a node, and `no_position` a link.
+pub type BadLayout = out_of_range(Size) | no_position(Size)
+
+BadLayout is Shown {
+  fn text(self) -> Text {
+    match self {
+      :out_of_range(node) => "node {node} has a coordinate outside -1,000,000,000 to 1,000,000,000"
+      :no_position(link) => "link {link} ends at a node that has no position"
+    }
+  }
+}
+
 // Connects as many nodes to the hub as it finds room for, as cheaply as it can find. It's a
 // heuristic, so a cheaper or a fuller tree may exist. The same problem always gives the same tree.
 pub fn connect(problem: Problem) -> Tree fails BadProblem {
@@ -96,4 +115,11 @@ pub fn connect(problem: Problem) -> Tree fails BadProblem {
   tree = search.find_tree(accepted)
   check.confirm(accepted, tree)
   tree
+}
+
+// The pairs of links that cross, given each node's position. A link is the straight line between its
+// nodes, and two cross if they share any point that isn't an end of both. A link from a node to
+// itself is in no pair. Each pair comes once, with its lower link first, and they're in order.
+pub fn crossings(positions: [Position], links: [Link]) -> List<Clash> fails BadLayout {
+  geometry.crossing_pairs(positions, links)
 }
