@@ -8,6 +8,7 @@ must only panic explicitly
 must terminate
 
 import ./src/check
+import ./src/crossing_rules
 import ./src/geometry
 import ./src/input
 import ./src/rules
@@ -117,9 +118,16 @@ pub fn connect(problem: Problem) -> Tree fails BadProblem {
   tree
 }
 
-// The pairs of links that cross, given each node's position. A link is the straight line between its
-// nodes, and two cross if they share any point that isn't an end of both. A link from a node to
+// The pairs of links that cross, given each node's position. A link is the straight line between
+// its nodes, and two cross if they share any point that isn't an end of both. A link from a node to
 // itself is in no pair. Each pair comes once, with its lower link first, and they're in order.
 pub fn crossings(positions: [Position], links: [Link]) -> List<Clash> fails BadLayout {
+  claim terminates
+  claim never panics
+  claim succeeds == crossing_rules.is_acceptable(positions, links)
+  claim if fails reason { crossing_rules.is_wrong_with(positions, links, reason) }
+  claim if succeeds { crossing_rules.lists_the_crossings(positions, links, result) }
+  claim if succeeds { crossing_rules.is_in_order(result) }
+
   geometry.crossing_pairs(positions, links)
 }

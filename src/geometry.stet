@@ -1,23 +1,33 @@
 // Finds the links that cross. It only multiplies whole numbers, so nothing is rounded.
 
+part proofs/geometry_facts
+
 import ../branchtree { BadLayout, Clash, Link, Position }
+import ./crossing_rules as rules { Meeting }
 
 // Within this, the difference of two products of differences fits in an Int.
 const farthest = 1_000_000_000
 
-type Coordinate = Int where -farthest <= it <= farthest
-data Point { x: Coordinate, y: Coordinate }
-data Segment { from: Point, to: Point }
-
 pub fn crossing_pairs(positions: [Position], links: [Link]) -> List<Clash> fails BadLayout {
+  claim never panics
+  claim terminates
+  claim succeeds == rules.is_acceptable(positions, links)
+  claim if fails reason { rules.is_wrong_with(positions, links, reason) }
+  claim if succeeds {
+    rules.lists_the_crossings(positions, links, result) and rules.is_in_order(result)
+  }
+
   validate(positions, links)
-  points = positions.map(position => Point { x: position.x, y: position.y })
-  segments = links.map(link => Segment { from: points[link.a], to: points[link.b] })
   var pairs = List<Clash>()
-  for first, link in links {
-    if link.a == link.b { continue }
+  for first, p in links {
+    invariant lists_those_before(positions, links, pairs, first, 0)
+
     for second in first + 1..links.size {
-      if cross(segments[first], segments[second]) and links[second].a != links[second].b {
+      invariant lists_those_before(positions, links, pairs, first, second)
+
+      q = links[second]
+      if p.a == p.b or q.a == q.b { continue }
+      if cross(positions[p.a], positions[p.b], positions[q.a], positions[q.b]) {
         pairs.push(Clash { first, second })
       }
     }
@@ -27,6 +37,9 @@ pub fn crossing_pairs(positions: [Position], links: [Link]) -> List<Clash> fails
 }
 
 fn validate(positions: [Position], links: [Link]) fails BadLayout {
+  claim succeeds == rules.is_acceptable(positions, links)
+  claim if fails reason { rules.is_wrong_with(positions, links, reason) }
+
   if positions.find_where(position => not is_in_range(position)) is some(node) {
     fail :out_of_range(node)
   }
@@ -40,30 +53,40 @@ fn is_in_range(position: Position) -> Bool {
   -farthest <= position.x <= farthest and -farthest <= position.y <= farthest
 }
 
-// Whether two segments share a point that isn't an end of both.
-fn cross(p: Segment, q: Segment) -> Bool {
-  // Their lines meet at along_p / whole of the way along p, and at along_q / whole along q.
-  gap = Segment { from: p.from, to: q.from }
-  (whole, along_p, along_q) = (area(p, q), area(gap, q), area(gap, p))
+// Whether the lines from a to b and from c to d share a point that isn't an end of both.
+fn cross(a: Position, b: Position, c: Position, d: Position) -> Bool {
+  proved require are_in_range(a, b, c, d)
+  claim never panics
+  claim result == rules.cross(a, b, c, d)
+
+  // Drawn on, they'd meet at first / whole of the way along one, and second / whole along the
+  // other.
+  (whole, first, second) = (area(a, b, c, d), area(a, c, c, d), area(a, c, a, b))
   if whole != 0 {
-    return is_between(along_p, whole)
-      and is_between(along_q, whole)
-      and (is_inside(along_p, whole) or is_inside(along_q, whole))
+    proof crossing_at_an_angle(a, b, c, d)
+    return is_between(first, whole)
+      and is_between(second, whole)
+      and (is_inside(first, whole) or is_inside(second, whole))
   }
 
   // They're parallel, or one is a single point. So they can only meet if they're on one line.
-  along_p == 0
-    and along_q == 0
-    and (overlap(p.from.x, p.to.x, q.from.x, q.to.x) or overlap(p.from.y, p.to.y, q.from.y, q.to.y))
+  proof crossing_on_one_line(a, b, c, d)
+  first == 0 and second == 0 and (overlap(a.x, b.x, c.x, d.x) or overlap(a.y, b.y, c.y, d.y))
 }
 
-// The signed area of a parallelogram whose sides are like these. It's 0 if they're parallel.
-fn area(p: Segment, q: Segment) -> Int {
-  (p.to.x - p.from.x) * (q.to.y - q.from.y) - (p.to.y - p.from.y) * (q.to.x - q.from.x)
+// The signed area of a parallelogram with sides like a to b and c to d. It's 0 if they're parallel.
+fn area(a: Position, b: Position, c: Position, d: Position) -> Int {
+  proved require are_in_range(a, b, c, d)
+  claim never panics
+  claim result == area_of(a, b, c, d)
+
+  (b.x - a.x) * (d.y - c.y) - (b.y - a.y) * (d.x - c.x)
 }
 
 fn is_between(part: Int, whole: Int) -> Bool { min(0, whole) <= part <= max(0, whole) }
 fn is_inside(part: Int, whole: Int) -> Bool { min(0, whole) < part < max(0, whole) }
 
 // Whether the stretches from a to b and from c to d share a number that isn't an end of both.
-fn overlap(a: Int, b: Int, c: Int, d: Int) -> Bool { min(a, b) < max(c, d) and min(c, d) < max(a, b) }
+fn overlap(a: Int, b: Int, c: Int, d: Int) -> Bool {
+  min(a, b) < max(c, d) and min(c, d) < max(a, b)
+}

@@ -41,8 +41,8 @@ fn with_limit(take problem: Problem, limit: Limit) -> Problem {
 
 // Each of these takes 10 to 20 seconds at most. A search that walks a whole branch for each pair
 // of its nodes takes minutes on some of them. The limit is 3 to 4 times the slowest run, and that's
-// the slowdown that it catches. So a longer limit would weaken the test, and so would smaller fields
-// under the same limit.
+// the slowdown that it catches. So a longer limit would weaken the test, and so would smaller
+// fields under the same limit.
 test "long branches take seconds, whatever the layout, the limit and the cables" {
   set_time_limit(60s)
   var problem = with_limit(field_of(each(Layout.all)), each(Limit.all))
