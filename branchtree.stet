@@ -89,6 +89,18 @@ BadProblem is Shown {
   }
 }
 
+// Why a list of clashes was refused. Each holds the position of the pair that's at fault.
+pub type BadClash = unknown_link(Size) | same_link(Size)
+
+BadClash is Shown {
+  fn text(self) -> Text {
+    match self {
+      :unknown_link(pair) => "clash {pair} names a link that doesn't exist"
+      :same_link(pair) => "clash {pair} names the same link twice"
+    }
+  }
+}
+
 // Why no crossings were looked for. `out_of_range` names a node, and `no_position` a link.
 pub type BadLayout = out_of_range(Size) | no_position(Size)
 
@@ -108,12 +120,35 @@ pub fn connect(problem: Problem) -> Tree fails BadProblem {
   claim never panics except [input.too_many_nodes, "deep recursion"]
   claim succeeds == rules.is_acceptable(problem)
   claim if fails reason { rules.is_wrong_with(problem, reason) }
-  claim if succeeds { rules.keeps_every_rule(problem, result) }
-  claim if succeeds { rules.no_exchange_is_cheaper(problem, result) }
+  claim if succeeds { rules.keeps_every_rule(problem, [], result) }
+  claim if succeeds { rules.no_exchange_is_cheaper(problem, [], result) }
   claim if succeeds { rules.bound_is_unbeaten(problem, result) }
 
   accepted = input.accept(problem)
   tree = search.find_tree(accepted)
+  check.confirm(accepted, tree)
+  tree
+}
+
+// Like connect, but the tree never uses both links of a clash. If connect's tree has no clash,
+// that's the one it returns.
+//
+// The clashes aren't a field of Problem, since connect would then have new reasons to fail, and a
+// program that matches on all the old ones would no longer build.
+pub fn connect_avoiding(problem: Problem, clashes: [Clash]) -> Tree fails BadProblem | BadClash {
+  claim terminates
+  claim never panics except [input.too_many_nodes, "deep recursion"]
+  claim succeeds == (rules.is_acceptable(problem) and rules.are_acceptable(problem, clashes))
+  claim if fails BadProblem(reason) { rules.is_wrong_with(problem, reason) }
+  claim if fails BadClash(reason) { rules.is_wrong_among(problem, clashes, reason) }
+  claim if succeeds { rules.keeps_every_rule(problem, clashes, result) }
+  claim if succeeds { rules.no_exchange_is_cheaper(problem, clashes, result) }
+  claim if succeeds { rules.bound_is_unbeaten(problem, result) }
+  claim if succeeds and rules.avoids(clashes, connect(problem)) { result == connect(problem) }
+
+  accepted = input.accept(problem).with_clashes(clashes)
+  plain = connect(problem)
+  tree = if check.has_no_clash(clashes, plain) { plain } else { search.find_tree(accepted) }
   check.confirm(accepted, tree)
   tree
 }

@@ -1,20 +1,22 @@
 // Tests a finished tree against the rules. It trusts nothing that the search worked out. The search
 // is proved to pass it, so it's there for a build whose search has changed and isn't proved yet.
 
-import ../branchtree { Problem, Tree }
+import ../branchtree { Clash, Problem, Tree }
 import ./cables
 import ./input { Accepted }
 import ./rules
 
 pub fn confirm(accepted: Accepted, tree: Tree) {
-  if not passes(accepted.problem, tree) { panic("branchtree has a bug: its tree breaks a rule") }
+  if not passes(accepted.problem, tree, accepted.clashes) {
+    panic("branchtree has a bug: its tree breaks a rule")
+  }
 }
 
-fn passes(problem: Problem, tree: Tree) -> Bool {
+fn passes(problem: Problem, tree: Tree, clashes: [Clash] = []) -> Bool {
   proved require rules.is_acceptable(problem)
   claim never panics
   claim terminates
-  claim result == rules.keeps_every_rule(problem, tree)
+  claim result == rules.keeps_every_rule(problem, clashes, tree)
 
   has_sound_paths(problem, tree)
     and has_true_loads(problem, tree)
@@ -22,8 +24,9 @@ fn passes(problem: Problem, tree: Tree) -> Bool {
     and fits_limits(problem, tree)
     and has_right_cables(problem, tree)
     and has_true_costs(problem, tree)
+    and has_no_clash(clashes, tree)
     and has_true_unattached(problem, tree)
-    and has_no_room_left(problem, tree)
+    and has_no_room_left(problem, clashes, tree)
 }
 
 fn has_sound_paths(problem: Problem, tree: Tree) -> Bool {
@@ -157,6 +160,40 @@ fn has_true_costs(problem: Problem, tree: Tree) -> Bool {
   i128(tree.cost) == tree.uplinks.sum(slot => i128(slot?.cost else 0))
 }
 
+pub fn has_no_clash(clashes: [Clash], tree: Tree) -> Bool {
+  claim never panics
+  claim terminates
+  claim result == rules.avoids(clashes, tree)
+
+  built = links_of(tree)
+  not clashes.any(clash => built.has(clash.first) and built.has(clash.second))
+}
+
+fn links_of(tree: Tree) -> Set<Size> {
+  claim every link: Size { result.has(link) == rules.is_built(tree, link) }
+
+  var built = Set<Size>()
+  for slot in tree.uplinks {
+    if slot is some(uplink) { built.add(uplink.link) }
+  }
+
+  built
+}
+
+// The links that clash with one in the tree.
+fn ruled_out_by(clashes: [Clash], tree: Tree) -> Set<Size> {
+  claim every link: Size { result.has(link) == rules.is_ruled_out(clashes, tree, link) }
+
+  built = links_of(tree)
+  var ruled_out = Set<Size>()
+  for clash in clashes {
+    if built.has(clash.first) { ruled_out.add(clash.second) }
+    if built.has(clash.second) { ruled_out.add(clash.first) }
+  }
+
+  ruled_out
+}
+
 fn has_true_unattached(problem: Problem, tree: Tree) -> Bool {
   claim result == rules.lists_the_unattached(problem, tree)
 
@@ -168,12 +205,14 @@ fn has_true_unattached(problem: Problem, tree: Tree) -> Bool {
   tree.unattached == missing
 }
 
-fn has_no_room_left(problem: Problem, tree: Tree) -> Bool {
+fn has_no_room_left(problem: Problem, clashes: [Clash], tree: Tree) -> Bool {
   proved require rules.is_acceptable(problem) and rules.hangs_from_hub(problem, tree)
-  claim result == rules.leaves_out_none_that_fits(problem, tree)
+  claim result == rules.leaves_out_none_that_fits(problem, clashes, tree)
 
   used = link_counts(problem, tree)
-  for link in problem.links {
+  ruled_out = ruled_out_by(clashes, tree)
+  for at, link in problem.links {
+    if ruled_out.has(at) { continue }
     if could_attach(problem, tree, used, link.a, link.b)
         or could_attach(problem, tree, used, link.b, link.a) {
       return false

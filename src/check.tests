@@ -1,4 +1,5 @@
 import ../branchtree { Cable, Link, Node, Uplink }
+import ./samples { clashes_of }
 
 // The chain 0 - 1 - 2 meets each limit exactly, and node 3 is left out.
 fn problem() -> Problem {
@@ -101,4 +102,17 @@ test "any one limit is reason enough to leave a node out" {
   }
 
   expect passes(tighter, tree())
+}
+
+test "a clash is caught only if both of its links are built" {
+  expect not passes(problem(), tree(), clashes_of([(1, 2), each((0, 1), (1, 0))]))
+  expect passes(problem(), tree(), clashes_of([(1, 2), (2, 0)]))
+}
+
+test "a clash is reason enough to leave a node out, but only with a link that's built" {
+  expect passes(roomy_problem(), tree(), clashes_of([each((0, 2), (2, 0))]))
+
+  var roomy = roomy_problem()
+  roomy.links.push(Link { a: 0, b: 2, length: 99 })
+  expect not passes(roomy, tree(), clashes_of([(2, 3)]))
 }

@@ -128,7 +128,7 @@ fn cheapest_below(forest: Forest, offers: [Offer], saving: Int) -> Place? {
 
     // The later offers are no cheaper, and more load never makes the way to the hub cheaper.
     if offer.own_cost >= lowest { break }
-    if not places.fits_alone(forest, offer.node, offer.up.node) { continue }
+    if not places.fits_alone(forest, offer.node, offer.up) { continue }
     place = places.place_alone(forest, offer.node, offer.up)
     if place.cost < lowest {
       best = place

@@ -4,6 +4,7 @@
 
 part proofs/forest_facts
 
+import ../branchtree { Link }
 import ./shape as shapes { Shape, link_cost }
 import ./site { Neighbor, Site }
 
@@ -242,6 +243,32 @@ internal fn Forest.free_sockets(self, node: Size) -> Int {
 
   member = @members[node]
   @site.sockets[node] - member.children.size - Int(member.up is not none)
+}
+
+// A node whose link to its parent clashes with this link, if there is one.
+internal fn Forest.clashing_node(self, link: Size) -> Size? {
+  proved require @is_sound() and link < @site.links.size
+  claim never panics
+  claim terminates
+  claim (result is none) == @shape.is_clear(link)
+  claim if result is some(node) { @shape.rules_out(node, link) }
+
+  for other in @site.clashing[link] {
+    Link { a, b, .. } = @site.links[other]
+    if @members[a].up?.link == other { return a }
+    if @members[b].up?.link == other { return b }
+  }
+
+  none
+}
+
+internal fn Forest.is_clear(self, link: Size) -> Bool {
+  proved require @is_sound() and link < @site.links.size
+  claim never panics
+  claim terminates
+  claim result == @shape.is_clear(link)
+
+  @clashing_node(link) is none
 }
 
 // What it costs to change the load on a link, by the change of cable that it calls for.

@@ -94,13 +94,15 @@ internal fn roomiest_link(forest: Forest, node: Size) -> Neighbor? {
   piece = places.piece_at(forest, node)
   handle = try piece.handles.first()
   prove places.is_handle(shape, node, handle) and handle.node == node and handle.height == 0
-  fitting = forest.site.neighbors[node].filter(up => places.fits(forest, piece, handle, up.node))
+  fitting = forest.site.neighbors[node].filter(up => places.fits(forest, piece, handle, up))
   prove every up in fitting {
-    places.is_link(shape, node, up) and shape.has_place(up.node, piece.load, 0)
+    places.is_link(shape, node, up)
+      and shape.has_place(up.node, piece.load, 0)
+      and shape.is_clear(up.link)
   }
 
   prove every up in forest.site.neighbors[node] {
-    if shape.has_place(up.node, piece.load, 0) { fitting.has(up) }
+    if shape.has_place(up.node, piece.load, 0) and shape.is_clear(up.link) { fitting.has(up) }
   }
 
   roomiest =
@@ -136,7 +138,7 @@ pub spec fn are_stuck(shape: Shape, neighbors: [Neighbor]) -> Bool {
 pub spec fn is_stuck(shape: Shape, node: Int) -> Bool {
   opaque
 
-  not shape.has(node)
-    or shape.free_sockets(node) <= 0
-    or every up in shape.site.neighbors[node] { not shape.has_place(up.node, shape.load(node), 0) }
+  not shape.has(node) or shape.free_sockets(node) <= 0 or every up in shape.site.neighbors[node] {
+    not (shape.has_place(up.node, shape.load(node), 0) and shape.is_clear(up.link))
+  }
 }

@@ -1,18 +1,38 @@
 // Refuses the problems that the rest of the package can't work on.
 
-import ../branchtree { BadProblem, Problem }
+import ../branchtree { BadClash, BadProblem, Clash, Problem }
 import ./rules
 
 // A problem in which every position is in range, and no tree's load or cost overflows.
-pub type Accepted { pub readonly problem: read Problem }
+pub type Accepted { pub readonly problem: read Problem, pub readonly clashes: [Clash] }
   claim rules.is_acceptable(@problem) and @problem.nodes.size < rules.node_limit
+  claim rules.are_acceptable(@problem, @clashes)
 
 pub fn accept(problem: Problem) -> Accepted fails BadProblem {
-  claim if succeeds { identical(result.problem, problem) }
+  claim if succeeds {
+    identical(result.problem, problem) and result.clashes.is_empty()
+  }
 
   validate(problem)
   if problem.nodes.size >= rules.node_limit { too_many_nodes(problem) }
-  Accepted { problem }
+  Accepted { problem, clashes: [] }
+}
+
+pub fn Accepted.with_clashes(self, clashes: [Clash]) -> Accepted fails BadClash {
+  claim never panics
+  claim terminates
+  claim succeeds == rules.are_acceptable(@problem, clashes)
+  claim if fails reason { rules.is_wrong_among(@problem, clashes, reason) }
+  claim if succeeds {
+    identical(result.problem, @problem) and identical(result.clashes, clashes)
+  }
+
+  for at, clash in clashes {
+    if max(clash.first, clash.second) >= @problem.links.size { fail :unknown_link(at) }
+    if clash.first == clash.second { fail :same_link(at) }
+  }
+
+  Accepted { problem: @problem, clashes }
 }
 
 // This is the one panic that connect's claims allow. So many nodes would take hundreds of gigabytes

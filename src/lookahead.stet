@@ -1,6 +1,6 @@
 // Gives each node's sockets to the links that lead to the most nodes, however far ahead those are.
-// If the offered links have no cycle, and no load limit binds, no tree has more nodes than this
-// one.
+// If the offered links have no cycle, and no load limit or clash binds, no tree has more nodes than
+// this one.
 
 import ./forest { Forest }
 import ./places
@@ -159,8 +159,8 @@ fn follow(edit forest: Forest, plan: [Fork]) -> Size {
     for down in fork.onward {
       invariant has_attached(old forest, forest, attached.size)
 
-      if not places.fits_alone(forest, down.node, fork.node) { continue }
       back = Neighbor { ..down, node: fork.node }
+      if not places.fits_alone(forest, down.node, back) { continue }
       proof places.alone_has_a_way_in(forest.shape, down.node, back)
       trade.attach(edit forest, down.node, back)
       attached.push(down.node)

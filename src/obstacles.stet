@@ -5,7 +5,7 @@ import ./places { Handle, Piece, Place, is_piece }
 import ./shape as shapes { Shape }
 import ./site { Neighbor }
 
-// A link from a piece to the tree that a limit rules out.
+// A link from a piece to the tree that a limit or a clash rules out.
 pub data Blocked { handle: Handle, up: Neighbor }
 
 // A blocked link, and a node at or above its far end, whose subtree could take the piece along.
@@ -26,7 +26,7 @@ internal fn blocked_links(forest: Forest, piece: Piece, budget: Int) -> List<Blo
     for up in forest.site.neighbors[handle.node] {
       proof places.own_cost_fits(shape, piece, handle, up)
       if handle.turning_cost + up.length * price > budget { break }
-      if forest.members[up.node].is_attached and not places.fits(forest, piece, handle, up.node) {
+      if forest.members[up.node].is_attached and not places.fits(forest, piece, handle, up) {
         blocked.push(Blocked { handle, up })
       }
     }
@@ -35,8 +35,8 @@ internal fn blocked_links(forest: Forest, piece: Piece, budget: Int) -> List<Blo
   blocked
 }
 
-// The nodes whose subtrees hold a socket or a share of a branch that one of the links needs. The
-// lightest come first, as they're the easiest to put elsewhere.
+// The nodes whose subtrees hold a socket or a share of a branch that one of the links needs, or
+// whose own links clash with one. The lightest come first, as they're the easiest to put elsewhere.
 internal fn in_the_way_of(forest: Forest, piece: Piece, links: [Blocked]) -> List<Size> {
   spec shape = forest.shape
   proved require forest.is_sound() and is_piece(shape, piece) and lead_from(shape, piece, links)
@@ -57,7 +57,7 @@ internal fn in_the_way_of(forest: Forest, piece: Piece, links: [Blocked]) -> Lis
     if not places.is_near_enough(forest, link.handle, parent) { continue }
     if forest.free_sockets(parent) <= 0 {
       full_parents.add(parent)
-    } else {
+    } else if piece.load > places.spare_load(forest, parent) {
       full_branches.get_or_insert(forest.members[parent].top, []).push(parent)
     }
   }
@@ -81,11 +81,30 @@ internal fn in_the_way_of(forest: Forest, piece: Piece, links: [Blocked]) -> Lis
   proof shapes.load_fits(shape, piece.top)
   var heavy_enough =
     found.filter(node => forest.members[node].load >= piece.load - places.spare_load(forest, node))
+  heavy_enough.extend(clashing_nodes(forest, piece, links))
   prove every node in heavy_enough { is_in_tree(shape, node) }
   heavy_enough.sort_by(node => (forest.members[node].load, node))
   prove every node in heavy_enough { is_in_tree(shape, node) }
   heavy_enough.dedup()
   heavy_enough
+}
+
+// For each link that only a clash rules out, a node whose own link it clashes with.
+fn clashing_nodes(forest: Forest, piece: Piece, links: [Blocked]) -> List<Size> {
+  spec shape = forest.shape
+  proved require forest.is_sound() and lead_from(shape, piece, links)
+  claim never panics
+  claim terminates
+  claim every node in result { is_in_tree(shape, node) }
+
+  var found = List<Size>()
+  for link in links {
+    if not places.can_take(forest, piece, link.handle, link.up.node) { continue }
+    node = forest.clashing_node(link.up.link) else continue
+    if forest.members[node].is_attached { found.push(node) }
+  }
+
+  found
 }
 
 // The links that all of these nodes share on their way to the hub, each named by its lower end.
@@ -125,6 +144,7 @@ internal fn rides_for(forest: Forest, piece: Piece, links: [Blocked]) -> List<Ri
 
   var rides = List<Ride>(), climbed = Set<Size>()
   for link in links {
+    if not forest.is_clear(link.up.link) { continue }
     var carrier = link.up.node
     while not climbed.has(carrier) and forest.members[carrier].up is some(up) {
       invariant are_rides(shape, piece.top, rides)
@@ -162,7 +182,7 @@ internal fn cheapest_freed(forest: Forest, piece: Piece, links: [Blocked]) -> Pl
 
   var best: Place? = none, known = places.UpstreamCosts()
   for link in links {
-    if not places.fits(forest, piece, link.handle, link.up.node) { continue }
+    if not places.fits(forest, piece, link.handle, link.up) { continue }
     place = places.place_by(forest, piece, link.handle, link.up, edit known)
     if best is some(other) and other.cost <= place.cost { continue }
     best = place
@@ -189,6 +209,7 @@ pub spec fn are_rides(shape: Shape, top: Int, rides: [Ride]) -> Bool {
 pub spec fn can_ride(shape: Shape, top: Int, link: Blocked, carrier: Int) -> Bool {
   places.is_handle(shape, top, link.handle)
     and places.is_link(shape, link.handle.node, link.up)
+    and shape.is_clear(link.up.link)
     and is_in_tree(shape, carrier)
     and shape.is_under(link.up.node, carrier)
     and shape.load(carrier) + shape.load(top) <= shape.site.capacity

@@ -183,7 +183,7 @@ internal fn cheapest_place(forest: Forest, piece: Piece, budget: Int) -> Place? 
 
       // The later links are no shorter, and more load never makes the way to the hub cheaper.
       if handle.turning_cost + up.length * price > most { break }
-      if not fits(forest, piece, handle, up.node) { continue }
+      if not fits(forest, piece, handle, up) { continue }
 
       place = place_by(forest, piece, handle, up, edit known)
       if place.cost <= most {
@@ -210,6 +210,7 @@ internal fn place_by(
     and is_handle(shape, piece.top, handle)
   proved require is_link(shape, handle.node, up)
     and shape.has_place(up.node, piece.load, handle.height)
+    and shape.is_clear(up.link)
   proved require are_true(shape, piece.load, known)
   claim never panics
   claim terminates
@@ -233,7 +234,7 @@ internal fn place_by(
 internal fn place_alone(forest: Forest, node: Size, up: Neighbor) -> Place {
   spec shape = forest.shape
   proved require forest.is_sound() and shape.is_settled() and is_link(shape, node, up)
-  proved require has_place_alone(shape, node, up.node)
+  proved require has_place_alone(shape, node, up)
   claim never panics
   claim terminates
   claim shape.is_alone(node) and is_place(shape, node, result)
@@ -244,8 +245,20 @@ internal fn place_alone(forest: Forest, node: Size, up: Neighbor) -> Place {
   place_by(forest, piece, Handle { node, height: 0, turning_cost: 0 }, up, edit known)
 }
 
-// Whether a piece can hang from this parent with every limit kept.
-internal fn fits(forest: Forest, piece: Piece, handle: Handle, parent: Size) -> Bool {
+// Whether a piece can hang by this link with every limit kept, and without a clash.
+internal fn fits(forest: Forest, piece: Piece, handle: Handle, up: Neighbor) -> Bool {
+  spec shape = forest.shape
+  proved require forest.is_sound() and is_link(shape, handle.node, up)
+  proved require is_handle(shape, piece.top, handle)
+  claim never panics
+  claim terminates
+  claim result == (shape.has_place(up.node, piece.load, handle.height) and shape.is_clear(up.link))
+
+  can_take(forest, piece, handle, up.node) and forest.is_clear(up.link)
+}
+
+// Whether a parent has the depth, the socket and the spare load that a piece needs.
+internal fn can_take(forest: Forest, piece: Piece, handle: Handle, parent: Size) -> Bool {
   proved require forest.is_sound()
     and forest.shape.has(parent)
     and is_handle(forest.shape, piece.top, handle)
@@ -257,17 +270,19 @@ internal fn fits(forest: Forest, piece: Piece, handle: Handle, parent: Size) -> 
     and piece.load <= spare_load(forest, parent)
 }
 
-// Whether a node is loose and can hang from this parent. It needs no Piece, so it's quick.
-internal fn fits_alone(forest: Forest, node: Size, parent: Size) -> Bool {
+// Whether a node is loose and can hang by this link. It needs no Piece, so it's quick.
+internal fn fits_alone(forest: Forest, node: Size, up: Neighbor) -> Bool {
   spec shape = forest.shape
-  proved require forest.is_sound() and shape.is_tidy() and shape.has(node) and shape.has(parent)
+  proved require forest.is_sound() and shape.is_tidy() and is_link(shape, node, up)
   claim never panics
-  claim result == has_place_alone(shape, node, parent)
+  claim terminates
+  claim result == has_place_alone(shape, node, up)
 
   if forest.members[node].is_attached or forest.free_sockets(node) <= 0 { return false }
-  is_near_enough(forest, Handle { node, height: 0, turning_cost: 0 }, parent)
-    and forest.free_sockets(parent) > 0
-    and forest.members[node].load <= spare_load(forest, parent)
+  is_near_enough(forest, Handle { node, height: 0, turning_cost: 0 }, up.node)
+    and forest.free_sockets(up.node) > 0
+    and forest.members[node].load <= spare_load(forest, up.node)
+    and forest.is_clear(up.link)
 }
 
 // Whether the parent is attached, at a depth that leaves room for the whole piece.

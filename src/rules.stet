@@ -1,7 +1,7 @@
 // Which problems are refused, and what a tree promises, in terms that only proofs use. input.stet
 // and check.stet are the code that tests for them.
 
-import ../branchtree { BadProblem, Link, Problem, Tree, Uplink }
+import ../branchtree { BadClash, BadProblem, Clash, Link, Problem, Tree, Uplink }
 import ./cables { is_cheapest_adequate }
 
 // A problem has to have fewer nodes than this, which is the most that graph's UnionFind can hold.
@@ -42,6 +42,24 @@ spec fn is_too_costly(problem: Problem) -> Bool {
   }
 }
 
+pub spec fn are_acceptable(problem: Problem, clashes: [Clash]) -> Bool {
+  every clash in clashes {
+    not has_unknown_link(problem, clash) and clash.first != clash.second
+  }
+}
+
+// Whether a reason for refusing the clashes is true of them.
+pub spec fn is_wrong_among(problem: Problem, clashes: [Clash], reason: BadClash) -> Bool {
+  match reason {
+    :unknown_link(at) => at < clashes.size and has_unknown_link(problem, clashes[at])
+    :same_link(at) => at < clashes.size and clashes[at].first == clashes[at].second
+  }
+}
+
+spec fn has_unknown_link(problem: Problem, clash: Clash) -> Bool {
+  clash.first >= problem.links.size or clash.second >= problem.links.size
+}
+
 // The total load of the first `count` nodes, without the hub's.
 pub spec fn load_of_first(problem: Problem, count: Int) -> Int {
   range_list(0, count).sum(node => {
@@ -49,10 +67,11 @@ pub spec fn load_of_first(problem: Problem, count: Int) -> Int {
   })
 }
 
-pub spec fn keeps_every_rule(problem: Problem, tree: Tree) -> Bool {
+pub spec fn keeps_every_rule(problem: Problem, clashes: [Clash], tree: Tree) -> Bool {
   could_be_built(problem, tree)
+    and avoids(clashes, tree)
     and lists_the_unattached(problem, tree)
-    and leaves_out_none_that_fits(problem, tree)
+    and leaves_out_none_that_fits(problem, clashes, tree)
 }
 
 // Whether this is a tree that keeps every limit, with its true loads, cables and cost.
@@ -122,16 +141,42 @@ pub spec fn costs_add_up(problem: Problem, tree: Tree) -> Bool {
   }
 }
 
+pub spec fn avoids(clashes: [Clash], tree: Tree) -> Bool {
+  every clash in clashes {
+    not (is_built(tree, clash.first) and is_built(tree, clash.second))
+  }
+}
+
+pub spec fn is_built(tree: Tree, link: Int) -> Bool {
+  any slot in tree.uplinks { slot is some(uplink) and uplink.link == link }
+}
+
+// Whether two links are listed as a clash, in either order.
+pub spec fn is_clash(clashes: [Clash], a: Int, b: Int) -> Bool {
+  any clash in clashes {
+    (clash.first == a and clash.second == b) or (clash.first == b and clash.second == a)
+  }
+}
+
+// Whether a link clashes with one that's in the tree.
+pub spec fn is_ruled_out(clashes: [Clash], tree: Tree, link: Int) -> Bool {
+  any clash in clashes {
+    (clash.first == link and is_built(tree, clash.second))
+      or (clash.second == link and is_built(tree, clash.first))
+  }
+}
+
 pub spec fn lists_the_unattached(problem: Problem, tree: Tree) -> Bool {
   tree.unattached == range_list(0, tree.uplinks.size)
     .filter(node => node != problem.hub and uplink_of(tree, node) is none)
 }
 
 // No link would attach another node to the tree as it stands.
-pub spec fn leaves_out_none_that_fits(problem: Problem, tree: Tree) -> Bool {
-  every link in problem.links {
-    not could_attach(problem, tree, link.a, link.b)
-      and not could_attach(problem, tree, link.b, link.a)
+pub spec fn leaves_out_none_that_fits(problem: Problem, clashes: [Clash], tree: Tree) -> Bool {
+  every at, link in problem.links {
+    if could_attach(problem, tree, link.a, link.b) or could_attach(problem, tree, link.b, link.a) {
+      is_ruled_out(clashes, tree, at)
+    }
   }
 }
 
@@ -147,9 +192,11 @@ pub spec fn could_attach(problem: Problem, tree: Tree, node: Int, parent: Int) -
     and any cable in problem.cables { load <= cable.capacity }
 }
 
-pub spec fn no_exchange_is_cheaper(problem: Problem, tree: Tree) -> Bool {
+pub spec fn no_exchange_is_cheaper(problem: Problem, clashes: [Clash], tree: Tree) -> Bool {
   every rival: Tree, dropped: Int, added: Int {
-    if could_be_built(problem, rival) and is_exchange(tree, rival, dropped, added) {
+    if could_be_built(problem, rival)
+        and avoids(clashes, rival)
+        and is_exchange(tree, rival, dropped, added) {
       tree.cost <= rival.cost
     }
   }

@@ -1,7 +1,7 @@
 // Small problems for tests. Their numbers are small, so that limits bind and costs tie.
 
 import random
-import ../branchtree { Cable, Link, Node, Problem }
+import ../branchtree { Cable, Clash, Link, Node, Problem }
 import ./forest { Forest }
 import ./site { Site }
 
@@ -33,6 +33,22 @@ pub fn small_problem(seed: u64, most_nodes: Size) -> Problem {
     max_branch_load: if rng.below(2) == 0 { rng.below(2 * count) } else { none },
     max_depth: if rng.below(2) == 0 { rng.below(5) } else { none },
   }
+}
+
+// From no clashes up to about two for each link. They come in either order, and may be repeated.
+pub fn drawn_clashes(seed: u64, problem: Problem) -> List<Clash> {
+  var rng = random.stream(seed, 1), clashes = List<Clash>()
+  count = problem.links.size
+  for _ in 0..rng.below(2 * count) {
+    (first, second) = (rng.below(count), rng.below(count))
+    if first != second { clashes.push(Clash { first, second }) }
+  }
+
+  clashes
+}
+
+pub fn clashes_of(pairs: [(Int, Int)]) -> List<Clash> {
+  pairs.map(((first, second)) => Clash { first, second })
 }
 
 // A hub at position 0, and nodes with a load of 1. Each link is (a, b, length). The only cable can

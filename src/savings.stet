@@ -31,7 +31,8 @@ internal fn build_star(edit forest: Forest) {
     invariant every other in node..forest.shape.size() { forest.shape.root(other) == other }
 
     if forest.free_sockets(node) == 0 or forest.site.loads[node] > forest.site.capacity { continue }
-    if forest.site.neighbors[node].first_where(up => up.node == hub) is some(up) {
+    if forest.site.neighbors[node].first_where(up => up.node == hub and forest.is_clear(up.link))
+        is some(up) {
       proof spoke_keeps_limits(forest.shape, node, up)
       forest.hang(node, up)
     }

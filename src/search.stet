@@ -26,12 +26,12 @@ import ./trade
 pub fn find_tree(accepted: Accepted) -> Tree {
   claim never panics except ["deep recursion"]
   claim terminates
-  claim rules.keeps_every_rule(accepted.problem, result)
+  claim rules.keeps_every_rule(accepted.problem, accepted.clashes, result)
     and rules.bound_is_unbeaten(accepted.problem, result)
-  claim rules.no_exchange_is_cheaper(accepted.problem, result)
+  claim rules.no_exchange_is_cheaper(accepted.problem, accepted.clashes, result)
 
   problem = accepted.problem
-  var forest = Forest(Site(problem))
+  var forest = Forest(Site(problem, accepted.clashes))
   savings.build_star(edit forest)
 
   // A node with no link to the hub has the most to save, so it's placed before any merge.
@@ -67,8 +67,9 @@ fn tree_of(problem: Problem, forest: Forest) -> Tree {
   proved require identical(forest.site.problem, problem) and problem.nodes.size < rules.node_limit
   claim never panics
   claim terminates
-  claim rules.keeps_every_rule(problem, result) and rules.bound_is_unbeaten(problem, result)
-  claim rules.no_exchange_is_cheaper(problem, result)
+  claim rules.keeps_every_rule(problem, forest.site.clashes, result)
+    and rules.bound_is_unbeaten(problem, result)
+  claim rules.no_exchange_is_cheaper(problem, forest.site.clashes, result)
 
   var uplinks = List<Uplink?>(), unattached = List<Size>()
   for node, member in forest.members {

@@ -1,7 +1,12 @@
 // What a forest is, in terms that only proofs use: each node's link to its parent, and nothing
 // else. Loads, costs and the rest are defined from those, and Forest is proved to agree with them.
 
-part proofs/ancestry, proofs/amounts, proofs/turning, proofs/listing, proofs/progress
+part proofs/ancestry
+part proofs/amounts
+part proofs/turning
+part proofs/listing
+part proofs/progress
+part proofs/clashing
 
 import ./cables
 import ./rules
@@ -248,11 +253,30 @@ pub spec fn Shape.has_room(self, node: Int, extra: Int) -> Bool {
   }
 }
 
-// No attached node is too deep, and no node has too many links. The hub may, while branches merge.
+// Whether a link clashes with none that's in use, even in a loose piece.
+pub spec fn Shape.is_clear(self, link: Int) -> Bool {
+  opaque
+
+  every node in 0..@size() { not @rules_out(node, link) }
+}
+
+// Whether a link clashes with the one from this node to its parent.
+pub spec fn Shape.rules_out(self, node: Int, link: Int) -> Bool {
+  not @is_root(node) and rules.is_clash(@site.clashes, link, @at(node).link)
+}
+
+pub spec fn Shape.has_no_clash(self) -> Bool {
+  opaque
+
+  every node in 0..@size() { @is_root(node) or @is_clear(@at(node).link) }
+}
+
+// No two links clash, no attached node is too deep, and no node has too many links. The hub may,
+// while branches merge.
 pub spec fn Shape.is_within_limits(self) -> Bool {
   opaque
 
-  every node in 0..@size() {
+  @has_no_clash() and every node in 0..@size() {
     (if @is_attached(node) { @level(node) <= @site.deepest })
       and (node == @site.hub or @free_sockets(node) >= 0)
   }

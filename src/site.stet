@@ -2,7 +2,7 @@
 
 part proofs/site_facts
 
-import ../branchtree { Cable, Problem }
+import ../branchtree { Cable, Clash, Link, Problem }
 import ./cables
 import ./rules
 
@@ -15,12 +15,16 @@ pub type Site {
   pub readonly sockets: List<Int>,
   // Each node's links, shortest first.
   pub readonly neighbors: List<List<Neighbor>>,
+  pub readonly links: List<Link>,
+  // For each link, those that it can't be built with.
+  pub readonly clashing: List<List<Size>>,
   // The most that a branch can carry, given both its limit and the largest cable.
   pub readonly capacity: Int,
   pub readonly deepest: Int,
   // The cables that are the cheapest for some load, smallest first.
   useful_cables: List<Cable>,
   pub readonly problem: ProofOnly<Problem>,
+  pub readonly clashes: ProofOnly<List<Clash>>,
 }
   claim @hub < @loads.size and @sockets.size == @loads.size and @neighbors.size == @loads.size
   claim @capacity >= 0 and @deepest >= 0
@@ -32,12 +36,14 @@ pub type Site {
   claim stands_for(@problem, @loads, @sockets, @capacity, @deepest)
   claim has_every_link(@problem, @neighbors)
   claim are_the_useful(@problem.cables, @useful_cables)
+  claim identical(@links, @problem.links) and rules.are_acceptable(@problem, @clashes)
+  claim @clashing.size == @links.size and has_every_clash(@clashes, @clashing)
 
-internal fn Site.new(problem: Problem) -> Site {
-  proved require rules.is_acceptable(problem)
+internal fn Site.new(problem: Problem, clashes: [Clash] = []) -> Site {
+  proved require rules.is_acceptable(problem) and rules.are_acceptable(problem, clashes)
   claim never panics
   claim terminates
-  claim identical(result.problem, problem)
+  claim identical(result.problem, problem) and identical(result.clashes[..], clashes)
 
   unlimited = Int.max_value()
   largest = problem.cables.map(cable => cable.capacity).max() else panic("there is a cable")
@@ -46,10 +52,13 @@ internal fn Site.new(problem: Problem) -> Site {
     loads: problem.nodes.map(node => Int(node.load)),
     sockets: problem.nodes.map(node => node.max_links else unlimited),
     neighbors: neighbors_of_each(problem),
+    links: problem.links,
+    clashing: clashing_with_each(problem, clashes),
     capacity: min(largest, problem.max_branch_load else unlimited),
     deepest: problem.max_depth else unlimited,
     useful_cables: useful_among(problem.cables),
     problem: proof_only(problem),
+    clashes: proof_only(clashes),
   }
 }
 
@@ -93,6 +102,30 @@ fn neighbors_of_each(problem: Problem) -> List<List<Neighbor>> {
 
   for edit row in neighbors { row.sort_by_int(neighbor => neighbor.length) }
   neighbors
+}
+
+fn clashing_with_each(problem: Problem, clashes: [Clash]) -> List<List<Size>> {
+  proved require rules.are_acceptable(problem, clashes)
+  claim result.size == problem.links.size and has_every_clash(clashes, result)
+
+  var clashing = List.filled(problem.links.size, List<Size>())
+  for done, clash in clashes {
+    invariant clashing.size == problem.links.size
+    invariant every link, row in clashing {
+      every other in row {
+        other < clashing.size and rules.is_clash(clashes, link, other)
+      }
+    }
+
+    invariant every earlier in clashes[..done] {
+      clashing[earlier.first].has(earlier.second) and clashing[earlier.second].has(earlier.first)
+    }
+
+    clashing[clash.first].push(clash.second)
+    clashing[clash.second].push(clash.first)
+  }
+
+  clashing
 }
 
 fn useful_among(catalog: [Cable]) -> List<Cable> {

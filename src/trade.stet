@@ -118,8 +118,8 @@ fn spread_from(edit forest: Forest, first: Size) -> Size {
         and 0 <= next < queue.size
         and every node in queue { start.has(node) }
 
-      if not places.fits_alone(forest, down.node, parent) { continue }
       back = Neighbor { ..down, node: parent }
+      if not places.fits_alone(forest, down.node, back) { continue }
       proof places.alone_has_a_way_in(forest.shape, down.node, back)
       attach(edit forest, down.node, back)
       queue.push(down.node)
@@ -140,7 +140,7 @@ fn ways_on(forest: Forest, parent: Size) -> List<Neighbor> {
 
   site = forest.site
   site.neighbors[parent]
-    .filter(down => places.fits_alone(forest, down.node, parent))
+    .filter(down => places.fits_alone(forest, down.node, Neighbor { ..down, node: parent }))
     .sorted_by(down => site.sockets[down.node] < 2 or site.neighbors[down.node].size < 2)
 }
 

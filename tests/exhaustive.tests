@@ -1,10 +1,10 @@
 // Compares the package with a search of every possible tree. The model is written from the spec,
 // and calls nothing of the package's.
 
-import branchtree { Cable, Link, Problem, Tree }
+import branchtree { Cable, Clash, Link, Problem, Tree }
 import random
 import ../bench/fields { in_a_square, wind_farm }
-import ../src/samples { small_problem, unit_problem }
+import ../src/samples { drawn_clashes, small_problem, unit_problem }
 
 // For each node, the position of its link toward the hub, or none.
 type Choice = List<Size?>
@@ -24,8 +24,9 @@ fn every_choice(problem: Problem) -> List<Choice> {
   choices
 }
 
-// The cost of a choice, or none if it isn't a tree that keeps the limits.
-fn cost_of(problem: Problem, choice: Choice) -> Int? {
+// The cost of a choice, or none if it isn't a tree that keeps the limits and has no clash.
+fn cost_of(problem: Problem, choice: Choice, clashes: [Clash] = []) -> Int? {
+  if clashes.any(clash => choice.has(clash.first) and choice.has(clash.second)) { return none }
   var loads = List.filled(problem.links.size, 0)
   for source, node in problem.nodes {
     if choice[source] is none { continue }
@@ -64,11 +65,11 @@ fn connected_by(choice: Choice) -> List<Bool> { choice.map(position => position 
 // one.
 data Best { most_nodes: Int, lowest_cost: Int }
 
-fn best_against(problem: Problem, tree: Tree) -> Best {
+fn best_against(problem: Problem, tree: Tree, clashes: [Clash] = []) -> Best {
   var best = Best { most_nodes: 0, lowest_cost: Int.max_value() }
   connected = connected_by(choice_of(tree))
   for choice in every_choice(problem) {
-    cost = cost_of(problem, choice) else continue
+    cost = cost_of(problem, choice, clashes) else continue
     best.most_nodes = max(best.most_nodes, choice.count(position => position is not none))
     if connected_by(choice) == connected { best.lowest_cost = min(best.lowest_cost, cost) }
   }
@@ -111,21 +112,21 @@ test "the lower bound is as high as the shortest spanning tree" (seed: u64) {
   expect tree.lower_bound == plain_bound(problem, tree)
 }
 
-fn expect_no_better_link(problem: Problem) {
-  tree = branchtree.connect(problem)
+fn expect_no_better_link(problem: Problem, tree: Tree, clashes: [Clash] = []) {
   for position, link in problem.links {
     for node in [link.a, link.b] {
       if node == problem.hub { continue }
       var choice = choice_of(tree)
       choice[node] = position
-      cost = cost_of(problem, choice) else continue
+      cost = cost_of(problem, choice, clashes) else continue
       expect tree.uplinks[node] is not none and cost >= tree.cost
     }
   }
 }
 
 test "no other uplink would attach a node that's left out, or lower the cost" (seed: u64) {
-  expect_no_better_link(small_problem(seed, 40))
+  problem = small_problem(seed, 40)
+  expect_no_better_link(problem, branchtree.connect(problem))
 }
 
 // The node that a link leads to from this one, if it's one of the link's ends.
@@ -222,8 +223,7 @@ test "a dear node is kept if the cheap one would be too deep" {
   expect tree.unattached == [3] and tree.cost == 102
 }
 
-fn expect_no_cheaper_exchange(problem: Problem) {
-  tree = branchtree.connect(problem)
+fn expect_no_cheaper_exchange(problem: Problem, tree: Tree, clashes: [Clash] = []) {
   for end, uplink in tree.uplinks {
     if uplink is none or tree.uplinks.any(other => other?.parent == end) { continue }
     for node in tree.unattached {
@@ -232,7 +232,7 @@ fn expect_no_cheaper_exchange(problem: Problem) {
         var choice = choice_of(tree)
         choice[end] = none
         choice[node] = position
-        if cost_of(problem, choice) is some(cost) { expect cost >= tree.cost }
+        if cost_of(problem, choice, clashes) is some(cost) { expect cost >= tree.cost }
       }
     }
   }
@@ -240,18 +240,31 @@ fn expect_no_cheaper_exchange(problem: Problem) {
 
 test "no exchange of an end node for one that's left out gives a cheaper tree" (seed: u64) {
   for offset in 0..5 {
-    expect_no_cheaper_exchange(small_problem(seed +% u64(offset), 30))
+    problem = small_problem(seed +% u64(offset), 30)
+    expect_no_cheaper_exchange(problem, branchtree.connect(problem))
   }
 }
 
 test "no such exchange saves anything on a farm of 50 turbines with room for 48" {
   var rng = random.new(u64(each(0..100)))
-  expect_no_cheaper_exchange(wind_farm(in_a_square(edit rng, 50), feeders: 6, sockets: 3))
+  farm = wind_farm(in_a_square(edit rng, 50), feeders: 6, sockets: 3)
+  expect_no_cheaper_exchange(farm, branchtree.connect(farm))
 }
 
 // Lowering the cost of this one frees a place for a node that had been left out.
 test "a place that opens up late is still used" {
-  expect_no_better_link(small_problem(3848623384854784221, 40))
+  problem = small_problem(3848623384854784221, 40)
+  expect_no_better_link(problem, branchtree.connect(problem))
+}
+
+test "with clashes, the model accepts the tree, and no link or exchange betters it" (seed: u64) {
+  problem = small_problem(seed, 30)
+  clashes = drawn_clashes(seed, problem)
+  tree = branchtree.connect_avoiding(problem, clashes)
+  expect cost_of(problem, choice_of(tree), clashes) == tree.cost
+  expect tree.lower_bound == plain_bound(problem, tree)
+  expect_no_better_link(problem, tree, clashes)
+  expect_no_cheaper_exchange(problem, tree, clashes)
 }
 
 // The spec doesn't promise the best tree, so this only shows when the search gets better or worse.

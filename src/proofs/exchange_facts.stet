@@ -15,7 +15,7 @@ pub spec fn is_worth_its_place(shape: Shape, end: Int) -> Bool {
   apart = shape.cut(end)
   every node, row in shape.site.neighbors {
     every up in row {
-      if node != end and places.has_place_alone(apart, node, up.node) {
+      if node != end and places.has_place_alone(apart, node, up) {
         apart.hung(node, up.node, up.link, up.length).cost() >= shape.cost()
       }
     }
@@ -52,7 +52,7 @@ spec fn has_every_offer(shape: Shape, offers: [Offer]) -> Bool {
 // Whether an offer keeps every limit, and adds less than the saving to the cost.
 spec fn is_good(shape: Shape, offer: Offer, saving: Int) -> Bool {
   up = offer.up
-  places.has_place_alone(shape, offer.node, up.node)
+  places.has_place_alone(shape, offer.node, up)
     and shape.hung(offer.node, up.node, up.link, up.length).cost() - shape.cost() < saving
 }
 
@@ -65,7 +65,7 @@ proof fn own_cost_is_the_least(shape: Shape, offer: Offer, saving: Int) {
   claim offer.own_cost < saving or not is_good(shape, offer, saving)
 
   (node, up) = (offer.node, offer.up)
-  if not places.has_place_alone(shape, node, up.node) { return }
+  if not places.has_place_alone(shape, node, up) { return }
   shapes.loose_node_is_alone(shape, node)
   shapes.totals_after_hanging(shape, node, up.node, up.link, up.length)
   shapes.more_load_costs_no_less(shape, up.node, shape.load(node))

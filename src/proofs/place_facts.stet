@@ -104,7 +104,7 @@ pub proof fn hanging_keeps_limits(shape: Shape, top: Int, handle: Handle, up: Ne
     shape.is_loose(top),
     is_handle(shape, top, handle),
     is_link(shape, handle.node, up)
-  require shape.free_sockets(up.node) > 0, shape.root(up.node) != top
+  require shape.free_sockets(up.node) > 0, shape.root(up.node) != top, shape.is_clear(up.link)
   require if shape.is_attached(up.node) {
     shape.level(up.node) + 1 + handle.height <= shape.site.deepest
   }
@@ -121,14 +121,15 @@ pub proof fn hanging_keeps_limits(shape: Shape, top: Int, handle: Handle, up: Ne
   }
 }
 
-pub spec fn has_place_alone(shape: Shape, node: Int, parent: Int) -> Bool {
+pub spec fn has_place_alone(shape: Shape, node: Int, up: Neighbor) -> Bool {
   not shape.is_attached(node)
     and shape.free_sockets(node) > 0
-    and shape.has_place(parent, shape.load(node), 0)
+    and shape.has_place(up.node, shape.load(node), 0)
+    and shape.is_clear(up.link)
 }
 
 pub proof fn alone_has_a_way_in(shape: Shape, node: Size, up: Neighbor) {
-  require shape.is_settled(), is_link(shape, node, up), has_place_alone(shape, node, up.node)
+  require shape.is_settled(), is_link(shape, node, up), has_place_alone(shape, node, up)
   claim shape.is_alone(node) and is_way_in(shape, node, node, up)
 
   handle = Handle { node, height: 0, turning_cost: 0 }

@@ -58,7 +58,7 @@ proof fn added_node_had_a_place(shape: Shape, rival: Tree, node: Int, up: Neighb
   require shape.can_link(node, up.node, up.link, up.length), shape.is_attached(up.node)
   require is_read_off(after, rival), rules.could_be_built(shape.site.problem, rival)
 
-  claim places.has_place_alone(shape, node, up.node)
+  claim places.has_place_alone(shape, node, up)
 
   rival_keeps_limits(after, rival, node)
   rival_keeps_limits(after, rival, up.node)
@@ -138,7 +138,7 @@ proof fn tree_has_no_cheaper_exchange(shape: Shape, tree: Tree) {
   require is_read_off(shape, tree), tree.cost == shape.cost()
   require shape.is_settled(), shape.is_within_capacity(), exchange.has_none_left(shape)
 
-  claim rules.no_exchange_is_cheaper(problem, tree)
+  claim rules.no_exchange_is_cheaper(problem, shape.site.clashes, tree)
 
   prove every rival: Tree, dropped: Int, added: Int {
     if rules.could_be_built(problem, rival) and rules.is_exchange(tree, rival, dropped, added) {

@@ -28,6 +28,7 @@ proof fn spoke_keeps_limits(shape: Shape, node: Int, up: Neighbor) {
   require shape.is_tidy(), shape.is_within_limits(), shape.site.deepest > 0
   require places.is_link(shape, node, up), up.node == shape.site.hub, shape.root(node) == node
   require shape.free_sockets(node) != 0, shape.site.loads[node] <= shape.site.capacity
+  require shape.is_clear(up.link)
 
   claim shape.can_hang(node, up.node, up.link, up.length)
     and shape.has_room(up.node, shape.load(node))

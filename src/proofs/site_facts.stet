@@ -47,6 +47,19 @@ pub spec fn has_link(neighbors: [List<Neighbor>], a: Int, b: Int, link: Int) -> 
     or (0 <= a < neighbors.size and any up in neighbors[a] { up.node == b and up.link == link })
 }
 
+pub spec fn has_every_clash(clashes: [Clash], clashing: [List<Size>]) -> Bool {
+  opaque
+
+  every link, row in clashing {
+    (every other in row {
+      other < clashing.size and rules.is_clash(clashes, link, other)
+    })
+      and every other in 0..clashing.size {
+        if rules.is_clash(clashes, link, other) { row.has(other) }
+      }
+  }
+}
+
 spec fn are_the_useful(catalog: [Cable], useful: [Cable]) -> Bool {
   opaque
 

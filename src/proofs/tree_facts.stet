@@ -162,7 +162,7 @@ proof fn tree_keeps_every_rule(shape: Shape, tree: Tree) {
   require tree.cost == shape.cost(),
     tree.unattached == range_list(0, shape.size()).filter(node => not shape.is_attached(node))
 
-  claim rules.keeps_every_rule(problem, tree)
+  claim rules.keeps_every_rule(problem, shape.site.clashes, tree)
   claim every node in 0..shape.size() {
     rules.is_connected(problem, tree, node) == shape.is_attached(node)
   }
