@@ -1,6 +1,6 @@
 // Made-up fields of nodes, for benchmarks and tests.
 
-import branchtree { Cable, Link, Node, Problem }
+import branchtree { Cable, Clash, Link, Node, Position, Problem }
 import random
 
 pub data Point { x: Int, y: Int }
@@ -70,6 +70,17 @@ pub fn in_rows(rows: Size, hub: Point) -> List<Point> {
   [hub] + List.filled_by(8 * rows, at => Point { x: 1000 * (at % 8), y: 1400 * (at / 8) })
 }
 
+// Rows in which each turbine is up to 300 from its place in both directions.
+pub fn in_uneven_rows(edit rng: random.Rng, rows: Size) -> List<Point> {
+  var points = in_rows(rows, Point { x: rng.below(10_000) - 1500, y: rng.below(1400 * rows) })
+  for edit point in points {
+    point.x += rng.below(601) - 300
+    point.y += rng.below(601) - 300
+  }
+
+  points
+}
+
 // The hub and the turbines are each anywhere in a square, which gives a turbine as much ground as
 // it has in a row.
 pub fn in_a_square(edit rng: random.Rng, turbines: Size) -> List<Point> {
@@ -101,4 +112,8 @@ pub fn wind_farm(points: [Point], feeders: Size, sockets: Size, reach: Int = 320
     links,
     cables: [(3, 200), (5, 280), (8, 400)].map(((capacity, price)) => Cable { capacity, price }),
   }
+}
+
+pub fn crossings_in(points: [Point], problem: Problem) -> List<Clash> {
+  branchtree.crossings(points.map(point => Position { x: point.x, y: point.y }), problem.links)
 }

@@ -312,7 +312,12 @@ internal fn spare_load(forest: Forest, node: Size) -> Int {
 }
 
 // What it costs to carry more load from a node to the hub.
-fn upstream_cost(forest: Forest, node: Size, extra: Int, edit known: UpstreamCosts) -> Int {
+internal fn upstream_cost(
+  forest: Forest,
+  node: Size,
+  extra: Int,
+  edit known: UpstreamCosts,
+) -> Int {
   spec shape = forest.shape
   proved require forest.is_sound()
     and shape.has(node)

@@ -68,8 +68,8 @@ pub fn parents(forest: Forest) -> List<Int> {
 
 // A forest in which each node has the given parent, or is loose if that's -1. Each parent has to
 // come before its children.
-pub fn forest_of(problem: Problem, parent_of: [Int]) -> Forest {
-  var forest = Forest(Site(problem))
+pub fn forest_of(problem: Problem, parent_of: [Int], clashes: [Clash] = []) -> Forest {
+  var forest = Forest(Site(problem, clashes))
   for node, parent in parent_of {
     if forest.site.neighbors[node].first_where(up => up.node == parent) is some(up) {
       forest.hang(node, up)

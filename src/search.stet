@@ -16,6 +16,7 @@ import ./improve
 import ./input { Accepted }
 import ./lookahead
 import ./places
+import ./rebuild
 import ./room
 import ./rules
 import ./savings
@@ -48,6 +49,9 @@ pub fn find_tree(accepted: Accepted) -> Tree {
 
   // Bumping disturbs the tree the most, so it's only for the nodes that nothing else could place.
   bumping.bump_in_the_rest(edit forest)
+
+  // This takes the longest, and it's only with clashes that the other stages need it.
+  if not accepted.clashes.is_empty() { rebuild.rebuild(edit forest) }
 
   // A cheaper tree may have room where the last one had none.
   loop {

@@ -285,3 +285,21 @@ test "nearly all small problems get the best tree that there is" {
   expect with_fewer_nodes == []
   expect dearer == [534, 661, 988]
 }
+
+test "so do nearly all small problems with clashes" {
+  set_time_limit(120s)
+  var with_fewer_nodes = List<Int>(), dearer = List<Int>()
+  for seed in 0..1000 {
+    problem = small_problem(u64(seed), 7)
+    clashes = drawn_clashes(u64(seed), problem)
+    tree = branchtree.connect_avoiding(problem, clashes)
+    best = best_against(problem, tree, clashes)
+    if tree.cost > best.lowest_cost { dearer.push(seed) }
+    if tree.uplinks.count(uplink => uplink is not none) < best.most_nodes {
+      with_fewer_nodes.push(seed)
+    }
+  }
+
+  expect with_fewer_nodes == []
+  expect dearer == [138, 661, 911]
+}

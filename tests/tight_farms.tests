@@ -2,7 +2,7 @@
 
 import branchtree { Problem }
 import random
-import ../bench/fields { Point, in_a_square, in_rows, wind_farm }
+import ../bench/fields { Point, in_a_square, in_rows, in_uneven_rows, wind_farm }
 
 test "five rows of eight are connected by five feeders" {
   farm = wind_farm(in_rows(5, Point { x: 1500, y: 4900 }), feeders: 5, sockets: 2)
@@ -31,22 +31,11 @@ table Kind                | full: Int {
   scattered_short_links   | 92
 }
 
-// Ten rows, in which each turbine is up to 300 from its place in both directions.
-fn uneven_rows(edit rng: random.Rng) -> List<Point> {
-  var points = in_rows(10, Point { x: rng.below(10_000) - 1500, y: rng.below(14_000) })
-  for edit point in points {
-    point.x += rng.below(601) - 300
-    point.y += rng.below(601) - 300
-  }
-
-  points
-}
-
 // A farm of 80 turbines and ten feeders.
 fn drawn_farm(kind: Kind, seed: u64) -> Problem {
   var rng = random.new(seed)
   is_in_rows = kind is :uneven_rows | :uneven_rows_by_depth
-  points = if is_in_rows { uneven_rows(edit rng) } else { in_a_square(edit rng, 80) }
+  points = if is_in_rows { in_uneven_rows(edit rng, 10) } else { in_a_square(edit rng, 80) }
   var farm = wind_farm(points, feeders: 10, sockets: 2)
   match kind {
     :uneven_rows | :scattered => {}

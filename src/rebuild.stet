@@ -1,0 +1,257 @@
+// Takes the tree apart around one node after another, and puts it together again in a random order.
+// Links that clash can wall nodes in, so that no move, swap or bump gets past them.
+
+import random { Rng }
+import ./forest as forests { Forest }
+import ./growth
+import ./places
+import ./pruning
+import ./shape as shapes { Shape }
+import ./site { Neighbor }
+import ./splice
+import ./trade { has_attached, has_traded }
+
+// A round has a try at each node, and then as many again at the loose ones, up to this many each.
+const rounds = 100
+const most_retries = 64
+
+// At first, a try may add this many times the cost of an average link. That falls to nothing.
+const first_leeway = 10.0
+
+// A try takes out the subtrees of up to this many neighbors, and of this many links that clash with
+// one that it wants. It leaves any subtree of more than most_taken_out nodes.
+const most_neighbors = 2
+const most_clashes = 4
+const most_taken_out = 64
+
+// A try also puts in the loose nodes among this many of the nearest neighbors.
+const breadth = 32
+
+// Ends with more nodes, or with as many at no higher cost. The seed is fixed, so the same problem
+// always gives the same tree.
+internal fn rebuild(edit forest: Forest) {
+  spec start = old forest.shape
+  proved require forest.is_sound() and start.is_settled()
+  claim never panics except ["deep recursion"]
+  claim terminates
+  claim growth.has_grown(start, forest)
+
+  before = copy forest
+  var rng = random.new(1), has_gained = false
+  for rounds_left in reverse 0..rounds {
+    invariant growth.has_grown(start, forest)
+
+    share = F64(rounds_left) / F64(rounds)
+    leeway = first_leeway * share * share * F64(forest.cost) / F64(forest.members.size)
+    if run_round(edit forest, leeway, edit rng) { has_gained = true }
+  }
+
+  if not has_gained and forest.cost > before.cost { forest = before }
+}
+
+// Returns whether the tree has gained a node.
+fn run_round(edit forest: Forest, leeway: F64, edit rng: Rng) -> Bool {
+  spec start = old forest.shape
+  proved require forest.is_sound() and start.is_settled()
+  claim never panics except ["deep recursion"]
+  claim terminates
+  claim growth.has_grown(start, forest)
+
+  var has_gained = false, tries_left: Size = 2 * forest.members.size
+  for pass in 0..=most_retries {
+    invariant growth.has_grown(start, forest)
+
+    for node in 0..forest.members.size {
+      invariant growth.has_grown(start, forest)
+
+      if node == forest.site.hub or (pass > 0 and forest.members[node].is_attached) { continue }
+      if tries_left == 0 { return has_gained }
+      tries_left -= 1
+      if try_around(edit forest, node, leeway, edit rng) { has_gained = true }
+    }
+  }
+
+  has_gained
+}
+
+// Keeps the new tree if it has more nodes, or as many at about the cost. Returns whether it has
+// more.
+fn try_around(edit forest: Forest, center: Size, leeway: F64, edit rng: Rng) -> Bool {
+  spec start = old forest.shape
+  proved require forest.is_sound() and start.is_settled() and start.has(center)
+  claim never panics except ["deep recursion"]
+  claim terminates
+  claim growth.has_grown(start, forest)
+
+  (cost, checkpoint) = (forest.cost, forest.checkpoint())
+  var nodes = loose_around(forest, center)
+  var gain = -take_out_around(edit forest, center, edit nodes, edit rng)
+  if rng.below(2) == 0 and link_to_force(forest, center, edit rng) is some(up) {
+    gain += force(edit forest, center, up, edit nodes, edit rng)
+  }
+
+  rng.shuffle(edit nodes)
+  gain += put_back(edit forest, nodes)
+  if gain > 0 or (gain == 0 and F64(i128(forest.cost) - cost) < leeway * rng.float()) {
+    forest.commit()
+  } else {
+    forest.undo_to(checkpoint)
+  }
+
+  gain > 0
+}
+
+fn loose_around(forest: Forest, center: Size) -> List<Size> {
+  proved require forest.is_sound() and forest.shape.has(center)
+  claim never panics
+  claim are_nodes(forest.shape, result)
+
+  nearest = forest.site.neighbors[center].first_items(breadth).map(up => up.node)
+  (nearest + [center]).filter(node => not forest.members[node].is_attached)
+}
+
+// Takes out a node, and a few of its nearest neighbors or their whole branches.
+fn take_out_around(
+  edit forest: Forest,
+  center: Size,
+  edit nodes: List<Size>,
+  edit rng: Rng,
+) -> Int {
+  proved require is_open(forest, nodes) and forest.shape.has(center)
+  claim never panics
+  claim terminates
+  claim has_attached(old forest, forest, -result) and are_nodes(forest.shape, nodes)
+
+  var count = take_out(edit forest, center, edit nodes)
+  for _ in 0..rng.below(most_neighbors + 1) {
+    invariant has_attached(old forest, forest, -count) and are_nodes(forest.shape, nodes)
+
+    links = forest.site.neighbors[center]
+    near = links.first_where(up => forest.members[up.node].up is not none) else break
+    proof forests.top_is_true(forest, near.node)
+    top = if rng.below(4) == 0 { forest.members[near.node].top } else { near.node }
+    count += take_out(edit forest, top, edit nodes)
+  }
+
+  count
+}
+
+// Half the time it's the link to the hub, which is seldom a node's cheapest, and may clash with
+// many.
+fn link_to_force(forest: Forest, node: Size, edit rng: Rng) -> Neighbor? {
+  proved require forest.is_sound() and forest.shape.has(node)
+  claim never panics
+  claim if result is some(up) { places.is_link(forest.shape, node, up) }
+
+  links = forest.site.neighbors[node]
+  if rng.below(2) == 0 and links.first_where(up => up.node == forest.site.hub) is some(up) {
+    return up
+  }
+
+  rng.choice(links)
+}
+
+// Takes out what's in the way of a link, and attaches the node by it if it then fits. Returns the
+// number of nodes gained, which is usually negative.
+fn force(
+  edit forest: Forest,
+  node: Size,
+  up: Neighbor,
+  edit nodes: List<Size>,
+  edit rng: Rng,
+) -> Int {
+  proved require is_open(forest, nodes) and places.is_link(forest.shape, node, up)
+  claim never panics
+  claim terminates
+  claim has_attached(old forest, forest, result) and are_nodes(forest.shape, nodes)
+
+  var gain = 0
+  for _ in 0..most_clashes {
+    invariant has_attached(old forest, forest, gain) and are_nodes(forest.shape, nodes)
+
+    rival = forest.clashing_node(up.link) else break
+    gain -= take_out(edit forest, rival, edit nodes)
+  }
+
+  proof forests.children_are_listed(forest, up.node)
+  children = forest.members[up.node].children
+  if forest.free_sockets(up.node) <= 0 and rng.choice(children) is some(child) {
+    gain -= take_out(edit forest, child, edit nodes)
+  }
+
+  if not places.fits_alone(forest, node, up) { return gain }
+  proof places.alone_has_a_way_in(forest.shape, node, up)
+  trade.attach(edit forest, node, up)
+  gain + 1
+}
+
+// Takes a subtree apart, if it's small, and adds its nodes to the list. Returns how many it added.
+fn take_out(edit forest: Forest, top: Size, edit nodes: List<Size>) -> Int {
+  proved require is_open(forest, nodes) and forest.shape.has(top)
+  claim never panics
+  claim terminates
+  claim has_attached(old forest, forest, -result) and are_nodes(forest.shape, nodes)
+
+  if forest.members[top].up is none { return 0 }
+  subtree = forest.subtree(top)
+  if subtree.size > most_taken_out { return 0 }
+  prove pruning.is_whole(forest.shape, subtree)
+  pruning.take_apart(edit forest, subtree)
+  nodes.extend(subtree)
+  subtree.size
+}
+
+// Goes through the nodes, and the loose ones that they lead to, until no more will go in. Returns
+// how many did.
+fn put_back(edit forest: Forest, take nodes: List<Size>) -> Int {
+  proved require is_open(forest, nodes)
+  claim never panics except ["deep recursion"]
+  claim terminates
+  claim has_attached(old forest, forest, result)
+
+  var count = 0
+  loop {
+    invariant has_attached(old forest, forest, count) and are_nodes(forest.shape, nodes)
+    decreases forest.shape.loose_count()
+
+    before = count
+    for node in nodes {
+      invariant has_attached(old forest, forest, count) and count >= before
+
+      if not forest.members[node].is_attached and splice.insert(edit forest, node) { count += 1 }
+    }
+
+    if count == before { return count }
+    nodes = still_to_try(forest, nodes)
+  }
+}
+
+// Those of the nodes that are loose, and the loose neighbors of the others.
+fn still_to_try(forest: Forest, nodes: [Size]) -> List<Size> {
+  proved require is_open(forest, nodes)
+  claim never panics
+  claim terminates
+  claim are_nodes(forest.shape, result)
+
+  var loose = Set<Size>()
+  for node in nodes {
+    invariant every other in loose { forest.shape.has(other) }
+
+    if forest.members[node].is_attached {
+      loose.extend(loose_around(forest, node))
+    } else {
+      loose.add(node)
+    }
+  }
+
+  loose.keys()
+}
+
+// Whether a try is under way, with these nodes to put in.
+spec fn is_open(forest: Forest, nodes: [Size]) -> Bool {
+  forest.is_sound() and forest.shape.is_settled() and are_nodes(forest.shape, nodes)
+}
+
+spec fn are_nodes(shape: Shape, nodes: [Size]) -> Bool {
+  every node in nodes { shape.has(node) }
+}

@@ -1,0 +1,85 @@
+// Puts a single node where it's cheapest, which may be in the middle of a link.
+
+import ./forest as forests { Forest }
+import ./places
+import ./shape as shapes { Shape }
+import ./shuffle { Shuffle }
+import ./site { Neighbor }
+import ./trade { has_attached }
+
+// A link for the new node, and the child of its parent that would hang from it.
+data Splice { up: Neighbor, child: Size }
+
+// Attaches a loose node if it can, and returns whether it did.
+internal fn insert(edit forest: Forest, node: Size) -> Bool {
+  spec start = old forest.shape
+  proved require forest.is_sound() and start.is_settled()
+  proved require start.has(node) and not start.is_attached(node)
+  claim never panics except ["deep recursion"]
+  claim terminates
+  claim has_attached(old forest, forest, Int(result))
+
+  proof shapes.loose_node_is_alone(start, node)
+  direct = places.cheapest_place(forest, places.piece_at(forest, node), Int.max_value())
+  if cheapest_splice(forest, node, direct?.cost else Int.max_value()) is some(splice) {
+    checkpoint = forest.checkpoint()
+    if splice_in(edit forest, node, splice) { return true }
+    forest.undo_to(checkpoint)
+  }
+
+  place = direct else return false
+  trade.attach(edit forest, node, place.up)
+  true
+}
+
+// The splice that looks cheapest, if that's less than the budget. It may still break a limit.
+fn cheapest_splice(forest: Forest, node: Size, budget: Int) -> Splice? {
+  spec shape = forest.shape
+  proved require forest.is_sound() and shape.is_tidy() and shape.has(node)
+  claim never panics
+  claim terminates
+  claim if result is some(splice) { is_splice(shape, node, splice) }
+
+  site = forest.site
+  if site.sockets[node] < 2 { return none }
+  load = site.loads[node]
+  var best: Splice? = none, lowest = i128(budget), known = places.UpstreamCosts()
+  for down in site.neighbors[node] {
+    child = forest.members[down.node]
+    replaced = child.up else continue
+    if load > places.spare_load(forest, down.node) { continue }
+    up = site.neighbors[node].first_where(up => up.node == replaced.node) else continue
+    cost = i128(up.length) * site.price(child.load + load)
+      + i128(down.length - replaced.length) * site.price(child.load)
+      + places.upstream_cost(forest, up.node, load, edit known)
+    if cost < lowest and forest.is_clear(down.link) and forest.is_clear(up.link) {
+      best = Splice { up, child: down.node }
+      lowest = cost
+    }
+  }
+
+  best
+}
+
+// The child goes wherever is then cheapest. If this returns false, the caller has to undo it.
+fn splice_in(edit forest: Forest, node: Size, splice: Splice) -> Bool {
+  spec start = old forest.shape
+  proved require forest.is_sound() and start.is_settled() and start.is_alone(node)
+  proved require is_splice(start, node, splice)
+  claim never panics except ["deep recursion"]
+  claim terminates
+  claim forest.is_sound() and forest.follows(old forest)
+  claim if result { has_attached(old forest, forest, 1) }
+
+  forest.cut(splice.child)
+  piece = places.piece_at(forest, node)
+  handle = piece.handles.first() else return false
+  if not places.fits(forest, piece, handle, splice.up) { return false }
+  forest.hang(node, splice.up)
+  var shuffle = Shuffle(Int.max_value(), 0)
+  shuffle.settle(edit forest, splice.child, 0)
+}
+
+spec fn is_splice(shape: Shape, node: Int, splice: Splice) -> Bool {
+  places.is_link(shape, node, splice.up) and not shape.is_root(splice.child)
+}

@@ -1,0 +1,34 @@
+import ../branchtree { Problem }
+import ./samples { clashes_of, forest_of, parents, unit_problem }
+
+// Node 3 stands between 1 and 2, and has a longer link to the hub.
+fn between() -> Problem {
+  unit_problem(4, [(0, 1, 5), (1, 2, 8), (1, 3, 5), (3, 2, 5), (0, 3, 9)])
+}
+
+fn inserted(problem: Problem, pairs: [(Int, Int)] = []) -> List<Int> {
+  var forest = forest_of(problem, [-1, 0, 1, -1], clashes_of(pairs))
+  is_in = insert(edit forest, 3)
+  expect is_in == forest.members[3].is_attached
+  parents(forest)
+}
+
+test "a node goes into the middle of a link if that's cheapest" {
+  expect inserted(between()) == [-1, 0, 3, 1]
+}
+
+test "it goes elsewhere if a limit or a clash rules that out" {
+  expect inserted(Problem { ..between(), max_branch_load: 2 }) == [-1, 0, 1, 0]
+  expect inserted(between(), [(2, 0), (3, 0)]) == [-1, 0, 1, 0]
+}
+
+test "a splice that turns out to break a limit, or to clash with itself, is undone" {
+  var problem = between()
+  problem.nodes[1].max_links = 2
+  expect inserted(Problem { ..problem, max_depth: 2 }) == [-1, 0, 1, 0]
+  expect inserted(problem, [(2, 3)]) == [-1, 0, 1, 2]
+}
+
+test "a node with no place stays loose" {
+  expect inserted(between(), [(2, 0), (3, 0), (4, 0)]) == [-1, 0, 1, -1]
+}
