@@ -5,8 +5,9 @@
 part proofs/forest_facts
 
 import ../branchtree { Link }
+import ./rules
 import ./shape as shapes { Shape, link_cost }
-import ./site { Neighbor, Site }
+import ./site { Neighbor, Site, has_every_clash, knows_the_clashes, stands_for }
 
 pub data Member {
   // The link to its parent. It's none for the hub, and for the top of a loose piece.
@@ -76,6 +77,15 @@ internal fn Forest.cut(edit self, node: Size) {
   }
 
   up = @unlink(node)
+  prove every other in 0..@members.size {
+    @shape.is_under(other, node) or is_labeled(@shape, @members, other)
+  } by {
+    shapes.root_after_cut(before.shape, node, other)
+    prove is_labeled(before.shape, before.members, other)
+    prove not before.shape.is_under(other, node)
+    prove @shape.at(other) == before.shape.at(other)
+  }
+
   @relabel(node)
   proof shapes.link_undoes_cut(before.shape, node)
   prove undoes(:cut(node, up), @shape, before.shape)
@@ -247,12 +257,13 @@ internal fn Forest.free_sockets(self, node: Size) -> Int {
 
 // A node whose link to its parent clashes with this link, if there is one.
 internal fn Forest.clashing_node(self, link: Size) -> Size? {
-  proved require @is_sound() and link < @site.links.size
+  proved require @is_sound() and link < @site.problem.links.size
   claim never panics
   claim terminates
   claim (result is none) == @shape.is_clear(link)
   claim if result is some(node) { @shape.rules_out(node, link) }
 
+  proof clear_means_none_is_built(self, link)
   for other in @site.clashing[link] {
     Link { a, b, .. } = @site.links[other]
     if @members[a].up?.link == other { return a }
@@ -263,7 +274,7 @@ internal fn Forest.clashing_node(self, link: Size) -> Size? {
 }
 
 internal fn Forest.is_clear(self, link: Size) -> Bool {
-  proved require @is_sound() and link < @site.links.size
+  proved require @is_sound() and link < @site.problem.links.size
   claim never panics
   claim terminates
   claim result == @shape.is_clear(link)
@@ -290,8 +301,20 @@ fn Forest.undo_cut(edit self, node: Size, up: Neighbor) {
     and has_labels(@shape, @members)
     and identical(@shape, (old @history)[old @history.size - 1])
 
+  spec before = self
+  proof unfold undoes(:cut(node, up), @shape, @history[@history.size - 1])
   proof shapes.link_is_within_capacity(@shape, node, up.node, up.link, up.length)
   @link(node, up)
+  prove every other in 0..@members.size {
+    @shape.is_under(other, node) or is_labeled(@shape, @members, other)
+  } by {
+    shapes.root_after_link(before.shape, node, up.node, up.link, up.length, other)
+    prove is_labeled(before.shape, before.members, other)
+    prove not before.shape.is_under(other, node)
+    prove before.shape.root(other) != node
+    prove @shape.at(other) == before.shape.at(other)
+  }
+
   @relabel(node)
 }
 
@@ -307,6 +330,7 @@ fn Forest.undo_hang(edit self, hanging: Hanging) {
   _ = @unlink(hanging.node)
   spec apart = @shape
   prove apart.is_loose(hanging.node) and apart.has(hanging.former_top)
+  prove apart.root(hanging.former_top) == hanging.node
   @make_top(hanging.former_top)
   prove every other in 0..@members.size {
     @shape.is_under(other, hanging.former_top) or is_labeled(@shape, @members, other)
@@ -314,6 +338,8 @@ fn Forest.undo_hang(edit self, hanging: Hanging) {
     shapes.node_after_turn(apart, hanging.former_top, other)
     shapes.uplink_after_turn(apart, hanging.former_top, other)
     prove is_labeled(before.shape, before.members, other)
+    prove @shape.root(other) != hanging.former_top and apart.root(other) != hanging.node
+    shapes.root_after_cut(before.shape, hanging.node, other)
     prove not before.shape.is_under(other, hanging.node)
     prove @shape.at(other) == before.shape.at(other)
   }

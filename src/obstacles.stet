@@ -35,9 +35,26 @@ internal fn blocked_links(forest: Forest, piece: Piece, budget: Int) -> List<Blo
   blocked
 }
 
-// The nodes whose subtrees hold a socket or a share of a branch that one of the links needs, or
-// whose own links clash with one. The lightest come first, as they're the easiest to put elsewhere.
+// The nodes whose subtrees could be moved to free one of the links. The lightest come first, as
+// they're the easiest to put elsewhere.
 internal fn in_the_way_of(forest: Forest, piece: Piece, links: [Blocked]) -> List<Size> {
+  spec shape = forest.shape
+  proved require forest.is_sound() and is_piece(shape, piece) and lead_from(shape, piece, links)
+  claim never panics
+  claim terminates
+  claim every node in result { is_in_tree(shape, node) }
+
+  var nodes = holding_room(forest, piece, links)
+  nodes.extend(clashing_nodes(forest, piece, links))
+  prove every node in nodes { is_in_tree(shape, node) }
+  nodes.sort_by(node => (forest.members[node].load, node))
+  prove every node in nodes { is_in_tree(shape, node) }
+  nodes.dedup()
+  nodes
+}
+
+// The nodes whose subtrees hold a socket or a share of a branch that one of the links needs.
+fn holding_room(forest: Forest, piece: Piece, links: [Blocked]) -> List<Size> {
   spec shape = forest.shape
   proved require forest.is_sound() and is_piece(shape, piece) and lead_from(shape, piece, links)
   claim never panics
@@ -79,14 +96,8 @@ internal fn in_the_way_of(forest: Forest, piece: Piece, links: [Blocked]) -> Lis
   }
 
   proof shapes.load_fits(shape, piece.top)
-  var heavy_enough =
-    found.filter(node => forest.members[node].load >= piece.load - places.spare_load(forest, node))
-  heavy_enough.extend(clashing_nodes(forest, piece, links))
-  prove every node in heavy_enough { is_in_tree(shape, node) }
-  heavy_enough.sort_by(node => (forest.members[node].load, node))
-  prove every node in heavy_enough { is_in_tree(shape, node) }
-  heavy_enough.dedup()
-  heavy_enough
+  prove every node in found { is_in_tree(shape, node) }
+  found.filter(node => forest.members[node].load >= piece.load - places.spare_load(forest, node))
 }
 
 // For each link that only a clash rules out, a node whose own link it clashes with.

@@ -127,6 +127,7 @@ fn take_out_around(
     invariant has_attached(old forest, forest, -count) and are_nodes(forest.shape, nodes)
 
     links = forest.site.neighbors[center]
+    prove every up in links { up.node < forest.members.size }
     near = links.first_where(up => forest.members[up.node].up is not none) else break
     proof forests.top_is_true(forest, near.node)
     top = if rng.below(4) == 0 { forest.members[near.node].top } else { near.node }

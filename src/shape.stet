@@ -8,9 +8,10 @@ part proofs/listing
 part proofs/progress
 part proofs/clashing
 
+import ../branchtree { Cable, Node, Problem }
 import ./cables
 import ./rules
-import ./site { Site, offers }
+import ./site { Site, knows_the_clashes, offers }
 
 // A node's link to its parent, and the number of links between it and its root.
 pub spec data Spot { parent: Int = -1, link: Int = 0, length: Int = 0, level: Int = 0 }
@@ -36,6 +37,12 @@ pub spec fn unlinked(site: Site) -> Shape {
   claim every node in 0..result.size() { result.is_root(node) }
 
   Shape { site, spots: range_list(0, site.loads.size).map(_ => Spot {}) }
+}
+
+// The prover has to be shown that there is such a thing as a Shape.
+pub spec fn hub_alone() -> Shape {
+  cable = Cable { capacity: 0, price: 0 }
+  Shape { site: Site(Problem { nodes: [Node {}], links: [], cables: [cable] }), spots: [Spot {}] }
 }
 
 pub spec fn Shape.size(self) -> Int { @site.loads.size }

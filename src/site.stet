@@ -36,8 +36,7 @@ pub type Site {
   claim stands_for(@problem, @loads, @sockets, @capacity, @deepest)
   claim has_every_link(@problem, @neighbors)
   claim are_the_useful(@problem.cables, @useful_cables)
-  claim identical(@links, @problem.links) and rules.are_acceptable(@problem, @clashes)
-  claim @clashing.size == @links.size and has_every_clash(@clashes, @clashing)
+  claim knows_the_clashes(@problem, @clashes, @links, @clashing)
 
 internal fn Site.new(problem: Problem, clashes: [Clash] = []) -> Site {
   proved require rules.is_acceptable(problem) and rules.are_acceptable(problem, clashes)

@@ -45,9 +45,13 @@ fn cheapest_splice(forest: Forest, node: Size, budget: Int) -> Splice? {
   load = site.loads[node]
   var best: Splice? = none, lowest = i128(budget), known = places.UpstreamCosts()
   for down in site.neighbors[node] {
+    invariant if best is some(splice) { is_splice(shape, node, splice) }
+    invariant places.are_true(shape, load, known)
+
     child = forest.members[down.node]
     replaced = child.up else continue
     if load > places.spare_load(forest, down.node) { continue }
+    proof room_for_a_splice(shape, down.node, load)
     up = site.neighbors[node].first_where(up => up.node == replaced.node) else continue
     cost = i128(up.length) * site.price(child.load + load)
       + i128(down.length - replaced.length) * site.price(child.load)
@@ -71,15 +75,34 @@ fn splice_in(edit forest: Forest, node: Size, splice: Splice) -> Bool {
   claim forest.is_sound() and forest.follows(old forest)
   claim if result { has_attached(old forest, forest, 1) }
 
+  proof shapes.cut_keeps_limits(start, splice.child)
   forest.cut(splice.child)
+  prove forest.shape.is_alone(node)
   piece = places.piece_at(forest, node)
   handle = piece.handles.first() else return false
   if not places.fits(forest, piece, handle, splice.up) { return false }
+  proof {
+    places.hanging_keeps_limits(forest.shape, node, handle, splice.up)
+    places.what_attaching_does(forest.shape, node, splice.up)
+  }
+
   forest.hang(node, splice.up)
+  prove forest.shape.root(splice.child) == splice.child
   var shuffle = Shuffle(Int.max_value(), 0)
-  shuffle.settle(edit forest, splice.child, 0)
+  is_hung = shuffle.settle(edit forest, splice.child, 0)
+  proof if is_hung { shapes.one_node_fewer_is_loose(start, node, forest.shape) }
+  is_hung
 }
 
 spec fn is_splice(shape: Shape, node: Int, splice: Splice) -> Bool {
   places.is_link(shape, node, splice.up) and not shape.is_root(splice.child)
+}
+
+proof fn room_for_a_splice(shape: Shape, child: Int, load: Int) {
+  require not shape.is_root(child), shape.has_room(child, load)
+  claim shape.load(child) + load <= shape.site.capacity
+    and shape.has_room(shape.parent(child), load)
+
+  unfold shape.has_room(child, load)
+  prove shape.is_under(child, child) and shape.is_under(child, shape.parent(child))
 }

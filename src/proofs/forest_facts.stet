@@ -215,3 +215,37 @@ pub proof fn loose_top_is_root(forest: Forest, node: Int) {
   top_is_true(forest, node)
   shapes.shares_its_root(forest.shape, node, forest.members[node].top)
 }
+
+// Whether either end of a link hangs by it.
+spec fn Forest.is_built(self, link: Int) -> Bool {
+  if not 0 <= link < @site.links.size { return false }
+  Link { a, b, .. } = @site.links[link]
+  (not @shape.is_root(a) and @shape.at(a).link == link)
+    or (not @shape.is_root(b) and @shape.at(b).link == link)
+}
+
+proof fn clear_means_none_is_built(forest: Forest, link: Int) {
+  spec site = forest.site
+
+  require forest.is_sound(), 0 <= link < site.problem.links.size
+
+  claim link < site.clashing.size
+  claim every other in site.clashing[link] {
+    other < site.links.size and rules.is_clash(site.clashes, link, other)
+  }
+
+  claim every ends in site.links { forest.shape.has(ends.a) and forest.shape.has(ends.b) }
+  claim forest.shape.is_clear(link)
+    == every other in site.clashing[link] { not forest.is_built(other) }
+
+  unfold knows_the_clashes(site.problem, site.clashes, site.links, site.clashing)
+  unfold has_every_clash(site.clashes, site.clashing)
+  unfold stands_for(site.problem, site.loads, site.sockets, site.capacity, site.deepest)
+  unfold forest.shape.is_clear(link)
+  prove every node in 0..forest.shape.size() {
+    if forest.shape.rules_out(node, link) {
+      forest.is_built(forest.shape.at(node).link)
+        and any other in site.clashing[link] { other == forest.shape.at(node).link }
+    }
+  }
+}

@@ -113,6 +113,7 @@ pub proof fn hanging_keeps_limits(shape: Shape, top: Int, handle: Handle, up: Ne
 
   unfold shape.is_within_limits()
   unfold is_handle(shape, top, handle)
+  shapes.hanging_makes_no_clash(shape, handle.node, up.node, up.link, up.length)
   prove every node in 0..shape.size() {
     (if after.is_attached(node) { after.level(node) <= shape.site.deepest })
       and (node == shape.site.hub or after.free_sockets(node) >= 0)

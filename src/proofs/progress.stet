@@ -16,6 +16,7 @@ pub proof fn cut_keeps_limits(shape: Shape, node: Int) {
   }
 
   unfold shape.is_within_limits()
+  cut_makes_no_clash(shape, node)
 }
 
 pub proof fn same_nodes_same_count(shape: Shape, later: Shape) {

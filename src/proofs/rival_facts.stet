@@ -50,12 +50,33 @@ proof fn rival_keeps_limits(shape: Shape, rival: Tree, node: Int) {
   node_in_tree(shape, rival, node)
 }
 
+// If a tree with one more link has no clash, that link was clear.
+proof fn added_link_was_clear(shape: Shape, rival: Tree, node: Int, up: Neighbor) {
+  spec after = shape.link(node, up.node, up.link, up.length)
+
+  require shape.can_link(node, up.node, up.link, up.length)
+  require has_parents_of(after, rival), rules.avoids(shape.site.clashes, rival)
+
+  claim shape.is_clear(up.link)
+
+  prove rules.uplink_of(rival, node)?.link == up.link and rules.is_built(rival, up.link)
+  clear_in_tree(after, rival, up.link)
+  prove after.is_clear(up.link)
+  unfold after.is_clear(up.link)
+  prove every other in 0..shape.size() {
+    after.rules_out(other, up.link) or not shape.rules_out(other, up.link)
+  }
+
+  unfold shape.is_clear(up.link)
+}
+
 // If a tree with one more node keeps the limits, that node had a place.
 proof fn added_node_had_a_place(shape: Shape, rival: Tree, node: Int, up: Neighbor) {
   spec after = shape.link(node, up.node, up.link, up.length)
 
   require shape.is_tidy(), shape.is_within_capacity()
   require shape.can_link(node, up.node, up.link, up.length), shape.is_attached(up.node)
+  require shape.is_clear(up.link)
   require is_read_off(after, rival), rules.could_be_built(shape.site.problem, rival)
 
   claim places.has_place_alone(shape, node, up)
@@ -100,7 +121,7 @@ proof fn rival_has_parents(
 proof fn rival_costs_no_less(shape: Shape, tree: Tree, rival: Tree, dropped: Int, added: Int) {
   require is_read_off(shape, tree), tree.cost == shape.cost()
   require shape.is_settled(), shape.is_within_capacity(), exchange.has_none_left(shape)
-  require rules.could_be_built(shape.site.problem, rival)
+  require rules.could_be_built(shape.site.problem, rival), rules.avoids(shape.site.clashes, rival)
   require rules.is_exchange(tree, rival, dropped, added)
   claim tree.cost <= rival.cost
 
@@ -125,6 +146,7 @@ proof fn rival_costs_no_less(shape: Shape, tree: Tree, rival: Tree, dropped: Int
   after = apart.link(added, up.node, up.link, up.length)
   rival_has_parents(shape, tree, rival, dropped, added, up)
   rival_is_read_off(after, rival)
+  added_link_was_clear(apart, rival, added, up)
   added_node_had_a_place(apart, rival, added, up)
   unfold apart.turned(added)
   unfold apart.hung(added, up.node, up.link, up.length)
@@ -141,7 +163,9 @@ proof fn tree_has_no_cheaper_exchange(shape: Shape, tree: Tree) {
   claim rules.no_exchange_is_cheaper(problem, shape.site.clashes, tree)
 
   prove every rival: Tree, dropped: Int, added: Int {
-    if rules.could_be_built(problem, rival) and rules.is_exchange(tree, rival, dropped, added) {
+    if rules.could_be_built(problem, rival)
+        and rules.avoids(shape.site.clashes, rival)
+        and rules.is_exchange(tree, rival, dropped, added) {
       tree.cost <= rival.cost
     }
   } by {

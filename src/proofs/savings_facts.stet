@@ -40,6 +40,7 @@ proof fn spoke_keeps_limits(shape: Shape, node: Int, up: Neighbor) {
   shapes.loose_node_is_alone(shape, node)
   places.what_attaching_does(shape, node, up)
   unfold shape.is_within_limits()
+  shapes.hanging_makes_no_clash(shape, node, up.node, up.link, up.length)
   prove every other in 0..shape.size() {
     (if after.is_attached(other) { after.level(other) <= shape.site.deepest })
       and (other == shape.site.hub or after.free_sockets(other) >= 0)

@@ -85,6 +85,7 @@ proof fn riding_leaves_one_piece(shape: Shape, top: Int, carrier: Int, link: Blo
   places.handle_after_cut(shape, carrier, top, link.handle)
   prove apart.root(up.node) == carrier and apart.load(top) == shape.load(top)
   shapes.room_is_decided_at_the_top(apart, up.node, carrier, shape.load(top))
+  shapes.cut_keeps_clear(shape, carrier, up.link)
   places.hanging_keeps_limits(apart, top, link.handle, up)
   places.what_attaching_does(apart, node, up)
   prove apart.hung(node, up.node, up.link, up.length).root(carrier) == carrier

@@ -47,6 +47,20 @@ pub spec fn has_link(neighbors: [List<Neighbor>], a: Int, b: Int, link: Int) -> 
     or (0 <= a < neighbors.size and any up in neighbors[a] { up.node == b and up.link == link })
 }
 
+pub spec fn knows_the_clashes(
+  problem: Problem,
+  clashes: [Clash],
+  links: [Link],
+  clashing: [List<Size>],
+) -> Bool {
+  opaque
+
+  rules.are_acceptable(problem, clashes)
+    and identical(links, problem.links[..])
+    and clashing.size == links.size
+    and has_every_clash(clashes, clashing)
+}
+
 pub spec fn has_every_clash(clashes: [Clash], clashing: [List<Size>]) -> Bool {
   opaque
 

@@ -88,7 +88,7 @@ proof fn stuck_node_cannot_attach(shape: Shape, tree: Tree, node: Int, parent: I
   require is_read_off(shape, tree), growth.is_full(shape), shape.has(node), shape.has(parent)
   require has_link(site.neighbors, node, parent, link), has_link(site.neighbors, parent, node, link)
 
-  claim not rules.could_attach(site.problem, tree, node, parent)
+  claim if rules.could_attach(site.problem, tree, node, parent) { not shape.is_clear(link) }
 
   if not rules.could_attach(site.problem, tree, node, parent) { return }
   node_in_tree(shape, tree, node)
@@ -98,6 +98,37 @@ proof fn stuck_node_cannot_attach(shape: Shape, tree: Tree, node: Int, parent: I
   room_in_tree(shape, tree, parent, shape.load(node))
   prove shape.free_sockets(node) > 0 and shape.has_place(parent, shape.load(node), 0)
   prove growth.is_stuck(shape, node)
+  unfold growth.is_stuck(shape, node)
+}
+
+proof fn clear_in_tree(shape: Shape, tree: Tree, link: Int) {
+  require has_parents_of(shape, tree)
+  claim shape.is_clear(link) == not rules.is_ruled_out(shape.site.clashes, tree, link)
+
+  unfold shape.is_clear(link)
+  prove every node in 0..shape.size() {
+    if not shape.is_root(node) { rules.is_built(tree, shape.at(node).link) }
+  }
+
+  prove every clash in shape.site.clashes {
+    rules.is_clash(shape.site.clashes, clash.first, clash.second)
+      and rules.is_clash(shape.site.clashes, clash.second, clash.first)
+  }
+}
+
+proof fn tree_avoids_clashes(shape: Shape, tree: Tree) {
+  spec clashes = shape.site.clashes
+
+  require has_parents_of(shape, tree), shape.has_no_clash()
+
+  claim rules.avoids(clashes, tree)
+
+  unfold shape.has_no_clash()
+  prove every slot in tree.uplinks {
+    if slot is some(uplink) { not rules.is_ruled_out(clashes, tree, uplink.link) }
+  } by {
+    clear_in_tree(shape, tree, slot?.link else 0)
+  }
 }
 
 proof fn tree_hangs_from_hub(shape: Shape, tree: Tree) {
@@ -170,10 +201,16 @@ proof fn tree_keeps_every_rule(shape: Shape, tree: Tree) {
   tree_hangs_from_hub(shape, tree)
   tree_keeps_limits(shape, tree)
   tree_has_true_costs(shape, tree)
+  unfold shape.is_within_limits()
+  tree_avoids_clashes(shape, tree)
   prove every at, link in problem.links {
-    not rules.could_attach(problem, tree, link.a, link.b)
-      and not rules.could_attach(problem, tree, link.b, link.a)
+    if rules.could_attach(problem, tree, link.a, link.b)
+        or rules.could_attach(problem, tree, link.b, link.a) {
+      rules.is_ruled_out(shape.site.clashes, tree, at)
+    }
   } by {
+    clear_in_tree(shape, tree, at)
+    stuck_node_cannot_attach(shape, tree, link.b, link.a, at)
     stuck_node_cannot_attach(shape, tree, link.a, link.b, at)
   }
 }

@@ -83,6 +83,11 @@ proof fn node_after_flip(shape: Shape, node: Int, other: Int) {
   prove shape.root(node) == top and shape.level(node) == 1
   a_flip_has_room(shape, node)
   root_after_cut(shape, node, other)
+  root_after_link(apart, top, node, spot.link, spot.length, other)
+  children_after_cut(shape, node, other)
+  children_after_link(apart, top, node, spot.link, spot.length, other)
+  prove after.child_count(other)
+    == shape.child_count(other) - Int(other == top) + Int(other == node)
   prove apart.is_under(other, top) == (apart.root(other) == top)
   prove apart.level(node) == 0
     and apart.level(other) == shape.level(other) - Int(shape.is_under(other, node))
@@ -105,6 +110,11 @@ proof fn load_after_flip(shape: Shape, node: Int, other: Int) {
 
   (spot, apart) = (shape.at(node), shape.cut(node))
   a_flip_has_room(shape, node)
+  load_after_cut(shape, node, other)
+  load_after_cut(shape, node, top)
+  load_after_link(apart, top, node, spot.link, spot.length, other)
+  prove shape.is_under(top, other) == (other == top)
+  prove apart.is_root(node) and apart.is_under(node, other) == (other == node)
 }
 
 proof fn under_after_flip(shape: Shape, node: Int, other: Int, above: Int) {
@@ -368,6 +378,9 @@ pub proof fn node_after_hanging(
   uplink_after_turn(shape, node, other)
   prove turned.is_under(other, node) == is_in_piece
   root_after_link(turned, node, parent, link, length, other)
+  children_after_link(turned, node, parent, link, length, other)
+  prove after.free_sockets(other)
+    == turned.free_sockets(other) - Int(other == node or other == parent)
 }
 
 // A cut changes nothing about another piece.
