@@ -1,6 +1,6 @@
-// Cables a small wind farm to its substation, and prints the plan.
+// Cables a small wind farm to its substation with no cables crossing, and prints the plan.
 
-import branchtree { Cable, Link, Node, Problem, Tree }
+import branchtree { Cable, Link, Node, Position, Problem, Tree }
 
 // The units are metres, megawatts and euros.
 data Spot { name: Text, east: Int, north: Int }
@@ -48,13 +48,15 @@ fn main() {
   farm = spots()
   substation = Node { max_links: 3 }
   turbine = Node { load: 10, max_links: 3 }
-  tree = branchtree.connect(Problem {
+  problem = Problem {
     nodes: [substation] + List.filled(farm.size - 1, turbine),
     links: candidate_links(farm),
     cables: [Cable { capacity: 30, price: 200 }, Cable { capacity: 60, price: 320 }],
     max_branch_load: 50,
     max_depth: 4,
-  })
+  }
 
-  print_plan(farm, tree)
+  positions = farm.map(spot => Position { x: spot.east, y: spot.north })
+  crossings = branchtree.crossings(positions, problem.links)
+  print_plan(farm, branchtree.connect_avoiding(problem, crossings))
 }
