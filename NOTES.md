@@ -26,7 +26,7 @@ None.
 - If an exchange would leave the cost as it is, either node may have the place. A cheaper choice that takes several exchanges at once may be missed, so long as README.md says so.
 - Of the adequate cables with the lowest price, a link gets the first in the list.
 - A link from a node to itself is accepted, and never used. Two nodes may have several links between them.
-- If the hub has too few sockets for everyone, it starts from the branches with the most nodes, and of those the shortest. After that, nodes are only given up for a larger number of others, or one for one to lower the cost. More than 64 at a time are only given up for the sake of a socket.
+- If the hub has too few sockets for everyone, it starts from the branches with the most nodes, and of those the shortest. After that, nodes are only given up for a larger number of others, or one for one to lower the cost. More than 64 at a time are only given up for the sake of a socket, or of a link that they clash with.
 - A problem is refused as too costly if its longest link, times its highest price, times its number of nodes other than the hub, doesn't fit in an Int. So leave out a link that can't be built, and don't give it a huge length.
 - A clash may name its links in either order, and may be listed more than once. It's refused if it names a link that doesn't exist, or the same link twice, and the reason gives its position.
 - An end of a link is a point, whichever node stands there. So links that only meet where two nodes share a position don't cross, and a link between two such nodes is a single point.

@@ -101,7 +101,7 @@ fn holding_room(forest: Forest, piece: Piece, links: [Blocked]) -> List<Size> {
 }
 
 // For each link that only a clash rules out, a node whose own link it clashes with.
-fn clashing_nodes(forest: Forest, piece: Piece, links: [Blocked]) -> List<Size> {
+internal fn clashing_nodes(forest: Forest, piece: Piece, links: [Blocked]) -> List<Size> {
   spec shape = forest.shape
   proved require forest.is_sound() and lead_from(shape, piece, links)
   claim never panics

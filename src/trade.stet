@@ -10,7 +10,8 @@ import ./shape as shapes { Shape }
 import ./site { Neighbor }
 
 // Each loose node tries this many of the lightest subtrees in its way, and none that has more than
-// most_given_up nodes. So a trade that fails is quick, however long the branches are.
+// most_given_up nodes. So a trade that fails is quick, however long the branches are. A subtree
+// that only a clash puts in the way may be of any size, as no other stage would give it up.
 const breadth = 16
 const most_given_up = 64
 
@@ -72,6 +73,7 @@ fn let_in(edit forest: Forest, node: Size) -> Bool {
   piece = places.piece_at(forest, node)
   if piece.load > forest.site.capacity { return false }
   links = obstacles.blocked_links(forest, piece, Int.max_value())
+  clashing = obstacles.clashing_nodes(forest, piece, links)
   checkpoint = forest.checkpoint()
   for obstacle in obstacles.in_the_way_of(forest, piece, links).first_items(breadth) {
     invariant forest.is_sound()
@@ -79,7 +81,7 @@ fn let_in(edit forest: Forest, node: Size) -> Bool {
       and identical(forest.history, old forest.history)
 
     given_up = forest.subtree(obstacle)
-    if given_up.size > most_given_up { continue }
+    if given_up.size > most_given_up and not clashing.has(obstacle) { continue }
     pruning.take_apart(edit forest, given_up)
     if spread_from(edit forest, node) > given_up.size {
       forest.commit()

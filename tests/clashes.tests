@@ -42,6 +42,14 @@ test "more nodes come before a lower cost" {
   expect tree.unattached == [1] and tree.cost == 200
 }
 
+test "of two long chains whose links clash, the one with more nodes is kept" {
+  (first, second) = each((100, 300), (300, 100))
+  var links = List.filled_by(first + second, node => (node, node + 1, 1))
+  links[first].0 = 0
+  tree = branchtree.connect_avoiding(unit_problem(401, links), clashes_of([(0, first)]))
+  expect tree.unattached.size == 100
+}
+
 test "links in one branch can clash" {
   tree = avoiding(spur_and_chain, [(1, 2)])
   expect tree.unattached == [3] and tree.cost == 101
