@@ -93,6 +93,19 @@ pub fn in_a_square(edit rng: random.Rng, turbines: Size) -> List<Point> {
   points
 }
 
+// A square's points, moved to a strip that's twice as long and half as wide.
+pub fn in_a_strip(edit rng: random.Rng, turbines: Size) -> List<Point> {
+  in_a_square(edit rng, turbines).map(point => Point { x: 2 * point.x, y: point.y / 2 })
+}
+
+// A strip whose far half is turned to stand on its near end.
+pub fn in_an_l(edit rng: random.Rng, turbines: Size) -> List<Point> {
+  side = (turbines * 1000 * 1400).isqrt()
+  in_a_strip(edit rng, turbines).map(point => {
+    if point.x < side { point } else { Point { x: point.y, y: point.x - side / 2 } }
+  })
+}
+
 // A farm whose feeders each carry eight turbines. The hub could be linked to any turbine, and two
 // turbines to each other if they're less than `reach` apart.
 pub fn wind_farm(points: [Point], feeders: Size, sockets: Size, reach: Int = 3200) -> Problem {
