@@ -1,7 +1,7 @@
 # branchtree
 A Stet package that connects nodes to a hub cheaply when each branch has a load limit, each node has few sockets and no chain may run too deep, as with turbines around a substation or sensors around a gateway.
 
-You give it candidate links, loads, cable sizes and limits. It returns a tree, the cheapest adequate cable for each link, the nodes that it couldn't attach, and a lower bound on the cost.
+You give it candidate links, loads, cable sizes and limits. It returns a tree, the cheapest adequate cable for each link, the nodes that it couldn't attach, and a lower bound on the cost. It can also keep cables from crossing.
 
 ## Using it
 Add it to your project with `stet add DIR local/branchtree`, where DIR is this folder.
@@ -39,7 +39,7 @@ fn main() {
 cost 90, lower bound 54, unattached []
 ```
 
-demo/main.stet cables a wind farm from its turbines' positions, and branchtree.stet describes every field.
+demo/main.stet cables a wind farm from its turbines' positions, with no crossings, and branchtree.stet describes every field.
 
 - Nodes, links and cables are named by their positions in your lists. Loads, lengths and prices are whole numbers from 0 up, in any units. A link costs its length times its cable's price.
 - Every limit is optional. `max_branch_load` limits each link into the hub, `max_depth` the links between a node and the hub, and a node's `max_links` all of its links, including the one toward the hub. The hub can have a `max_links` too.
@@ -49,8 +49,47 @@ demo/main.stet cables a wind farm from its turbines' positions, and branchtree.s
 - `lower_bound` is the shortest spanning tree of the connected nodes, with no limits, at the lowest cable price. With tight limits, even the best tree can cost several times as much.
 - `connect` fails with a `BadProblem` if the hub or a link's end isn't a node, if there are no cables, or if the total load or a tree's cost could overflow an Int.
 
+## Clashes and crossings
+A clash is a pair of links that can't both be built. Call `connect_avoiding` in place of `connect` to list some, and `crossings` to find the pairs that cross:
+
+```stet fragment
+var clashes = branchtree.crossings(positions, problem.links)  // A Position { x, y } for each node.
+clashes.push(Clash { first: 3, second: 7 })  // These are positions in problem.links.
+tree = branchtree.connect_avoiding(problem, clashes)
+```
+
+- The tree never uses both links of a clash. A pair may come in either order, and more than once.
+- A clash is a limit like the others, so no node is left out that one link could attach without a clash, and no exchange of an end node saves anything without making one. The lower bound ignores clashes.
+- If the tree that `connect` gives has none of your clashes, you get that tree, about as fast. Otherwise the search takes much longer, even for one clash.
+- `connect_avoiding` fails with a `BadProblem` as `connect` does, or with a `BadClash` if a pair names a link that doesn't exist, or the same link twice. That holds the pair's position.
+- `crossings` takes each link as the straight line between its nodes. Two cross if they share any point that isn't an end of both. So meeting end to end is fine, but overlapping, or running over the other's end, is a crossing. A link from a node to itself is in no pair. Each pair comes once, with its lower link first, in order of the first and then the second.
+- `crossings` fails with a `BadLayout` that names a node if one of its coordinates is outside -1,000,000,000 to 1,000,000,000, or a link if it ends at a node with no position. It tries every pair of links, which takes under a second for 12,000 links, and half a minute for 70,000.
+
+### Real farms with no crossings
+bench/farms.stet draws farms whose feeders each carry eight turbines. The hub can be linked to any turbine, and two turbines to each other if they're less than 3,200 apart. A turbine has two sockets, except where the table says three. The cost is a share of what the same farms cost with crossings allowed, over those that are connected in full both ways.
+
+| 100 farms of 80 turbines | Connected in full, with full feeders | Cost | With two feeders to spare | Cost |
+|-|-:|-:|-:|-:|
+| Uneven rows | 100 | 91% | 100 | 97% |
+| Scattered over a square | 98 | 90% | 100 | 98% |
+| The same, with three sockets | 99 | 97% | 100 | 99% |
+| Scattered over a strip, four times as long as it's wide | 86 | 93% | 100 | 99% |
+| Scattered over an L | 88 | 91% | 100 | 98% |
+
+Forbidding crossings doesn't save money. These cost less because the search that avoids clashes is a longer one. Some of the farms that aren't full may have no full tree without a crossing.
+
+Larger farms are full less often. These are of the same five kinds, and the times are on one core, including finding the crossings:
+
+| Turbines | Time | Connected in full, with full feeders | With two to spare | Most turbines left out |
+|-:|-:|-:|-:|-:|
+| 80 | 0.3 s at most | 471 of 500 | 500 of 500 | 5 |
+| 200 | 1.1 s at most | 43 of 100 | 89 of 100 | 7 |
+| 1,000 | 7 to 11 s | 0 of 5 | 0 of 5 | 74 |
+
+Long branches are slower, and may do much worse. Fields of 1,000 nodes with branches of 100 or more took 3 to 30 s, and one of 10,000 took 90 s. On a narrow road of 1,200 nodes, which needs three branches side by side, 759 were left out, where none are if crossings are allowed.
+
 ## Farms that just fit
-A farm whose feeders all have to be full is nearly always connected in full, but that isn't promised. tests/tight_farms.tests draws 100 farms of each kind below. Each has 80 turbines with two sockets, and ten feeders that carry eight. The hub can be linked to any turbine, and two turbines to each other if they're less than 3,200 apart.
+With no clashes, a farm whose feeders all have to be full is nearly always connected in full, but that isn't promised. tests/tight_farms.tests draws 100 farms of each kind below. Each has 80 turbines with two sockets, and ten feeders that carry eight. The hub can be linked to any turbine, and two turbines to each other if they're less than 3,200 apart.
 
 | Farm | Connected in full |
 |-|-:|
@@ -69,11 +108,13 @@ It's a heuristic, so a cheaper or a fuller tree may exist. The same problem alwa
 1. Each node with a link to the hub starts as its own branch, and the others join where there's the most room.
 2. Branches are merged by the Esau-Williams savings method, counting the thicker cables that a merge calls for.
 3. Subtrees are moved aside to make room for any nodes that are left.
-4. A small subtree is given up wherever that's found to let in more nodes. So is one of any size, if its socket could lead to more.
+4. A small subtree is given up wherever that's found to let in more nodes. So is one of any size, if its socket could lead to more, or a link that it clashes with does.
 5. A node that's still left out bumps another from a full branch, and that one bumps a third, and so on toward a branch with room. A chain is given up after 64 bumps, and the step is given up if the 16 likeliest nodes all fail.
 6. Subtrees are moved, end nodes are exchanged for nodes that were left out, and links are swapped, while the cost falls.
 
-The time grows with the number of nodes times the size of the branches, and with how tight the limits are. These are from bench/main.stet and tests/long_branches.tests, on one core, with 10 to 15 candidate links at each node:
+If that tree has a clash, the search starts again with clashes as a limit, and with one more step before the last. That takes the tree apart around each node in turn, 100 times over, and puts it together again in an order that a fixed seed gives. It keeps a result that has more nodes, or as many at about the same cost.
+
+The time grows with the number of nodes times the size of the branches, and with how tight the limits are. These are from bench/main.stet and tests/long_branches.tests, on one core, with no clashes and 10 to 15 candidate links at each node:
 
 | Field | 1,000 nodes | 10,000 nodes |
 |-|-:|-:|
@@ -83,17 +124,24 @@ The time grows with the number of nodes times the size of the branches, and with
 | Chains that are hundreds of links deep | up to 15 s | about 10 minutes, by estimate |
 
 ## What's proved and tested
-**Proved, for every problem.** The claims are on `connect` in branchtree.stet, their terms are in src/rules.stet, and proved.stet shows that those give one path and overload nothing.
-- `connect` comes to an end, and doesn't panic: no index is out of range and no sum overflows.
+**Proved, for every problem.** The claims are in branchtree.stet, their terms are in src/rules.stet and src/crossing_rules.stet, and proved.stet shows that those give one path and overload nothing. Of `connect` and `connect_avoiding`:
+- Each comes to an end, and doesn't panic: no index is out of range and no sum overflows.
 - It refuses a problem exactly when one of the reasons above holds, and the reason that it gives is true.
 - Every connected node has exactly one path to the hub, over links that you offered.
 - The limits on branch load, depth and links per node all hold.
+- The tree doesn't use both links of any clash.
+- If `connect`'s tree has none of the clashes, `connect_avoiding` returns that tree.
 - Each link's load is the total of the nodes behind it. Its cable can carry that, and no cheaper cable can.
 - The costs are those of the links and cables that were chosen.
 - `unattached` is exactly the nodes, other than the hub, that aren't connected.
-- No link could attach one of them to the tree as it stands, without breaking a limit. So with no limits, and a cable that can carry the whole load, every node in reach is connected.
-- No tree that keeps the limits, and differs only by dropping one end node and attaching one unattached node, costs less. That counts every cable that changes size.
+- No link could attach one of them to the tree as it stands, without breaking a limit or making a clash. So with no limits or clashes, and a cable that can carry the whole load, every node in reach is connected.
+- No tree that keeps the limits, has no clash, and differs only by dropping one end node and attaching one unattached node, costs less. That counts every cable that changes size.
 - No tree over the same nodes costs less than `lower_bound`, whatever limits it breaks.
+
+Of `crossings`:
+- It comes to an end, and doesn't panic. It refuses a layout exactly when one of its two reasons holds, and the reason that it gives is true.
+- It lists two links exactly when they share a point that isn't an end of both, and neither is from a node to itself. The claim speaks of points at any fraction of the way along a link, which is where links between whole positions meet.
+- Each pair comes once, with its lower link first, and the pairs are in order.
 
 **Where the proofs stop.**
 - They don't say how long a call takes, or that there's enough memory. The search's one recursion is at most 33 calls deep, and they assume that the stack has room for that.
@@ -103,9 +151,9 @@ The time grows with the number of nodes times the size of the branches, and with
 
 `stet add` proves the package's guards again, which takes about a minute the first time. It still counts the package's calls of `panic` and its loops, since it doesn't read the claims that rule those out.
 
-**Also checked on every call.** `connect` tests its tree against what's said of trees above, apart from the exchanges and the lower bound. That's proved never to fail, and is there in case a changed search is built without its proofs.
+**Also checked on every call.** `connect` and `connect_avoiding` test their tree against what's said of trees above, apart from the exchanges and the lower bound. That's proved never to fail, and is there in case a changed search is built without its proofs.
 
-**Only tested.**
+**Only tested.** These are for problems with no clashes, except where they say otherwise.
 - That the lower bound is as high as the shortest spanning tree, against Prim's method.
 - That the merges cost the same as the textbook method's, with one cable and only a load limit.
 - That replacing one link by another gives no cheaper tree over the same nodes.
@@ -114,10 +162,11 @@ The time grows with the number of nodes times the size of the branches, and with
 - That in a small problem, no node at the end of a branch keeps out a chain of two others.
 - That fields with long branches, of up to 1,200 nodes, take seconds and not minutes.
 - How often a farm that just fits is connected in full.
-- How good small trees are. Of 1,000 random problems with up to 7 nodes, all got as many nodes as any tree could, and 997 got the cheapest tree over their nodes. Larger problems will miss more often.
+- How often a farm with no crossings is connected in full, what it costs, and that one of 200 turbines takes under 5 s.
+- How good small trees are. Of 1,000 random problems with up to 7 nodes, all got as many nodes as any tree could, and 997 got the cheapest tree over their nodes. With random clashes, the numbers are the same. Larger problems will miss more often.
 - That large trees get no worse. Eleven kinds of field, with 400 and 1,000 nodes, may not cost more or leave out more nodes than they do today. How far those are from the best isn't known.
 
 ## Changing the search
 The search's proofs are about a `Shape` (src/shape.stet), which is just each node's link to its parent. A `Forest` is proved to agree with its shape, and each stage says what it does to that. The lemmas are in src/proofs/.
 
-Two scripts are too slow for `stet test`, so run them by hand. slow/largest_fields.sh holds the fields of 10,000 nodes to their records, and slow/new_user.sh checks that a new project can add the package and release the example above.
+Three scripts are too slow for `stet test`, so run them by hand. slow/largest_fields.sh holds the fields of 10,000 nodes to their records, slow/uncrossed_farms.sh does that for the farms with no crossings, and slow/new_user.sh checks that a new project can add the package and release the example above.
