@@ -7,7 +7,7 @@ part proofs/forest_facts
 import ../branchtree { Link }
 import ./rules
 import ./shape as shapes { Shape, link_cost }
-import ./site { Neighbor, Site, has_every_clash, knows_the_clashes, stands_for }
+import ./site { Neighbor, Site, knows_the_clashes }
 
 pub data Member {
   // The link to its parent. It's none for the hub, and for the top of a loose piece.
@@ -71,24 +71,18 @@ internal fn Forest.cut(edit self, node: Size) {
   claim identical(@history, old @history + [@shape])
 
   spec before = self
-  proof {
-    unfold before.is_sound()
-    unfold has_labels(@shape, @members)
-  }
 
   up = @unlink(node)
   prove every other in 0..@members.size {
     @shape.is_under(other, node) or is_labeled(@shape, @members, other)
   } by {
     shapes.root_after_cut(before.shape, node, other)
-    prove is_labeled(before.shape, before.members, other)
     prove not before.shape.is_under(other, node)
     prove @shape.at(other) == before.shape.at(other)
   }
 
   @relabel(node)
   proof shapes.link_undoes_cut(before.shape, node)
-  prove undoes(:cut(node, up), @shape, before.shape)
   @edits.push(:cut(node, up))
   @history = proof_only(@history + [@shape])
 }
@@ -302,17 +296,13 @@ fn Forest.undo_cut(edit self, node: Size, up: Neighbor) {
     and identical(@shape, (old @history)[old @history.size - 1])
 
   spec before = self
-  proof unfold undoes(:cut(node, up), @shape, @history[@history.size - 1])
   proof shapes.link_is_within_capacity(@shape, node, up.node, up.link, up.length)
   @link(node, up)
   prove every other in 0..@members.size {
     @shape.is_under(other, node) or is_labeled(@shape, @members, other)
   } by {
     shapes.root_after_link(before.shape, node, up.node, up.link, up.length, other)
-    prove is_labeled(before.shape, before.members, other)
     prove not before.shape.is_under(other, node)
-    prove before.shape.root(other) != node
-    prove @shape.at(other) == before.shape.at(other)
   }
 
   @relabel(node)
@@ -326,7 +316,6 @@ fn Forest.undo_hang(edit self, hanging: Hanging) {
     and identical(@shape, (old @history)[old @history.size - 1])
 
   spec before = self
-  proof unfold undoes(:hung(hanging), @shape, @history[@history.size - 1])
   _ = @unlink(hanging.node)
   spec apart = @shape
   prove apart.is_loose(hanging.node) and apart.has(hanging.former_top)

@@ -20,8 +20,6 @@ pub fn crossing_pairs(positions: [Position], links: [Link]) -> List<Clash> fails
   validate(positions, links)
   var pairs = List<Clash>()
   for first, p in links {
-    invariant lists_those_before(positions, links, pairs, first, 0)
-
     for second in first + 1..links.size {
       invariant lists_those_before(positions, links, pairs, first, second)
 

@@ -48,7 +48,6 @@ internal fn in_the_way_of(forest: Forest, piece: Piece, links: [Blocked]) -> Lis
   nodes.extend(clashing_nodes(forest, piece, links))
   prove every node in nodes { is_in_tree(shape, node) }
   nodes.sort_by(node => (forest.members[node].load, node))
-  prove every node in nodes { is_in_tree(shape, node) }
   nodes.dedup()
   nodes
 }

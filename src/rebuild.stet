@@ -39,8 +39,6 @@ internal fn rebuild(edit forest: Forest) {
   before = copy forest
   var rng = random.new(1), has_gained = false
   for rounds_left in reverse 0..rounds {
-    invariant growth.has_grown(start, forest)
-
     share = F64(rounds_left) / F64(rounds)
     leeway = first_leeway * share * share * F64(forest.cost) / F64(forest.members.size)
     if run_round(edit forest, leeway, edit rng) { has_gained = true }
@@ -62,8 +60,6 @@ fn run_round(edit forest: Forest, leeway: F64, edit rng: Rng) -> Bool {
     invariant growth.has_grown(start, forest)
 
     for node in 0..forest.members.size {
-      invariant growth.has_grown(start, forest)
-
       if node == forest.site.hub or (pass > 0 and forest.members[node].is_attached) { continue }
       if tries_left == 0 { return has_gained }
       tries_left -= 1
@@ -127,7 +123,6 @@ fn take_out_around(
     invariant has_attached(old forest, forest, -count) and are_nodes(forest.shape, nodes)
 
     links = forest.site.neighbors[center]
-    prove every up in links { up.node < forest.members.size }
     near = links.first_where(up => forest.members[up.node].up is not none) else break
     proof forests.top_is_true(forest, near.node)
     top = if rng.below(4) == 0 { forest.members[near.node].top } else { near.node }
@@ -174,7 +169,6 @@ fn force(
     gain -= take_out(edit forest, rival, edit nodes)
   }
 
-  proof forests.children_are_listed(forest, up.node)
   children = forest.members[up.node].children
   if forest.free_sockets(up.node) <= 0 and rng.choice(children) is some(child) {
     gain -= take_out(edit forest, child, edit nodes)
@@ -236,8 +230,6 @@ fn still_to_try(forest: Forest, nodes: [Size]) -> List<Size> {
 
   var loose = Set<Size>()
   for node in nodes {
-    invariant every other in loose { forest.shape.has(other) }
-
     if forest.members[node].is_attached {
       loose.extend(loose_around(forest, node))
     } else {

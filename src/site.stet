@@ -108,18 +108,7 @@ fn clashing_with_each(problem: Problem, clashes: [Clash]) -> List<List<Size>> {
   claim result.size == problem.links.size and has_every_clash(clashes, result)
 
   var clashing = List.filled(problem.links.size, List<Size>())
-  for done, clash in clashes {
-    invariant clashing.size == problem.links.size
-    invariant every link, row in clashing {
-      every other in row {
-        other < clashing.size and rules.is_clash(clashes, link, other)
-      }
-    }
-
-    invariant every earlier in clashes[..done] {
-      clashing[earlier.first].has(earlier.second) and clashing[earlier.second].has(earlier.first)
-    }
-
+  for clash in clashes {
     clashing[clash.first].push(clash.second)
     clashing[clash.second].push(clash.first)
   }

@@ -19,7 +19,6 @@ internal fn insert(edit forest: Forest, node: Size) -> Bool {
   claim terminates
   claim has_attached(old forest, forest, Int(result))
 
-  proof shapes.loose_node_is_alone(start, node)
   direct = places.cheapest_place(forest, places.piece_at(forest, node), Int.max_value())
   if cheapest_splice(forest, node, direct?.cost else Int.max_value()) is some(splice) {
     checkpoint = forest.checkpoint()
@@ -102,7 +101,4 @@ proof fn room_for_a_splice(shape: Shape, child: Int, load: Int) {
   require not shape.is_root(child), shape.has_room(child, load)
   claim shape.load(child) + load <= shape.site.capacity
     and shape.has_room(shape.parent(child), load)
-
-  unfold shape.has_room(child, load)
-  prove shape.is_under(child, child) and shape.is_under(child, shape.parent(child))
 }

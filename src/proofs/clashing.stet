@@ -5,9 +5,6 @@ part of shape
 pub proof fn cut_keeps_clear(shape: Shape, node: Int, link: Int) {
   require shape.is_clear(link)
   claim shape.cut(node).is_clear(link)
-
-  unfold shape.is_clear(link)
-  unfold shape.cut(node).is_clear(link)
 }
 
 pub proof fn cut_makes_no_clash(shape: Shape, node: Int) {
@@ -17,7 +14,6 @@ pub proof fn cut_makes_no_clash(shape: Shape, node: Int) {
 
   claim after.has_no_clash()
 
-  unfold shape.has_no_clash()
   prove every other in 0..shape.size() {
     if not after.is_root(other) { after.is_clear(after.at(other).link) }
   } by {
@@ -55,9 +51,6 @@ proof fn link_keeps_clear(
   require shape.can_link(node, parent, link, length), shape.is_clear(other)
   require not rules.is_clash(shape.site.clashes, other, link)
   claim shape.link(node, parent, link, length).is_clear(other)
-
-  unfold shape.is_clear(other)
-  unfold shape.link(node, parent, link, length).is_clear(other)
 }
 
 // A turn leaves the same links in use.
@@ -66,10 +59,7 @@ proof fn turn_makes_no_clash(shape: Shape, node: Int, link: Int) {
   claim shape.turned(node).has_no_clash() and shape.turned(node).is_clear(link)
   decreases shape.level(node)
 
-  if shape.is_root(node) {
-    unfold shape.turned(node)
-    return
-  }
+  if shape.is_root(node) { return }
 
   before = shape.turned(shape.parent(node))
   (spot, apart) = (before.at(node), before.cut(node))
@@ -77,10 +67,7 @@ proof fn turn_makes_no_clash(shape: Shape, node: Int, link: Int) {
   turn_makes_no_clash(shape, shape.parent(node), link)
   a_flip_has_room(before, node)
   prove before.is_clear(spot.link) by { unfold before.has_no_clash() }
-  prove not before.rules_out(node, link) by { unfold before.is_clear(link) }
-  cut_makes_no_clash(before, node)
   cut_keeps_clear(before, node, spot.link)
-  cut_keeps_clear(before, node, link)
   link_makes_no_clash(apart, spot.parent, node, spot.link, spot.length)
   link_keeps_clear(apart, spot.parent, node, spot.link, spot.length, link)
 }

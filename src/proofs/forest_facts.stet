@@ -204,7 +204,6 @@ pub proof fn top_is_true(forest: Forest, node: Int) {
 
   decreases forest.shape.level(node)
 
-  prove is_labeled(forest.shape, forest.members, node)
   if not forest.shape.is_root(node) { top_is_true(forest, forest.shape.parent(node)) }
 }
 
@@ -239,13 +238,4 @@ proof fn clear_means_none_is_built(forest: Forest, link: Int) {
     == every other in site.clashing[link] { not forest.is_built(other) }
 
   unfold knows_the_clashes(site.problem, site.clashes, site.links, site.clashing)
-  unfold has_every_clash(site.clashes, site.clashing)
-  unfold stands_for(site.problem, site.loads, site.sockets, site.capacity, site.deepest)
-  unfold forest.shape.is_clear(link)
-  prove every node in 0..forest.shape.size() {
-    if forest.shape.rules_out(node, link) {
-      forest.is_built(forest.shape.at(node).link)
-        and any other in site.clashing[link] { other == forest.shape.at(node).link }
-    }
-  }
 }

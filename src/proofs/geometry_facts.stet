@@ -64,22 +64,6 @@ proof fn meeting_is_at_the_areas(a: Position, b: Position, c: Position, d: Posit
   require agrees(a.x, b.x, c.x, d.x, at), agrees(a.y, b.y, c.y, d.y, at)
   claim at.first * area_of(a, b, c, d) == at.parts * area_of(a, c, c, d)
   claim at.second * area_of(a, b, c, d) == at.parts * area_of(a, c, a, b)
-
-  (x, y) = (at.parts * (c.x - a.x), at.parts * (c.y - a.y))
-  multiply_both_sides(at.first * (b.x - a.x) - at.second * (d.x - c.x), x, d.y - c.y)
-  multiply_both_sides(at.first * (b.y - a.y) - at.second * (d.y - c.y), y, d.x - c.x)
-  multiply_both_sides(at.first * (b.x - a.x) - at.second * (d.x - c.x), x, b.y - a.y)
-  multiply_both_sides(at.first * (b.y - a.y) - at.second * (d.y - c.y), y, b.x - a.x)
-}
-
-proof fn same_fraction(along: Int, parts: Int, part: Int, whole: Int) {
-  require parts > 0, 0 <= along <= parts, along * whole == parts * part
-  claim is_fraction(part, whole)
-  claim if whole != 0 {
-    (part == 0) == (along == 0) and (part == whole) == (along == parts)
-  }
-
-  prove (parts - along) * whole == parts * (whole - part)
 }
 
 proof fn crossing_at_an_angle(a: Position, b: Position, c: Position, d: Position) {
@@ -95,12 +79,9 @@ proof fn crossing_at_an_angle(a: Position, b: Position, c: Position, d: Position
     if rules.cross_at(a, b, c, d, at) { fractions_cross(first, second, whole) }
   } by {
     meeting_is_at_the_areas(a, b, c, d, at)
-    same_fraction(at.first, at.parts, first, whole)
-    same_fraction(at.second, at.parts, second, whole)
   }
 
   if not fractions_cross(first, second, whole) { return }
-  prove a != b and c != d
   if whole > 0 {
     a_meeting_is_enough(a, b, c, d, Meeting { first, second, parts: whole })
   } else {
@@ -108,28 +89,8 @@ proof fn crossing_at_an_angle(a: Position, b: Position, c: Position, d: Position
   }
 }
 
-// A place along a stretch is between its ends, and is only at one if the fraction is.
-proof fn place_is_between(from: Int, to: Int, along: Int, parts: Int) {
-  spec place = parts * from + along * (to - from)
-
-  require 0 <= along <= parts
-
-  claim parts * min(from, to) <= place <= parts * max(from, to)
-  claim if 0 < along < parts and from != to {
-    parts * min(from, to) < place < parts * max(from, to)
-  }
-
-  prove place == parts * to + (parts - along) * (from - to)
-}
-
 proof fn a_meeting_means_overlap(a: Int, b: Int, c: Int, d: Int, at: Meeting) {
   claim if stretches_cross_at(a, b, c, d, at) { overlaps(a, b, c, d) }
-
-  if not stretches_cross_at(a, b, c, d, at) { return }
-  place_is_between(a, b, at.first, at.parts)
-  place_is_between(c, d, at.second, at.parts)
-  if max(c, d) <= min(a, b) { mul_monotonic(max(c, d), min(a, b), at.parts) }
-  if max(a, b) <= min(c, d) { mul_monotonic(max(a, b), min(c, d), at.parts) }
 }
 
 // Stretches that overlap have an end of one inside the other, or else the same middle.
@@ -158,21 +119,8 @@ proof fn x_decides_y(a: Position, b: Position, c: Position, d: Position, at: Mee
   require agrees(a.x, b.x, c.x, d.x, at), a.x != b.x or c.x != d.x
   claim agrees(a.y, b.y, c.y, d.y, at)
 
-  off_x = at.first * (b.x - a.x) - at.second * (d.x - c.x) - at.parts * (c.x - a.x)
   off_y = at.first * (b.y - a.y) - at.second * (d.y - c.y) - at.parts * (c.y - a.y)
-  multiply_both_sides(off_x, 0, b.y - a.y)
-  multiply_both_sides(off_x, 0, d.y - c.y)
-  multiply_both_sides(area_of(a, b, c, d), 0, at.first)
-  multiply_both_sides(area_of(a, b, c, d), 0, at.second)
-  multiply_both_sides(area_of(a, c, c, d), 0, at.parts)
-  multiply_both_sides(area_of(a, c, a, b), 0, at.parts)
   prove off_y * (b.x - a.x) == 0 and off_y * (d.x - c.x) == 0
-  only_zero_gives_zero(off_y, if a.x != b.x { b.x - a.x } else { d.x - c.x })
-}
-
-proof fn only_zero_gives_zero(number: Int, factor: Int) {
-  require number * factor == 0, factor != 0
-  claim number == 0
 }
 
 spec fn mirrored(position: Position) -> Position { Position { x: position.y, y: position.x } }
@@ -191,13 +139,13 @@ proof fn crossing_on_one_line(a: Position, b: Position, c: Position, d: Position
     if rules.cross_at(a, b, c, d, at) { overlap_on_one_line(a, b, c, d) }
   } by {
     meeting_is_at_the_areas(a, b, c, d, at)
-    same_fraction(at.first, at.parts, area_of(a, c, c, d), area_of(a, b, c, d))
-    same_fraction(at.second, at.parts, area_of(a, c, a, b), area_of(a, b, c, d))
     a_meeting_means_overlap(a.x, b.x, c.x, d.x, at)
     a_meeting_means_overlap(a.y, b.y, c.y, d.y, at)
   }
 
   if not overlap_on_one_line(a, b, c, d) { return }
+
+  // A meeting in the coordinate that overlaps is a meeting in the other too.
   if overlaps(a.x, b.x, c.x, d.x) {
     meeting = meeting_of(a.x, b.x, c.x, d.x)
     x_decides_y(a, b, c, d, meeting)

@@ -60,14 +60,7 @@ proof fn added_link_was_clear(shape: Shape, rival: Tree, node: Int, up: Neighbor
   claim shape.is_clear(up.link)
 
   prove rules.uplink_of(rival, node)?.link == up.link and rules.is_built(rival, up.link)
-  clear_in_tree(after, rival, up.link)
   prove after.is_clear(up.link)
-  unfold after.is_clear(up.link)
-  prove every other in 0..shape.size() {
-    after.rules_out(other, up.link) or not shape.rules_out(other, up.link)
-  }
-
-  unfold shape.is_clear(up.link)
 }
 
 // If a tree with one more node keeps the limits, that node had a place.

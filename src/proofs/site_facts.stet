@@ -61,7 +61,7 @@ pub spec fn knows_the_clashes(
     and has_every_clash(clashes, clashing)
 }
 
-pub spec fn has_every_clash(clashes: [Clash], clashing: [List<Size>]) -> Bool {
+spec fn has_every_clash(clashes: [Clash], clashing: [List<Size>]) -> Bool {
   opaque
 
   every link, row in clashing {

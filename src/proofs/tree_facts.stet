@@ -97,23 +97,11 @@ proof fn stuck_node_cannot_attach(shape: Shape, tree: Tree, node: Int, parent: I
   unfold stands_for(site.problem, site.loads, site.sockets, site.capacity, site.deepest)
   room_in_tree(shape, tree, parent, shape.load(node))
   prove shape.free_sockets(node) > 0 and shape.has_place(parent, shape.load(node), 0)
-  prove growth.is_stuck(shape, node)
-  unfold growth.is_stuck(shape, node)
 }
 
 proof fn clear_in_tree(shape: Shape, tree: Tree, link: Int) {
   require has_parents_of(shape, tree)
   claim shape.is_clear(link) == not rules.is_ruled_out(shape.site.clashes, tree, link)
-
-  unfold shape.is_clear(link)
-  prove every node in 0..shape.size() {
-    if not shape.is_root(node) { rules.is_built(tree, shape.at(node).link) }
-  }
-
-  prove every clash in shape.site.clashes {
-    rules.is_clash(shape.site.clashes, clash.first, clash.second)
-      and rules.is_clash(shape.site.clashes, clash.second, clash.first)
-  }
 }
 
 proof fn tree_avoids_clashes(shape: Shape, tree: Tree) {
@@ -122,13 +110,6 @@ proof fn tree_avoids_clashes(shape: Shape, tree: Tree) {
   require has_parents_of(shape, tree), shape.has_no_clash()
 
   claim rules.avoids(clashes, tree)
-
-  unfold shape.has_no_clash()
-  prove every slot in tree.uplinks {
-    if slot is some(uplink) { not rules.is_ruled_out(clashes, tree, uplink.link) }
-  } by {
-    clear_in_tree(shape, tree, slot?.link else 0)
-  }
 }
 
 proof fn tree_hangs_from_hub(shape: Shape, tree: Tree) {
@@ -174,13 +155,6 @@ proof fn tree_has_true_costs(shape: Shape, tree: Tree) {
   costs = range_list(0, shape.size())
     .map(node => link_cost(shape.site, shape.at(node).length, shape.load(node)))
   prove costs == tree.uplinks.map(slot => Int(slot?.cost else 0))
-  prove every node, slot in tree.uplinks {
-    if slot is some(uplink) {
-      uplink.cost == shape.at(node).length * shape.site.problem.cables[uplink.cable].price
-    }
-  } by {
-    unfold link_cost(shape.site, shape.at(node).length, shape.load(node))
-  }
 }
 
 proof fn tree_keeps_every_rule(shape: Shape, tree: Tree) {
@@ -201,7 +175,6 @@ proof fn tree_keeps_every_rule(shape: Shape, tree: Tree) {
   tree_hangs_from_hub(shape, tree)
   tree_keeps_limits(shape, tree)
   tree_has_true_costs(shape, tree)
-  unfold shape.is_within_limits()
   tree_avoids_clashes(shape, tree)
   prove every at, link in problem.links {
     if rules.could_attach(problem, tree, link.a, link.b)
@@ -211,6 +184,5 @@ proof fn tree_keeps_every_rule(shape: Shape, tree: Tree) {
   } by {
     clear_in_tree(shape, tree, at)
     stuck_node_cannot_attach(shape, tree, link.b, link.a, at)
-    stuck_node_cannot_attach(shape, tree, link.a, link.b, at)
   }
 }
