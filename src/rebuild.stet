@@ -204,19 +204,20 @@ fn put_back(edit forest: Forest, take nodes: List<Size>) -> Int {
   claim terminates
   claim has_attached(old forest, forest, result)
 
-  var count = 0
+  var attached = List<Size>()
   loop {
-    invariant has_attached(old forest, forest, count) and are_nodes(forest.shape, nodes)
+    invariant has_attached(old forest, forest, attached.size) and are_nodes(forest.shape, nodes)
     decreases forest.shape.loose_count()
 
-    before = count
+    before = attached.size
     for node in nodes {
-      invariant has_attached(old forest, forest, count) and count >= before
+      invariant has_attached(old forest, forest, attached.size) and attached.size >= before
 
-      if not forest.members[node].is_attached and splice.insert(edit forest, node) { count += 1 }
+      if forest.members[node].is_attached { continue }
+      if splice.insert(edit forest, node) { attached.push(node) }
     }
 
-    if count == before { return count }
+    if attached.size == before { return before }
     nodes = still_to_try(forest, nodes)
   }
 }

@@ -31,7 +31,8 @@ internal fn insert(edit forest: Forest, node: Size) -> Bool {
   true
 }
 
-// The splice that looks cheapest, if that's less than the budget. It may still break a limit.
+// The splice that looks cheapest, if that's less than the budget. It may still break a limit,
+// and its cost is only an estimate.
 fn cheapest_splice(forest: Forest, node: Size, budget: Int) -> Splice? {
   spec shape = forest.shape
   proved require forest.is_sound() and shape.is_tidy() and shape.has(node)
@@ -42,7 +43,7 @@ fn cheapest_splice(forest: Forest, node: Size, budget: Int) -> Splice? {
   site = forest.site
   if site.sockets[node] < 2 { return none }
   load = site.loads[node]
-  var best: Splice? = none, lowest = i128(budget), known = places.UpstreamCosts()
+  var best: Splice? = none, lowest = F64(budget), known = places.UpstreamCosts()
   for down in site.neighbors[node] {
     invariant if best is some(splice) { is_splice(shape, node, splice) }
     invariant places.are_true(shape, load, known)
@@ -52,9 +53,9 @@ fn cheapest_splice(forest: Forest, node: Size, budget: Int) -> Splice? {
     if load > places.spare_load(forest, down.node) { continue }
     proof room_for_a_splice(shape, down.node, load)
     up = site.neighbors[node].first_where(up => up.node == replaced.node) else continue
-    cost = i128(up.length) * site.price(child.load + load)
-      + i128(down.length - replaced.length) * site.price(child.load)
-      + places.upstream_cost(forest, up.node, load, edit known)
+    cost = F64(up.length) * F64(site.price(child.load + load))
+      + F64(down.length - replaced.length) * F64(site.price(child.load))
+      + F64(places.upstream_cost(forest, up.node, load, edit known))
     if cost < lowest and forest.is_clear(down.link) and forest.is_clear(up.link) {
       best = Splice { up, child: down.node }
       lowest = cost
@@ -86,7 +87,9 @@ fn splice_in(edit forest: Forest, node: Size, splice: Splice) -> Bool {
   }
 
   forest.hang(node, splice.up)
-  prove forest.shape.root(splice.child) == splice.child
+  prove forest.shape.root(splice.child) == splice.child and forest.shape.is_loose(splice.child)
+  prove forest.shape.is_within_limits() and not forest.shape.is_crowded()
+  prove forest.shape.is_tidy_but_for(splice.child)
   var shuffle = Shuffle(Int.max_value(), 0)
   is_hung = shuffle.settle(edit forest, splice.child, 0)
   proof if is_hung { shapes.one_node_fewer_is_loose(start, node, forest.shape) }
