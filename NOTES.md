@@ -1,6 +1,6 @@
 # Notes
 ## Open questions about the spec
-None.
+- Should clashes be a field of `Problem`? They're an argument of `connect_avoiding` for now. As a field, they'd give `connect` new reasons to fail, and a program that matches on every old reason would stop building.
 
 ## Rules that must always hold
 1. Every connected node has exactly one path to the hub, over links that I offered.

@@ -82,11 +82,11 @@ Larger farms are full less often. These are of the same five kinds, and the time
 
 | Turbines | Time | Connected in full, with full feeders | With two to spare | Most turbines left out |
 |-:|-:|-:|-:|-:|
-| 80 | 0.3 s at most | 471 of 500 | 500 of 500 | 5 |
-| 200 | 1.1 s at most | 43 of 100 | 89 of 100 | 7 |
-| 1,000 | 7 to 11 s | 0 of 5 | 0 of 5 | 74 |
+| 80 | about 0.3 s | 471 of 500 | 500 of 500 | 5 |
+| 200 | about 1 s | 43 of 100 | 89 of 100 | 7 |
+| 1,000 | 7 to 12 s | 0 of 5 | 0 of 5 | 74 |
 
-Long branches are slower, and may do much worse. Fields of 1,000 nodes with branches of 100 or more took 3 to 30 s, and one of 10,000 took 90 s. On a narrow road of 1,200 nodes, which needs three branches side by side, 759 were left out, where none are if crossings are allowed.
+Long branches are slower, and may do much worse. Fields of 1,000 nodes with branches of 100 or more took up to 30 s, and one of 10,000 took 90 s. On a narrow road of 1,200 nodes, which needs three branches side by side, 759 were left out, where none are if crossings are allowed.
 
 ## Farms that just fit
 With no clashes, a farm whose feeders all have to be full is nearly always connected in full, but that isn't promised. tests/tight_farms.tests draws 100 farms of each kind below. Each has 80 turbines with two sockets, and ten feeders that carry eight. The hub can be linked to any turbine, and two turbines to each other if they're less than 3,200 apart.
@@ -149,7 +149,7 @@ Of `crossings`:
 - They assume the claims of Stet's own libraries, such as those of its sorts.
 - Apart from those single exchanges, they don't say that the tree is cheap, or that it has nearly as many nodes as it could. A tree of one node meets them, if that node is the cheapest to take the hub's only socket, and has no other.
 
-`stet add` proves the package's guards again, which takes about a minute the first time. It still counts the package's calls of `panic` and its loops, since it doesn't read the claims that rule those out.
+`stet add` proves the package's guards again, which takes about two minutes the first time. It still counts the package's calls of `panic` and its loops, since it doesn't read the claims that rule those out.
 
 **Also checked on every call.** `connect` and `connect_avoiding` test their tree against what's said of trees above, apart from the exchanges and the lower bound. That's proved never to fail, and is there in case a changed search is built without its proofs.
 

@@ -1,7 +1,7 @@
 #!/bin/sh
 # Adds the package to a new project, and releases README.md's example there. A user has neither our
 # cache nor proofs/found/, so a proof that only just passes here can fail for them. Run it from the
-# project's top. It takes about a minute.
+# project's top. It takes about two minutes.
 set -eu
 
 package=$PWD
