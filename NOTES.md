@@ -1,6 +1,6 @@
 # Notes
 ## Open questions about the spec
-- Should clashes be a field of `Problem`? They're an argument of `connect_avoiding` for now. As a field, they'd give `connect` new reasons to fail, and a program that matches on every old reason would stop building.
+- Should a quote be a field of `Link`? Quotes are an argument of `connect_quoted` for now, by their links' positions. A field would be simpler to use, but even with a default it would stop a program from building if that takes a link apart, as in `Link { a, b, length } = link`.
 
 ## Rules that must always hold
 1. Every connected node has exactly one path to the hub, over links that I offered.
@@ -15,21 +15,25 @@
 10. No tree uses both links of a clash.
 11. If the tree that I get without listing my clashes has none of them, listing them doesn't give me fewer nodes, or as many at a higher cost.
 12. Two links are listed as crossing exactly when they share a point that isn't an end of both. A link from a node to itself is in no pair.
+13. A link with a quote costs exactly its quote if it's built, and any other costs its length times its cable's price.
+14. A problem with no quotes gets the same answer as it did before there were quotes, about as fast.
 
 ## Other rules
-- A link costs its length times its cable's price.
+- The search weighs a link with a quote at that quote, and its length counts for nothing. A quote lifts no limit, and the link's cable, clashes and crossings are as for any other.
+- A quote is refused if it names a link that doesn't exist, and the reason gives that link's position.
+- Clashes stay apart from the problem.
 - The hub has its own limit on links, like any node. A node's link toward the hub takes one of its sockets.
-- The lower bound covers only the connected nodes. It ignores clashes, as it does every limit.
+- The lower bound covers only the connected nodes. It ignores clashes, as it does every limit, and counts a link with a quote at that quote.
 - More nodes come before a lower cost, and it's their number that counts, not their load. The search needn't find the lightest nodes, so long as README.md gives that limit.
 - A farm that just fits, of any shape, should be connected in full. A full tree needn't always be found, so long as README.md says how often it is. That goes for a farm with crossings forbidden too, which should cost about as much as one without.
 - Where the offered links are one line from the hub with spurs off it, and only sockets limit the tree, a spur never cuts off a rest of the line that could connect more nodes than the spur does, however many spurs there are. It needn't search every tree.
 - If an exchange would leave the cost as it is, either node may have the place. A cheaper choice that takes several exchanges at once may be missed, so long as README.md says so.
 - Of the adequate cables with the lowest price, a link gets the first in the list.
 - A link from a node to itself is accepted, and never used. Two nodes may have several links between them.
-- If the hub has too few sockets for everyone, it starts from the branches with the most nodes, and of those the shortest. After that, nodes are only given up for a larger number of others, or one for one to lower the cost. More than 64 at a time are only given up for the sake of a socket, or of a link that they clash with.
-- A problem is refused as too costly if its longest link, times its highest price, times its number of nodes other than the hub, doesn't fit in an Int. So leave out a link that can't be built, and don't give it a huge length.
+- If the hub has too few sockets for everyone, it starts from the branches with the most nodes, and of those the shortest, or the cheapest if any branch has a quote to pay. After that, nodes are only given up for a larger number of others, or one for one to lower the cost. More than 64 at a time are only given up for the sake of a socket, or of a link that they clash with.
+- A problem is refused as too costly if its dearest link, times its number of nodes other than the hub, doesn't fit in an Int. For that, a link counts at its quote, or else at its length times the highest price. So leave out a link that can't be built, and don't give it a huge length or quote.
 - A clash may name its links in either order, and may be listed more than once. It's refused if it names a link that doesn't exist, or the same link twice, and the reason gives its position.
 - An end of a link is a point, whichever node stands there. So links that only meet where two nodes share a position don't cross, and a link between two such nodes is a single point.
 - A coordinate beyond 1,000,000,000 either way is refused even if its node has no link, and a link from a node to itself is refused if that node has no position.
 - A farm of 200 turbines takes a few seconds at most, including finding its crossings.
-- Programs that use the package build unchanged, even if they match on every reason for a refusal. A problem with no clashes gets the same tree as it did before there were clashes, about as fast.
+- Programs that use the package build unchanged, even if they name every field of a problem or a link, or match on every reason for a refusal. A problem with no clashes gets the same tree as it did before there were clashes, about as fast.
