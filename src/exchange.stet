@@ -158,8 +158,8 @@ fn offers_to(forest: Forest) -> List<Offer> {
       invariant has_offers(shape, offers, node, site.neighbors[node][..at])
 
       if not forest.members[up.node].is_attached { continue }
-      proof unfold link_cost(site, up.length, load)
-      offers.push(Offer { node, up, own_cost: up.length * price })
+      proof unfold link_cost(site, up.charge, load)
+      offers.push(Offer { node, up, own_cost: up.charge.cost(price) })
     }
   }
 

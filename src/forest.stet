@@ -7,7 +7,7 @@ part proofs/forest_facts
 import ../branchtree { Link }
 import ./rules
 import ./shape as shapes { Shape, link_cost }
-import ./site { Neighbor, Site, knows_the_clashes }
+import ./site { Charge, Neighbor, Site, knows_the_clashes }
 
 pub data Member {
   // The link to its parent. It's none for the hub, and for the top of a loose piece.
@@ -89,20 +89,20 @@ internal fn Forest.cut(edit self, node: Size) {
 
 // Hangs the loose piece that a node is in from one of that node's neighbors.
 internal fn Forest.hang(edit self, node: Size, up: Neighbor) {
-  proved require @is_sound() and @shape.can_hang(node, up.node, up.link, up.length)
+  proved require @is_sound() and @shape.can_hang(node, up.node, up.link, up.charge)
   proved require @shape.has_room(up.node, @shape.load(@shape.root(node)))
   claim never panics
   claim terminates
-  claim @is_sound() and identical(@shape, old @shape.hung(node, up.node, up.link, up.length))
+  claim @is_sound() and identical(@shape, old @shape.hung(node, up.node, up.link, up.charge))
   claim identical(@history, old @history + [@shape])
 
   spec before = self
   proof {
     loose_top_is_root(self, node)
     top_is_true(self, up.node)
-    shapes.last_step_of_hanging(@shape, node, up.node, up.link, up.length)
+    shapes.last_step_of_hanging(@shape, node, up.node, up.link, up.charge)
     shapes.turning_back_undoes_a_turn(@shape, node)
-    shapes.cut_undoes_link(@shape.turned(node), node, up.node, up.link, up.length)
+    shapes.cut_undoes_link(@shape.turned(node), node, up.node, up.link, up.charge)
   }
 
   // Tests run before anything is proved, and this makes a cycle a panic in them and not a hang.
@@ -116,7 +116,7 @@ internal fn Forest.hang(edit self, node: Size, up: Neighbor) {
   prove every other in 0..@members.size {
     @shape.is_under(other, node) or is_labeled(@shape, @members, other)
   } by {
-    shapes.node_after_hanging(before.shape, node, up.node, up.link, up.length, other)
+    shapes.node_after_hanging(before.shape, node, up.node, up.link, up.charge, other)
     shapes.node_after_turn(before.shape, node, other)
     prove is_labeled(before.shape, before.members, other)
     prove before.shape.root(other) != before.shape.root(node)
@@ -278,14 +278,14 @@ internal fn Forest.is_clear(self, link: Size) -> Bool {
 
 // What it costs to change the load on a link, by the change of cable that it calls for.
 internal fn Forest.recabling_cost(self, link: Neighbor, old_load: Int, new_load: Int) -> Int {
-  spec before = link_cost(@site, link.length, old_load)
-  spec after = link_cost(@site, link.length, new_load)
+  spec before = link_cost(@site, link.charge, old_load)
+  spec after = link_cost(@site, link.charge, new_load)
   proved require old_load <= @site.capacity and new_load <= @site.capacity
   proved require 0 <= before <= Int.max_value() and 0 <= after <= Int.max_value()
   claim never panics
   claim result == after - before
 
-  link.length * (@site.price(new_load) - @site.price(old_load))
+  link.charge.length * (@site.price(new_load) - @site.price(old_load))
 }
 
 fn Forest.undo_cut(edit self, node: Size, up: Neighbor) {
@@ -296,12 +296,12 @@ fn Forest.undo_cut(edit self, node: Size, up: Neighbor) {
     and identical(@shape, (old @history)[old @history.size - 1])
 
   spec before = self
-  proof shapes.link_is_within_capacity(@shape, node, up.node, up.link, up.length)
+  proof shapes.link_is_within_capacity(@shape, node, up.node, up.link, up.charge)
   @link(node, up)
   prove every other in 0..@members.size {
     @shape.is_under(other, node) or is_labeled(@shape, @members, other)
   } by {
-    shapes.root_after_link(before.shape, node, up.node, up.link, up.length, other)
+    shapes.root_after_link(before.shape, node, up.node, up.link, up.charge, other)
     prove not before.shape.is_under(other, node)
   }
 
@@ -337,20 +337,20 @@ fn Forest.undo_hang(edit self, hanging: Hanging) {
 }
 
 fn Forest.link(edit self, node: Size, up: Neighbor) {
-  proved require @is_wired() and @shape.can_link(node, up.node, up.link, up.length)
+  proved require @is_wired() and @shape.can_link(node, up.node, up.link, up.charge)
   proved require @shape.has_room(up.node, @shape.load(node))
   claim never panics
   claim terminates
-  claim @is_wired() and identical(@shape, old @shape.link(node, up.node, up.link, up.length))
+  claim @is_wired() and identical(@shape, old @shape.link(node, up.node, up.link, up.charge))
   claim same_labels(old @members, @members)
 
   spec before = self
   proof {
     cost_of_fits(@shape, @members)
-    shapes.link_is_within_capacity(@shape, node, up.node, up.link, up.length)
+    shapes.link_is_within_capacity(@shape, node, up.node, up.link, up.charge)
   }
 
-  @shape = proof_only(@shape.link(node, up.node, up.link, up.length))
+  @shape = proof_only(@shape.link(node, up.node, up.link, up.charge))
   load = @members[node].load
   @members[node].up = up
   @members[node].position = @members[up.node].children.size
@@ -361,9 +361,9 @@ fn Forest.link(edit self, node: Size, up: Neighbor) {
   }
 
   proof cost_of_fits(@shape, @members)
-  prove cost_of(@site, @members) == @cost + link_cost(@site, up.length, load)
-  proof unfold link_cost(@site, up.length, load)
-  @cost += up.length * @site.price(load)
+  prove cost_of(@site, @members) == @cost + link_cost(@site, up.charge, load)
+  proof unfold link_cost(@site, up.charge, load)
+  @cost += up.charge.cost(@site.price(load))
   @add_load(up.node, load)
 }
 
@@ -389,9 +389,9 @@ fn Forest.unlink(edit self, node: Size) -> Neighbor {
   if @members[up.node].children.get(position) is some(moved) { @members[moved].position = position }
   prove has_children(@shape, @members) by { unfold has_children(@shape, @members) }
   proof cost_of_fits(@shape, @members)
-  prove cost_of(@site, @members) == @cost - link_cost(@site, up.length, load)
-  proof unfold link_cost(@site, up.length, load)
-  @cost -= up.length * @site.price(load)
+  prove cost_of(@site, @members) == @cost - link_cost(@site, up.charge, load)
+  proof unfold link_cost(@site, up.charge, load)
+  @cost -= up.charge.cost(@site.price(load))
   @add_load(up.node, -load)
   up
 }

@@ -51,7 +51,7 @@ fn Forest.expect_consistent(self) {
     expect way.last_where(above => above != 0) == member.top
     if member.up is some(up) {
       expect @site.neighbors[node].has(up)
-      cost += up.length * @site.price(load)
+      cost += up.charge.length * @site.price(load)
     }
   }
 

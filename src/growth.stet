@@ -61,7 +61,7 @@ internal fn grow(edit forest: Forest) -> ignorable Bool {
         shapes.one_node_fewer_is_loose(
           forest.shape,
           node,
-          forest.shape.hung(node, up.node, up.link, up.length),
+          forest.shape.hung(node, up.node, up.link, up.charge),
         )
       }
 

@@ -182,7 +182,7 @@ internal fn cheapest_place(forest: Forest, piece: Piece, budget: Int) -> Place? 
       proof own_cost_fits(forest.shape, piece, handle, up)
 
       // The later links are no shorter, and more load never makes the way to the hub cheaper.
-      if handle.turning_cost + up.length * price > most { break }
+      if handle.turning_cost + up.charge.cost(price) > most { break }
       if not fits(forest, piece, handle, up) { continue }
 
       place = place_by(forest, piece, handle, up, edit known)
@@ -219,13 +219,13 @@ internal fn place_by(
 
   proof {
     own_cost_fits(shape, piece, handle, up)
-    shapes.totals_after_hanging(shape, handle.node, up.node, up.link, up.length)
+    shapes.totals_after_hanging(shape, handle.node, up.node, up.link, up.charge)
     shapes.cost_fits(shape, 0, 0)
-    shapes.cost_fits(shape.hung(handle.node, up.node, up.link, up.length), 0, 0)
+    shapes.cost_fits(shape.hung(handle.node, up.node, up.link, up.charge), 0, 0)
     if shape.is_within_limits() { hanging_keeps_limits(shape, piece.top, handle, up) }
   }
 
-  own_cost = handle.turning_cost + up.length * forest.site.price(piece.load)
+  own_cost = handle.turning_cost + up.charge.cost(forest.site.price(piece.load))
   cost = own_cost + upstream_cost(forest, up.node, piece.load, edit known)
   Place { node: handle.node, up, cost }
 }

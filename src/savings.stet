@@ -200,5 +200,5 @@ fn weakest_first(forest: Forest) -> List<List<Size>> {
 }
 
 fn length_of(forest: Forest, nodes: [Size]) -> i128 {
-  nodes.sum(node => i128(forest.members[node].up?.length else 0))
+  nodes.sum(node => i128(forest.members[node].up?.charge.length else 0))
 }

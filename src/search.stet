@@ -121,6 +121,6 @@ fn uplink_of(problem: Problem, forest: Forest, node: Size) -> Uplink? {
     depth: member.depth,
     load: member.load,
     cable,
-    cost: up.length * problem.cables[cable].price,
+    cost: up.charge.cost(problem.cables[cable].price),
   }
 }

@@ -11,10 +11,10 @@ part proofs/clashing
 import ../branchtree { Cable, Node, Problem }
 import ./cables
 import ./rules
-import ./site { Site, knows_the_clashes, offers }
+import ./site { Charge, Site, knows_the_clashes, offers }
 
 // A node's link to its parent, and the number of links between it and its root.
-pub spec data Spot { parent: Int = -1, link: Int = 0, length: Int = 0, level: Int = 0 }
+pub spec data Spot { parent: Int = -1, link: Int = 0, charge: Charge = Charge {}, level: Int = 0 }
 
 // The hub is a root, and so is the top of each loose piece. The levels rule out a cycle.
 pub spec type Shape { pub readonly site: Site, spots: List<Spot> }
@@ -25,7 +25,7 @@ spec fn is_forest(site: Site, spots: [Spot]) -> Bool {
     if spot.parent < 0 {
       spot == Spot {}
     } else {
-      offers(site.problem, node, spot.parent, spot.link, spot.length)
+      offers(site.problem, node, spot.parent, spot.link, spot.charge)
         and spot.level > 0
         and spot.level == spots[spot.parent].level + 1
     }
@@ -93,27 +93,27 @@ pub spec fn Shape.spot_after_cut(self, node: Int, other: Int) -> Spot {
   if @is_under(other, node) { Spot { ..spot, level: spot.level - @level(node) } } else { spot }
 }
 
-pub spec fn Shape.can_link(self, node: Int, parent: Int, link: Int, length: Int) -> Bool {
+pub spec fn Shape.can_link(self, node: Int, parent: Int, link: Int, charge: Charge) -> Bool {
   @is_loose(node)
-    and offers(@site.problem, node, parent, link, length)
+    and offers(@site.problem, node, parent, link, charge)
     and not @is_under(parent, node)
 }
 
 // The shape with the top of a loose piece linked to a parent.
-pub spec fn Shape.link(self, node: Int, parent: Int, link: Int, length: Int) -> Shape {
+pub spec fn Shape.link(self, node: Int, parent: Int, link: Int, charge: Charge) -> Shape {
   opaque
 
   claim identical(result.site, @site)
-  claim if @can_link(node, parent, link, length) {
+  claim if @can_link(node, parent, link, charge) {
     every other in 0..@size() {
-      result.at(other) == @spot_after_link(node, parent, link, length, other)
+      result.at(other) == @spot_after_link(node, parent, link, charge, other)
     }
   }
 
-  if not @can_link(node, parent, link, length) { return self }
+  if not @can_link(node, parent, link, charge) { return self }
   Shape {
     site: @site,
-    spots: range_list(0, @size()).map(other => @spot_after_link(node, parent, link, length, other)),
+    spots: range_list(0, @size()).map(other => @spot_after_link(node, parent, link, charge, other)),
   }
 }
 
@@ -122,11 +122,11 @@ pub spec fn Shape.spot_after_link(
   node: Int,
   parent: Int,
   link: Int,
-  length: Int,
+  charge: Charge,
   other: Int,
 ) -> Spot {
   (spot, level) = (@at(other), @level(parent) + 1)
-  if other == node { return Spot { parent, link, length, level } }
+  if other == node { return Spot { parent, link, charge, level } }
   if @is_under(other, node) { Spot { ..spot, level: spot.level + level } } else { spot }
 }
 
@@ -147,22 +147,22 @@ pub spec fn Shape.flipped(self, node: Int) -> Shape {
   claim identical(result.site, @site)
 
   spot = @at(node)
-  @cut(node).link(spot.parent, node, spot.link, spot.length)
+  @cut(node).link(spot.parent, node, spot.link, spot.charge)
 }
 
-pub spec fn Shape.can_hang(self, node: Int, parent: Int, link: Int, length: Int) -> Bool {
-  offers(@site.problem, node, parent, link, length)
+pub spec fn Shape.can_hang(self, node: Int, parent: Int, link: Int, charge: Charge) -> Bool {
+  offers(@site.problem, node, parent, link, charge)
     and not @is_attached(node)
     and @root(parent) != @root(node)
 }
 
 // The shape with the loose piece that a node is in hung by that node.
-pub spec fn Shape.hung(self, node: Int, parent: Int, link: Int, length: Int) -> Shape {
+pub spec fn Shape.hung(self, node: Int, parent: Int, link: Int, charge: Charge) -> Shape {
   opaque
 
   claim identical(result.site, @site)
 
-  @turned(node).link(node, parent, link, length)
+  @turned(node).link(node, parent, link, charge)
 }
 
 // The number of links between two nodes of one piece.
@@ -203,23 +203,23 @@ pub spec fn Shape.free_sockets(self, node: Int) -> Int {
   @site.sockets[node] - @child_count(node) - Int(not @is_root(node))
 }
 
-pub spec fn link_cost(site: Site, length: Int, load: Int) -> Int {
+pub spec fn link_cost(site: Site, charge: Charge, load: Int) -> Int {
   opaque
 
-  claim if length == 0 { result == 0 }
+  claim if charge == (Charge {}) { result == 0 }
 
-  length * cables.price_for(site.problem.cables, load)
+  charge.exact_cost(cables.price_for(site.problem.cables, load))
 }
 
 pub spec fn Shape.cost(self) -> Int {
   opaque
 
-  range_list(0, @size()).sum(node => link_cost(@site, @at(node).length, @load(node)))
+  range_list(0, @size()).sum(node => link_cost(@site, @at(node).charge, @load(node)))
 }
 
 // What it costs to give a node's link another load.
 pub spec fn Shape.recabling_cost(self, node: Int, load: Int) -> Int {
-  link_cost(@site, @at(node).length, load) - link_cost(@site, @at(node).length, @load(node))
+  link_cost(@site, @at(node).charge, load) - link_cost(@site, @at(node).charge, @load(node))
 }
 
 // What it costs to carry more load from a node to its root.

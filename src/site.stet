@@ -2,12 +2,24 @@
 
 part proofs/site_facts
 
-import ../branchtree { Cable, Clash, Link, Problem }
+import ../branchtree { Amount, Cable, Clash, Link, Problem }
 import ./cables
 import ./rules
 
+// What a link's cost is worked out from.
+pub data Charge { length: Amount = 0 }
+
+// What the link costs with a cable of this price.
+internal fn Charge.cost(self, price: Int) -> Int {
+  proved require price >= 0 and @exact_cost(price) <= Int.max_value()
+  claim never panics
+  claim result == @exact_cost(price)
+
+  @length * price
+}
+
 // A candidate link, as seen from one of its ends.
-pub data Neighbor { node: Size, link: Size, length: Int }
+pub data Neighbor { node: Size, link: Size, charge: Charge }
 
 pub type Site {
   pub readonly hub: Size,
@@ -30,7 +42,7 @@ pub type Site {
   claim @capacity >= 0 and @deepest >= 0
   claim every node in 0..@loads.size { @loads[node] >= 0 and @sockets[node] >= 0 }
   claim every node, row in @neighbors {
-    every up in row { offers(@problem, node, up.node, up.link, up.length) }
+    every up in row { offers(@problem, node, up.node, up.link, up.charge) }
   }
   claim @problem.nodes.size == @loads.size and @problem.hub == @hub
   claim stands_for(@problem, @loads, @sockets, @capacity, @deepest)
@@ -85,7 +97,7 @@ fn neighbors_of_each(problem: Problem) -> List<List<Neighbor>> {
   proved require rules.is_acceptable(problem)
   claim result.size == problem.nodes.size and has_every_link(problem, result)
   claim every node, row in result {
-    every up in row { offers(problem, node, up.node, up.link, up.length) }
+    every up in row { offers(problem, node, up.node, up.link, up.charge) }
   }
 
   var neighbors = List.filled(problem.nodes.size, List<Neighbor>())
@@ -95,11 +107,12 @@ fn neighbors_of_each(problem: Problem) -> List<List<Neighbor>> {
     }
 
     if link.a == link.b { continue }
-    neighbors[link.a].push(Neighbor { node: link.b, link: position, length: link.length })
-    neighbors[link.b].push(Neighbor { node: link.a, link: position, length: link.length })
+    charge = Charge { length: link.length }
+    neighbors[link.a].push(Neighbor { node: link.b, link: position, charge })
+    neighbors[link.b].push(Neighbor { node: link.a, link: position, charge })
   }
 
-  for edit row in neighbors { row.sort_by_int(neighbor => neighbor.length) }
+  for edit row in neighbors { row.sort_by_int(neighbor => neighbor.charge.length) }
   neighbors
 }
 

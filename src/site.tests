@@ -27,6 +27,8 @@ test "a node's links come shortest first, without those to itself" {
     cables: [Cable { capacity: 1, price: 1 }],
   })
 
-  expect site.neighbors[1]
-    == [Neighbor { node: 0, link: 2, length: 4 }, Neighbor { node: 0, link: 0, length: 9 }]
+  expect site.neighbors[1] == [
+    Neighbor { node: 0, link: 2, charge: Charge { length: 4 } },
+    Neighbor { node: 0, link: 0, charge: Charge { length: 9 } },
+  ]
 }

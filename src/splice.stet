@@ -53,8 +53,8 @@ fn cheapest_splice(forest: Forest, node: Size, budget: Int) -> Splice? {
     if load > places.spare_load(forest, down.node) { continue }
     proof room_for_a_splice(shape, down.node, load)
     up = site.neighbors[node].first_where(up => up.node == replaced.node) else continue
-    cost = F64(up.length) * F64(site.price(child.load + load))
-      + F64(down.length - replaced.length) * F64(site.price(child.load))
+    cost = F64(up.charge.length) * F64(site.price(child.load + load))
+      + F64(down.charge.length - replaced.charge.length) * F64(site.price(child.load))
       + F64(places.upstream_cost(forest, up.node, load, edit known))
     if cost < lowest and forest.is_clear(down.link) and forest.is_clear(up.link) {
       best = Splice { up, child: down.node }

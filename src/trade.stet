@@ -153,11 +153,11 @@ internal fn attach(edit forest: Forest, node: Size, up: Neighbor) {
   claim never panics
   claim terminates
   claim has_attached(old forest, forest, 1)
-  claim identical(forest.shape, start.hung(node, up.node, up.link, up.length))
+  claim identical(forest.shape, start.hung(node, up.node, up.link, up.charge))
 
   proof {
     places.what_attaching_does(start, node, up)
-    shapes.one_node_fewer_is_loose(start, node, start.hung(node, up.node, up.link, up.length))
+    shapes.one_node_fewer_is_loose(start, node, start.hung(node, up.node, up.link, up.charge))
   }
 
   forest.hang(node, up)

@@ -87,23 +87,23 @@ pub proof fn load_after_link(
   node: Int,
   parent: Int,
   link: Int,
-  length: Int,
+  charge: Charge,
   other: Int,
 ) {
-  about shape.link(node, parent, link, length).load(other)
-  claim if shape.can_link(node, parent, link, length) {
-    shape.link(node, parent, link, length).load(other)
+  about shape.link(node, parent, link, charge).load(other)
+  claim if shape.can_link(node, parent, link, charge) {
+    shape.link(node, parent, link, charge).load(other)
       == shape.load(other) + if shape.is_under(parent, other) { shape.load(node) } else { 0 }
   }
 
-  if not shape.can_link(node, parent, link, length) { return }
-  (after, nodes) = (shape.link(node, parent, link, length), range_list(0, shape.size()))
+  if not shape.can_link(node, parent, link, charge) { return }
+  (after, nodes) = (shape.link(node, parent, link, charge), range_list(0, shape.size()))
   prove every source in nodes {
     after.load_from(source, other)
       == shape.load_from(source, other)
         + if shape.is_under(parent, other) { shape.load_from(source, node) } else { 0 }
   } by {
-    under_after_link(shape, node, parent, link, length, source, other)
+    under_after_link(shape, node, parent, link, charge, source, other)
     shares_its_root(shape, source, node)
     shares_its_root(shape, source, other)
     shares_its_root(shape, parent, other)
@@ -146,17 +146,17 @@ pub proof fn children_after_link(
   node: Int,
   parent: Int,
   link: Int,
-  length: Int,
+  charge: Charge,
   other: Int,
 ) {
-  about shape.link(node, parent, link, length).child_count(other)
-  claim if shape.can_link(node, parent, link, length) and shape.has(other) {
-    shape.link(node, parent, link, length).child_count(other)
+  about shape.link(node, parent, link, charge).child_count(other)
+  claim if shape.can_link(node, parent, link, charge) and shape.has(other) {
+    shape.link(node, parent, link, charge).child_count(other)
       == shape.child_count(other) + Int(parent == other)
   }
 
-  after = shape.link(node, parent, link, length)
-  if shape.can_link(node, parent, link, length) and shape.has(other) {
+  after = shape.link(node, parent, link, charge)
+  if shape.can_link(node, parent, link, charge) and shape.has(other) {
     count_differs_at(
       range_list(0, shape.size()),
       node,
@@ -184,12 +184,18 @@ pub proof fn cut_is_within_capacity(shape: Shape, node: Int) {
   claim shape.cut(node).is_within_capacity()
 }
 
-pub proof fn link_is_within_capacity(shape: Shape, node: Int, parent: Int, link: Int, length: Int) {
-  require shape.is_within_capacity(), shape.can_link(node, parent, link, length)
-  claim shape.link(node, parent, link, length).is_within_capacity()
+pub proof fn link_is_within_capacity(
+  shape: Shape,
+  node: Int,
+  parent: Int,
+  link: Int,
+  charge: Charge,
+) {
+  require shape.is_within_capacity(), shape.can_link(node, parent, link, charge)
+  claim shape.link(node, parent, link, charge).is_within_capacity()
     == shape.has_room(parent, shape.load(node))
 
-  after = shape.link(node, parent, link, length)
+  after = shape.link(node, parent, link, charge)
   if after.is_within_capacity() {
     prove every above in 0..shape.size() {
       if after.is_under(node, above) and above != shape.site.hub {
@@ -210,10 +216,10 @@ pub spec fn dearest(site: Site) -> Int {
   Int.max_value() / max(site.loads.size - 1, 1)
 }
 
-pub proof fn link_cost_is_small(site: Site, a: Int, b: Int, link: Int, length: Int, load: Int) {
-  about offers(site.problem, a, b, link, length), link_cost(site, length, load)
-  claim if offers(site.problem, a, b, link, length) {
-    0 <= link_cost(site, length, load) <= dearest(site)
+pub proof fn link_cost_is_small(site: Site, a: Int, b: Int, link: Int, charge: Charge, load: Int) {
+  about offers(site.problem, a, b, link, charge), link_cost(site, charge, load)
+  claim if offers(site.problem, a, b, link, charge) {
+    0 <= link_cost(site, charge, load) <= dearest(site)
   }
 
   prove rules.is_acceptable(site.problem)
@@ -233,7 +239,7 @@ spec fn Shape.costs_with(self, node: Int, extra: Int) -> [Int] {
   range_list(0, @size()).map(
     other => link_cost(
       @site,
-      @at(other).length,
+      @at(other).charge,
       @load(other) + if @is_under(node, other) { extra } else { 0 },
     )
   )
@@ -248,7 +254,7 @@ proof fn upstream_is_the_difference(shape: Shape, node: Int, extra: Int) {
   above = shape.costs_with(shape.parent(node), extra)
   prove shape.costs_with(node, extra) == above.with_item_at(
     node,
-    link_cost(shape.site, shape.at(node).length, shape.load(node) + extra),
+    link_cost(shape.site, shape.at(node).charge, shape.load(node) + extra),
   )
 }
 
@@ -283,24 +289,24 @@ pub proof fn has_money_for_a_link(shape: Shape, top: Int) {
   costs_fit(shape.site, shape.costs_with(top, 0).with_item_at(top, dearest(shape.site)))
 }
 
-pub proof fn cost_after_link(shape: Shape, node: Int, parent: Int, link: Int, length: Int) {
-  require shape.can_link(node, parent, link, length)
-  claim shape.link(node, parent, link, length).cost()
+pub proof fn cost_after_link(shape: Shape, node: Int, parent: Int, link: Int, charge: Charge) {
+  require shape.can_link(node, parent, link, charge)
+  claim shape.link(node, parent, link, charge).cost()
     == shape.cost()
-      + link_cost(shape.site, length, shape.load(node))
+      + link_cost(shape.site, charge, shape.load(node))
       + shape.upstream_cost(parent, shape.load(node))
 
-  after = shape.link(node, parent, link, length)
+  after = shape.link(node, parent, link, charge)
   upstream_is_the_difference(shape, parent, shape.load(node))
   upstream_is_the_difference(after, shape.site.hub, 0)
   prove after.costs_with(shape.site.hub, 0)
     == shape.costs_with(parent, shape.load(node))
-      .with_item_at(node, link_cost(shape.site, length, shape.load(node)))
+      .with_item_at(node, link_cost(shape.site, charge, shape.load(node)))
 }
 
 pub proof fn recabling_fits(shape: Shape, node: Int, load: Int) {
-  claim 0 <= link_cost(shape.site, shape.at(node).length, load) <= Int.max_value()
-  claim 0 <= link_cost(shape.site, shape.at(node).length, shape.load(node)) <= Int.max_value()
+  claim 0 <= link_cost(shape.site, shape.at(node).charge, load) <= Int.max_value()
+  claim 0 <= link_cost(shape.site, shape.at(node).charge, shape.load(node)) <= Int.max_value()
 }
 
 // The last node on a way up, other than the hub, carries the most.

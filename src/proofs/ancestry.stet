@@ -61,21 +61,21 @@ pub proof fn under_after_link(
   node: Int,
   parent: Int,
   link: Int,
-  length: Int,
+  charge: Charge,
   a: Int,
   b: Int,
 ) {
-  about shape.link(node, parent, link, length).is_under(a, b)
-  claim if shape.can_link(node, parent, link, length) {
-    shape.link(node, parent, link, length).is_under(a, b)
+  about shape.link(node, parent, link, charge).is_under(a, b)
+  claim if shape.can_link(node, parent, link, charge) {
+    shape.link(node, parent, link, charge).is_under(a, b)
       == (shape.is_under(a, b) or (shape.is_under(a, node) and shape.is_under(parent, b)))
   }
 
-  decreases shape.link(node, parent, link, length).level(a)
+  decreases shape.link(node, parent, link, charge).level(a)
 
-  after = shape.link(node, parent, link, length)
+  after = shape.link(node, parent, link, charge)
   if not after.is_root(a) {
-    under_after_link(shape, node, parent, link, length, after.parent(a), b)
+    under_after_link(shape, node, parent, link, charge, after.parent(a), b)
   }
 }
 
@@ -84,20 +84,20 @@ pub proof fn root_after_link(
   node: Int,
   parent: Int,
   link: Int,
-  length: Int,
+  charge: Charge,
   other: Int,
 ) {
-  about shape.link(node, parent, link, length).root(other)
-  claim if shape.can_link(node, parent, link, length) {
-    shape.link(node, parent, link, length).root(other)
+  about shape.link(node, parent, link, charge).root(other)
+  claim if shape.can_link(node, parent, link, charge) {
+    shape.link(node, parent, link, charge).root(other)
       == shape.root(if shape.root(other) == node { parent } else { other })
   }
 
-  decreases shape.link(node, parent, link, length).level(other)
+  decreases shape.link(node, parent, link, charge).level(other)
 
-  after = shape.link(node, parent, link, length)
+  after = shape.link(node, parent, link, charge)
   if not after.is_root(other) {
-    root_after_link(shape, node, parent, link, length, after.parent(other))
+    root_after_link(shape, node, parent, link, charge, after.parent(other))
   }
 }
 

@@ -21,10 +21,10 @@ pub proof fn cut_makes_no_clash(shape: Shape, node: Int) {
   }
 }
 
-proof fn link_makes_no_clash(shape: Shape, node: Int, parent: Int, link: Int, length: Int) {
-  spec after = shape.link(node, parent, link, length)
+proof fn link_makes_no_clash(shape: Shape, node: Int, parent: Int, link: Int, charge: Charge) {
+  spec after = shape.link(node, parent, link, charge)
 
-  require shape.has_no_clash(), shape.is_clear(link), shape.can_link(node, parent, link, length)
+  require shape.has_no_clash(), shape.is_clear(link), shape.can_link(node, parent, link, charge)
 
   claim after.has_no_clash()
 
@@ -36,7 +36,7 @@ proof fn link_makes_no_clash(shape: Shape, node: Int, parent: Int, link: Int, le
   prove every other in 0..shape.size() {
     if not after.is_root(other) { after.is_clear(after.at(other).link) }
   } by {
-    link_keeps_clear(shape, node, parent, link, length, after.at(other).link)
+    link_keeps_clear(shape, node, parent, link, charge, after.at(other).link)
   }
 }
 
@@ -45,12 +45,12 @@ proof fn link_keeps_clear(
   node: Int,
   parent: Int,
   link: Int,
-  length: Int,
+  charge: Charge,
   other: Int,
 ) {
-  require shape.can_link(node, parent, link, length), shape.is_clear(other)
+  require shape.can_link(node, parent, link, charge), shape.is_clear(other)
   require not rules.is_clash(shape.site.clashes, other, link)
-  claim shape.link(node, parent, link, length).is_clear(other)
+  claim shape.link(node, parent, link, charge).is_clear(other)
 }
 
 // A turn leaves the same links in use.
@@ -68,15 +68,21 @@ proof fn turn_makes_no_clash(shape: Shape, node: Int, link: Int) {
   a_flip_has_room(before, node)
   prove before.is_clear(spot.link) by { unfold before.has_no_clash() }
   cut_keeps_clear(before, node, spot.link)
-  link_makes_no_clash(apart, spot.parent, node, spot.link, spot.length)
-  link_keeps_clear(apart, spot.parent, node, spot.link, spot.length, link)
+  link_makes_no_clash(apart, spot.parent, node, spot.link, spot.charge)
+  link_keeps_clear(apart, spot.parent, node, spot.link, spot.charge, link)
 }
 
-pub proof fn hanging_makes_no_clash(shape: Shape, node: Int, parent: Int, link: Int, length: Int) {
-  require shape.has_no_clash(), shape.is_clear(link), shape.can_hang(node, parent, link, length)
-  claim shape.hung(node, parent, link, length).has_no_clash()
+pub proof fn hanging_makes_no_clash(
+  shape: Shape,
+  node: Int,
+  parent: Int,
+  link: Int,
+  charge: Charge,
+) {
+  require shape.has_no_clash(), shape.is_clear(link), shape.can_hang(node, parent, link, charge)
+  claim shape.hung(node, parent, link, charge).has_no_clash()
 
-  last_step_of_hanging(shape, node, parent, link, length)
+  last_step_of_hanging(shape, node, parent, link, charge)
   turn_makes_no_clash(shape, node, link)
-  link_makes_no_clash(shape.turned(node), node, parent, link, length)
+  link_makes_no_clash(shape.turned(node), node, parent, link, charge)
 }

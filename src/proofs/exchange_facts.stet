@@ -16,7 +16,7 @@ pub spec fn is_worth_its_place(shape: Shape, end: Int) -> Bool {
   every node, row in shape.site.neighbors {
     every up in row {
       if node != end and places.has_place_alone(apart, node, up) {
-        apart.hung(node, up.node, up.link, up.length).cost() >= shape.cost()
+        apart.hung(node, up.node, up.link, up.charge).cost() >= shape.cost()
       }
     }
   }
@@ -24,7 +24,7 @@ pub spec fn is_worth_its_place(shape: Shape, end: Int) -> Bool {
 
 spec fn is_offer(shape: Shape, offer: Offer) -> Bool {
   places.is_link(shape, offer.node, offer.up)
-    and offer.own_cost == link_cost(shape.site, offer.up.length, shape.site.loads[offer.node])
+    and offer.own_cost == link_cost(shape.site, offer.up.charge, shape.site.loads[offer.node])
 }
 
 spec fn are_offers(shape: Shape, offers: [Offer]) -> Bool {
@@ -53,7 +53,7 @@ spec fn has_every_offer(shape: Shape, offers: [Offer]) -> Bool {
 spec fn is_good(shape: Shape, offer: Offer, saving: Int) -> Bool {
   up = offer.up
   places.has_place_alone(shape, offer.node, up)
-    and shape.hung(offer.node, up.node, up.link, up.length).cost() - shape.cost() < saving
+    and shape.hung(offer.node, up.node, up.link, up.charge).cost() - shape.cost() < saving
 }
 
 spec fn is_below(shape: Shape, place: Place, saving: Int) -> Bool {
@@ -67,7 +67,7 @@ proof fn own_cost_is_the_least(shape: Shape, offer: Offer, saving: Int) {
   (node, up) = (offer.node, offer.up)
   if not places.has_place_alone(shape, node, up) { return }
   shapes.loose_node_is_alone(shape, node)
-  shapes.totals_after_hanging(shape, node, up.node, up.link, up.length)
+  shapes.totals_after_hanging(shape, node, up.node, up.link, up.charge)
   shapes.more_load_costs_no_less(shape, up.node, shape.load(node))
 }
 

@@ -50,7 +50,7 @@ pub spec fn has_uplink(shape: Shape, member: Member, node: Int) -> Bool {
   spot = shape.at(node)
   match member.up {
     none => spot.parent < 0
-    some(up) => up.node == spot.parent and up.link == spot.link and up.length == spot.length
+    some(up) => up.node == spot.parent and up.link == spot.link and up.charge == spot.charge
   }
 }
 
@@ -143,8 +143,8 @@ spec fn undoes(last: Edit, after: Shape, before: Shape) -> Bool {
   opaque
 
   before.is_within_capacity() and match last {
-    :cut(node, up) => after.can_link(node, up.node, up.link, up.length)
-      and identical(after.link(node, up.node, up.link, up.length), before)
+    :cut(node, up) => after.can_link(node, up.node, up.link, up.charge)
+      and identical(after.link(node, up.node, up.link, up.charge), before)
     :hung(hanging) => not after.is_root(hanging.node)
       and after.cut(hanging.node).root(hanging.former_top) == hanging.node
       and identical(after.cut(hanging.node).turned(hanging.former_top), before)
@@ -153,7 +153,7 @@ spec fn undoes(last: Edit, after: Shape, before: Shape) -> Bool {
 
 // The cost of the links at the loads that the members have now.
 spec fn cost_of(site: Site, members: [Member]) -> Int {
-  members.sum(member => link_cost(site, member.up?.length else 0, member.load))
+  members.sum(member => link_cost(site, member.up?.charge else Charge {}, member.load))
 }
 
 proof fn cost_of_fits(shape: Shape, members: [Member]) {
@@ -161,7 +161,8 @@ proof fn cost_of_fits(shape: Shape, members: [Member]) {
   claim 0 <= cost_of(shape.site, members) <= Int.max_value()
   claim if has_loads(shape, members) { cost_of(shape.site, members) == shape.cost() }
 
-  costs = members.map(member => link_cost(shape.site, member.up?.length else 0, member.load))
+  costs =
+    members.map(member => link_cost(shape.site, member.up?.charge else Charge {}, member.load))
   shapes.costs_fit(shape.site, costs)
 }
 

@@ -33,7 +33,7 @@ pub spec fn is_handle(shape: Shape, top: Int, handle: Handle) -> Bool {
 }
 
 pub spec fn is_link(shape: Shape, node: Int, up: Neighbor) -> Bool {
-  offers(shape.site.problem, node, up.node, up.link, up.length)
+  offers(shape.site.problem, node, up.node, up.link, up.charge)
 }
 
 pub spec fn are_true(shape: Shape, extra: Int, known: UpstreamCosts) -> Bool {
@@ -41,7 +41,7 @@ pub spec fn are_true(shape: Shape, extra: Int, known: UpstreamCosts) -> Bool {
 }
 
 pub spec fn placed(shape: Shape, place: Place) -> Shape {
-  shape.hung(place.node, place.up.node, place.up.link, place.up.length)
+  shape.hung(place.node, place.up.node, place.up.link, place.up.charge)
 }
 
 // Hanging the piece there costs just what the place says.
@@ -52,31 +52,31 @@ pub spec fn is_place(shape: Shape, top: Int, place: Place) -> Bool {
 
 // Hanging the piece by this link attaches it, and keeps every limit.
 pub spec fn is_way_in(shape: Shape, top: Int, node: Int, up: Neighbor) -> Bool {
-  shape.can_hang(node, up.node, up.link, up.length)
+  shape.can_hang(node, up.node, up.link, up.charge)
     and shape.root(node) == top
     and shape.is_attached(up.node)
     and shape.free_sockets(up.node) > 0
     and shape.has_room(up.node, shape.load(top))
     and if shape.is_within_limits() {
-      shape.hung(node, up.node, up.link, up.length).is_within_limits()
+      shape.hung(node, up.node, up.link, up.charge).is_within_limits()
     }
 }
 
 pub proof fn what_attaching_does(shape: Shape, node: Int, up: Neighbor) {
-  spec after = shape.hung(node, up.node, up.link, up.length)
+  spec after = shape.hung(node, up.node, up.link, up.charge)
   spec hub = shape.site.hub
 
-  require shape.can_hang(node, up.node, up.link, up.length)
+  require shape.can_hang(node, up.node, up.link, up.charge)
 
   claim after.free_sockets(hub) == shape.free_sockets(hub) - Int(up.node == hub)
   claim every other in 0..shape.size() {
     after.root(other)
       == shape.root(if shape.root(other) == shape.root(node) { up.node } else { other })
   } by {
-    shapes.node_after_hanging(shape, node, up.node, up.link, up.length, other)
+    shapes.node_after_hanging(shape, node, up.node, up.link, up.charge, other)
   }
 
-  shapes.node_after_hanging(shape, node, up.node, up.link, up.length, hub)
+  shapes.node_after_hanging(shape, node, up.node, up.link, up.charge, hub)
 }
 
 // A piece's summary stays true when a subtree is cut from the tree.
@@ -98,7 +98,7 @@ pub proof fn handle_after_cut(shape: Shape, cut: Int, top: Int, handle: Handle) 
 }
 
 pub proof fn hanging_keeps_limits(shape: Shape, top: Int, handle: Handle, up: Neighbor) {
-  spec after = shape.hung(handle.node, up.node, up.link, up.length)
+  spec after = shape.hung(handle.node, up.node, up.link, up.charge)
 
   require shape.is_within_limits(),
     shape.is_loose(top),
@@ -113,12 +113,12 @@ pub proof fn hanging_keeps_limits(shape: Shape, top: Int, handle: Handle, up: Ne
 
   unfold shape.is_within_limits()
   unfold is_handle(shape, top, handle)
-  shapes.hanging_makes_no_clash(shape, handle.node, up.node, up.link, up.length)
+  shapes.hanging_makes_no_clash(shape, handle.node, up.node, up.link, up.charge)
   prove every node in 0..shape.size() {
     (if after.is_attached(node) { after.level(node) <= shape.site.deepest })
       and (node == shape.site.hub or after.free_sockets(node) >= 0)
   } by {
-    shapes.node_after_hanging(shape, handle.node, up.node, up.link, up.length, node)
+    shapes.node_after_hanging(shape, handle.node, up.node, up.link, up.charge, node)
   }
 }
 
@@ -139,17 +139,17 @@ pub proof fn alone_has_a_way_in(shape: Shape, node: Size, up: Neighbor) {
 
 // The cost of a handle's turn and of one more link fits in an Int.
 pub proof fn own_cost_fits(shape: Shape, piece: Piece, handle: Handle, up: Neighbor) {
-  spec cost = up.length * cables.price_for(shape.site.problem.cables, piece.load)
+  spec cost = up.charge.exact_cost(cables.price_for(shape.site.problem.cables, piece.load))
 
   require shape.is_loose(piece.top),
     is_handle(shape, piece.top, handle),
     is_link(shape, handle.node, up)
 
-  claim cost == link_cost(shape.site, up.length, piece.load) and 0 <= cost <= Int.max_value()
+  claim cost == link_cost(shape.site, up.charge, piece.load) and 0 <= cost <= Int.max_value()
   claim -Int.max_value() <= handle.turning_cost + cost <= Int.max_value()
 
   shapes.turning_cost_fits(shape, handle.node)
-  shapes.link_cost_is_small(shape.site, handle.node, up.node, up.link, up.length, piece.load)
+  shapes.link_cost_is_small(shape.site, handle.node, up.node, up.link, up.charge, piece.load)
 }
 
 // Each visit but the first comes after its parent's.

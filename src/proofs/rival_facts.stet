@@ -33,7 +33,7 @@ proof fn rival_is_read_off(shape: Shape, rival: Tree) {
   }
 
   costs = range_list(0, shape.size())
-    .map(node => link_cost(shape.site, shape.at(node).length, shape.load(node)))
+    .map(node => link_cost(shape.site, shape.at(node).charge, shape.load(node)))
   prove costs == rival.uplinks.map(slot => Int(slot?.cost else 0))
 }
 
@@ -52,9 +52,9 @@ proof fn rival_keeps_limits(shape: Shape, rival: Tree, node: Int) {
 
 // If a tree with one more link has no clash, that link was clear.
 proof fn added_link_was_clear(shape: Shape, rival: Tree, node: Int, up: Neighbor) {
-  spec after = shape.link(node, up.node, up.link, up.length)
+  spec after = shape.link(node, up.node, up.link, up.charge)
 
-  require shape.can_link(node, up.node, up.link, up.length)
+  require shape.can_link(node, up.node, up.link, up.charge)
   require has_parents_of(after, rival), rules.avoids(shape.site.clashes, rival)
 
   claim shape.is_clear(up.link)
@@ -65,10 +65,10 @@ proof fn added_link_was_clear(shape: Shape, rival: Tree, node: Int, up: Neighbor
 
 // If a tree with one more node keeps the limits, that node had a place.
 proof fn added_node_had_a_place(shape: Shape, rival: Tree, node: Int, up: Neighbor) {
-  spec after = shape.link(node, up.node, up.link, up.length)
+  spec after = shape.link(node, up.node, up.link, up.charge)
 
   require shape.is_tidy(), shape.is_within_capacity()
-  require shape.can_link(node, up.node, up.link, up.length), shape.is_attached(up.node)
+  require shape.can_link(node, up.node, up.link, up.charge), shape.is_attached(up.node)
   require shape.is_clear(up.link)
   require is_read_off(after, rival), rules.could_be_built(shape.site.problem, rival)
 
@@ -103,12 +103,12 @@ proof fn rival_has_parents(
 
   require is_read_off(shape, tree), rules.is_exchange(tree, rival, dropped, added)
   require rules.hangs_from_hub(shape.site.problem, rival)
-  require apart.can_link(added, up.node, up.link, up.length)
+  require apart.can_link(added, up.node, up.link, up.charge)
   require rules.uplink_of(rival, added) is some(uplink)
     and uplink.parent == up.node
     and uplink.link == up.link
 
-  claim has_parents_of(apart.link(added, up.node, up.link, up.length), rival)
+  claim has_parents_of(apart.link(added, up.node, up.link, up.charge), rival)
 }
 
 proof fn rival_costs_no_less(shape: Shape, tree: Tree, rival: Tree, dropped: Int, added: Int) {
@@ -133,17 +133,17 @@ proof fn rival_costs_no_less(shape: Shape, tree: Tree, rival: Tree, dropped: Int
   ) else return
   prove shape.is_root(added) and apart.is_loose(added)
   prove up.node != dropped and shape.is_attached(up.node)
-  prove apart.is_attached(up.node) and apart.can_link(added, up.node, up.link, up.length)
+  prove apart.is_attached(up.node) and apart.can_link(added, up.node, up.link, up.charge)
 
   // The rival is the shape with this one link added, which the search tried and found no cheaper.
-  after = apart.link(added, up.node, up.link, up.length)
+  after = apart.link(added, up.node, up.link, up.charge)
   rival_has_parents(shape, tree, rival, dropped, added, up)
   rival_is_read_off(after, rival)
   added_link_was_clear(apart, rival, added, up)
   added_node_had_a_place(apart, rival, added, up)
   unfold apart.turned(added)
-  unfold apart.hung(added, up.node, up.link, up.length)
-  prove identical(after, apart.hung(added, up.node, up.link, up.length))
+  unfold apart.hung(added, up.node, up.link, up.charge)
+  prove identical(after, apart.hung(added, up.node, up.link, up.charge))
   unfold exchange.is_worth_its_place(shape, dropped)
 }
 

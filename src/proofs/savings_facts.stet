@@ -23,14 +23,14 @@ proof fn one_more_turn(others: [Turn], turn: Turn, all: [Turn]) {
 }
 
 proof fn spoke_keeps_limits(shape: Shape, node: Int, up: Neighbor) {
-  spec after = shape.hung(node, up.node, up.link, up.length)
+  spec after = shape.hung(node, up.node, up.link, up.charge)
 
   require shape.is_tidy(), shape.is_within_limits(), shape.site.deepest > 0
   require places.is_link(shape, node, up), up.node == shape.site.hub, shape.root(node) == node
   require shape.free_sockets(node) != 0, shape.site.loads[node] <= shape.site.capacity
   require shape.is_clear(up.link)
 
-  claim shape.can_hang(node, up.node, up.link, up.length)
+  claim shape.can_hang(node, up.node, up.link, up.charge)
     and shape.has_room(up.node, shape.load(node))
   claim after.is_within_limits()
   claim every other in 0..shape.size() {
@@ -40,12 +40,12 @@ proof fn spoke_keeps_limits(shape: Shape, node: Int, up: Neighbor) {
   shapes.loose_node_is_alone(shape, node)
   places.what_attaching_does(shape, node, up)
   unfold shape.is_within_limits()
-  shapes.hanging_makes_no_clash(shape, node, up.node, up.link, up.length)
+  shapes.hanging_makes_no_clash(shape, node, up.node, up.link, up.charge)
   prove every other in 0..shape.size() {
     (if after.is_attached(other) { after.level(other) <= shape.site.deepest })
       and (other == shape.site.hub or after.free_sockets(other) >= 0)
   } by {
-    shapes.node_after_hanging(shape, node, up.node, up.link, up.length, other)
+    shapes.node_after_hanging(shape, node, up.node, up.link, up.charge, other)
   }
 }
 

@@ -74,9 +74,9 @@ proof fn riding_leaves_one_piece(shape: Shape, top: Int, carrier: Int, link: Blo
 
   require has_one_piece(shape, top), obstacles.can_ride(shape, top, link, carrier)
 
-  claim apart.can_hang(node, up.node, up.link, up.length)
+  claim apart.can_hang(node, up.node, up.link, up.charge)
     and apart.has_room(up.node, apart.load(apart.root(node)))
-  claim passes_on(shape, top, apart.hung(node, up.node, up.link, up.length), carrier)
+  claim passes_on(shape, top, apart.hung(node, up.node, up.link, up.charge), carrier)
 
   unfold shape.is_within_limits()
   shapes.children_after_cut(shape, carrier, up.node)
@@ -88,5 +88,5 @@ proof fn riding_leaves_one_piece(shape: Shape, top: Int, carrier: Int, link: Blo
   shapes.cut_keeps_clear(shape, carrier, up.link)
   places.hanging_keeps_limits(apart, top, link.handle, up)
   places.what_attaching_does(apart, node, up)
-  prove apart.hung(node, up.node, up.link, up.length).root(carrier) == carrier
+  prove apart.hung(node, up.node, up.link, up.charge).root(carrier) == carrier
 }

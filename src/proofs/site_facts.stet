@@ -2,14 +2,16 @@
 
 part of site
 
-// Whether the problem has a link at this position, of this length, between two different nodes.
-pub spec fn offers(problem: Problem, a: Int, b: Int, link: Int, length: Int) -> Bool {
+pub spec fn Charge.exact_cost(self, price: Int) -> Int { @length * price }
+
+// Whether the problem has a link at this position, with this charge, between two different nodes.
+pub spec fn offers(problem: Problem, a: Int, b: Int, link: Int, charge: Charge) -> Bool {
   0 <= a < problem.nodes.size
     and 0 <= b < problem.nodes.size
     and a != b
     and 0 <= link < problem.links.size
     and rules.joins(problem.links[link], a, b)
-    and problem.links[link].length == length
+    and problem.links[link].length == charge.length
 }
 
 pub spec fn stands_for(

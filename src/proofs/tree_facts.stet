@@ -10,7 +10,7 @@ spec fn is_uplink_of(shape: Shape, node: Int, slot: Uplink?) -> Bool {
     and uplink.depth == spot.level
     and uplink.load == shape.load(node)
     and cables.is_cheapest_adequate(catalog, uplink.load, uplink.cable)
-    and uplink.cost == link_cost(shape.site, spot.length, uplink.load)
+    and uplink.cost == link_cost(shape.site, spot.charge, uplink.load)
 }
 
 spec fn is_read_off(shape: Shape, tree: Tree) -> Bool {
@@ -153,7 +153,7 @@ proof fn tree_has_true_costs(shape: Shape, tree: Tree) {
     and rules.cables_are_cheapest_adequate(shape.site.problem, tree)
 
   costs = range_list(0, shape.size())
-    .map(node => link_cost(shape.site, shape.at(node).length, shape.load(node)))
+    .map(node => link_cost(shape.site, shape.at(node).charge, shape.load(node)))
   prove costs == tree.uplinks.map(slot => Int(slot?.cost else 0))
 }
 

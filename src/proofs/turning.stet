@@ -6,7 +6,7 @@ part of shape
 pub spec fn same_uplink(a: Shape, b: Shape, node: Int) -> Bool {
   a.parent(node) == b.parent(node)
     and a.at(node).link == b.at(node).link
-    and a.at(node).length == b.at(node).length
+    and a.at(node).charge == b.at(node).charge
 }
 
 // Whether the first shape's link from this node is in the second too, in either direction.
@@ -15,7 +15,7 @@ spec fn keeps_link(a: Shape, b: Shape, node: Int) -> Bool {
   reversed = b.at(spot.parent)
   a.is_root(node)
     or same_uplink(a, b, node)
-    or (reversed.parent == node and reversed.link == spot.link and reversed.length == spot.length)
+    or (reversed.parent == node and reversed.link == spot.link and reversed.charge == spot.charge)
 }
 
 spec fn keeps_links(a: Shape, b: Shape) -> Bool {
@@ -50,18 +50,18 @@ pub proof fn link_undoes_cut(shape: Shape, node: Int) {
   require not shape.is_root(node)
 
   spec spot = shape.at(node)
-  claim shape.cut(node).can_link(node, spot.parent, spot.link, spot.length)
-  claim identical(shape.cut(node).link(node, spot.parent, spot.link, spot.length), shape)
+  claim shape.cut(node).can_link(node, spot.parent, spot.link, spot.charge)
+  claim identical(shape.cut(node).link(node, spot.parent, spot.link, spot.charge), shape)
 
-  prove shape.cut(node).can_link(node, spot.parent, spot.link, spot.length)
-  same_links_same_shape(shape, shape.cut(node).link(node, spot.parent, spot.link, spot.length))
+  prove shape.cut(node).can_link(node, spot.parent, spot.link, spot.charge)
+  same_links_same_shape(shape, shape.cut(node).link(node, spot.parent, spot.link, spot.charge))
 }
 
-pub proof fn cut_undoes_link(shape: Shape, node: Int, parent: Int, link: Int, length: Int) {
-  require shape.can_link(node, parent, link, length)
-  claim identical(shape.link(node, parent, link, length).cut(node), shape)
+pub proof fn cut_undoes_link(shape: Shape, node: Int, parent: Int, link: Int, charge: Charge) {
+  require shape.can_link(node, parent, link, charge)
+  claim identical(shape.link(node, parent, link, charge).cut(node), shape)
 
-  same_links_same_shape(shape, shape.link(node, parent, link, length).cut(node))
+  same_links_same_shape(shape, shape.link(node, parent, link, charge).cut(node))
 }
 
 // A flip changes nothing but the two nodes at the ends of the link, and the levels of their piece.
@@ -83,9 +83,9 @@ proof fn node_after_flip(shape: Shape, node: Int, other: Int) {
   prove shape.root(node) == top and shape.level(node) == 1
   a_flip_has_room(shape, node)
   root_after_cut(shape, node, other)
-  root_after_link(apart, top, node, spot.link, spot.length, other)
+  root_after_link(apart, top, node, spot.link, spot.charge, other)
   children_after_cut(shape, node, other)
-  children_after_link(apart, top, node, spot.link, spot.length, other)
+  children_after_link(apart, top, node, spot.link, spot.charge, other)
   prove after.child_count(other)
     == shape.child_count(other) - Int(other == top) + Int(other == node)
   prove apart.is_under(other, top) == (apart.root(other) == top)
@@ -112,7 +112,7 @@ proof fn load_after_flip(shape: Shape, node: Int, other: Int) {
   a_flip_has_room(shape, node)
   load_after_cut(shape, node, other)
   load_after_cut(shape, node, top)
-  load_after_link(apart, top, node, spot.link, spot.length, other)
+  load_after_link(apart, top, node, spot.link, spot.charge, other)
   prove shape.is_under(top, other) == (other == top)
   prove apart.is_root(node) and apart.is_under(node, other) == (other == node)
 }
@@ -134,8 +134,8 @@ pub proof fn a_flip_has_room(shape: Shape, node: Int) {
 
   require shape.is_loose(spot.parent)
 
-  claim apart.can_link(spot.parent, node, spot.link, spot.length)
-  claim identical(shape.flipped(node), apart.link(spot.parent, node, spot.link, spot.length))
+  claim apart.can_link(spot.parent, node, spot.link, spot.charge)
+  claim identical(shape.flipped(node), apart.link(spot.parent, node, spot.link, spot.charge))
   claim if shape.is_within_capacity() { apart.has_room(node, apart.load(spot.parent)) }
 
   prove if shape.is_within_capacity() { shape.load(spot.parent) <= shape.site.capacity }
@@ -154,11 +154,11 @@ proof fn totals_after_flip(shape: Shape, node: Int) {
   (spot, apart) = (shape.at(node), shape.cut(node))
   a_flip_has_room(shape, node)
   link_undoes_cut(shape, node)
-  cost_after_link(apart, node, top, spot.link, spot.length)
-  cost_after_link(apart, top, node, spot.link, spot.length)
+  cost_after_link(apart, node, top, spot.link, spot.charge)
+  cost_after_link(apart, top, node, spot.link, spot.charge)
   if shape.is_within_capacity() {
     cut_is_within_capacity(shape, node)
-    link_is_within_capacity(apart, top, node, spot.link, spot.length)
+    link_is_within_capacity(apart, top, node, spot.link, spot.charge)
   }
 }
 
@@ -303,14 +303,14 @@ proof fn upstream_after_turn(shape: Shape, node: Int, other: Int, extra: Int) {
   if not shape.is_root(other) { upstream_after_turn(shape, node, shape.parent(other), extra) }
 }
 
-pub proof fn last_step_of_hanging(shape: Shape, node: Int, parent: Int, link: Int, length: Int) {
+pub proof fn last_step_of_hanging(shape: Shape, node: Int, parent: Int, link: Int, charge: Charge) {
   spec turned = shape.turned(node)
   spec load = shape.load(shape.root(node))
 
-  require shape.can_hang(node, parent, link, length)
+  require shape.can_hang(node, parent, link, charge)
 
-  claim shape.is_loose(shape.root(node)) and turned.can_link(node, parent, link, length)
-  claim identical(shape.hung(node, parent, link, length), turned.link(node, parent, link, length))
+  claim shape.is_loose(shape.root(node)) and turned.can_link(node, parent, link, charge)
+  claim identical(shape.hung(node, parent, link, charge), turned.link(node, parent, link, charge))
   claim turned.load(node) == load
   claim if shape.has_room(parent, load) { turned.has_room(parent, load) }
 
@@ -326,27 +326,27 @@ pub proof fn last_step_of_hanging(shape: Shape, node: Int, parent: Int, link: In
   }
 }
 
-pub proof fn totals_after_hanging(shape: Shape, node: Int, parent: Int, link: Int, length: Int) {
+pub proof fn totals_after_hanging(shape: Shape, node: Int, parent: Int, link: Int, charge: Charge) {
   spec load = shape.load(shape.root(node))
-  spec after = shape.hung(node, parent, link, length)
+  spec after = shape.hung(node, parent, link, charge)
 
-  require shape.can_hang(node, parent, link, length)
+  require shape.can_hang(node, parent, link, charge)
 
   claim after.cost()
     == shape.cost()
       + shape.turning_cost(node)
-      + link_cost(shape.site, length, load)
+      + link_cost(shape.site, charge, load)
       + shape.upstream_cost(parent, load)
   claim if shape.is_within_capacity() and shape.has_room(parent, load) {
     after.is_within_capacity()
   }
 
-  last_step_of_hanging(shape, node, parent, link, length)
+  last_step_of_hanging(shape, node, parent, link, charge)
   totals_after_turn(shape, node)
   upstream_after_turn(shape, node, parent, load)
-  cost_after_link(shape.turned(node), node, parent, link, length)
+  cost_after_link(shape.turned(node), node, parent, link, charge)
   if shape.is_within_capacity() {
-    link_is_within_capacity(shape.turned(node), node, parent, link, length)
+    link_is_within_capacity(shape.turned(node), node, parent, link, charge)
   }
 }
 
@@ -355,12 +355,12 @@ pub proof fn node_after_hanging(
   node: Int,
   parent: Int,
   link: Int,
-  length: Int,
+  charge: Charge,
   other: Int,
 ) {
-  spec after = shape.hung(node, parent, link, length)
+  spec after = shape.hung(node, parent, link, charge)
   spec is_in_piece = shape.root(other) == shape.root(node)
-  claim if shape.can_hang(node, parent, link, length) and shape.has(other) {
+  claim if shape.can_hang(node, parent, link, charge) and shape.has(other) {
     after.free_sockets(other) == shape.free_sockets(other) - Int(other == node or other == parent)
       and after.root(other) == shape.root(if is_in_piece { parent } else { other })
       and if is_in_piece {
@@ -370,15 +370,15 @@ pub proof fn node_after_hanging(
       }
   }
 
-  if not (shape.can_hang(node, parent, link, length) and shape.has(other)) { return }
+  if not (shape.can_hang(node, parent, link, charge) and shape.has(other)) { return }
   turned = shape.turned(node)
-  last_step_of_hanging(shape, node, parent, link, length)
+  last_step_of_hanging(shape, node, parent, link, charge)
   node_after_turn(shape, node, other)
   node_after_turn(shape, node, parent)
   uplink_after_turn(shape, node, other)
   prove turned.is_under(other, node) == is_in_piece
-  root_after_link(turned, node, parent, link, length, other)
-  children_after_link(turned, node, parent, link, length, other)
+  root_after_link(turned, node, parent, link, charge, other)
+  children_after_link(turned, node, parent, link, charge, other)
   prove after.free_sockets(other)
     == turned.free_sockets(other) - Int(other == node or other == parent)
 }
