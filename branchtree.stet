@@ -41,6 +41,10 @@ pub data Problem {
 // Two links that can't both be built. They're positions in the list of links, in either order.
 pub data Clash { first: Size, second: Size }
 
+// What some links cost if they're built, whatever their lengths and cables. Each key is a position
+// in the list of links.
+pub type Quotes = Map<Size, Amount>
+
 // Where a node stands, in whole units. Each coordinate is from -1,000,000,000 to 1,000,000,000.
 pub data Position { x: Int, y: Int }
 

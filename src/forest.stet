@@ -276,6 +276,17 @@ internal fn Forest.is_clear(self, link: Size) -> Bool {
   @clashing_node(link) is none
 }
 
+// What a node's link to its parent costs, or 0 if it has none.
+internal fn Forest.uplink_cost(self, node: Size) -> Int {
+  proved require @is_sound() and @shape.has(node)
+  claim never panics
+  claim result >= 0
+
+  member = @members[node]
+  up = member.up else return 0
+  up.charge.cost(@site.price(member.load))
+}
+
 // What it costs to change the load on a link, by the change of cable that it calls for.
 internal fn Forest.recabling_cost(self, link: Neighbor, old_load: Int, new_load: Int) -> Int {
   spec before = link_cost(@site, link.charge, old_load)

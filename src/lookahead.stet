@@ -84,7 +84,7 @@ fn ways_on(forest: Forest, node: Size, edit is_listed: [Bool]) -> List<Neighbor>
 }
 
 // Leaves each node only as many links as it has sockets for. At a tie, a link that's in the tree
-// stays, and otherwise the shortest does.
+// stays, and otherwise the cheapest does.
 fn keep_the_fullest(forest: Forest, edit plan: [Fork]) {
   proved require forest.is_sound() and is_plan(forest.shape, plan)
   claim never panics

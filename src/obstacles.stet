@@ -25,7 +25,14 @@ internal fn blocked_links(forest: Forest, piece: Piece, budget: Int) -> List<Blo
 
     for up in forest.site.neighbors[handle.node] {
       proof places.own_cost_fits(shape, piece, handle, up)
-      if handle.turning_cost + up.charge.cost(price) > budget { break }
+      if handle.turning_cost + up.charge.cost(price) > budget {
+        if handle.turning_cost + forest.site.least_cost_from(handle.node, up, price) > budget {
+          break
+        }
+
+        continue
+      }
+
       if forest.members[up.node].is_attached and not places.fits(forest, piece, handle, up) {
         blocked.push(Blocked { handle, up })
       }

@@ -1,5 +1,5 @@
-import ../branchtree { Problem }
-import ./samples { forest_of, unit_problem }
+import ../branchtree { Cable, Problem }
+import ./samples { forest_of, quotes_of, unit_problem }
 
 // The branch 1, 2, 3 forks into 4 and 5, and is full. Node 6 is loose, with links to these nodes.
 fn obstacles_for(neighbors: [Int]) -> List<Size> {
@@ -16,4 +16,14 @@ test "a subtree is only in the way if cutting it would leave a node to hang from
   expect obstacles_for([4, 5]) == [4, 5]
   expect obstacles_for([4, 2]) == [4, 5, 3]
   expect obstacles_for([1, 5]) == [4, 5, 3, 2]
+}
+
+// Node 2 needs the thick cable, so its first link costs 70, and the quoted one after it costs 45.
+test "a blocked link with a quote is found behind one that's over the budget" {
+  var problem = unit_problem(3, [(0, 1, 1), (0, 2, 10), (0, 2, 10)])
+  problem.cables = [Cable { capacity: 1, price: 2 }, Cable { capacity: 2, price: 7 }]
+  problem.nodes[0].max_links = 1
+  problem.nodes[2].load = 2
+  forest = forest_of(problem, [-1, 0, -1], [], quotes_of([(2, 45)]))
+  expect blocked_links(forest, places.piece_at(forest, 2), 50).map(link => link.up.link) == [2]
 }

@@ -181,8 +181,15 @@ internal fn cheapest_place(forest: Forest, piece: Piece, budget: Int) -> Place? 
     for up in forest.site.neighbors[handle.node] {
       proof own_cost_fits(forest.shape, piece, handle, up)
 
-      // The later links are no shorter, and more load never makes the way to the hub cheaper.
-      if handle.turning_cost + up.charge.cost(price) > most { break }
+      // More load never makes the way to the hub cheaper, so that can't make up for a dear link.
+      if handle.turning_cost + up.charge.cost(price) > most {
+        if handle.turning_cost + forest.site.least_cost_from(handle.node, up, price) > most {
+          break
+        }
+
+        continue
+      }
+
       if not fits(forest, piece, handle, up) { continue }
 
       place = place_by(forest, piece, handle, up, edit known)

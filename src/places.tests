@@ -1,5 +1,5 @@
 import random
-import ./samples { small_problem }
+import ./samples { drawn_quotes, quotes_of, small_problem }
 import ./site { Site }
 
 fn keeps_limits(forest: Forest) -> Bool {
@@ -32,7 +32,9 @@ fn costs_by_trial(edit forest: Forest, top: Size) -> List<Int> {
 }
 
 test "the cheapest place is the one that trying them all finds" (seed: u64) {
-  var forest = Forest(Site(small_problem(seed, 14))), rng = random.new(seed)
+  problem = small_problem(seed, 14)
+  quotes = each(quotes_of([]), drawn_quotes(seed, problem))
+  var forest = Forest(Site(problem, [], quotes)), rng = random.new(seed)
   for _ in 0..60 {
     top = rng.below(forest.members.size)
     if top == forest.site.hub { continue }

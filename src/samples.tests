@@ -1,7 +1,7 @@
 // Small problems for tests. Their numbers are small, so that limits bind and costs tie.
 
 import random
-import ../branchtree { Cable, Clash, Link, Node, Problem }
+import ../branchtree { Cable, Clash, Link, Node, Problem, Quotes }
 import ./forest { Forest }
 import ./site { Site }
 
@@ -47,6 +47,23 @@ pub fn drawn_clashes(seed: u64, problem: Problem) -> List<Clash> {
   clashes
 }
 
+// Quotes for a few of the links, or for up to all of them. They're about what links cost anyway.
+pub fn drawn_quotes(seed: u64, problem: Problem) -> Quotes {
+  var rng = random.stream(seed, 2), quotes = Quotes()
+  one_in = 1 + rng.below(5)
+  for link in 0..problem.links.size {
+    if rng.below(one_in) == 0 { quotes[link] = rng.below(60) }
+  }
+
+  quotes
+}
+
+pub fn quotes_of(pairs: [(Int, Int)]) -> Quotes {
+  var quotes = Quotes()
+  for (link, quote) in pairs { quotes[link] = quote }
+  quotes
+}
+
 pub fn clashes_of(pairs: [(Int, Int)]) -> List<Clash> {
   pairs.map(((first, second)) => Clash { first, second })
 }
@@ -68,8 +85,13 @@ pub fn parents(forest: Forest) -> List<Int> {
 
 // A forest in which each node has the given parent, or is loose if that's -1. Each parent has to
 // come before its children.
-pub fn forest_of(problem: Problem, parent_of: [Int], clashes: [Clash] = []) -> Forest {
-  var forest = Forest(Site(problem, clashes))
+pub fn forest_of(
+  problem: Problem,
+  parent_of: [Int],
+  clashes: [Clash] = [],
+  quotes: Quotes = Quotes(),
+) -> Forest {
+  var forest = Forest(Site(problem, clashes, quotes))
   for node, parent in parent_of {
     if forest.site.neighbors[node].first_where(up => up.node == parent) is some(up) {
       forest.hang(node, up)

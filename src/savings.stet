@@ -42,8 +42,7 @@ internal fn build_star(edit forest: Forest) {
 }
 
 // Merges while that saves something, and then at a loss while the hub has too many links. If it
-// still has, the branches with the fewest nodes are taken apart, the longest first, and their nodes
-// are left loose.
+// still has, the weakest branches are taken apart, and their nodes are left loose.
 internal fn merge_branches(edit forest: Forest) {
   proved require is_mergeable(forest.site, forest)
   claim never panics
@@ -175,7 +174,8 @@ fn drop_extra_branches(edit forest: Forest) {
   forest.commit()
 }
 
-// The nodes of each branch, with the smallest branches first, and of those the longest.
+// The nodes of each branch, with the smallest branches first, and of those the longest. A quote
+// can't be compared with a length, so if there's one to pay, it's the dearest instead.
 fn weakest_first(forest: Forest) -> List<List<Size>> {
   proved require forest.is_sound()
   claim never panics
@@ -195,10 +195,20 @@ fn weakest_first(forest: Forest) -> List<List<Size>> {
   }
 
   prove are_the_branches(shape, branches)
-  branches.sort_by(nodes => (nodes.size, -length_of(forest, nodes)))
+  has_quotes = forest.members.any(member => member.up is some(up) and up.charge.quote > 0)
+  branches.sort_by(
+    nodes => (
+      nodes.size,
+      -if has_quotes { cost_of(forest, nodes) } else { length_of(forest, nodes) },
+    )
+  )
   branches
 }
 
 fn length_of(forest: Forest, nodes: [Size]) -> i128 {
   nodes.sum(node => i128(forest.members[node].up?.charge.length else 0))
+}
+
+fn cost_of(forest: Forest, nodes: [Size]) -> i128 {
+  nodes.sum(node => i128(forest.uplink_cost(node)))
 }

@@ -1,10 +1,10 @@
 import random
-import ../branchtree { Cable, Problem }
-import ./samples { parents, unit_problem }
+import ../branchtree { Cable, Problem, Quotes }
+import ./samples { parents, quotes_of, unit_problem }
 import ./site { Site }
 
-fn merged(problem: Problem) -> Forest {
-  var forest = Forest(Site(problem))
+fn merged(problem: Problem, quotes: Quotes = Quotes()) -> Forest {
+  var forest = Forest(Site(problem, [], quotes))
   build_star(edit forest)
   merge_branches(edit forest)
   forest
@@ -48,6 +48,16 @@ test "of branches that are equally large, the hub keeps the shortest" {
   var problem = unit_problem(4, [(0, 1, 5), (0, 2, 3), (0, 3, 4)])
   problem.nodes[0].max_links = 1
   expect parents(merged(problem)) == [-1, -1, 0, -1]
+}
+
+// The branch with no quote costs 70, since its node needs the thick cable.
+test "if one of those branches has a quote, the hub keeps the cheapest" {
+  var problem = unit_problem(3, [(0, 1, 10), (0, 2, 10)])
+  problem.nodes[0].max_links = 1
+  problem.nodes[1].load = 2
+  problem.cables = [Cable { capacity: 1, price: 2 }, Cable { capacity: 2, price: 7 }]
+  expect parents(merged(problem, quotes_of([(1, 69)]))) == [-1, -1, 0]
+  expect parents(merged(problem, quotes_of([(1, 71)]))) == [-1, 0, -1]
 }
 
 // The method as textbooks give it, for unit loads and one cable, with nothing kept between rounds.

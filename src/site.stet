@@ -2,12 +2,17 @@
 
 part proofs/site_facts
 
-import ../branchtree { Amount, Cable, Clash, Link, Problem }
+import ../branchtree { Amount, Cable, Clash, Link, Problem, Quotes }
 import ./cables
 import ./rules
 
-// What a link's cost is worked out from.
-pub data Charge { length: Amount = 0 }
+// What a link's cost is worked out from: its quote if it has one, and otherwise its length. The
+// other is 0.
+pub data Charge { length: Amount = 0, quote: Amount = 0 }
+
+pub fn charge_for(link: Link, quote: Amount?) -> Charge {
+  if quote is some(sum) { Charge { quote: sum } } else { Charge { length: link.length } }
+}
 
 // What the link costs with a cable of this price.
 internal fn Charge.cost(self, price: Int) -> Int {
@@ -15,7 +20,7 @@ internal fn Charge.cost(self, price: Int) -> Int {
   claim never panics
   claim result == @exact_cost(price)
 
-  @length * price
+  @quote + @length * price
 }
 
 // A candidate link, as seen from one of its ends.
@@ -25,8 +30,12 @@ pub type Site {
   pub readonly hub: Size,
   pub readonly loads: List<Int>,
   pub readonly sockets: List<Int>,
-  // Each node's links, shortest first.
+  // Each node's links, cheapest first at the base price. With no quotes, that's shortest first.
   pub readonly neighbors: List<List<Neighbor>>,
+  // The lowest price above 0, or 1 if every cable is free.
+  base_price: Int,
+  // For each node, whether any of its links has a quote to pay.
+  has_quotes: List<Bool>,
   pub readonly links: List<Link>,
   // For each link, those that it can't be built with.
   pub readonly clashing: List<List<Size>>,
@@ -36,6 +45,7 @@ pub type Site {
   // The cables that are the cheapest for some load, smallest first.
   useful_cables: List<Cable>,
   pub readonly problem: ProofOnly<Problem>,
+  pub readonly quotes: ProofOnly<Quotes>,
   pub readonly clashes: ProofOnly<List<Clash>>,
 }
   claim @hub < @loads.size and @sockets.size == @loads.size and @neighbors.size == @loads.size
@@ -50,7 +60,7 @@ pub type Site {
   claim are_the_useful(@problem.cables, @useful_cables)
   claim knows_the_clashes(@problem, @clashes, @links, @clashing)
 
-internal fn Site.new(problem: Problem, clashes: [Clash] = []) -> Site {
+internal fn Site.new(problem: Problem, clashes: [Clash] = [], quotes: Quotes = Quotes()) -> Site {
   proved require rules.is_acceptable(problem) and rules.are_acceptable(problem, clashes)
   claim never panics
   claim terminates
@@ -58,17 +68,23 @@ internal fn Site.new(problem: Problem, clashes: [Clash] = []) -> Site {
 
   unlimited = Int.max_value()
   largest = problem.cables.map(cable => cable.capacity).max() else panic("there is a cable")
+  base_price = problem.cables.map(cable => cable.price).filter(price => price > 0).min() else 1
+  neighbors = neighbors_of_each(problem, quotes, base_price)
+  has_quotes = neighbors.map(row => row.any(up => up.charge.quote > 0))
   Site {
     hub: problem.hub,
     loads: problem.nodes.map(node => Int(node.load)),
     sockets: problem.nodes.map(node => node.max_links else unlimited),
-    neighbors: neighbors_of_each(problem),
+    neighbors,
+    base_price,
+    has_quotes,
     links: problem.links,
     clashing: clashing_with_each(problem, clashes),
     capacity: min(largest, problem.max_branch_load else unlimited),
     deepest: problem.max_depth else unlimited,
     useful_cables: useful_among(problem.cables),
     problem: proof_only(problem),
+    quotes: proof_only(quotes),
     clashes: proof_only(clashes),
   }
 }
@@ -93,7 +109,14 @@ internal fn Site.price(self, load: Int) -> Int {
   panic("the search never puts more on a link than the largest cable carries")
 }
 
-fn neighbors_of_each(problem: Problem) -> List<List<Neighbor>> {
+// A cost that none of a node's links is below, from this one on, with a cable of this price. A
+// quote doesn't change with the price, so among quotes the links are only in order at the base one.
+internal fn Site.least_cost_from(self, node: Size, up: Neighbor, price: Int) -> Int {
+  if not @has_quotes[node] { return up.charge.cost(price) }
+  if price < @base_price { 0 } else { up.charge.cost(@base_price) }
+}
+
+fn neighbors_of_each(problem: Problem, quotes: Quotes, base_price: Int) -> List<List<Neighbor>> {
   proved require rules.is_acceptable(problem)
   claim result.size == problem.nodes.size and has_every_link(problem, result)
   claim every node, row in result {
@@ -107,12 +130,15 @@ fn neighbors_of_each(problem: Problem) -> List<List<Neighbor>> {
     }
 
     if link.a == link.b { continue }
-    charge = Charge { length: link.length }
+    charge = charge_for(link, quotes.get(position))
     neighbors[link.a].push(Neighbor { node: link.b, link: position, charge })
     neighbors[link.b].push(Neighbor { node: link.a, link: position, charge })
   }
 
-  for edit row in neighbors { row.sort_by_int(neighbor => neighbor.charge.length) }
+  for edit row in neighbors {
+    row.sort_by_int(neighbor => neighbor.charge.cost(base_price))
+  }
+
   neighbors
 }
 

@@ -1,4 +1,5 @@
 import ../branchtree { Link, Node }
+import ./samples { drawn_quotes, quotes_of, small_problem, unit_problem }
 
 fn with_cables(catalog: [Cable], limit: Size? = none) -> Site {
   Site(Problem { nodes: [Node {}], links: [], cables: catalog, max_branch_load: limit })
@@ -31,4 +32,24 @@ test "a node's links come shortest first, without those to itself" {
     Neighbor { node: 0, link: 2, charge: Charge { length: 4 } },
     Neighbor { node: 0, link: 0, charge: Charge { length: 9 } },
   ]
+}
+
+test "a link with a quote goes among the others by its cost, and not by its length" {
+  var problem = unit_problem(2, [(0, 1, 9), (0, 1, 1), (0, 1, 4)])
+  problem.cables = [0, 10, 30].map(price => Cable { capacity: price, price })
+  site = Site(problem, [], quotes_of([(1, 50)]))
+  expect site.neighbors[1].map(up => up.link) == [2, 1, 0]
+}
+
+test "no later link costs less than the least cost, with any cable" (seed: u64) {
+  problem = small_problem(seed, 12)
+  site = Site(problem, [], drawn_quotes(seed, problem))
+  for cable in problem.cables {
+    for node, row in site.neighbors {
+      for at, up in row {
+        least = site.least_cost_from(node, up, cable.price)
+        expect row[at..].all(later => later.charge.cost(cable.price) >= least)
+      }
+    }
+  }
 }

@@ -55,6 +55,7 @@ fn cheapest_splice(forest: Forest, node: Size, budget: Int) -> Splice? {
     up = site.neighbors[node].first_where(up => up.node == replaced.node) else continue
     cost = F64(up.charge.length) * F64(site.price(child.load + load))
       + F64(down.charge.length - replaced.charge.length) * F64(site.price(child.load))
+      + F64(i128(up.charge.quote) + down.charge.quote - replaced.charge.quote)
       + F64(places.upstream_cost(forest, up.node, load, edit known))
     if cost < lowest and forest.is_clear(down.link) and forest.is_clear(up.link) {
       best = Splice { up, child: down.node }

@@ -1,5 +1,5 @@
 import ../branchtree { Problem }
-import ./samples { clashes_of, forest_of, parents, unit_problem }
+import ./samples { clashes_of, forest_of, parents, quotes_of, unit_problem }
 
 // Node 3 stands between 1 and 2, and has a longer link to the hub.
 fn between() -> Problem {
@@ -15,6 +15,13 @@ fn inserted(problem: Problem, pairs: [(Int, Int)] = []) -> List<Int> {
 
 test "a node goes into the middle of a link if that's cheapest" {
   expect inserted(between()) == [-1, 0, 3, 1]
+}
+
+test "a splice weighs the quotes of both its links, and of the one that it replaces" {
+  (quoted, is_spliced) =
+    each(([(2, 20)], false), ([(3, 20)], false), ([(1, 0)], false), ([(1, 2)], true))
+  var forest = forest_of(between(), [-1, 0, 1, -1], [], quotes_of(quoted))
+  expect (cheapest_splice(forest, 3, budget: 9) is not none) == is_spliced
 }
 
 test "it goes elsewhere if a limit or a clash rules that out" {

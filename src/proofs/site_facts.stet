@@ -2,7 +2,7 @@
 
 part of site
 
-pub spec fn Charge.exact_cost(self, price: Int) -> Int { @length * price }
+pub spec fn Charge.exact_cost(self, price: Int) -> Int { @quote + @length * price }
 
 // Whether the problem has a link at this position, with this charge, between two different nodes.
 pub spec fn offers(problem: Problem, a: Int, b: Int, link: Int, charge: Charge) -> Bool {
