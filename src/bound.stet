@@ -3,12 +3,16 @@
 part proofs/kruskal
 
 import graph { UnionFind }
-import ../branchtree { Link, Problem, Tree }
+import ../branchtree { Amount, Problem, Quotes, Tree, Uplink }
 import ./rules
+import ./site { charge_for }
 
-// The cost of the shortest tree over the given nodes, with no limits and the cheapest cable on
+// A link's ends, and the least that it can cost.
+data Span { a: Size, b: Size, cost: Amount }
+
+// The cost of the cheapest tree over the given nodes, with no limits and the cheapest cable on
 // every link. Links to other nodes are left out, since no tree over these could use them.
-internal fn lower_bound(problem: Problem, is_included: [Bool]) -> Int {
+internal fn lower_bound(problem: Problem, quotes: Quotes, is_included: [Bool]) -> Int {
   proved require rules.is_acceptable(problem) and problem.nodes.size < rules.node_limit
   proved require is_included.size == problem.nodes.size
   proved require any tree: Tree { rules.is_tree_over(problem, tree, is_included) }
@@ -19,15 +23,14 @@ internal fn lower_bound(problem: Problem, is_included: [Bool]) -> Int {
     if rules.is_tree_over(problem, rival, is_included) { result <= rival.cost }
   }
 
-  lowest_price = problem.cables.map(cable => cable.price).min() else panic("there is a cable")
-  var links = problem.links.filter(link => is_included[link.a] and is_included[link.b])
-  links.sort_by_int(link => link.length)
+  var links = spans_among(problem, quotes, is_included)
+  links.sort_by_int(link => link.cost)
 
-  spec total = length_taken(links, links.size) * lowest_price
+  spec total = cost_taken(links, links.size)
   prove every rival: Tree {
     if rules.is_tree_over(problem, rival, is_included) { total <= rival.cost }
   } by {
-    no_rival_is_cheaper(problem, rival, links, lowest_price)
+    no_rival_is_cheaper(problem, rival, links)
   }
 
   // Some tree costs at least that much, so no part of it overflows.
@@ -38,12 +41,24 @@ internal fn lower_bound(problem: Problem, is_included: [Bool]) -> Int {
   for done, link in links {
     invariant every node: Size { joined.smallest_in_set(node) == group_of(links, done, node) }
 
-    invariant cost == length_taken(links, done) * lowest_price
+    invariant cost == cost_taken(links, done)
 
-    proof length_only_grows(links, done + 1, links.size)
-    prove length_taken(links, done + 1) * lowest_price <= total
-    if joined.union(link.a, link.b) { cost += link.length * lowest_price }
+    proof cost_only_grows(links, done + 1, links.size)
+    prove cost_taken(links, done + 1) <= total
+    if joined.union(link.a, link.b) { cost += link.cost }
   }
 
   cost
+}
+
+fn spans_among(problem: Problem, quotes: Quotes, is_included: [Bool]) -> List<Span> {
+  lowest_price = problem.cables.map(cable => cable.price).min() else panic("there is a cable")
+  var spans = List<Span>()
+  for position, link in problem.links {
+    if link.a == link.b or not is_included[link.a] or not is_included[link.b] { continue }
+    cost = charge_for(link, quotes.get(position)).cost(lowest_price)
+    spans.push(Span { a: link.a, b: link.b, cost })
+  }
+
+  spans
 }

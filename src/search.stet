@@ -5,7 +5,7 @@
 
 part proofs/tree_facts, proofs/rival_facts
 
-import ../branchtree { Problem, Tree, Uplink }
+import ../branchtree { Problem, Quotes, Tree, Uplink }
 import ./bound
 import ./bumping
 import ./cables
@@ -90,7 +90,7 @@ fn tree_of(problem: Problem, forest: Forest) -> Tree {
   proof tree_keeps_every_rule(shape, unbounded)
   prove rules.is_tree_over(problem, unbounded, is_connected)
 
-  lower_bound = bound.lower_bound(problem, is_connected)
+  lower_bound = bound.lower_bound(problem, Quotes(), is_connected)
   tree = Tree { uplinks, unattached, cost: forest.cost, lower_bound }
   proof {
     tree_keeps_every_rule(shape, tree)

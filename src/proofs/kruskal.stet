@@ -1,14 +1,14 @@
-// Why no tree is shorter than the links that Kruskal's method takes.
+// Why no tree is cheaper than the links that Kruskal's method takes.
 //
 // Take any rival tree, and call the node of each group that's nearest to the rival's hub its
 // leader. When a link merges two groups, one node stops being a leader. That node's uplink left its
-// group, so it's no shorter than the link. So each link that's taken is paid for by an uplink of
+// group, so it's no cheaper than the link. So each link that's taken is paid for by an uplink of
 // its own.
 
 part of bound
 
 // The lowest node that the first `done` links join to this one.
-spec fn group_of(links: [Link], done: Int, node: Int) -> Int {
+spec fn group_of(links: [Span], done: Int, node: Int) -> Int {
   if not 0 < done <= links.size { return node }
   a = group_of(links, done - 1, links[done - 1].a)
   b = group_of(links, done - 1, links[done - 1].b)
@@ -16,17 +16,17 @@ spec fn group_of(links: [Link], done: Int, node: Int) -> Int {
   if group == a or group == b { min(a, b) } else { group }
 }
 
-spec fn is_joined(links: [Link], done: Int, link: Link) -> Bool {
+spec fn is_joined(links: [Span], done: Int, link: Span) -> Bool {
   group_of(links, done, link.a) == group_of(links, done, link.b)
 }
 
-// The total length of those of the first `done` links that merged two groups.
-spec fn length_taken(links: [Link], done: Int) -> Int {
+// The total cost of those of the first `done` links that merged two groups.
+spec fn cost_taken(links: [Span], done: Int) -> Int {
   claim result >= 0
 
   if not 0 < done <= links.size { return 0 }
   last = links[done - 1]
-  length_taken(links, done - 1) + if is_joined(links, done - 1, last) { 0 } else { last.length }
+  cost_taken(links, done - 1) + if is_joined(links, done - 1, last) { 0 } else { last.cost }
 }
 
 spec fn is_nearer(rival: Tree, a: Int, b: Int) -> Bool {
@@ -34,7 +34,7 @@ spec fn is_nearer(rival: Tree, a: Int, b: Int) -> Bool {
 }
 
 // The leader of a node's group.
-spec fn leader_of(rival: Tree, links: [Link], done: Int, node: Int) -> Int {
+spec fn leader_of(rival: Tree, links: [Span], done: Int, node: Int) -> Int {
   if not 0 < done <= links.size { return node }
   a = leader_of(rival, links, done - 1, links[done - 1].a)
   b = leader_of(rival, links, done - 1, links[done - 1].b)
@@ -43,23 +43,23 @@ spec fn leader_of(rival: Tree, links: [Link], done: Int, node: Int) -> Int {
 }
 
 // What the uplinks of the leaders cost.
-spec fn leaders_cost(rival: Tree, links: [Link], done: Int) -> Int {
+spec fn leaders_cost(rival: Tree, links: [Span], done: Int) -> Int {
   range_list(0, rival.uplinks.size).sum(node => cost_if_leader(rival, links, done, node))
 }
 
-spec fn cost_if_leader(rival: Tree, links: [Link], done: Int, node: Int) -> Int {
+spec fn cost_if_leader(rival: Tree, links: [Span], done: Int, node: Int) -> Int {
   claim result >= 0
 
   if leader_of(rival, links, done, node) != node { return 0 }
   rules.uplink_of(rival, node)?.cost else 0
 }
 
-proof fn length_only_grows(links: [Link], fewer: Int, more: Int) {
+proof fn cost_only_grows(links: [Span], fewer: Int, more: Int) {
   require 0 <= fewer <= more <= links.size
-  claim length_taken(links, fewer) <= length_taken(links, more)
+  claim cost_taken(links, fewer) <= cost_taken(links, more)
 }
 
-proof fn done_links_are_joined(links: [Link], done: Int) {
+proof fn done_links_are_joined(links: [Span], done: Int) {
   require 0 <= done <= links.size
   claim every link in links[..done] { is_joined(links, done, link) }
   decreases done
@@ -68,21 +68,27 @@ proof fn done_links_are_joined(links: [Link], done: Int) {
 }
 
 // The links are in order, have every link of the rival among them, and only join its nodes.
-spec fn covers(problem: Problem, rival: Tree, links: [Link]) -> Bool {
+spec fn covers(problem: Problem, rival: Tree, links: [Span]) -> Bool {
   (every j in 0..links.size {
-    every i in 0..j { links[i].length <= links[j].length }
+    every i in 0..j { links[i].cost <= links[j].cost }
   })
     and (every link in links {
       rules.is_connected(problem, rival, link.a) and rules.is_connected(problem, rival, link.b)
     })
-    and every slot in rival.uplinks {
+    and every node, slot in rival.uplinks {
       if slot is some(uplink) {
-        uplink.link < problem.links.size and links.has(problem.links[uplink.link])
+        any link in links { stands_for(link, node, uplink) }
       }
     }
 }
 
-proof fn leaders_stand_for_groups(problem: Problem, rival: Tree, links: [Link], done: Int) {
+// Whether a link joins a node to its parent, for no more than the node's uplink costs.
+spec fn stands_for(link: Span, node: Int, uplink: Uplink) -> Bool {
+  ((link.a == node and link.b == uplink.parent) or (link.b == node and link.a == uplink.parent))
+    and link.cost <= uplink.cost
+}
+
+proof fn leaders_stand_for_groups(problem: Problem, rival: Tree, links: [Span], done: Int) {
   require 0 <= done <= links.size
   require every link in links {
     rules.is_connected(problem, rival, link.a) and rules.is_connected(problem, rival, link.b)
@@ -106,25 +112,14 @@ proof fn leaders_stand_for_groups(problem: Problem, rival: Tree, links: [Link], 
   if done > 0 { leaders_stand_for_groups(problem, rival, links, done - 1) }
 }
 
-proof fn taken_links_are_paid_for(
-  problem: Problem,
-  rival: Tree,
-  links: [Link],
-  price: Int,
-  done: Int,
-) {
-  require rules.hangs_from_hub(problem, rival),
-    rules.costs_add_up(problem, rival),
-    covers(problem, rival, links)
-  require 0 <= done <= links.size,
-    price >= 0,
-    every cable in problem.cables { price <= cable.price }
-  claim length_taken(links, done) * price + leaders_cost(rival, links, done)
-    <= leaders_cost(rival, links, 0)
+proof fn taken_links_are_paid_for(problem: Problem, rival: Tree, links: [Span], done: Int) {
+  require rules.hangs_from_hub(problem, rival), covers(problem, rival, links)
+  require 0 <= done <= links.size
+  claim cost_taken(links, done) + leaders_cost(rival, links, done) <= leaders_cost(rival, links, 0)
   decreases done
 
   if done == 0 { return }
-  taken_links_are_paid_for(problem, rival, links, price, done - 1)
+  taken_links_are_paid_for(problem, rival, links, done - 1)
   leaders_stand_for_groups(problem, rival, links, done - 1)
   link = links[done - 1]
   a = leader_of(rival, links, done - 1, link.a)
@@ -142,14 +137,14 @@ proof fn taken_links_are_paid_for(
   loser = if is_nearer(rival, a, b) { b } else { a }
   prove loser != problem.hub
   if rules.uplink_of(rival, loser) is some(uplink) {
-    own = problem.links[uplink.link]
+    own = links.first_where(other => stands_for(other, loser, uplink)) else return
 
     // No node of the loser's group is nearer to the hub, so its parent is in another.
     prove is_nearer(rival, uplink.parent, loser)
     prove not is_joined(links, done - 1, own)
     done_links_are_joined(links, done - 1)
-    prove own.length >= link.length
-    prove uplink.cost >= link.length * price
+    prove own.cost >= link.cost
+    prove uplink.cost >= link.cost
   }
 
   sum_differs_at(
@@ -160,13 +155,12 @@ proof fn taken_links_are_paid_for(
   )
 }
 
-proof fn no_rival_is_cheaper(problem: Problem, rival: Tree, links: [Link], price: Int) {
+proof fn no_rival_is_cheaper(problem: Problem, rival: Tree, links: [Span]) {
   require rules.hangs_from_hub(problem, rival),
     rules.costs_add_up(problem, rival),
     covers(problem, rival, links)
-  require price >= 0, every cable in problem.cables { price <= cable.price }
-  claim length_taken(links, links.size) * price <= rival.cost
+  claim cost_taken(links, links.size) <= rival.cost
 
-  taken_links_are_paid_for(problem, rival, links, price, links.size)
+  taken_links_are_paid_for(problem, rival, links, links.size)
   prove leaders_cost(rival, links, 0) == rival.cost
 }
