@@ -45,6 +45,8 @@ pub data Clash { first: Size, second: Size }
 // in the list of links.
 pub type Quotes = Map<Size, Amount>
 
+const no_quotes = Quotes()
+
 // Where a node stands, in whole units. Each coordinate is from -1,000,000,000 to 1,000,000,000.
 pub data Position { x: Int, y: Int }
 
@@ -59,7 +61,7 @@ pub data Uplink {
   load: Amount,
   // A position in the problem's cables.
   cable: Size,
-  // The link's length times the cable's price.
+  // The link's quote, or if it has none, its length times the cable's price.
   cost: Amount,
 }
 
@@ -105,6 +107,13 @@ BadClash is Shown {
   }
 }
 
+// A quote was refused, because there's no link at this position.
+pub data BadQuote { link: Size }
+
+BadQuote is Shown {
+  fn text(self) -> Text { "link {@link} has a quote, but doesn't exist" }
+}
+
 // Why no crossings were looked for. `out_of_range` names a node, and `no_position` a link.
 pub type BadLayout = out_of_range(Size) | no_position(Size)
 
@@ -122,16 +131,13 @@ BadLayout is Shown {
 pub fn connect(problem: Problem) -> Tree fails BadProblem {
   claim terminates
   claim never panics except [input.too_many_nodes, "deep recursion"]
-  claim succeeds == rules.is_acceptable(problem)
-  claim if fails reason { rules.is_wrong_with(problem, reason) }
-  claim if succeeds { rules.keeps_every_rule(problem, [], result) }
-  claim if succeeds { rules.no_exchange_is_cheaper(problem, [], result) }
-  claim if succeeds { rules.bound_is_unbeaten(problem, result) }
+  claim succeeds == rules.is_acceptable(problem, no_quotes)
+  claim if fails reason { rules.is_wrong_with(problem, no_quotes, reason) }
+  claim if succeeds { rules.keeps_every_rule(problem, no_quotes, [], result) }
+  claim if succeeds { rules.no_exchange_is_cheaper(problem, no_quotes, [], result) }
+  claim if succeeds { rules.bound_is_unbeaten(problem, no_quotes, result) }
 
-  accepted = input.accept(problem)
-  tree = search.find_tree(accepted)
-  check.confirm(accepted, tree)
-  tree
+  plain_tree(problem, no_quotes)
 }
 
 // Like connect, but the tree never uses both links of a clash. If connect's tree has no clash,
@@ -142,16 +148,62 @@ pub fn connect(problem: Problem) -> Tree fails BadProblem {
 pub fn connect_avoiding(problem: Problem, clashes: [Clash]) -> Tree fails BadProblem | BadClash {
   claim terminates
   claim never panics except [input.too_many_nodes, "deep recursion"]
-  claim succeeds == (rules.is_acceptable(problem) and rules.are_acceptable(problem, clashes))
-  claim if fails BadProblem(reason) { rules.is_wrong_with(problem, reason) }
+  claim succeeds
+    == (rules.is_acceptable(problem, no_quotes) and rules.are_acceptable(problem, clashes))
+  claim if fails BadProblem(reason) { rules.is_wrong_with(problem, no_quotes, reason) }
   claim if fails BadClash(reason) { rules.is_wrong_among(problem, clashes, reason) }
-  claim if succeeds { rules.keeps_every_rule(problem, clashes, result) }
-  claim if succeeds { rules.no_exchange_is_cheaper(problem, clashes, result) }
-  claim if succeeds { rules.bound_is_unbeaten(problem, result) }
+  claim if succeeds { rules.keeps_every_rule(problem, no_quotes, clashes, result) }
+  claim if succeeds {
+    rules.no_exchange_is_cheaper(problem, no_quotes, clashes, result)
+  }
+
+  claim if succeeds { rules.bound_is_unbeaten(problem, no_quotes, result) }
   claim if succeeds and rules.avoids(clashes, connect(problem)) { result == connect(problem) }
 
-  accepted = input.accept(problem).with_clashes(clashes)
-  plain = connect(problem)
+  tree_avoiding(problem, no_quotes, clashes)
+}
+
+// Like connect_avoiding, but a link that has a quote costs exactly that if it's built.
+//
+// A quote isn't a field of Link, since a program that takes a link apart by naming all of its
+// fields would no longer build.
+pub fn connect_quoted(problem: Problem, quotes: Quotes, clashes: [Clash] = []) -> Tree
+    fails BadProblem | BadQuote | BadClash {
+  claim terminates
+  claim never panics except [input.too_many_nodes, "deep recursion"]
+  claim succeeds
+    == (rules.is_acceptable(problem, quotes)
+      and rules.are_for_links(problem, quotes)
+      and rules.are_acceptable(problem, clashes))
+  claim if fails BadProblem(reason) { rules.is_wrong_with(problem, quotes, reason) }
+  claim if fails BadQuote(reason) { rules.is_stray(problem, quotes, reason) }
+  claim if fails BadClash(reason) { rules.is_wrong_among(problem, clashes, reason) }
+  claim if succeeds { rules.keeps_every_rule(problem, quotes, clashes, result) }
+  claim if succeeds {
+    rules.no_exchange_is_cheaper(problem, quotes, clashes, result)
+  }
+
+  claim if succeeds { rules.bound_is_unbeaten(problem, quotes, result) }
+  claim if succeeds and rules.avoids(clashes, plain_tree(problem, quotes)) {
+    result == plain_tree(problem, quotes)
+  }
+
+  input.validate_quotes(problem, quotes)
+  tree_avoiding(problem, quotes, clashes)
+}
+
+// The tree for when there are no clashes.
+fn plain_tree(problem: Problem, quotes: Quotes) -> Tree fails BadProblem {
+  accepted = input.accept(problem, quotes)
+  tree = search.find_tree(accepted)
+  check.confirm(accepted, tree)
+  tree
+}
+
+fn tree_avoiding(problem: Problem, quotes: Quotes, clashes: [Clash]) -> Tree
+    fails BadProblem | BadClash {
+  accepted = input.accept(problem, quotes).with_clashes(clashes)
+  plain = plain_tree(problem, quotes)
   tree = if check.has_no_clash(clashes, plain) { plain } else { search.find_tree(accepted) }
   check.confirm(accepted, tree)
   tree

@@ -1,7 +1,7 @@
 // This file is only here for its proofs. They show that the rules in src/rules.stet, which mostly
 // speak of one link at a time, give what a user expects of the whole tree.
 
-import ./branchtree { Clash, Problem, Tree }
+import ./branchtree { Clash, Problem, Quotes, Tree }
 import ./src/rules {
   branch_load, depth_of, hangs_from_hub, is_acceptable, is_behind, is_connected, keeps_every_rule,
   load_behind, load_of_first, uplink_of,
@@ -28,8 +28,14 @@ pub proof fn no_other_path_exists(problem: Problem, tree: Tree, node: Int, path:
 }
 
 // No cable burns out, and no branch is overloaded, when every node is at its full load.
-pub proof fn nothing_is_overloaded(problem: Problem, clashes: [Clash], tree: Tree, node: Int) {
-  require keeps_every_rule(problem, clashes, tree)
+pub proof fn nothing_is_overloaded(
+  problem: Problem,
+  quotes: Quotes,
+  clashes: [Clash],
+  tree: Tree,
+  node: Int,
+) {
+  require keeps_every_rule(problem, quotes, clashes, tree)
   claim if uplink_of(tree, node) is some(uplink) {
     flow_through(problem, tree, node) <= problem.cables[uplink.cable].capacity
       and if problem.max_branch_load is some(limit) { flow_through(problem, tree, node) <= limit }
@@ -42,8 +48,8 @@ pub proof fn nothing_is_overloaded(problem: Problem, clashes: [Clash], tree: Tre
 
 // With no limits, and a cable that can carry everything, no link leads from the tree to a node
 // that's left out. So the limits are the only excuse for leaving out a node that can be reached.
-pub proof fn only_limits_leave_nodes_out(problem: Problem, tree: Tree) {
-  require is_acceptable(problem), keeps_every_rule(problem, [], tree)
+pub proof fn only_limits_leave_nodes_out(problem: Problem, quotes: Quotes, tree: Tree) {
+  require is_acceptable(problem, quotes), keeps_every_rule(problem, quotes, [], tree)
   require problem.max_depth is none, problem.max_branch_load is none
   require every node in problem.nodes { node.max_links is none }
   require any cable in problem.cables {
@@ -53,8 +59,8 @@ pub proof fn only_limits_leave_nodes_out(problem: Problem, tree: Tree) {
   claim every link in problem.links {
     is_connected(problem, tree, link.a) == is_connected(problem, tree, link.b)
   } by {
-    branch_leaves_room(problem, tree, link.a, link.b)
-    branch_leaves_room(problem, tree, link.b, link.a)
+    branch_leaves_room(problem, quotes, tree, link.a, link.b)
+    branch_leaves_room(problem, quotes, tree, link.b, link.a)
   }
 }
 
@@ -118,8 +124,14 @@ proof fn behind_means_on_the_way(tree: Tree, source: Int, node: Int) {
   }
 }
 
-proof fn branch_leaves_room(problem: Problem, tree: Tree, node: Int, outsider: Int) {
-  require keeps_every_rule(problem, [], tree), 0 <= outsider < problem.nodes.size
+proof fn branch_leaves_room(
+  problem: Problem,
+  quotes: Quotes,
+  tree: Tree,
+  node: Int,
+  outsider: Int,
+) {
+  require keeps_every_rule(problem, quotes, [], tree), 0 <= outsider < problem.nodes.size
   claim if not is_connected(problem, tree, outsider) {
     branch_load(tree, node) + problem.nodes[outsider].load
       <= load_of_first(problem, problem.nodes.size)
@@ -130,7 +142,7 @@ proof fn branch_leaves_room(problem: Problem, tree: Tree, node: Int, outsider: I
   if is_connected(problem, tree, outsider) { return }
   load_leaves_room(problem, tree, node, outsider, problem.nodes.size)
   if uplink_of(tree, node) is some(uplink) {
-    branch_leaves_room(problem, tree, uplink.parent, outsider)
+    branch_leaves_room(problem, quotes, tree, uplink.parent, outsider)
   }
 }
 

@@ -13,14 +13,14 @@ data Span { a: Size, b: Size, cost: Amount }
 // The cost of the cheapest tree over the given nodes, with no limits and the cheapest cable on
 // every link. Links to other nodes are left out, since no tree over these could use them.
 internal fn lower_bound(problem: Problem, quotes: Quotes, is_included: [Bool]) -> Int {
-  proved require rules.is_acceptable(problem) and problem.nodes.size < rules.node_limit
+  proved require rules.is_acceptable(problem, quotes) and problem.nodes.size < rules.node_limit
   proved require is_included.size == problem.nodes.size
-  proved require any tree: Tree { rules.is_tree_over(problem, tree, is_included) }
+  proved require any tree: Tree { rules.is_tree_over(problem, quotes, tree, is_included) }
   claim never panics
   claim terminates
   claim result >= 0
   claim every rival: Tree {
-    if rules.is_tree_over(problem, rival, is_included) { result <= rival.cost }
+    if rules.is_tree_over(problem, quotes, rival, is_included) { result <= rival.cost }
   }
 
   var links = spans_among(problem, quotes, is_included)
@@ -28,9 +28,9 @@ internal fn lower_bound(problem: Problem, quotes: Quotes, is_included: [Bool]) -
 
   spec total = cost_taken(links, links.size)
   prove every rival: Tree {
-    if rules.is_tree_over(problem, rival, is_included) { total <= rival.cost }
+    if rules.is_tree_over(problem, quotes, rival, is_included) { total <= rival.cost }
   } by {
-    no_rival_is_cheaper(problem, rival, links)
+    no_rival_is_cheaper(problem, quotes, rival, links)
   }
 
   // Some tree costs at least that much, so no part of it overflows.

@@ -1,29 +1,29 @@
 // Tests a finished tree against the rules. It trusts nothing that the search worked out. The search
 // is proved to pass it, so it's there for a build whose search has changed and isn't proved yet.
 
-import ../branchtree { Clash, Problem, Tree }
+import ../branchtree { Clash, Problem, Quotes, Tree }
 import ./cables
 import ./input { Accepted }
 import ./rules
 
 pub fn confirm(accepted: Accepted, tree: Tree) {
-  if not passes(accepted.problem, tree, accepted.clashes) {
+  if not passes(accepted.problem, tree, accepted.clashes, accepted.quotes) {
     panic("branchtree has a bug: its tree breaks a rule")
   }
 }
 
-fn passes(problem: Problem, tree: Tree, clashes: [Clash] = []) -> Bool {
-  proved require rules.is_acceptable(problem)
+fn passes(problem: Problem, tree: Tree, clashes: [Clash] = [], quotes: Quotes = Quotes()) -> Bool {
+  proved require rules.is_acceptable(problem, quotes)
   claim never panics
   claim terminates
-  claim result == rules.keeps_every_rule(problem, clashes, tree)
+  claim result == rules.keeps_every_rule(problem, quotes, clashes, tree)
 
   has_sound_paths(problem, tree)
     and has_true_loads(problem, tree)
     and fits_sockets(problem, tree)
     and fits_limits(problem, tree)
     and has_right_cables(problem, tree)
-    and has_true_costs(problem, tree)
+    and has_true_costs(problem, quotes, tree)
     and has_no_clash(clashes, tree)
     and has_true_unattached(problem, tree)
     and has_no_room_left(problem, clashes, tree)
@@ -55,7 +55,7 @@ fn has_sound_paths(problem: Problem, tree: Tree) -> Bool {
 
 // Walks each node's load to the hub, and adds it to every link on the way.
 fn has_true_loads(problem: Problem, tree: Tree) -> Bool {
-  proved require rules.is_acceptable(problem) and rules.hangs_from_hub(problem, tree)
+  proved require rules.is_well_formed(problem) and rules.hangs_from_hub(problem, tree)
   claim result == rules.loads_add_up(problem, tree)
 
   var loads = List.filled(problem.nodes.size, 0)
@@ -147,14 +147,20 @@ fn has_right_cables(problem: Problem, tree: Tree) -> Bool {
   true
 }
 
-fn has_true_costs(problem: Problem, tree: Tree) -> Bool {
-  claim result == rules.costs_add_up(problem, tree)
+fn has_true_costs(problem: Problem, quotes: Quotes, tree: Tree) -> Bool {
+  claim result == rules.costs_add_up(problem, quotes, tree)
 
   for slot in tree.uplinks {
     uplink = slot else continue
     link = problem.links.get(uplink.link) else return false
     cable = problem.cables.get(uplink.cable) else return false
-    if i128(uplink.cost) != i128(link.length) * cable.price { return false }
+    cost = if quotes.get(uplink.link) is some(quote) {
+      i128(quote)
+    } else {
+      i128(link.length) * cable.price
+    }
+
+    if i128(uplink.cost) != cost { return false }
   }
 
   i128(tree.cost) == tree.uplinks.sum(slot => i128(slot?.cost else 0))
@@ -206,7 +212,7 @@ fn has_true_unattached(problem: Problem, tree: Tree) -> Bool {
 }
 
 fn has_no_room_left(problem: Problem, clashes: [Clash], tree: Tree) -> Bool {
-  proved require rules.is_acceptable(problem) and rules.hangs_from_hub(problem, tree)
+  proved require rules.is_well_formed(problem) and rules.hangs_from_hub(problem, tree)
   claim result == rules.leaves_out_none_that_fits(problem, clashes, tree)
 
   used = link_counts(problem, tree)

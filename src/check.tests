@@ -1,5 +1,5 @@
 import ../branchtree { Cable, Link, Node, Uplink }
-import ./samples { clashes_of }
+import ./samples { clashes_of, quotes_of }
 
 // The chain 0 - 1 - 2 meets each limit exactly, and node 3 is left out.
 fn problem() -> Problem {
@@ -52,6 +52,12 @@ test "each limit is caught when it's one too low" {
   (node, sockets) = each((0, 0), (1, 1), (2, 0))
   tighter.nodes[node].max_links = sockets
   expect not passes(tighter, tree())
+}
+
+test "a link that doesn't cost its quote is caught" {
+  quotes = quotes_of([(0, 45), (2, 9)])
+  expect passes(problem(), tree(first: Uplink { ..inner, cost: 45 }), [], quotes)
+  expect not passes(problem(), tree(), [], quotes)
 }
 
 test "a load that leaves out the nodes behind it is caught" {

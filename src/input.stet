@@ -1,21 +1,27 @@
 // Refuses the problems that the rest of the package can't work on.
 
-import ../branchtree { BadClash, BadProblem, Clash, Problem }
+import ../branchtree { BadClash, BadProblem, BadQuote, Clash, Problem, Quotes }
 import ./rules
 
 // A problem in which every position is in range, and no tree's load or cost overflows.
-pub type Accepted { pub readonly problem: read Problem, pub readonly clashes: [Clash] }
-  claim rules.is_acceptable(@problem) and @problem.nodes.size < rules.node_limit
+pub type Accepted {
+  pub readonly problem: read Problem,
+  pub readonly quotes: read Quotes,
+  pub readonly clashes: [Clash],
+}
+  claim rules.is_acceptable(@problem, @quotes) and @problem.nodes.size < rules.node_limit
   claim rules.are_acceptable(@problem, @clashes)
 
-pub fn accept(problem: Problem) -> Accepted fails BadProblem {
+pub fn accept(problem: Problem, quotes: Quotes) -> Accepted fails BadProblem {
   claim if succeeds {
-    identical(result.problem, problem) and result.clashes.is_empty()
+    identical(result.problem, problem)
+      and identical(result.quotes, quotes)
+      and result.clashes.is_empty()
   }
 
-  validate(problem)
+  validate(problem, quotes)
   if problem.nodes.size >= rules.node_limit { too_many_nodes(problem) }
-  Accepted { problem, clashes: [] }
+  Accepted { problem, quotes, clashes: [] }
 }
 
 pub fn Accepted.with_clashes(self, clashes: [Clash]) -> Accepted fails BadClash {
@@ -24,7 +30,9 @@ pub fn Accepted.with_clashes(self, clashes: [Clash]) -> Accepted fails BadClash 
   claim succeeds == rules.are_acceptable(@problem, clashes)
   claim if fails reason { rules.is_wrong_among(@problem, clashes, reason) }
   claim if succeeds {
-    identical(result.problem, @problem) and identical(result.clashes, clashes)
+    identical(result.problem, @problem)
+      and identical(result.quotes, @quotes)
+      and identical(result.clashes, clashes)
   }
 
   for at, clash in clashes {
@@ -32,7 +40,18 @@ pub fn Accepted.with_clashes(self, clashes: [Clash]) -> Accepted fails BadClash 
     if clash.first == clash.second { fail :same_link(at) }
   }
 
-  Accepted { problem: @problem, clashes }
+  Accepted { problem: @problem, quotes: @quotes, clashes }
+}
+
+pub fn validate_quotes(problem: Problem, quotes: Quotes) fails BadQuote {
+  claim never panics
+  claim terminates
+  claim succeeds == rules.are_for_links(problem, quotes)
+  claim if fails reason { rules.is_stray(problem, quotes, reason) }
+
+  for link, _ in quotes {
+    if link >= problem.links.size { fail BadQuote { link } }
+  }
 }
 
 // This is the one panic that connect's claims allow. So many nodes would take hundreds of gigabytes
@@ -43,11 +62,11 @@ fn too_many_nodes(problem: Problem) -> never {
   panic("branchtree can't connect {problem.nodes.size} nodes, as that's 2^32 or more")
 }
 
-fn validate(problem: Problem) fails BadProblem {
+fn validate(problem: Problem, quotes: Quotes = Quotes()) fails BadProblem {
   claim never panics
   claim terminates
-  claim succeeds == rules.is_acceptable(problem)
-  claim if fails reason { rules.is_wrong_with(problem, reason) }
+  claim succeeds == rules.is_acceptable(problem, quotes)
+  claim if fails reason { rules.is_wrong_with(problem, quotes, reason) }
 
   node_count = problem.nodes.size
   if problem.hub >= node_count { fail :unknown_hub }
@@ -67,8 +86,9 @@ fn validate(problem: Problem) fails BadProblem {
 
   // A hub alone uses no link, so it costs nothing however long they are.
   if node_count == 1 { return }
-  for link in problem.links {
-    dearest = link.length.checked_mul(highest_price) else fail :costs_too_large
+  for position, link in problem.links {
+    dearest =
+      quotes.get(position) else link.length.checked_mul(highest_price) else fail :costs_too_large
     if dearest.checked_mul(node_count - 1) is none { fail :costs_too_large }
   }
 }

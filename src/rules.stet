@@ -1,28 +1,33 @@
 // Which problems are refused, and what a tree promises, in terms that only proofs use. input.stet
 // and check.stet are the code that tests for them.
 
-import ../branchtree { BadClash, BadProblem, Clash, Link, Problem, Tree, Uplink }
+import ../branchtree {
+  Amount, BadClash, BadProblem, BadQuote, Cable, Clash, Link, Problem, Quotes, Tree, Uplink,
+}
 import ./cables { is_cheapest_adequate }
 
 // A problem has to have fewer nodes than this, which is the most that graph's UnionFind can hold.
 pub const node_limit = 1 << 32
 
-pub spec fn is_acceptable(problem: Problem) -> Bool {
+pub spec fn is_acceptable(problem: Problem, quotes: Quotes) -> Bool {
+  is_well_formed(problem) and not is_too_costly(problem, quotes)
+}
+
+pub spec fn is_well_formed(problem: Problem) -> Bool {
   problem.hub < problem.nodes.size
     and (every link in problem.links { not has_unknown_end(problem, link) })
     and problem.cables.size > 0
     and not has_too_much_load(problem)
-    and not is_too_costly(problem)
 }
 
 // Whether a reason for refusing the problem is true of it.
-pub spec fn is_wrong_with(problem: Problem, reason: BadProblem) -> Bool {
+pub spec fn is_wrong_with(problem: Problem, quotes: Quotes, reason: BadProblem) -> Bool {
   match reason {
     :unknown_hub => problem.hub >= problem.nodes.size
     :unknown_node(at) => at < problem.links.size and has_unknown_end(problem, problem.links[at])
     :no_cables => problem.cables.size == 0
     :loads_too_large => has_too_much_load(problem)
-    :costs_too_large => is_too_costly(problem)
+    :costs_too_large => is_too_costly(problem, quotes)
   }
 }
 
@@ -34,12 +39,25 @@ spec fn has_too_much_load(problem: Problem) -> Bool {
   load_of_first(problem, problem.nodes.size) > Int.max_value()
 }
 
-spec fn is_too_costly(problem: Problem) -> Bool {
-  any link in problem.links {
+spec fn is_too_costly(problem: Problem, quotes: Quotes) -> Bool {
+  any at, link in problem.links {
     any cable in problem.cables {
-      link.length * cable.price * (problem.nodes.size - 1) > Int.max_value()
+      cost_of_link(link, quotes.get(at), cable) * (problem.nodes.size - 1) > Int.max_value()
     }
   }
+}
+
+pub spec fn cost_of_link(link: Link, quote: Amount?, cable: Cable) -> Int {
+  if quote is some(sum) { sum } else { link.length * cable.price }
+}
+
+pub spec fn are_for_links(problem: Problem, quotes: Quotes) -> Bool {
+  every link, _ in quotes { link < problem.links.size }
+}
+
+// Whether a reason for refusing the quotes is true of them.
+pub spec fn is_stray(problem: Problem, quotes: Quotes, reason: BadQuote) -> Bool {
+  quotes.has(reason.link) and reason.link >= problem.links.size
 }
 
 pub spec fn are_acceptable(problem: Problem, clashes: [Clash]) -> Bool {
@@ -67,21 +85,26 @@ pub spec fn load_of_first(problem: Problem, count: Int) -> Int {
   })
 }
 
-pub spec fn keeps_every_rule(problem: Problem, clashes: [Clash], tree: Tree) -> Bool {
-  could_be_built(problem, tree)
+pub spec fn keeps_every_rule(
+  problem: Problem,
+  quotes: Quotes,
+  clashes: [Clash],
+  tree: Tree,
+) -> Bool {
+  could_be_built(problem, quotes, tree)
     and avoids(clashes, tree)
     and lists_the_unattached(problem, tree)
     and leaves_out_none_that_fits(problem, clashes, tree)
 }
 
 // Whether this is a tree that keeps every limit, with its true loads, cables and cost.
-pub spec fn could_be_built(problem: Problem, tree: Tree) -> Bool {
+pub spec fn could_be_built(problem: Problem, quotes: Quotes, tree: Tree) -> Bool {
   hangs_from_hub(problem, tree)
     and loads_add_up(problem, tree)
     and has_enough_sockets(problem, tree)
     and links_are_within_limits(problem, tree)
     and cables_are_cheapest_adequate(problem, tree)
-    and costs_add_up(problem, tree)
+    and costs_add_up(problem, quotes, tree)
 }
 
 // Each uplink is one of the problem's links, and leads to the hub or to a connected node that's
@@ -131,12 +154,16 @@ pub spec fn cables_are_cheapest_adequate(problem: Problem, tree: Tree) -> Bool {
   }
 }
 
-pub spec fn costs_add_up(problem: Problem, tree: Tree) -> Bool {
+pub spec fn costs_add_up(problem: Problem, quotes: Quotes, tree: Tree) -> Bool {
   tree.cost == tree.uplinks.sum(slot => slot?.cost else 0) and every slot in tree.uplinks {
     if slot is some(uplink) {
       uplink.link < problem.links.size
         and uplink.cable < problem.cables.size
-        and uplink.cost == problem.links[uplink.link].length * problem.cables[uplink.cable].price
+        and uplink.cost == cost_of_link(
+          problem.links[uplink.link],
+          quotes.get(uplink.link),
+          problem.cables[uplink.cable],
+        )
     }
   }
 }
@@ -192,9 +219,14 @@ pub spec fn could_attach(problem: Problem, tree: Tree, node: Int, parent: Int) -
     and any cable in problem.cables { load <= cable.capacity }
 }
 
-pub spec fn no_exchange_is_cheaper(problem: Problem, clashes: [Clash], tree: Tree) -> Bool {
+pub spec fn no_exchange_is_cheaper(
+  problem: Problem,
+  quotes: Quotes,
+  clashes: [Clash],
+  tree: Tree,
+) -> Bool {
   every rival: Tree, dropped: Int, added: Int {
-    if could_be_built(problem, rival)
+    if could_be_built(problem, quotes, rival)
         and avoids(clashes, rival)
         and is_exchange(tree, rival, dropped, added) {
       tree.cost <= rival.cost
@@ -217,17 +249,24 @@ pub spec fn is_exchange(tree: Tree, rival: Tree, dropped: Int, added: Int) -> Bo
     }
 }
 
-pub spec fn bound_is_unbeaten(problem: Problem, tree: Tree) -> Bool {
+pub spec fn bound_is_unbeaten(problem: Problem, quotes: Quotes, tree: Tree) -> Bool {
   every rival: Tree {
-    if is_tree_over(problem, rival, connected_in(problem, tree)) { tree.lower_bound <= rival.cost }
+    if is_tree_over(problem, quotes, rival, connected_in(problem, tree)) {
+      tree.lower_bound <= rival.cost
+    }
   }
 }
 
 // Whether this is a tree over just the included nodes, with its true cost. It may break any limit,
 // and have any cable on any link.
-pub spec fn is_tree_over(problem: Problem, tree: Tree, is_included: [Bool]) -> Bool {
+pub spec fn is_tree_over(
+  problem: Problem,
+  quotes: Quotes,
+  tree: Tree,
+  is_included: [Bool],
+) -> Bool {
   hangs_from_hub(problem, tree)
-    and costs_add_up(problem, tree)
+    and costs_add_up(problem, quotes, tree)
     and connected_in(problem, tree) == is_included
 }
 

@@ -27,12 +27,12 @@ import ./trade
 pub fn find_tree(accepted: Accepted) -> Tree {
   claim never panics except ["deep recursion"]
   claim terminates
-  claim rules.keeps_every_rule(accepted.problem, accepted.clashes, result)
-    and rules.bound_is_unbeaten(accepted.problem, result)
-  claim rules.no_exchange_is_cheaper(accepted.problem, accepted.clashes, result)
+  claim rules.keeps_every_rule(accepted.problem, accepted.quotes, accepted.clashes, result)
+    and rules.bound_is_unbeaten(accepted.problem, accepted.quotes, result)
+  claim rules.no_exchange_is_cheaper(accepted.problem, accepted.quotes, accepted.clashes, result)
 
   problem = accepted.problem
-  var forest = Forest(Site(problem, accepted.clashes))
+  var forest = Forest(Site(problem, accepted.clashes, accepted.quotes))
   savings.build_star(edit forest)
 
   // A node with no link to the hub has the most to save, so it's placed before any merge.
@@ -61,19 +61,20 @@ pub fn find_tree(accepted: Accepted) -> Tree {
     if not growth.grow(edit forest) and not trade.trade(edit forest) { break }
   }
 
-  tree_of(problem, forest)
+  tree_of(problem, accepted.quotes, forest)
 }
 
-fn tree_of(problem: Problem, forest: Forest) -> Tree {
+fn tree_of(problem: Problem, quotes: Quotes, forest: Forest) -> Tree {
   spec shape = forest.shape
   proved require forest.is_sound() and shape.is_settled() and growth.is_full(shape)
   proved require exchange.has_none_left(shape)
   proved require identical(forest.site.problem, problem) and problem.nodes.size < rules.node_limit
+  proved require identical(forest.site.quotes, quotes)
   claim never panics
   claim terminates
-  claim rules.keeps_every_rule(problem, forest.site.clashes, result)
-    and rules.bound_is_unbeaten(problem, result)
-  claim rules.no_exchange_is_cheaper(problem, forest.site.clashes, result)
+  claim rules.keeps_every_rule(problem, quotes, forest.site.clashes, result)
+    and rules.bound_is_unbeaten(problem, quotes, result)
+  claim rules.no_exchange_is_cheaper(problem, quotes, forest.site.clashes, result)
 
   var uplinks = List<Uplink?>(), unattached = List<Size>()
   for node, member in forest.members {
@@ -88,9 +89,9 @@ fn tree_of(problem: Problem, forest: Forest) -> Tree {
   proof shapes.cost_fits(shape, 0, 0)
   spec unbounded = Tree { uplinks, unattached, cost: forest.cost, lower_bound: 0 }
   proof tree_keeps_every_rule(shape, unbounded)
-  prove rules.is_tree_over(problem, unbounded, is_connected)
+  prove rules.is_tree_over(problem, quotes, unbounded, is_connected)
 
-  lower_bound = bound.lower_bound(problem, Quotes(), is_connected)
+  lower_bound = bound.lower_bound(problem, quotes, is_connected)
   tree = Tree { uplinks, unattached, cost: forest.cost, lower_bound }
   proof {
     tree_keeps_every_rule(shape, tree)

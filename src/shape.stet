@@ -25,7 +25,7 @@ spec fn is_forest(site: Site, spots: [Spot]) -> Bool {
     if spot.parent < 0 {
       spot == Spot {}
     } else {
-      offers(site.problem, node, spot.parent, spot.link, spot.charge)
+      offers(site.problem, site.quotes, node, spot.parent, spot.link, spot.charge)
         and spot.level > 0
         and spot.level == spots[spot.parent].level + 1
     }
@@ -95,7 +95,7 @@ pub spec fn Shape.spot_after_cut(self, node: Int, other: Int) -> Spot {
 
 pub spec fn Shape.can_link(self, node: Int, parent: Int, link: Int, charge: Charge) -> Bool {
   @is_loose(node)
-    and offers(@site.problem, node, parent, link, charge)
+    and offers(@site.problem, @site.quotes, node, parent, link, charge)
     and not @is_under(parent, node)
 }
 
@@ -151,7 +151,7 @@ pub spec fn Shape.flipped(self, node: Int) -> Shape {
 }
 
 pub spec fn Shape.can_hang(self, node: Int, parent: Int, link: Int, charge: Charge) -> Bool {
-  offers(@site.problem, node, parent, link, charge)
+  offers(@site.problem, @site.quotes, node, parent, link, charge)
     and not @is_attached(node)
     and @root(parent) != @root(node)
 }

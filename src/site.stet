@@ -52,19 +52,20 @@ pub type Site {
   claim @capacity >= 0 and @deepest >= 0
   claim every node in 0..@loads.size { @loads[node] >= 0 and @sockets[node] >= 0 }
   claim every node, row in @neighbors {
-    every up in row { offers(@problem, node, up.node, up.link, up.charge) }
+    every up in row { offers(@problem, @quotes, node, up.node, up.link, up.charge) }
   }
   claim @problem.nodes.size == @loads.size and @problem.hub == @hub
-  claim stands_for(@problem, @loads, @sockets, @capacity, @deepest)
+  claim stands_for(@problem, @quotes, @loads, @sockets, @capacity, @deepest)
   claim has_every_link(@problem, @neighbors)
   claim are_the_useful(@problem.cables, @useful_cables)
   claim knows_the_clashes(@problem, @clashes, @links, @clashing)
 
 internal fn Site.new(problem: Problem, clashes: [Clash] = [], quotes: Quotes = Quotes()) -> Site {
-  proved require rules.is_acceptable(problem) and rules.are_acceptable(problem, clashes)
+  proved require rules.is_acceptable(problem, quotes) and rules.are_acceptable(problem, clashes)
   claim never panics
   claim terminates
   claim identical(result.problem, problem) and identical(result.clashes[..], clashes)
+  claim identical(result.quotes, quotes)
 
   unlimited = Int.max_value()
   largest = problem.cables.map(cable => cable.capacity).max() else panic("there is a cable")
@@ -117,10 +118,10 @@ internal fn Site.least_cost_from(self, node: Size, up: Neighbor, price: Int) -> 
 }
 
 fn neighbors_of_each(problem: Problem, quotes: Quotes, base_price: Int) -> List<List<Neighbor>> {
-  proved require rules.is_acceptable(problem)
+  proved require rules.is_acceptable(problem, quotes)
   claim result.size == problem.nodes.size and has_every_link(problem, result)
   claim every node, row in result {
-    every up in row { offers(problem, node, up.node, up.link, up.charge) }
+    every up in row { offers(problem, quotes, node, up.node, up.link, up.charge) }
   }
 
   var neighbors = List.filled(problem.nodes.size, List<Neighbor>())

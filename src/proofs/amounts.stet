@@ -33,7 +33,7 @@ pub proof fn separate_loads_fit(shape: Shape, a: Int, b: Int) {
 
   problem = shape.site.problem
   nodes = range_list(0, shape.size())
-  prove rules.is_acceptable(problem)
+  prove rules.is_acceptable(problem, shape.site.quotes)
   prove nodes.sum(source => shape.load_from(source, a) + shape.load_from(source, b))
     <= rules.load_of_first(problem, shape.size())
 }
@@ -217,12 +217,12 @@ pub spec fn dearest(site: Site) -> Int {
 }
 
 pub proof fn link_cost_is_small(site: Site, a: Int, b: Int, link: Int, charge: Charge, load: Int) {
-  about offers(site.problem, a, b, link, charge), link_cost(site, charge, load)
-  claim if offers(site.problem, a, b, link, charge) {
+  about offers(site.problem, site.quotes, a, b, link, charge), link_cost(site, charge, load)
+  claim if offers(site.problem, site.quotes, a, b, link, charge) {
     0 <= link_cost(site, charge, load) <= dearest(site)
   }
 
-  prove rules.is_acceptable(site.problem)
+  prove rules.is_acceptable(site.problem, site.quotes)
 }
 
 // A cost for each node's link, with none for the hub.

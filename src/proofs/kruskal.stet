@@ -155,9 +155,9 @@ proof fn taken_links_are_paid_for(problem: Problem, rival: Tree, links: [Span], 
   )
 }
 
-proof fn no_rival_is_cheaper(problem: Problem, rival: Tree, links: [Span]) {
+proof fn no_rival_is_cheaper(problem: Problem, quotes: Quotes, rival: Tree, links: [Span]) {
   require rules.hangs_from_hub(problem, rival),
-    rules.costs_add_up(problem, rival),
+    rules.costs_add_up(problem, quotes, rival),
     covers(problem, rival, links)
   claim cost_taken(links, links.size) <= rival.cost
 

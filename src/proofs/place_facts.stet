@@ -33,7 +33,7 @@ pub spec fn is_handle(shape: Shape, top: Int, handle: Handle) -> Bool {
 }
 
 pub spec fn is_link(shape: Shape, node: Int, up: Neighbor) -> Bool {
-  offers(shape.site.problem, node, up.node, up.link, up.charge)
+  offers(shape.site.problem, shape.site.quotes, node, up.node, up.link, up.charge)
 }
 
 pub spec fn are_true(shape: Shape, extra: Int, known: UpstreamCosts) -> Bool {

@@ -17,7 +17,7 @@ proof fn depth_is_level(shape: Shape, tree: Tree, node: Int) {
 proof fn rival_is_read_off(shape: Shape, rival: Tree) {
   spec problem = shape.site.problem
 
-  require has_parents_of(shape, rival), rules.could_be_built(problem, rival)
+  require has_parents_of(shape, rival), rules.could_be_built(problem, shape.site.quotes, rival)
 
   claim is_read_off(shape, rival) and rival.cost == shape.cost()
 
@@ -40,7 +40,9 @@ proof fn rival_is_read_off(shape: Shape, rival: Tree) {
 proof fn rival_keeps_limits(shape: Shape, rival: Tree, node: Int) {
   spec site = shape.site
 
-  require is_read_off(shape, rival), rules.could_be_built(site.problem, rival), shape.has(node)
+  require is_read_off(shape, rival),
+    rules.could_be_built(site.problem, site.quotes, rival),
+    shape.has(node)
 
   claim shape.free_sockets(node) >= 0
   claim if not shape.is_root(node) {
@@ -70,7 +72,8 @@ proof fn added_node_had_a_place(shape: Shape, rival: Tree, node: Int, up: Neighb
   require shape.is_tidy(), shape.is_within_capacity()
   require shape.can_link(node, up.node, up.link, up.charge), shape.is_attached(up.node)
   require shape.is_clear(up.link)
-  require is_read_off(after, rival), rules.could_be_built(shape.site.problem, rival)
+  require is_read_off(after, rival),
+    rules.could_be_built(shape.site.problem, shape.site.quotes, rival)
 
   claim places.has_place_alone(shape, node, up)
 
@@ -114,7 +117,8 @@ proof fn rival_has_parents(
 proof fn rival_costs_no_less(shape: Shape, tree: Tree, rival: Tree, dropped: Int, added: Int) {
   require is_read_off(shape, tree), tree.cost == shape.cost()
   require shape.is_settled(), shape.is_within_capacity(), exchange.has_none_left(shape)
-  require rules.could_be_built(shape.site.problem, rival), rules.avoids(shape.site.clashes, rival)
+  require rules.could_be_built(shape.site.problem, shape.site.quotes, rival),
+    rules.avoids(shape.site.clashes, rival)
   require rules.is_exchange(tree, rival, dropped, added)
   claim tree.cost <= rival.cost
 
@@ -153,10 +157,10 @@ proof fn tree_has_no_cheaper_exchange(shape: Shape, tree: Tree) {
   require is_read_off(shape, tree), tree.cost == shape.cost()
   require shape.is_settled(), shape.is_within_capacity(), exchange.has_none_left(shape)
 
-  claim rules.no_exchange_is_cheaper(problem, shape.site.clashes, tree)
+  claim rules.no_exchange_is_cheaper(problem, shape.site.quotes, shape.site.clashes, tree)
 
   prove every rival: Tree, dropped: Int, added: Int {
-    if rules.could_be_built(problem, rival)
+    if rules.could_be_built(problem, shape.site.quotes, rival)
         and rules.avoids(shape.site.clashes, rival)
         and rules.is_exchange(tree, rival, dropped, added) {
       tree.cost <= rival.cost

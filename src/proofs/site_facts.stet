@@ -5,17 +5,25 @@ part of site
 pub spec fn Charge.exact_cost(self, price: Int) -> Int { @quote + @length * price }
 
 // Whether the problem has a link at this position, with this charge, between two different nodes.
-pub spec fn offers(problem: Problem, a: Int, b: Int, link: Int, charge: Charge) -> Bool {
+pub spec fn offers(
+  problem: Problem,
+  quotes: Quotes,
+  a: Int,
+  b: Int,
+  link: Int,
+  charge: Charge,
+) -> Bool {
   0 <= a < problem.nodes.size
     and 0 <= b < problem.nodes.size
     and a != b
     and 0 <= link < problem.links.size
     and rules.joins(problem.links[link], a, b)
-    and problem.links[link].length == charge.length
+    and charge == charge_for(problem.links[link], quotes.get(link))
 }
 
 pub spec fn stands_for(
   problem: Problem,
+  quotes: Quotes,
   loads: [Int],
   sockets: [Int],
   capacity: Int,
@@ -23,7 +31,7 @@ pub spec fn stands_for(
 ) -> Bool {
   opaque
 
-  rules.is_acceptable(problem)
+  rules.is_acceptable(problem, quotes)
     and loads.size == problem.nodes.size
     and sockets.size == problem.nodes.size
     and (every position, node in problem.nodes {

@@ -94,7 +94,9 @@ proof fn stuck_node_cannot_attach(shape: Shape, tree: Tree, node: Int, parent: I
   node_in_tree(shape, tree, node)
   node_in_tree(shape, tree, parent)
   shapes.loose_node_is_alone(shape, node)
-  unfold stands_for(site.problem, site.loads, site.sockets, site.capacity, site.deepest)
+  unfold stands_for(
+    site.problem, site.quotes, site.loads, site.sockets, site.capacity, site.deepest,
+  )
   room_in_tree(shape, tree, parent, shape.load(node))
   prove shape.free_sockets(node) > 0 and shape.has_place(parent, shape.load(node), 0)
 }
@@ -149,7 +151,7 @@ proof fn tree_keeps_limits(shape: Shape, tree: Tree) {
 
 proof fn tree_has_true_costs(shape: Shape, tree: Tree) {
   require is_read_off(shape, tree), tree.cost == shape.cost()
-  claim rules.costs_add_up(shape.site.problem, tree)
+  claim rules.costs_add_up(shape.site.problem, shape.site.quotes, tree)
     and rules.cables_are_cheapest_adequate(shape.site.problem, tree)
 
   costs = range_list(0, shape.size())
@@ -167,7 +169,7 @@ proof fn tree_keeps_every_rule(shape: Shape, tree: Tree) {
   require tree.cost == shape.cost(),
     tree.unattached == range_list(0, shape.size()).filter(node => not shape.is_attached(node))
 
-  claim rules.keeps_every_rule(problem, shape.site.clashes, tree)
+  claim rules.keeps_every_rule(problem, shape.site.quotes, shape.site.clashes, tree)
   claim every node in 0..shape.size() {
     rules.is_connected(problem, tree, node) == shape.is_attached(node)
   }

@@ -1,0 +1,93 @@
+// Links that cost one sum, whatever their lengths and cables.
+
+import branchtree { BadQuote, Cable, Link, Problem, Tree }
+import ../src/samples { clashes_of, quotes_of, unit_problem }
+
+const one_cable = [(10, 1)]
+const two_cables = [(1, 2), (3, 7)]
+
+fn problem_of(links: [(Int, Int, Int)], cables: [(Int, Int)] = one_cable) -> Problem {
+  node_count = 1 + (links.map(((a, b, _)) => max(a, b)).max() else 0)
+  Problem {
+    ..unit_problem(node_count, links),
+    cables: cables.map(((capacity, price)) => Cable { capacity, price }),
+  }
+}
+
+fn quoted(problem: Problem, link: Int, quote: Int) -> Tree {
+  branchtree.connect_quoted(problem, quotes_of([(link, quote)]))
+}
+
+fn links_of(tree: Tree) -> List<Size> { tree.uplinks.filter_map(uplink => uplink?.link).sorted() }
+
+const triangle = [(0, 1, 10), (0, 2, 20), (1, 2, 5)]
+
+test "a quoted link is built at its quote, unless going around it is cheaper" {
+  plain = branchtree.connect(problem_of(triangle))
+  expect links_of(plain) == [0, 2] and plain.cost == 15
+
+  (quote, links, cost) = each((8, [0, 2], 18), (25, [0, 1], 30), (0, [0, 2], 10))
+  tree = quoted(problem_of(triangle), 2, quote)
+  expect links_of(tree) == links and tree.cost == cost and tree.lower_bound == cost
+}
+
+test "a quoted link gets the cable that its load needs, and still costs its quote" {
+  tree = quoted(problem_of([(0, 1, 10), (1, 2, 10), (2, 3, 10)], two_cables), 0, 45)
+  expect tree.uplinks.filter_map(slot => slot.map(up => (up.link, up.load, up.cable, up.cost)))
+    == [(0, 3, 1, 45), (1, 2, 1, 70), (2, 1, 0, 20)]
+  expect tree.cost == 135
+}
+
+test "of two links between the same nodes, the load decides whether the quoted one is cheaper" {
+  heavy = quoted(problem_of([(0, 1, 10), (0, 1, 10), (1, 2, 10)], two_cables), 1, 45)
+  expect links_of(heavy) == [1, 2] and heavy.cost == 65
+  light = quoted(problem_of([(0, 1, 10), (0, 1, 10)], two_cables), 1, 45)
+  expect links_of(light) == [0] and light.cost == 20
+}
+
+test "two links between the same nodes may have different quotes" {
+  problem = problem_of([(0, 1, 1), (0, 1, 10)])
+  tree = branchtree.connect_quoted(problem, quotes_of([(0, 45), (1, 44)]))
+  expect links_of(tree) == [1] and tree.cost == 44
+}
+
+test "a quote decides which node gets the hub's only socket" {
+  var problem = problem_of([(0, 1, 5), (0, 2, 3)])
+  problem.nodes[0].max_links = 1
+  (quote, left_out, cost) = each((9, 2, 5), (4, 1, 4))
+  tree = quoted(problem, 1, quote)
+  expect tree.unattached == [left_out] and tree.cost == cost
+}
+
+test "more nodes come before a dear quote, which lifts no limit" {
+  line = [(0, 1, 10), (1, 2, 1)]
+  full = quoted(problem_of(line), 0, 1000)
+  expect full.unattached == [] and full.cost == 1001
+  thin = quoted(problem_of(line, [(1, 1)]), 0, 1000)
+  expect thin.unattached == [2] and thin.cost == 1000
+}
+
+test "a quoted link is built to avoid a clash" {
+  problem = problem_of([(0, 1, 10), (0, 2, 10), (1, 3, 1), (2, 3, 30)])
+  tree = branchtree.connect_quoted(problem, quotes_of([(3, 35)]), clashes_of([(1, 2)]))
+  expect links_of(tree) == [0, 2, 3] and tree.cost == 46
+}
+
+test "a quote for a link that doesn't exist is refused by that link's position" {
+  expect quoted(problem_of(triangle), 3, 1) fails BadQuote { link: 3 }
+  reason = BadQuote { link: 3 }
+  expect "{reason}" == "link 3 has a quote, but doesn't exist"
+}
+
+test "a problem is too costly by a link's quote, and not by its length" {
+  most = Int.max_value() / 2
+  line = problem_of([(0, 1, Int.max_value()), (1, 2, 1)], two_cables)
+  expect quoted(line, 0, most).cost == most + 2
+  expect quoted(line, 0, most + 1) fails :costs_too_large
+}
+
+// This is how a program from before there were quotes may look. What's tested is that it builds.
+test "a program may name every field of a link" {
+  Link { a, b, length } = problem_of(triangle).links[2]
+  expect (a, b, length) == (1, 2, 5)
+}
