@@ -1,10 +1,10 @@
 // Compares the package with a search of every possible tree. The model is written from the spec,
 // and calls nothing of the package's.
 
-import branchtree { Cable, Clash, Link, Problem, Tree }
+import branchtree { Cable, Clash, Link, Problem, Quotes, Tree }
 import random
 import ../bench/fields { in_a_square, wind_farm }
-import ../src/samples { drawn_clashes, small_problem, unit_problem }
+import ../src/samples { drawn_clashes, drawn_quotes, small_problem, unit_problem }
 
 // For each node, the position of its link toward the hub, or none.
 type Choice = List<Size?>
@@ -24,8 +24,17 @@ fn every_choice(problem: Problem) -> List<Choice> {
   choices
 }
 
+fn link_cost(problem: Problem, quotes: Quotes, position: Size, price: Int) -> Int {
+  if quotes.has(position) { quotes[position] } else { problem.links[position].length * price }
+}
+
 // The cost of a choice, or none if it isn't a tree that keeps the limits and has no clash.
-fn cost_of(problem: Problem, choice: Choice, clashes: [Clash] = []) -> Int? {
+fn cost_of(
+  problem: Problem,
+  choice: Choice,
+  clashes: [Clash] = [],
+  quotes: Quotes = Quotes(),
+) -> Int? {
   if clashes.any(clash => choice.has(clash.first) and choice.has(clash.second)) { return none }
   var loads = List.filled(problem.links.size, 0)
   for source, node in problem.nodes {
@@ -51,7 +60,8 @@ fn cost_of(problem: Problem, choice: Choice, clashes: [Clash] = []) -> Int? {
   for position in used {
     if problem.max_branch_load is some(limit) and loads[position] > limit { return none }
     adequate = problem.cables.filter(cable => cable.capacity >= loads[position])
-    cost += problem.links[position].length * try adequate.map(cable => cable.price).min()
+    price = try adequate.map(cable => cable.price).min()
+    cost += link_cost(problem, quotes, position, price)
   }
 
   cost
@@ -65,11 +75,16 @@ fn connected_by(choice: Choice) -> List<Bool> { choice.map(position => position 
 // one.
 data Best { most_nodes: Int, lowest_cost: Int }
 
-fn best_against(problem: Problem, tree: Tree, clashes: [Clash] = []) -> Best {
+fn best_against(
+  problem: Problem,
+  tree: Tree,
+  clashes: [Clash] = [],
+  quotes: Quotes = Quotes(),
+) -> Best {
   var best = Best { most_nodes: 0, lowest_cost: Int.max_value() }
   connected = connected_by(choice_of(tree))
   for choice in every_choice(problem) {
-    cost = cost_of(problem, choice, clashes) else continue
+    cost = cost_of(problem, choice, clashes, quotes) else continue
     best.most_nodes = max(best.most_nodes, choice.count(position => position is not none))
     if connected_by(choice) == connected { best.lowest_cost = min(best.lowest_cost, cost) }
   }
@@ -89,20 +104,21 @@ test "no tree over the same nodes beats the lower bound" (seed: u64) {
   expect tree.lower_bound <= best_against(problem, tree).lowest_cost
 }
 
-// The shortest tree over the connected nodes, by Prim's method, at the lowest price.
-fn plain_bound(problem: Problem, tree: Tree) -> Int {
-  var reached: List<Size> = [problem.hub], length = 0
-  usable = problem.links.filter(
-    link => not tree.unattached.has(link.a) and not tree.unattached.has(link.b)
-  )
-  loop {
-    leaving = usable.filter(link => reached.has(link.a) != reached.has(link.b))
-    shortest = leaving.min_by(link => link.length) else break
-    reached.push(if reached.has(shortest.a) { shortest.b } else { shortest.a })
-    length += shortest.length
+// The cheapest tree over the connected nodes, by Prim's method, at the lowest price.
+fn plain_bound(problem: Problem, tree: Tree, quotes: Quotes = Quotes()) -> Int {
+  price = problem.cables.map(cable => cable.price).min() else panic("there is a cable")
+  var reached: List<Size> = [problem.hub], total = 0, usable = List<(Size, Size, Int)>()
+  for position, link in problem.links {
+    if tree.unattached.has(link.a) or tree.unattached.has(link.b) { continue }
+    usable.push((link.a, link.b, link_cost(problem, quotes, position, price)))
   }
 
-  length * (problem.cables.map(cable => cable.price).min() else panic("there is a cable"))
+  loop {
+    leaving = usable.filter(link => reached.has(link.0) != reached.has(link.1))
+    (a, b, cost) = leaving.min_by(link => link.2) else return total
+    reached.push(if reached.has(a) { b } else { a })
+    total += cost
+  }
 }
 
 // A bound of 0 would never be beaten either.
@@ -112,13 +128,18 @@ test "the lower bound is as high as the shortest spanning tree" (seed: u64) {
   expect tree.lower_bound == plain_bound(problem, tree)
 }
 
-fn expect_no_better_link(problem: Problem, tree: Tree, clashes: [Clash] = []) {
+fn expect_no_better_link(
+  problem: Problem,
+  tree: Tree,
+  clashes: [Clash] = [],
+  quotes: Quotes = Quotes(),
+) {
   for position, link in problem.links {
     for node in [link.a, link.b] {
       if node == problem.hub { continue }
       var choice = choice_of(tree)
       choice[node] = position
-      cost = cost_of(problem, choice, clashes) else continue
+      cost = cost_of(problem, choice, clashes, quotes) else continue
       expect tree.uplinks[node] is not none and cost >= tree.cost
     }
   }
@@ -191,18 +212,21 @@ fn choice_using(problem: Problem, positions: [Size]) -> Choice? {
 }
 
 // This includes the changes that turn a subtree around, to hang it by another of its nodes.
-test "replacing any one link by any other gives no cheaper tree over the same nodes" (seed: u64) {
-  problem = small_problem(seed, 20)
-  tree = branchtree.connect(problem)
+fn expect_no_cheaper_replacement(problem: Problem, tree: Tree, quotes: Quotes = Quotes()) {
   used = choice_of(tree).filter_map(position => position)
   for removed in used {
     for added in 0..problem.links.size {
       choice =
         choice_using(problem, used.filter(position => position != removed) + [added]) else continue
       if connected_by(choice) != connected_by(choice_of(tree)) { continue }
-      if cost_of(problem, choice) is some(cost) { expect cost >= tree.cost }
+      if cost_of(problem, choice, [], quotes) is some(cost) { expect cost >= tree.cost }
     }
   }
+}
+
+test "replacing any one link by any other gives no cheaper tree over the same nodes" (seed: u64) {
+  problem = small_problem(seed, 20)
+  expect_no_cheaper_replacement(problem, branchtree.connect(problem))
 }
 
 // There's room for three nodes, and the last place could go to 3 or to 4.
@@ -223,7 +247,12 @@ test "a dear node is kept if the cheap one would be too deep" {
   expect tree.unattached == [3] and tree.cost == 102
 }
 
-fn expect_no_cheaper_exchange(problem: Problem, tree: Tree, clashes: [Clash] = []) {
+fn expect_no_cheaper_exchange(
+  problem: Problem,
+  tree: Tree,
+  clashes: [Clash] = [],
+  quotes: Quotes = Quotes(),
+) {
   for end, uplink in tree.uplinks {
     if uplink is none or tree.uplinks.any(other => other?.parent == end) { continue }
     for node in tree.unattached {
@@ -232,7 +261,7 @@ fn expect_no_cheaper_exchange(problem: Problem, tree: Tree, clashes: [Clash] = [
         var choice = choice_of(tree)
         choice[end] = none
         choice[node] = position
-        if cost_of(problem, choice, clashes) is some(cost) { expect cost >= tree.cost }
+        if cost_of(problem, choice, clashes, quotes) is some(cost) { expect cost >= tree.cost }
       }
     }
   }
@@ -265,6 +294,18 @@ test "with clashes, the model accepts the tree, and no link or exchange betters 
   expect tree.lower_bound == plain_bound(problem, tree)
   expect_no_better_link(problem, tree, clashes)
   expect_no_cheaper_exchange(problem, tree, clashes)
+}
+
+test "with quotes, the model accepts the tree, and no link or exchange betters it" (seed: u64) {
+  problem = small_problem(seed, 30)
+  quotes = drawn_quotes(seed, problem)
+  clashes = each([], drawn_clashes(seed, problem))
+  tree = branchtree.connect_quoted(problem, quotes, clashes)
+  expect cost_of(problem, choice_of(tree), clashes, quotes) == tree.cost
+  expect tree.lower_bound == plain_bound(problem, tree, quotes)
+  expect_no_better_link(problem, tree, clashes, quotes)
+  expect_no_cheaper_exchange(problem, tree, clashes, quotes)
+  if clashes.is_empty() { expect_no_cheaper_replacement(problem, tree, quotes) }
 }
 
 // The spec doesn't promise the best tree, so this only shows when the search gets better or worse.
@@ -302,4 +343,22 @@ test "so do nearly all small problems with clashes" {
 
   expect with_fewer_nodes == []
   expect dearer == [138, 661, 911]
+}
+
+test "so do nearly all small problems with quotes" {
+  set_time_limit(120s)
+  var with_fewer_nodes = List<Int>(), dearer = List<Int>()
+  for seed in 0..1000 {
+    problem = small_problem(u64(seed), 7)
+    quotes = drawn_quotes(u64(seed), problem)
+    tree = branchtree.connect_quoted(problem, quotes)
+    best = best_against(problem, tree, [], quotes)
+    if tree.cost > best.lowest_cost { dearer.push(seed) }
+    if tree.uplinks.count(uplink => uplink is not none) < best.most_nodes {
+      with_fewer_nodes.push(seed)
+    }
+  }
+
+  expect with_fewer_nodes == []
+  expect dearer == [61, 305, 445, 544, 599, 661, 821, 988]
 }

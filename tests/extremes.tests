@@ -1,11 +1,11 @@
 // Problems at the edges: numbers near the top of their range, and limits that leave no slack.
 
-import branchtree { BadProblem, Cable, Link, Node, Problem }
+import branchtree { BadProblem, Cable, Link, Node, Problem, Quotes }
 import random
-import ../src/samples { small_problem, unit_problem }
+import ../src/samples { drawn_clashes, drawn_quotes, small_problem, unit_problem }
 
 // Everything that README.md and NOTES.md say is wrong with a problem.
-fn faults_of(problem: Problem) -> List<BadProblem> {
+fn faults_of(problem: Problem, quotes: Quotes = Quotes()) -> List<BadProblem> {
   (count, most) = (problem.nodes.size, i128(Int.max_value()))
   var faults = List<BadProblem>(), load: i128 = 0
   if problem.hub >= count { faults.push(:unknown_hub) }
@@ -19,9 +19,17 @@ fn faults_of(problem: Problem) -> List<BadProblem> {
   }
 
   if load > most { faults.push(:loads_too_large) }
-  longest = problem.links.map(link => Int(link.length)).max() else 0
   highest = problem.cables.map(cable => Int(cable.price)).max() else 0
-  if count > 1 and i128(longest) * highest > most / (count - 1) { faults.push(:costs_too_large) }
+  for position, link in problem.links {
+    dearest = if quotes.has(position) {
+      i128(quotes[position])
+    } else {
+      i128(link.length) * highest
+    }
+
+    if count > 1 and dearest > most / (count - 1) { faults.push(:costs_too_large) }
+  }
+
   faults
 }
 
@@ -40,7 +48,7 @@ test "any problem is solved, unless it's refused for a fault that it has" (probl
 
 // Few arbitrary problems name only nodes that exist, so this one gives a sound problem numbers from
 // either side of what fits.
-test "huge numbers are solved or rightly refused" (seed: u64) {
+fn huge_problem(seed: u64) -> Problem {
   var problem = small_problem(seed, 8), rng = random.new(seed)
   price = [1, 2, 7, 1 << 31, Int.max_value()][rng.below(5)]
   longest = Int.max_value() / price / max(problem.nodes.size - 1, 1)
@@ -53,7 +61,25 @@ test "huge numbers are solved or rightly refused" (seed: u64) {
   }
 
   problem.max_branch_load = problem.max_branch_load.map(_ => near(edit rng, Int.max_value()))
-  expect_solved_or_rightly_refused(problem)
+  problem
+}
+
+test "huge numbers are solved or rightly refused" (seed: u64) {
+  expect_solved_or_rightly_refused(huge_problem(seed))
+}
+
+test "so are huge quotes" (seed: u64) {
+  problem = huge_problem(seed)
+  var quotes = drawn_quotes(seed, problem), rng = random.new(seed)
+  dearest = Int.max_value() / max(problem.nodes.size - 1, 1)
+  for link in quotes.keys() { quotes[link] = near(edit rng, dearest) }
+  clashes = each([], drawn_clashes(seed, problem))
+  tree = branchtree.connect_quoted(problem, quotes, clashes) catch BadProblem(reason) {
+    expect faults_of(problem, quotes).has(reason)
+    return
+  }
+
+  expect faults_of(problem, quotes) == [] and tree.lower_bound <= tree.cost
 }
 
 // Mostly the limit or something below it, and now and then one more.

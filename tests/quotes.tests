@@ -1,7 +1,9 @@
 // Links that cost one sum, whatever their lengths and cables.
 
 import branchtree { BadQuote, Cable, Link, Problem, Tree }
-import ../src/samples { clashes_of, quotes_of, unit_problem }
+import ../src/samples {
+  clashes_of, drawn_clashes, drawn_quotes, quotes_of, small_problem, unit_problem,
+}
 
 const one_cable = [(10, 1)]
 const two_cables = [(1, 2), (3, 7)]
@@ -71,6 +73,23 @@ test "a quoted link is built to avoid a clash" {
   problem = problem_of([(0, 1, 10), (0, 2, 10), (1, 3, 1), (2, 3, 30)])
   tree = branchtree.connect_quoted(problem, quotes_of([(3, 35)]), clashes_of([(1, 2)]))
   expect links_of(tree) == [0, 2, 3] and tree.cost == 46
+}
+
+test "the length of a quoted link makes no difference" (seed: u64) {
+  problem = small_problem(seed, 30)
+  (quotes, clashes) = (drawn_quotes(seed, problem), drawn_clashes(seed, problem))
+  var stretched = copy problem
+  for link, _ in quotes { stretched.links[link].length = Int.max_value() - link }
+  expect branchtree.connect_quoted(stretched, quotes, clashes)
+    == branchtree.connect_quoted(problem, quotes, clashes)
+}
+
+test "with no quotes, the tree is the one that the other functions give" (seed: u64) {
+  problem = small_problem(seed, 30)
+  clashes = drawn_clashes(seed, problem)
+  expect branchtree.connect_quoted(problem, quotes_of([])) == branchtree.connect(problem)
+  expect branchtree.connect_quoted(problem, quotes_of([]), clashes)
+    == branchtree.connect_avoiding(problem, clashes)
 }
 
 test "a quote for a link that doesn't exist is refused by that link's position" {
