@@ -9,6 +9,7 @@ import ../branchtree { Problem, Quotes, Tree, Uplink }
 import ./bound
 import ./bumping
 import ./cables
+import ./detour
 import ./exchange
 import ./forest as forests { Forest }
 import ./growth
@@ -31,13 +32,62 @@ pub fn find_tree(accepted: Accepted) -> Tree {
     and rules.bound_is_unbeaten(accepted.problem, accepted.quotes, result)
   claim rules.no_exchange_is_cheaper(accepted.problem, accepted.quotes, accepted.clashes, result)
 
-  problem = accepted.problem
-  var forest = Forest(Site(problem, accepted.clashes, accepted.quotes))
+  var forest = searched(Site(accepted.problem, accepted.clashes, accepted.quotes))
+
+  // There may be no way around the cheaper quotes, so the dearest are first avoided by themselves.
+  half = detour.dearest_quote(forest) / 2
+  go_around(edit forest, accepted, half)
+  if accepted.quotes.any((_, quote) => 0 < quote <= half) { go_around(edit forest, accepted, 0) }
+
+  tree_of(accepted.problem, accepted.quotes, forest)
+}
+
+// If the tree pays a quote above the ceiling, this starts again without any such link, and then
+// lets them back in. It keeps the tree that has more nodes, or as many at a lower cost.
+fn go_around(edit forest: Forest, accepted: Accepted, ceiling: Int) {
+  proved require is_finished(forest)
+  proved require identical(forest.site.problem, accepted.problem)
+  claim never panics except ["deep recursion"]
+  claim terminates
+  claim is_finished(forest) and identical(forest.site, old forest.site)
+
+  if detour.dearest_quote(forest) <= ceiling { return }
+  fewer = detour.without_quotes_above(ceiling, accepted.problem, accepted.quotes)
+  var other = Forest(forest.site)
+  detour.imitate(edit other, searched(Site(fewer, accepted.clashes, accepted.quotes)))
+  fill(edit other)
+  finish(edit other)
+  if (loose_count(other), other.cost) < (loose_count(forest), forest.cost) { forest = other }
+}
+
+fn loose_count(forest: Forest) -> Int { forest.members.count(member => not member.is_attached) }
+
+fn searched(take site: Site) -> Forest {
+  claim never panics except ["deep recursion"]
+  claim terminates
+  claim is_finished(result) and identical(result.site, site)
+
+  var forest = Forest(site)
   savings.build_star(edit forest)
 
   // A node with no link to the hub has the most to save, so it's placed before any merge.
   growth.grow(edit forest)
   savings.merge_branches(edit forest)
+  fill(edit forest)
+
+  // This takes the longest, and it's only with clashes that the other stages need it.
+  if forest.site.clashing.any(others => not others.is_empty()) { rebuild.rebuild(edit forest) }
+
+  finish(edit forest)
+  forest
+}
+
+// Attaches as many nodes as it can, whatever that costs.
+fn fill(edit forest: Forest) {
+  proved require forest.is_sound() and forest.shape.is_settled()
+  claim never panics except ["deep recursion"]
+  claim terminates
+  claim growth.has_grown(old forest.shape, forest)
 
   // Making room gives up no node, so it comes first. Either of the others may open up more for it.
   loop {
@@ -49,9 +99,13 @@ pub fn find_tree(accepted: Accepted) -> Tree {
 
   // Bumping disturbs the tree the most, so it's only for the nodes that nothing else could place.
   bumping.bump_in_the_rest(edit forest)
+}
 
-  // This takes the longest, and it's only with clashes that the other stages need it.
-  if not accepted.clashes.is_empty() { rebuild.rebuild(edit forest) }
+fn finish(edit forest: Forest) {
+  proved require forest.is_sound() and forest.shape.is_settled()
+  claim never panics except ["deep recursion"]
+  claim terminates
+  claim is_finished(forest) and identical(forest.site, old forest.site)
 
   // A cheaper tree may have room where the last one had none.
   loop {
@@ -60,14 +114,20 @@ pub fn find_tree(accepted: Accepted) -> Tree {
     improve.improve(edit forest)
     if not growth.grow(edit forest) and not trade.trade(edit forest) { break }
   }
+}
 
-  tree_of(problem, accepted.quotes, forest)
+// Whether the tree keeps every limit, has room for no other node, and has no exchange left.
+spec fn is_finished(forest: Forest) -> Bool {
+  shape = forest.shape
+  forest.is_sound()
+    and shape.is_settled()
+    and growth.is_full(shape)
+    and exchange.has_none_left(shape)
 }
 
 fn tree_of(problem: Problem, quotes: Quotes, forest: Forest) -> Tree {
   spec shape = forest.shape
-  proved require forest.is_sound() and shape.is_settled() and growth.is_full(shape)
-  proved require exchange.has_none_left(shape)
+  proved require is_finished(forest)
   proved require identical(forest.site.problem, problem) and problem.nodes.size < rules.node_limit
   proved require identical(forest.site.quotes, quotes)
   claim never panics

@@ -360,5 +360,5 @@ test "so do nearly all small problems with quotes" {
   }
 
   expect with_fewer_nodes == []
-  expect dearer == [61, 305, 445, 544, 599, 661, 821, 988]
+  expect dearer == [61, 305, 445, 599, 821]
 }

@@ -84,6 +84,22 @@ test "the length of a quoted link makes no difference" (seed: u64) {
     == branchtree.connect_quoted(problem, quotes, clashes)
 }
 
+test "a tree that pays a quote is no worse than if the quoted links were left out" (seed: u64) {
+  problem = small_problem(seed, 30)
+  var quotes = drawn_quotes(seed, problem)
+  quotes.retain((_, quote) => quote > 0)  // The search never avoids a link that's free.
+  tree = branchtree.connect_quoted(problem, quotes)
+  if not links_of(tree).any(link => quotes.has(link)) { return }
+
+  var fewer = Problem { ..problem, links: [] }
+  for position, link in problem.links {
+    if not quotes.has(position) { fewer.links.push(link) }
+  }
+
+  around = branchtree.connect(fewer)
+  expect (tree.unattached.size, tree.cost) <= (around.unattached.size, around.cost)
+}
+
 test "with no quotes, the tree is the one that the other functions give" (seed: u64) {
   problem = small_problem(seed, 30)
   clashes = drawn_clashes(seed, problem)

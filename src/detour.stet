@@ -1,0 +1,56 @@
+// Helps to find a way around dear quotes. Until the tree is full, the search takes any link that it
+// needs, and going around one afterward may call for a change to every branch. So it's also run
+// without those links, and that tree is a second start.
+
+import ../branchtree { Problem, Quotes }
+import ./forest { Forest }
+import ./growth
+import ./places
+import ./rules
+import ./trade
+
+// The highest quote among the links in use, or 0 if they have none.
+pub fn dearest_quote(forest: Forest) -> Int {
+  claim never panics
+  claim terminates
+
+  forest.members.map(member => member.up?.charge.quote else 0).max() else 0
+}
+
+// Each link that's quoted above the ceiling is turned into one from a node to itself. That's never
+// used, and keeps the others in their positions.
+internal fn without_quotes_above(ceiling: Int, problem: Problem, quotes: Quotes) -> Problem {
+  proved require rules.is_acceptable(problem, quotes)
+  claim never panics
+  claim terminates
+  claim rules.is_acceptable(result, quotes)
+  claim result.nodes.size == problem.nodes.size and result.links.size == problem.links.size
+
+  var fewer = copy problem
+  for position, edit link in fewer.links {
+    if quotes.get(position) is some(quote) and quote > ceiling { link.b = link.a }
+  }
+
+  fewer
+}
+
+// Attaches each loose node by the link that it has in the model, where that fits.
+internal fn imitate(edit forest: Forest, model: Forest) {
+  proved require forest.is_sound() and forest.shape.is_settled()
+  proved require model.is_sound() and model.members.size == forest.members.size
+  claim never panics
+  claim terminates
+  claim growth.has_grown(old forest.shape, forest)
+
+  for node in model.subtree(model.site.hub) {
+    invariant growth.has_grown(old forest.shape, forest)
+
+    link = model.members[node].up?.link else continue
+    up = forest.site.neighbors[node].first_where(up => up.link == link) else continue
+    if not places.fits_alone(forest, node, up) { continue }
+    proof places.alone_has_a_way_in(forest.shape, node, up)
+    trade.attach(edit forest, node, up)
+  }
+
+  forest.commit()
+}
