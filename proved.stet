@@ -46,6 +46,12 @@ pub proof fn nothing_is_overloaded(
   }
 }
 
+// No link is the uplink of two nodes, so no quote is paid twice.
+pub proof fn no_link_is_paid_for_twice(problem: Problem, tree: Tree, node: Int, other: Int) {
+  require hangs_from_hub(problem, tree), node != other
+  claim if uplink_of(tree, node) is some(uplink) { uplink_of(tree, other)?.link != uplink.link }
+}
+
 // With no limits, and a cable that can carry everything, no link leads from the tree to a node
 // that's left out. So the limits are the only excuse for leaving out a node that can be reached.
 pub proof fn only_limits_leave_nodes_out(problem: Problem, quotes: Quotes, tree: Tree) {

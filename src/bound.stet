@@ -3,9 +3,9 @@
 part proofs/kruskal
 
 import graph { UnionFind }
-import ../branchtree { Amount, Problem, Quotes, Tree, Uplink }
+import ../branchtree { Amount, Cable, Link, Problem, Quotes, Tree, Uplink }
 import ./rules
-import ./site { charge_for }
+import ./site { charge_fits, charge_for }
 
 // A link's ends, and the least that it can cost.
 data Span { a: Size, b: Size, cost: Amount }
@@ -25,11 +25,14 @@ internal fn lower_bound(problem: Problem, quotes: Quotes, is_included: [Bool]) -
 
   var links = spans_among(problem, quotes, is_included)
   links.sort_by_int(link => link.cost)
+  prove are_among(links, is_included)
+  prove has_spans(problem, quotes, is_included, links, problem.links.size)
 
   spec total = cost_taken(links, links.size)
   prove every rival: Tree {
     if rules.is_tree_over(problem, quotes, rival, is_included) { total <= rival.cost }
   } by {
+    spans_cover(problem, quotes, is_included, links, rival)
     no_rival_is_cheaper(problem, quotes, rival, links)
   }
 
@@ -52,10 +55,20 @@ internal fn lower_bound(problem: Problem, quotes: Quotes, is_included: [Bool]) -
 }
 
 fn spans_among(problem: Problem, quotes: Quotes, is_included: [Bool]) -> List<Span> {
+  proved require rules.is_acceptable(problem, quotes) and is_included.size == problem.nodes.size
+  claim never panics
+  claim terminates
+  claim are_among(result, is_included)
+  claim has_spans(problem, quotes, is_included, result, problem.links.size)
+
   lowest_price = problem.cables.map(cable => cable.price).min() else panic("there is a cable")
   var spans = List<Span>()
   for position, link in problem.links {
+    invariant are_among(spans, is_included)
+    invariant has_spans(problem, quotes, is_included, spans, position)
+
     if link.a == link.b or not is_included[link.a] or not is_included[link.b] { continue }
+    proof charge_fits(problem, quotes, position, lowest_price)
     cost = charge_for(link, quotes.get(position)).cost(lowest_price)
     spans.push(Span { a: link.a, b: link.b, cost })
   }

@@ -9,14 +9,6 @@ import ./places
 import ./rules
 import ./trade
 
-// The highest quote among the links in use, or 0 if they have none.
-pub fn dearest_quote(forest: Forest) -> Int {
-  claim never panics
-  claim terminates
-
-  forest.members.map(member => member.up?.charge.quote else 0).max() else 0
-}
-
 // Each link that's quoted above the ceiling is turned into one from a node to itself. That's never
 // used, and keeps the others in their positions.
 internal fn without_quotes_above(ceiling: Int, problem: Problem, quotes: Quotes) -> Problem {

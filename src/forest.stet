@@ -284,7 +284,20 @@ internal fn Forest.uplink_cost(self, node: Size) -> Int {
 
   member = @members[node]
   up = member.up else return 0
+  proof {
+    shapes.recabling_fits(@shape, node, member.load)
+    unfold link_cost(@site, up.charge, member.load)
+  }
+
   up.charge.cost(@site.price(member.load))
+}
+
+// The highest quote among the links in use, or 0 if they have none.
+pub fn Forest.dearest_quote(self) -> Int {
+  claim never panics
+  claim terminates
+
+  @members.map(member => member.up?.charge.quote else 0).max() else 0
 }
 
 // What it costs to change the load on a link, by the change of cable that it calls for.

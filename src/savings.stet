@@ -174,8 +174,7 @@ fn drop_extra_branches(edit forest: Forest) {
   forest.commit()
 }
 
-// The nodes of each branch, with the smallest branches first, and of those the longest. A quote
-// can't be compared with a length, so if there's one to pay, it's the dearest instead.
+// The nodes of each branch, with the smallest branches first, and of those the longest or dearest.
 fn weakest_first(forest: Forest) -> List<List<Size>> {
   proved require forest.is_sound()
   claim never panics
@@ -195,20 +194,26 @@ fn weakest_first(forest: Forest) -> List<List<Size>> {
   }
 
   prove are_the_branches(shape, branches)
-  has_quotes = forest.members.any(member => member.up is some(up) and up.charge.quote > 0)
-  branches.sort_by(
-    nodes => (
-      nodes.size,
-      -if has_quotes { cost_of(forest, nodes) } else { length_of(forest, nodes) },
-    )
-  )
+  weights = link_weights(forest)
+  branches.sort_by(nodes => (nodes.size, -nodes.sum(node => i128(weights[node]))))
   branches
 }
 
-fn length_of(forest: Forest, nodes: [Size]) -> i128 {
-  nodes.sum(node => i128(forest.members[node].up?.charge.length else 0))
-}
+// The length of each node's link. A quote can't be compared with a length, so if there's one to
+// pay, it's each link's cost instead.
+fn link_weights(forest: Forest) -> List<Int> {
+  proved require forest.is_sound()
+  claim never panics
+  claim terminates
+  claim result.size == forest.members.size
 
-fn cost_of(forest: Forest, nodes: [Size]) -> i128 {
-  nodes.sum(node => i128(forest.uplink_cost(node)))
+  has_quotes = forest.dearest_quote() > 0
+  var weights = List<Int>()
+  for node, member in forest.members {
+    weights.push(
+      if has_quotes { forest.uplink_cost(node) } else { member.up?.charge.length else 0 }
+    )
+  }
+
+  weights
 }

@@ -35,7 +35,7 @@ pub fn find_tree(accepted: Accepted) -> Tree {
   var forest = searched(Site(accepted.problem, accepted.clashes, accepted.quotes))
 
   // There may be no way around the cheaper quotes, so the dearest are first avoided by themselves.
-  half = detour.dearest_quote(forest) / 2
+  half = forest.dearest_quote() / 2
   go_around(edit forest, accepted, half)
   if accepted.quotes.any((_, quote) => 0 < quote <= half) { go_around(edit forest, accepted, 0) }
 
@@ -51,7 +51,7 @@ fn go_around(edit forest: Forest, accepted: Accepted, ceiling: Int) {
   claim terminates
   claim is_finished(forest) and identical(forest.site, old forest.site)
 
-  if detour.dearest_quote(forest) <= ceiling { return }
+  if forest.dearest_quote() <= ceiling { return }
   fewer = detour.without_quotes_above(ceiling, accepted.problem, accepted.quotes)
   var other = Forest(forest.site)
   detour.imitate(edit other, searched(Site(fewer, accepted.clashes, accepted.quotes)))

@@ -33,7 +33,7 @@ pub type Site {
   // Each node's links, cheapest first at the base price. With no quotes, that's shortest first.
   pub readonly neighbors: List<List<Neighbor>>,
   // The lowest price above 0, or 1 if every cable is free.
-  base_price: Int,
+  base_price: Amount,
   // For each node, whether any of its links has a quote to pay.
   has_quotes: List<Bool>,
   pub readonly links: List<Link>,
@@ -49,6 +49,7 @@ pub type Site {
   pub readonly clashes: ProofOnly<List<Clash>>,
 }
   claim @hub < @loads.size and @sockets.size == @loads.size and @neighbors.size == @loads.size
+  claim @has_quotes.size == @loads.size
   claim @capacity >= 0 and @deepest >= 0
   claim every node in 0..@loads.size { @loads[node] >= 0 and @sockets[node] >= 0 }
   claim every node, row in @neighbors {
@@ -113,12 +114,18 @@ internal fn Site.price(self, load: Int) -> Int {
 // A cost that none of a node's links is below, from this one on, with a cable of this price. A
 // quote doesn't change with the price, so among quotes the links are only in order at the base one.
 internal fn Site.least_cost_from(self, node: Size, up: Neighbor, price: Int) -> Int {
+  proved require node < @node_count()
+    and price >= 0
+    and up.charge.exact_cost(price) <= Int.max_value()
+  claim never panics
+  claim 0 <= result <= up.charge.exact_cost(price)
+
   if not @has_quotes[node] { return up.charge.cost(price) }
   if price < @base_price { 0 } else { up.charge.cost(@base_price) }
 }
 
 fn neighbors_of_each(problem: Problem, quotes: Quotes, base_price: Int) -> List<List<Neighbor>> {
-  proved require rules.is_acceptable(problem, quotes)
+  proved require rules.is_acceptable(problem, quotes) and is_a_price(problem, base_price)
   claim result.size == problem.nodes.size and has_every_link(problem, result)
   claim every node, row in result {
     every up in row { offers(problem, quotes, node, up.node, up.link, up.charge) }
@@ -134,6 +141,12 @@ fn neighbors_of_each(problem: Problem, quotes: Quotes, base_price: Int) -> List<
     charge = charge_for(link, quotes.get(position))
     neighbors[link.a].push(Neighbor { node: link.b, link: position, charge })
     neighbors[link.b].push(Neighbor { node: link.a, link: position, charge })
+  }
+
+  prove every row in neighbors {
+    every up in row { up.charge.exact_cost(base_price) <= Int.max_value() }
+  } by {
+    charge_fits(problem, quotes, up.link, base_price)
   }
 
   for edit row in neighbors {

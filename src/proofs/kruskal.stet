@@ -69,9 +69,7 @@ proof fn done_links_are_joined(links: [Span], done: Int) {
 
 // The links are in order, have every link of the rival among them, and only join its nodes.
 spec fn covers(problem: Problem, rival: Tree, links: [Span]) -> Bool {
-  (every j in 0..links.size {
-    every i in 0..j { links[i].cost <= links[j].cost }
-  })
+  is_in_order(links)
     and (every link in links {
       rules.is_connected(problem, rival, link.a) and rules.is_connected(problem, rival, link.b)
     })
@@ -86,6 +84,59 @@ spec fn covers(problem: Problem, rival: Tree, links: [Span]) -> Bool {
 spec fn stands_for(link: Span, node: Int, uplink: Uplink) -> Bool {
   ((link.a == node and link.b == uplink.parent) or (link.b == node and link.a == uplink.parent))
     and link.cost <= uplink.cost
+}
+
+spec fn are_among(links: [Span], is_included: [Bool]) -> Bool {
+  every link in links {
+    link.a < is_included.size
+      and link.b < is_included.size
+      and is_included[link.a]
+      and is_included[link.b]
+  }
+}
+
+// Whether each of the problem's first `count` links that a tree could use has its span.
+spec fn has_spans(
+  problem: Problem,
+  quotes: Quotes,
+  is_included: [Bool],
+  spans: [Span],
+  count: Int,
+) -> Bool {
+  every at, link in problem.links {
+    if at < count
+        and link.a != link.b
+        and is_included.get(link.a) == true
+        and is_included.get(link.b) == true {
+      any span in spans { is_span_of(span, link, quotes.get(at), problem.cables) }
+    }
+  }
+}
+
+spec fn is_span_of(span: Span, link: Link, quote: Amount?, cables: [Cable]) -> Bool {
+  opaque
+
+  span.a == link.a
+    and span.b == link.b
+    and every cable in cables { span.cost <= rules.cost_of_link(link, quote, cable) }
+}
+
+spec fn is_in_order(links: [Span]) -> Bool {
+  every j in 0..links.size {
+    every i in 0..j { links[i].cost <= links[j].cost }
+  }
+}
+
+proof fn spans_cover(
+  problem: Problem,
+  quotes: Quotes,
+  is_included: [Bool],
+  links: [Span],
+  rival: Tree,
+) {
+  require is_in_order(links), are_among(links, is_included)
+  require has_spans(problem, quotes, is_included, links, problem.links.size)
+  claim if rules.is_tree_over(problem, quotes, rival, is_included) { covers(problem, rival, links) }
 }
 
 proof fn leaders_stand_for_groups(problem: Problem, rival: Tree, links: [Span], done: Int) {

@@ -21,6 +21,17 @@ pub spec fn offers(
     and charge == charge_for(problem.links[link], quotes.get(link))
 }
 
+// Whether this is a cable's price, or the 1 that stands in when every cable is free.
+pub spec fn is_a_price(problem: Problem, price: Int) -> Bool {
+  price == 1 or any cable in problem.cables { cable.price == price }
+}
+
+pub proof fn charge_fits(problem: Problem, quotes: Quotes, at: Size, price: Int) {
+  require rules.is_acceptable(problem, quotes), is_a_price(problem, price)
+  require at < problem.links.size, problem.links[at].a != problem.links[at].b
+  claim charge_for(problem.links[at], quotes.get(at)).exact_cost(price) <= Int.max_value()
+}
+
 pub spec fn stands_for(
   problem: Problem,
   quotes: Quotes,
