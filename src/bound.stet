@@ -25,8 +25,6 @@ internal fn lower_bound(problem: Problem, quotes: Quotes, is_included: [Bool]) -
 
   var links = spans_among(problem, quotes, is_included)
   links.sort_by_int(link => link.cost)
-  prove are_among(links, is_included)
-  prove has_spans(problem, quotes, is_included, links, problem.links.size)
 
   spec total = cost_taken(links, links.size)
   prove every rival: Tree {
@@ -47,7 +45,6 @@ internal fn lower_bound(problem: Problem, quotes: Quotes, is_included: [Bool]) -
     invariant cost == cost_taken(links, done)
 
     proof cost_only_grows(links, done + 1, links.size)
-    prove cost_taken(links, done + 1) <= total
     if joined.union(link.a, link.b) { cost += link.cost }
   }
 
@@ -64,7 +61,6 @@ fn spans_among(problem: Problem, quotes: Quotes, is_included: [Bool]) -> List<Sp
   lowest_price = problem.cables.map(cable => cable.price).min() else panic("there is a cable")
   var spans = List<Span>()
   for position, link in problem.links {
-    invariant are_among(spans, is_included)
     invariant has_spans(problem, quotes, is_included, spans, position)
 
     if link.a == link.b or not is_included[link.a] or not is_included[link.b] { continue }

@@ -284,11 +284,7 @@ internal fn Forest.uplink_cost(self, node: Size) -> Int {
 
   member = @members[node]
   up = member.up else return 0
-  proof {
-    shapes.recabling_fits(@shape, node, member.load)
-    unfold link_cost(@site, up.charge, member.load)
-  }
-
+  proof shapes.recabling_fits(@shape, node, member.load)
   up.charge.cost(@site.price(member.load))
 }
 

@@ -186,7 +186,6 @@ proof fn taken_links_are_paid_for(problem: Problem, rival: Tree, links: [Span], 
   }
 
   loser = if is_nearer(rival, a, b) { b } else { a }
-  prove loser != problem.hub
   if rules.uplink_of(rival, loser) is some(uplink) {
     own = links.first_where(other => stands_for(other, loser, uplink)) else return
 
@@ -194,8 +193,9 @@ proof fn taken_links_are_paid_for(problem: Problem, rival: Tree, links: [Span], 
     prove is_nearer(rival, uplink.parent, loser)
     prove not is_joined(links, done - 1, own)
     done_links_are_joined(links, done - 1)
+
+    // So its own link doesn't come before this one, and costs no less.
     prove own.cost >= link.cost
-    prove uplink.cost >= link.cost
   }
 
   sum_differs_at(
