@@ -20,7 +20,7 @@
 
 ## Other rules
 - The search weighs a link with a quote at that quote, and its length counts for nothing. A quote lifts no limit, and the link's cable, clashes and crossings are as for any other.
-- A tree that pays a quote shouldn't be worse than the one that I'd get by leaving the quoted links out. Where some quotes have to be paid, a way around the others may be missed, so long as README.md says so.
+- With no clashes, a tree that pays a quote is no worse than the one that I'd get by leaving out the links quoted above 0. Where some quotes have to be paid, a way around the others may be missed, so long as README.md says so.
 - A quote is refused if it names a link that doesn't exist, and the reason gives that link's position.
 - Clashes stay apart from the problem.
 - The hub has its own limit on links, like any node. A node's link toward the hub takes one of its sockets.

@@ -1,7 +1,7 @@
 # branchtree
 A Stet package that connects nodes to a hub cheaply when each branch has a load limit, each node has few sockets and no chain may run too deep, as with turbines around a substation or sensors around a gateway.
 
-You give it candidate links, loads, cable sizes and limits. It returns a tree, the cheapest adequate cable for each link, the nodes that it couldn't attach, and a lower bound on the cost. It can also keep cables from crossing.
+You give it candidate links, loads, cable sizes and limits. It returns a tree, the cheapest adequate cable for each link, the nodes that it couldn't attach, and a lower bound on the cost. It can also keep cables from crossing, and take a quoted price for any link.
 
 ## Using it
 Add it to your project with `stet add DIR local/branchtree`, where DIR is this folder.
@@ -41,12 +41,12 @@ cost 90, lower bound 54, unattached []
 
 demo/main.stet cables a wind farm from its turbines' positions, with no crossings, and branchtree.stet describes every field.
 
-- Nodes, links and cables are named by their positions in your lists. Loads, lengths and prices are whole numbers from 0 up, in any units. A link costs its length times its cable's price.
+- Nodes, links and cables are named by their positions in your lists. Loads, lengths and prices are whole numbers from 0 up, in any units. A link costs its length times its cable's price, unless it has a quote.
 - Every limit is optional. `max_branch_load` limits each link into the hub, `max_depth` the links between a node and the hub, and a node's `max_links` all of its links, including the one toward the hub. The hub can have a `max_links` too.
 - `unattached` lists the nodes that the search found no place for. Another tree may have room for them, and even for many of them. That's likeliest when most nodes have just two sockets. It doesn't happen where the links are a line with spurs off it, and only sockets limit the tree.
 - More nodes come before a lower cost, and it's their number that counts, not their load. So a heavy node may be given up for two light ones. But the search doesn't look for the lightest nodes, and where the loads differ and not all can fit, it may connect far fewer than would.
 - When not every node fits, there's no way to save by dropping one end node, which is a connected node with nothing behind it, and attaching one unattached node to what remains. A cheaper choice that takes several exchanges at once may still be missed.
-- `lower_bound` is the shortest spanning tree of the connected nodes, with no limits, at the lowest cable price. With tight limits, even the best tree can cost several times as much.
+- `lower_bound` is the cheapest spanning tree of the connected nodes, with no limits, and each link at its quote or else at the lowest cable price. With tight limits, even the best tree can cost several times as much.
 - `connect` fails with a `BadProblem` if the hub or a link's end isn't a node, if there are no cables, or if the total load or a tree's cost could overflow an Int.
 
 ## Clashes and crossings
@@ -88,6 +88,23 @@ Larger farms are full less often. These are of the same five kinds, and the time
 
 Long branches are slower, and may do much worse. Fields of 1,000 nodes with branches of 100 or more took up to 30 s, and one of 10,000 took 90 s. On a narrow road of 1,200 nodes, which needs three branches side by side, 759 were left out, where none are if crossings are allowed.
 
+## Quotes
+A quote is one sum for a link, cable included, as where it goes over a pipeline or under a road. Call `connect_quoted` to give some:
+
+```stet fragment
+var quotes = branchtree.Quotes()  // A map from a position in problem.links to that link's quote.
+quotes[2] = 45
+tree = branchtree.connect_quoted(problem, quotes)
+uncrossed = branchtree.connect_quoted(problem, quotes, clashes)  // The clashes are optional.
+```
+
+- A quote is a whole number from 0 up, in the same units as the costs. Its link costs exactly that if it's built, whatever its length and cable, and nothing if it isn't. That's the uplink's `cost`, and what it adds to the tree's.
+- The search weighs the link at its quote, so it goes around a dear one where it finds that cheaper. More nodes still come before a lower cost, so leave out a link that must never be built.
+- A quote lifts no limit. The link's cable is chosen and reported as for any other, and it clashes and crosses as any other does. Two links between the same nodes may have different quotes, or one may have none.
+- `connect_quoted` fails as `connect_avoiding` does, or with a `BadQuote` that holds the position of a link that doesn't exist. In judging whether a tree's cost could overflow, a link counts at its quote, and its length doesn't matter.
+- If the tree pays a quote, the search is run up to twice more: without the links quoted above half of the dearest that it pays, and then without any that's quoted above 0. You get the best of those trees. A farm of 200 turbines with no crossings then takes up to about 2 s, and the fields of 10,000 nodes below took from 1 s to 3 minutes.
+- Where some quotes have to be paid, a way around the others may be missed. Twenty drawn farms with one feeder to spare all went around a pipeline, but two went over it once an outlying turbine had a still dearer link. A saving may also be missed if it takes a quoted link and more load on that link, both at once.
+
 ## Farms that just fit
 With no clashes, a farm whose feeders all have to be full is nearly always connected in full, but that isn't promised. tests/tight_farms.tests draws 100 farms of each kind below. Each has 80 turbines with two sockets, and ten feeders that carry eight. The hub can be linked to any turbine, and two turbines to each other if they're less than 3,200 apart.
 
@@ -124,15 +141,15 @@ The time grows with the number of nodes times the size of the branches, and with
 | Chains that are hundreds of links deep | up to 15 s | about 10 minutes, by estimate |
 
 ## What's proved and tested
-**Proved, for every problem.** The claims are in branchtree.stet, their terms are in src/rules.stet and src/crossing_rules.stet, and proved.stet shows that those give one path and overload nothing. Of `connect` and `connect_avoiding`:
+**Proved, for every problem.** The claims are in branchtree.stet, their terms are in src/rules.stet and src/crossing_rules.stet, and proved.stet shows that those give one path and overload nothing. Of `connect`, `connect_avoiding` and `connect_quoted`:
 - Each comes to an end, and doesn't panic: no index is out of range and no sum overflows.
 - It refuses a problem exactly when one of the reasons above holds, and the reason that it gives is true.
 - Every connected node has exactly one path to the hub, over links that you offered.
 - The limits on branch load, depth and links per node all hold.
 - The tree doesn't use both links of any clash.
-- If `connect`'s tree has none of the clashes, `connect_avoiding` returns that tree.
+- If `connect`'s tree has none of the clashes, `connect_avoiding` returns that tree. Likewise, `connect_quoted` returns the tree that it gives without clashes, if that has none of them.
 - Each link's load is the total of the nodes behind it. Its cable can carry that, and no cheaper cable can.
-- The costs are those of the links and cables that were chosen.
+- A link with a quote costs exactly its quote, and any other costs its length times its cable's price. The tree's cost is the total of the links that are built, each counted once.
 - `unattached` is exactly the nodes, other than the hub, that aren't connected.
 - No link could attach one of them to the tree as it stands, without breaking a limit or making a clash. So with no limits or clashes, and a cable that can carry the whole load, every node in reach is connected.
 - No tree that keeps the limits, has no clash, and differs only by dropping one end node and attaching one unattached node, costs less. That counts every cable that changes size.
@@ -151,19 +168,21 @@ Of `crossings`:
 
 `stet add` proves the package's guards again, which takes about two minutes the first time. It still counts the package's calls of `panic` and its loops, since it doesn't read the claims that rule those out.
 
-**Also checked on every call.** `connect` and `connect_avoiding` test their tree against what's said of trees above, apart from the exchanges and the lower bound. That's proved never to fail, and is there in case a changed search is built without its proofs.
+**Also checked on every call.** The three functions that connect test their tree against what's said of trees above, apart from the exchanges and the lower bound. That's proved never to fail, and is there in case a changed search is built without its proofs.
 
-**Only tested.** These are for problems with no clashes, except where they say otherwise.
-- That the lower bound is as high as the shortest spanning tree, against Prim's method.
+**Only tested.** These are for problems with no clashes or quotes, except where they say otherwise.
+- That the lower bound is as high as the cheapest spanning tree, against Prim's method, with quotes too.
 - That the merges cost the same as the textbook method's, with one cable and only a load limit.
-- That replacing one link by another gives no cheaper tree over the same nodes.
+- That replacing one link by another gives no cheaper tree over the same nodes, with quotes too.
 - That where the links have no cycle, as in a line with spurs, and only sockets and depth limit the tree, it has as many nodes as any tree could.
+- That `connect_quoted` with no quotes gives the same trees as the other two, and that a quoted link's length makes no difference, with clashes too.
+- That a tree that pays a quote is no worse than `connect`'s without the links quoted above 0, and how often farms go around a pipeline.
 - Which branches the merges keep when the hub has too few sockets.
 - That in a small problem, no node at the end of a branch keeps out a chain of two others.
 - That fields with long branches, of up to 1,200 nodes, take seconds and not minutes.
 - How often a farm that just fits is connected in full.
 - How often a farm with no crossings is connected in full, what it costs, and that one of 200 turbines takes under 5 s.
-- How good small trees are. Of 1,000 random problems with up to 7 nodes, all got as many nodes as any tree could, and 997 got the cheapest tree over their nodes. With random clashes, the numbers are the same. Larger problems will miss more often.
+- How good small trees are. Of 1,000 random problems with up to 7 nodes, all got as many nodes as any tree could, and 997 got the cheapest tree over their nodes. With random clashes, the numbers are the same, and with random quotes they're 1,000 and 995. Larger problems will miss more often.
 - That large trees get no worse. Eleven kinds of field, with 400 and 1,000 nodes, may not cost more or leave out more nodes than they do today. How far those are from the best isn't known.
 
 ## Changing the search
