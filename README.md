@@ -47,7 +47,7 @@ demo/main.stet cables a wind farm from its turbines' positions, with no crossing
 - More nodes come before a lower cost, and it's their number that counts, not their load. So a heavy node may be given up for two light ones. But the search doesn't look for the lightest nodes, and where the loads differ and not all can fit, it may connect far fewer than would.
 - When not every node fits, there's no way to save by dropping one end node, which is a connected node with nothing behind it, and attaching one unattached node to what remains. A cheaper choice that takes several exchanges at once may still be missed.
 - `lower_bound` is the cheapest spanning tree of the connected nodes, with no limits, and each link at its quote or else at the lowest cable price. With tight limits, even the best tree can cost several times as much.
-- `connect` fails with a `BadProblem` if the hub or a link's end isn't a node, if there are no cables, or if the total load or a tree's cost could overflow an Int.
+- `connect` fails with a `BadProblem` if the hub or a link's end isn't a node, if there are no cables, or if the total load or the cost could overflow an Int. For the cost, it multiplies the longest link, the highest price and the number of nodes other than the hub, so leave out a link that can't be built and don't give it a huge length.
 
 ## Clashes and crossings
 A clash is a pair of links that can't both be built. Call `connect_avoiding` in place of `connect` to list some, and `crossings` to find the pairs that cross:
@@ -141,30 +141,31 @@ The time grows with the number of nodes times the size of the branches, and with
 | Chains that are hundreds of links deep | up to 15 s | about 10 minutes, by estimate |
 
 ## What's proved and tested
-**Proved, for every problem.** The claims are in branchtree.stet, their terms are in src/rules.stet and src/crossing_rules.stet, and proved.stet shows that those give one path and overload nothing. Of `connect`, `connect_avoiding` and `connect_quoted`:
+**Proved, for every problem.** The claims are in branchtree.stet and proved.stet, and their terms are in src/rules.stet and src/crossing_rules.stet. Of `connect`, `connect_avoiding` and `connect_quoted`:
 - Each comes to an end, and doesn't panic: no index is out of range and no sum overflows.
-- It refuses a problem exactly when one of the reasons above holds, and the reason that it gives is true.
+- Each refuses a problem exactly when one of the reasons above holds, and says which. The test for too high a cost is cautious: one huge length or quote is enough, even if no tree's cost would overflow.
 - Every connected node has exactly one path to the hub, over links that you offered.
 - The limits on branch load, depth and links per node all hold.
 - The tree doesn't use both links of any clash.
-- If `connect`'s tree has none of the clashes, `connect_avoiding` returns that tree. Likewise, `connect_quoted` returns the tree that it gives without clashes, if that has none of them.
-- Each link's load is the total of the nodes behind it. Its cable can carry that, and no cheaper cable can.
+- If the tree that you'd get without listing your clashes has none of them, you get that same tree.
+- Each link's load is the total load of the nodes behind it. Its cable can carry that, and no cable with a lower price can.
 - A link with a quote costs exactly its quote, and any other costs its length times its cable's price. The tree's cost is the total of the links that are built, each counted once.
 - `unattached` is exactly the nodes, other than the hub, that aren't connected.
 - No link could attach one of them to the tree as it stands, without breaking a limit or making a clash. So with no limits or clashes, and a cable that can carry the whole load, every node in reach is connected.
-- No tree that keeps the limits, has no clash, and differs only by dropping one end node and attaching one unattached node, costs less. That counts every cable that changes size.
-- No tree over the same nodes costs less than `lower_bound`, whatever limits it breaks.
+- You can't save by dropping one end node and attaching one unattached node, without breaking a limit or making a clash. That counts every cable that changes size.
+- No tree over the same connected nodes costs less than `lower_bound`, whatever limits it breaks. The bound doesn't count the unattached nodes.
 
 Of `crossings`:
 - It comes to an end, and doesn't panic. It refuses a layout exactly when one of its two reasons holds, and the reason that it gives is true.
-- It lists two links exactly when they share a point that isn't an end of both, and neither is from a node to itself. The claim speaks of points at any fraction of the way along a link, which is where links between whole positions meet.
+- It lists two links exactly when they share a point that isn't an end of both, and neither is from a node to itself.
 - Each pair comes once, with its lower link first, and the pairs are in order.
 
 **Where the proofs stop.**
+- They don't say that the tree has nearly as many nodes as it could. A few nodes may hold the socket that all the rest need, or use links that clash with the only way to them.
+- Apart from exchanging one end node, they don't say that the tree is cheap, or that it goes around a dear quote.
 - They don't say how long a call takes, or that there's enough memory. The search's one recursion is at most 33 calls deep, and they assume that the stack has room for that.
 - A problem of 2^32 nodes or more panics.
 - They assume the claims of Stet's own libraries, such as those of its sorts.
-- Apart from those single exchanges, they don't say that the tree is cheap, or that it has nearly as many nodes as it could. A tree of one node meets them, if that node is the cheapest to take the hub's only socket, and has no other.
 
 `stet add` proves the package's guards again, which takes about two minutes the first time. It still counts the package's calls of `panic` and its loops, since it doesn't read the claims that rule those out.
 
@@ -181,7 +182,8 @@ Of `crossings`:
 - That in a small problem, no node at the end of a branch keeps out a chain of two others.
 - That fields with long branches, of up to 1,200 nodes, take seconds and not minutes.
 - How often a farm that just fits is connected in full.
-- How often a farm with no crossings is connected in full, what it costs, and that one of 200 turbines takes under 5 s.
+- How often a farm with no crossings is connected in full, and what it costs.
+- That a farm of 200 turbines with no crossings takes under 5 s, if its feeders carry eight and only nearby turbines can be linked. With a link offered between every two, it has taken 37 s, and two minutes with quotes.
 - How good small trees are. Of 1,000 random problems with up to 7 nodes, all got as many nodes as any tree could, and 997 got the cheapest tree over their nodes. With random clashes, the numbers are the same, and with random quotes they're 1,000 and 995. Larger problems will miss more often.
 - That large trees get no worse. Eleven kinds of field, with 400 and 1,000 nodes, may not cost more or leave out more nodes than they do today. How far those are from the best isn't known.
 
