@@ -35,3 +35,41 @@ README.md allows each of these, so they aren't counted as bugs. The worst come f
 - Problems built around a full tree: perfect trees under a depth limit, relays with one-socket sensors, rings, and one string through a grid.
 - Heavy turbines near the hub and light ones far off, lines and stars of 10,000 nodes, roads of 2,400, and every pair of 1,000 nodes linked with no clashes.
 - I took `crossings` as proved, and only used it.
+
+## 2027-01-09, a second look, at ee059e3
+Two more bugs, both of farms that fit and aren't connected in full. I saw no panic. The code is as it was for the review above, so its bug and gaps still stand. The helpers are again in bench/fields.stet. Here "n rows" is `in_rows(n, Point { x: 3500, y: -700 })`, and "drawn" is `in_uneven_rows(edit rng, 10)` with the seeds 0 to 99.
+
+**The right answer to both** is a tree with every turbine, at least nearly always. One string along each row keeps every limit, and `connect` finds it in all 100 drawn farms if it's offered just those links. NOTES.md says that "a farm that just fits, of any shape, should be connected in full", and allows misses "so long as README.md says how often". README.md says that such a farm is "nearly always" full, and its worst count is 92 of 100.
+
+### Bug 1: if each row's last turbine has one socket, turbines are left out, even with feeders to spare
+**Input.** `wind_farm(points, feeders, 2)`, with `max_links = 1` on nodes 8, 16, 24 and so on. Call `connect`.
+
+| Farm | One feeder for each row | With two to spare | With five to spare |
+|-|-:|-:|-:|
+| 5 rows | 1 left out | full | full |
+| 10 rows | 3 left out | 2 left out | full |
+| 25 rows | 14 left out | 9 left out | 3 left out |
+| 100 drawn | 2 are full | 25 are full | not tried |
+
+With crossings forbidden, 1 and 25 of the drawn farms were full.
+
+### Bug 2: a farm that just fits with turbines of 8 and 10 MW is almost never full
+**Input.** `wind_farm(points, rows, 2)`, with only the cable (72, 400). In each row, the first four turbines have a load of 8 and the last four a load of 10. Call `connect`.
+
+**What it did.** None of the 100 drawn farms was full, with crossings allowed or forbidden. README.md's one count for mixed loads is 99. Just 2 rows are enough: node 8 of the 16 is left out. With a capacity of 74, 50 were full, and with 76 or an eleventh feeder, all were. Loads of 6 and 10, or of 8 and 15, also gave no full farm in 100 like them.
+
+### Gaps for the owner to decide
+README.md allows each of these, so they aren't counted as bugs. The worst come first.
+
+1. **Cables that are already laid get replaced.** Take `wind_farm(points, 3, 2)` on 3 rows, and keep only the hub's links to nodes 1, 9 and 17. Quote those three at 0, and the links between neighbors in a row too. These 24 links are a full tree that costs 0. `connect_quoted` gives one that costs 4,841,280, and on 10 rows 18,475,520.
+2. **Offering one more cable can make the tree half as dear again.** Take `wind_farm(points, 10, 3)` on 10 rows, and keep only the links shorter than 3,200. It's full for 42,939,760. Add the cable (80, 4000), which no link needs, and it costs 64,745,640. The worst scattered farm cost three times as much, and with the cable (16, 1200) a quarter more.
+3. **A hub with too few sockets can take minutes, even with no branches.** Each of 40,000 nodes has just a link to the hub, as long as the node's number. That takes 0.02 s with 40,000 sockets, and 161 s with 20,000, though the answer is just the shortest links. With half of 10,000 nodes it takes 11 s, and of 20,000, 47 s.
+4. **With no loads, a capacity that never binds changes who is connected.** Take `wind_farm(in_a_square(edit rng, 80), 10, 2)`, with `max_depth = 8` and every load at its default of 0. With the cable (1, 400), all of 100 draws are full. With (0, 400), 75 are.
+
+### What else I tried, and found nothing in
+- Farms that just fit, with loads in other units, with each link listed in both directions, and with the hub linked only to nearby turbines or to the ends of the rows.
+- Exact grids of up to 81 turbines with no crossings, and the hub in line with a row or a column. All were full.
+- Lifting the limit on feeders or sockets of 300 farms. None lost a turbine.
+- 3,000 farms with random quotes. No tree that paid one was worse than the tree without the links quoted above 0.
+- Combs, grids and relays of up to 5,000 nodes, and fields of 10,000 with too few feeders, a depth of 2 or 3, or 20 cables. None took over half a minute.
+- README.md's time for the crossings of 12,000 links, the demo, and slow/new_user.sh.
