@@ -127,6 +127,12 @@ pub fn wind_farm(points: [Point], feeders: Size, sockets: Size, reach: Int = 320
   }
 }
 
+// The last turbine of each row of eight has one socket.
+pub fn with_dead_ends(take farm: Problem) -> Problem {
+  for node in 8..farm.nodes.size by 8 { farm.nodes[node].max_links = 1 }
+  farm
+}
+
 pub fn crossings_in(points: [Point], problem: Problem) -> List<Clash> {
   branchtree.crossings(points.map(point => Position { x: point.x, y: point.y }), problem.links)
 }

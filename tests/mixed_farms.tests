@@ -1,0 +1,29 @@
+// Farms that just fit, and whose turbines aren't all alike.
+
+import branchtree { Problem }
+import random
+import ../bench/fields { Point, in_rows, in_uneven_rows, wind_farm, with_dead_ends }
+
+fn even_rows(rows: Size, feeders: Size) -> Problem {
+  wind_farm(in_rows(rows, Point { x: 3500, y: -700 }), feeders, sockets: 2)
+}
+
+fn uneven_rows(seed: Int, rows: Size, feeders: Size) -> Problem {
+  var rng = random.new(seed)
+  wind_farm(in_uneven_rows(edit rng, rows), feeders, sockets: 2)
+}
+
+fn is_full(farm: Problem) -> Bool { branchtree.connect(farm).unattached == [] }
+
+test "rows that each end in a turbine with one socket are connected in full" {
+  set_time_limit(60s)
+  (rows, feeders) = each((5, 5), (10, 10), (10, 12), (25, 27))
+  expect branchtree.connect(with_dead_ends(even_rows(rows, feeders))).unattached == []
+}
+
+test "so are nearly all such farms whose rows are uneven" {
+  set_time_limit(240s)
+  (feeders, fewest) = each((10, 90), (12, 98))
+  farms = List.filled_by(100, seed => with_dead_ends(uneven_rows(seed, 10, feeders)))
+  expect farms.count(is_full) >= fewest
+}
