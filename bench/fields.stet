@@ -27,7 +27,7 @@ pub fn along_a_road(count: Size) -> List<Point> {
   points
 }
 
-fn link_between(points: [Point], a: Size, b: Size) -> Link {
+pub fn link_between(points: [Point], a: Size, b: Size) -> Link {
   (dx, dy) = (points[a].x - points[b].x, points[a].y - points[b].y)
   Link { a, b, length: (dx * dx + dy * dy).isqrt() }
 }
