@@ -252,6 +252,34 @@ internal fn place_alone(forest: Forest, node: Size, up: Neighbor) -> Place {
   place_by(forest, piece, Handle { node, height: 0, turning_cost: 0 }, up, edit known)
 }
 
+// The cheapest place that one of these links offers to a single loose node.
+internal fn cheapest_alone(forest: Forest, node: Size, links: [Neighbor]) -> Place? {
+  spec shape = forest.shape
+  proved require forest.is_sound() and shape.is_settled() and shape.is_alone(node)
+  proved require every up in links { is_link(shape, node, up) }
+  claim never panics
+  claim terminates
+  claim if result is some(place) { is_place(shape, node, place) and place.node == node }
+
+  piece = Piece { top: node, load: forest.members[node].load, handles: [] }
+  if piece.load > forest.site.capacity { return none }
+  (handle, price) = (Handle { node, height: 0, turning_cost: 0 }, forest.site.price(piece.load))
+  var best: Place? = none, most = Int.max_value(), known = UpstreamCosts()
+  for up in links {
+    invariant are_true(shape, piece.load, known)
+    invariant if best is some(found) { is_place(shape, node, found) and found.node == node }
+
+    if up.charge.cost(price) > most or not fits_alone(forest, node, up) { continue }
+    place = place_by(forest, piece, handle, up, edit known)
+    if place.cost <= most {
+      best = place
+      most = place.cost - 1
+    }
+  }
+
+  best
+}
+
 // Whether a piece can hang by this link with every limit kept, and without a clash.
 internal fn fits(forest: Forest, piece: Piece, handle: Handle, up: Neighbor) -> Bool {
   spec shape = forest.shape

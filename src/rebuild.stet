@@ -8,7 +8,7 @@ import ./places
 import ./pruning
 import ./shape as shapes { Shape }
 import ./site { Neighbor }
-import ./splice
+import ./splice { Aim }
 import ./trade { has_attached, has_traded }
 
 // A round has a try at each node, and then as many again at the loose ones, up to this many each.
@@ -87,7 +87,7 @@ fn try_around(edit forest: Forest, center: Size, leeway: F64, edit rng: Rng) -> 
   }
 
   rng.shuffle(edit nodes)
-  gain += put_back(edit forest, nodes)
+  gain += put_back(edit forest, nodes, :cheapest)
   if gain > 0 or (gain == 0 and F64(i128(forest.cost) - cost) < leeway * rng.float()) {
     forest.commit()
   } else {
@@ -198,7 +198,7 @@ fn take_out(edit forest: Forest, top: Size, edit nodes: List<Size>) -> Int {
 
 // Goes through the nodes, and the loose ones that they lead to, until no more will go in. Returns
 // how many did.
-fn put_back(edit forest: Forest, take nodes: List<Size>) -> Int {
+fn put_back(edit forest: Forest, take nodes: List<Size>, aim: Aim) -> Int {
   proved require is_open(forest, nodes)
   claim never panics except ["deep recursion"]
   claim terminates
@@ -214,7 +214,7 @@ fn put_back(edit forest: Forest, take nodes: List<Size>) -> Int {
       invariant has_attached(old forest, forest, attached.size) and attached.size >= before
 
       if forest.members[node].is_attached { continue }
-      if splice.insert(edit forest, node) { attached.push(node) }
+      if splice.insert(edit forest, node, aim) { attached.push(node) }
     }
 
     if attached.size == before { return before }

@@ -1,4 +1,4 @@
-// Puts a single node where it's cheapest, which may be in the middle of a link.
+// Puts a single node in the tree, where it may go in the middle of a link.
 
 import ./forest as forests { Forest }
 import ./places
@@ -10,8 +10,12 @@ import ./trade { has_attached }
 // A link for the new node, and the child of its parent that would hang from it.
 data Splice { up: Neighbor, child: Size }
 
+// Where a node goes: to the cheapest place of all, or the cheapest in the branch with the most
+// room.
+pub type Aim = cheapest | roomiest
+
 // Attaches a loose node if it can, and returns whether it did.
-internal fn insert(edit forest: Forest, node: Size) -> Bool {
+internal fn insert(edit forest: Forest, node: Size, aim: Aim) -> Bool {
   spec start = old forest.shape
   proved require forest.is_sound() and start.is_settled()
   proved require start.has(node) and not start.is_attached(node)
@@ -19,8 +23,45 @@ internal fn insert(edit forest: Forest, node: Size) -> Bool {
   claim terminates
   claim has_attached(old forest, forest, Int(result))
 
-  direct = places.cheapest_place(forest, places.piece_at(forest, node), Int.max_value())
-  if cheapest_splice(forest, node, direct?.cost else Int.max_value()) is some(splice) {
+  links = open_links(forest, node)
+  if aim is :cheapest { return insert_by(edit forest, node, links) }
+
+  var rooms = links.map(up => places.spare_load(forest, up.node)).sorted()
+  rooms.dedup()
+  for room in reverse rooms {
+    invariant has_attached(old forest, forest, 0) and identical(forest.shape, start)
+
+    as_roomy = links.filter(up => places.spare_load(forest, up.node) == room)
+    if insert_by(edit forest, node, as_roomy) { return true }
+  }
+
+  false
+}
+
+// A node's links to the hub, and to the branches that can take its load.
+fn open_links(forest: Forest, node: Size) -> List<Neighbor> {
+  proved require forest.is_sound() and forest.shape.has(node)
+  claim never panics
+  claim terminates
+  claim are_open(forest.shape, node, result)
+
+  load = forest.site.loads[node]
+  forest.site.neighbors[node].filter(up => {
+    forest.members[up.node].is_attached and load <= places.spare_load(forest, up.node)
+  })
+}
+
+// Each link may lead to the node's parent, or to the child that it goes in front of.
+fn insert_by(edit forest: Forest, node: Size, links: [Neighbor]) -> Bool {
+  spec start = old forest.shape
+  proved require forest.is_sound() and start.is_settled()
+  proved require start.has(node) and not start.is_attached(node) and are_open(start, node, links)
+  claim never panics except ["deep recursion"]
+  claim terminates
+  claim has_attached(old forest, forest, Int(result)) and (result or identical(forest.shape, start))
+
+  direct = places.cheapest_alone(forest, node, links)
+  if cheapest_splice(forest, node, links, direct?.cost else Int.max_value()) is some(splice) {
     checkpoint = forest.checkpoint()
     if splice_in(edit forest, node, splice) { return true }
     forest.undo_to(checkpoint)
@@ -33,9 +74,10 @@ internal fn insert(edit forest: Forest, node: Size) -> Bool {
 
 // The splice that looks cheapest, if that's less than the budget. It may still break a limit,
 // and its cost is only an estimate.
-fn cheapest_splice(forest: Forest, node: Size, budget: Int) -> Splice? {
+fn cheapest_splice(forest: Forest, node: Size, links: [Neighbor], budget: Int) -> Splice? {
   spec shape = forest.shape
   proved require forest.is_sound() and shape.is_tidy() and shape.has(node)
+  proved require are_open(shape, node, links)
   claim never panics
   claim terminates
   claim if result is some(splice) { is_splice(shape, node, splice) }
@@ -44,13 +86,12 @@ fn cheapest_splice(forest: Forest, node: Size, budget: Int) -> Splice? {
   if site.sockets[node] < 2 { return none }
   load = site.loads[node]
   var best: Splice? = none, lowest = F64(budget), known = places.UpstreamCosts()
-  for down in site.neighbors[node] {
+  for down in links {
     invariant if best is some(splice) { is_splice(shape, node, splice) }
     invariant places.are_true(shape, load, known)
 
     child = forest.members[down.node]
     replaced = child.up else continue
-    if load > places.spare_load(forest, down.node) { continue }
     proof room_for_a_splice(shape, down.node, load)
     up = site.neighbors[node].first_where(up => up.node == replaced.node) else continue
     cost = F64(up.charge.length) * F64(site.price(child.load + load))
@@ -95,6 +136,14 @@ fn splice_in(edit forest: Forest, node: Size, splice: Splice) -> Bool {
   is_hung = shuffle.settle(edit forest, splice.child, 0)
   proof if is_hung { shapes.one_node_fewer_is_loose(start, node, forest.shape) }
   is_hung
+}
+
+spec fn are_open(shape: Shape, node: Int, links: [Neighbor]) -> Bool {
+  shape.has(node) and every up in links {
+    places.is_link(shape, node, up)
+      and shape.is_attached(up.node)
+      and shape.has_room(up.node, shape.site.loads[node])
+  }
 }
 
 spec fn is_splice(shape: Shape, node: Int, splice: Splice) -> Bool {

@@ -8,7 +8,7 @@ fn between() -> Problem {
 
 fn inserted(problem: Problem, pairs: [(Int, Int)] = []) -> List<Int> {
   var forest = forest_of(problem, [-1, 0, 1, -1], clashes_of(pairs))
-  is_in = insert(edit forest, 3)
+  is_in = insert(edit forest, 3, :cheapest)
   expect is_in == forest.members[3].is_attached
   parents(forest)
 }
@@ -21,7 +21,7 @@ test "a splice weighs the quotes of both its links, and of the one that it repla
   (quoted, is_spliced) =
     each(([(2, 20)], false), ([(3, 20)], false), ([(1, 0)], false), ([(1, 2)], true))
   var forest = forest_of(between(), [-1, 0, 1, -1], [], quotes_of(quoted))
-  expect (cheapest_splice(forest, 3, budget: 9) is not none) == is_spliced
+  expect (cheapest_splice(forest, 3, open_links(forest, 3), budget: 9) is not none) == is_spliced
 }
 
 test "it goes elsewhere if a limit or a clash rules that out" {
@@ -38,4 +38,14 @@ test "a splice that turns out to break a limit, or to clash with itself, is undo
 
 test "a node with no place stays loose" {
   expect inserted(between(), [(2, 0), (3, 0), (4, 0)]) == [-1, 0, 1, -1]
+}
+
+// Node 4 has a short link to the branch 1 - 2, and a long one to 3. The hub has no socket left.
+test "it can go to the branch with the most room instead, or the next if that has no place" {
+  var problem = unit_problem(5, [(0, 1, 1), (1, 2, 1), (0, 3, 1), (2, 4, 1), (3, 4, 9), (0, 4, 9)])
+  problem.nodes[0].max_links = 2
+  (aim, pairs, parent) =
+    each((Aim.cheapest, [(5, 0)], 2), (Aim.roomiest, [(5, 0)], 3), (Aim.roomiest, [(4, 0)], 2))
+  var forest = forest_of(problem, [-1, 0, 1, 0, -1], clashes_of(pairs))
+  expect insert(edit forest, 4, aim) and parents(forest) == [-1, 0, 1, 0, parent]
 }
