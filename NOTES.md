@@ -1,6 +1,6 @@
 # Notes
 ## Open questions about the spec
-- Should a quote be a field of `Link`? Quotes are an argument of `connect_quoted` for now, by their links' positions. A field would be simpler to use, but even with a default it would stop a program from building if that takes a link apart, as in `Link { a, b, length } = link`.
+None.
 
 ## Rules that must always hold
 1. Every connected node has exactly one path to the hub, over links that I offered.
@@ -16,17 +16,19 @@
 11. If the tree that I get without listing my clashes has none of them, listing them doesn't give me fewer nodes, or as many at a higher cost.
 12. Two links are listed as crossing exactly when they share a point that isn't an end of both. A link from a node to itself is in no pair.
 13. A link with a quote costs exactly its quote if it's built, and any other costs its length times its cable's price.
-14. A problem with no quotes gets the same answer as it did before there were quotes, about as fast.
+14. An empty list of quotes or clashes changes nothing.
+15. No recorded field connects fewer nodes than its record, costs more for as many, or takes more than about twice as long.
 
 ## Other rules
 - The search weighs a link with a quote at that quote, and its length counts for nothing. A quote lifts no limit, and the link's cable, clashes and crossings are as for any other.
 - With no clashes, a tree that pays a quote is no worse than the one that I'd get by leaving out the links quoted above 0. Where some quotes have to be paid, a way around the others may be missed, so long as README.md says so.
 - A quote is refused if it names a link that doesn't exist, and the reason gives that link's position.
-- Clashes stay apart from the problem.
+- Clashes stay apart from the problem, and quotes from the links.
 - The hub has its own limit on links, like any node. A node's link toward the hub takes one of its sockets.
 - The lower bound covers only the connected nodes. It ignores clashes, as it does every limit, and counts a link with a quote at that quote.
 - More nodes come before a lower cost, and it's their number that counts, not their load. The search needn't find the lightest nodes, so long as README.md gives that limit.
 - A farm that just fits, of any shape, should be connected in full. A full tree needn't always be found, so long as README.md says how often it is. That goes for a farm with crossings forbidden too, which should cost about as much as one without.
+- A farm that fits is nearly always connected in full even if some turbines have one socket. README.md says how often, at 40 and 80 turbines, with crossings allowed and forbidden.
 - Where the offered links are one line from the hub with spurs off it, and only sockets limit the tree, a spur never cuts off a rest of the line that could connect more nodes than the spur does, however many spurs there are. It needn't search every tree.
 - If an exchange would leave the cost as it is, either node may have the place. A cheaper choice that takes several exchanges at once may be missed, so long as README.md says so.
 - Of the adequate cables with the lowest price, a link gets the first in the list.
@@ -37,4 +39,4 @@
 - An end of a link is a point, whichever node stands there. So links that only meet where two nodes share a position don't cross, and a link between two such nodes is a single point.
 - A coordinate beyond 1,000,000,000 either way is refused even if its node has no link, and a link from a node to itself is refused if that node has no position.
 - A farm of 200 turbines takes a few seconds at most, including finding its crossings.
-- Programs that use the package build unchanged, even if they name every field of a problem or a link, or match on every reason for a refusal. A problem with no clashes gets the same tree as it did before there were clashes, about as fast.
+- Programs that use the package build unchanged, even if they name every field of a problem or a link, or match on every reason for a refusal.

@@ -12,7 +12,7 @@ import ./splice { Aim }
 import ./trade { has_attached, has_traded }
 
 // A round has a try at each node, and then as many again at the loose ones, up to this many each.
-const rounds = 100
+pub const full_rounds = 100
 const most_retries = 64
 
 // At first, a try may add this many times the cost of an average link. That falls to nothing.
@@ -29,7 +29,7 @@ const breadth = 32
 
 // Ends with more nodes, or with as many at no higher cost. The seed is fixed, so the same problem
 // always gives the same tree.
-internal fn rebuild(edit forest: Forest) {
+internal fn rebuild(edit forest: Forest, rounds: Size = full_rounds) {
   spec start = old forest.shape
   proved require forest.is_sound() and start.is_settled()
   claim never panics except ["deep recursion"]
@@ -97,7 +97,7 @@ fn try_around(edit forest: Forest, center: Size, leeway: F64, edit rng: Rng) -> 
   gain > 0
 }
 
-fn loose_around(forest: Forest, center: Size) -> List<Size> {
+internal fn loose_around(forest: Forest, center: Size) -> List<Size> {
   proved require forest.is_sound() and forest.shape.has(center)
   claim never panics
   claim are_nodes(forest.shape, result)
@@ -181,7 +181,7 @@ fn force(
 }
 
 // Takes a subtree apart, if it's small, and adds its nodes to the list. Returns how many it added.
-fn take_out(edit forest: Forest, top: Size, edit nodes: List<Size>) -> Int {
+internal fn take_out(edit forest: Forest, top: Size, edit nodes: List<Size>) -> Int {
   proved require is_open(forest, nodes) and forest.shape.has(top)
   claim never panics
   claim terminates
@@ -198,7 +198,7 @@ fn take_out(edit forest: Forest, top: Size, edit nodes: List<Size>) -> Int {
 
 // Goes through the nodes, and the loose ones that they lead to, until no more will go in. Returns
 // how many did.
-fn put_back(edit forest: Forest, take nodes: List<Size>, aim: Aim) -> Int {
+internal fn put_back(edit forest: Forest, take nodes: List<Size>, aim: Aim) -> Int {
   proved require is_open(forest, nodes)
   claim never panics except ["deep recursion"]
   claim terminates
@@ -242,10 +242,10 @@ fn still_to_try(forest: Forest, nodes: [Size]) -> List<Size> {
 }
 
 // Whether a try is under way, with these nodes to put in.
-spec fn is_open(forest: Forest, nodes: [Size]) -> Bool {
+pub spec fn is_open(forest: Forest, nodes: [Size]) -> Bool {
   forest.is_sound() and forest.shape.is_settled() and are_nodes(forest.shape, nodes)
 }
 
-spec fn are_nodes(shape: Shape, nodes: [Size]) -> Bool {
+pub spec fn are_nodes(shape: Shape, nodes: [Size]) -> Bool {
   every node in nodes { shape.has(node) }
 }

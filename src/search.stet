@@ -18,12 +18,16 @@ import ./input { Accepted }
 import ./lookahead
 import ./places
 import ./rebuild
+import ./repack
 import ./room
 import ./rules
 import ./savings
 import ./shape as shapes { Shape, link_cost }
 import ./site { Neighbor, Site, has_every_link, has_link, stands_for }
 import ./trade
+
+// Rebuilding a repacked tree gets about this many tries, so that it's quick even for a large one.
+const tries_to_straighten = 20_000
 
 pub fn find_tree(accepted: Accepted) -> Tree {
   claim never panics except ["deep recursion"]
@@ -77,6 +81,14 @@ fn searched(take site: Site) -> Forest {
 
   // This takes the longest, and it's only with clashes that the other stages need it.
   if forest.site.clashing.any(others => not others.is_empty()) { rebuild.rebuild(edit forest) }
+
+  // A repacked tree wanders too much for moves and swaps to straighten it.
+  if repack.repack(edit forest) {
+    rebuild.rebuild(
+      edit forest,
+      min(rebuild.full_rounds, tries_to_straighten / forest.members.size),
+    )
+  }
 
   finish(edit forest)
   forest

@@ -11,8 +11,8 @@ import ./trade { has_attached }
 data Splice { up: Neighbor, child: Size }
 
 // Where a node goes: to the cheapest place of all, or the cheapest in the branch with the most
-// room.
-pub type Aim = cheapest | roomiest
+// room. That holds a random number, which settles a tie between branches.
+pub type Aim = cheapest | roomiest(u64)
 
 // Attaches a loose node if it can, and returns whether it did.
 internal fn insert(edit forest: Forest, node: Size, aim: Aim) -> Bool {
@@ -24,18 +24,26 @@ internal fn insert(edit forest: Forest, node: Size, aim: Aim) -> Bool {
   claim has_attached(old forest, forest, Int(result))
 
   links = open_links(forest, node)
-  if aim is :cheapest { return insert_by(edit forest, node, links) }
+  :roomiest(lot) = aim else return insert_by(edit forest, node, links)
 
-  var rooms = links.map(up => places.spare_load(forest, up.node)).sorted()
+  var rooms = links.map(up => room_at(forest, up.node, lot)).sorted()
   rooms.dedup()
   for room in reverse rooms {
     invariant has_attached(old forest, forest, 0) and identical(forest.shape, start)
 
-    as_roomy = links.filter(up => places.spare_load(forest, up.node) == room)
-    if insert_by(edit forest, node, as_roomy) { return true }
+    to_branch = links.filter(up => room_at(forest, up.node, lot) == room)
+    if insert_by(edit forest, node, to_branch) { return true }
   }
 
   false
+}
+
+// The spare load of a node's branch, and a number that no other branch has.
+fn room_at(forest: Forest, node: Size, lot: u64) -> (Int, u64) {
+  proved require forest.is_sound() and forest.shape.has(node) and forest.shape.is_attached(node)
+  claim never panics
+
+  (places.spare_load(forest, node), u64(forest.members[node].top) ^ lot)
 }
 
 // A node's links to the hub, and to the branches that can take its load.

@@ -44,8 +44,11 @@ test "a node with no place stays loose" {
 test "it can go to the branch with the most room instead, or the next if that has no place" {
   var problem = unit_problem(5, [(0, 1, 1), (1, 2, 1), (0, 3, 1), (2, 4, 1), (3, 4, 9), (0, 4, 9)])
   problem.nodes[0].max_links = 2
-  (aim, pairs, parent) =
-    each((Aim.cheapest, [(5, 0)], 2), (Aim.roomiest, [(5, 0)], 3), (Aim.roomiest, [(4, 0)], 2))
+  (aim, pairs, parent) = each(
+    (Aim.cheapest, [(5, 0)], 2),
+    (Aim.roomiest(0), [(5, 0)], 3),
+    (Aim.roomiest(0), [(4, 0)], 2),
+  )
   var forest = forest_of(problem, [-1, 0, 1, 0, -1], clashes_of(pairs))
   expect insert(edit forest, 4, aim) and parents(forest) == [-1, 0, 1, 0, parent]
 }
