@@ -2,7 +2,7 @@
 
 import branchtree { Problem }
 import random
-import ../bench/fields { Point, in_rows, in_uneven_rows, wind_farm, with_dead_ends }
+import ../bench/fields { Point, in_rows, in_uneven_rows, wind_farm, with_dead_ends, with_two_sizes }
 
 fn even_rows(rows: Size, feeders: Size) -> Problem {
   wind_farm(in_rows(rows, Point { x: 3500, y: -700 }), feeders, sockets: 2)
@@ -26,4 +26,15 @@ test "so are nearly all such farms whose rows are uneven" {
   (feeders, fewest) = each((10, 90), (12, 98))
   farms = List.filled_by(100, seed => with_dead_ends(uneven_rows(seed, 10, feeders)))
   expect farms.count(is_full) >= fewest
+}
+
+test "rows with two sizes of turbine are connected in full" {
+  rows = each(2, 3, 5)
+  expect branchtree.connect(with_two_sizes(even_rows(rows, feeders: rows))).unattached == []
+}
+
+test "so are nearly all such farms of five uneven rows" {
+  set_time_limit(240s)
+  farms = List.filled_by(100, seed => with_two_sizes(uneven_rows(seed, 5, feeders: 5)))
+  expect farms.count(is_full) >= 90
 }
