@@ -1,13 +1,13 @@
 // Farms that are drawn around a tree that just fits, so that each is known to have a full one.
 
-import branchtree { Link, Problem }
+import branchtree { Cable, Problem }
 import random { Rng }
 import ../bench/fields { Point, in_a_square, in_a_strip, in_an_l, link_between, wind_farm }
 
 type Ground = square | strip | corner
 
-// What leaves the planted tree no slack, besides the hub's sockets.
-type Squeeze = load | depth
+// What makes the planted tree hard to find. The hub never has a socket to spare.
+type Squeeze = dead_ends | dead_ends_and_depth | two_sizes | drawn_sizes
 
 fn points_on(ground: Ground, edit rng: Rng) -> List<Point> {
   match ground {
@@ -23,23 +23,34 @@ fn strings_over(points: [Point]) -> List<List<Size>> {
   turbines.chunks(8).map(band => band.sorted_by(node => points[node].x))
 }
 
-// Each string's links are offered however long they are, and its last turbine has one socket.
+// Each string's links are offered however long they are.
 fn planted_farm(ground: Ground, squeeze: Squeeze, seed: Int) -> Problem {
   var rng = random.new(seed)
   points = points_on(ground, edit rng)
   var farm = wind_farm(points, feeders: 5, sockets: 2)
+  loads: List<Int> = match squeeze {
+    :dead_ends | :dead_ends_and_depth => List.filled(8, 1)
+    :two_sizes => [8, 8, 8, 8, 10, 10, 10, 10]
+    :drawn_sizes => List.filled_by(8, _ => 5 + rng.below(11)).sorted()
+  }
+
   for string in strings_over(points) {
     for at in 1..string.size {
       link = link_between(points, string[at - 1], string[at])
       if link.length >= 3200 { farm.links.push(link) }
     }
 
-    farm.nodes[string[7]].max_links = 1
+    for at, node in string { farm.nodes[node].load = loads[at] }
+    if squeeze is :dead_ends | :dead_ends_and_depth { farm.nodes[string[7]].max_links = 1 }
   }
 
-  if squeeze is :depth {
-    farm.cables[2].capacity = 40
-    farm.max_depth = 8
+  match squeeze {
+    :dead_ends => {}
+    :dead_ends_and_depth => {
+      farm.cables[2].capacity = 40
+      farm.max_depth = 8
+    }
+    :two_sizes | :drawn_sizes => farm.cables = [Cable { capacity: loads.sum(), price: 400 }]
   }
 
   farm
