@@ -28,7 +28,7 @@ None.
 - The lower bound covers only the connected nodes. It ignores clashes, as it does every limit, and counts a link with a quote at that quote.
 - More nodes come before a lower cost, and it's their number that counts, not their load. The search needn't find the lightest nodes, so long as README.md gives that limit.
 - A farm that just fits, of any shape, should be connected in full. A full tree needn't always be found, so long as README.md says how often it is. That goes for a farm with crossings forbidden too, which should cost about as much as one without.
-- A farm that fits is nearly always connected in full even if some turbines have one socket. README.md says how often, at 40 and 80 turbines, with crossings allowed and forbidden.
+- A farm that fits is nearly always connected in full even if some turbines have one socket, and so is one of up to 40 turbines of two sizes. README.md says how often for each kind, at 40 and 80 turbines, with crossings allowed and forbidden.
 - Where the offered links are one line from the hub with spurs off it, and only sockets limit the tree, a spur never cuts off a rest of the line that could connect more nodes than the spur does, however many spurs there are. It needn't search every tree.
 - If an exchange would leave the cost as it is, either node may have the place. A cheaper choice that takes several exchanges at once may be missed, so long as README.md says so.
 - Of the adequate cables with the lowest price, a link gets the first in the list.

@@ -114,7 +114,7 @@ With no clashes, a farm whose feeders all have to be full is nearly always conne
 | The same, with strings limited by depth and not by load | 100 |
 | Scattered at random, with as much ground for each turbine | 100 |
 | Scattered, with three sockets | 100 |
-| Scattered, with loads of 1 and 2, and feeders that carry 12 | 99 |
+| Scattered, with loads of 1 and 2, and feeders that carry 12 | 100 |
 | Scattered, with links only between turbines less than 2,400 apart | 92 |
 
 A scattered farm may have no full tree at all, so some of the misses may not be the search's.

@@ -135,7 +135,10 @@ pub fn with_dead_ends(take farm: Problem) -> Problem {
 
 // Each row of eight has four turbines of 8 MW and then four of 10, which just fill a feeder.
 pub fn with_two_sizes(take farm: Problem) -> Problem {
-  for at, edit node in farm.nodes[1..] { node.load = if at % 8 < 4 { 8 } else { 10 } }
+  for at, edit node in farm.nodes[1..] {
+    node.load = if at % 8 < 4 { 8 } else { 10 }
+  }
+
   farm.cables = [Cable { capacity: 72, price: 400 }]
   farm
 }

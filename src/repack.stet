@@ -54,27 +54,33 @@ fn is_full(forest: Forest) -> Bool { forest.members.all(member => member.is_atta
 
 // Where any node could take any other's place, bumping does this job in far less time.
 fn has_awkward_nodes(site: Site) -> Bool {
+  var loads = Set<Int>()
   for node, sockets in site.sockets {
-    if node != site.hub and sockets < 2 { return true }
+    if node == site.hub { continue }
+    if sockets < 2 { return true }
+    loads.add(site.loads[node])
   }
 
-  false
+  loads.size > 1
 }
 
 // Of two trees with as many nodes, the lower is nearer to taking another. It leaves out fewer dead
-// ends, or else has its spare load together in fewer branches.
-fn rank_of(forest: Forest) -> (Int, F64) {
+// ends, or else has its spare load together in fewer branches, or else has its nodes spread more
+// evenly, which means that the light ones haven't gathered in branches of their own.
+fn rank_of(forest: Forest) -> (Int, F64, F64) {
   proved require forest.is_sound()
   claim never panics
   claim terminates
 
-  var dead_ends = 0, fullness = 0.0
+  var dead_ends = 0, fullness = 0.0, sizes = List.filled(forest.members.size, 0.0)
   for node, member in forest.members {
     if not member.is_attached and forest.site.sockets[node] < 2 { dead_ends += 1 }
     if member.depth == 1 { fullness += F64(member.load) * F64(member.load) }
+    proof forests.top_is_true(forest, node)
+    sizes[member.top] += 1.0
   }
 
-  (dead_ends, -fullness)
+  (dead_ends, -fullness, sizes.sum(size => size * size))
 }
 
 // Takes two or three branches apart, and lists their nodes and some loose ones. Returns how many it

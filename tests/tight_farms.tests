@@ -27,7 +27,7 @@ table Kind                | full: Int {
   uneven_rows_by_depth    | 100
   scattered               | 100
   scattered_three_sockets | 100
-  scattered_two_loads     | 99
+  scattered_two_loads     | 100
   scattered_short_links   | 92
 }
 
