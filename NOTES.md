@@ -18,6 +18,7 @@ None.
 13. A link with a quote costs exactly its quote if it's built, and any other costs its length times its cable's price.
 14. An empty list of quotes or clashes changes nothing.
 15. No recorded field connects fewer nodes than its record, costs more for as many, or takes more than about twice as long.
+16. If the links quoted at 0 are a tree over every node, within the limits and with no clash, every node is connected and the cost is 0.
 
 ## Other rules
 - The search weighs a link with a quote at that quote, and its length counts for nothing. A quote lifts no limit, and the link's cable, clashes and crossings are as for any other.

@@ -163,7 +163,9 @@ pub fn connect_avoiding(problem: Problem, clashes: [Clash]) -> Tree fails BadPro
   tree_avoiding(problem, no_quotes, clashes)
 }
 
-// Like connect_avoiding, but a link that has a quote costs exactly that if it's built.
+// Like connect_avoiding, but a link that has a quote costs exactly that if it's built. If the links
+// that are quoted at 0 are a tree over every node, within the limits and with no clash, every node
+// is connected at a cost of 0.
 //
 // A quote isn't a field of Link, since a program that takes a link apart by naming all of its
 // fields would no longer build.
@@ -184,6 +186,7 @@ pub fn connect_quoted(problem: Problem, quotes: Quotes, clashes: [Clash] = []) -
   }
 
   claim if succeeds { rules.bound_is_unbeaten(problem, quotes, result) }
+  claim if succeeds { rules.is_free_if_laid(problem, quotes, clashes, result) }
   claim if succeeds and rules.avoids(clashes, plain_tree(problem, quotes)) {
     result == plain_tree(problem, quotes)
   }

@@ -249,6 +249,23 @@ pub spec fn is_exchange(tree: Tree, rival: Tree, dropped: Int, added: Int) -> Bo
     }
 }
 
+// If the links that are quoted at 0 are a full tree that could be built, nothing is left out and
+// nothing is paid.
+pub spec fn is_free_if_laid(problem: Problem, quotes: Quotes, clashes: [Clash], tree: Tree) -> Bool {
+  every laid: Tree {
+    if is_laid(problem, quotes, clashes, laid) { tree.unattached.size == 0 and tree.cost == 0 }
+  }
+}
+
+// Whether this is a tree over every node, within the limits and with no clash, whose links are just
+// those that are quoted at 0.
+pub spec fn is_laid(problem: Problem, quotes: Quotes, clashes: [Clash], tree: Tree) -> Bool {
+  could_be_built(problem, quotes, tree)
+    and avoids(clashes, tree)
+    and (every node in 0..problem.nodes.size { is_connected(problem, tree, node) })
+    and every link in 0..problem.links.size { is_built(tree, link) == (quotes.get(link) == 0) }
+}
+
 pub spec fn bound_is_unbeaten(problem: Problem, quotes: Quotes, tree: Tree) -> Bool {
   every rival: Tree {
     if is_tree_over(problem, quotes, rival, connected_in(problem, tree)) {
