@@ -288,6 +288,13 @@ internal fn Forest.uplink_cost(self, node: Size) -> Int {
   up.charge.cost(@site.price(member.load))
 }
 
+internal fn Forest.is_full(self) -> Bool {
+  proved require @is_sound()
+  claim result == every node in 0..@shape.size() { @shape.is_attached(node) }
+
+  @members.all(member => member.is_attached)
+}
+
 // The highest quote among the links in use, or 0 if they have none.
 pub fn Forest.dearest_quote(self) -> Int {
   claim never panics

@@ -23,13 +23,13 @@ internal fn repack(edit forest: Forest) -> Bool {
   claim terminates
   claim growth.has_grown(start, forest)
 
-  if is_full(forest) or not has_awkward_nodes(forest.site) { return false }
+  if forest.is_full() or not has_awkward_nodes(forest.site) { return false }
   if not counting.could_be_full(forest.site) { return false }
 
   before = copy forest
   var rng = random.new(1), has_gained = false
   var effort_left = effort * min(forest.members.size, most_counted).pow(3)
-  while effort_left > 0 and not is_full(forest) {
+  while effort_left > 0 and not forest.is_full() {
     invariant growth.has_grown(start, forest)
     decreases effort_left
 
@@ -49,8 +49,6 @@ internal fn repack(edit forest: Forest) -> Bool {
   if not has_gained { forest = before }
   has_gained
 }
-
-fn is_full(forest: Forest) -> Bool { forest.members.all(member => member.is_attached) }
 
 // Where any node could take any other's place, bumping does this job in far less time.
 fn has_awkward_nodes(site: Site) -> Bool {

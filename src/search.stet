@@ -3,7 +3,7 @@
 // A function that has a `proved require` is `internal` throughout this folder. If it were `pub`,
 // every program that uses the package would have to prove the whole search again to be released.
 
-part proofs/tree_facts, proofs/rival_facts
+part proofs/tree_facts, proofs/rival_facts, proofs/laid_facts
 
 import ../branchtree { Problem, Quotes, Tree, Uplink }
 import ./bound
@@ -15,6 +15,7 @@ import ./forest as forests { Forest }
 import ./growth
 import ./improve
 import ./input { Accepted }
+import ./laid
 import ./lookahead
 import ./places
 import ./rebuild
@@ -35,15 +36,55 @@ pub fn find_tree(accepted: Accepted) -> Tree {
   claim rules.keeps_every_rule(accepted.problem, accepted.quotes, accepted.clashes, result)
     and rules.bound_is_unbeaten(accepted.problem, accepted.quotes, result)
   claim rules.no_exchange_is_cheaper(accepted.problem, accepted.quotes, accepted.clashes, result)
+  claim rules.is_free_if_laid(accepted.problem, accepted.quotes, accepted.clashes, result)
 
-  var forest = searched(Site(accepted.problem, accepted.clashes, accepted.quotes))
+  var forest = Forest(Site(accepted.problem, accepted.clashes, accepted.quotes))
+  if not is_already_laid(edit forest, accepted.quotes) { weigh_quotes(edit forest, accepted) }
+  tree_of(accepted.problem, accepted.quotes, forest)
+}
+
+// Connects every node by the links that are quoted at 0, or else leaves the forest as it was.
+fn is_already_laid(edit forest: Forest, quotes: Quotes) -> Bool {
+  proved require is_unlinked(forest) and identical(forest.site.quotes, quotes)
+  claim never panics
+  claim terminates
+  claim identical(forest.site, old forest.site)
+  claim if result {
+    is_finished(forest)
+      and forest.cost == 0
+      and every node in 0..forest.shape.size() { forest.shape.is_attached(node) }
+  } else {
+    is_unlinked(forest) and every tree: Tree { not is_laid_on(forest.shape, tree) }
+  }
+
+  checkpoint = forest.checkpoint()
+  laid.lay(edit forest, quotes)
+  if forest.is_full() {
+    proof free_shape_costs_nothing(forest.shape)
+    return true
+  }
+
+  prove every tree: Tree { not is_laid_on(forest.shape, tree) } by {
+    if is_laid_on(forest.shape, tree) { laid_tree_is_attached(forest.shape, tree) }
+  }
+
+  forest.undo_to(checkpoint)
+  false
+}
+
+// Searches with every link, and then without the dear quotes that the tree pays.
+fn weigh_quotes(edit forest: Forest, accepted: Accepted) {
+  proved require is_unlinked(forest) and identical(forest.site.problem, accepted.problem)
+  claim never panics except ["deep recursion"]
+  claim terminates
+  claim is_finished(forest) and identical(forest.site, old forest.site)
+
+  run_stages(edit forest)
 
   // There may be no way around the cheaper quotes, so the dearest are first avoided by themselves.
   half = forest.dearest_quote() / 2
   go_around(edit forest, accepted, half)
   if accepted.quotes.any((_, quote) => 0 < quote <= half) { go_around(edit forest, accepted, 0) }
-
-  tree_of(accepted.problem, accepted.quotes, forest)
 }
 
 // If the tree pays a quote above the ceiling, this starts again without any such link, and then
@@ -57,8 +98,10 @@ fn go_around(edit forest: Forest, accepted: Accepted, ceiling: Int) {
 
   if forest.dearest_quote() <= ceiling { return }
   fewer = detour.without_quotes_above(ceiling, accepted.problem, accepted.quotes)
+  var model = Forest(Site(fewer, accepted.clashes, accepted.quotes))
+  run_stages(edit model)
   var other = Forest(forest.site)
-  detour.imitate(edit other, searched(Site(fewer, accepted.clashes, accepted.quotes)))
+  detour.imitate(edit other, model)
   fill(edit other)
   finish(edit other)
   if (loose_count(other), other.cost) < (loose_count(forest), forest.cost) { forest = other }
@@ -66,12 +109,12 @@ fn go_around(edit forest: Forest, accepted: Accepted, ceiling: Int) {
 
 fn loose_count(forest: Forest) -> Int { forest.members.count(member => not member.is_attached) }
 
-fn searched(take site: Site) -> Forest {
+fn run_stages(edit forest: Forest) {
+  proved require is_unlinked(forest)
   claim never panics except ["deep recursion"]
   claim terminates
-  claim is_finished(result) and identical(result.site, site)
+  claim is_finished(forest) and identical(forest.site, old forest.site)
 
-  var forest = Forest(site)
   savings.build_star(edit forest)
 
   // A node with no link to the hub has the most to save, so it's placed before any merge.
@@ -91,7 +134,6 @@ fn searched(take site: Site) -> Forest {
   }
 
   finish(edit forest)
-  forest
 }
 
 // Attaches as many nodes as it can, whatever that costs.
@@ -128,6 +170,12 @@ fn finish(edit forest: Forest) {
   }
 }
 
+spec fn is_unlinked(forest: Forest) -> Bool {
+  forest.is_sound()
+    and forest.shape.is_within_limits()
+    and every node in 0..forest.shape.size() { forest.shape.is_root(node) }
+}
+
 // Whether the tree keeps every limit, has room for no other node, and has no exchange left.
 spec fn is_finished(forest: Forest) -> Bool {
   shape = forest.shape
@@ -147,6 +195,9 @@ fn tree_of(problem: Problem, quotes: Quotes, forest: Forest) -> Tree {
   claim rules.keeps_every_rule(problem, quotes, forest.site.clashes, result)
     and rules.bound_is_unbeaten(problem, quotes, result)
   claim rules.no_exchange_is_cheaper(problem, quotes, forest.site.clashes, result)
+  claim result.cost == forest.cost and every node in result.unattached {
+    shape.has(node) and not shape.is_attached(node)
+  }
 
   var uplinks = List<Uplink?>(), unattached = List<Size>()
   for node, member in forest.members {

@@ -1,0 +1,132 @@
+// Builds the links that are quoted at 0, as cables that are already laid are. The search takes any
+// link until the tree is full, and can't always find its way back to these.
+
+import ../branchtree { Quotes }
+import ./forest { Forest }
+import ./places
+import ./shape as shapes { Shape }
+import ./site { Neighbor }
+import ./trade { has_attached }
+
+// Attaches every node that those links can lead to, within the limits. It can all be undone.
+internal fn lay(edit forest: Forest, quotes: Quotes) {
+  proved require is_laying(forest, quotes)
+  claim never panics
+  claim terminates
+  claim is_laying(forest, quotes) and identical(forest.site, old forest.site)
+  claim forest.follows(old forest)
+    and every node in 0..forest.shape.size() { leads_no_further(forest.shape, node) }
+
+  while sweep(edit forest, quotes) {
+    invariant is_laying(forest, quotes) and identical(forest.site, old forest.site)
+    invariant forest.follows(old forest)
+    decreases forest.shape.loose_count()
+  }
+}
+
+// Goes on from each node, and from each that it attaches. Returns whether there were any.
+fn sweep(edit forest: Forest, quotes: Quotes) -> Bool {
+  spec start = old forest.shape
+  proved require is_laying(forest, quotes)
+  claim never panics
+  claim terminates
+  claim is_laying(forest, quotes) and identical(forest.site, old forest.site)
+  claim forest.follows(old forest)
+    and if result {
+      forest.shape.loose_count() < start.loose_count()
+    } else {
+      every node in 0..start.size() { leads_no_further(forest.shape, node) }
+    }
+
+  count = forest.members.size
+  var queue = List.filled_by(count, node => Size(node)), next = 0
+  while next < queue.size {
+    invariant is_laying(forest, quotes) and has_attached(old forest, forest, queue.size - count)
+    invariant 0 <= next <= queue.size and every node in queue { start.has(node) }
+    invariant queue.size >= count and every node in 0..count { queue[node] == node }
+    invariant if queue.size == count {
+      identical(forest.shape, start) and every node in 0..next { leads_no_further(start, node) }
+    }
+
+    decreases count + start.loose_count() - next
+
+    queue.append(go_on_from(edit forest, queue[next], quotes))
+    next += 1
+  }
+
+  queue.size > count
+}
+
+// Returns the nodes that it has hung from this one.
+fn go_on_from(edit forest: Forest, parent: Size, quotes: Quotes) -> List<Size> {
+  spec start = old forest.shape
+  proved require is_laying(forest, quotes) and start.has(parent)
+  claim never panics
+  claim terminates
+  claim is_laying(forest, quotes) and has_attached(old forest, forest, result.size)
+  claim every node in result { start.has(node) }
+  claim if result.size == 0 {
+    identical(forest.shape, start) and leads_no_further(start, parent)
+  }
+
+  var children = List<Size>()
+  if not forest.members[parent].is_attached { return children }
+  for at in 0..forest.site.neighbors[parent].size {
+    invariant is_laying(forest, quotes) and has_attached(old forest, forest, children.size)
+    invariant every node in children { start.has(node) }
+    invariant if children.size == 0 {
+      identical(forest.shape, start)
+        and every down in start.site.neighbors[parent][..at] { not leads_on(start, parent, down) }
+    }
+
+    down = forest.site.neighbors[parent][at]
+    up = Neighbor { ..down, node: parent }
+    if quotes.get(up.link) != 0 or not places.fits_alone(forest, down.node, up) { continue }
+    proof free_link_keeps_it_free(forest.shape, down.node, up)
+    trade.attach(edit forest, down.node, up)
+    children.push(down.node)
+  }
+
+  children
+}
+
+pub spec fn is_laying(forest: Forest, quotes: Quotes) -> Bool {
+  forest.is_sound()
+    and forest.shape.is_settled()
+    and is_free(forest.shape)
+    and identical(forest.site.quotes, quotes)
+}
+
+// Whether every link in use is quoted at 0.
+pub spec fn is_free(shape: Shape) -> Bool {
+  opaque
+
+  every node in 0..shape.size() {
+    shape.is_root(node) or shape.site.quotes.get(shape.at(node).link) == 0
+  }
+}
+
+pub spec fn leads_no_further(shape: Shape, parent: Int) -> Bool {
+  opaque
+
+  not shape.has(parent)
+    or every down in shape.site.neighbors[parent] { not leads_on(shape, parent, down) }
+}
+
+// Whether a link is quoted at 0, and could attach the node at its far end.
+pub spec fn leads_on(shape: Shape, parent: Int, down: Neighbor) -> Bool {
+  shape.has(parent)
+    and shape.site.quotes.get(down.link) == 0
+    and places.has_place_alone(shape, down.node, Neighbor { ..down, node: Size(parent) })
+}
+
+proof fn free_link_keeps_it_free(shape: Shape, node: Size, up: Neighbor) {
+  require shape.is_settled(), is_free(shape), shape.site.quotes.get(up.link) == 0
+  require places.is_link(shape, node, up), places.has_place_alone(shape, node, up)
+  claim shape.is_alone(node) and places.is_way_in(shape, node, node, up)
+  claim is_free(shape.hung(node, up.node, up.link, up.charge))
+
+  places.alone_has_a_way_in(shape, node, up)
+  unfold shape.turned(node)
+  unfold shape.hung(node, up.node, up.link, up.charge)
+}
