@@ -2,13 +2,21 @@
 // forbidden. Its arguments are the farm's name, and `plain` or `quoted`.
 
 import branchtree { Problem, Quotes }
-import ./fields { Point, crossings_in, in_rows, wind_farm }
+import random
+import ./fields {
+  Point, crossings_in, in_a_square, in_a_strip, in_an_l, in_rows, in_uneven_rows, wind_farm,
+}
 
-type Layout = rows
+type Layout = rows | uneven_rows | square | strip | corner
 
 fn points_of(layout: Layout) -> List<Point> {
+  var rng = random.new(0)
   match layout {
     :rows => in_rows(25, Point { x: 3500, y: -700 })
+    :uneven_rows => in_uneven_rows(edit rng, 25)
+    :square => in_a_square(edit rng, 200)
+    :strip => in_a_strip(edit rng, 200)
+    :corner => in_an_l(edit rng, 200)
   }
 }
 

@@ -7,14 +7,14 @@ work=$(mktemp -d)
 trap 'rm -rf "$work"' EXIT
 stet build bench/dense.stet -o "$work/dense"
 
-# Takes a farm, its pricing and the most that it may cost. A busy machine can double a time, so a
-# run that's too slow gets two more tries.
+# Takes a farm, its pricing and any limit on its cost. A busy machine can double a time, so a run
+# that's too slow gets two more tries.
 check() {
   for _ in 1 2 3; do
     timeout 10 "$work/dense" "$1" "$2" > "$work/result" || continue
     echo "$1, $2: $(cat "$work/result")"
     read -r unattached _ _ cost _ < "$work/result"
-    [ "$unattached" -eq 0 ] && [ "$cost" -le "$3" ]
+    [ "$unattached" -eq 0 ] && [ "$cost" -le "${3:-$cost}" ]
     return
   done
 
@@ -25,3 +25,8 @@ check() {
 # These are 2% above what a search of minutes once found.
 check rows plain 216221680
 check rows quoted 197250598
+
+for layout in uneven_rows square strip corner; do
+  check "$layout" plain
+  check "$layout" quoted
+done
