@@ -1,6 +1,7 @@
 // Tests a finished tree against the rules. It trusts nothing that the search worked out. The search
 // is proved to pass it, so it's there for a build whose search has changed and isn't proved yet.
 
+import bitset { BitSet }
 import ../branchtree { Clash, Problem, Quotes, Tree }
 import ./cables
 import ./input { Accepted }
@@ -175,10 +176,10 @@ pub fn has_no_clash(clashes: [Clash], tree: Tree) -> Bool {
   not clashes.any(clash => built.has(clash.first) and built.has(clash.second))
 }
 
-fn links_of(tree: Tree) -> Set<Size> {
+fn links_of(tree: Tree) -> BitSet {
   claim every link: Size { result.has(link) == rules.is_built(tree, link) }
 
-  var built = Set<Size>()
+  var built = BitSet()
   for slot in tree.uplinks {
     if slot is some(uplink) { built.add(uplink.link) }
   }
@@ -187,11 +188,11 @@ fn links_of(tree: Tree) -> Set<Size> {
 }
 
 // The links that clash with one in the tree.
-fn ruled_out_by(clashes: [Clash], tree: Tree) -> Set<Size> {
+fn ruled_out_by(clashes: [Clash], tree: Tree) -> BitSet {
   claim every link: Size { result.has(link) == rules.is_ruled_out(clashes, tree, link) }
 
   built = links_of(tree)
-  var ruled_out = Set<Size>()
+  var ruled_out = BitSet()
   for clash in clashes {
     if built.has(clash.first) { ruled_out.add(clash.second) }
     if built.has(clash.second) { ruled_out.add(clash.first) }

@@ -4,6 +4,7 @@
 
 part proofs/forest_facts
 
+import bitset { BitSet }
 import ../branchtree { Link }
 import ./rules
 import ./shape as shapes { Shape, link_cost }
@@ -32,6 +33,8 @@ pub type Forest {
   pub readonly members: List<Member>,
   // The cost of every link in use, including those inside loose pieces.
   pub readonly cost: Int = 0,
+  // The positions of those links.
+  built: BitSet = BitSet(),
   edits: List<Edit> = [],
   pub readonly shape: ProofOnly<Shape>,
   // The shape at each checkpoint, up to the present one.
@@ -258,13 +261,9 @@ internal fn Forest.clashing_node(self, link: Size) -> Size? {
   claim if result is some(node) { @shape.rules_out(node, link) }
 
   proof clear_means_none_is_built(self, link)
-  for other in @site.clashing[link] {
-    Link { a, b, .. } = @site.links[other]
-    if @members[a].up?.link == other { return a }
-    if @members[b].up?.link == other { return b }
-  }
-
-  none
+  other = try @site.clashing[link].first_among(@built)
+  Link { a, b, .. } = @site.links[other]
+  if @members[a].up?.link == other { a } else { b }
 }
 
 internal fn Forest.is_clear(self, link: Size) -> Bool {
@@ -273,7 +272,8 @@ internal fn Forest.is_clear(self, link: Size) -> Bool {
   claim terminates
   claim result == @shape.is_clear(link)
 
-  @clashing_node(link) is none
+  proof clear_means_none_is_built(self, link)
+  not @site.clashing[link].has_any(@built)
 }
 
 // What a node's link to its parent costs, or 0 if it has none.
@@ -379,6 +379,8 @@ fn Forest.link(edit self, node: Size, up: Neighbor) {
 
   @shape = proof_only(@shape.link(node, up.node, up.link, up.charge))
   load = @members[node].load
+  @built.add(up.link)
+  proof built_after_link(before.shape, before.built, @built, node, up)
   @members[node].up = up
   @members[node].position = @members[up.node].children.size
   @members[up.node].children.push(node)
@@ -411,6 +413,8 @@ fn Forest.unlink(edit self, node: Size) -> Neighbor {
   @shape = proof_only(@shape.cut(node))
   load = @members[node].load
   up = @members[node].up.take() else panic("only a node that has a parent is cut")
+  @built.remove(up.link)
+  proof built_after_cut(before.shape, before.built, @built, node)
   position = @members[node].position
   _ = @members[up.node].children.swap_remove(position)
   if @members[up.node].children.get(position) is some(moved) { @members[moved].position = position }
@@ -427,6 +431,7 @@ fn Forest.unlink(edit self, node: Size) -> Neighbor {
 fn Forest.add_load(edit self, node: Size, extra: Int) {
   proved require identical(@shape.site, @site) and @shape.has(node) and @shape.is_within_capacity()
   proved require has_uplinks(@shape, @members) and has_children(@shape, @members)
+  proved require has_built(@shape, @built)
   proved require lacks_load(@shape, @members, node, extra) and @cost == cost_of(@site, @members)
   claim never panics
   claim terminates

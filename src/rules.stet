@@ -251,7 +251,12 @@ pub spec fn is_exchange(tree: Tree, rival: Tree, dropped: Int, added: Int) -> Bo
 
 // If the links that are quoted at 0 are a full tree that could be built, nothing is left out and
 // nothing is paid.
-pub spec fn is_free_if_laid(problem: Problem, quotes: Quotes, clashes: [Clash], tree: Tree) -> Bool {
+pub spec fn is_free_if_laid(
+  problem: Problem,
+  quotes: Quotes,
+  clashes: [Clash],
+  tree: Tree,
+) -> Bool {
   every laid: Tree {
     if is_laid(problem, quotes, clashes, laid) { tree.unattached.size == 0 and tree.cost == 0 }
   }

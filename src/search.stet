@@ -123,7 +123,7 @@ fn run_stages(edit forest: Forest) {
   fill(edit forest)
 
   // This takes the longest, and it's only with clashes that the other stages need it.
-  if forest.site.clashing.any(others => not others.is_empty()) { rebuild.rebuild(edit forest) }
+  if forest.site.clash_count > 0 { rebuild.rebuild(edit forest) }
 
   // A repacked tree wanders too much for moves and swaps to straighten it.
   if repack.repack(edit forest) {
@@ -195,9 +195,8 @@ fn tree_of(problem: Problem, quotes: Quotes, forest: Forest) -> Tree {
   claim rules.keeps_every_rule(problem, quotes, forest.site.clashes, result)
     and rules.bound_is_unbeaten(problem, quotes, result)
   claim rules.no_exchange_is_cheaper(problem, quotes, forest.site.clashes, result)
-  claim result.cost == forest.cost and every node in result.unattached {
-    shape.has(node) and not shape.is_attached(node)
-  }
+  claim result.cost == forest.cost
+    and every node in result.unattached { shape.has(node) and not shape.is_attached(node) }
 
   var uplinks = List<Uplink?>(), unattached = List<Size>()
   for node, member in forest.members {

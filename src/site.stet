@@ -4,6 +4,7 @@ part proofs/site_facts
 
 import ../branchtree { Amount, Cable, Clash, Link, Problem, Quotes }
 import ./cables
+import ./rivals { Rivals }
 import ./rules
 
 // What a link's cost is worked out from: its quote if it has one, and otherwise its length. The
@@ -38,7 +39,8 @@ pub type Site {
   has_quotes: List<Bool>,
   pub readonly links: List<Link>,
   // For each link, those that it can't be built with.
-  pub readonly clashing: List<List<Size>>,
+  pub readonly clashing: List<Rivals>,
+  pub readonly clash_count: Size,
   // The most that a branch can carry, given both its limit and the largest cable.
   pub readonly capacity: Int,
   pub readonly deepest: Int,
@@ -82,6 +84,7 @@ internal fn Site.new(problem: Problem, clashes: [Clash] = [], quotes: Quotes = Q
     has_quotes,
     links: problem.links,
     clashing: clashing_with_each(problem, clashes),
+    clash_count: clashes.size,
     capacity: min(largest, problem.max_branch_load else unlimited),
     deepest: problem.max_depth else unlimited,
     useful_cables: useful_among(problem.cables),
@@ -156,14 +159,18 @@ fn neighbors_of_each(problem: Problem, quotes: Quotes, base_price: Int) -> List<
   neighbors
 }
 
-fn clashing_with_each(problem: Problem, clashes: [Clash]) -> List<List<Size>> {
+fn clashing_with_each(problem: Problem, clashes: [Clash]) -> List<Rivals> {
   proved require rules.are_acceptable(problem, clashes)
   claim result.size == problem.links.size and has_every_clash(clashes, result)
 
-  var clashing = List.filled(problem.links.size, List<Size>())
-  for clash in clashes {
-    clashing[clash.first].push(clash.second)
-    clashing[clash.second].push(clash.first)
+  // A list that's any longer takes more room than a bit for every link.
+  most_listed = problem.links.size / 64
+  var clashing = List.filled(problem.links.size, Rivals.few([]))
+  for done, clash in clashes {
+    invariant clashing.size == problem.links.size and has_every_clash(clashes[..done], clashing)
+
+    clashing[clash.first].add(clash.second, most_listed)
+    clashing[clash.second].add(clash.first, most_listed)
   }
 
   clashing

@@ -38,6 +38,7 @@ pub spec fn Forest.is_wired(self) -> Bool {
     and has_uplinks(@shape, @members)
     and has_children(@shape, @members)
     and has_loads(@shape, @members)
+    and has_built(@shape, @built)
     and @cost == @shape.cost()
     and @shape.is_within_capacity()
 }
@@ -75,6 +76,38 @@ pub spec fn has_loads(shape: Shape, members: [Member]) -> Bool {
   every node, member in members {
     member.load == if node == shape.site.hub { 0 } else { shape.load(node) }
   }
+}
+
+pub spec fn has_built(shape: Shape, built: BitSet) -> Bool {
+  opaque
+
+  (every node in 0..shape.size() { shape.is_root(node) or built.has(shape.at(node).link) })
+    and every link: Int {
+      if built.has(link) { is_in_use(shape, link) }
+    }
+}
+
+// Whether either end of a link hangs by it.
+spec fn is_in_use(shape: Shape, link: Int) -> Bool {
+  if not 0 <= link < shape.site.problem.links.size { return false }
+  Link { a, b, .. } = shape.site.problem.links[link]
+  (not shape.is_root(a) and shape.at(a).link == link)
+    or (not shape.is_root(b) and shape.at(b).link == link)
+}
+
+proof fn built_after_link(shape: Shape, before: BitSet, after: BitSet, node: Int, up: Neighbor) {
+  require has_built(shape, before), shape.can_link(node, up.node, up.link, up.charge)
+  require every link: Int { after.has(link) == (link == up.link or before.has(link)) }
+  claim has_built(shape.link(node, up.node, up.link, up.charge), after)
+}
+
+proof fn built_after_cut(shape: Shape, before: BitSet, after: BitSet, node: Int) {
+  require has_built(shape, before), not shape.is_root(node)
+  require every link: Int {
+    after.has(link) == (link != shape.at(node).link and before.has(link))
+  }
+
+  claim has_built(shape.cut(node), after)
 }
 
 // Whether the loads are right, except that those from this node upward have yet to gain `extra`.
@@ -216,27 +249,22 @@ pub proof fn loose_top_is_root(forest: Forest, node: Int) {
   shapes.shares_its_root(forest.shape, node, forest.members[node].top)
 }
 
-// Whether either end of a link hangs by it.
-spec fn Forest.is_built(self, link: Int) -> Bool {
-  if not 0 <= link < @site.links.size { return false }
-  Link { a, b, .. } = @site.links[link]
-  (not @shape.is_root(a) and @shape.at(a).link == link)
-    or (not @shape.is_root(b) and @shape.at(b).link == link)
-}
-
 proof fn clear_means_none_is_built(forest: Forest, link: Int) {
   spec site = forest.site
 
   require forest.is_sound(), 0 <= link < site.problem.links.size
 
-  claim link < site.clashing.size
-  claim every other in site.clashing[link] {
-    other < site.links.size and rules.is_clash(site.clashes, link, other)
+  claim link < site.clashing.size and identical(site.links[..], site.problem.links[..])
+  claim every other: Int {
+    if site.clashing[link].has(other) and forest.built.has(other) {
+      is_in_use(forest.shape, other) and rules.is_clash(site.clashes, link, other)
+    }
   }
 
   claim every ends in site.links { forest.shape.has(ends.a) and forest.shape.has(ends.b) }
-  claim forest.shape.is_clear(link)
-    == every other in site.clashing[link] { not forest.is_built(other) }
+  claim forest.shape.is_clear(link) == every other: Int {
+    not (site.clashing[link].has(other) and forest.built.has(other))
+  }
 
   unfold knows_the_clashes(site.problem, site.clashes, site.links, site.clashing)
 }

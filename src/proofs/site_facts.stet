@@ -72,7 +72,7 @@ pub spec fn knows_the_clashes(
   problem: Problem,
   clashes: [Clash],
   links: [Link],
-  clashing: [List<Size>],
+  clashing: [Rivals],
 ) -> Bool {
   opaque
 
@@ -82,16 +82,11 @@ pub spec fn knows_the_clashes(
     and has_every_clash(clashes, clashing)
 }
 
-spec fn has_every_clash(clashes: [Clash], clashing: [List<Size>]) -> Bool {
+spec fn has_every_clash(clashes: [Clash], clashing: [Rivals]) -> Bool {
   opaque
 
   every link, row in clashing {
-    (every other in row {
-      other < clashing.size and rules.is_clash(clashes, link, other)
-    })
-      and every other in 0..clashing.size {
-        if rules.is_clash(clashes, link, other) { row.has(other) }
-      }
+    every other: Int { row.has(other) == rules.is_clash(clashes, link, other) }
   }
 }
 
