@@ -20,11 +20,19 @@ pub fn crossing_pairs(positions: [Position], links: [Link]) -> List<Clash> fails
   validate(positions, links)
   var pairs = List<Clash>()
   for first, p in links {
+    sides = sides_of(positions, positions[p.a], positions[p.b])
     for second in first + 1..links.size {
       invariant lists_those_before(positions, links, pairs, first, second)
 
       q = links[second]
       if p.a == p.b or q.a == q.b { continue }
+
+      // This is enough to rule out most pairs.
+      if sides[q.a] == sides[q.b] and sides[q.a] != 0 {
+        proof one_side_is_no_crossing(positions[p.a], positions[p.b], positions[q.a], positions[q.b])
+        continue
+      }
+
       if cross(positions[p.a], positions[p.b], positions[q.a], positions[q.b]) {
         pairs.push(Clash { first, second })
       }
@@ -49,6 +57,17 @@ fn validate(positions: [Position], links: [Link]) fails BadLayout {
 
 fn is_in_range(position: Position) -> Bool {
   -farthest <= position.x <= farthest and -farthest <= position.y <= farthest
+}
+
+// Which side of the line through a and b each position is on. It's 0 for one that's on the line.
+fn sides_of(positions: [Position], a: Position, b: Position) -> List<Int> {
+  proved require every c in positions { are_in_range(a, b, c, c) }
+  claim never panics
+  claim result.size == positions.size and every at, side in result {
+    side == area_of(a, positions[at], a, b).sign()
+  }
+
+  positions.map(c => area(a, c, a, b).sign())
 }
 
 // Whether the lines from a to b and from c to d share a point that isn't an end of both.

@@ -156,3 +156,15 @@ proof fn crossing_on_one_line(a: Position, b: Position, c: Position, d: Position
     a_meeting_is_enough(a, b, c, d, meeting)
   }
 }
+
+proof fn one_side_is_no_crossing(a: Position, b: Position, c: Position, d: Position) {
+  require area_of(a, c, a, b).sign() == area_of(a, d, a, b).sign(), area_of(a, c, a, b) != 0
+  claim not rules.cross(a, b, c, d)
+
+  prove area_of(a, b, c, d) == area_of(a, c, a, b) - area_of(a, d, a, b)
+  if area_of(a, b, c, d) != 0 {
+    crossing_at_an_angle(a, b, c, d)
+  } else {
+    crossing_on_one_line(a, b, c, d)
+  }
+}
