@@ -7,6 +7,11 @@ import ./shuffle { Shuffle }
 import ./site { Neighbor }
 import ./trade { has_attached }
 
+// A node only looks past this many of its nearest neighbors until it has enough links to choose
+// from. The others are seldom cheaper, and are the likeliest to clash.
+const breadth = 48
+const enough_links = 8
+
 // A link for the new node, and the child of its parent that would hang from it.
 data Splice { up: Neighbor, child: Size }
 
@@ -46,17 +51,26 @@ fn room_at(forest: Forest, node: Size, lot: u64) -> (Int, u64) {
   (places.spare_load(forest, node), u64(forest.members[node].top) ^ lot)
 }
 
-// A node's links to the hub, and to the branches that can take its load.
+// A node's links to the hub, and to the nearby branches that can take its load.
 fn open_links(forest: Forest, node: Size) -> List<Neighbor> {
   proved require forest.is_sound() and forest.shape.has(node)
   claim never panics
   claim terminates
   claim are_open(forest.shape, node, result)
 
-  load = forest.site.loads[node]
-  forest.site.neighbors[node].filter(up => {
-    forest.members[up.node].is_attached and load <= places.spare_load(forest, up.node)
-  })
+  site = forest.site
+  var links = List<Neighbor>()
+  for rank, up in site.neighbors[node] {
+    invariant are_open(forest.shape, node, links)
+
+    if rank >= breadth and links.size >= enough_links and up.node != site.hub { continue }
+    if forest.members[up.node].is_attached
+        and site.loads[node] <= places.spare_load(forest, up.node) {
+      links.push(up)
+    }
+  }
+
+  links
 }
 
 // Each link may lead to the node's parent, or to the child that it goes in front of.
@@ -101,12 +115,16 @@ fn cheapest_splice(forest: Forest, node: Size, links: [Neighbor], budget: Int) -
     child = forest.members[down.node]
     replaced = child.up else continue
     proof room_for_a_splice(shape, down.node, load)
+
+    // Each part of the cost is dearer to work out than the last, and can only add to it.
+    var cost = F64(down.charge.length - replaced.charge.length) * F64(site.price(child.load))
+      + F64(down.charge.quote - replaced.charge.quote)
+    if cost >= lowest or not forest.is_clear(down.link) { continue }
     up = site.neighbors[node].first_where(up => up.node == replaced.node) else continue
-    cost = F64(up.charge.length) * F64(site.price(child.load + load))
-      + F64(down.charge.length - replaced.charge.length) * F64(site.price(child.load))
-      + F64(i128(up.charge.quote) + down.charge.quote - replaced.charge.quote)
-      + F64(places.upstream_cost(forest, up.node, load, edit known))
-    if cost < lowest and forest.is_clear(down.link) and forest.is_clear(up.link) {
+    cost += F64(up.charge.length) * F64(site.price(child.load + load)) + F64(up.charge.quote)
+    if cost >= lowest or not forest.is_clear(up.link) { continue }
+    cost += F64(places.upstream_cost(forest, up.node, load, edit known))
+    if cost < lowest {
       best = Splice { up, child: down.node }
       lowest = cost
     }

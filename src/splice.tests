@@ -52,3 +52,19 @@ test "it can go to the branch with the most room instead, or the next if that ha
   var forest = forest_of(problem, [-1, 0, 1, 0, -1], clashes_of(pairs))
   expect insert(edit forest, 4, aim) and parents(forest) == [-1, 0, 1, 0, parent]
 }
+
+// The nodes before the last two each have a link to the hub, and a shorter one to the last node.
+test "a node with many links looks past the nearest only for the hub, or if those are full" {
+  (last, far) = (breadth + 2, breadth + 1)
+  var links = List.filled_by(far, at => (0, at + 1, 1))
+  links += List.filled_by(far, at => (last, at + 1, at + 1)) + [(last, 0, 1000)]
+  var problem = Problem { ..unit_problem(last + 1, links), max_branch_load: 2 }
+  is_full = each(false, true)
+  if is_full {
+    for edit node in problem.nodes[1..far] { node.load = 2 }
+  }
+
+  forest = forest_of(problem, [-1] + List.filled(far, 0) + [-1])
+  ends = open_links(forest, last).map(up => up.node)
+  expect ends.has(0) and ends.has(far) == is_full
+}
