@@ -39,5 +39,5 @@ None.
 - A clash may name its links in either order, and may be listed more than once. It's refused if it names a link that doesn't exist, or the same link twice, and the reason gives its position.
 - An end of a link is a point, whichever node stands there. So links that only meet where two nodes share a position don't cross, and a link between two such nodes is a single point.
 - A coordinate beyond 1,000,000,000 either way is refused even if its node has no link, and a link from a node to itself is refused if that node has no position.
-- A farm of 200 turbines takes a few seconds at most, including finding its crossings.
+- A farm of 200 turbines takes a few seconds at most, including finding its crossings. With a link between every two it takes under 10 seconds, with or without quotes, and no more than 4.4 GB. Much longer strings may be slower, so long as README.md gives their times.
 - Programs that use the package build unchanged, even if they name every field of a problem or a link, or match on every reason for a refusal.

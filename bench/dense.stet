@@ -1,5 +1,5 @@
 // Cables a farm of 200 turbines that offers a link between every two nodes, with crossings
-// forbidden. Its arguments are the farm's name, and `plain` or `quoted`.
+// forbidden. Its arguments are a Layout and a Pricing.
 
 import branchtree { Problem, Quotes }
 import random
@@ -8,6 +8,7 @@ import ./fields {
 }
 
 type Layout = rows | uneven_rows | square | strip | corner
+type Pricing = plain | quoted | pipeline
 
 fn points_of(layout: Layout) -> List<Point> {
   var rng = random.new(0)
@@ -20,21 +21,30 @@ fn points_of(layout: Layout) -> List<Point> {
   }
 }
 
-// Every third link is quoted at a price between those of the cables.
-fn quotes_for(farm: Problem) -> Quotes {
+// `quoted` has every third link at a price between those of the cables. A pipeline runs down the
+// middle of the rows, and costs more to go over than a whole tree that doesn't.
+fn quotes_for(pricing: Pricing, points: [Point], farm: Problem) -> Quotes {
   var quotes = Quotes()
-  for link in 0..farm.links.size by 3 { quotes[link] = 300 * farm.links[link].length }
+  for at, link in farm.links {
+    is_over = link.a != 0 and (points[link.a].x < 3500) != (points[link.b].x < 3500)
+    match pricing {
+      :quoted if at % 3 == 0 => quotes[at] = 300 * link.length
+      :pipeline if is_over => quotes[at] = 1_000_000_000
+      else => {}
+    }
+  }
+
   quotes
 }
 
 fn main() -> u8 {
-  [name, pricing] = Env.args() else return usage()
-  layout = Layout.from_name(name.utf8_lossy()) else return usage()
-  if pricing != "plain" and pricing != "quoted" { return usage() }
+  [first, second] = Env.args() else return usage()
+  layout = Layout.from_name(first.utf8_lossy()) else return usage()
+  pricing = Pricing.from_name(second.utf8_lossy()) else return usage()
 
   points = points_of(layout)
   farm = wind_farm(points, feeders: 27, sockets: 2, reach: 1_000_000)
-  quotes = if pricing == "quoted" { quotes_for(farm) } else { Quotes() }
+  quotes = quotes_for(pricing, points, farm)
   start = Clock.monotonic()
   tree = branchtree.connect_quoted(farm, quotes, crossings_in(points, farm))
   elapsed = Clock.monotonic() - start
@@ -43,6 +53,6 @@ fn main() -> u8 {
 }
 
 fn usage() -> u8 {
-  Log.line("give one of {Layout.all}, and then plain or quoted")
+  Log.line("give one of {Layout.all}, and then one of {Pricing.all}")
   2
 }

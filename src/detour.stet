@@ -2,12 +2,20 @@
 // needs, and going around one afterward may call for a change to every branch. So it's also run
 // without those links, and that tree is a second start.
 
-import ../branchtree { Problem, Quotes }
+import ../branchtree { Problem, Quotes, Tree }
 import ./forest { Forest }
 import ./growth
 import ./places
 import ./rules
 import ./trade
+
+// The highest quote among a tree's links, or 0 if they have none.
+pub fn dearest_paid(tree: Tree, quotes: Quotes) -> Int {
+  claim never panics
+  claim terminates
+
+  tree.uplinks.filter_map(slot => quotes.get(try slot?.link)).max() else 0
+}
 
 // Each link that's quoted above the ceiling is turned into one from a node to itself. That's never
 // used, and keeps the others in their positions.

@@ -29,7 +29,12 @@ pub fn crossing_pairs(positions: [Position], links: [Link]) -> List<Clash> fails
 
       // This is enough to rule out most pairs.
       if sides[q.a] == sides[q.b] and sides[q.a] != 0 {
-        proof one_side_is_no_crossing(positions[p.a], positions[p.b], positions[q.a], positions[q.b])
+        proof one_side_is_no_crossing(
+          positions[p.a],
+          positions[p.b],
+          positions[q.a],
+          positions[q.b],
+        )
         continue
       }
 
@@ -63,9 +68,8 @@ fn is_in_range(position: Position) -> Bool {
 fn sides_of(positions: [Position], a: Position, b: Position) -> List<Int> {
   proved require every c in positions { are_in_range(a, b, c, c) }
   claim never panics
-  claim result.size == positions.size and every at, side in result {
-    side == area_of(a, positions[at], a, b).sign()
-  }
+  claim result.size == positions.size
+    and every at, side in result { side == area_of(a, positions[at], a, b).sign() }
 
   positions.map(c => area(a, c, a, b).sign())
 }

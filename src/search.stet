@@ -30,7 +30,11 @@ import ./trade
 // Rebuilding a repacked tree gets about this many tries, so that it's quick even for a large one.
 const tries_to_straighten = 20_000
 
-pub fn find_tree(accepted: Accepted) -> Tree {
+// With more clashes than this, each search takes seconds.
+const many_clashes = 10_000_000
+
+// `unavoided` is the dearest quote that the tree paid when there were no clashes.
+pub fn find_tree(accepted: Accepted, unavoided: Int = 0) -> Tree {
   claim never panics except ["deep recursion"]
   claim terminates
   claim rules.keeps_every_rule(accepted.problem, accepted.quotes, accepted.clashes, result)
@@ -39,7 +43,10 @@ pub fn find_tree(accepted: Accepted) -> Tree {
   claim rules.is_free_if_laid(accepted.problem, accepted.quotes, accepted.clashes, result)
 
   var forest = Forest(Site(accepted.problem, accepted.clashes, accepted.quotes))
-  if not is_already_laid(edit forest, accepted.quotes) { weigh_quotes(edit forest, accepted) }
+  if not is_already_laid(edit forest, accepted.quotes) {
+    weigh_quotes(edit forest, accepted, unavoided)
+  }
+
   tree_of(accepted.problem, accepted.quotes, forest)
 }
 
@@ -73,7 +80,7 @@ fn is_already_laid(edit forest: Forest, quotes: Quotes) -> Bool {
 }
 
 // Searches with every link, and then without the dear quotes that the tree pays.
-fn weigh_quotes(edit forest: Forest, accepted: Accepted) {
+fn weigh_quotes(edit forest: Forest, accepted: Accepted, unavoided: Int) {
   proved require is_unlinked(forest) and identical(forest.site.problem, accepted.problem)
   claim never panics except ["deep recursion"]
   claim terminates
@@ -81,10 +88,15 @@ fn weigh_quotes(edit forest: Forest, accepted: Accepted) {
 
   run_stages(edit forest)
 
+  // A way around that didn't pay without the clashes isn't worth a slow search with them.
+  lowest = if accepted.clashes.size > many_clashes { unavoided } else { 0 }
+
   // There may be no way around the cheaper quotes, so the dearest are first avoided by themselves.
   half = forest.dearest_quote() / 2
-  go_around(edit forest, accepted, half)
-  if accepted.quotes.any((_, quote) => 0 < quote <= half) { go_around(edit forest, accepted, 0) }
+  if half >= lowest { go_around(edit forest, accepted, half) }
+  if lowest == 0 and accepted.quotes.any((_, quote) => 0 < quote <= half) {
+    go_around(edit forest, accepted, 0)
+  }
 }
 
 // If the tree pays a quote above the ceiling, this starts again without any such link, and then

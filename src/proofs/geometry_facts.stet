@@ -162,6 +162,7 @@ proof fn one_side_is_no_crossing(a: Position, b: Position, c: Position, d: Posit
   claim not rules.cross(a, b, c, d)
 
   prove area_of(a, b, c, d) == area_of(a, c, a, b) - area_of(a, d, a, b)
+
   if area_of(a, b, c, d) != 0 {
     crossing_at_an_angle(a, b, c, d)
   } else {
