@@ -1,0 +1,45 @@
+// Offering one more cable, which is larger and dearer than the rest.
+
+import branchtree { Cable, Problem, Tree }
+import random
+import ../bench/fields { Point, in_a_square, in_rows, wind_farm }
+
+// Each turbine has three sockets, and even the hub only has short links.
+fn farm_at(points: [Point], feeders: Size) -> Problem {
+  var farm = wind_farm(points, feeders, sockets: 3)
+  farm.links.retain(link => link.length < 3200)
+  farm
+}
+
+fn connect_with(cable: Cable, problem: Problem) -> Tree {
+  branchtree.connect(Problem { ..problem, cables: problem.cables + [cable] })
+}
+
+test "a huge cable that no link needs adds little to the cost of ten rows" {
+  farm = farm_at(in_rows(10, Point { x: 3500, y: -700 }), feeders: 10)
+  tree = connect_with(Cable { capacity: 80, price: 4000 }, farm)
+  expect tree.unattached == []
+  expect 100 * tree.cost <= 102 * branchtree.connect(farm).cost
+}
+
+test "a larger cable seldom adds much to a scattered farm's cost, and never loses a turbine" {
+  set_time_limit(240s)
+  var dearer = 0, fuller = 0
+  for seed in 0..100 {
+    var rng = random.new(seed)
+    farm = farm_at(in_a_square(edit rng, 80), feeders: 12)
+    (before, after) =
+      (branchtree.connect(farm), connect_with(Cable { capacity: 16, price: 1200 }, farm))
+    expect (seed, after.unattached.size) <= (seed, before.unattached.size)
+    if after.unattached.size < before.unattached.size {
+      fuller += 1
+    } else if 100 * after.cost > 105 * before.cost {
+      dearer += 1
+    }
+  }
+
+  expect dearer <= 5
+
+  // The hubs of these have too few links for the smaller cables.
+  expect fuller == 19
+}
