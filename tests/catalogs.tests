@@ -3,6 +3,7 @@
 import branchtree { Cable, Problem, Tree }
 import random
 import ../bench/fields { Point, in_a_square, in_rows, wind_farm }
+import ../src/samples { small_problem }
 
 // Each turbine has three sockets, and even the hub only has short links.
 fn farm_at(points: [Point], feeders: Size) -> Problem {
@@ -42,4 +43,23 @@ test "a larger cable seldom adds much to a scattered farm's cost, and never lose
 
   // The hubs of these have too few links for the smaller cables.
   expect fuller == 19
+}
+
+// The hub has too few sockets to give each node its own branch, so some have to share a cable.
+test "larger and dearer cables never give fewer nodes, or as many at a higher cost" (seed: u64) {
+  for offset in 0..10 {
+    var problem = small_problem(seed +% u64(offset), 25), rng = random.stream(seed, offset)
+    problem.nodes[problem.hub].max_links = problem.nodes.size / 3
+    if problem.nodes.size < 3 { continue }
+
+    var before = branchtree.connect(problem)
+    for _ in 0..2 {
+      capacity = problem.cables.sum(cable => cable.capacity) + 1 + rng.below(20)
+      price = problem.cables.sum(cable => cable.price) + 1 + rng.below(20)
+      problem.cables.push(Cable { capacity, price })
+      after = branchtree.connect(problem)
+      expect (after.unattached.size, after.cost) <= (before.unattached.size, before.cost)
+      before = after
+    }
+  }
 }
