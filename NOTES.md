@@ -21,7 +21,7 @@ None.
 16. If the links quoted at 0 are a tree over every node, within the limits and with no clash, every node is connected and the cost is 0.
 
 ## Other rules
-- The search weighs a link with a quote at that quote, and its length counts for nothing. A quote lifts no limit, and the link's cable, clashes and crossings are as for any other.
+- The search weighs a link with a quote at that quote, and its length counts for nothing. A quote lifts no limit, even at 0, and apart from rule 16 a link quoted at 0 needn't be kept. The link's cable, clashes and crossings are as for any other.
 - With no clashes, a tree that pays a quote is no worse than the one that I'd get by leaving out the links quoted above 0. Where some quotes have to be paid, a way around the others may be missed, so long as README.md says so.
 - A quote is refused if it names a link that doesn't exist, and the reason gives that link's position.
 - Clashes stay apart from the problem, and quotes from the links.
@@ -32,6 +32,7 @@ None.
 - A farm that fits is nearly always connected in full even if some turbines have one socket, and so is one of up to 40 turbines of two sizes. README.md says how often for each kind, at 40 and 80 turbines, with crossings allowed and forbidden.
 - Where the offered links are one line from the hub with spurs off it, and only sockets limit the tree, a spur never cuts off a rest of the line that could connect more nodes than the spur does, however many spurs there are. It needn't search every tree.
 - If an exchange would leave the cost as it is, either node may have the place. A cheaper choice that takes several exchanges at once may be missed, so long as README.md says so.
+- Offering one more large, dear cable seldom raises the cost by more than a few percent, and the cable is still used where it connects more nodes. The cost may sometimes rise, so long as README.md gives what was measured.
 - Of the adequate cables with the lowest price, a link gets the first in the list.
 - A link from a node to itself is accepted, and never used. Two nodes may have several links between them.
 - If the hub has too few sockets for everyone, it starts from the branches with the most nodes, and of those the shortest, or the cheapest if any branch has a quote to pay. After that, nodes are only given up for a larger number of others, or one for one to lower the cost. More than 64 at a time are only given up for the sake of a socket, or of a link that they clash with.

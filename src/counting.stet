@@ -1,5 +1,6 @@
 // What can be told of a site without searching it, so that no search is run that can't help.
 
+import ../branchtree { Amount }
 import ./site { Site }
 
 // If this is false, no tree connects every node. If it's true, there may still be none.
@@ -28,6 +29,26 @@ pub fn most_nodes(site: Site, capacity: Int) -> Int {
   }
 
   loads.size
+}
+
+// The capacities of the useful cables that would be a tighter limit on a branch, smallest first.
+pub fn smaller_capacities(site: Site) -> List<Amount> {
+  claim never panics
+  claim terminates
+
+  total = site.loads.sum(load => i128(load)) - site.loads[site.hub]
+  site.useful_cables
+    .map(cable => cable.capacity)
+    .filter(capacity => capacity < site.capacity and capacity <= total)
+}
+
+// Whether the hub has a socket for every other node, and a link to it.
+pub fn has_a_feeder_each(site: Site) -> Bool {
+  claim never panics
+  claim terminates
+
+  linked = Set.of(site.neighbors[site.hub].map(up => up.node))
+  min(site.sockets[site.hub], linked.size) == site.node_count() - 1
 }
 
 // A full tree has a link for each node but the hub, and each link takes two sockets.

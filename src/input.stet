@@ -43,6 +43,15 @@ pub fn Accepted.with_clashes(self, clashes: [Clash]) -> Accepted fails BadClash 
   Accepted { problem: @problem, quotes: @quotes, clashes }
 }
 
+// The same quotes and clashes, for a problem that the search has made from this one.
+internal fn Accepted.with_problem(self, problem: Problem) -> Accepted {
+  proved require rules.is_acceptable(problem, @quotes)
+  proved require problem.nodes.size == @problem.nodes.size
+    and problem.links.size == @problem.links.size
+
+  Accepted { problem, quotes: @quotes, clashes: @clashes }
+}
+
 pub fn validate_quotes(problem: Problem, quotes: Quotes) fails BadQuote {
   claim never panics
   claim terminates

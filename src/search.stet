@@ -9,6 +9,7 @@ import ../branchtree { Problem, Quotes, Tree, Uplink }
 import ./bound
 import ./bumping
 import ./cables
+import ./counting
 import ./detour
 import ./exchange
 import ./forest as forests { Forest }
@@ -86,7 +87,7 @@ fn weigh_quotes(edit forest: Forest, accepted: Accepted, unavoided: Int) {
   claim terminates
   claim is_finished(forest) and identical(forest.site, old forest.site)
 
-  run_stages(edit forest)
+  weigh_cables(edit forest, accepted)
 
   // A way around that didn't pay without the clashes isn't worth a slow search with them.
   lowest = if accepted.clashes.size > many_clashes { unavoided } else { 0 }
@@ -99,8 +100,7 @@ fn weigh_quotes(edit forest: Forest, accepted: Accepted, unavoided: Int) {
   }
 }
 
-// If the tree pays a quote above the ceiling, this starts again without any such link, and then
-// lets them back in. It keeps the tree that has more nodes, or as many at a lower cost.
+// If the tree pays a quote above the ceiling, this starts again without any such link.
 fn go_around(edit forest: Forest, accepted: Accepted, ceiling: Int) {
   proved require is_finished(forest)
   proved require identical(forest.site.problem, accepted.problem)
@@ -111,15 +111,70 @@ fn go_around(edit forest: Forest, accepted: Accepted, ceiling: Int) {
   if forest.dearest_quote() <= ceiling { return }
   fewer = detour.without_quotes_above(ceiling, accepted.problem, accepted.quotes)
   var model = Forest(Site(fewer, accepted.clashes, accepted.quotes))
-  run_stages(edit model)
+  weigh_cables(edit model, accepted.with_problem(fewer))
+  keep_the_better(edit forest, model)
+}
+
+// Until the tree is full, the search loads a branch as far as any cable allows, however dear that
+// is. So it's run again without the largest cable, then without the two largest, and so on while
+// that could connect as many nodes. Each of those trees is a second start for the one before.
+fn weigh_cables(edit forest: Forest, accepted: Accepted) {
+  proved require is_unlinked(forest) and identical(forest.site.problem, accepted.problem)
+  claim never panics except ["deep recursion"]
+  claim terminates
+  claim is_finished(forest) and identical(forest.site, old forest.site)
+
+  run_stages(edit forest)
+
+  // If each node can start on a branch of its own, nodes only share a dear cable where that pays.
+  if counting.has_a_feeder_each(forest.site) { return }
+
+  var problem = copy accepted.problem, lighter = List<Forest>(), connected = connected_count(forest)
+  for capacity in reverse counting.smaller_capacities(forest.site) {
+    invariant every model in lighter { is_model_for(model, forest) }
+    invariant identical(problem, Problem {
+      ..accepted.problem,
+      max_branch_load: problem.max_branch_load,
+    })
+
+    if counting.most_nodes(forest.site, capacity) < connected { break }
+    problem.max_branch_load = capacity
+    var model = Forest(Site(problem, accepted.clashes, accepted.quotes))
+    run_stages(edit model)
+    connected = connected_count(model)
+    lighter.push(model)
+  }
+
+  var best = lighter.pop() else return
+  while lighter.pop() is some(model) {
+    invariant is_model_for(best, forest) and every other in lighter { is_model_for(other, forest) }
+    decreases lighter.size
+
+    smaller = replace(edit best, model)
+    keep_the_better(edit best, smaller)
+  }
+
+  keep_the_better(edit forest, best)
+}
+
+// Starts again from the tree of a search that had less to choose from. It keeps the tree that has
+// more nodes, or as many at a lower cost.
+fn keep_the_better(edit forest: Forest, model: Forest) {
+  proved require is_finished(forest) and is_model_for(model, forest)
+  claim never panics except ["deep recursion"]
+  claim terminates
+  claim is_finished(forest) and identical(forest.site, old forest.site)
+
   var other = Forest(forest.site)
   detour.imitate(edit other, model)
   fill(edit other)
   finish(edit other)
-  if (loose_count(other), other.cost) < (loose_count(forest), forest.cost) { forest = other }
+  if (-connected_count(other), other.cost) < (-connected_count(forest), forest.cost) {
+    forest = other
+  }
 }
 
-fn loose_count(forest: Forest) -> Int { forest.members.count(member => not member.is_attached) }
+fn connected_count(forest: Forest) -> Size { forest.members.count(member => member.up is not none) }
 
 fn run_stages(edit forest: Forest) {
   proved require is_unlinked(forest)
@@ -186,6 +241,10 @@ spec fn is_unlinked(forest: Forest) -> Bool {
   forest.is_sound()
     and forest.shape.is_within_limits()
     and every node in 0..forest.shape.size() { forest.shape.is_root(node) }
+}
+
+spec fn is_model_for(model: Forest, forest: Forest) -> Bool {
+  is_finished(model) and model.members.size == forest.members.size
 }
 
 // Whether the tree keeps every limit, has room for no other node, and has no exchange left.

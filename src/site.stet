@@ -45,7 +45,7 @@ pub type Site {
   pub readonly capacity: Int,
   pub readonly deepest: Int,
   // The cables that are the cheapest for some load, smallest first.
-  useful_cables: List<Cable>,
+  pub readonly useful_cables: List<Cable>,
   pub readonly problem: ProofOnly<Problem>,
   pub readonly quotes: ProofOnly<Quotes>,
   pub readonly clashes: ProofOnly<List<Clash>>,

@@ -324,7 +324,7 @@ test "nearly all small problems get the best tree that there is" {
   }
 
   expect with_fewer_nodes == []
-  expect dearer == [534, 661, 988]
+  expect dearer == [661]
 }
 
 test "so do nearly all small problems with clashes" {
@@ -360,5 +360,5 @@ test "so do nearly all small problems with quotes" {
   }
 
   expect with_fewer_nodes == []
-  expect dearer == [61, 305, 445, 599, 821]
+  expect dearer == [61, 305, 821]
 }
