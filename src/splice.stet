@@ -31,12 +31,13 @@ internal fn insert(edit forest: Forest, node: Size, aim: Aim) -> Bool {
   links = open_links(forest, node)
   :roomiest(lot) = aim else return insert_by(edit forest, node, links)
 
-  var rooms = links.map(up => room_at(forest, up.node, lot)).sorted()
+  ranked = links.map(up => (room_at(forest, up.node, lot), up))
+  var rooms = ranked.map(((room, _)) => room).sorted()
   rooms.dedup()
   for room in reverse rooms {
     invariant has_attached(old forest, forest, 0) and identical(forest.shape, start)
 
-    to_branch = links.filter(up => room_at(forest, up.node, lot) == room)
+    to_branch = ranked.filter(((other, _)) => other == room).map(((_, up)) => up)
     if insert_by(edit forest, node, to_branch) { return true }
   }
 
@@ -47,6 +48,7 @@ internal fn insert(edit forest: Forest, node: Size, aim: Aim) -> Bool {
 fn room_at(forest: Forest, node: Size, lot: u64) -> (Int, u64) {
   proved require forest.is_sound() and forest.shape.has(node) and forest.shape.is_attached(node)
   claim never panics
+  claim terminates
 
   (places.spare_load(forest, node), u64(forest.members[node].top) ^ lot)
 }

@@ -28,8 +28,14 @@ proof fn free_link_is_laid(shape: Shape, tree: Tree, node: Int) {
   decreases shape.level(node)
 
   if shape.is_root(node) { return }
-  free_link_is_laid(shape, tree, shape.parent(node))
-  prove rules.is_built(tree, shape.at(node).link)
+  (parent, link) = (shape.parent(node), shape.at(node).link)
+  free_link_is_laid(shape, tree, parent)
+  prove rules.is_built(tree, link) by { unfold laid.is_free(shape) }
+
+  // One of the link's ends hangs by it in the tree, and the parent already hangs by another.
+  prove rules.uplink_of(tree, node)?.link == link or rules.uplink_of(tree, parent)?.link == link
+  prove shape.is_attached(parent)
+  prove rules.uplink_of(tree, parent)?.link != link
 }
 
 proof fn under_is_behind(shape: Shape, tree: Tree, source: Int, node: Int) {
@@ -165,9 +171,11 @@ proof fn laid_tree_is_attached(shape: Shape, tree: Tree) {
 
 proof fn free_shape_costs_nothing(shape: Shape) {
   require laid.is_free(shape)
-  claim shape.cost() == 0
+  claim shape.cost() == 0 and exchange.has_none_left(shape)
 
   prove every node in 0..shape.size() {
     link_cost(shape.site, shape.at(node).charge, shape.load(node)) == 0
   }
+
+  prove every other: Shape { other.cost() >= 0 } by { shapes.cost_fits(other, 0, 0) }
 }
