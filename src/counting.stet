@@ -31,15 +31,21 @@ pub fn most_nodes(site: Site, capacity: Int) -> Int {
   loads.size
 }
 
-// The capacities of the useful cables that would be a tighter limit on a branch, smallest first.
+// The tighter limits on a branch that would each rule out a dear cable, smallest first. A cable is
+// dear if it costs a fifth more than the next size down.
 pub fn smaller_capacities(site: Site) -> List<Amount> {
   claim never panics
   claim terminates
 
   total = site.loads.sum(load => i128(load)) - site.loads[site.hub]
-  site.useful_cables
-    .map(cable => cable.capacity)
-    .filter(capacity => capacity < site.capacity and capacity <= total)
+  var capacities = List<Amount>()
+  for at in 1..site.useful_cables.size {
+    (smaller, larger) = (site.useful_cables[at - 1], site.useful_cables[at])
+    if smaller.capacity >= site.capacity or smaller.capacity > total { break }
+    if 5 * i128(larger.price) >= 6 * i128(smaller.price) { capacities.push(smaller.capacity) }
+  }
+
+  capacities
 }
 
 // Whether the hub has a socket for every other node, and a link to it.

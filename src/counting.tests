@@ -41,6 +41,12 @@ test "a cable is only a tighter limit if it's useful, and the nodes could fill i
   expect smaller_capacities(Site(Problem { ..ring(), cables, max_branch_load: 3 })) == [1]
 }
 
+test "nor if the next size up costs less than a fifth more" {
+  cables =
+    [(1, 100), (2, 119), (3, 150), (4, 180)].map(((capacity, price)) => Cable { capacity, price })
+  expect smaller_capacities(Site(Problem { ..ring(), cables })) == [2, 3]
+}
+
 test "a feeder for each node takes both a socket and a link" {
   var star = unit_problem(3, [(0, 1, 1), (0, 2, 1)])
   expect has_a_feeder_each(Site(star))

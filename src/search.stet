@@ -116,7 +116,7 @@ fn go_around(edit forest: Forest, accepted: Accepted, ceiling: Int) {
 }
 
 // Until the tree is full, the search loads a branch as far as any cable allows, however dear that
-// is. So it's run again without the largest cable, then without the two largest, and so on while
+// is. So it's run again without the largest dear cable, then without the next too, and so on while
 // that could connect as many nodes. Each of those trees is a second start for the one before.
 fn weigh_cables(edit forest: Forest, accepted: Accepted) {
   proved require is_unlinked(forest) and identical(forest.site.problem, accepted.problem)
@@ -127,6 +127,7 @@ fn weigh_cables(edit forest: Forest, accepted: Accepted) {
   run_stages(edit forest)
 
   // If each node can start on a branch of its own, nodes only share a dear cable where that pays.
+  // More searches would then save little, and take several times as long.
   if counting.has_a_feeder_each(forest.site) { return }
 
   var problem = copy accepted.problem, lighter = List<Forest>(), connected = connected_count(forest)

@@ -2,7 +2,9 @@
 
 import branchtree { Cable, Problem, Tree }
 import random
-import ../bench/fields { Point, in_a_square, in_rows, wind_farm }
+import ../bench/fields {
+  Point, in_a_square, in_rows, open_field, scatter, wind_farm, with_hub_sockets,
+}
 import ../src/samples { small_problem }
 
 // Each turbine has three sockets, and even the hub only has short links.
@@ -39,13 +41,14 @@ test "a larger cable seldom adds much to a scattered farm's cost, and never lose
     }
   }
 
-  expect dearer <= 5
+  expect dearer == 0
 
   // The hubs of these have too few links for the smaller cables.
   expect fuller == 19
 }
 
 // The hub has too few sockets to give each node its own branch, so some have to share a cable.
+// Each new cable costs at least a fifth more than any other.
 test "larger and dearer cables never give fewer nodes, or as many at a higher cost" (seed: u64) {
   for offset in 0..10 {
     var problem = small_problem(seed +% u64(offset), 25), rng = random.stream(seed, offset)
@@ -55,11 +58,20 @@ test "larger and dearer cables never give fewer nodes, or as many at a higher co
     var before = branchtree.connect(problem)
     for _ in 0..2 {
       capacity = problem.cables.sum(cable => cable.capacity) + 1 + rng.below(20)
-      price = problem.cables.sum(cable => cable.price) + 1 + rng.below(20)
+      price = problem.cables.sum(cable => cable.price) * 6 / 5 + 1 + rng.below(20)
       problem.cables.push(Cable { capacity, price })
       after = branchtree.connect(problem)
       expect (after.unattached.size, after.cost) <= (before.unattached.size, before.cost)
       before = after
     }
   }
+}
+
+// A search for each of these cables takes 30 times as long.
+test "a catalog with many sizes, each a little dearer than the last, is searched about as fast" {
+  set_time_limit(15s)
+  var problem = with_hub_sockets(open_field(scatter(1000), 100), 50)
+  problem.cables = List.filled_by(20, at => Cable { capacity: 5 * (at + 1), price: 10 + 3 * at })
+  tree = branchtree.connect(problem)
+  expect tree.unattached == [] and tree.cost <= 13_944_709
 }
