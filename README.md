@@ -82,9 +82,21 @@ Larger farms are full less often. These are of the same five kinds, and the time
 
 | Turbines | Time | Connected in full, with full feeders | With two to spare | Most turbines left out |
 |-:|-:|-:|-:|-:|
-| 80 | about 0.3 s | 471 of 500 | 500 of 500 | 5 |
-| 200 | about 1 s | 43 of 100 | 89 of 100 | 7 |
-| 1,000 | 7 to 12 s | 0 of 5 | 0 of 5 | 74 |
+| 80 | about 0.2 s | 471 of 500 | 500 of 500 | 5 |
+| 200 | 0.5 to 1 s | 43 of 100 | 89 of 100 | 7 |
+| 1,000 | 5 to 8 s | 0 of 5 | 0 of 5 | 74 |
+
+You can offer a link between every two turbines, but it's slower, and seldom much cheaper. These are for 200 turbines in 25 rows, on one core, including finding the crossings. The quotes are on every third link.
+
+| Farm | No quotes | With quotes |
+|-|-:|-:|
+| Every two linked, strings of 8, and 27 feeders | 4 to 5 s | 4 to 6 s |
+| The same, with 25 feeders, which leaves 3 turbines out | 6 s | 6 s |
+| The same, with 27 feeders and one socket at the end of each row | 10 s | 9 s |
+| Every two linked, and four strings of 50 | 14 s | 11 s |
+| Only nearby turbines linked, and four strings of 50 | 3 s | 10 s |
+
+With every two linked, that takes 0.9 GB, nearly all of it for the list of 49 million crossings. Their number grows with the fourth power of the turbines', so offer only nearby links for a farm that's much larger. A second search, to go around a quote or to do without a dear cable, adds 2 to 3 s.
 
 Long branches are slower, and may do much worse. Fields of 1,000 nodes with branches of 100 or more took up to 30 s, and one of 10,000 took 90 s. On a narrow road of 1,200 nodes, which needs three branches side by side, 759 were left out, where none are if crossings are allowed.
 
@@ -100,10 +112,26 @@ uncrossed = branchtree.connect_quoted(problem, quotes, clashes)  // The clashes 
 
 - A quote is a whole number from 0 up, in the same units as the costs. Its link costs exactly that if it's built, whatever its length and cable, and nothing if it isn't. That's the uplink's `cost`, and what it adds to the tree's.
 - The search weighs the link at its quote, so it goes around a dear one where it finds that cheaper. More nodes still come before a lower cost, so leave out a link that must never be built.
-- A quote lifts no limit. The link's cable is chosen and reported as for any other, and it clashes and crosses as any other does. Two links between the same nodes may have different quotes, or one may have none.
+- Quote cables that are already laid at 0. If the links quoted at 0 are by themselves a tree over every node, within the limits and with no clash, every node is connected and the cost is 0. A quote of 0 doesn't otherwise promise that its link is kept: if those links miss a node, or have a loop, some of them may be replaced.
+- A quote lifts no limit, even if it's 0. The link's cable is chosen and reported as for any other, and it clashes and crosses as any other does. Two links between the same nodes may have different quotes, or one may have none.
 - `connect_quoted` fails as `connect_avoiding` does, or with a `BadQuote` that holds the position of a link that doesn't exist. In judging whether a tree's cost could overflow, a link counts at its quote, and its length doesn't matter.
-- If the tree pays a quote, the search is run up to twice more: without the links quoted above half of the dearest that it pays, and then without any that's quoted above 0. You get the best of those trees. A farm of 200 turbines with no crossings then takes up to about 2 s, and the fields of 10,000 nodes below took from 1 s to 3 minutes.
+- If the tree pays a quote, the search is run up to twice more: without the links quoted above half of the dearest that it pays, and then without any that's quoted above 0. You get the best of those trees. With more than ten million clashes, those searches are skipped if the tree without the clashes pays such a quote too. A farm of 200 turbines with nearby links and no crossings then takes about 2 s, or up to 7 s if it has to be repacked, as below. The fields of 10,000 nodes below took from 1 s to 3 minutes.
 - Where some quotes have to be paid, a way around the others may be missed. Twenty drawn farms with one feeder to spare all went around a pipeline, but two went over it once an outlying turbine had a still dearer link. A saving may also be missed if it takes a quoted link and more load on that link, both at once.
+
+## Offering a large cable
+You needn't trim your catalog. A large, dear cable is used where it connects more nodes, and otherwise seldom raises the cost by more than a few percent. But it can, and a catalog with one more cable isn't promised a tree that's as cheap.
+
+These are 100 scattered farms of 80 turbines with three sockets. Their cables carry 3, 5 and 8 turbines at prices of 200, 280 and 400, and a fourth is added.
+
+| The hub | The fourth cable | More turbines | Fewer | As many, at over 5% more | Largest rise |
+|-|-|-:|-:|-:|-:|
+| 12 sockets, and only short links | 16 at 1,200 | 19 | 0 | 0 | none |
+| The same | 80 at 4,000 | 19 | 0 | 0 | none |
+| The same | 9 at 470 | 19 | 0 | 0 | 5% |
+| The same, with crossings forbidden | 16 at 1,200 | 34 | 0 | 0 | none |
+| A socket and a link for every turbine | 16 at 1,200 | 0 | 0 | 4 | 8% |
+
+In the last row, half of the farms rose by over 2%. In the others, the search is run again without each cable that costs a fifth more than the next size down, so long as the smaller ones could carry as many nodes. Each of those searches takes about as long as the first, or longer if it's a tight fit.
 
 ## Farms that just fit
 With no clashes, a farm whose feeders all have to be full is nearly always connected in full, but that isn't promised. tests/tight_farms.tests draws 100 farms of each kind below. Each has 80 turbines with two sockets, and ten feeders that carry eight. The hub can be linked to any turbine, and two turbines to each other if they're less than 3,200 apart.
@@ -119,17 +147,44 @@ With no clashes, a farm whose feeders all have to be full is nearly always conne
 
 A scattered farm may have no full tree at all, so some of the misses may not be the search's.
 
+### Turbines that aren't all alike
+bench/mixed.stet draws those uneven rows of eight. In one kind, the last turbine of each row has one socket. In the other, each row has four turbines of 8 MW and then four of 10, and a feeder carries 72. This is how many of 100 farms are connected in full, with one feeder for each row, and in brackets with two to spare:
+
+| Kind | Turbines | Crossings allowed | Crossings forbidden |
+|-|-:|-:|-:|
+| One socket | 40 | 100 (100) | 59 (99) |
+| One socket | 80 | 100 (100) | 13 (42) |
+| Two sizes | 40 | 100 (100) | 42 (100) |
+| Two sizes | 80 | 100 (100) | 2 (100) |
+
+With crossings forbidden, up to 5 turbines were left out, and it isn't known how many of those farms have a full tree. Each farm took under 2 s. Of ten farms of 200 turbines with full feeders and crossings allowed, all were full with one socket, and two with two sizes. With crossings forbidden none was, and up to 20 turbines were left out.
+
+The package isn't told of rows. tests/planted_farms.tests scatters 40 turbines over a square, a strip or an L, around a full tree, and at least 36 of 40 farms of each kind are connected in full. The hardest is a strip with the light turbines at one end and the heavy at the other.
+
+## Other limits
+Reviews found these, and REVIEWS.md has their inputs.
+- **A few links that clash can shut out many nodes.** Five nodes whose links each clash with the only way to 100 others were kept in place of those. With eight, the 100 were left out though all could have been connected.
+- **A pipeline that has to be crossed is often crossed more than it need be.** One farm paid three quotes where one would do, and cost a quarter more.
+- **Quotes can lose turbines,** though they change no limit. With no crossings, a full farm of 200 lost 4 once its hub's links were quoted.
+- **A farm that just fits often isn't full if one turbine needs a feeder of its own.** About half of 20 such farms were.
+- **When only half of a farm fits, the tree can be a quarter dearer than it need be.**
+- **A capacity that never binds can change who is connected.** With no loads and a depth limit, a cable of capacity 0 filled 75 of 100 farms, and one of capacity 1 filled all.
+- **One clash can turn seconds into minutes.** A line of 10,000 nodes took 3 s without it, and about 2 minutes with it.
+- **A hub with too few sockets is slow, even with no branches.** With sockets for half of the nodes, 10,000 took 10 to 20 s, and 40,000 nearly 3 minutes.
+- **One huge quote gets a problem refused, even if its link isn't needed.**
+
 ## How it searches
-It's a heuristic, so a cheaper or a fuller tree may exist. The same problem always gives the same tree.
+It's a heuristic, so a cheaper or a fuller tree may exist. The same problem always gives the same tree. If the links quoted at 0 connect every node, that's the tree. Otherwise:
 
 1. Each node with a link to the hub starts as its own branch, and the others join where there's the most room.
 2. Branches are merged by the Esau-Williams savings method, counting the thicker cables that a merge calls for.
 3. Subtrees are moved aside to make room for any nodes that are left.
 4. A small subtree is given up wherever that's found to let in more nodes. So is one of any size, if its socket could lead to more, or a link that it clashes with does.
 5. A node that's still left out bumps another from a full branch, and that one bumps a third, and so on toward a branch with room. A chain is given up after 64 bumps, and the step is given up if the 16 likeliest nodes all fail.
-6. Subtrees are moved, end nodes are exchanged for nodes that were left out, and links are swapped, while the cost falls.
+6. If nodes are still left out, and some have one socket or the loads differ, the tree is repacked. Two or three branches are taken apart at a time, and their nodes are dealt out again, the most awkward first. That's skipped if the loads, the sockets or the links plainly rule out a full tree, even for one node's sake. It gives up after about a second, or longer with clashes or long branches.
+7. Subtrees are moved, end nodes are exchanged for nodes that were left out, and links are swapped, while the cost falls.
 
-If that tree has a clash, the search starts again with clashes as a limit, and with one more step before the last. That takes the tree apart around each node in turn, 100 times over, and puts it together again in an order that a fixed seed gives. It keeps a result that has more nodes, or as many at about the same cost.
+If that tree has a clash, the search starts again with clashes as a limit, and with one more step before the sixth. That takes the tree apart around each node in turn, 100 times over, and puts it together again in an order that a fixed seed gives. It keeps a result that has more nodes, or as many at about the same cost. The same is done to a tree that repacking has added to, to lower its cost.
 
 The time grows with the number of nodes times the size of the branches, and with how tight the limits are. These are from bench/main.stet and tests/long_branches.tests, on one core, with no clashes and 10 to 15 candidate links at each node:
 
@@ -150,6 +205,7 @@ The time grows with the number of nodes times the size of the branches, and with
 - If the tree that you'd get without listing your clashes has none of them, you get that same tree.
 - Each link's load is the total load of the nodes behind it. Its cable can carry that, and no cable with a lower price can.
 - A link with a quote costs exactly its quote, and any other costs its length times its cable's price. The tree's cost is the total of the links that are built, each counted once.
+- If the links quoted at 0 are a tree over every node, within the limits and with no clash, every node is connected and the cost is 0.
 - `unattached` is exactly the nodes, other than the hub, that aren't connected.
 - No link could attach one of them to the tree as it stands, without breaking a limit or making a clash. So with no limits or clashes, and a cable that can carry the whole load, every node in reach is connected.
 - You can't save by dropping one end node and attaching one unattached node, without breaking a limit or making a clash. That counts every cable that changes size.
@@ -162,7 +218,7 @@ Of `crossings`:
 
 **Where the proofs stop.**
 - They don't say that the tree has nearly as many nodes as it could. A few nodes may hold the socket that all the rest need, or use links that clash with the only way to them.
-- Apart from exchanging one end node, they don't say that the tree is cheap, or that it goes around a dear quote.
+- Apart from exchanging one end node and keeping a tree that's quoted at 0, they don't say that the tree is cheap, or that it goes around a dear quote or does without a dear cable.
 - They don't say how long a call takes, or that there's enough memory. The search's one recursion is at most 33 calls deep, and they assume that the stack has room for that.
 - A problem of 2^32 nodes or more panics.
 - They assume the claims of Stet's own libraries, such as those of its sorts.
@@ -181,13 +237,14 @@ Of `crossings`:
 - Which branches the merges keep when the hub has too few sockets.
 - That in a small problem, no node at the end of a branch keeps out a chain of two others.
 - That fields with long branches, of up to 1,200 nodes, take seconds and not minutes.
-- How often a farm that just fits is connected in full.
+- How often a farm that just fits is connected in full, whether or not its turbines are alike.
+- That where the hub is short of sockets, adding the largest cable, at a fifth more than any other, gives no fewer nodes, nor as many at a higher cost. The first row of the table about large cables is tested too, and the others were measured once.
 - How often a farm with no crossings is connected in full, and what it costs.
-- That a farm of 200 turbines with no crossings takes under 5 s, if its feeders carry eight and only nearby turbines can be linked. With a link offered between every two, it has taken 37 s, and two minutes with quotes.
-- How good small trees are. Of 1,000 random problems with up to 7 nodes, all got as many nodes as any tree could, and 997 got the cheapest tree over their nodes. With random clashes, the numbers are the same, and with random quotes they're 1,000 and 995. Larger problems will miss more often.
+- That a farm of 200 turbines with no crossings takes under 5 s, if its feeders carry eight and only nearby turbines can be linked. With a link between every two, and two feeders to spare, that it's full in under 10 s, in five shapes and with quotes too. The memory and the other times were measured by hand.
+- How good small trees are. Of 1,000 random problems with up to 7 nodes, all got as many nodes as any tree could, and 999 got the cheapest tree over their nodes. With random clashes or random quotes, they're 1,000 and 997. Larger problems will miss more often.
 - That large trees get no worse. Eleven kinds of field, with 400 and 1,000 nodes, may not cost more or leave out more nodes than they do today. How far those are from the best isn't known.
 
 ## Changing the search
 The search's proofs are about a `Shape` (src/shape.stet), which is just each node's link to its parent. A `Forest` is proved to agree with its shape, and each stage says what it does to that. The lemmas are in src/proofs/.
 
-Three scripts are too slow for `stet test`, so run them by hand. slow/largest_fields.sh holds the fields of 10,000 nodes to their records, slow/uncrossed_farms.sh does that for the farms with no crossings, and slow/new_user.sh checks that a new project can add the package and release the example above.
+Four scripts are too slow for `stet test`, so run them by hand. slow/largest_fields.sh holds the fields of 10,000 nodes to their records, slow/uncrossed_farms.sh does that for the farms with no crossings, slow/mixed_farms.sh for those whose turbines aren't all alike, and slow/new_user.sh checks that a new project can add the package and release the example above.
