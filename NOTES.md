@@ -1,6 +1,7 @@
 # Notes
 ## Open questions about the spec
-None.
+- Should a farm of unlike turbines nearly always be full when crossings are forbidden too? For now that's only asked where they're allowed, as in the ticket's cases. With none allowed and full feeders, about half of the farms of 40 are full, and few of 80.
+- Do the 10 seconds hold for a fully linked farm of unlike turbines? For now they're asked of one whose turbines are alike. With one socket at the end of each row, it takes about 10.
 
 ## Rules that must always hold
 1. Every connected node has exactly one path to the hub, over links that I offered.
@@ -29,7 +30,7 @@ None.
 - The lower bound covers only the connected nodes. It ignores clashes, as it does every limit, and counts a link with a quote at that quote.
 - More nodes come before a lower cost, and it's their number that counts, not their load. The search needn't find the lightest nodes, so long as README.md gives that limit.
 - A farm that just fits, of any shape, should be connected in full. A full tree needn't always be found, so long as README.md says how often it is. That goes for a farm with crossings forbidden too, which should cost about as much as one without.
-- A farm that fits is nearly always connected in full even if some turbines have one socket, and so is one of up to 40 turbines of two sizes. README.md says how often for each kind, at 40 and 80 turbines, with crossings allowed and forbidden.
+- With crossings allowed, a farm that fits is nearly always connected in full even if some turbines have one socket, and so is one of up to 40 turbines of two sizes. README.md says how often for each kind, at 40 and 80 turbines, with crossings allowed and forbidden.
 - Where the offered links are one line from the hub with spurs off it, and only sockets limit the tree, a spur never cuts off a rest of the line that could connect more nodes than the spur does, however many spurs there are. It needn't search every tree.
 - If an exchange would leave the cost as it is, either node may have the place. A cheaper choice that takes several exchanges at once may be missed, so long as README.md says so.
 - Offering one more large, dear cable seldom raises the cost by more than a few percent, and the cable is still used where it connects more nodes. The cost may sometimes rise, so long as README.md gives what was measured.

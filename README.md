@@ -174,7 +174,7 @@ Reviews found these, and REVIEWS.md has their inputs.
 - **One huge quote gets a problem refused, even if its link isn't needed.**
 
 ## How it searches
-It's a heuristic, so a cheaper or a fuller tree may exist. The same problem always gives the same tree. If the links quoted at 0 connect every node, that's the tree. Otherwise:
+It's a heuristic, so a cheaper or a fuller tree may exist. The same problem always gives the same tree. If the links quoted at 0 connect every node within the limits, that's the tree. Otherwise:
 
 1. Each node with a link to the hub starts as its own branch, and the others join where there's the most room.
 2. Branches are merged by the Esau-Williams savings method, counting the thicker cables that a merge calls for.

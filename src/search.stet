@@ -195,10 +195,8 @@ fn run_stages(edit forest: Forest) {
 
   // A repacked tree wanders too much for moves and swaps to straighten it.
   if repack.repack(edit forest) {
-    rebuild.rebuild(
-      edit forest,
-      min(rebuild.full_rounds, tries_to_straighten / forest.members.size),
-    )
+    rounds = min(rebuild.full_rounds, tries_to_straighten / forest.members.size)
+    rebuild.rebuild(edit forest, rounds)
   }
 
   finish(edit forest)
