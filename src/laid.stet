@@ -18,8 +18,6 @@ internal fn lay(edit forest: Forest, quotes: Quotes) {
     and every node in 0..forest.shape.size() { leads_no_further(forest.shape, node) }
 
   while sweep(edit forest, quotes) {
-    invariant is_laying(forest, quotes) and identical(forest.site, old forest.site)
-    invariant forest.follows(old forest)
     decreases forest.shape.loose_count()
   }
 }
@@ -43,7 +41,6 @@ fn sweep(edit forest: Forest, quotes: Quotes) -> Bool {
   while next < queue.size {
     invariant is_laying(forest, quotes) and has_attached(old forest, forest, queue.size - count)
     invariant 0 <= next <= queue.size and every node in queue { start.has(node) }
-    invariant queue.size >= count and every node in 0..count { queue[node] == node }
     invariant if queue.size == count {
       identical(forest.shape, start) and every node in 0..next { leads_no_further(start, node) }
     }
@@ -73,7 +70,6 @@ fn go_on_from(edit forest: Forest, parent: Size, quotes: Quotes) -> List<Size> {
   if not forest.members[parent].is_attached { return children }
   for at in 0..forest.site.neighbors[parent].size {
     invariant is_laying(forest, quotes) and has_attached(old forest, forest, children.size)
-    invariant every node in children { start.has(node) }
     invariant if children.size == 0 {
       identical(forest.shape, start)
         and every down in start.site.neighbors[parent][..at] { not leads_on(start, parent, down) }
@@ -127,6 +123,4 @@ proof fn free_link_keeps_it_free(shape: Shape, node: Size, up: Neighbor) {
   claim is_free(shape.hung(node, up.node, up.link, up.charge))
 
   places.alone_has_a_way_in(shape, node, up)
-  unfold shape.turned(node)
-  unfold shape.hung(node, up.node, up.link, up.charge)
 }

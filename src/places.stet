@@ -264,12 +264,8 @@ internal fn cheapest_alone(forest: Forest, node: Size, links: [Neighbor]) -> Pla
   piece = Piece { top: node, load: forest.members[node].load, handles: [] }
   if piece.load > forest.site.capacity or forest.free_sockets(node) <= 0 { return none }
   (handle, price) = (Handle { node, height: 0, turning_cost: 0 }, forest.site.price(piece.load))
-  prove is_piece(shape, piece) and is_handle(shape, node, handle)
   var best: Place? = none, most = Int.max_value(), known = UpstreamCosts()
   for up in links {
-    invariant are_true(shape, piece.load, known)
-    invariant if best is some(found) { is_place(shape, node, found) and found.node == node }
-
     proof own_cost_fits(shape, piece, handle, up)
     if up.charge.cost(price) > most or not fits_alone(forest, node, up) { continue }
     place = place_by(forest, piece, handle, up, edit known)

@@ -93,7 +93,6 @@ fn take_out_branches(edit forest: Forest, edit nodes: List<Size>, edit rng: Rng)
   nodes.extend(rebuild.loose_around(forest, node))
   for _ in 0..2 + rng.below(2) {
     invariant has_attached(old forest, forest, -count) and are_nodes(forest.shape, nodes)
-    invariant forest.shape.has(node)
 
     proof forests.top_is_true(forest, node)
     count += rebuild.take_out(edit forest, forest.members[node].top, edit nodes)

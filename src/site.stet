@@ -166,9 +166,7 @@ fn clashing_with_each(problem: Problem, clashes: [Clash]) -> List<Rivals> {
   // A list that's any longer takes more room than a bit for every link.
   most_listed = problem.links.size / 64
   var clashing = List.filled(problem.links.size, Rivals.few([]))
-  for done, clash in clashes {
-    invariant clashing.size == problem.links.size and has_every_clash(clashes[..done], clashing)
-
+  for clash in clashes {
     clashing[clash.first].add(clash.second, most_listed)
     clashing[clash.second].add(clash.first, most_listed)
   }

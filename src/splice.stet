@@ -63,8 +63,6 @@ fn open_links(forest: Forest, node: Size) -> List<Neighbor> {
   site = forest.site
   var links = List<Neighbor>()
   for rank, up in site.neighbors[node] {
-    invariant are_open(forest.shape, node, links)
-
     if rank >= breadth and links.size >= enough_links and up.node != site.hub { continue }
     if forest.members[up.node].is_attached
         and site.loads[node] <= places.spare_load(forest, up.node) {

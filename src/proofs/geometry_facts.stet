@@ -161,6 +161,7 @@ proof fn one_side_is_no_crossing(a: Position, b: Position, c: Position, d: Posit
   require area_of(a, c, a, b).sign() == area_of(a, d, a, b).sign(), area_of(a, c, a, b) != 0
   claim not rules.cross(a, b, c, d)
 
+  // So the lines would meet before c or after d.
   prove area_of(a, b, c, d) == area_of(a, c, a, b) - area_of(a, d, a, b)
 
   if area_of(a, b, c, d) != 0 {

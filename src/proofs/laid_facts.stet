@@ -30,11 +30,10 @@ proof fn free_link_is_laid(shape: Shape, tree: Tree, node: Int) {
   if shape.is_root(node) { return }
   (parent, link) = (shape.parent(node), shape.at(node).link)
   free_link_is_laid(shape, tree, parent)
-  prove rules.is_built(tree, link) by { unfold laid.is_free(shape) }
 
   // One of the link's ends hangs by it in the tree, and the parent already hangs by another.
   prove rules.uplink_of(tree, node)?.link == link or rules.uplink_of(tree, parent)?.link == link
-  prove shape.is_attached(parent)
+  prove shape.root(node) != node and shape.is_attached(node) and shape.is_attached(parent)
   prove rules.uplink_of(tree, parent)?.link != link
 }
 
@@ -55,7 +54,6 @@ proof fn part_carries_less(shape: Shape, tree: Tree, node: Int, count: Int) {
   if count == 0 { return }
   part_carries_less(shape, tree, node, count - 1)
   under_is_behind(shape, tree, count - 1, node)
-  prove shape.site.loads[count - 1] == shape.site.problem.nodes[count - 1].load
 }
 
 proof fn part_has_fewer_children(shape: Shape, tree: Tree, node: Int, count: Int) {
@@ -66,7 +64,6 @@ proof fn part_has_fewer_children(shape: Shape, tree: Tree, node: Int, count: Int
 
   if count == 0 { return }
   part_has_fewer_children(shape, tree, node, count - 1)
-  prove has_uplink_of(shape, tree, count - 1)
 }
 
 proof fn part_keeps_limits(shape: Shape, tree: Tree, node: Int) {
@@ -142,12 +139,10 @@ proof fn laid_node_is_attached(shape: Shape, tree: Tree, node: Int) {
   laid_node_is_attached(shape, tree, uplink.parent)
   if shape.is_attached(node) { return }
 
-  link_is_listed(shape.site, uplink.parent, node, uplink.link)
   down = shape.site.neighbors[uplink.parent].first_where(
     down => down.node == node and down.link == uplink.link
   ) else return
   up = Neighbor { ..down, node: uplink.parent }
-  prove shape.can_link(node, up.node, up.link, up.charge)
   next_link_is_a_part(shape, tree, node, up)
   next_link_has_a_place(shape, tree, node, up)
   prove rules.is_built(tree, up.link)
@@ -177,5 +172,5 @@ proof fn free_shape_costs_nothing(shape: Shape) {
     link_cost(shape.site, shape.at(node).charge, shape.load(node)) == 0
   }
 
-  prove every other: Shape { other.cost() >= 0 } by { shapes.cost_fits(other, 0, 0) }
+  prove every other: Shape { other.cost() >= 0 }
 }
