@@ -5,7 +5,7 @@ import random
 import ../bench/fields {
   Point, in_a_square, in_rows, open_field, scatter, wind_farm, with_hub_sockets,
 }
-import ../src/samples { small_problem }
+import ../src/samples { small_problem, unit_problem }
 
 // Each turbine has three sockets, and even the hub only has short links.
 fn farm_at(points: [Point], feeders: Size) -> Problem {
@@ -16,6 +16,19 @@ fn farm_at(points: [Point], feeders: Size) -> Problem {
 
 fn connect_with(cable: Cable, problem: Problem) -> Tree {
   branchtree.connect(Problem { ..problem, cables: problem.cables + [cable] })
+}
+
+test "a dear cable is used if it connects more nodes, and not once the hub has a socket to spare" {
+  var problem = unit_problem(4, [(0, 1, 10), (1, 2, 10), (2, 3, 10), (0, 3, 50)])
+  problem.cables = [Cable { capacity: 2, price: 1 }]
+  problem.nodes[0].max_links = 1
+  thin = branchtree.connect(problem)
+  expect thin.unattached == [3] and thin.cost == 20
+
+  (sockets, cost) = each((1, 1020), (2, 70))
+  problem.nodes[0].max_links = sockets
+  tree = connect_with(Cable { capacity: 3, price: 100 }, problem)
+  expect tree.unattached == [] and tree.cost == cost
 }
 
 test "a huge cable that no link needs adds little to the cost of ten rows" {

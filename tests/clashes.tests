@@ -50,6 +50,29 @@ test "of two long chains whose links clash, the one with more nodes is kept" {
   expect tree.unattached.size == 100
 }
 
+// The first nodes each have just a link to the hub. Those links all clash with the next one, which
+// is the only way to a line of 100.
+fn spokes_against_a_line(spokes: Size) -> Tree {
+  links = List.filled_by(spokes + 100, at => (if at <= spokes { 0 } else { at }, at + 1, 1))
+  problem = Problem {
+    ..unit_problem(spokes + 101, links),
+    cables: [Cable { capacity: 1000, price: 1 }],
+  }
+
+  branchtree.connect_avoiding(problem, clashes_of(List.filled_by(spokes, at => (at, spokes))))
+}
+
+test "four nodes are given up for a line that their links all clash with" {
+  tree = spokes_against_a_line(4)
+  expect tree.unattached == [1, 2, 3, 4] and tree.cost == 100
+}
+
+// README.md gives this as a limit. It's a record, so change both if a better search beats it.
+test "five such nodes shut the line out" {
+  tree = spokes_against_a_line(5)
+  expect tree.unattached == List.filled_by(100, at => 6 + at) and tree.cost == 5
+}
+
 test "links in one branch can clash" {
   tree = avoiding(spur_and_chain, [(1, 2)])
   expect tree.unattached == [3] and tree.cost == 101

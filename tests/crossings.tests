@@ -36,6 +36,10 @@ test "a coordinate that's out of range is refused, even if its node has no link"
   expect pairs_of([(0, 0), (0, beyond)], []) fails :out_of_range(1)
 }
 
+test "a coordinate that's out of range is reported before a link's missing position" {
+  expect pairs_of([(0, 0), (far + 1, 0)], [(0, 2)]) fails :out_of_range(1)
+}
+
 test "nodes may share a position" {
   positions = [(0, 0), (2, 0), (2, 0), (4, 0)]
   expect pairs_of(positions, [(0, 1), (2, 3), (1, 2)]) == []

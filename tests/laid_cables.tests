@@ -49,3 +49,38 @@ test "a quote of 0 lifts no limit, and allows no clash" {
   tree = branchtree.connect_quoted(problem, quotes_of([(0, 0), (1, 0), (2, 0)]), clashes_of(pairs))
   expect tree.unattached == [] and tree.cost == cost
 }
+
+test "a laid string is kept as far as the depth limit allows, wherever the hub is in the list" {
+  (depth, unattached) = each<(Size, List<Size>)>((3, []), (2, [0]))
+  var problem = Problem {
+    ..unit_problem(4, [(0, 3, 9), (3, 1, 9), (2, 1, 9), (0, 2, 1)]),
+    cables: [Cable { capacity: 3, price: 1 }],
+    hub: 2,
+    max_depth: depth,
+  }
+
+  for at, edit node in problem.nodes { node.max_links = [1, 2, 1, 2][at] }
+  tree = branchtree.connect_quoted(problem, quotes_of([(0, 0), (1, 0), (2, 0)]))
+  expect tree.unattached == unattached and tree.cost == 0
+}
+
+test "a node that the laid cables miss is joined to them if they can carry it" {
+  (capacity, cost) = each((3, 7), (2, 50))
+  problem = Problem {
+    ..unit_problem(4, [(0, 1, 10), (1, 2, 10), (2, 3, 7), (0, 3, 50)]),
+    cables: [Cable { capacity, price: 1 }],
+  }
+
+  tree = branchtree.connect_quoted(problem, quotes_of([(0, 0), (1, 0)]))
+  expect tree.unattached == [] and tree.cost == cost
+}
+
+test "laid cables may make a loop" {
+  problem = Problem {
+    ..unit_problem(3, [(0, 1, 10), (1, 2, 10), (0, 2, 10)]),
+    cables: [Cable { capacity: 10, price: 1 }],
+  }
+
+  tree = branchtree.connect_quoted(problem, quotes_of([(0, 0), (1, 0), (2, 0)]))
+  expect tree.unattached == [] and tree.cost == 0
+}

@@ -38,3 +38,15 @@ test "so are nearly all such farms of five uneven rows" {
   farms = List.filled_by(100, seed => with_two_sizes(uneven_rows(seed, 5, feeders: 5)))
   expect farms.count(is_full) >= 90
 }
+
+// These are records, so change them if a better search beats them.
+test "rows of unlike turbines with a feeder each get the trees that are on record" {
+  set_time_limit(120s)
+  (farm, unattached, cost) = each<(Problem, List<Size>, Int)>(
+    (with_dead_ends(even_rows(10, feeders: 10)), [], 50_764_000),
+    (with_two_sizes(even_rows(5, feeders: 5)), [], 25_206_400),
+    (with_two_sizes(even_rows(25, feeders: 25)), [192], 240_435_600),
+  )
+  tree = branchtree.connect(farm)
+  expect (tree.unattached, tree.cost) == (unattached, cost)
+}

@@ -114,6 +114,19 @@ test "a quote for a link that doesn't exist is refused by that link's position" 
   expect "{reason}" == "link 3 has a quote, but doesn't exist"
 }
 
+test "a stray quote is reported before a fault of the problem, and that before a bad clash" {
+  sound = problem_of([(0, 1, 1), (1, 2, 1)])
+  faulty = Problem { ..problem_of([(0, 1, 1), (1, 3, 1)]), nodes: sound.nodes }
+  clashes = clashes_of([(0, 0)])
+  expect branchtree.connect_quoted(faulty, quotes_of([(2, 5)]), clashes) fails BadQuote { link: 2 }
+  expect branchtree.connect_quoted(faulty, quotes_of([]), clashes) fails :unknown_node(1)
+  expect branchtree.connect_quoted(sound, quotes_of([]), clashes) fails :same_link(0)
+}
+
+test "one huge quote is too costly, even if its link isn't needed" {
+  expect quoted(problem_of([(0, 1, 1), (1, 2, 1), (0, 2, 1)]), 1, 1 << 62) fails :costs_too_large
+}
+
 test "a problem is too costly by a link's quote, and not by its length" {
   most = Int.max_value() / 2
   line = problem_of([(0, 1, Int.max_value()), (1, 2, 1)], two_cables)
