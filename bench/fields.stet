@@ -123,7 +123,11 @@ pub fn wind_farm(points: [Point], feeders: Size, sockets: Size, reach: Int = 320
   Problem {
     nodes: [Node { max_links: feeders }] + turbines,
     links,
-    cables: [(3, 200), (5, 280), (8, 400)].map(((capacity, price)) => Cable { capacity, price }),
+    cables: [
+      Cable { capacity: 3, price: 200 },
+      Cable { capacity: 5, price: 280 },
+      Cable { capacity: 8, price: 400 },
+    ],
   }
 }
 

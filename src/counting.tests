@@ -1,5 +1,5 @@
-import ../branchtree { Cable, Problem }
-import ./samples { small_problem, unit_problem }
+import ../branchtree { Problem }
+import ./samples { cables_of, small_problem, unit_problem }
 
 fn ring() -> Problem {
   unit_problem(4, [(0, 1, 1), (1, 2, 1), (2, 3, 1), (3, 0, 1)])
@@ -35,15 +35,13 @@ test "the lightest nodes are counted first, and the hub's load isn't" {
 }
 
 test "a cable is only a tighter limit if it's useful, and the nodes could fill it" {
-  cables =
-    [(9, 5), (4, 4), (3, 3), (2, 3), (1, 1)].map(((capacity, price)) => Cable { capacity, price })
+  cables = cables_of([(9, 5), (4, 4), (3, 3), (2, 3), (1, 1)])
   expect smaller_capacities(Site(Problem { ..ring(), cables })) == [1, 3]
   expect smaller_capacities(Site(Problem { ..ring(), cables, max_branch_load: 3 })) == [1]
 }
 
 test "nor if the next size up costs less than a fifth more" {
-  cables =
-    [(1, 100), (2, 119), (3, 150), (4, 180)].map(((capacity, price)) => Cable { capacity, price })
+  cables = cables_of([(1, 100), (2, 119), (3, 150), (4, 180)])
   expect smaller_capacities(Site(Problem { ..ring(), cables })) == [2, 3]
 }
 

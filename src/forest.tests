@@ -1,4 +1,5 @@
-import ../branchtree { Cable, Link, Node, Problem }
+import ../branchtree { Link, Node, Problem }
+import ./samples { cables_of }
 
 type Position = Int where 0 <= it < 6
 type Step = cut(Position) | hang(Position, Position)
@@ -13,7 +14,7 @@ fn loose_forest() -> Forest {
   Forest(Site(Problem {
     nodes: List.filled_by(6, node => Node { load: node + 1 }),
     links,
-    cables: [(4, 1), (9, 3), (20, 7)].map(((capacity, price)) => Cable { capacity, price }),
+    cables: cables_of([(4, 1), (9, 3), (20, 7)]),
   }))
 }
 

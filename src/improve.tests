@@ -1,5 +1,5 @@
-import ../branchtree { Cable, Problem }
-import ./samples { forest_of, parents, unit_problem }
+import ../branchtree { Problem }
+import ./samples { cables_of, forest_of, parents, unit_problem }
 
 fn improved(problem: Problem, parent_of: [Int]) -> List<Int> {
   var forest = forest_of(problem, parent_of)
@@ -21,7 +21,7 @@ test "a subtree is turned around if another of its nodes has the cheaper link" {
 test "a longer link is taken if it lets a thinner cable do" {
   problem = Problem {
     ..unit_problem(3, [(0, 1, 10), (1, 2, 1), (0, 2, 11)]),
-    cables: [Cable { capacity: 1, price: 1 }, Cable { capacity: 2, price: 3 }],
+    cables: cables_of([(1, 1), (2, 3)]),
   }
 
   expect improved(problem, [-1, 0, 1]) == [-1, 0, 0]
@@ -65,7 +65,7 @@ test "a node takes a dearer link, so that another can hang from it without being
 test "a swap is found even if its first half costs more than going back" {
   var problem = Problem {
     ..unit_problem(5, [(0, 1, 10), (0, 2, 1), (2, 3, 9), (1, 4, 1), (1, 3, 5), (2, 4, 1)]),
-    cables: [(1, 1), (2, 2), (3, 99)].map(((capacity, price)) => Cable { capacity, price }),
+    cables: cables_of([(1, 1), (2, 2), (3, 99)]),
   }
 
   problem.nodes[1].max_links = 2

@@ -1,7 +1,7 @@
 // Small problems for tests. Their numbers are small, so that limits bind and costs tie.
 
 import random
-import ../branchtree { Cable, Clash, Link, Node, Problem, Quotes }
+import ../branchtree { Cable, Clash, Link, Node, Problem, Quotes, Tree }
 import ./forest { Forest }
 import ./site { Site }
 
@@ -68,6 +68,11 @@ pub fn clashes_of(pairs: [(Int, Int)]) -> List<Clash> {
   pairs.map(((first, second)) => Clash { first, second })
 }
 
+// Each pair is (capacity, price).
+pub fn cables_of(pairs: [(Int, Int)]) -> List<Cable> {
+  pairs.map(((capacity, price)) => Cable { capacity, price })
+}
+
 // A hub at position 0, and nodes with a load of 1. Each link is (a, b, length). The only cable can
 // carry everything, at a price of 1.
 pub fn unit_problem(node_count: Size, links: [(Int, Int, Int)]) -> Problem {
@@ -76,6 +81,17 @@ pub fn unit_problem(node_count: Size, links: [(Int, Int, Int)]) -> Problem {
     links: links.map(((a, b, length)) => Link { a, b, length }),
     cables: [Cable { capacity: node_count, price: 1 }],
   }
+}
+
+// A unit problem with these cables, and with as many nodes as its links call for.
+pub fn problem_of(links: [(Int, Int, Int)], cables: [(Int, Int)] = [(10, 1)]) -> Problem {
+  node_count = 1 + (links.map(((a, b, _)) => max(a, b)).max() else 0)
+  Problem { ..unit_problem(node_count, links), cables: cables_of(cables) }
+}
+
+// The positions of the links that are built, in order.
+pub fn links_of(tree: Tree) -> List<Size> {
+  tree.uplinks.filter_map(uplink => uplink?.link).sorted()
 }
 
 // Each node's parent, or -1 if it has none.

@@ -1,12 +1,12 @@
 import ../branchtree { Link, Node }
-import ./samples { drawn_quotes, quotes_of, small_problem, unit_problem }
+import ./samples { cables_of, drawn_quotes, quotes_of, small_problem, unit_problem }
 
 fn with_cables(catalog: [Cable], limit: Size? = none) -> Site {
   Site(Problem { nodes: [Node {}], links: [], cables: catalog, max_branch_load: limit })
 }
 
 test "a price is that of the cheapest adequate cable" (first: (u8, u8), rest: List<(u8, u8)>) {
-  catalog = (rest + [first]).map(((capacity, price)) => Cable { capacity, price })
+  catalog = cables_of((rest + [first]).map(pair => (Int(pair.0), Int(pair.1))))
   site = with_cables(catalog)
   for load in 0..=site.capacity {
     expect catalog.filter(cable => cable.capacity >= load).map(cable => Int(cable.price)).min()
@@ -36,7 +36,7 @@ test "a node's links come shortest first, without those to itself" {
 
 test "a link with a quote goes among the others by its cost, and not by its length" {
   var problem = unit_problem(2, [(0, 1, 9), (0, 1, 1), (0, 1, 4)])
-  problem.cables = [0, 10, 30].map(price => Cable { capacity: price, price })
+  problem.cables = cables_of([(0, 0), (10, 10), (30, 30)])
   site = Site(problem, [], quotes_of([(1, 50)]))
   expect site.neighbors[1].map(up => up.link) == [2, 1, 0]
 }

@@ -5,7 +5,7 @@ import random
 import ../bench/fields {
   Point, in_a_square, in_rows, open_field, scatter, wind_farm, with_hub_sockets,
 }
-import ../src/samples { small_problem, unit_problem }
+import ../src/samples { problem_of, small_problem }
 
 // Each turbine has three sockets, and even the hub only has short links.
 fn farm_at(points: [Point], feeders: Size) -> Problem {
@@ -19,8 +19,7 @@ fn connect_with(cable: Cable, problem: Problem) -> Tree {
 }
 
 test "a dear cable is used if it connects more nodes, and not once the hub has a socket to spare" {
-  var problem = unit_problem(4, [(0, 1, 10), (1, 2, 10), (2, 3, 10), (0, 3, 50)])
-  problem.cables = [Cable { capacity: 2, price: 1 }]
+  var problem = problem_of([(0, 1, 10), (1, 2, 10), (2, 3, 10), (0, 3, 50)], [(2, 1)])
   problem.nodes[0].max_links = 1
   thin = branchtree.connect(problem)
   expect thin.unattached == [3] and thin.cost == 20

@@ -1,19 +1,13 @@
 // Links that can't both be built.
 
-import branchtree { BadClash, BadProblem, Cable, Problem, Tree }
-import ../src/samples { clashes_of, drawn_clashes, small_problem, unit_problem }
-
-fn avoiding(links: [(Int, Int, Int)], pairs: [(Int, Int)]) -> Tree {
-  node_count = 1 + (links.map(((a, b, _)) => max(a, b)).max() else 0)
-  problem = Problem {
-    ..unit_problem(node_count, links),
-    cables: [Cable { capacity: 10, price: 1 }],
-  }
-
-  branchtree.connect_avoiding(problem, clashes_of(pairs))
+import branchtree { BadClash, BadProblem, Problem, Tree }
+import ../src/samples {
+  clashes_of, drawn_clashes, links_of, problem_of, small_problem, unit_problem,
 }
 
-fn links_of(tree: Tree) -> List<Size> { tree.uplinks.filter_map(uplink => uplink?.link).sorted() }
+fn avoiding(links: [(Int, Int, Int)], pairs: [(Int, Int)]) -> Tree {
+  branchtree.connect_avoiding(problem_of(links), clashes_of(pairs))
+}
 
 const square = [(0, 1, 10), (0, 2, 10), (1, 3, 1), (2, 3, 30)]
 
@@ -54,11 +48,7 @@ test "of two long chains whose links clash, the one with more nodes is kept" {
 // is the only way to a line of 100.
 fn spokes_against_a_line(spokes: Size) -> Tree {
   links = List.filled_by(spokes + 100, at => (if at <= spokes { 0 } else { at }, at + 1, 1))
-  problem = Problem {
-    ..unit_problem(spokes + 101, links),
-    cables: [Cable { capacity: 1000, price: 1 }],
-  }
-
+  problem = problem_of(links, [(1000, 1)])
   branchtree.connect_avoiding(problem, clashes_of(List.filled_by(spokes, at => (at, spokes))))
 }
 

@@ -1,9 +1,9 @@
 // Cables that are already laid, and so are quoted at 0.
 
-import branchtree { Cable, Clash, Problem, Quotes, Tree }
+import branchtree { Clash, Problem, Quotes, Tree }
 import random
 import ../bench/fields { Point, crossings_in, in_a_square, in_rows, wind_farm }
-import ../src/samples { clashes_of, quotes_of, unit_problem }
+import ../src/samples { clashes_of, problem_of, quotes_of }
 
 fn as_laid(tree: Tree) -> Quotes {
   quotes_of(tree.uplinks.filter_map(slot => slot.map(uplink => (Int(uplink.link), 0))))
@@ -41,11 +41,7 @@ test "a scattered farm that's been cabled in full costs nothing to cable again" 
 test "a quote of 0 lifts no limit, and allows no clash" {
   (capacity, pairs, cost) =
     each<(Int, List<(Int, Int)>, Int)>((3, [], 0), (2, [], 50), (3, [(0, 2)], 50))
-  problem = Problem {
-    ..unit_problem(4, [(0, 1, 10), (1, 2, 10), (2, 3, 10), (0, 3, 50)]),
-    cables: [Cable { capacity, price: 1 }],
-  }
-
+  problem = problem_of([(0, 1, 10), (1, 2, 10), (2, 3, 10), (0, 3, 50)], [(capacity, 1)])
   tree = branchtree.connect_quoted(problem, quotes_of([(0, 0), (1, 0), (2, 0)]), clashes_of(pairs))
   expect tree.unattached == [] and tree.cost == cost
 }
@@ -53,8 +49,7 @@ test "a quote of 0 lifts no limit, and allows no clash" {
 test "a laid string is kept as far as the depth limit allows, wherever the hub is in the list" {
   (depth, unattached) = each<(Size, List<Size>)>((3, []), (2, [0]))
   var problem = Problem {
-    ..unit_problem(4, [(0, 3, 9), (3, 1, 9), (2, 1, 9), (0, 2, 1)]),
-    cables: [Cable { capacity: 3, price: 1 }],
+    ..problem_of([(0, 3, 9), (3, 1, 9), (2, 1, 9), (0, 2, 1)], [(3, 1)]),
     hub: 2,
     max_depth: depth,
   }
@@ -66,21 +61,13 @@ test "a laid string is kept as far as the depth limit allows, wherever the hub i
 
 test "a node that the laid cables miss is joined to them if they can carry it" {
   (capacity, cost) = each((3, 7), (2, 50))
-  problem = Problem {
-    ..unit_problem(4, [(0, 1, 10), (1, 2, 10), (2, 3, 7), (0, 3, 50)]),
-    cables: [Cable { capacity, price: 1 }],
-  }
-
+  problem = problem_of([(0, 1, 10), (1, 2, 10), (2, 3, 7), (0, 3, 50)], [(capacity, 1)])
   tree = branchtree.connect_quoted(problem, quotes_of([(0, 0), (1, 0)]))
   expect tree.unattached == [] and tree.cost == cost
 }
 
 test "laid cables may make a loop" {
-  problem = Problem {
-    ..unit_problem(3, [(0, 1, 10), (1, 2, 10), (0, 2, 10)]),
-    cables: [Cable { capacity: 10, price: 1 }],
-  }
-
+  problem = problem_of([(0, 1, 10), (1, 2, 10), (0, 2, 10)])
   tree = branchtree.connect_quoted(problem, quotes_of([(0, 0), (1, 0), (2, 0)]))
   expect tree.unattached == [] and tree.cost == 0
 }

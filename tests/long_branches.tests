@@ -1,7 +1,8 @@
 // Fields whose branches have hundreds of nodes. What these test is the time limit.
 
-import branchtree { Cable, Problem }
+import branchtree { Problem }
 import ../bench/fields { along_a_road, links_within, open_field, scatter, with_hub_sockets }
+import ../src/samples { cables_of }
 
 test "a field of 1,000 nodes on a single string takes seconds" {
   set_time_limit(30s)
@@ -46,10 +47,7 @@ fn with_limit(take problem: Problem, limit: Limit) -> Problem {
 test "long branches take seconds, whatever the layout, the limit and the cables" {
   set_time_limit(60s)
   var problem = with_limit(field_of(each(Layout.all)), each(Limit.all))
-  if each(false, true) {
-    problem.cables =
-      [(50, 2), (200, 3), (1200, 4)].map(((capacity, price)) => Cable { capacity, price })
-  }
+  if each(false, true) { problem.cables = cables_of([(50, 2), (200, 3), (1200, 4)]) }
 
   tree = branchtree.connect(problem)
   expect tree.lower_bound <= tree.cost

@@ -1,26 +1,15 @@
 // Links that cost one sum, whatever their lengths and cables.
 
-import branchtree { BadQuote, Cable, Link, Problem, Tree }
+import branchtree { BadQuote, Link, Problem, Tree }
 import ../src/samples {
-  clashes_of, drawn_clashes, drawn_quotes, quotes_of, small_problem, unit_problem,
+  clashes_of, drawn_clashes, drawn_quotes, links_of, problem_of, quotes_of, small_problem,
 }
 
-const one_cable = [(10, 1)]
 const two_cables = [(1, 2), (3, 7)]
-
-fn problem_of(links: [(Int, Int, Int)], cables: [(Int, Int)] = one_cable) -> Problem {
-  node_count = 1 + (links.map(((a, b, _)) => max(a, b)).max() else 0)
-  Problem {
-    ..unit_problem(node_count, links),
-    cables: cables.map(((capacity, price)) => Cable { capacity, price }),
-  }
-}
 
 fn quoted(problem: Problem, link: Int, quote: Int) -> Tree {
   branchtree.connect_quoted(problem, quotes_of([(link, quote)]))
 }
-
-fn links_of(tree: Tree) -> List<Size> { tree.uplinks.filter_map(uplink => uplink?.link).sorted() }
 
 const triangle = [(0, 1, 10), (0, 2, 20), (1, 2, 5)]
 
