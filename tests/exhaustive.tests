@@ -308,15 +308,31 @@ test "with quotes, the model accepts the tree, and no link or exchange betters i
   if clashes.is_empty() { expect_no_cheaper_replacement(problem, tree, quotes) }
 }
 
+// What's given along with a problem, and the seeds of the problems that then miss the cheapest
+// tree.
+table Extra | dearer: [Int] {
+  nothing   | [661]
+  clashes   | [138, 661, 911]
+  quotes    | [61, 305, 821]
+}
+
 // The spec doesn't promise the best tree, so this only shows when the search gets better or worse.
 // Each miss needs a kind of change that the search doesn't try.
 test "nearly all small problems get the best tree that there is" {
   set_time_limit(120s)
+  extra = each(Extra.all)
   var with_fewer_nodes = List<Int>(), dearer = List<Int>()
   for seed in 0..1000 {
     problem = small_problem(u64(seed), 7)
-    tree = branchtree.connect(problem)
-    best = best_against(problem, tree)
+    clashes = if extra is :clashes { drawn_clashes(u64(seed), problem) } else { List<Clash>() }
+    quotes = if extra is :quotes { drawn_quotes(u64(seed), problem) } else { Quotes() }
+    tree = match extra {
+      :nothing => branchtree.connect(problem)
+      :clashes => branchtree.connect_avoiding(problem, clashes)
+      :quotes => branchtree.connect_quoted(problem, quotes)
+    }
+
+    best = best_against(problem, tree, clashes, quotes)
     if tree.cost > best.lowest_cost { dearer.push(seed) }
     if tree.uplinks.count(uplink => uplink is not none) < best.most_nodes {
       with_fewer_nodes.push(seed)
@@ -324,41 +340,5 @@ test "nearly all small problems get the best tree that there is" {
   }
 
   expect with_fewer_nodes == []
-  expect dearer == [661]
-}
-
-test "so do nearly all small problems with clashes" {
-  set_time_limit(120s)
-  var with_fewer_nodes = List<Int>(), dearer = List<Int>()
-  for seed in 0..1000 {
-    problem = small_problem(u64(seed), 7)
-    clashes = drawn_clashes(u64(seed), problem)
-    tree = branchtree.connect_avoiding(problem, clashes)
-    best = best_against(problem, tree, clashes)
-    if tree.cost > best.lowest_cost { dearer.push(seed) }
-    if tree.uplinks.count(uplink => uplink is not none) < best.most_nodes {
-      with_fewer_nodes.push(seed)
-    }
-  }
-
-  expect with_fewer_nodes == []
-  expect dearer == [138, 661, 911]
-}
-
-test "so do nearly all small problems with quotes" {
-  set_time_limit(120s)
-  var with_fewer_nodes = List<Int>(), dearer = List<Int>()
-  for seed in 0..1000 {
-    problem = small_problem(u64(seed), 7)
-    quotes = drawn_quotes(u64(seed), problem)
-    tree = branchtree.connect_quoted(problem, quotes)
-    best = best_against(problem, tree, [], quotes)
-    if tree.cost > best.lowest_cost { dearer.push(seed) }
-    if tree.uplinks.count(uplink => uplink is not none) < best.most_nodes {
-      with_fewer_nodes.push(seed)
-    }
-  }
-
-  expect with_fewer_nodes == []
-  expect dearer == [61, 305, 821]
+  expect dearer == extra.dearer
 }
