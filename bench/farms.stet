@@ -3,23 +3,14 @@
 
 import branchtree
 import random
-import ./fields { Point, crossings_in, in_a_square, in_a_strip, in_an_l, in_uneven_rows, wind_farm }
+import ./fields { Layout, crossings_in, wind_farm }
 
-table Kind      | title: Str                 | sockets: Size {
-  uneven_rows   | "uneven rows"              | 2
-  scattered     | "scattered"                | 2
-  three_sockets | "scattered, three sockets" | 3
-  strip         | "a strip"                  | 2
-  corner        | "an L"                     | 2
-}
-
-fn drawn(kind: Kind, turbines: Size, edit rng: random.Rng) -> List<Point> {
-  match kind {
-    :uneven_rows => in_uneven_rows(edit rng, turbines / 8)
-    :scattered | :three_sockets => in_a_square(edit rng, turbines)
-    :strip => in_a_strip(edit rng, turbines)
-    :corner => in_an_l(edit rng, turbines)
-  }
+table Kind      | title: Str                 | layout: Layout | sockets: Size {
+  uneven_rows   | "uneven rows"              | :uneven_rows   | 2
+  scattered     | "scattered"                | :square        | 2
+  three_sockets | "scattered, three sockets" | :square        | 3
+  strip         | "a strip"                  | :strip         | 2
+  corner        | "an L"                     | :corner        | 2
 }
 
 // The costs are only of the farms that are connected in full both ways, and so can be compared.
@@ -35,7 +26,7 @@ fn tally_of(kind: Kind, turbines: Size, spare_feeders: Size, farms: Size) -> Tal
   var tally = Tally {}
   for seed in 0..farms {
     var rng = random.new(seed)
-    points = drawn(kind, turbines, edit rng)
+    points = kind.layout.points(turbines, edit rng)
     farm = wind_farm(points, turbines / 8 + spare_feeders, kind.sockets)
     start = Clock.monotonic()
     tree = branchtree.connect_avoiding(farm, crossings_in(points, farm))

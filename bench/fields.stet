@@ -1,6 +1,6 @@
 // Made-up fields of nodes, for benchmarks and tests.
 
-import branchtree { Cable, Clash, Link, Node, Position, Problem }
+import branchtree { Cable, Clash, Link, Node, Position, Problem, Quotes }
 import random
 
 pub data Point { x: Int, y: Int }
@@ -65,8 +65,11 @@ pub fn with_hub_sockets(take problem: Problem, sockets: Size) -> Problem {
   problem
 }
 
-// The hub, and then rows of eight turbines.
-pub fn in_rows(rows: Size, hub: Point) -> List<Point> {
+// This is halfway along a row, between its fourth turbine and its fifth.
+const mid_row = 3500
+
+// The hub, and then rows of eight turbines. By default, the hub is just before the first row.
+pub fn in_rows(rows: Size, hub: Point = Point { x: mid_row, y: -700 }) -> List<Point> {
   [hub] + List.filled_by(8 * rows, at => Point { x: 1000 * (at % 8), y: 1400 * (at / 8) })
 }
 
@@ -94,16 +97,29 @@ pub fn in_a_square(edit rng: random.Rng, turbines: Size) -> List<Point> {
 }
 
 // A square's points, moved to a strip that's twice as long and half as wide.
-pub fn in_a_strip(edit rng: random.Rng, turbines: Size) -> List<Point> {
+fn in_a_strip(edit rng: random.Rng, turbines: Size) -> List<Point> {
   in_a_square(edit rng, turbines).map(point => Point { x: 2 * point.x, y: point.y / 2 })
 }
 
 // A strip whose far half is turned to stand on its near end.
-pub fn in_an_l(edit rng: random.Rng, turbines: Size) -> List<Point> {
+fn in_an_l(edit rng: random.Rng, turbines: Size) -> List<Point> {
   side = (turbines * 1000 * 1400).isqrt()
   in_a_strip(edit rng, turbines).map(point => {
     if point.x < side { point } else { Point { x: point.y, y: point.x - side / 2 } }
   })
+}
+
+pub type Layout = rows | uneven_rows | square | strip | corner
+
+// The hub, and then the turbines. For rows, their number should be a multiple of 8.
+pub fn Layout.points(self, turbines: Size, edit rng: random.Rng) -> List<Point> {
+  match self {
+    :rows => in_rows(turbines / 8)
+    :uneven_rows => in_uneven_rows(edit rng, turbines / 8)
+    :square => in_a_square(edit rng, turbines)
+    :strip => in_a_strip(edit rng, turbines)
+    :corner => in_an_l(edit rng, turbines)
+  }
 }
 
 // A farm whose feeders each carry eight turbines. The hub could be linked to any turbine, and two
@@ -145,6 +161,18 @@ pub fn with_two_sizes(take farm: Problem) -> Problem {
 
   farm.cables = [Cable { capacity: 72, price: 400 }]
   farm
+}
+
+// A quote for each link that goes over a pipeline down the middle of the rows. The hub's don't.
+pub fn over_the_pipeline(points: [Point], farm: Problem, quote: Size = 10_000_000) -> Quotes {
+  var quotes = Quotes()
+  for position, link in farm.links {
+    if link.a != 0 and (points[link.a].x < mid_row) != (points[link.b].x < mid_row) {
+      quotes[position] = quote
+    }
+  }
+
+  quotes
 }
 
 pub fn crossings_in(points: [Point], problem: Problem) -> List<Clash> {

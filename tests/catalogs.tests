@@ -31,7 +31,7 @@ test "a dear cable is used if it connects more nodes, and not once the hub has a
 }
 
 test "a huge cable that no link needs adds little to the cost of ten rows" {
-  farm = farm_at(in_rows(10, Point { x: 3500, y: -700 }), feeders: 10)
+  farm = farm_at(in_rows(10), feeders: 10)
   tree = connect_with(Cable { capacity: 80, price: 4000 }, farm)
   expect tree.unattached == []
   expect 100 * tree.cost <= 102 * branchtree.connect(farm).cost

@@ -2,7 +2,7 @@
 
 import branchtree { Clash, Problem, Quotes, Tree }
 import random
-import ../bench/fields { Point, crossings_in, in_a_square, in_rows, wind_farm }
+import ../bench/fields { crossings_in, in_a_square, in_rows, wind_farm }
 import ../src/samples { clashes_of, problem_of, quotes_of }
 
 fn as_laid(tree: Tree) -> Quotes {
@@ -11,7 +11,7 @@ fn as_laid(tree: Tree) -> Quotes {
 
 test "a string that's laid along each row is kept" {
   rows = each(3, 10)
-  var farm = wind_farm(in_rows(rows, Point { x: 3500, y: -700 }), feeders: rows, sockets: 2)
+  var farm = wind_farm(in_rows(rows), feeders: rows, sockets: 2)
   farm.links.retain(link => link.a != 0 or link.b % 8 == 1)
   var quotes = Quotes()
   for position, link in farm.links {

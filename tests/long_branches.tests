@@ -11,12 +11,12 @@ test "a field of 1,000 nodes on a single string takes seconds" {
   expect branchtree.connect(with_hub_sockets(problem, 1)).unattached.size <= 195
 }
 
-type Layout = square | road | square_with_every_link
+type Field = square | road | square_with_every_link
 type Limit = sockets | load | depth | room_for_half
 
-fn field_of(layout: Layout) -> Problem {
+fn field_of(field: Field) -> Problem {
   anywhere = Int.max_value()
-  (points, reach, hub_reach) = match layout {
+  (points, reach, hub_reach) = match field {
     :square => (scatter(800), 2200, anywhere)
     :road => (along_a_road(1200), 3000, 3000)
     :square_with_every_link => (scatter(400), anywhere, anywhere)
@@ -46,7 +46,7 @@ fn with_limit(take problem: Problem, limit: Limit) -> Problem {
 // fields under the same limit.
 test "long branches take seconds, whatever the layout, the limit and the cables" {
   set_time_limit(60s)
-  var problem = with_limit(field_of(each(Layout.all)), each(Limit.all))
+  var problem = with_limit(field_of(each(Field.all)), each(Limit.all))
   if each(false, true) { problem.cables = cables_of([(50, 2), (200, 3), (1200, 4)]) }
 
   tree = branchtree.connect(problem)

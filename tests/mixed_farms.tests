@@ -2,11 +2,9 @@
 
 import branchtree { Problem }
 import random
-import ../bench/fields { Point, in_rows, in_uneven_rows, wind_farm, with_dead_ends, with_two_sizes }
+import ../bench/fields { in_rows, in_uneven_rows, wind_farm, with_dead_ends, with_two_sizes }
 
-fn even_rows(rows: Size, feeders: Size) -> Problem {
-  wind_farm(in_rows(rows, Point { x: 3500, y: -700 }), feeders, sockets: 2)
-}
+fn even_rows(rows: Size, feeders: Size) -> Problem { wind_farm(in_rows(rows), feeders, sockets: 2) }
 
 fn uneven_rows(seed: Int, rows: Size, feeders: Size) -> Problem {
   var rng = random.new(seed)

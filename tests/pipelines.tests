@@ -1,20 +1,8 @@
 // Wind farms where going over a pipeline is quoted at a high price.
 
-import branchtree { Link, Node, Problem, Quotes, Tree }
+import branchtree { Link, Node, Quotes, Tree }
 import random
-import ../bench/fields { Point, crossings_in, in_rows, in_uneven_rows, wind_farm }
-
-// The pipeline runs between columns 3 and 4, and the hub's links don't go over it.
-fn over_the_pipeline(points: [Point], farm: Problem) -> Quotes {
-  var quotes = Quotes()
-  for position, link in farm.links {
-    if link.a != 0 and (points[link.a].x < 3500) != (points[link.b].x < 3500) {
-      quotes[position] = 10_000_000
-    }
-  }
-
-  quotes
-}
+import ../bench/fields { crossings_in, in_rows, in_uneven_rows, over_the_pipeline, wind_farm }
 
 fn built_among(quotes: Quotes, tree: Tree) -> Int {
   tree.uplinks.count(slot => slot is some(uplink) and quotes.has(uplink.link))
@@ -22,7 +10,7 @@ fn built_among(quotes: Quotes, tree: Tree) -> Int {
 
 test "five rows are connected in full without going over the pipeline" {
   set_time_limit(60s)
-  points = in_rows(5, Point { x: 3500, y: -700 })
+  points = in_rows(5)
   farm = wind_farm(points, feeders: 6, sockets: 2)
   quotes = over_the_pipeline(points, farm)
   expect quotes.size == 60

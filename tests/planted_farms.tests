@@ -1,21 +1,11 @@
 // Farms that are drawn around a tree that just fits, so that each is known to have a full one.
 
 import branchtree { Cable, Problem }
-import random { Rng }
-import ../bench/fields { Point, in_a_square, in_a_strip, in_an_l, link_between, wind_farm }
-
-type Ground = square | strip | corner
+import random
+import ../bench/fields { Layout, Point, link_between, wind_farm }
 
 // What makes the planted tree hard to find. The hub never has a socket to spare.
 type Squeeze = dead_ends | dead_ends_and_depth | two_sizes | drawn_sizes
-
-fn points_on(ground: Ground, edit rng: Rng) -> List<Point> {
-  match ground {
-    :square => in_a_square(edit rng, 40)
-    :strip => in_a_strip(edit rng, 40)
-    :corner => in_an_l(edit rng, 40)
-  }
-}
 
 // Five strings of eight, each of which crosses the farm from west to east.
 fn strings_over(points: [Point]) -> List<List<Size>> {
@@ -24,9 +14,9 @@ fn strings_over(points: [Point]) -> List<List<Size>> {
 }
 
 // Each string's links are offered however long they are.
-fn planted_farm(ground: Ground, squeeze: Squeeze, seed: Int) -> Problem {
+fn planted_farm(layout: Layout, squeeze: Squeeze, seed: Int) -> Problem {
   var rng = random.new(seed)
-  points = points_on(ground, edit rng)
+  points = layout.points(40, edit rng)
   var farm = wind_farm(points, feeders: 5, sockets: 2)
   loads: List<Int> = match squeeze {
     :dead_ends | :dead_ends_and_depth => List.filled(8, 1)
@@ -58,7 +48,7 @@ fn planted_farm(ground: Ground, squeeze: Squeeze, seed: Int) -> Problem {
 
 test "a farm that has a full tree nearly always gets one, whatever its shape and its limits" {
   set_time_limit(120s)
-  (ground, squeeze) = (each(Ground.all), each(Squeeze.all))
-  farms = List.filled_by(40, seed => planted_farm(ground, squeeze, seed))
+  (layout, squeeze) = (each(Layout.square, :strip, :corner), each(Squeeze.all))
+  farms = List.filled_by(40, seed => planted_farm(layout, squeeze, seed))
   expect farms.count(farm => branchtree.connect(farm).unattached == []) >= 36
 }
