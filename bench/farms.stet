@@ -3,7 +3,8 @@
 
 import branchtree
 import random
-import ./fields { Layout, crossings_in, wind_farm }
+import ./fields { Layout, wind_farm }
+import ./tally { Tally }
 
 table Kind      | title: Str                 | layout: Layout | sockets: Size {
   uneven_rows   | "uneven rows"              | :uneven_rows   | 2
@@ -14,35 +15,30 @@ table Kind      | title: Str                 | layout: Layout | sockets: Size {
 }
 
 // The costs are only of the farms that are connected in full both ways, and so can be compared.
-data Tally {
-  full: Int = 0,
-  most_left_out: Int = 0,
-  cost: Int = 0,
-  plain_cost: Int = 0,
-  slowest: Duration = 0s,
-}
+data Comparison { uncrossed: Tally = Tally {}, cost: Int = 0, plain_cost: Int = 0 }
 
-fn tally_of(kind: Kind, turbines: Size, spare_feeders: Size, farms: Size) -> Tally {
-  var tally = Tally {}
+fn compare(kind: Kind, turbines: Size, spare_feeders: Size, farms: Size) -> Comparison {
+  var totals = Comparison {}
   for seed in 0..farms {
     var rng = random.new(seed)
     points = kind.layout.points(turbines, edit rng)
     farm = wind_farm(points, turbines / 8 + spare_feeders, kind.sockets)
-    start = Clock.monotonic()
-    tree = branchtree.connect_avoiding(farm, crossings_in(points, farm))
-    tally.slowest = max(tally.slowest, Clock.monotonic() - start)
-    tally.most_left_out = max(tally.most_left_out, tree.unattached.size)
+    tree = totals.uncrossed.connect(points, farm, may_cross: false)
     if not tree.unattached.is_empty() { continue }
 
-    tally.full += 1
     plain = branchtree.connect(farm)
     if plain.unattached.is_empty() {
-      tally.cost += tree.cost
-      tally.plain_cost += plain.cost
+      totals.cost += tree.cost
+      totals.plain_cost += plain.cost
     }
   }
 
-  tally
+  totals
+}
+
+fn Comparison.cost_share(self) -> Text {
+  if @plain_cost == 0 { return "-" }
+  "{(100.0 * F64(@cost) / F64(@plain_cost)).to_fixed(0)}%"
 }
 
 fn main() -> u8 {
@@ -53,15 +49,9 @@ fn main() -> u8 {
 
   for kind in Kind.all {
     for spare in [0, 2] {
-      tally = tally_of(kind, turbines, spare, farms)
-      share = if tally.plain_cost == 0 {
-        "-"
-      } else {
-        "{(100.0 * F64(tally.cost) / F64(tally.plain_cost)).to_fixed(0)}%"
-      }
-
-      outcome = "{tally.full} full, at most {tally.most_left_out} left out, cost {share}"
-      Console.print("{kind.title}, {spare} spare: {outcome}; slowest {tally.slowest.ms()} ms")
+      totals = compare(kind, turbines, spare, farms)
+      outcome = totals.uncrossed.summary(", cost {totals.cost_share()}")
+      Console.print("{turbines}, {kind.title}, {spare} spare: {outcome}")
     }
   }
 

@@ -1,31 +1,26 @@
 // Cables drawn farms whose turbines aren't all alike, and prints how many are connected in full.
 // Its arguments are the number of rows and the number of farms.
 
-import branchtree { Clash }
 import random
-import ./fields { crossings_in, in_uneven_rows, wind_farm, with_dead_ends, with_two_sizes }
+import ./fields { in_uneven_rows, wind_farm, with_dead_ends, with_two_sizes }
+import ./tally { Tally }
 
 table Kind  | title: Str {
   dead_ends | "one socket"
   two_sizes | "two sizes"
 }
 
-fn report(kind: Kind, rows: Size, spare_feeders: Size, may_cross: Bool, farms: Size) -> Text {
-  var full = 0, most_left_out = 0, slowest = 0s
+fn tally_of(kind: Kind, rows: Size, spare_feeders: Size, may_cross: Bool, farms: Size) -> Tally {
+  var counts = Tally {}
   for seed in 0..farms {
     var rng = random.new(seed)
     points = in_uneven_rows(edit rng, rows)
     alike = wind_farm(points, rows + spare_feeders, sockets: 2)
     farm = if kind is :dead_ends { with_dead_ends(alike) } else { with_two_sizes(alike) }
-    start = Clock.monotonic()
-    clashes = if may_cross { List<Clash>() } else { crossings_in(points, farm) }
-    left_out = branchtree.connect_avoiding(farm, clashes).unattached.size
-    slowest = max(slowest, Clock.monotonic() - start)
-    most_left_out = max(most_left_out, left_out)
-    if left_out == 0 { full += 1 }
+    _ = counts.connect(points, farm, may_cross)
   }
 
-  "{full} full, at most {most_left_out} left out; slowest {slowest.ms()} ms"
+  counts
 }
 
 fn main() -> u8 {
@@ -38,7 +33,7 @@ fn main() -> u8 {
     for may_cross in [true, false] {
       for spare in [0, 2] {
         crossings = if may_cross { "allowed" } else { "forbidden" }
-        outcome = report(kind, rows, spare, may_cross, farms)
+        outcome = tally_of(kind, rows, spare, may_cross, farms).summary()
         Console.print("{8 * rows}, {kind.title}, crossings {crossings}, {spare} spare: {outcome}")
       }
     }

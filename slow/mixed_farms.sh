@@ -6,6 +6,8 @@ set -eu
 work=$(mktemp -d)
 trap 'rm -rf "$work"' EXIT
 stet build bench/mixed.stet -o "$work/mixed"
+
+# Each run takes a number of rows of eight turbines, and a number of farms.
 { "$work/mixed" 5 100; "$work/mixed" 10 100; "$work/mixed" 25 10; } > "$work/results"
 cat "$work/results"
 

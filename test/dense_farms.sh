@@ -7,32 +7,30 @@ work=$(mktemp -d)
 trap 'rm -rf "$work"' EXIT
 stet build bench/dense.stet -o "$work/dense"
 
-# Takes a farm, its pricing and any limit on its cost. A busy machine can double a time, so a run
-# that's too slow gets two more tries.
+# Takes a limit in seconds, a layout, its pricing and any limit on its cost. A busy machine can
+# double a time, so a run that's too slow gets two more tries.
 check() {
+  seconds=$1 layout=$2 pricing=$3 highest_cost=${4:-}
   for _ in 1 2 3; do
-    timeout "$seconds" "$work/dense" "$1" "$2" > "$work/result" || continue
-    echo "$1, $2: $(cat "$work/result")"
+    timeout "$seconds" "$work/dense" "$layout" "$pricing" > "$work/result" || continue
+    echo "$layout, $pricing: $(cat "$work/result")"
     read -r unattached _ _ cost _ < "$work/result"
-    [ "$unattached" -eq 0 ] && [ "$cost" -le "${3:-$cost}" ]
+    [ "$unattached" -eq 0 ] && [ "$cost" -le "${highest_cost:-$cost}" ]
     return
   done
 
-  echo "$1, $2: didn't finish in $seconds s"
+  echo "$layout, $pricing: didn't finish in $seconds s"
   return 1
 }
 
-seconds=10
+# These costs are 2% above what a search of minutes once found.
+check 10 rows plain 216221680
+check 10 rows quoted 197250598
 
-# These are 2% above what a search of minutes once found.
-check rows plain 216221680
-check rows quoted 197250598
-
-for layout in uneven_rows square strip corner; do
-  check "$layout" plain
-  check "$layout" quoted
+for shape in uneven_rows square strip corner; do
+  check 10 "$shape" plain
+  check 10 "$shape" quoted
 done
 
 # Going around a pipeline takes a second search. Going over it would cost more than this.
-seconds=20
-check uneven_rows pipeline 999999999
+check 20 uneven_rows pipeline 999999999
