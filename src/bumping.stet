@@ -1,13 +1,14 @@
 // Lets a node into a full branch by bumping another out. That one bumps a third, and so on toward a
 // branch that has room. Unlike a Shuffle, this can take one node from the middle of a string.
 
+import ./attaching { has_attached }
 import ./forest as forests { Forest }
 import ./growth
 import ./obstacles
 import ./places
 import ./shape as shapes { Shape }
 import ./shuffle as shuffles { Shuffle }
-import ./trade { has_attached, has_traded }
+import ./trade { has_traded }
 
 // A chain is given up after this many bumps, and a sweep after this many chains have failed. So
 // little time is lost on a field that can't take more.

@@ -3,11 +3,10 @@
 // without those links, and that tree is a second start.
 
 import ../branchtree { Problem, Quotes, Tree }
+import ./attaching
 import ./forest { Forest }
 import ./growth
-import ./places
 import ./rules
-import ./trade
 
 // The highest quote among a tree's links, or 0 if they have none.
 pub fn dearest_paid(tree: Tree, quotes: Quotes) -> Int {
@@ -47,9 +46,7 @@ internal fn imitate(edit forest: Forest, model: Forest) {
 
     link = model.members[node].up?.link else continue
     up = forest.site.neighbors[node].first_where(up => up.link == link) else continue
-    if not places.fits_alone(forest, node, up) { continue }
-    proof places.alone_has_a_way_in(forest.shape, node, up)
-    trade.attach(edit forest, node, up)
+    attaching.attach_if_it_fits(edit forest, node, up)
   }
 
   forest.commit()

@@ -2,11 +2,11 @@
 
 part proofs/exchange_facts
 
+import ./attaching
 import ./forest as forests { Forest }
 import ./places { Place }
 import ./shape as shapes { Shape, link_cost }
 import ./site { Neighbor }
-import ./trade
 
 // A link from a loose node to the tree, and what it would cost before any recabling.
 data Offer { node: Size, up: Neighbor, own_cost: Int }
@@ -97,7 +97,7 @@ fn replace_end(edit forest: Forest, end: Size, offers: [Offer]) -> Bool {
     return false
   }
 
-  trade.attach(edit forest, place.node, place.up)
+  attaching.attach(edit forest, place.node, place.up)
   forest.commit()
   true
 }

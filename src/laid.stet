@@ -2,11 +2,11 @@
 // link until the tree is full, and can't always find its way back to these.
 
 import ../branchtree { Quotes }
+import ./attaching { has_attached }
 import ./forest { Forest }
 import ./places
 import ./shape as shapes { Shape }
 import ./site { Neighbor }
-import ./trade { has_attached }
 
 // Attaches every node that those links can lead to, within the limits. It can all be undone.
 internal fn lay(edit forest: Forest, quotes: Quotes) {
@@ -77,10 +77,12 @@ fn go_on_from(edit forest: Forest, parent: Size, quotes: Quotes) -> List<Size> {
 
     down = forest.site.neighbors[parent][at]
     up = Neighbor { ..down, node: parent }
-    if quotes.get(up.link) != 0 or not places.fits_alone(forest, down.node, up) { continue }
-    proof free_link_keeps_it_free(forest.shape, down.node, up)
-    trade.attach(edit forest, down.node, up)
-    children.push(down.node)
+    if quotes.get(up.link) != 0 { continue }
+    spec before = forest.shape
+    if attaching.attach_if_it_fits(edit forest, down.node, up) {
+      proof free_link_keeps_it_free(before, down.node, up)
+      children.push(down.node)
+    }
   }
 
   children

@@ -2,12 +2,13 @@
 // If the offered links have no cycle, and no load limit or clash binds, no tree has more nodes than
 // this one.
 
+import ./attaching { has_attached }
 import ./forest { Forest }
 import ./places
 import ./pruning
 import ./shape { Shape }
 import ./site { Neighbor }
-import ./trade { has_attached, has_traded }
+import ./trade { has_traded }
 
 // A node, and the links to those that would hang from it.
 data Fork { node: Size, onward: List<Neighbor> }
@@ -160,10 +161,7 @@ fn follow(edit forest: Forest, plan: [Fork]) -> Size {
       invariant has_attached(old forest, forest, attached.size)
 
       back = Neighbor { ..down, node: fork.node }
-      if not places.fits_alone(forest, down.node, back) { continue }
-      proof places.alone_has_a_way_in(forest.shape, down.node, back)
-      trade.attach(edit forest, down.node, back)
-      attached.push(down.node)
+      if attaching.attach_if_it_fits(edit forest, down.node, back) { attached.push(down.node) }
     }
   }
 

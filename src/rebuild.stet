@@ -2,6 +2,7 @@
 // Links that clash can wall nodes in, so that no move, swap or bump gets past them.
 
 import random { Rng }
+import ./attaching { has_attached }
 import ./forest as forests { Forest }
 import ./growth
 import ./places
@@ -9,7 +10,6 @@ import ./pruning
 import ./shape as shapes { Shape }
 import ./site { Neighbor }
 import ./splice { Aim }
-import ./trade { has_attached, has_traded }
 
 // A round has a try at each node, and then as many again at the loose ones, up to this many each.
 pub const full_rounds = 100
@@ -174,10 +174,7 @@ fn force(
     gain -= take_out(edit forest, child, edit nodes)
   }
 
-  if not places.fits_alone(forest, node, up) { return gain }
-  proof places.alone_has_a_way_in(forest.shape, node, up)
-  trade.attach(edit forest, node, up)
-  gain + 1
+  gain + Int(attaching.attach_if_it_fits(edit forest, node, up))
 }
 
 // Takes a subtree apart, if it's small, and adds its nodes to the list. Returns how many it added.

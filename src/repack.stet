@@ -2,12 +2,12 @@
 // other stages fill a branch with whatever is nearest, and may leave none that can take the rest.
 
 import random { Rng }
+import ./attaching { has_attached }
 import ./counting
 import ./forest as forests { Forest }
 import ./growth
 import ./rebuild { are_nodes, is_open }
 import ./site { Site }
-import ./trade { has_attached }
 
 // It gives up after dealing out this many times the cube of the number of nodes. That stops growing
 // at 40 nodes, where it's about half a second.

@@ -1,11 +1,11 @@
 // Puts a single node in the tree, where it may go in the middle of a link.
 
+import ./attaching { has_attached }
 import ./forest as forests { Forest }
 import ./places
 import ./shape as shapes { Shape }
 import ./shuffle { Shuffle }
 import ./site { Neighbor }
-import ./trade { has_attached }
 
 // A node only looks past this many of its nearest neighbors until it has enough links to choose
 // from. The others are seldom cheaper, and are the likeliest to clash.
@@ -90,7 +90,7 @@ fn insert_by(edit forest: Forest, node: Size, links: [Neighbor]) -> Bool {
   }
 
   place = direct else return false
-  trade.attach(edit forest, node, place.up)
+  attaching.attach(edit forest, node, place.up)
   true
 }
 

@@ -1,6 +1,7 @@
 // Gives up a few nodes where that lets in more, as when a dead end has taken the one socket that
 // leads to the rest of a field.
 
+import ./attaching { has_attached }
 import ./forest as forests { Forest }
 import ./growth
 import ./obstacles
@@ -105,7 +106,7 @@ fn spread_from(edit forest: Forest, first: Size) -> Size {
 
   proof shapes.loose_node_is_alone(start, first)
   up = growth.roomiest_link(forest, first) else return 0
-  attach(edit forest, first, up)
+  attaching.attach(edit forest, first, up)
 
   var queue: List<Size> = [first], next = 0
   while next < queue.size {
@@ -121,10 +122,7 @@ fn spread_from(edit forest: Forest, first: Size) -> Size {
         and every node in queue { start.has(node) }
 
       back = Neighbor { ..down, node: parent }
-      if not places.fits_alone(forest, down.node, back) { continue }
-      proof places.alone_has_a_way_in(forest.shape, down.node, back)
-      attach(edit forest, down.node, back)
-      queue.push(down.node)
+      if attaching.attach_if_it_fits(edit forest, down.node, back) { queue.push(down.node) }
     }
 
     next += 1
@@ -144,31 +142,4 @@ fn ways_on(forest: Forest, parent: Size) -> List<Neighbor> {
   site.neighbors[parent]
     .filter(down => places.fits_alone(forest, down.node, Neighbor { ..down, node: parent }))
     .sorted_by(down => site.sockets[down.node] < 2 or site.neighbors[down.node].size < 2)
-}
-
-internal fn attach(edit forest: Forest, node: Size, up: Neighbor) {
-  spec start = old forest.shape
-  proved require forest.is_sound() and start.is_settled() and start.is_alone(node)
-  proved require places.is_way_in(start, node, node, up)
-  claim never panics
-  claim terminates
-  claim has_attached(old forest, forest, 1)
-  claim identical(forest.shape, start.hung(node, up.node, up.link, up.charge))
-
-  proof {
-    places.what_attaching_does(start, node, up)
-    shapes.one_node_fewer_is_loose(start, node, start.hung(node, up.node, up.link, up.charge))
-  }
-
-  forest.hang(node, up)
-}
-
-// Whether the later tree has this many more nodes, keeps every limit, and can be undone. The
-// count is negative if it has fewer.
-pub spec fn has_attached(before: Forest, after: Forest, count: Int) -> Bool {
-  after.is_sound()
-    and identical(after.site, before.site)
-    and after.shape.is_settled()
-    and after.follows(before)
-    and after.shape.loose_count() == before.shape.loose_count() - count
 }
