@@ -6,10 +6,8 @@ import ./attaching { has_attached }
 import ./forest as forests { Forest }
 import ./growth
 import ./places
-import ./pruning
-import ./shape as shapes { Shape }
+import ./reinsertion { are_nodes, is_open, loose_around, put_back, take_out_subtree }
 import ./site { Neighbor }
-import ./splice { Aim }
 
 // A round has a try at each node, and then as many again at the loose ones, up to this many each.
 pub const full_rounds = 100
@@ -19,13 +17,9 @@ const most_retries = 64
 const first_leeway = 10.0
 
 // A try takes out the subtrees of up to this many neighbors, and of this many links that clash with
-// one that it wants. It leaves any subtree of more than most_taken_out nodes.
+// one that it wants.
 const most_neighbors = 2
 const most_clashes = 4
-const most_taken_out = 64
-
-// A try also puts in the loose nodes among this many of the nearest neighbors.
-const breadth = 32
 
 // Ends with more nodes, or with as many at no higher cost. The seed is fixed, so the same problem
 // always gives the same tree.
@@ -97,15 +91,6 @@ fn try_around(edit forest: Forest, center: Size, leeway: F64, edit rng: Rng) -> 
   gain > 0
 }
 
-internal fn loose_around(forest: Forest, center: Size) -> List<Size> {
-  proved require forest.is_sound() and forest.shape.has(center)
-  claim never panics
-  claim are_nodes(forest.shape, result)
-
-  nearest = forest.site.neighbors[center].first_items(breadth).map(up => up.node)
-  (nearest + [center]).filter(node => not forest.members[node].is_attached)
-}
-
 // Takes out a node, and a few of its nearest neighbors or their whole branches.
 fn take_out_around(
   edit forest: Forest,
@@ -118,7 +103,7 @@ fn take_out_around(
   claim terminates
   claim has_attached(old forest, forest, -result) and are_nodes(forest.shape, nodes)
 
-  var count = take_out(edit forest, center, edit nodes)
+  var count = take_out_subtree(edit forest, center, edit nodes)
   for _ in 0..rng.below(most_neighbors + 1) {
     invariant has_attached(old forest, forest, -count) and are_nodes(forest.shape, nodes)
 
@@ -126,7 +111,7 @@ fn take_out_around(
     near = links.first_where(up => forest.members[up.node].up is not none) else break
     proof forests.top_is_true(forest, near.node)
     top = if rng.below(4) == 0 { forest.members[near.node].top } else { near.node }
-    count += take_out(edit forest, top, edit nodes)
+    count += take_out_subtree(edit forest, top, edit nodes)
   }
 
   count
@@ -166,83 +151,13 @@ fn force(
     invariant has_attached(old forest, forest, gain) and are_nodes(forest.shape, nodes)
 
     rival = forest.clashing_node(up.link) else break
-    gain -= take_out(edit forest, rival, edit nodes)
+    gain -= take_out_subtree(edit forest, rival, edit nodes)
   }
 
   children = forest.members[up.node].children
   if forest.free_sockets(up.node) <= 0 and rng.choice(children) is some(child) {
-    gain -= take_out(edit forest, child, edit nodes)
+    gain -= take_out_subtree(edit forest, child, edit nodes)
   }
 
   gain + Int(attaching.attach_if_it_fits(edit forest, node, up))
-}
-
-// Takes a subtree apart, if it's small, and adds its nodes to the list. Returns how many it added.
-internal fn take_out(edit forest: Forest, top: Size, edit nodes: List<Size>) -> Int {
-  proved require is_open(forest, nodes) and forest.shape.has(top)
-  claim never panics
-  claim terminates
-  claim has_attached(old forest, forest, -result) and are_nodes(forest.shape, nodes)
-
-  if forest.members[top].up is none { return 0 }
-  subtree = forest.subtree(top)
-  if subtree.size > most_taken_out { return 0 }
-  prove pruning.is_whole(forest.shape, subtree)
-  pruning.take_apart(edit forest, subtree)
-  nodes.extend(subtree)
-  subtree.size
-}
-
-// Goes through the nodes, and the loose ones that they lead to, until no more will go in. Returns
-// how many did.
-internal fn put_back(edit forest: Forest, take nodes: List<Size>, aim: Aim) -> Int {
-  proved require is_open(forest, nodes)
-  claim never panics except ["deep recursion"]
-  claim terminates
-  claim has_attached(old forest, forest, result)
-
-  var attached = List<Size>()
-  loop {
-    invariant has_attached(old forest, forest, attached.size) and are_nodes(forest.shape, nodes)
-    decreases forest.shape.loose_count()
-
-    before = attached.size
-    for node in nodes {
-      invariant has_attached(old forest, forest, attached.size) and attached.size >= before
-
-      if forest.members[node].is_attached { continue }
-      if splice.insert(edit forest, node, aim) { attached.push(node) }
-    }
-
-    if attached.size == before { return before }
-    nodes = still_to_try(forest, nodes)
-  }
-}
-
-// Those of the nodes that are loose, and the loose neighbors of the others.
-fn still_to_try(forest: Forest, nodes: [Size]) -> List<Size> {
-  proved require is_open(forest, nodes)
-  claim never panics
-  claim terminates
-  claim are_nodes(forest.shape, result)
-
-  var loose = Set<Size>()
-  for node in nodes {
-    if forest.members[node].is_attached {
-      loose.extend(loose_around(forest, node))
-    } else {
-      loose.add(node)
-    }
-  }
-
-  loose.keys()
-}
-
-// Whether a try is under way, with these nodes to put in.
-pub spec fn is_open(forest: Forest, nodes: [Size]) -> Bool {
-  forest.is_sound() and forest.shape.is_settled() and are_nodes(forest.shape, nodes)
-}
-
-pub spec fn are_nodes(shape: Shape, nodes: [Size]) -> Bool {
-  every node in nodes { shape.has(node) }
 }

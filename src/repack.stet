@@ -6,7 +6,7 @@ import ./attaching { has_attached }
 import ./counting
 import ./forest as forests { Forest }
 import ./growth
-import ./rebuild { are_nodes, is_open }
+import ./reinsertion { are_nodes, is_open, loose_around, put_back, take_out_subtree }
 import ./site { Site }
 
 // It gives up after dealing out this many times the cube of the number of nodes. That stops growing
@@ -90,12 +90,12 @@ fn take_out_branches(edit forest: Forest, edit nodes: List<Size>, edit rng: Rng)
   claim has_attached(old forest, forest, -result) and are_nodes(forest.shape, nodes)
 
   var node = rng.below(forest.members.size), count = 0
-  nodes.extend(rebuild.loose_around(forest, node))
+  nodes.extend(loose_around(forest, node))
   for _ in 0..2 + rng.below(2) {
     invariant has_attached(old forest, forest, -count) and are_nodes(forest.shape, nodes)
 
     proof forests.top_is_true(forest, node)
-    count += rebuild.take_out(edit forest, forest.members[node].top, edit nodes)
+    count += take_out_subtree(edit forest, forest.members[node].top, edit nodes)
     node = rng.below(forest.members.size)
   }
 
@@ -113,5 +113,5 @@ fn deal_out(edit forest: Forest, take nodes: List<Size>, edit rng: Rng) -> Int {
   site = forest.site
   rng.shuffle(edit nodes)
   nodes.sort_by(node => (site.sockets[node] > 1, -site.loads[node]))
-  rebuild.put_back(edit forest, nodes, :roomiest(rng.next()))
+  put_back(edit forest, nodes, :roomiest(rng.next()))
 }
