@@ -24,7 +24,7 @@ internal fn blocked_links(forest: Forest, piece: Piece, budget: Int) -> List<Blo
     invariant lead_to_tree(shape, piece, blocked)
 
     for up in forest.site.neighbors[handle.node] {
-      proof places.own_cost_fits(shape, piece, handle, up)
+      proof places.own_cost_fits(shape, piece.top, handle, up)
       if handle.turning_cost + up.charge.cost(price) > budget {
         if handle.turning_cost + forest.site.least_cost_from(handle.node, up, price) > budget {
           break
@@ -200,7 +200,7 @@ internal fn cheapest_freed(forest: Forest, piece: Piece, links: [Blocked]) -> Pl
   var best: Place? = none, known = places.UpstreamCosts()
   for link in links {
     if not places.fits(forest, piece, link.handle, link.up) { continue }
-    place = places.place_by(forest, piece, link.handle, link.up, edit known)
+    place = places.place_by(forest, piece.load, link.handle, link.up, edit known)
     if best is some(other) and other.cost <= place.cost { continue }
     best = place
   }

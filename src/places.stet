@@ -19,6 +19,9 @@ pub data Handle {
   turning_cost: Int,
 }
 
+// The handle of a node that's a piece by itself. It has nothing below it, and nothing to recable.
+fn lone_handle(node: Size) -> Handle { Handle { node, height: 0, turning_cost: 0 } }
+
 // A way to hang a piece, and how much it adds to the forest's cost.
 pub data Place { node: Size, up: Neighbor, cost: Int }
 
@@ -179,7 +182,7 @@ internal fn cheapest_place(forest: Forest, piece: Piece, budget: Int) -> Place? 
     // The piece would be too deep this way up, even if it hung from the hub.
     if handle.height >= forest.site.deepest { continue }
     for up in forest.site.neighbors[handle.node] {
-      proof own_cost_fits(forest.shape, piece, handle, up)
+      proof own_cost_fits(forest.shape, piece.top, handle, up)
 
       // More load never makes the way to the hub cheaper, so that can't make up for a dear link.
       if handle.turning_cost + up.charge.cost(price) > most {
@@ -192,7 +195,7 @@ internal fn cheapest_place(forest: Forest, piece: Piece, budget: Int) -> Place? 
 
       if not fits(forest, piece, handle, up) { continue }
 
-      place = place_by(forest, piece, handle, up, edit known)
+      place = place_by(forest, piece.load, handle, up, edit known)
       if place.cost <= most {
         best = place
         most = place.cost - 1
@@ -203,37 +206,37 @@ internal fn cheapest_place(forest: Forest, piece: Piece, budget: Int) -> Place? 
   best
 }
 
-// The place that a link offers, which has to be one that fits.
+// The place that a link offers to a piece with this load, which has to fit there.
 internal fn place_by(
   forest: Forest,
-  piece: Piece,
+  load: Int,
   handle: Handle,
   up: Neighbor,
   edit known: UpstreamCosts,
 ) -> Place {
   spec shape = forest.shape
-  proved require forest.is_sound()
-    and is_piece(shape, piece)
-    and is_handle(shape, piece.top, handle)
+  spec top = shape.root(handle.node)
+  proved require forest.is_sound() and shape.is_loose(top) and load == shape.load(top)
+  proved require is_handle(shape, top, handle)
   proved require is_link(shape, handle.node, up)
-    and shape.has_place(up.node, piece.load, handle.height)
+    and shape.has_place(up.node, load, handle.height)
     and shape.is_clear(up.link)
-  proved require are_true(shape, piece.load, known)
+  proved require are_true(shape, load, known)
   claim never panics
   claim terminates
-  claim is_place(shape, piece.top, result) and result.cost > Int.min_value()
-  claim are_true(shape, piece.load, known)
+  claim is_place(shape, top, result) and result.cost > Int.min_value()
+  claim are_true(shape, load, known)
 
   proof {
-    own_cost_fits(shape, piece, handle, up)
+    own_cost_fits(shape, top, handle, up)
     shapes.totals_after_hanging(shape, handle.node, up.node, up.link, up.charge)
     shapes.cost_fits(shape, 0, 0)
     shapes.cost_fits(shape.hung(handle.node, up.node, up.link, up.charge), 0, 0)
-    if shape.is_within_limits() { hanging_keeps_limits(shape, piece.top, handle, up) }
+    if shape.is_within_limits() { hanging_keeps_limits(shape, top, handle, up) }
   }
 
-  own_cost = handle.turning_cost + up.charge.cost(forest.site.price(piece.load))
-  cost = own_cost + upstream_cost(forest, up.node, piece.load, edit known)
+  own_cost = handle.turning_cost + up.charge.cost(forest.site.price(load))
+  cost = own_cost + upstream_cost(forest, up.node, load, edit known)
   Place { node: handle.node, up, cost }
 }
 
@@ -247,9 +250,8 @@ internal fn place_alone(forest: Forest, node: Size, up: Neighbor) -> Place {
   claim shape.is_alone(node) and is_place(shape, node, result)
   claim result.node == node and result.up == up
 
-  piece = Piece { top: node, load: forest.members[node].load, handles: [] }
   var known = UpstreamCosts()
-  place_by(forest, piece, Handle { node, height: 0, turning_cost: 0 }, up, edit known)
+  place_by(forest, forest.members[node].load, lone_handle(node), up, edit known)
 }
 
 // The cheapest place that one of these links offers to a single loose node.
@@ -261,14 +263,14 @@ internal fn cheapest_alone(forest: Forest, node: Size, links: [Neighbor]) -> Pla
   claim terminates
   claim if result is some(place) { is_place(shape, node, place) and place.node == node }
 
-  piece = Piece { top: node, load: forest.members[node].load, handles: [] }
-  if piece.load > forest.site.capacity or forest.free_sockets(node) <= 0 { return none }
-  (handle, price) = (Handle { node, height: 0, turning_cost: 0 }, forest.site.price(piece.load))
+  load = forest.members[node].load
+  if load > forest.site.capacity or forest.free_sockets(node) <= 0 { return none }
+  (handle, price) = (lone_handle(node), forest.site.price(load))
   var best: Place? = none, most = Int.max_value(), known = UpstreamCosts()
   for up in links {
-    proof own_cost_fits(shape, piece, handle, up)
+    proof own_cost_fits(shape, node, handle, up)
     if up.charge.cost(price) > most or not fits_alone(forest, node, up) { continue }
-    place = place_by(forest, piece, handle, up, edit known)
+    place = place_by(forest, load, handle, up, edit known)
     if place.cost <= most {
       best = place
       most = place.cost - 1
@@ -312,7 +314,7 @@ internal fn fits_alone(forest: Forest, node: Size, up: Neighbor) -> Bool {
   claim result == has_place_alone(shape, node, up)
 
   if forest.members[node].is_attached or forest.free_sockets(node) <= 0 { return false }
-  is_near_enough(forest, Handle { node, height: 0, turning_cost: 0 }, up.node)
+  is_near_enough(forest, lone_handle(node), up.node)
     and forest.free_sockets(up.node) > 0
     and forest.members[node].load <= spare_load(forest, up.node)
     and forest.is_clear(up.link)

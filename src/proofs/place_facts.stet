@@ -133,23 +133,20 @@ pub proof fn alone_has_a_way_in(shape: Shape, node: Size, up: Neighbor) {
   require shape.is_settled(), is_link(shape, node, up), has_place_alone(shape, node, up)
   claim shape.is_alone(node) and is_way_in(shape, node, node, up)
 
-  handle = Handle { node, height: 0, turning_cost: 0 }
-  hanging_keeps_limits(shape, node, handle, up)
+  hanging_keeps_limits(shape, node, lone_handle(node), up)
 }
 
 // The cost of a handle's turn and of one more link fits in an Int.
-pub proof fn own_cost_fits(shape: Shape, piece: Piece, handle: Handle, up: Neighbor) {
-  spec cost = up.charge.exact_cost(cables.price_for(shape.site.problem.cables, piece.load))
+pub proof fn own_cost_fits(shape: Shape, top: Int, handle: Handle, up: Neighbor) {
+  spec cost = up.charge.exact_cost(cables.price_for(shape.site.problem.cables, shape.load(top)))
 
-  require shape.is_loose(piece.top),
-    is_handle(shape, piece.top, handle),
-    is_link(shape, handle.node, up)
+  require shape.is_loose(top), is_handle(shape, top, handle), is_link(shape, handle.node, up)
 
-  claim cost == link_cost(shape.site, up.charge, piece.load) and 0 <= cost <= Int.max_value()
+  claim cost == link_cost(shape.site, up.charge, shape.load(top)) and 0 <= cost <= Int.max_value()
   claim -Int.max_value() <= handle.turning_cost + cost <= Int.max_value()
 
   shapes.turning_cost_fits(shape, handle.node)
-  shapes.link_cost_is_small(shape.site, handle.node, up.node, up.link, up.charge, piece.load)
+  shapes.link_cost_is_small(shape.site, handle.node, up.node, up.link, up.charge, shape.load(top))
 }
 
 // Each visit but the first comes after its parent's.
