@@ -8,7 +8,6 @@ import ./obstacles
 import ./places
 import ./shape as shapes { Shape }
 import ./shuffle as shuffles { Shuffle }
-import ./trade { has_traded }
 
 // A chain is given up after this many bumps, and a sweep after this many chains have failed. So
 // little time is lost on a field that can't take more.
@@ -38,7 +37,7 @@ fn sweep(edit forest: Forest) -> Bool {
   proved require forest.is_sound() and start.is_settled()
   claim never panics except ["deep recursion"]
   claim terminates
-  claim has_traded(start, forest, result)
+  claim growth.has_grown_or_stayed(start, forest, result)
 
   var has_gained = false, failures = 0
   for node in hopefuls(forest) {
@@ -77,7 +76,7 @@ fn let_in(edit forest: Forest, first: Size) -> Bool {
   proved require start.has(first) and not start.is_attached(first)
   claim never panics except ["deep recursion"]
   claim terminates
-  claim has_traded(start, forest, result)
+  claim growth.has_grown_or_stayed(start, forest, result)
 
   checkpoint = forest.checkpoint()
   var node = first, distances = distances_to_room(forest)
@@ -90,16 +89,16 @@ fn let_in(edit forest: Forest, first: Size) -> Bool {
       return true
     }
 
-    rival = bump(edit forest, node, distances) else break
-    if forest.site.loads[rival] < forest.site.loads[node] {
+    bumped = bump(edit forest, node, distances) else break
+    if forest.site.loads[bumped] < forest.site.loads[node] {
       // The heavier node has used up some of the room.
       distances = distances_to_room(forest)
     } else {
       // The way from this node is longer than it looked, which keeps the chain from circling.
-      distances[node] = max(distances[node], distances[rival]) + 1
+      distances[node] = max(distances[node], distances[bumped]) + 1
     }
 
-    node = rival
+    node = bumped
   }
 
   forest.undo_to(checkpoint)
@@ -112,23 +111,23 @@ fn bump(edit forest: Forest, node: Size, distances: [Int]) -> Size? {
   proved require has_bumped(forest, forest, node) and distances.size == start.size()
   claim never panics except ["deep recursion"]
   claim terminates
-  claim if result is some(rival) {
-    has_bumped(old forest, forest, rival)
+  claim if result is some(bumped) {
+    has_bumped(old forest, forest, bumped)
   } else {
     shuffles.is_unchanged(old forest, forest)
   }
 
   checkpoint = forest.checkpoint()
-  for rival in rivals_of(forest, node, distances).first_items(breadth) {
+  for bumped in candidates_to_bump(forest, node, distances).first_items(breadth) {
     invariant shuffles.is_unchanged(old forest, forest)
 
-    if take_out(edit forest, rival) {
+    if take_out_node(edit forest, bumped) {
       proof {
-        shapes.one_node_more_is_loose(start, rival, forest.shape)
+        shapes.one_node_more_is_loose(start, bumped, forest.shape)
         shapes.loose_node_is_alone(forest.shape, node)
       }
 
-      if put_in(edit forest, node) { return rival }
+      if put_in(edit forest, node) { return bumped }
     }
 
     forest.undo_to(checkpoint)
@@ -139,17 +138,17 @@ fn bump(edit forest: Forest, node: Size, distances: [Int]) -> Size? {
 
 // The nodes that could make room for this one in a branch that it has a link to. The lightest come
 // first, and of those the nearest to a branch with room.
-fn rivals_of(forest: Forest, node: Size, distances: [Int]) -> List<Size> {
+fn candidates_to_bump(forest: Forest, node: Size, distances: [Int]) -> List<Size> {
   spec shape = forest.shape
   proved require forest.is_sound() and shape.has(node) and distances.size == shape.size()
   claim never panics
   claim terminates
-  claim every rival in result { is_in_a_string(shape, rival) }
+  claim every other in result { is_in_a_string(shape, other) }
 
   site = forest.site
-  var tops = Set<Size>(), rivals = List<Size>()
+  var tops = Set<Size>(), candidates = List<Size>()
   for up in site.neighbors[node] {
-    invariant every rival in rivals { is_in_a_string(shape, rival) }
+    invariant every other in candidates { is_in_a_string(shape, other) }
 
     member = forest.members[up.node]
     if up.node == site.hub or not member.is_attached or not tops.add(member.top) { continue }
@@ -158,18 +157,18 @@ fn rivals_of(forest: Forest, node: Size, distances: [Int]) -> List<Size> {
     for other in forest.subtree(member.top) {
       proof forests.children_are_listed(forest, other)
       if forest.members[other].children.size <= 1 and site.loads[other] >= shortfall {
-        rivals.push(other)
+        candidates.push(other)
       }
     }
   }
 
-  rivals.sort_by(rival => (site.loads[rival], distances[rival]))
-  rivals
+  candidates.sort_by(other => (site.loads[other], distances[other]))
+  candidates
 }
 
 // Takes one node out of the tree, and hangs what was behind it somewhere else. If that can't be
 // done, it returns false, and the caller has to undo the rest.
-fn take_out(edit forest: Forest, node: Size) -> Bool {
+fn take_out_node(edit forest: Forest, node: Size) -> Bool {
   spec start = old forest.shape
   proved require forest.is_sound() and start.is_settled()
   proved require start.has(node) and is_in_a_string(start, node)

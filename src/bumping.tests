@@ -1,7 +1,7 @@
 import ../branchtree { Problem }
 import ./samples { forest_of, parents, unit_problem }
 
-fn bumped(problem: Problem, parent_of: [Int]) -> List<Int> {
+fn after_bumping(problem: Problem, parent_of: [Int]) -> List<Int> {
   var forest = forest_of(problem, parent_of)
   bump_in_the_rest(edit forest)
   parents(forest)
@@ -19,13 +19,13 @@ fn two_strings() -> Problem {
 }
 
 test "a node is bumped from the middle of a string" {
-  expect bumped(two_strings(), [-1, 0, 1, 2, 0, -1]) == [-1, 0, 4, 5, 0, 1]
+  expect after_bumping(two_strings(), [-1, 0, 1, 2, 0, -1]) == [-1, 0, 4, 5, 0, 1]
 }
 
 test "a chain that leads nowhere changes nothing" {
   var problem = two_strings()
   problem.nodes[4].max_links = 1
-  expect bumped(problem, [-1, 0, 1, 2, 0, -1]) == [-1, 0, 1, 2, 0, -1]
+  expect after_bumping(problem, [-1, 0, 1, 2, 0, -1]) == [-1, 0, 1, 2, 0, -1]
 }
 
 test "a heavy node bumps a light one, when the room is split between two branches" {
@@ -35,5 +35,5 @@ test "a heavy node bumps a light one, when the room is split between two branche
   }
 
   problem.nodes[5].load = 2
-  expect bumped(problem, [-1, 0, 1, 0, 3, -1]) == [-1, 0, 4, 0, 3, 1]
+  expect after_bumping(problem, [-1, 0, 1, 0, 3, -1]) == [-1, 0, 4, 0, 3, 1]
 }

@@ -288,6 +288,7 @@ internal fn Forest.uplink_cost(self, node: Size) -> Int {
   up.charge.cost(@site.price(member.load))
 }
 
+// Whether every node is attached.
 internal fn Forest.is_full(self) -> Bool {
   proved require @is_sound()
   claim result == every node in 0..@shape.size() { @shape.is_attached(node) }

@@ -13,7 +13,7 @@ internal fn grow(edit forest: Forest) -> ignorable Bool {
   claim never panics
   claim terminates
   claim has_grown(start, forest) and result == (forest.shape.loose_count() < start.loose_count())
-  claim result or (is_full(forest.shape) and identical(forest.shape, start))
+  claim result or (has_no_room_left(forest.shape) and identical(forest.shape, start))
 
   var queue = forest.subtree(forest.site.hub), next = 0
   already_attached = queue.size
@@ -122,8 +122,18 @@ pub spec fn has_grown(start: Shape, forest: Forest) -> Bool {
     and shape.loose_count() <= start.loose_count()
 }
 
+// The tree keeps every limit, and either has more nodes or is just as it was.
+pub spec fn has_grown_or_stayed(start: Shape, forest: Forest, has_gained: Bool) -> Bool {
+  has_grown(start, forest)
+    and if has_gained {
+      forest.shape.loose_count() < start.loose_count()
+    } else {
+      identical(forest.shape, start)
+    }
+}
+
 // Whether no loose neighbor of the tree has a place in it.
-pub spec fn is_full(shape: Shape) -> Bool {
+pub spec fn has_no_room_left(shape: Shape) -> Bool {
   every node, row in shape.site.neighbors {
     if shape.is_attached(node) { are_stuck(shape, row) }
   }

@@ -4,11 +4,11 @@
 
 import ./attaching { has_attached }
 import ./forest { Forest }
+import ./growth
 import ./places
 import ./pruning
 import ./shape { Shape }
 import ./site { Neighbor }
-import ./trade { has_traded }
 
 // A node, and the links to those that would hang from it.
 data Fork { node: Size, onward: List<Neighbor> }
@@ -19,7 +19,7 @@ internal fn look_ahead(edit forest: Forest) -> Bool {
   proved require forest.is_sound() and start.is_settled()
   claim never panics
   claim terminates
-  claim has_traded(start, forest, result)
+  claim growth.has_grown_or_stayed(start, forest, result)
 
   var plan = outline(forest)
   keep_the_fullest(forest, edit plan)

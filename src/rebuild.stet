@@ -150,8 +150,8 @@ fn force(
   for _ in 0..most_clashes {
     invariant has_attached(old forest, forest, gain) and are_nodes(forest.shape, nodes)
 
-    rival = forest.clashing_node(up.link) else break
-    gain -= take_out_subtree(edit forest, rival, edit nodes)
+    clashing = forest.clashing_node(up.link) else break
+    gain -= take_out_subtree(edit forest, clashing, edit nodes)
   }
 
   children = forest.members[up.node].children

@@ -251,7 +251,7 @@ spec fn is_finished(forest: Forest) -> Bool {
   shape = forest.shape
   forest.is_sound()
     and shape.is_settled()
-    and growth.is_full(shape)
+    and growth.has_no_room_left(shape)
     and exchange.has_none_left(shape)
 }
 

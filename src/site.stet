@@ -4,7 +4,7 @@ part proofs/site_facts
 
 import ../branchtree { Amount, Cable, Clash, Link, Problem, Quotes }
 import ./cables
-import ./rivals { Rivals }
+import ./link_set { LinkSet }
 import ./rules
 
 // What a link's cost is worked out from: its quote if it has one, and otherwise its length. The
@@ -39,7 +39,7 @@ pub type Site {
   has_quotes: List<Bool>,
   pub readonly links: List<Link>,
   // For each link, those that it can't be built with.
-  pub readonly clashing: List<Rivals>,
+  pub readonly clashing: List<LinkSet>,
   pub readonly clash_count: Size,
   // The most that a branch can carry, given both its limit and the largest cable.
   pub readonly capacity: Int,
@@ -159,13 +159,13 @@ fn neighbors_of_each(problem: Problem, quotes: Quotes, base_price: Int) -> List<
   neighbors
 }
 
-fn clashing_with_each(problem: Problem, clashes: [Clash]) -> List<Rivals> {
+fn clashing_with_each(problem: Problem, clashes: [Clash]) -> List<LinkSet> {
   proved require rules.are_acceptable(problem, clashes)
   claim result.size == problem.links.size and has_every_clash(clashes, result)
 
   // A list that's any longer takes more room than a bit for every link.
   most_listed = problem.links.size / 64
-  var clashing = List.filled(problem.links.size, Rivals.few([]))
+  var clashing = List.filled(problem.links.size, LinkSet.few([]))
   for clash in clashes {
     clashing[clash.first].add(clash.second, most_listed)
     clashing[clash.second].add(clash.first, most_listed)

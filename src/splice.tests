@@ -59,12 +59,12 @@ test "a node with many links looks past the nearest only for the hub, or if thos
   var links = List.filled_by(far, at => (0, at + 1, 1))
   links += List.filled_by(far, at => (last, at + 1, at + 1)) + [(last, 0, 1000)]
   var problem = Problem { ..unit_problem(last + 1, links), max_branch_load: 2 }
-  is_full = each(false, true)
-  if is_full {
+  are_nearest_full = each(false, true)
+  if are_nearest_full {
     for edit node in problem.nodes[1..far] { node.load = 2 }
   }
 
   forest = forest_of(problem, [-1] + List.filled(far, 0) + [-1])
   ends = open_links(forest, last).map(up => up.node)
-  expect ends.has(0) and ends.has(far) == is_full
+  expect ends.has(0) and ends.has(far) == are_nearest_full
 }

@@ -7,7 +7,7 @@ import ./growth
 import ./obstacles
 import ./places
 import ./pruning
-import ./shape as shapes { Shape }
+import ./shape as shapes
 import ./site { Neighbor }
 
 // Each loose node tries this many of the lightest subtrees in its way, and none that has more than
@@ -22,7 +22,7 @@ internal fn trade(edit forest: Forest) -> Bool {
   proved require forest.is_sound() and start.is_settled()
   claim never panics
   claim terminates
-  claim has_traded(start, forest, result)
+  claim growth.has_grown_or_stayed(start, forest, result)
 
   var has_gained = false
   while sweep(edit forest) {
@@ -35,23 +35,13 @@ internal fn trade(edit forest: Forest) -> Bool {
   has_gained
 }
 
-// The tree keeps every limit, and either has more nodes or is just as it was.
-pub spec fn has_traded(start: Shape, forest: Forest, has_gained: Bool) -> Bool {
-  growth.has_grown(start, forest)
-    and if has_gained {
-      forest.shape.loose_count() < start.loose_count()
-    } else {
-      identical(forest.shape, start)
-    }
-}
-
 // Tries each loose node, and returns whether any was let in.
 fn sweep(edit forest: Forest) -> Bool {
   spec start = old forest.shape
   proved require forest.is_sound() and start.is_settled()
   claim never panics
   claim terminates
-  claim has_traded(start, forest, result)
+  claim growth.has_grown_or_stayed(start, forest, result)
 
   var has_gained = false
   for node in 0..forest.members.size {
@@ -68,7 +58,7 @@ fn let_in(edit forest: Forest, node: Size) -> Bool {
   proved require start.has(node) and not start.is_attached(node)
   claim never panics
   claim terminates
-  claim has_traded(start, forest, result)
+  claim growth.has_grown_or_stayed(start, forest, result)
 
   proof shapes.loose_node_is_alone(start, node)
   piece = places.piece_at(forest, node)

@@ -72,7 +72,7 @@ pub spec fn knows_the_clashes(
   problem: Problem,
   clashes: [Clash],
   links: [Link],
-  clashing: [Rivals],
+  clashing: [LinkSet],
 ) -> Bool {
   opaque
 
@@ -82,7 +82,7 @@ pub spec fn knows_the_clashes(
     and has_every_clash(clashes, clashing)
 }
 
-spec fn has_every_clash(clashes: [Clash], clashing: [Rivals]) -> Bool {
+spec fn has_every_clash(clashes: [Clash], clashing: [LinkSet]) -> Bool {
   opaque
 
   every link, row in clashing {

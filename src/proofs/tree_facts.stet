@@ -85,7 +85,10 @@ proof fn room_in_tree(shape: Shape, tree: Tree, node: Int, extra: Int) {
 proof fn stuck_node_cannot_attach(shape: Shape, tree: Tree, node: Int, parent: Int, link: Int) {
   spec site = shape.site
 
-  require is_read_off(shape, tree), growth.is_full(shape), shape.has(node), shape.has(parent)
+  require is_read_off(shape, tree),
+    growth.has_no_room_left(shape),
+    shape.has(node),
+    shape.has(parent)
   require has_link(site.neighbors, node, parent, link), has_link(site.neighbors, parent, node, link)
 
   claim if rules.could_attach(site.problem, tree, node, parent) { not shape.is_clear(link) }
@@ -165,7 +168,7 @@ proof fn tree_keeps_every_rule(shape: Shape, tree: Tree) {
   require is_read_off(shape, tree),
     shape.is_settled(),
     shape.is_within_capacity(),
-    growth.is_full(shape)
+    growth.has_no_room_left(shape)
   require tree.cost == shape.cost(),
     tree.unattached == range_list(0, shape.size()).filter(node => not shape.is_attached(node))
 

@@ -1,12 +1,12 @@
-// The links that one link can't be built with.
+// A set of links, such as those that one link can't be built with.
 
 import bitset { BitSet }
 
 // Where every two nodes are linked, a link may cross thousands. Those are kept as bits, which take
 // less room and are tested 64 at a time.
-pub type Rivals = few(List<Size>) | many(BitSet)
+pub type LinkSet = few(List<Size>) | many(BitSet)
 
-pub spec fn Rivals.has(self, link: Int) -> Bool {
+pub spec fn LinkSet.has(self, link: Int) -> Bool {
   match self {
     :few(links) => any other in links { other == link }
     :many(links) => links.has(link)
@@ -14,7 +14,7 @@ pub spec fn Rivals.has(self, link: Int) -> Bool {
 }
 
 // They're turned into bits once there are more than `most_listed`.
-pub fn Rivals.add(edit self, link: Size, most_listed: Size) {
+pub fn LinkSet.add(edit self, link: Size, most_listed: Size) {
   claim never panics
   claim terminates
   claim every other: Int { @has(other) == (other == link or (old self).has(other)) }
@@ -28,7 +28,7 @@ pub fn Rivals.add(edit self, link: Size, most_listed: Size) {
   }
 }
 
-pub fn Rivals.has_any(self, built: BitSet) -> Bool {
+pub fn LinkSet.has_any(self, built: BitSet) -> Bool {
   claim never panics
   claim terminates
   claim result == any link: Int { @has(link) and built.has(link) }
@@ -39,7 +39,7 @@ pub fn Rivals.has_any(self, built: BitSet) -> Bool {
   }
 }
 
-pub fn Rivals.first_among(self, built: BitSet) -> Size? {
+pub fn LinkSet.first_among(self, built: BitSet) -> Size? {
   claim never panics
   claim terminates
   claim if result is some(link) {
