@@ -65,7 +65,7 @@ fn hopefuls(forest: Forest) -> List<Size> {
     if site.neighbors[node].any(up => forest.members[up.node].is_attached) { nodes.push(node) }
   }
 
-  nodes.sort_by(node => (site.loads[node], site.sockets[node] < 2))
+  nodes.sort_by(node => (site.loads[node], site.is_dead_end(node)))
   nodes
 }
 

@@ -87,7 +87,7 @@ fn has_all_in_reach(site: Site) -> Bool {
       for up in site.neighbors[node] {
         if is_reached[up.node] { continue }
         is_reached[up.node] = true
-        if site.sockets[up.node] > 1 { layer.push(up.node) }
+        if not site.is_dead_end(up.node) { layer.push(up.node) }
       }
     }
   }

@@ -53,10 +53,10 @@ internal fn repack(edit forest: Forest) -> Bool {
 // Where any node could take any other's place, bumping does this job in far less time.
 fn has_awkward_nodes(site: Site) -> Bool {
   var loads = Set<Int>()
-  for node, sockets in site.sockets {
+  for node, load in site.loads {
     if node == site.hub { continue }
-    if sockets < 2 { return true }
-    loads.add(site.loads[node])
+    if site.is_dead_end(node) { return true }
+    loads.add(load)
   }
 
   loads.size > 1
@@ -72,7 +72,7 @@ fn rank_of(forest: Forest) -> (Int, F64, F64) {
 
   var dead_ends = 0, fullness = 0.0, sizes = List.filled(forest.members.size, 0.0)
   for node, member in forest.members {
-    if not member.is_attached and forest.site.sockets[node] < 2 { dead_ends += 1 }
+    if not member.is_attached and forest.site.is_dead_end(node) { dead_ends += 1 }
     if member.depth == 1 { fullness += F64(member.load) * F64(member.load) }
     proof forests.top_is_true(forest, node)
     sizes[member.top] += 1.0
@@ -112,6 +112,6 @@ fn deal_out(edit forest: Forest, take nodes: List<Size>, edit rng: Rng) -> Int {
 
   site = forest.site
   rng.shuffle(edit nodes)
-  nodes.sort_by(node => (site.sockets[node] > 1, -site.loads[node]))
+  nodes.sort_by(node => (not site.is_dead_end(node), -site.loads[node]))
   put_back(edit forest, nodes, :roomiest(rng.next()))
 }

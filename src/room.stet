@@ -37,7 +37,7 @@ fn sweep(edit forest: Forest, chain_length: Moves) -> Bool {
   claim growth.has_grown(start, forest)
     and result == (forest.shape.loose_count() < start.loose_count())
 
-  // The nodes share one Shuffle, so that a dead end is only explored once. So it can afford to
+  // The nodes share one Shuffle, so that a move that fails is only tried once. So it can afford to
   // try every subtree.
   var shuffle = Shuffle(Int.max_value(), forest.members.size), has_attached = false
   for node in 0..forest.members.size {

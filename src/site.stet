@@ -96,6 +96,13 @@ internal fn Site.new(problem: Problem, clashes: [Clash] = [], quotes: Quotes = Q
 
 pub fn Site.node_count(self) -> Size { @loads.size }
 
+// Whether a node has no socket to spare once it's linked to a parent, so nothing can hang from it.
+internal fn Site.is_dead_end(self, node: Size) -> Bool {
+  proved require node < @node_count()
+
+  @sockets[node] < 2
+}
+
 // The price of the cheapest cable for a load. It never falls as the load grows.
 internal fn Site.price(self, load: Int) -> Int {
   proved require load <= @capacity

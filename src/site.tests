@@ -53,3 +53,10 @@ test "no later link costs less than the least cost, with any cable" (seed: u64) 
     }
   }
 }
+
+test "a dead end is a node with fewer than two sockets" {
+  (sockets, is_dead_end) = each<(Size?, Bool)>((0, true), (1, true), (2, false), (none, false))
+  var problem = unit_problem(2, [(0, 1, 1)])
+  problem.nodes[1].max_links = sockets
+  expect Site(problem).is_dead_end(1) == is_dead_end
+}

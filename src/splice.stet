@@ -105,7 +105,7 @@ fn cheapest_splice(forest: Forest, node: Size, links: [Neighbor], budget: Int) -
   claim if result is some(splice) { is_splice(shape, node, splice) }
 
   site = forest.site
-  if site.sockets[node] < 2 { return none }
+  if site.is_dead_end(node) { return none }
   load = site.loads[node]
   var best: Splice? = none, lowest = F64(budget), known = places.UpstreamCosts()
   for down in links {

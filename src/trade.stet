@@ -1,4 +1,4 @@
-// Gives up a few nodes where that lets in more, as when a dead end has taken the one socket that
+// Gives up a few nodes where that lets in more, as when a short spur has taken the one socket that
 // leads to the rest of a field.
 
 import ./attaching { has_attached }
@@ -8,7 +8,7 @@ import ./obstacles
 import ./places
 import ./pruning
 import ./shape as shapes
-import ./site { Neighbor }
+import ./site { Neighbor, Site }
 
 // Each loose node tries this many of the lightest subtrees in its way, and none that has more than
 // most_given_up nodes. So a trade that fails is quick, however long the branches are. A subtree
@@ -121,8 +121,8 @@ fn spread_from(edit forest: Forest, first: Size) -> Size {
   queue.size
 }
 
-// The links from a node to loose nodes that fit there. Those to dead ends come last, so that they
-// only get the sockets that are left over.
+// The links from a node to loose nodes that fit there. Those that lead nowhere come last, so that
+// they only get the sockets that are left over.
 fn ways_on(forest: Forest, parent: Size) -> List<Neighbor> {
   proved require forest.is_sound() and forest.shape.is_tidy() and forest.shape.has(parent)
   claim never panics
@@ -131,5 +131,12 @@ fn ways_on(forest: Forest, parent: Size) -> List<Neighbor> {
   site = forest.site
   site.neighbors[parent]
     .filter(down => places.fits_alone(forest, down.node, Neighbor { ..down, node: parent }))
-    .sorted_by(down => site.sockets[down.node] < 2 or site.neighbors[down.node].size < 2)
+    .sorted_by(down => leads_nowhere(site, down.node))
+}
+
+// Whether a node has no socket to go on by, or no link but the one that it's reached by.
+fn leads_nowhere(site: Site, node: Size) -> Bool {
+  proved require node < site.node_count()
+
+  site.is_dead_end(node) or site.neighbors[node].size < 2
 }

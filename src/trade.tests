@@ -33,7 +33,7 @@ test "a heavy node is given up for two light ones" {
 }
 
 // If 5 took 4's socket, the trade would only break even.
-test "a dead end doesn't get the socket that the way on needs" {
+test "a node that leads nowhere doesn't get the socket that the way on needs" {
   links = [(0, 1, 1), (1, 2, 1), (2, 3, 1), (1, 4, 9), (4, 5, 1), (4, 6, 9), (6, 7, 9)]
   expect traded(chains(8, links), [-1, 0, 1, 2, -1, -1, -1, -1]) == [-1, 0, -1, -1, 1, -1, 4, 6]
 }

@@ -175,7 +175,7 @@ fn with_two_more(problem: Problem, choice: Choice, left_out: [Size]) -> List<Cho
   choices
 }
 
-fn expect_no_dead_end_in_the_way(problem: Problem) {
+fn expect_no_end_node_in_the_way(problem: Problem) {
   tree = branchtree.connect(problem)
   for node, uplink in tree.uplinks {
     if uplink is none or tree.uplinks.any(other => other?.parent == node) { continue }
@@ -191,7 +191,7 @@ fn expect_no_dead_end_in_the_way(problem: Problem) {
 // nodes in the way than a trade tries.
 test "no node at the end of a branch keeps out a chain of two" (seed: u64) {
   for offset in 0..20 {
-    expect_no_dead_end_in_the_way(small_problem(seed +% u64(offset), 17))
+    expect_no_end_node_in_the_way(small_problem(seed +% u64(offset), 17))
   }
 }
 
