@@ -1,15 +1,49 @@
 // Builds the links that are quoted at 0, as cables that are already laid are. The search takes any
 // link until the tree is full, and can't always find its way back to these.
 
-import ../branchtree { Quotes }
+part proofs/laid_facts
+
+import ../branchtree { Quotes, Tree }
 import ./attaching { has_attached }
+import ./exchange
 import ./forest { Forest }
 import ./places
-import ./shape as shapes { Shape }
-import ./site { Neighbor }
+import ./rules
+import ./shape as shapes { Shape, link_cost }
+import ./site { Neighbor, stands_for }
+import ./stages { is_finished, is_unlinked }
+
+// Connects every node by the links that are quoted at 0, or else leaves the forest as it was.
+internal fn is_already_laid(edit forest: Forest, quotes: Quotes) -> Bool {
+  proved require is_unlinked(forest) and identical(forest.site.quotes, quotes)
+  claim never panics
+  claim terminates
+  claim identical(forest.site, old forest.site)
+  claim if result {
+    is_finished(forest)
+      and forest.cost == 0
+      and every node in 0..forest.shape.size() { forest.shape.is_attached(node) }
+  } else {
+    is_unlinked(forest) and every tree: Tree { not is_laid_on(forest.shape, tree) }
+  }
+
+  checkpoint = forest.checkpoint()
+  lay(edit forest, quotes)
+  if forest.is_full() {
+    proof free_shape_costs_nothing(forest.shape)
+    return true
+  }
+
+  prove every tree: Tree { not is_laid_on(forest.shape, tree) } by {
+    if is_laid_on(forest.shape, tree) { laid_tree_is_attached(forest.shape, tree) }
+  }
+
+  forest.undo_to(checkpoint)
+  false
+}
 
 // Attaches every node that those links can lead to, within the limits. It can all be undone.
-internal fn lay(edit forest: Forest, quotes: Quotes) {
+fn lay(edit forest: Forest, quotes: Quotes) {
   proved require is_laying(forest, quotes)
   claim never panics
   claim terminates
@@ -88,7 +122,7 @@ fn go_on_from(edit forest: Forest, parent: Size, quotes: Quotes) -> List<Size> {
   children
 }
 
-pub spec fn is_laying(forest: Forest, quotes: Quotes) -> Bool {
+spec fn is_laying(forest: Forest, quotes: Quotes) -> Bool {
   forest.is_sound()
     and forest.shape.is_settled()
     and is_free(forest.shape)
@@ -96,7 +130,7 @@ pub spec fn is_laying(forest: Forest, quotes: Quotes) -> Bool {
 }
 
 // Whether every link in use is quoted at 0.
-pub spec fn is_free(shape: Shape) -> Bool {
+spec fn is_free(shape: Shape) -> Bool {
   opaque
 
   every node in 0..shape.size() {
@@ -104,7 +138,7 @@ pub spec fn is_free(shape: Shape) -> Bool {
   }
 }
 
-pub spec fn leads_no_further(shape: Shape, parent: Int) -> Bool {
+spec fn leads_no_further(shape: Shape, parent: Int) -> Bool {
   opaque
 
   not shape.has(parent)
@@ -112,7 +146,7 @@ pub spec fn leads_no_further(shape: Shape, parent: Int) -> Bool {
 }
 
 // Whether a link is quoted at 0, and could attach the node at its far end.
-pub spec fn leads_on(shape: Shape, parent: Int, down: Neighbor) -> Bool {
+spec fn leads_on(shape: Shape, parent: Int, down: Neighbor) -> Bool {
   shape.has(parent)
     and shape.site.quotes.get(down.link) == 0
     and places.has_place_alone(shape, down.node, Neighbor { ..down, node: Size(parent) })

@@ -1,7 +1,7 @@
 // Why laying the links that are quoted at 0 attaches every node, if they're a tree that could be
 // built. What's been laid is always a part of that tree, so there's room for the rest.
 
-part of search
+part of laid
 
 // Whether each link of the shape is in the tree, the same way up.
 spec fn is_part_of(shape: Shape, tree: Tree) -> Bool {
@@ -23,7 +23,7 @@ spec fn is_laid_on(shape: Shape, tree: Tree) -> Bool {
 }
 
 proof fn free_link_is_laid(shape: Shape, tree: Tree, node: Int) {
-  require shape.is_tidy(), laid.is_free(shape), is_laid_on(shape, tree), shape.has(node)
+  require shape.is_tidy(), is_free(shape), is_laid_on(shape, tree), shape.has(node)
   claim has_uplink_of(shape, tree, node)
   decreases shape.level(node)
 
@@ -131,7 +131,7 @@ proof fn next_link_has_a_place(shape: Shape, tree: Tree, node: Int, up: Neighbor
 
 proof fn laid_node_is_attached(shape: Shape, tree: Tree, node: Int) {
   require is_part_of(shape, tree), is_laid_on(shape, tree), shape.has(node)
-  require every parent in 0..shape.size() { laid.leads_no_further(shape, parent) }
+  require every parent in 0..shape.size() { leads_no_further(shape, parent) }
   claim shape.is_attached(node)
   decreases rules.depth_of(tree, node)
 
@@ -146,13 +146,13 @@ proof fn laid_node_is_attached(shape: Shape, tree: Tree, node: Int) {
   next_link_is_a_part(shape, tree, node, up)
   next_link_has_a_place(shape, tree, node, up)
   prove rules.is_built(tree, up.link)
-  prove laid.leads_on(shape, uplink.parent, down)
-  unfold laid.leads_no_further(shape, uplink.parent)
+  prove leads_on(shape, uplink.parent, down)
+  unfold leads_no_further(shape, uplink.parent)
 }
 
 proof fn laid_tree_is_attached(shape: Shape, tree: Tree) {
-  require shape.is_tidy(), laid.is_free(shape), is_laid_on(shape, tree)
-  require every parent in 0..shape.size() { laid.leads_no_further(shape, parent) }
+  require shape.is_tidy(), is_free(shape), is_laid_on(shape, tree)
+  require every parent in 0..shape.size() { leads_no_further(shape, parent) }
   claim every node in 0..shape.size() { shape.is_attached(node) }
 
   prove every node in 0..shape.size() { has_uplink_of(shape, tree, node) } by {
@@ -165,7 +165,7 @@ proof fn laid_tree_is_attached(shape: Shape, tree: Tree) {
 }
 
 proof fn free_shape_costs_nothing(shape: Shape) {
-  require laid.is_free(shape)
+  require is_free(shape)
   claim shape.cost() == 0 and exchange.has_none_left(shape)
 
   prove every node in 0..shape.size() {

@@ -1,7 +1,7 @@
 // Why no rival that exchanges an end node is cheaper. Any such rival is read off a shape that
 // exchange.stet has tried.
 
-part of search
+part of readout
 
 proof fn depth_is_level(shape: Shape, tree: Tree, node: Int) {
   require has_parents_of(shape, tree), rules.hangs_from_hub(shape.site.problem, tree)

@@ -1,6 +1,6 @@
 // Why the tree that's read off a settled shape keeps the rules in rules.stet.
 
-part of search
+part of readout
 
 spec fn is_uplink_of(shape: Shape, node: Int, slot: Uplink?) -> Bool {
   uplink = slot else return shape.is_root(node)
