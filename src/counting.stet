@@ -1,6 +1,5 @@
 // What can be told of a site without searching it, so that no search is run that can't help.
 
-import ../branchtree { Amount }
 import ./site { Site }
 
 // If this is false, no tree connects every node. If it's true, there may still be none.
@@ -29,32 +28,6 @@ pub fn most_nodes(site: Site, capacity: Int) -> Int {
   }
 
   loads.size
-}
-
-// The tighter limits on a branch that would each rule out a dear cable, smallest first. A cable is
-// dear if it costs a fifth more than the next size down.
-pub fn smaller_capacities(site: Site) -> List<Amount> {
-  claim never panics
-  claim terminates
-
-  total = site.loads.sum(load => i128(load)) - site.loads[site.hub]
-  var capacities = List<Amount>()
-  for at in 1..site.useful_cables.size {
-    (smaller, larger) = (site.useful_cables[at - 1], site.useful_cables[at])
-    if smaller.capacity >= site.capacity or smaller.capacity > total { break }
-    if 5 * i128(larger.price) >= 6 * i128(smaller.price) { capacities.push(smaller.capacity) }
-  }
-
-  capacities
-}
-
-// Whether the hub has a socket for every other node, and a link to it.
-pub fn has_a_feeder_each(site: Site) -> Bool {
-  claim never panics
-  claim terminates
-
-  linked = Set.of(site.neighbors[site.hub].map(up => up.node))
-  min(site.sockets[site.hub], linked.size) == site.node_count() - 1
 }
 
 // A full tree has a link for each node but the hub, and each link takes two sockets.

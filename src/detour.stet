@@ -1,12 +1,51 @@
-// Helps to find a way around dear quotes. Until the tree is full, the search takes any link that it
-// needs, and going around one afterward may call for a change to every branch. So it's also run
-// without those links, and that tree is a second start.
+// Searches again without the links that have dear quotes. Until the tree is full, a search takes
+// any link that it needs, and going around one afterward may call for a change to every branch.
 
 import ../branchtree { Problem, Quotes, Tree }
-import ./attaching
+import ./downsizing
 import ./forest { Forest }
-import ./growth
+import ./input { Accepted }
+import ./restart
 import ./rules
+import ./site { Site }
+import ./stages { is_finished }
+
+// With more clashes than this, each search takes seconds.
+const many_clashes = 10_000_000
+
+// Ends with a tree that has more nodes, or as many at no higher cost.
+internal fn try_ways_around(edit forest: Forest, accepted: Accepted, unavoided: Int) {
+  proved require is_finished(forest) and identical(forest.site.problem, accepted.problem)
+  claim never panics except ["deep recursion"]
+  claim terminates
+  claim is_finished(forest) and identical(forest.site, old forest.site)
+
+  // A way around that didn't pay without the clashes isn't worth a slow search with them.
+  lowest = if accepted.clashes.size > many_clashes { unavoided } else { 0 }
+
+  // There may be no way around the cheaper quotes, so the dearest are first avoided by themselves.
+  half = forest.dearest_quote() / 2
+  if half >= lowest { go_around(edit forest, accepted, half) }
+  if lowest == 0 and accepted.quotes.any((_, quote) => 0 < quote <= half) {
+    go_around(edit forest, accepted, 0)
+  }
+}
+
+// If the tree pays a quote above the ceiling, this starts again without any such link.
+fn go_around(edit forest: Forest, accepted: Accepted, ceiling: Int) {
+  proved require is_finished(forest)
+  proved require identical(forest.site.problem, accepted.problem)
+  claim never panics except ["deep recursion"]
+  claim terminates
+  claim is_finished(forest) and identical(forest.site, old forest.site)
+
+  if forest.dearest_quote() <= ceiling { return }
+  fewer = without_quotes_above(ceiling, accepted.problem, accepted.quotes)
+  var model = Forest(Site(fewer, accepted.clashes, accepted.quotes))
+  stages.run(edit model)
+  downsizing.try_smaller_cables(edit model, accepted.with_problem(fewer))
+  restart.keep_the_better(edit forest, model)
+}
 
 // The highest quote among a tree's links, or 0 if they have none.
 pub fn dearest_paid(tree: Tree, quotes: Quotes) -> Int {
@@ -18,7 +57,7 @@ pub fn dearest_paid(tree: Tree, quotes: Quotes) -> Int {
 
 // Each link that's quoted above the ceiling is turned into one from a node to itself. That's never
 // used, and keeps the others in their positions.
-internal fn without_quotes_above(ceiling: Int, problem: Problem, quotes: Quotes) -> Problem {
+fn without_quotes_above(ceiling: Int, problem: Problem, quotes: Quotes) -> Problem {
   proved require rules.is_acceptable(problem, quotes)
   claim never panics
   claim terminates
@@ -31,23 +70,4 @@ internal fn without_quotes_above(ceiling: Int, problem: Problem, quotes: Quotes)
   }
 
   fewer
-}
-
-// Attaches each loose node by the link that it has in the model, where that fits.
-internal fn imitate(edit forest: Forest, model: Forest) {
-  proved require forest.is_sound() and forest.shape.is_settled()
-  proved require model.is_sound() and model.members.size == forest.members.size
-  claim never panics
-  claim terminates
-  claim growth.has_grown(old forest.shape, forest)
-
-  for node in model.subtree(model.site.hub) {
-    invariant growth.has_grown(old forest.shape, forest)
-
-    link = model.members[node].up?.link else continue
-    up = forest.site.neighbors[node].first_where(up => up.link == link) else continue
-    attaching.attach_if_it_fits(edit forest, node, up)
-  }
-
-  forest.commit()
 }

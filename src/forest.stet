@@ -296,6 +296,9 @@ internal fn Forest.is_full(self) -> Bool {
   @members.all(member => member.is_attached)
 }
 
+// The number of nodes that have a link to a parent.
+pub fn Forest.connected_count(self) -> Size { @members.count(member => member.up is not none) }
+
 // The highest quote among the links in use, or 0 if they have none.
 pub fn Forest.dearest_quote(self) -> Int {
   claim never panics

@@ -89,6 +89,11 @@ pub fn problem_of(links: [(Int, Int, Int)], cables: [(Int, Int)] = [(10, 1)]) ->
   Problem { ..unit_problem(node_count, links), cables: cables_of(cables) }
 }
 
+// The hub and three nodes, each linked to the next.
+pub fn ring() -> Problem {
+  unit_problem(4, [(0, 1, 1), (1, 2, 1), (2, 3, 1), (3, 0, 1)])
+}
+
 // The positions of the links that are built, in order.
 pub fn links_of(tree: Tree) -> List<Size> {
   tree.uplinks.filter_map(uplink => uplink?.link).sorted()
