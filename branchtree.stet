@@ -9,7 +9,6 @@ must terminate
 
 import ./src/check
 import ./src/crossing_rules
-import ./src/detour
 import ./src/geometry
 import ./src/input
 import ./src/rules
@@ -208,12 +207,7 @@ fn tree_avoiding(problem: Problem, quotes: Quotes, clashes: [Clash]) -> Tree
     fails BadProblem | BadClash {
   accepted = input.accept(problem, quotes).with_clashes(clashes)
   plain = plain_tree(problem, quotes)
-  tree = if check.has_no_clash(clashes, plain) {
-    plain
-  } else {
-    search.find_tree(accepted, unavoided: detour.dearest_paid(plain, quotes))
-  }
-
+  tree = if check.has_no_clash(clashes, plain) { plain } else { search.find_tree(accepted, plain) }
   check.confirm(accepted, tree)
   tree
 }

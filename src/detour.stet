@@ -13,22 +13,37 @@ import ./stages { is_finished }
 // With more clashes than this, each search takes seconds.
 const many_clashes = 10_000_000
 
-// Ends with a tree that has more nodes, or as many at no higher cost.
-internal fn try_ways_around(edit forest: Forest, accepted: Accepted, unavoided: Int) {
+// Ends with a tree that has more nodes, or as many at no higher cost. `plain` is the tree that the
+// problem got without its clashes, if it has any.
+internal fn try_ways_around(edit forest: Forest, accepted: Accepted, plain: Tree?) {
   proved require is_finished(forest) and identical(forest.site.problem, accepted.problem)
   claim never panics except ["deep recursion"]
   claim terminates
   claim is_finished(forest) and identical(forest.site, old forest.site)
 
-  // A way around that didn't pay without the clashes isn't worth a slow search with them.
-  lowest = if accepted.clashes.size > many_clashes { unavoided } else { 0 }
+  for ceiling in ceilings_for(forest.dearest_quote(), accepted.quotes) {
+    invariant is_finished(forest) and identical(forest.site, old forest.site)
 
-  // There may be no way around the cheaper quotes, so the dearest are first avoided by themselves.
-  half = forest.dearest_quote() / 2
-  if half >= lowest { go_around(edit forest, accepted, half) }
-  if lowest == 0 and accepted.quotes.any((_, quote) => 0 < quote <= half) {
-    go_around(edit forest, accepted, 0)
+    if is_worth_a_search(ceiling, accepted.clashes.size, plain, accepted.quotes) {
+      go_around(edit forest, accepted, ceiling)
+    }
   }
+}
+
+// The highest quote that each search may pay. There may be no way around the cheaper quotes, so the
+// dearest are first avoided by themselves.
+fn ceilings_for(dearest: Int, quotes: Quotes) -> List<Int> {
+  half = dearest / 2
+  if quotes.any((_, quote) => 0 < quote <= half) { [half, 0] } else { [half] }
+}
+
+// Where a search takes seconds, it's only run for a way around that paid without the clashes.
+fn is_worth_a_search(ceiling: Int, clash_count: Size, plain: Tree?, quotes: Quotes) -> Bool {
+  clash_count <= many_clashes or not (plain is some(tree) and pays_above(ceiling, tree, quotes))
+}
+
+fn pays_above(ceiling: Int, tree: Tree, quotes: Quotes) -> Bool {
+  tree.uplinks.any(slot => slot is some(uplink) and (quotes.get(uplink.link) else 0) > ceiling)
 }
 
 // If the tree pays a quote above the ceiling, this starts again without any such link.
@@ -45,14 +60,6 @@ fn go_around(edit forest: Forest, accepted: Accepted, ceiling: Int) {
   stages.run(edit model)
   downsizing.try_smaller_cables(edit model, accepted.with_problem(fewer))
   restart.keep_the_better(edit forest, model)
-}
-
-// The highest quote among a tree's links, or 0 if they have none.
-pub fn dearest_paid(tree: Tree, quotes: Quotes) -> Int {
-  claim never panics
-  claim terminates
-
-  tree.uplinks.filter_map(slot => quotes.get(try slot?.link)).max() else 0
 }
 
 // Each link that's quoted above the ceiling is turned into one from a node to itself. That's never

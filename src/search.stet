@@ -15,8 +15,8 @@ import ./rules
 import ./site { Site }
 import ./stages
 
-// `unavoided` is the dearest quote that the tree paid when there were no clashes.
-pub fn find_tree(accepted: Accepted, unavoided: Int = 0) -> Tree {
+// If the problem has clashes, `plain` is the tree that it got without them.
+pub fn find_tree(accepted: Accepted, plain: Tree? = none) -> Tree {
   claim never panics except ["deep recursion"]
   claim terminates
   claim rules.keeps_every_rule(accepted.problem, accepted.quotes, accepted.clashes, result)
@@ -28,7 +28,7 @@ pub fn find_tree(accepted: Accepted, unavoided: Int = 0) -> Tree {
   if not laid.is_already_laid(edit forest, accepted.quotes) {
     stages.run(edit forest)
     downsizing.try_smaller_cables(edit forest, accepted)
-    detour.try_ways_around(edit forest, accepted, unavoided)
+    detour.try_ways_around(edit forest, accepted, plain)
   }
 
   readout.tree_of(accepted.problem, accepted.quotes, forest)
