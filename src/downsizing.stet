@@ -32,12 +32,16 @@ fn smaller_trees(forest: Forest, accepted: Accepted) -> List<Forest> {
   claim terminates
   claim every model in result { is_model_for(model, forest) }
 
-  var models = List<Forest>(), connected = forest.connected_count()
+  var problem = copy accepted.problem, models = List<Forest>(), connected = forest.connected_count()
   for capacity in reverse smaller_capacities(forest.site) {
     invariant every model in models { is_model_for(model, forest) }
+    invariant identical(problem, Problem {
+      ..accepted.problem,
+      max_branch_load: problem.max_branch_load,
+    })
 
     if counting.most_nodes(forest.site, capacity) < connected { break }
-    problem = Problem { ..accepted.problem, max_branch_load: capacity }
+    problem.max_branch_load = capacity
     var model = Forest(Site(problem, accepted.clashes, accepted.quotes))
     stages.run(edit model)
     connected = model.connected_count()
