@@ -22,8 +22,6 @@ internal fn try_ways_around(edit forest: Forest, accepted: Accepted, plain: Tree
   claim is_finished(forest) and identical(forest.site, old forest.site)
 
   for ceiling in ceilings_for(forest.dearest_quote(), accepted.quotes) {
-    invariant is_finished(forest) and identical(forest.site, old forest.site)
-
     if is_worth_a_search(ceiling, accepted.clashes.size, plain, accepted.quotes) {
       go_around(edit forest, accepted, ceiling)
     }

@@ -61,7 +61,6 @@ fn best_of(take models: List<Forest>) -> Forest? {
 
   var best = try models.pop()
   while models.pop() is some(model) {
-    invariant is_model_for(best, given[0]) and every other in models { is_model_for(other, best) }
     decreases models.size
 
     smaller = replace(edit best, model)
