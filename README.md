@@ -213,7 +213,7 @@ Linking every two is seldom much cheaper, and takes 0.9 GB for the list of 49 mi
 ## Limits
 **The search can leave out nodes that would fit.** That's likeliest when most nodes have just two sockets.
 - It doesn't look for the lightest nodes. Where the loads differ and not all can fit, it may connect far fewer than would.
-- A few links that clash can shut out many nodes. Say five nodes each have just a link to the hub, and those links all clash with the only way to a line of 100 others. The five are connected and the line is left out, though it would win against four. Eight shut it out even if each has a second link, so that all could be connected.
+- A few links that clash can shut out many nodes. Say five nodes each have just a link to the hub, and those links all clash with the only way to a line of 100 others. The five are connected and the line is left out, though it would win against four. Eight shut it out even if each has a second link that clashes with nothing, so that all could be connected.
 - Long branches do much worse with no crossings. On a narrow road of 1,200 nodes, which needs three branches side by side, 759 were left out, where none are if crossings are allowed.
 - Quotes can lose turbines, though they change no limit. A farm of 25 rows and 25 feeders with no crossings is full, and loses 4 turbines once each of the hub's links is quoted at 400 times its length.
 - A farm that just fits often isn't full if one turbine needs a feeder of its own. Twenty farms of ten uneven rows were all full. With an eleventh feeder, and one more turbine whose only link is to the hub, about half were.
